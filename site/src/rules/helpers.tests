@@ -1,0 +1,20 @@
+import ./ballot { Ballot, Mark, ProposalId, Tier }
+
+// In tests, the proposals are called a, b, c and so on.
+pub fn id(letter: u8) -> ProposalId { ProposalId(Int(letter) - 96) }
+
+pub fn ids(letters: Str) -> List<ProposalId> { letters.bytes.map(id) }
+
+// Reads a ballot such as "ab>c/d", which ties a with b, puts c a tier lower, and skips d.
+pub fn ballot_of(text: Str) -> Ballot {
+  (tiers, skips) = text.cut('/')
+  var ballot = Ballot {}
+  for level, letters in tiers.split('>').list() {
+    for proposal in ids(letters) { ballot.place(proposal, :ranked(Tier.all[level])) }
+  }
+
+  for proposal in ids(skips else "") { ballot.place(proposal, :skipped) }
+  ballot
+}
+
+pub fn ballots_of(text: Str) -> List<Ballot> { text.words().list().map(ballot_of) }

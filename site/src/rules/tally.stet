@@ -1,0 +1,43 @@
+// Compares proposals two at a time. The ranking learns about the ballots only from these scores.
+import ./ballot { Ballot, Opinion, ProposalId }
+
+// How many judges put a proposal above its rival, below it, and in the same tier.
+pub data Score { higher: Size, lower: Size, tied: Size }
+
+pub fn Score.margin(self) -> Int { Int(@higher) - @lower }
+
+pub fn Score.was_compared(self) -> Bool { @higher > 0 or @lower > 0 or @tied > 0 }
+
+// A close call is level, or is won by a single vote.
+pub fn Score.is_close(self) -> Bool { @was_compared() and -1 <= @margin() <= 1 }
+
+fn votes(ballots: [Ballot], proposal: ProposalId, rival: ProposalId, opinion: Opinion) -> Size {
+  ballots.count(ballot => ballot.opinion(proposal, rival) == opinion)
+}
+
+pub fn head_to_head(ballots: [Ballot], proposal: ProposalId, rival: ProposalId) -> Score {
+  Score {
+    higher: votes(ballots, proposal, rival, :higher),
+    lower: votes(ballots, rival, proposal, :higher),
+    tied: votes(ballots, proposal, rival, :tied),
+  }
+}
+
+pub fn beats(ballots: [Ballot], proposal: ProposalId, rival: ProposalId) -> Bool {
+  head_to_head(ballots, proposal, rival).margin() > 0
+}
+
+// A skipped proposal has just the votes, for and against, that it would have without that judge.
+pub proof fn a_skip_is_no_vote(
+  ballots: [Ballot],
+  at: Size,
+  skipped: ProposalId,
+  rival: ProposalId,
+  opinion: Opinion,
+) {
+  require at < ballots.size and ballots[at].mark(skipped) == :skipped and opinion != :silent
+
+  spec others = ballots.without(at)
+  claim votes(ballots, skipped, rival, opinion) == votes(others, skipped, rival, opinion)
+  claim votes(ballots, rival, skipped, opinion) == votes(others, rival, skipped, opinion)
+}
