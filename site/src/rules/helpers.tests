@@ -18,3 +18,14 @@ pub fn ballot_of(text: Str) -> Ballot {
 }
 
 pub fn ballots_of(text: Str) -> List<Ballot> { text.words().list().map(ballot_of) }
+
+pub fn letter(proposal: ProposalId) -> Text { "{Char(u8(Int(proposal) + 96))}" }
+
+// Generated marks for the proposals a to f. With so few, circles and ties come up often.
+pub type Marks = [Mark; 6]
+
+pub fn ballot_from(marks: Marks) -> Ballot {
+  var ballot = Ballot {}
+  for at, proposal in ids("abcdef") { ballot.place(proposal, marks[at]) }
+  ballot
+}

@@ -23,8 +23,25 @@ pub fn head_to_head(ballots: [Ballot], proposal: ProposalId, rival: ProposalId) 
   }
 }
 
-pub fn beats(ballots: [Ballot], proposal: ProposalId, rival: ProposalId) -> Bool {
-  head_to_head(ballots, proposal, rival).margin() > 0
+// A proposal beats its rival if this is above zero.
+pub fn margin(ballots: [Ballot], proposal: ProposalId, rival: ProposalId) -> Int {
+  claim result == head_to_head(ballots, proposal, rival).margin()
+
+  Int(votes(ballots, proposal, rival, :higher)) - votes(ballots, rival, proposal, :higher)
+}
+
+pub spec fn is_margin_table(rows: [List<Int>], ballots: [Ballot], proposals: [ProposalId]) -> Bool {
+  rows.size == proposals.size and every own, row in rows {
+    row.size == proposals.size
+      and every rival, lead in row { lead == margin(ballots, proposals[own], proposals[rival]) }
+  }
+}
+
+// Returns a row for each proposal, with its margin against each of them.
+pub fn margin_table(ballots: [Ballot], proposals: [ProposalId]) -> List<List<Int>> {
+  claim is_margin_table(result, ballots, proposals)
+
+  proposals.map(proposal => proposals.map(rival => margin(ballots, proposal, rival)))
 }
 
 // A skipped proposal has just the votes, for and against, that it would have without that judge.

@@ -1,0 +1,189 @@
+// The computed ranking, which follows the Split Cycle method.
+//
+// A win stands unless it's the weakest link of a circle, and a proposal is ranked below all that
+// have a standing win over it. Where that leaves a choice, the better record of wins less losses
+// goes first. Proposals that are level on that too share a rank.
+import ./ballot { Ballot, ProposalId }
+import ./tally { is_margin_table, margin, margin_table }
+
+// Ranks run 1, 2, 2, 4 when there's a dead heat.
+pub data Standing { id: ProposalId, rank: Int }
+
+// `blockers` are the proposals that have a standing win over this one, and have no rank yet.
+type Contender { id: ProposalId, record: Int, blockers: List<ProposalId> }
+
+pub spec fn beats_all(ballots: [Ballot], proposals: [ProposalId], winner: ProposalId) -> Bool {
+  proposals.has(winner)
+    and every rival in proposals { rival == winner or margin(ballots, winner, rival) > 0 }
+}
+
+pub spec fn is_alone_in_first(standings: [Standing], winner: ProposalId) -> Bool {
+  standings.size > 0
+    and standings[0].rank == 1
+    and every standing in standings { standing.rank > 1 or standing.id == winner }
+}
+
+pub fn rank(ballots: [Ballot], proposals: [ProposalId]) -> List<Standing> {
+  claim every winner in proposals {
+    if beats_all(ballots, proposals, winner) { is_alone_in_first(result, winner) }
+  }
+
+  margins = margin_table(ballots, proposals)
+  contenders = contenders_of(proposals, margins)
+  prove every at, winner in proposals {
+    if beats_all(ballots, proposals, winner) { stands_out(contenders, at) }
+  } by {
+    if beats_all(ballots, proposals, winner) {
+      winner_stands_out(ballots, proposals, margins, contenders, at)
+    }
+  }
+
+  put_in_order(contenders)
+}
+
+fn contenders_of(proposals: [ProposalId], margins: [List<Int>]) -> List<Contender> {
+  require margins.size == proposals.size
+  claim describes(result, proposals, margins)
+
+  chains = strongest_chains(margins)
+  List.filled_by(proposals.size, at => Contender {
+    id: proposals[at],
+    record: record_of(margins[at]),
+    blockers: blockers_of(proposals, margins[at], chains[at]),
+  })
+}
+
+fn record_of(margins: [Int]) -> Int {
+  Int(margins.count(lead => lead > 0)) - margins.count(lead => lead < 0)
+}
+
+// A loss is set aside if a chain of wins that's at least as strong leads back to the winner.
+fn blockers_of(rivals: [ProposalId], margins: [Int], chains: [Int]) -> List<ProposalId> {
+  claim if is_unbeaten(margins) { result.is_empty() }
+
+  var blockers = List<ProposalId>()
+  for at, lead in margins {
+    invariant if is_unbeaten(margins) { blockers.is_empty() }
+
+    if lead < 0 and chains[at] < -lead { blockers.push(rivals[at]) }
+  }
+
+  blockers
+}
+
+// Finds the strongest chain of wins from each proposal to each other. A chain is as strong as its
+// narrowest win, and where there's no chain the strength is zero or less.
+fn strongest_chains(margins: [List<Int>]) -> List<List<Int>> {
+  var chains: List<List<Int>> = copy margins
+  for via in 0..margins.size {
+    onward = copy chains[via]
+    for edit row in chains {
+      first_leg = copy row[via]
+      if first_leg <= 0 { continue }
+      for to, second_leg in onward { row[to] = max(row[to], min(first_leg, second_leg)) }
+    }
+  }
+
+  chains
+}
+
+fn Contender.priority(self) -> (Int, Int) { (-Int(@blockers.size), @record) }
+
+fn put_in_order(contenders: [Contender]) -> List<Standing> {
+  claim every at, contender in contenders {
+    if stands_out(contenders, at) { is_alone_in_first(result, contender.id) }
+  }
+
+  var standings = List<Standing>(), waiting: List<Contender> = copy contenders
+  while not waiting.is_empty() {
+    invariant if standings.is_empty() { identical(waiting[..], contenders) }
+    invariant every at, contender in contenders {
+      if stands_out(contenders, at) {
+        standings.is_empty() or is_alone_in_first(standings, contender.id)
+      }
+    }
+
+    leaders = leaders_of(waiting)
+    next_rank = standings.size + 1
+    standings.append(leaders.map(id => Standing { id, rank: next_rank }))
+    waiting = without(waiting, leaders)
+  }
+
+  standings
+}
+
+fn leaders_of(waiting: [Contender]) -> List<ProposalId> {
+  claim result.is_empty() == waiting.is_empty()
+  claim every at, contender in waiting {
+    if stands_out(waiting, at) {
+      every leader in result { leader == contender.id }
+    }
+  }
+
+  best = waiting.max_by(contender => contender.priority()) else return []
+  waiting.filter(contender => contender.priority() == best.priority()).map(leader => leader.id)
+}
+
+fn without(take waiting: List<Contender>, ranked: [ProposalId]) -> List<Contender> {
+  waiting.retain(contender => not ranked.has(contender.id))
+  for edit contender in waiting {
+    contender.blockers.retain(blocker => not ranked.has(blocker))
+  }
+
+  waiting
+}
+
+// The rest of this file proves the claim on `rank`. A proposal that beats all the others has no
+// blockers and the best record, so it's the only leader in the first round.
+
+spec fn is_unbeaten(margins: [Int]) -> Bool {
+  every lead in margins { lead >= 0 }
+}
+
+spec fn describes(contenders: [Contender], proposals: [ProposalId], margins: [List<Int>]) -> Bool {
+  contenders.size == proposals.size == margins.size and every at, contender in contenders {
+    contender.id == proposals[at]
+      and contender.record == record_of(margins[at])
+      and if is_unbeaten(margins[at]) { contender.blockers.is_empty() }
+  }
+}
+
+spec fn stands_out(contenders: [Contender], at: Int) -> Bool {
+  0 <= at < contenders.size and contenders[at].blockers.is_empty() and every other in contenders {
+    other.id == contenders[at].id or other.record < contenders[at].record
+  }
+}
+
+proof fn winner_stands_out(
+  ballots: [Ballot],
+  proposals: [ProposalId],
+  margins: [List<Int>],
+  contenders: [Contender],
+  at: Int,
+) {
+  require 0 <= at < proposals.size and beats_all(ballots, proposals, proposals[at])
+  require is_margin_table(margins, ballots, proposals) and describes(contenders, proposals, margins)
+  claim stands_out(contenders, at)
+
+  prove is_unbeaten(margins[at])
+  prove every other in 0..proposals.size {
+    proposals[other] == proposals[at] or record_of(margins[other]) < record_of(margins[at])
+  } by {
+    if proposals[other] != proposals[at] {
+      prove margins[other][at] < 0
+      has_worse_record(margins[other], margins[at])
+    }
+  }
+}
+
+proof fn has_worse_record(row: [Int], best: [Int]) {
+  require row.size == best.size and is_unbeaten(best)
+  require every at, lead in row {
+    if lead > 0 { best[at] > 0 }
+  }
+
+  claim record_of(row) <= record_of(best)
+  claim is_unbeaten(row) or record_of(row) < record_of(best)
+
+  if row.size > 0 { has_worse_record(row[..row.size - 1], best[..row.size - 1]) }
+}

@@ -1,0 +1,78 @@
+import random
+import ./ballot { Tier }
+import ./helpers { Marks, ballot_from, ballots_of, ids, letter }
+
+fn ranks(proposals: Str, ballots: Str) -> Text {
+  rank(ballots_of(ballots), ids(proposals)).map(it => "{it.rank}{letter(it.id)}").join(" ")
+}
+
+expect ranks("", "") == ""
+expect ranks("a", "a") == "1a"
+
+test "the proposal that beats all the others is first, though another has a better average tier" {
+  expect ranks("bca", "a>b>c a>b>c b>c>>>a") == "1a 2b 3c"
+}
+
+test "a skip by most of the judges doesn't sink a proposal" {
+  expect ranks("abc", "c>a>b a>b/c a>b/c") == "1c 2a 3b"
+}
+
+test "proposals that nothing separates share a rank" {
+  expect ranks("abcd", "a>bc>d a>bc>d a>b>d/c") == "1a 2b 2c 4d"
+}
+
+test "a circle is broken at its weakest link" {
+  // a beats b by 3, b beats c by 3, and c beats a by 1.
+  expect ranks("cba", "a>b>c a>b>c a>b>c b>c>a b>c>a c>a>b c>a>b") == "1a 2b 3c"
+}
+
+test "an even circle is a dead heat" {
+  expect ranks("abcd", "a>b>c>d b>c>a>d c>a>b>d") == "1a 1b 1c 4d"
+}
+
+test "of two that are level head to head, the better record goes first" {
+  expect ranks("bac", "a>c>b b>a>c") == "1a 2b 3c"
+}
+
+// A slow search for a chain of wins, each by at least `least` votes.
+fn leads_to(ballots: [Ballot], from: ProposalId, to: ProposalId, least: Int) -> Bool {
+  var reached: List<ProposalId> = [from]
+  for _ in 0..6 {
+    reached = ids("abcdef")
+      .filter(next => reached.any(it => it == next or margin(ballots, it, next) >= least))
+  }
+
+  reached.has(to)
+}
+
+fn expect_fair_ranking(ballots: [Ballot]) {
+  standings = rank(ballots, ids("abcdef"))
+  for winner in standings {
+    expect winner.rank == 1 + standings.count(other => other.rank < winner.rank)
+    for loser in standings {
+      lead = margin(ballots, winner.id, loser.id)
+
+      // A win is overruled only if it's the weakest link of a circle.
+      if lead > 0 and winner.rank >= loser.rank {
+        expect leads_to(ballots, loser.id, winner.id, lead)
+      }
+    }
+  }
+
+  // The order in which proposals and judges were entered gives nobody an edge.
+  backwards = rank(ballots.reversed(), ids("fedcba"))
+  expect standings.size == 6 and backwards.all(standing => standings.has(standing))
+}
+
+test "any ballots are ranked fairly" (marks: List<Marks>) {
+  expect_fair_ranking(marks.map(ballot_from))
+}
+
+test "so are full ballots, which make more circles" {
+  var dice = random.new(7)
+  for _ in 0..500 {
+    expect_fair_ranking(List.filled_by(7, _ => {
+      Ballot { marks: Map.of(ids("abcdef"), id => (id, :ranked(Tier.all[dice.below(5)]))) }
+    }))
+  }
+}
