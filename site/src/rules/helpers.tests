@@ -1,3 +1,4 @@
+import random
 import ./ballot { Ballot, Mark, ProposalId, Tier }
 
 // In tests, the proposals are called a, b, c and so on.
@@ -28,4 +29,12 @@ pub fn ballot_from(marks: Marks) -> Ballot {
   var ballot = Ballot {}
   for at, proposal in ids("abcdef") { ballot.place(proposal, marks[at]) }
   ballot
+}
+
+// Seven ballots that put each of a to f in a tier.
+pub fn random_ballots(seed: Int) -> List<Ballot> {
+  var dice = random.new(u64(seed))
+  List.filled_by(7, _ => {
+    Ballot { marks: Map.of(ids("abcdef"), each_id => (each_id, :ranked(Tier.all[dice.below(5)]))) }
+  })
 }

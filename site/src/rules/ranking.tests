@@ -1,6 +1,4 @@
-import random
-import ./ballot { Tier }
-import ./helpers { Marks, ballot_from, ballots_of, ids, letter }
+import ./helpers { Marks, ballot_from, ballots_of, ids, letter, random_ballots }
 
 fn ranks(proposals: Str, ballots: Str) -> Text {
   rank(ballots_of(ballots), ids(proposals)).map(it => "{it.rank}{letter(it.id)}").join(" ")
@@ -69,10 +67,5 @@ test "any ballots are ranked fairly" (marks: List<Marks>) {
 }
 
 test "so are full ballots, which make more circles" {
-  var dice = random.new(7)
-  for _ in 0..500 {
-    expect_fair_ranking(List.filled_by(7, _ => {
-      Ballot { marks: Map.of(ids("abcdef"), id => (id, :ranked(Tier.all[dice.below(5)]))) }
-    }))
-  }
+  for seed in 0..500 { expect_fair_ranking(random_ballots(seed)) }
 }
