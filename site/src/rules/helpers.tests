@@ -1,5 +1,6 @@
 import random
 import ./ballot { Ballot, Mark, ProposalId, Tier }
+import ./panel { Name, Panel, Proposal }
 
 // In tests, the proposals are called a, b, c and so on.
 pub fn id(letter: u8) -> ProposalId { ProposalId(Int(letter) - 96) }
@@ -37,4 +38,21 @@ pub fn random_ballots(seed: Int) -> List<Ballot> {
   List.filled_by(7, _ => {
     Ballot { marks: Map.of(ids("abcdef"), each_id => (each_id, :ranked(Tier.all[dice.below(5)]))) }
   })
+}
+
+const titles: List<Name> = ["Apiary", "Bakery", "Choir", "Dock", "Elms", "Ferry"]
+const judges: List<Name> = ["Ana", "Ben", "Cy", "Di", "Ed", "Flo", "Gus"]
+
+// Makes a panel in which each ballot has been handed in, and the discussion has begun if it can.
+pub fn panel_of(proposals: Str, ballots: Str, awards: Int = 2) -> Panel {
+  var made = Panel("test")
+  made.set_awards(awards)
+  for title in titles[..proposals.size] { _ = made.add_proposal(Proposal { title }) }
+  for at, ballot in ballots_of(ballots) {
+    judge = made.add_judge(judges[at]) else panic("the names differ")
+    made.hand_in(judge, ballot)
+  }
+
+  made.begin_discussion()
+  made
 }

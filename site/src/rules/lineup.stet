@@ -1,0 +1,82 @@
+// The order that the committee settles on: the computed ranking, and then the chair's moves.
+import ./ballot { Ballot, ProposalId }
+import ./ranking { Standing, beats_all, is_alone_in_first, rank }
+
+pub type Place = Int where it >= 1
+pub type Reason = Text where not it.is_blank(), "can't be blank"
+
+pub data Move { proposal: ProposalId, to: Place, reason: Reason }
+
+// `rank` is the computed one. A card loses it once the chair has moved it, and so leaves any dead
+// heat that it was in.
+pub data Entry { id: ProposalId, rank: Int? }
+
+// A proposal is `tied` if it's in a dead heat that has too few awards to go round.
+pub type Outcome = wins | tied | loses
+
+pub data Lineup { entries: List<Entry> }
+
+// A proposal that no judge put in a tier gets no rank at all, and not the last one.
+pub fn computed_ranking(ballots: [Ballot], proposals: [ProposalId]) -> List<Standing> {
+  claim every winner in proposals {
+    if is_ranked(ballots, winner) and beats_all(ballots, proposals, winner) {
+      is_alone_in_first(result, winner)
+    }
+  }
+
+  rank(ballots, proposals.filter(proposal => is_ranked(ballots, proposal)))
+}
+
+fn is_ranked(ballots: [Ballot], proposal: ProposalId) -> Bool {
+  ballots.any(ballot => ballot.ranks(proposal))
+}
+
+pub fn Lineup.new(standings: [Standing], moves: [Move]) -> Lineup {
+  var lineup = Lineup { entries: standings.map(it => Entry { id: it.id, rank: it.rank }) }
+  for move in moves { lineup.move(move.proposal, move.to) }
+  lineup
+}
+
+pub fn Lineup.move(edit self, proposal: ProposalId, to: Place) {
+  // The card lands where the chair put it, and the others keep their order.
+  spec others = (old @entries).filter(entry => entry.id != proposal)
+  spec at = min(to - 1, others.size)
+  claim @entries[at].id == proposal and @entries.without(at) == others
+
+  @entries.retain(entry => entry.id != proposal)
+  @entries.insert(min(to - 1, @entries.size), Entry { id: proposal, rank: none })
+}
+
+// Returns the first and last places that a proposal shares. They differ only in a dead heat.
+pub fn Lineup.places(self, proposal: ProposalId) -> (Int, Int)? {
+  claim every at, entry in @entries {
+    if entry.id == proposal { result is some((first, last)) and first <= at + 1 <= last }
+  }
+
+  own = try @entries.first_where(entry => entry.id == proposal)
+  first = try @entries.find_where(entry => entry.is_level_with(own))
+  last = try @entries.find_last_where(entry => entry.is_level_with(own))
+  (first + 1, last + 1)
+}
+
+fn Entry.is_level_with(self, other: Entry) -> Bool {
+  @id == other.id or (@rank is not none and @rank == other.rank)
+}
+
+pub fn Lineup.outcome(self, proposal: ProposalId, awards: Int) -> Outcome {
+  // Nothing below the line wins, so there are never more winners than awards.
+  claim every at, entry in @entries {
+    if entry.id == proposal and at >= awards { result != :wins }
+  }
+
+  claim every at, entry in @entries {
+    if entry.id == proposal and at < awards { result != :loses }
+  }
+
+  (first, last) = @places(proposal) else return :loses
+  if last <= awards { :wins } else if first <= awards { :tied } else { :loses }
+}
+
+pub fn Lineup.with_outcome(self, outcome: Outcome, awards: Int) -> List<ProposalId> {
+  @entries.map(entry => entry.id).filter(id => @outcome(id, awards) == outcome)
+}

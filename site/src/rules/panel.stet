@@ -1,0 +1,154 @@
+// All that a committee has entered. Everything else on the page is worked out from this.
+import json { Json }
+import unicode
+import ./ballot { Ballot, Mark, ProposalId }
+import ./lineup { Move }
+
+pub type JudgeId = distinct Int
+pub type Name = Text where not it.is_blank(), "can't be blank"
+pub type Awards = Int where it >= 1, "There has to be at least one award."
+
+// The ballots can change only in the first stage, and are counted only in the second.
+pub type Stage = ranking | discussion
+
+pub data Proposal { title: Name, detail: Text = "" }
+
+pub type Judge {
+  pub readonly name: Name,
+  pub readonly is_handed_in: Bool = false,
+  ballot: Ballot = Ballot {},
+}
+
+pub type Panel {
+  // Tells this panel from any other, so that it can't be given another's ballots.
+  pub readonly id: Text,
+  pub readonly title: Text = "",
+  pub readonly awards: Awards = 3,
+  pub readonly stage: Stage = :ranking,
+  pub readonly proposals: Map<ProposalId, Proposal>,
+  pub readonly judges: Map<JudgeId, Judge>,
+  pub readonly moves: List<Move> = [],
+  next_id: Int = 1,
+}
+  // An id is never used again, so a new proposal can't inherit the marks of one that was removed.
+  claim every id, _ in @proposals { Int(id) < @next_id }
+  claim every id, _ in @judges { Int(id) < @next_id }
+  claim @stage == :discussion or @moves.is_empty()
+  // Nothing that's done during the discussion changes a ballot.
+  claim every method {
+    if old @stage == :discussion { identical(@judges, old @judges) }
+  }
+
+pub Judge is Json
+pub Panel is Json
+
+pub fn Panel.new(id: Str) -> Panel { Panel { id, proposals: Map(), judges: Map() } }
+
+pub fn Panel.set_title(edit self, title: Str) { @title = title }
+
+pub fn Panel.set_awards(edit self, awards: Awards) { @awards = awards }
+
+fn is_same_name(one: Str, other: Str) -> Bool { unicode.name_key(one) == unicode.name_key(other) }
+
+// Returns none if the title is taken, or the discussion has begun.
+pub fn Panel.add_proposal(edit self, proposal: Proposal) -> ProposalId? {
+  is_taken = @proposals.any((_, other) => is_same_name(other.title, proposal.title))
+  if @stage != :ranking or is_taken { return none }
+  id = ProposalId(@next_id)
+  @next_id += 1
+  @proposals[id] = proposal
+  id
+}
+
+// Returns false if nothing could be changed, as when another proposal has that title.
+pub fn Panel.reword_proposal(edit self, id: ProposalId, proposal: Proposal) -> Bool {
+  is_taken = @proposals.any(
+    (other_id, other) => other_id != id and is_same_name(other.title, proposal.title)
+  )
+  if @stage != :ranking or is_taken or not @proposals.has(id) { return false }
+  @proposals[id] = proposal
+  true
+}
+
+pub fn Panel.remove_proposal(edit self, id: ProposalId) {
+  if @stage == :ranking { @proposals.retain((other, _) => other != id) }
+}
+
+// Returns none if the name is taken, or the discussion has begun.
+pub fn Panel.add_judge(edit self, name: Name) -> JudgeId? {
+  if @stage != :ranking or @judges.any((_, judge) => is_same_name(judge.name, name)) { return none }
+  id = JudgeId(@next_id)
+  @next_id += 1
+  @judges[id] = Judge { name }
+  id
+}
+
+pub fn Panel.remove_judge(edit self, id: JudgeId) {
+  if @stage == :ranking { @judges.retain((other, _) => other != id) }
+}
+
+// A judge's ballot can be looked at only while they're still filling it in.
+pub fn Panel.open_ballot(self, id: JudgeId) -> Ballot? {
+  judge = try @judges.get(id)
+  if @stage == :ranking and not judge.is_handed_in { judge.ballot } else { none }
+}
+
+pub fn Panel.mark(edit self, id: JudgeId, proposal: ProposalId, mark: Mark) {
+  claim every other, judge in old @judges {
+    if other != id or judge.is_handed_in { @judges.get(other) == judge }
+  }
+
+  if @stage != :ranking { return }
+  if edit @judges.get(id) is some(judge) {
+    if not judge.is_handed_in { judge.ballot.place(proposal, mark) }
+  }
+}
+
+pub fn Panel.hand_in(edit self, id: JudgeId, ballot: Ballot) {
+  claim every other, judge in old @judges { other == id or @judges.get(other) == judge }
+
+  if @stage != :ranking { return }
+  if edit @judges.get(id) is some(judge) {
+    judge.ballot = ballot
+    judge.is_handed_in = true
+  }
+}
+
+pub fn Panel.take_back(edit self, id: JudgeId) {
+  if @stage != :ranking { return }
+  if edit @judges.get(id) is some(judge) { judge.is_handed_in = false }
+}
+
+pub fn Panel.handed_in(self) -> Int { @judges.count((_, judge) => judge.is_handed_in) }
+
+// Returns the ballots that count, each with its judge's name.
+pub fn Panel.counted_ballots(self) -> List<(Text, Ballot)> {
+  // No result can be worked out while anyone may still be ranking.
+  claim if @stage == :ranking { result.is_empty() }
+
+  if @stage == :ranking { return [] }
+  @judges.values().filter(judge => judge.is_handed_in).map(judge => (judge.name, judge.ballot))
+}
+
+pub fn Panel.begin_discussion(edit self) {
+  if @handed_in() > 0 { @stage = :discussion }
+}
+
+// The chair's moves answered a ranking that may now change, so they're withdrawn.
+pub fn Panel.reopen_ballots(edit self) {
+  @moves.clear()
+  @stage = :ranking
+}
+
+pub fn Panel.add_move(edit self, move: Move) {
+  claim identical(self, Panel { ..old self, moves: @moves })
+  claim if @stage == :discussion { @moves == old @moves + [move] }
+
+  if @stage == :discussion { @moves.push(move) }
+}
+
+pub fn Panel.withdraw_move(edit self, at: Size) {
+  claim identical(self, Panel { ..old self, moves: @moves })
+
+  if at < @moves.size { _ = @moves.remove(at) }
+}

@@ -1,0 +1,58 @@
+import ./helpers { ballot_of, id, panel_of }
+
+const ana = JudgeId(3)
+
+// Has the proposals a and b, and a judge who hasn't started.
+fn fresh_panel() -> Panel {
+  var panel = panel_of("ab", "")
+  expect panel.add_judge("Ana") == ana
+  panel
+}
+
+test "a name or a title can't be used twice, however it's capitalized" {
+  var panel = fresh_panel()
+  expect panel.add_judge("ANA") is none
+  expect panel.add_proposal(Proposal { title: "apiary" }) is none
+  expect not panel.reword_proposal(id('b'), Proposal { title: "Apiary" })
+  expect panel.reword_proposal(id('a'), Proposal { title: "APIARY" })
+}
+
+test "a ballot that's handed in is hidden and fixed until it's taken back" {
+  var panel = fresh_panel()
+  panel.hand_in(ana, ballot_of("a>b"))
+  panel.mark(ana, id('a'), :skipped)
+  expect panel.open_ballot(ana) is none
+  panel.take_back(ana)
+  expect panel.open_ballot(ana) == ballot_of("a>b")
+}
+
+test "the discussion needs a ballot, and counts only those that were handed in" {
+  var panel = fresh_panel()
+  panel.mark(ana, id('a'), :ranked(:weak))
+  panel.begin_discussion()
+  expect panel.stage == :ranking
+
+  ben = panel.add_judge("Ben") else panic("the name is free")
+  panel.hand_in(ben, ballot_of("b>a"))
+  panel.begin_discussion()
+  expect panel.counted_ballots() == [("Ben", ballot_of("b>a"))]
+  expect panel.open_ballot(ana) is none
+}
+
+test "reopening the ballots withdraws the chair's moves" {
+  var panel = panel_of("ab", "a>b")
+  panel.add_move(Move { proposal: id('b'), to: 1, reason: "Urgent" })
+  expect panel.moves.size == 1
+  panel.reopen_ballots()
+  expect panel.moves.is_empty() and panel.handed_in() == 1
+}
+
+test "a saved panel reads back, unless it has been altered to break a rule" {
+  var panel = panel_of("ab", "a>b b/a")
+  panel.add_move(Move { proposal: id('b'), to: 1, reason: "Urgent" })
+  saved = json.encode(panel)
+  expect json.try_decode<Panel>(saved) == panel
+  expect json.try_decode<Panel>(saved.replace("Urgent", " ")) is none
+  expect json.try_decode<Panel>(saved.replace("discussion", "ranking")) is none
+  expect json.try_decode<Panel>(saved.replace(`"next_id":5`, `"next_id":2`)) is none
+}
