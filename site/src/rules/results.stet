@@ -1,0 +1,74 @@
+// What the combined board shows: the order, and where the judges disagree.
+import ./ballot { Ballot, ProposalId, Tier }
+import ./circles { Circle, find_circles }
+import ./lineup { Lineup, Outcome, computed_ranking }
+import ./panel { Panel }
+import ./ranking { Standing }
+import ./tally { Score, head_to_head }
+
+pub data Results {
+  ballots: List<Ballot>,
+  awards: Int,
+  standings: List<Standing>,
+  lineup: Lineup,
+  circles: List<Circle>,
+  // These are the proposals that no judge put in a tier, and that the chair hasn't placed.
+  unranked: List<ProposalId>,
+}
+
+pub fn Results.new(panel: Panel) -> Results {
+  ballots = panel.counted_ballots().map(((_, ballot)) => ballot)
+  standings = computed_ranking(ballots, panel.proposals.keys())
+  lineup = Lineup(standings, panel.moves)
+  circles = find_circles(ballots, standings)
+  unranked = panel.proposals.keys().filter(id => lineup.places(id) is none)
+  Results { ballots, awards: panel.awards, standings, lineup, circles, unranked }
+}
+
+pub fn Results.outcome(self, id: ProposalId) -> Outcome { @lineup.outcome(id, @awards) }
+
+pub fn Results.computed_rank(self, id: ProposalId) -> Int? {
+  @standings.first_where(standing => standing.id == id)?.rank
+}
+
+// `upper` is the one that's higher on the board. An award is at stake if the line between the
+// winners and the rest runs between the two, or through a dead heat that they're in.
+pub data CloseCall { upper: ProposalId, lower: ProposalId, score: Score, is_award_at_stake: Bool }
+
+// Lists the close calls that matter: first those with an award at stake, and then those between
+// neighbors on the board.
+pub fn Results.close_calls(self) -> List<CloseCall> {
+  order = @lineup.entries.map(entry => entry.id)
+  outcomes = order.map(id => @outcome(id))
+  var calls = List<CloseCall>()
+  for high, upper in order {
+    for low in high + 1..order.size {
+      is_award_at_stake = outcomes[high] != outcomes[low] or outcomes[high] == :tied
+      if not is_award_at_stake and low > high + 1 { continue }
+      score = head_to_head(@ballots, upper, order[low])
+      if score.is_close() {
+        calls.push(CloseCall { upper, lower: order[low], score, is_award_at_stake })
+      }
+    }
+  }
+
+  calls.sorted_by(call => not call.is_award_at_stake)
+}
+
+// How many judges put a proposal in each tier, from the strongest down, and how many put it in
+// none.
+pub data Spread { tiers: List<Int>, skips: Int }
+
+pub fn Results.spread(self, id: ProposalId) -> Spread {
+  Spread {
+    tiers: Tier.all.map(tier => @ballots.count(ballot => ballot.mark(id) == :ranked(tier))),
+    skips: @ballots.count(ballot => not ballot.ranks(id)),
+  }
+}
+
+// The judges are split if at least a third of those who ranked it are on each side of the middle.
+pub fn Spread.is_split(self) -> Bool {
+  middle = Int(Tier.middling)
+  smaller_side = min(@tiers[..middle].sum(), @tiers[middle + 1..].sum())
+  smaller_side > 0 and smaller_side * 3 >= @tiers.sum()
+}
