@@ -1,0 +1,16 @@
+// The panel that this browser keeps, and what's worked out from it.
+import storage
+import ./rules/ballot { ProposalId }
+import ./rules/results { Results }
+import ./rules/sample { sample_panel }
+
+// This area outlasts a crash of the browser, which would otherwise cost someone their ballot.
+live saved = storage.slot("panel", sample_panel(), area: :unsent)
+
+pub live panel = @saved.value
+pub live results = Results(@panel)
+pub live close_calls = @results.close_calls()
+
+pub fn title_of(id: ProposalId) -> Text { @panel.proposals.get(id)?.title else "" }
+
+pub fn detail_of(id: ProposalId) -> Text { @panel.proposals.get(id)?.detail else "" }

@@ -1,0 +1,19 @@
+.result-card {
+  display: grid;
+  flex: 1;
+  grid-template: 1fr auto / auto minmax(0, 1fr);
+  align-self: stretch;
+  gap: 0.3rem 0.45rem;
+  min-width: 0;
+}
+
+.place {
+  color: color-mix(in srgb, var(--tone) 70%, var(--foreground));
+  font: 700 1.15rem/1 var(--font-heading);
+  font-variant-numeric: lining-nums;
+}
+
+.card-foot { display: flex; flex-wrap: wrap; grid-column: 1 / -1; align-items: end; gap: 0.2rem }
+
+.spread-bars { display: flex; align-items: end; gap: 2px; height: 1.5rem; margin-inline-end: auto }
+.spread-bars i { width: 6px; min-height: 1px; border-radius: 2px 2px 0 0; background: var(--tone) }

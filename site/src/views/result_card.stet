@@ -1,0 +1,50 @@
+import icons { Icon }
+import ../rules/ballot { ProposalId, Tier }
+import ../rules/results { Spread }
+import ../session
+import ./words { place_text }
+
+pub view ResultCard(id: ProposalId) {
+  live spread = session.results.spread(id)
+
+  <div class="result-card">
+    <span class="place">{place_text(session.results.lineup, id)}</span>
+    <div class="card-text">
+      <strong>{session.title_of(id)}</strong>
+      <small>{session.detail_of(id)}</small>
+    </div>
+    <div class="card-foot">
+      <SpreadBars spread={@spread}/>
+      <Flags id={id} is_split={@spread.is_split()}/>
+    </div>
+  </div>
+}
+
+view Flags(id: ProposalId, is_split: Bool) {
+  if session.results.circles.any(circle => circle.has(id)) {
+    <span class="flag circle"><Icon name={icons.refresh_cw}/>"Circle"</span>
+  }
+  if session.close_calls.any(call => call.upper == id or call.lower == id) {
+    <span class="flag close"><Icon name={icons.scale}/>"Close"</span>
+  }
+  if is_split {
+    <span class="flag divided"><Icon name={icons.split}/>"Split"</span>
+  }
+}
+
+view SpreadBars(spread: Spread) {
+  live judges = max(1, spread.tiers.sum() + spread.skips)
+
+  <span class="spread-bars" role="img" aria-label={spread_text(spread)}>
+    for at, tier in Tier.all key tier {
+      <i class="tier-{tier.name}" style.height="{spread.tiers[at] * 100 / @judges}%"></i>
+    }
+  </span>
+}
+
+fn spread_text(spread: Spread) -> Text {
+  used = Tier.all.filter(tier => spread.tiers[Int(tier)] > 0)
+  var parts = used.map(tier => "{tier.label} {spread.tiers[Int(tier)]}")
+  if spread.skips > 0 { parts.push("Skipped {spread.skips}") }
+  parts.join(", ")
+}

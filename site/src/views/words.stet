@@ -1,0 +1,20 @@
+// Wording that several screens share.
+import ../rules/ballot { ProposalId }
+import ../rules/lineup { Lineup }
+import ../rules/tally { Score }
+
+// Gives "7" for a place, and "7=" for one that's shared.
+pub fn place_text(lineup: Lineup, id: ProposalId) -> Text {
+  (first, last) = lineup.places(id) else return "–"
+  if first == last { "{first}" } else { "{first}=" }
+}
+
+pub fn score_text(score: Score) -> Text { "{score.higher}–{score.lower}" }
+
+pub fn list_text(names: [Text], last_joint: Str = "and") -> Text {
+  if names.size < 2 { return names.join("") }
+  "{names[..names.size - 1].join(", ")} {last_joint} {names[names.size - 1]}"
+}
+
+expect list_text(["Ana"]) == "Ana"
+expect list_text(["Ana", "Ben", "Cy"], last_joint: "or") == "Ana, Ben or Cy"
