@@ -31,28 +31,23 @@ pub fn Results.computed_rank(self, id: ProposalId) -> Int? {
   @standings.first_where(standing => standing.id == id)?.rank
 }
 
-// `upper` is the one that's higher on the board. An award is at stake if the line between the
-// winners and the rest runs between the two, or through a dead heat that they're in.
-pub data CloseCall { upper: ProposalId, lower: ProposalId, score: Score, is_award_at_stake: Bool }
+// `upper` is the one that's higher on the board, and the score is from its side.
+pub data CloseCall { upper: ProposalId, lower: ProposalId, score: Score }
 
-// Lists the close calls that matter: first those with an award at stake, and then those between
-// neighbors on the board.
+// Nearly every card is close to its neighbors, so this lists only the pairs with an award at stake.
+// The winners' line runs between such a pair, or through a dead heat that one of them is in.
 pub fn Results.close_calls(self) -> List<CloseCall> {
-  order = @lineup.entries.map(entry => entry.id)
-  outcomes = order.map(id => @outcome(id))
+  order = @lineup.entries.map(entry => (entry.id, @outcome(entry.id)))
   var calls = List<CloseCall>()
-  for high, upper in order {
-    for low in high + 1..order.size {
-      is_award_at_stake = outcomes[high] != outcomes[low] or outcomes[high] == :tied
-      if not is_award_at_stake and low > high + 1 { continue }
-      score = head_to_head(@ballots, upper, order[low])
-      if score.is_close() {
-        calls.push(CloseCall { upper, lower: order[low], score, is_award_at_stake })
-      }
+  for at, (upper, upper_outcome) in order {
+    for (lower, lower_outcome) in order[at + 1..] {
+      if upper_outcome == :loses or lower_outcome == :wins { continue }
+      score = head_to_head(@ballots, upper, lower)
+      if score.is_close() { calls.push(CloseCall { upper, lower, score }) }
     }
   }
 
-  calls.sorted_by(call => not call.is_award_at_stake)
+  calls
 }
 
 // How many judges put a proposal in each tier, from the strongest down, and how many put it in
@@ -66,9 +61,9 @@ pub fn Results.spread(self, id: ProposalId) -> Spread {
   }
 }
 
-// The judges are split if at least a third of those who ranked it are on each side of the middle.
+// The judges are split if over a quarter of those who ranked it are on each side of the middle.
 pub fn Spread.is_split(self) -> Bool {
   middle = Int(Tier.middling)
   smaller_side = min(@tiers[..middle].sum(), @tiers[middle + 1..].sum())
-  smaller_side > 0 and smaller_side * 3 >= @tiers.sum()
+  smaller_side * 4 > @tiers.sum()
 }
