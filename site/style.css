@@ -14,7 +14,8 @@
   --chair: light-dark(#1c57b0, #93bcfa);
 }
 
-body { background: var(--paper) }
+html, body { background: var(--paper) }
+h1, h2, h3, p { margin: 0 }
 h1, h2, h3 { font-family: var(--font-heading); letter-spacing: -0.01em }
 .masthead, main { padding-inline: max(clamp(0.75rem, 2.5vw, 2rem), (100% - 92rem) / 2) }
 main { padding-block: 1.25rem 4rem }
@@ -37,6 +38,23 @@ main { padding-block: 1.25rem 4rem }
   font: 700 0.7rem/1.4 var(--font-sans);
   letter-spacing: 0.08em;
   text-transform: uppercase;
+}
+
+.with-aside { display: grid; grid-template-columns: minmax(0, 1fr) 23rem; align-items: start; gap: 1rem }
+
+.box {
+  display: grid;
+  grid-template-columns: minmax(0, 1fr);
+  align-content: start;
+  gap: 0.6rem;
+  padding: 0.9rem 1rem;
+  border: 1px solid var(--border);
+  border-radius: 0.75rem;
+  background: var(--surface);
+  overflow-wrap: anywhere;
+
+  > h3 { display: flex; align-items: center; gap: 0.4rem; color: var(--flag, inherit); font-size: 1.1rem }
+  > p { color: var(--muted-foreground); font-size: 0.825rem }
 }
 
 /* Tiers, on a ballot and on the combined board */
@@ -119,6 +137,10 @@ ul.cards {
   white-space: nowrap;
 
   svg { width: 0.75rem; height: 0.75rem }
+}
+
+@media (max-width: 62rem) {
+  .with-aside { grid-template-columns: minmax(0, 1fr) }
 }
 
 @media (max-width: 44rem) {

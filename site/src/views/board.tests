@@ -25,3 +25,31 @@ test "a card shows its tiers, and is flagged only where the judges disagree" {
   expect tab.attribute(css(bars), "aria-label") == "Strong 2, Weakest 1, Skipped 1"
   expect (tab.attribute(css("{bars} .tier-strong"), "style") else "").contains("50%")
 }
+
+test "a circle is drawn, with its scores and the win that was set aside" {
+  tab = open_panel(panel_of("abc", "a>b>c a>b>c a>b>c b>c>a b>c>a c>a>b c>a>b"))
+  expect tab.texts(css(".circle-link"))
+    == ["Apiary beats Bakery 5–2", "Bakery beats Choir 5–2", "Choir beats Apiary 4–3 (set aside)"]
+  expect tab.texts(css("figure text")) == ["1", "2", "3"]
+  expect tab.texts(css("figure .overruled text")) == ["3"]
+  expect tab.texts(css(".duel span")) == ["Apiary", "3–4", "Choir"]
+}
+
+test "a panel that agrees is told that there's nothing to argue about" {
+  tab = open_panel(panel_of("abc", "a>b>c a>b>c"))
+  expect tab.is_visible("There are none. No chain of wins leads back to where it began.")
+  expect tab.is_visible("No winner is within a vote of a proposal that missed out.")
+}
+
+test "a long list of close calls is folded" {
+  tab = open_panel(panel_of("abcdef", "a>b>c>d>ef"))
+  expect tab.count(css(".duel")) == 6
+  tab.click("Show all 8 close calls")
+  expect tab.count(css(".duel")) == 8
+}
+
+test "a proposal that every judge skipped is set apart, with no place" {
+  tab = open_panel(panel_of("abc", "b>c/a"))
+  expect tab.texts(css(".no-tier strong")) == ["Apiary"]
+  expect tab.texts(css(".place")) == ["1", "2", "–"]
+}

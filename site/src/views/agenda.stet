@@ -1,0 +1,62 @@
+// What the committee should talk about, shown beside the combined board.
+import icons { Icon }
+import ../rules/results { CloseCall }
+import ../session
+import ./circle_figure { CircleFigure }
+import ./words { score_text }
+
+const circles_at_first = 2
+const close_calls_at_first = 6
+
+pub view Circles() {
+  var shows_all = false
+  live circles = session.results.circles
+
+  <section class="box circle" aria-label="Circles">
+    <h3><Icon name={icons.refresh_cw}/>"Circles"</h3>
+    if @circles.is_empty() {
+      <p>"There are none. No chain of wins leads back to where it began."</p>
+    } else {
+      <p>"Each beats the next, so no order can honor them all. The narrowest win gives way."</p>
+    }
+    for at, circle in @circles if @shows_all or at < circles_at_first key at {
+      <CircleFigure circle={circle}/>
+    }
+    if @circles.size > circles_at_first {
+      <MoreButton is_open={edit @shows_all} all="{@circles.size} circles"/>
+    }
+  </section>
+}
+
+pub view CloseCalls() {
+  var shows_all = false
+
+  <section class="box close" aria-label="Close calls">
+    <h3><Icon name={icons.scale}/>"Close calls"</h3>
+    if session.close_calls.is_empty() {
+      <p>"No winner is within a vote of a proposal that missed out."</p>
+    } else {
+      <p>"These pairs are within one vote, and have an award at stake."</p>
+    }
+    for at, call in session.close_calls if @shows_all or at < close_calls_at_first key at {
+      <Duel call={call}/>
+    }
+    if session.close_calls.size > close_calls_at_first {
+      <MoreButton is_open={edit @shows_all} all="{session.close_calls.size} close calls"/>
+    }
+  </section>
+}
+
+view Duel(call: CloseCall) {
+  <div class="duel">
+    <span>{session.title_of(call.upper)}</span>
+    <span class="flag">{score_text(call.score)}</span>
+    <span>{session.title_of(call.lower)}</span>
+  </div>
+}
+
+view MoreButton(edit is_open: Bool, all: Str) {
+  <button class="ghost small" aria-expanded={@is_open} on.click={@is_open = not @is_open}>
+    if @is_open { "Show fewer" } else { "Show all {all}" }
+  </button>
+}
