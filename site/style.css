@@ -95,7 +95,10 @@ ul.cards {
   padding: 0.5rem;
   list-style: none;
 
+  .sortable-handle { position: absolute; inset: 0.2rem 0 auto auto; width: 1.5rem; min-width: 0; height: 1.75rem; min-height: 0; padding: 0 }
+
   > li {
+    position: relative;
     min-width: 0;
     padding: 0.5rem;
     border: 1px solid var(--border);
@@ -110,6 +113,7 @@ ul.cards {
   flex: 1;
   align-content: start;
   min-width: 0;
+  padding-inline-end: 0.9rem;
   line-height: 1.25;
   overflow-wrap: anywhere;
 

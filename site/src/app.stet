@@ -1,9 +1,13 @@
+import widgets/dialog
 import ./session
 import ./views/board { Board }
+import ./views/move_dialog { MoveDialog }
 
 view Page() {
   <header class="masthead">
     <hgroup><p>"Proposal Ranking Panel"</p><h1>{session.panel.title}</h1></hgroup>
   </header>
   <main><Board/></main>
+  <MoveDialog/>
+  <dialog.ConfirmDialog/>
 }

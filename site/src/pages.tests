@@ -1,6 +1,6 @@
 // Helpers for the page tests.
 import json
-import test_tabs { BrowserTab, open_tab }
+import test_tabs { BrowserTab, open_tab, wait }
 import ./rules/panel { Panel }
 
 pub fn open_panel(panel: Panel) -> BrowserTab {
@@ -8,4 +8,17 @@ pub fn open_panel(panel: Panel) -> BrowserTab {
   tab.store(:unsent, "panel", json.encode(panel))
   tab.reload()
   tab
+}
+
+// Drags a card with the mouse, and drops it at the start of a list.
+pub fn drop_on(tab: BrowserTab, card: Str, list: Str) {
+  tab.resize(1400, 1100)
+  tab.point_at(card, 5.0, 5.0)
+  tab.pointer_down()
+  tab.point_at(list, 30.0, 30.0)
+  wait(300ms)
+  tab.point_at(list, 20.0, 20.0)
+  wait(300ms)
+  tab.pointer_up()
+  wait(500ms)
 }

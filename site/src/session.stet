@@ -1,6 +1,7 @@
 // The panel that this browser keeps, and what's worked out from it.
 import storage
 import ./rules/ballot { ProposalId }
+import ./rules/lineup { Move }
 import ./rules/results { Results }
 import ./rules/sample { sample_panel }
 
@@ -14,3 +15,7 @@ pub live close_calls = @results.close_calls()
 pub fn title_of(id: ProposalId) -> Text { @panel.proposals.get(id)?.title else "" }
 
 pub fn detail_of(id: ProposalId) -> Text { @panel.proposals.get(id)?.detail else "" }
+
+pub fn add_move(move: Move) { @saved.change(it => it.add_move(move)) }
+
+pub fn withdraw_move(at: Size, move: Move) { @saved.change(it => it.withdraw_move(at, move)) }

@@ -14,3 +14,20 @@ pub fn bands_of(lineup: Lineup, awards: Int) -> List<List<ProposalId>> {
   for at, entry in lineup.entries { bands[min(at / awards, Int(Band.rest))].push(entry.id) }
   bands
 }
+
+// Returns the place for a card that's dropped in a band, after `index` other cards. The bands have
+// fixed sizes, so a card that's dropped at the very edge of one is kept inside it.
+pub fn place_of_drop(from: Band, to: Band, index: Int, awards: Int) -> Int {
+  first = Int(to) * awards + 1
+
+  // A card that comes from a higher band leaves a gap there, and the others move up to fill it.
+  place = max(first, first + index - Int(Int(from) < Int(to)))
+  if to == :rest { place } else { min(place, first + awards - 1) }
+}
+
+expect place_of_drop(:winners, :winners, 1, 3) == 2
+expect place_of_drop(:rest, :winners, 3, 3) == 3
+expect place_of_drop(:rest, :reserves, 1, 3) == 5
+expect place_of_drop(:winners, :reserves, 0, 3) == 4
+expect place_of_drop(:winners, :reserves, 2, 3) == 5
+expect place_of_drop(:winners, :rest, 5, 3) == 11

@@ -80,3 +80,16 @@ pub fn Lineup.outcome(self, proposal: ProposalId, awards: Int) -> Outcome {
 pub fn Lineup.with_outcome(self, outcome: Outcome, awards: Int) -> List<ProposalId> {
   @entries.map(entry => entry.id).filter(id => @outcome(id, awards) == outcome)
 }
+
+// Lists the proposals whose outcome a move would change, each with its new one.
+pub fn Lineup.changes_if_moved(
+  self,
+  proposal: ProposalId,
+  to: Place,
+  awards: Int,
+) -> List<(ProposalId, Outcome)> {
+  var moved = copy self
+  moved.move(proposal, to)
+  outcomes = moved.entries.map(entry => (entry.id, moved.outcome(entry.id, awards)))
+  outcomes.filter(((id, outcome)) => outcome != @outcome(id, awards))
+}

@@ -147,8 +147,9 @@ pub fn Panel.add_move(edit self, move: Move) {
   if @stage == :discussion { @moves.push(move) }
 }
 
-pub fn Panel.withdraw_move(edit self, at: Size) {
+// The move is named as well as its position, in case another tab has changed the list meanwhile.
+pub fn Panel.withdraw_move(edit self, at: Size, move: Move) {
   claim identical(self, Panel { ..old self, moves: @moves })
 
-  if at < @moves.size { _ = @moves.remove(at) }
+  if @moves.get(at) == move { _ = @moves.remove(at) }
 }

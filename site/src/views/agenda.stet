@@ -1,5 +1,7 @@
 // What the committee should talk about, shown beside the combined board.
 import icons { Icon }
+import widgets/dialog
+import ../rules/lineup { Move }
 import ../rules/results { CloseCall }
 import ../session
 import ./circle_figure { CircleFigure }
@@ -7,6 +9,43 @@ import ./words { score_text }
 
 const circles_at_first = 2
 const close_calls_at_first = 6
+
+pub view Moves() {
+  <section class="box chair" aria-label="The chair's moves" tabindex="-1">
+    <h3><Icon name={icons.gavel}/>"The chair's moves"</h3>
+    if session.panel.moves.is_empty() {
+      <p>"None so far. Drag a card to move it, and give a reason."</p>
+    }
+    for at, move in session.panel.moves key at {
+      <div class="move">
+        <div>
+          <p><b>{session.title_of(move.proposal)}</b> " to place {move.to}"</p>
+          <p class="muted">{move.reason}</p>
+        </div>
+        <button
+          class="ghost small"
+          aria-label="Withdraw move {at + 1}"
+          on.click={withdraw(at, move)}
+        >
+          "Withdraw"
+        </button>
+      </div>
+    }
+  </section>
+}
+
+action withdraw(at: Size, move: Move) {
+  skip if running
+
+  question = "Withdraw the move of {session.title_of(move.proposal)}?"
+  if await dialog.confirm(
+    question,
+    detail: "Its reason is taken off the record too.",
+    accept: "Withdraw it",
+  ) {
+    session.withdraw_move(at, move)
+  }
+}
 
 pub view Circles() {
   var shows_all = false

@@ -1,35 +1,51 @@
 // The combined board, which the committee looks at together.
-import ../rules/bands { Band, bands_of }
+import extra/sortable
+import ../rules/ballot { ProposalId }
+import ../rules/bands { Band, bands_of, place_of_drop }
 import ../session
-import ./agenda { Circles, CloseCalls }
+import ./agenda { Circles, CloseCalls, Moves }
+import ./move_dialog { ask_to_move }
 import ./result_card { ResultCard }
 
 pub view Board() {
   <div class="with-aside">
-    <Bands/>
-    <aside class="stack"><Circles/><CloseCalls/></aside>
+    <div class="tiers"><Bands/><Unranked/></div>
+    <aside class="stack"><Moves/><Circles/><CloseCalls/></aside>
   </div>
 }
 
 view Bands() {
   live bands = bands_of(session.results.lineup, session.panel.awards)
+  live board = sortable.board(
+    @bands,
+    id => id,
+    id => session.title_of(id),
+    flow: :across,
+    on.move: ask_about(value),
+  )
 
-  <div class="tiers">
-    for at, band in Band.all key band {
-      <section class="tier band-{band.name}">
-        <h3>{band.label}</h3>
-        <ul class="cards">
-          for id in @bands[at] { <li><ResultCard id={id}/></li> }
-        </ul>
-      </section>
-    }
-    if not session.results.unranked.is_empty() {
-      <section class="tier no-tier">
-        <h3>"Unranked" <small>"No judge put these in a tier"</small></h3>
-        <ul class="cards">
-          for id in session.results.unranked { <li><ResultCard id={id}/></li> }
-        </ul>
-      </section>
-    }
-  </div>
+  for at, band in Band.all if not @bands[at].is_empty() key band {
+    <section class="tier band-{band.name}">
+      <h3>{band.label}</h3>
+      <sortable.Column board={@board} index={at} label={band.label} class="cards">
+        view row(id) { <ResultCard id={id}/> }
+      </sortable.Column>
+    </section>
+  }
+}
+
+fn ask_about(drop: sortable.Move<ProposalId>) {
+  (from, to) = (Band.all[drop.from.list], Band.all[drop.to.list])
+  ask_to_move(drop.id, place_of_drop(from, to, drop.to.index, session.panel.awards))
+}
+
+view Unranked() {
+  if not session.results.unranked.is_empty() {
+    <section class="tier no-tier">
+      <h3>"Unranked" <small>"In no judge's tiers"</small></h3>
+      <ul class="cards">
+        for id in session.results.unranked { <li><ResultCard id={id}/></li> }
+      </ul>
+    </section>
+  }
 }

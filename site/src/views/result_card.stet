@@ -2,7 +2,7 @@ import icons { Icon }
 import ../rules/ballot { ProposalId, Tier }
 import ../rules/results { Spread }
 import ../session
-import ./words { place_text }
+import ./words { moved_text, place_text }
 
 pub view ResultCard(id: ProposalId) {
   live spread = session.results.spread(id)
@@ -21,6 +21,14 @@ pub view ResultCard(id: ProposalId) {
 }
 
 view Flags(id: ProposalId, is_split: Bool) {
+  if session.panel.moves.any(move => move.proposal == id) {
+    <span class="flag chair">
+      <Icon name={icons.gavel}/>{moved_text(session.results.computed_rank(id))}
+    </span>
+  }
+  if session.results.outcome(id) == :tied {
+    <span class="flag divided"><Icon name={icons.equal}/>"Dead heat"</span>
+  }
   if session.results.circles.any(circle => circle.has(id)) {
     <span class="flag circle"><Icon name={icons.refresh_cw}/>"Circle"</span>
   }

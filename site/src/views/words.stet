@@ -9,6 +9,10 @@ pub fn place_text(lineup: Lineup, id: ProposalId) -> Text {
   if first == last { "{first}" } else { "{first}=" }
 }
 
+pub fn moved_text(computed_rank: Int?) -> Text {
+  if computed_rank is some(rank) { "Moved from {rank}" } else { "Added by the chair" }
+}
+
 pub fn score_text(score: Score) -> Text { "{score.higher}–{score.lower}" }
 
 pub fn list_text(names: [Text], last_joint: Str = "and") -> Text {

@@ -1,0 +1,58 @@
+import json
+import test_tabs { BrowserTab, css }
+import ../pages { drop_on, open_panel }
+import ../rules/helpers { panel_of }
+import ../rules/panel { Panel }
+
+with test_tabs
+
+const agreed = "a>b>c>d a>b>c>d"
+
+fn order(tab: BrowserTab) -> Text { tab.texts(css(".result-card strong")).join(" ") }
+
+fn drag_dock_to_the_top(tab: BrowserTab) {
+  drop_on(tab, css(".result-card strong", text: "Dock"), css(".band-winners .cards"))
+}
+
+test "a dragged card moves once it has a reason, and the ballots stay as they were" {
+  tab = open_panel(panel_of("abcd", agreed))
+  drag_dock_to_the_top(tab)
+  expect tab.value("New place") == "1"
+  expect tab.texts(css(".consequences p")) == ["Dock would win an award.", "Bakery would miss out."]
+  tab.type("Reason", "  ")
+  expect tab.is_disabled("Move it")
+  tab.type("Reason", "It's falling down")
+  tab.click("Move it")
+  tab.reload()
+  expect order(tab) == "Dock Apiary Bakery Choir"
+  expect tab.texts(css(".result-card .chair")) == ["Moved from 4"]
+  expect tab.texts(css(".move p")) == ["Dock to place 1", "It's falling down"]
+  saved = json.decode<Panel>(tab.stored(:unsent, "panel") else "")
+  expect saved.moves.size == 1 and saved.judges == panel_of("abcd", agreed).judges
+
+  tab.click("Withdraw move 1")
+  tab.click("Withdraw it")
+  expect order(tab) == "Apiary Bakery Choir Dock"
+}
+
+test "a move that's canceled leaves nothing behind" {
+  tab = open_panel(panel_of("abcd", agreed))
+  drag_dock_to_the_top(tab)
+  tab.type("Reason", "Half a thought")
+  tab.type("New place", "5")
+  expect tab.is_visible("Choose a place from 1 to 4.") and tab.is_disabled("Move it")
+  tab.press("escape")
+  expect order(tab) == "Apiary Bakery Choir Dock"
+  drag_dock_to_the_top(tab)
+  expect tab.value("Reason") == ""
+}
+
+test "the question goes if another tab reopens the ballots" {
+  var panel = panel_of("abcd", agreed)
+  tab = open_panel(panel)
+  drag_dock_to_the_top(tab)
+  expect tab.is_visible("Move it")
+  panel.reopen_ballots()
+  tab.store(:unsent, "panel", json.encode(panel))
+  expect not tab.is_visible("Move it")
+}
