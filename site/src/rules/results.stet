@@ -31,6 +31,12 @@ pub fn Results.computed_rank(self, id: ProposalId) -> Int? {
   @standings.first_where(standing => standing.id == id)?.rank
 }
 
+// Returns a proposal's score against each of the others on the board, in order.
+pub fn Results.scores_of(self, id: ProposalId) -> List<(ProposalId, Score)> {
+  rivals = @lineup.entries.filter(entry => entry.id != id)
+  rivals.map(rival => (rival.id, head_to_head(@ballots, id, rival.id)))
+}
+
 // `upper` is the one that's higher on the board, and the score is from its side.
 pub data CloseCall { upper: ProposalId, lower: ProposalId, score: Score }
 

@@ -17,7 +17,7 @@ fn drag_dock_to_the_top(tab: BrowserTab) {
 test "a dragged card moves once it has a reason, and the ballots stay as they were" {
   tab = open_panel(panel_of("abcd", agreed))
   drag_dock_to_the_top(tab)
-  expect tab.value("New place") == "1"
+  expect tab.count(css("dialog")) == 1 and tab.value("New place") == "1"
   expect tab.texts(css(".consequences p")) == ["Dock would win an award.", "Bakery would miss out."]
   tab.type("Reason", "  ")
   expect tab.is_disabled("Move it")

@@ -14,6 +14,7 @@
 }
 
 .card-foot { display: flex; flex-wrap: wrap; grid-column: 1 / -1; align-items: end; gap: 0.2rem }
+.card-foot button { width: auto; margin-inline-end: auto }
 
-.spread-bars { display: flex; align-items: end; gap: 2px; height: 1.5rem; margin-inline-end: auto }
+.spread-bars { display: flex; align-items: end; gap: 2px; height: 1.5rem }
 .spread-bars i { width: 6px; min-height: 1px; border-radius: 2px 2px 0 0; background: var(--tone) }

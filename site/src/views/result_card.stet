@@ -2,19 +2,27 @@ import icons { Icon }
 import ../rules/ballot { ProposalId, Tier }
 import ../rules/results { Spread }
 import ../session
+import ./details { show_details }
 import ./words { moved_text, place_text }
 
 pub view ResultCard(id: ProposalId) {
   live spread = session.results.spread(id)
 
-  <div class="result-card">
+  // A click anywhere on the card opens its details. The button is there for the keyboard.
+  <div class="result-card" on.click={show_details(id)}>
     <span class="place">{place_text(session.results.lineup, id)}</span>
     <div class="card-text">
       <strong>{session.title_of(id)}</strong>
       <small>{session.detail_of(id)}</small>
     </div>
     <div class="card-foot">
-      <SpreadBars spread={@spread}/>
+      <button
+        class="plain"
+        aria-label="Details of {session.title_of(id)}"
+        data-tip={spread_text(@spread)}
+      >
+        <SpreadBars spread={@spread}/>
+      </button>
       <Flags id={id} is_split={@spread.is_split()}/>
     </div>
   </div>

@@ -1,0 +1,29 @@
+import test_tabs { css }
+import ../pages { open_panel }
+import ../rules/helpers { panel_of }
+
+with test_tabs
+
+test "the sheet gives a proposal's tiers and each of its results" {
+  tab = open_panel(panel_of("abcde", "a>bd>c/e a>b>c/de a>c>e/bd"))
+  tab.click("Details of Bakery")
+  expect tab.texts(css(".spread dd")) == ["0", "2", "0", "0", "0", "1"]
+  expect tab.is_visible("It has 1 win and 1 loss.")
+  expect tab.texts(css("tbody td")).filter(text => not text.is_empty()) == [
+    "Apiary", "Lost", "0–2", "Dock", "Level", "0–0, close", "Choir", "Won", "2–0", "Elms",
+    "Not compared", "0–0",
+  ]
+}
+
+test "the chair can settle a dead heat from the sheet" {
+  tab = open_panel(panel_of("abc", "a>bc"))
+  expect tab.count(css(".flag", text: "Dead heat")) == 2
+  tab.click("Details of Bakery")
+  tab.click("Move…")
+  expect tab.texts(css(".consequences p"))
+    == ["Bakery would win an award.", "Choir would miss out."]
+  tab.type("Reason", "Show of hands")
+  tab.press("enter")
+  expect tab.count(css(".flag", text: "Dead heat")) == 0
+  expect tab.texts(css(".place")) == ["1", "2", "3"]
+}
