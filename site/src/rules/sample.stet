@@ -13,18 +13,18 @@ const rows: List<(Name, Text, Text)> = [
   ("After-School Kitchen", "Mill Lane School", "1212111"),
   ("Night Market Pilot", "Traders' Guild", "324252-"),
   ("Library of Things", "Friends of the Library", "1111111"),
-  ("Chess Tables", "Park Regulars", "4344424"),
+  ("Chess Tables", "Park Regulars", "4444324"),
   ("Town Mascot", "Visitor Center", "555455-"),
   ("Poetry on Buses", "Writers' Circle", "3435535"),
   ("Seed Exchange", "Allotment Society", "3233332"),
   ("Welcome Arch", "High Street Forum", "5555335"),
   ("Winter Warm Rooms", "St. Anne's Hall", "1112212"),
-  ("Underpass Mural", "Youth Arts", "2354434"),
+  ("Underpass Mural", "Youth Arts", "2354435"),
   ("Heritage Plaques", "History Society", "4454443"),
   ("Rooftop Beehives", "Beekeepers", "3244324"),
   ("Outdoor Cinema", "Film Club", "3343343"),
-  ("Repair Café", "The Fixers", "22--231"),
-  ("Pop-Up Planetarium", "Stargazers", "3334552"),
+  ("Repair Café", "The Fixers", "32--132"),
+  ("Pop-Up Planetarium", "Stargazers", "3334553"),
   ("Oral History Booth", "Town Museum", "3353324"),
   ("Rain Gardens", "River Trust", "333-332"),
   ("Bike Bus to School", "Parents' Council", "3212323"),
@@ -34,9 +34,9 @@ const rows: List<(Name, Text, Text)> = [
   ("Dog Park Fountain", "Morning Walkers", "3343534"),
   ("Sign Language Club", "Deaf Association", "23-34-4"),
   ("Free Swim Lessons", "Lido Trust", "1322212"),
-  ("Step-Free Shopfronts", "Access Group", "2123321"),
+  ("Step-Free Shopfronts", "Access Group", "3124221"),
   ("Phone Help Desk", "Seniors' Network", "3233223"),
-  ("Skate Bowl", "Youth Council", "4411113"),
+  ("Skate Bowl", "Youth Council", "4412113"),
   ("Street Defibrillators", "First Responders", "222-112"),
   ("Community Fridge", "Food Share", "1111211"),
 ]

@@ -9,9 +9,10 @@ test "a first visit shows the sample's winners" {
   tab = open_tab("/")
   expect tab.texts(css(".band-winners strong")) == [
     "Library of Things", "Community Fridge", "After-School Kitchen", "Winter Warm Rooms",
-    "Street Defibrillators", "Free Swim Lessons", "Repair Café", "Step-Free Shopfronts",
+    "Street Defibrillators", "Free Swim Lessons", "Step-Free Shopfronts", "Repair Café",
   ]
-  expect tab.texts(css(".band-winners .place")) == ["1", "2", "3", "4", "5", "6", "7=", "7="]
+  expect tab.texts(css(".band-winners .place")) == ["1", "2", "3", "4", "5", "6", "7", "8"]
+  expect tab.count(css(".place", text: "26=")) == 2
   expect tab.count(css(".band-reserves .result-card")) == 8
   expect tab.count(css(".band-rest .result-card")) == 14
   expect tab.count(css(".result-card .circle")) == 6
