@@ -1,0 +1,14 @@
+// Which of the panel's screens is showing.
+import storage
+
+pub table Screen | label: Str {
+  board          | "Board"
+  pairs          | "Pairs"
+}
+
+// Each tab keeps its own, so that one can be on a projector while the chair works in another.
+live chosen = storage.slot<Text>("screen", "", area: :tab)
+
+pub live current = Screen.from_name(@chosen.value) else :board
+
+pub fn go_to(screen: Screen) { @chosen.set(screen.name) }

@@ -1,0 +1,14 @@
+import test_tabs { css, role }
+import ../pages { open_panel }
+import ../rules/helpers { panel_of }
+
+test "each square has its row's lead over its column" with test_tabs {
+  tab = open_panel(panel_of("abc", "b>a/c b>a/c ab/c a>c/b"))
+  tab.click(role(:tab, "Pairs"))
+  expect tab.texts(css(".heat-row button")) == ["1 Bakery", "2 Apiary", "3 Choir"]
+  expect tab.texts(css(".cell")) == ["2", "·", "-2", "1", "·", "-1"]
+  expect tab.texts(css(".won")) == ["2", "1"] and tab.texts(css(".lost")) == ["-2", "-1"]
+  expect tab.texts(css(".last-winner button")) == ["2 Apiary"]
+  expect tab.attribute(css(".cell", text: "-2"), "data-tip")
+    == "Apiary loses to Bakery 0–2, with 1 tie"
+}
