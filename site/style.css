@@ -40,6 +40,10 @@ main { padding-block: 1.25rem 4rem }
   text-transform: uppercase;
 }
 
+.intro { display: flex; flex-wrap: wrap; align-items: center; gap: 0.5rem }
+.intro hgroup { display: grid; flex: 1 1 20rem; gap: 0.1rem; min-width: 0; overflow-wrap: anywhere }
+.intro h2 { font-size: 1.5rem }
+
 .with-aside { display: grid; grid-template-columns: minmax(0, 1fr) 23rem; align-items: start; gap: 1rem }
 
 .box {
@@ -151,4 +155,9 @@ ul.cards {
   .tier { grid-template-columns: minmax(0, 1fr) }
   .tier > h3 { display: flex; justify-content: space-between; padding-block: 0.4rem; border-radius: 0.75rem 0.75rem 0 0 }
   ul.cards { --card-width: 9.5rem }
+}
+
+@media print {
+  html, body { background: none }
+  button, [role="tablist"] { display: none }
 }

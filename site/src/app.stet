@@ -5,6 +5,7 @@ import ./screens { Screen }
 import ./session
 import ./views/board { Board }
 import ./views/details { DetailsSheet }
+import ./views/final_list { FinalList }
 import ./views/move_dialog { MoveDialog }
 import ./views/pairs { Pairs }
 
@@ -36,5 +37,6 @@ view CurrentScreen() {
   match screens.current {
     :board => <Board/>
     :pairs => <Pairs/>
+    :final_list => <FinalList/>
   }
 }

@@ -4,6 +4,7 @@ import storage
 pub table Screen | label: Str {
   board          | "Board"
   pairs          | "Pairs"
+  final_list     | "Final list"
 }
 
 // Each tab keeps its own, so that one can be on a projector while the chair works in another.

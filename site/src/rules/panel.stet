@@ -34,6 +34,7 @@ pub type Panel {
   claim every id, _ in @proposals { Int(id) < @next_id }
   claim every id, _ in @judges { Int(id) < @next_id }
   claim @stage == :discussion or @moves.is_empty()
+  claim every move in @moves { @proposals.has(move.proposal) }
   // Nothing that's done during the discussion changes a ballot.
   claim every method {
     if old @stage == :discussion { identical(@judges, old @judges) }
@@ -142,9 +143,9 @@ pub fn Panel.reopen_ballots(edit self) {
 
 pub fn Panel.add_move(edit self, move: Move) {
   claim identical(self, Panel { ..old self, moves: @moves })
-  claim if @stage == :discussion { @moves == old @moves + [move] }
+  claim if @stage == :discussion and @proposals.has(move.proposal) { @moves == old @moves + [move] }
 
-  if @stage == :discussion { @moves.push(move) }
+  if @stage == :discussion and @proposals.has(move.proposal) { @moves.push(move) }
 }
 
 // The move is named as well as its position, in case another tab has changed the list meanwhile.

@@ -1,0 +1,107 @@
+// The final list, with a recount for each judge.
+import browser
+import icons { Icon }
+import extra/data_table
+import ../rules/lineup { Outcome }
+import ../session
+import ./report { Line, outcome_text, report, spreadsheet }
+import ./words { list_text }
+
+pub view FinalList() {
+  live lines = report(session.panel, session.results)
+  live winners = @lines.filter(line => line.outcome == :wins)
+  live tied = @lines.filter(line => line.outcome == :tied)
+
+  <div class="stack">
+    <header class="intro">
+      <hgroup>
+        <h2>{headline(@winners)}</h2>
+        <p>"Each judge's column is a recount without their ballot, and with the chair's moves."</p>
+      </hgroup>
+      <button on.click={Files.download(File([spreadsheet(@lines)], "final-list.csv"))}>
+        <Icon name={icons.download}/>"Download CSV"
+      </button>
+      <button on.click={Window.print()}><Icon name={icons.printer}/>"Print"</button>
+    </header>
+    if not @tied.is_empty() {
+      left = session.panel.awards - @winners.size
+      <p class="alert warning">
+        "{list_text(@tied.map(line => line.title))} are level, with {left.with_noun("award", "awards")} left. The chair can settle it with a move."
+      </p>
+    }
+    <Lines title="Winners" lines={@winners}/>
+    <Lines title="Still to settle" lines={@tied}/>
+    <Lines title="No award" lines={@lines.filter(line => line.outcome == :loses)}/>
+    <Lines title="Unranked" lines={@lines.filter(line => line.outcome is none)}/>
+  </div>
+}
+
+fn headline(winners: [Line]) -> Text {
+  if winners.is_empty() { return "There are no winners yet" }
+  fragile = winners.count(line => line.is_fragile)
+  if fragile == 0 { return "No winner depends on a single judge" }
+  verb = if fragile == 1 { "depends" } else { "depend" }
+  "{fragile} of {winners.size.with_noun("winner", "winners")} {verb} on a single judge"
+}
+
+// A judge's column is named by its position among the recounts.
+fn columns_for(judges: [Text]) -> List<data_table.Column> {
+  var columns: List<data_table.Column> = [
+    data_table.column("title", "Proposal", sortable: false, width: 340, cell_class: "wrap"),
+    data_table.column("finding", "Finding", sortable: false, width: 280, cell_class: "wrap"),
+  ]
+  for at, name in judges {
+    columns.push(
+      data_table.column("{at}", name, width: 76, cell_class: "wide-only", has_data: false)
+    )
+  }
+
+  columns
+}
+
+view Lines(title: Str, lines: List<Line>) {
+  live columns = columns_for(session.panel.counted_ballots().map(((name, _)) => name))
+  live table = data_table.table(lines, line => "{line.id}", @columns, is_paged: false)
+
+  if not lines.is_empty() {
+    <section class="box" aria-label={title}>
+      <h3>{title}</h3>
+      <data_table.Table table={@table} label={title}>
+        view cell(line, field) { <Cell line={line} field={field}/> }
+      </data_table.Table>
+    </section>
+  }
+}
+
+view Cell(line: Line, field: Str) {
+  if field.to_int() is some(judge) {
+    if line.recounts.get(judge) is some(outcome) {
+      <Recount outcome={outcome} differs={line.outcome != outcome}/>
+    }
+  } else if field == "finding" {
+    <span class="finding" class.fragile={line.is_fragile}>{line.finding}</span>
+  } else {
+    <div class="entry">
+      <b>{line.place}</b>
+      <div>
+        <strong>{line.title}</strong> " " <small class="muted">{line.detail}</small>
+        if not line.chairs_note.is_empty() { <p class="chairs-note">{line.chairs_note}</p> }
+      </div>
+    </div>
+  }
+}
+
+view Recount(outcome: Outcome, differs: Bool) {
+  <span
+    class="recount recount-{outcome.name}"
+    class.differs={differs}
+    role="img"
+    aria-label={outcome_text(outcome)}
+  >
+    match outcome {
+      :wins => if differs { "In" } else { "✓" }
+      :tied => "Tie"
+      :loses => if differs { "Out" } else { "·" }
+    }
+  </span>
+}

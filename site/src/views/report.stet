@@ -1,0 +1,103 @@
+// The final list in words. The screen and the spreadsheet are both made from these lines.
+import csv
+import fields
+import ../rules/ballot { ProposalId }
+import ../rules/lineup { Outcome }
+import ../rules/panel { Panel }
+import ../rules/results { Results }
+import ../rules/verdicts { Verdict, verdicts_of }
+import ./words { list_text, moved_text, place_text }
+
+pub data Line {
+  id: Int,
+  place: Text,
+  title: Text,
+  detail: Text,
+  // This is none for a proposal that nobody ranked.
+  outcome: Outcome? = none,
+  recounts: List<Outcome> = [],
+  is_fragile: Bool = false,
+  finding: Text = "No judge ranked it",
+  chairs_note: Text = "",
+}
+
+pub Line is fields.Fields
+
+pub fn report(panel: Panel, results: Results) -> List<Line> {
+  ranked = verdicts_of(panel).map(verdict => Line {
+    ..plain_line(panel, results, verdict.id),
+    outcome: verdict.outcome,
+    recounts: verdict.recounts.map(((_, outcome)) => outcome),
+    is_fragile: not verdict.depends_on().is_empty(),
+    finding: finding(verdict),
+    chairs_note: chairs_note(panel, results, verdict.id),
+  })
+
+  ranked + results.unranked.map(id => plain_line(panel, results, id))
+}
+
+fn plain_line(panel: Panel, results: Results, id: ProposalId) -> Line {
+  proposal = panel.proposals.get(id) else panic("the results are this panel's")
+  Line {
+    id: Int(id),
+    place: place_text(results.lineup, id),
+    title: proposal.title,
+    detail: proposal.detail,
+  }
+}
+
+fn finding(verdict: Verdict) -> Text {
+  judges = verdict.depends_on()
+  if verdict.outcome == :wins {
+    return if judges.is_empty() {
+      "Wins without any one judge"
+    } else {
+      "Depends on {list_text(judges, last_joint: "and on")}"
+    }
+  }
+
+  var parts = List<Text>()
+  for other in Outcome.all {
+    absent = verdict.recounts.filter(((_, outcome)) => outcome == other).map(((judge, _)) => judge)
+    if other == verdict.outcome or absent.is_empty() { continue }
+    parts.push("{outcome_text(other)} without {list_text(absent, last_joint: "or")}")
+  }
+
+  parts.join(". ")
+}
+
+fn chairs_note(panel: Panel, results: Results, id: ProposalId) -> Text {
+  reasons = panel.moves.filter(move => move.proposal == id).map(move => "“{move.reason}”")
+  if reasons.is_empty() {
+    ""
+  } else {
+    "{moved_text(results.computed_rank(id))}: {reasons.join(", then ")}"
+  }
+}
+
+pub table outcome_text(outcome: Outcome?) -> Str {
+  some(:wins)  => "Wins"
+  some(:tied)  => "Dead heat"
+  some(:loses) => "No award"
+  none         => "Unranked"
+}
+
+pub fn spreadsheet(lines: [Line]) -> Text {
+  var sheet = csv.Writer.for_people(',', [:general, :words, :words])
+  sheet.write_row([
+    "Place", "Proposal", "Detail", "Result", "Without one judge", "The chair's moves",
+  ])
+  for line in lines {
+    sheet.write_row([
+      line.place,
+      line.title,
+      line.detail,
+      outcome_text(line.outcome),
+      line.finding,
+      line.chairs_note,
+    ])
+  }
+
+  // Excel needs this mark to read the file as UTF-8.
+  "\u{feff}{sheet.take_text()}"
+}
