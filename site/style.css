@@ -47,6 +47,7 @@ main { padding-block: 1.25rem 4rem }
 .with-aside { display: grid; grid-template-columns: minmax(0, 1fr) 23rem; align-items: start; gap: 1rem }
 
 .box {
+  --background: var(--surface);
   display: grid;
   grid-template-columns: minmax(0, 1fr);
   align-content: start;
@@ -60,6 +61,20 @@ main { padding-block: 1.25rem 4rem }
   > h3 { display: flex; align-items: center; gap: 0.4rem; color: var(--flag, inherit); font-size: 1.1rem }
   > p { color: var(--muted-foreground); font-size: 0.825rem }
 }
+
+.notice {
+  justify-items: center;
+  max-width: 32rem;
+  margin: 3rem auto;
+  padding: 2rem;
+  text-align: center;
+
+  > svg { width: 2.5rem; height: 2.5rem; color: var(--primary-text) }
+  > p { font-size: 0.95rem }
+}
+
+.one-line { display: flex; flex-direction: row; align-items: center; gap: 0.5rem }
+.one-line input { flex: 1; min-width: 0 }
 
 /* Tiers, on a ballot and on the combined board */
 
@@ -99,7 +114,7 @@ ul.cards {
   padding: 0.5rem;
   list-style: none;
 
-  .sortable-handle { position: absolute; inset: 0.2rem 0 auto auto; width: 1.5rem; min-width: 0; height: 1.75rem; min-height: 0; padding: 0 }
+  .sortable-handle { position: absolute; inset: 0.2rem 0 auto auto; box-sizing: border-box; width: 24px; min-width: 0; height: 27px; min-height: 0; padding: 6px 7px; opacity: 0.7 }
 
   > li {
     position: relative;

@@ -6,6 +6,7 @@ import ./session
 import ./views/board { Board }
 import ./views/details { DetailsSheet }
 import ./views/final_list { FinalList }
+import ./views/judges { Judges, Sealed }
 import ./views/move_dialog { MoveDialog }
 import ./views/pairs { Pairs }
 
@@ -35,6 +36,8 @@ view Meeting() {
 
 view CurrentScreen() {
   match screens.current {
+    :ballots => <Judges/>
+    _ if session.is_ranking => <Sealed/>
     :board => <Board/>
     :pairs => <Pairs/>
     :final_list => <FinalList/>

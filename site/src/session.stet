@@ -2,6 +2,7 @@
 import storage
 import ./rules/ballot { ProposalId }
 import ./rules/lineup { Move }
+import ./rules/panel { JudgeId, Name }
 import ./rules/results { Results }
 import ./rules/sample { sample_panel }
 
@@ -9,12 +10,21 @@ import ./rules/sample { sample_panel }
 live saved = storage.slot("panel", sample_panel(), area: :unsent)
 
 pub live panel = @saved.value
+pub live is_ranking = @panel.stage == :ranking
 pub live results = Results(@panel)
 pub live close_calls = @results.close_calls()
 
 pub fn title_of(id: ProposalId) -> Text { @panel.proposals.get(id)?.title else "" }
 
 pub fn detail_of(id: ProposalId) -> Text { @panel.proposals.get(id)?.detail else "" }
+
+pub fn add_judge(name: Name) -> Bool { @saved.change(it => it.add_judge(name)) is not none }
+
+pub fn remove_judge(id: JudgeId) { @saved.change(it => it.remove_judge(id)) }
+
+pub fn begin_discussion() { @saved.change(it => it.begin_discussion()) }
+
+pub fn reopen_ballots() { @saved.change(it => it.reopen_ballots()) }
 
 pub fn add_move(move: Move) { @saved.change(it => it.add_move(move)) }
 

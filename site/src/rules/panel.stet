@@ -120,6 +120,10 @@ pub fn Panel.take_back(edit self, id: JudgeId) {
   if edit @judges.get(id) is some(judge) { judge.is_handed_in = false }
 }
 
+pub fn Panel.cards_placed(self, judge: Judge) -> Int {
+  @proposals.count((id, _) => judge.ballot.mark(id) != :unplaced)
+}
+
 pub fn Panel.handed_in(self) -> Int { @judges.count((_, judge) => judge.is_handed_in) }
 
 // Returns the ballots that count, each with its judge's name.

@@ -1,0 +1,4 @@
+ul { margin: 0; padding: 0 }
+.judge { display: flex; flex-wrap: wrap; align-items: center; gap: 0.4rem 0.6rem; padding-block: 0.6rem; border-bottom: 1px solid var(--border) }
+.judge > div { display: grid; flex: 1 1 5rem; justify-items: start; min-width: 0 }
+progress { width: 100% }
