@@ -1,8 +1,11 @@
 import widgets/dialog
 import widgets/tabs
 import widgets/tooltips
+import ./rules/ballot { Ballot }
+import ./rules/panel { JudgeId }
 import ./screens { Screen }
 import ./session
+import ./views/ballot_paper { BallotPaper }
 import ./views/board { Board }
 import ./views/details { DetailsSheet }
 import ./views/final_list { FinalList }
@@ -11,9 +14,29 @@ import ./views/move_dialog { MoveDialog }
 import ./views/pairs { Pairs }
 
 view Page() {
-  <Meeting/>
+  if screens.voter is some(judge) and session.panel.open_ballot(judge) is some(ballot) {
+    <LocalBallot judge={judge} ballot={ballot}/>
+  } else {
+    <Meeting/>
+  }
   <tooltips.Tooltips/>
   <dialog.ConfirmDialog/>
+}
+
+view LocalBallot(judge: JudgeId, ballot: Ballot) {
+  <BallotPaper
+    panel_title={session.panel.title}
+    judge={session.panel.judges.get(judge)?.name else ""}
+    proposals={session.panel.proposals}
+    ballot={ballot}
+    on.place={session.mark(judge, value.proposal, value.mark)}
+    on.hand_in={
+      session.hand_in(judge, ballot)
+      screens.show_ballot(none)
+    }
+  >
+    <button on.click={screens.show_ballot(none)}>"Finish later"</button>
+  </BallotPaper>
 }
 
 view Meeting() {

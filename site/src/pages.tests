@@ -1,6 +1,7 @@
 // Helpers for the page tests.
 import json
 import test_tabs { BrowserTab, open_tab, wait }
+import ./rules/helpers { panel_of }
 import ./rules/panel { Panel }
 
 pub fn open_panel(panel: Panel) -> BrowserTab {
@@ -21,4 +22,16 @@ pub fn drop_on(tab: BrowserTab, card: Str, list: Str) {
   wait(300ms)
   tab.pointer_up()
   wait(500ms)
+}
+
+// Has three proposals, and two judges who haven't started.
+pub fn unranked_panel() -> Panel {
+  var panel = panel_of("abc", "")
+  _ = panel.add_judge("Ana")
+  _ = panel.add_judge("Ben")
+  panel
+}
+
+pub fn press_each(tab: BrowserTab, keys: Str) {
+  for key in keys.chars { tab.press("{key}") }
 }

@@ -1,5 +1,6 @@
 // Which of the panel's screens is showing.
 import storage
+import ./rules/panel { JudgeId }
 import ./session
 
 pub table Screen | label: Str {
@@ -16,3 +17,14 @@ pub live current = Screen.from_name(@chosen.value)
   else if session.is_ranking { :ballots } else { :board }
 
 pub fn go_to(screen: Screen) { @chosen.set(screen.name) }
+
+// This is the judge who's ranking on this device. It isn't saved, so a reload hides their ballot.
+pub var voter: JudgeId? = none
+
+pub fn show_ballot(judge: JudgeId?) { @voter = judge }
+
+task hide_stale_ballot {
+  restart on session.panel.id, session.panel.stage
+
+  @voter = none
+}

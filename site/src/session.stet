@@ -1,6 +1,6 @@
 // The panel that this browser keeps, and what's worked out from it.
 import storage
-import ./rules/ballot { ProposalId }
+import ./rules/ballot { Ballot, Mark, ProposalId }
 import ./rules/lineup { Move }
 import ./rules/panel { JudgeId, Name }
 import ./rules/results { Results }
@@ -21,6 +21,14 @@ pub fn detail_of(id: ProposalId) -> Text { @panel.proposals.get(id)?.detail else
 pub fn add_judge(name: Name) -> Bool { @saved.change(it => it.add_judge(name)) is not none }
 
 pub fn remove_judge(id: JudgeId) { @saved.change(it => it.remove_judge(id)) }
+
+pub fn mark(judge: JudgeId, proposal: ProposalId, new_mark: Mark) {
+  @saved.change(it => it.mark(judge, proposal, new_mark))
+}
+
+pub fn hand_in(judge: JudgeId, ballot: Ballot) { @saved.change(it => it.hand_in(judge, ballot)) }
+
+pub fn take_back(judge: JudgeId) { @saved.change(it => it.take_back(judge)) }
 
 pub fn begin_discussion() { @saved.change(it => it.begin_discussion()) }
 

@@ -33,6 +33,23 @@ view JudgeRow(id: JudgeId, judge: Judge) {
       <small class="status" class.success={judge.is_handed_in}>{progress_text(judge)}</small>
     </div>
     if session.is_ranking {
+      if judge.is_handed_in {
+        <button
+          class="ghost"
+          aria-label="Change {judge.name}'s ballot"
+          on.click={take_back(id, judge.name)}
+        >
+          "Change"
+        </button>
+      } else {
+        <button
+          aria-label="Rank here as {judge.name}"
+          disabled={session.panel.proposals.is_empty()}
+          on.click={screens.show_ballot(id)}
+        >
+          "Rank here"
+        </button>
+      }
       <button
         class="ghost icon"
         aria-label="Remove {judge.name}"
@@ -53,6 +70,16 @@ fn progress_text(judge: Judge) -> Text {
 
   if not session.is_ranking { return "Not handed in, so not counted" }
   if placed == 0 { "Not started" } else { "{placed} of {total} placed" }
+}
+
+action take_back(id: JudgeId, name: Text) {
+  skip if running
+
+  detail = "This shows their ballot, which then has to be handed in again."
+  if await dialog.confirm("Are you {name}?", detail: detail, accept: "I'm {name}") {
+    session.take_back(id)
+    screens.show_ballot(id)
+  }
 }
 
 action remove(id: JudgeId, name: Text) {
