@@ -12,6 +12,7 @@ import ./views/final_list { FinalList }
 import ./views/judges { Judges, Sealed }
 import ./views/move_dialog { MoveDialog }
 import ./views/pairs { Pairs }
+import ./views/proposals { Proposals }
 
 view Page() {
   if screens.voter is some(judge) and session.panel.open_ballot(judge) is some(ballot) {
@@ -59,6 +60,7 @@ view Meeting() {
 
 view CurrentScreen() {
   match screens.current {
+    :proposals => <Proposals/>
     :ballots => <Judges/>
     _ if session.is_ranking => <Sealed/>
     :board => <Board/>

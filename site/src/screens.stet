@@ -4,6 +4,7 @@ import ./rules/panel { JudgeId }
 import ./session
 
 pub table Screen | label: Str {
+  proposals      | "Proposals"
   ballots        | "Ballots"
   board          | "Board"
   pairs          | "Pairs"

@@ -2,7 +2,7 @@
 import storage
 import ./rules/ballot { Ballot, Mark, ProposalId }
 import ./rules/lineup { Move }
-import ./rules/panel { JudgeId, Name }
+import ./rules/panel { Awards, JudgeId, Name, Proposal }
 import ./rules/results { Results }
 import ./rules/sample { sample_panel }
 
@@ -17,6 +17,21 @@ pub live close_calls = @results.close_calls()
 pub fn title_of(id: ProposalId) -> Text { @panel.proposals.get(id)?.title else "" }
 
 pub fn detail_of(id: ProposalId) -> Text { @panel.proposals.get(id)?.detail else "" }
+
+pub fn set_title(title: Str) { @saved.change(it => it.set_title(title)) }
+
+pub fn set_awards(awards: Awards) { @saved.change(it => it.set_awards(awards)) }
+
+// Returns those that were refused.
+pub fn add_proposals(proposals: List<Proposal>) -> List<Proposal> {
+  @saved.change(it => proposals.filter(proposal => it.add_proposal(proposal) is none))
+}
+
+pub fn reword_proposal(id: ProposalId, proposal: Proposal) -> Bool {
+  @saved.change(it => it.reword_proposal(id, proposal))
+}
+
+pub fn remove_proposal(id: ProposalId) { @saved.change(it => it.remove_proposal(id)) }
 
 pub fn add_judge(name: Name) -> Bool { @saved.change(it => it.add_judge(name)) is not none }
 

@@ -1,0 +1,155 @@
+// Where the chair names the panel and lists its proposals.
+import icons { Icon }
+import widgets/dialog
+import ../rules/ballot { ProposalId }
+import ../rules/panel { Name, Proposal }
+import ../rules/pasting { read_proposals, write_proposals }
+import ../screens
+import ../session
+
+pub view Proposals() {
+  <div class="with-aside">
+    <section class="box" tabindex="-1">
+      <h3>{session.panel.proposals.size.with_noun("proposal", "proposals")}</h3>
+      if session.is_ranking {
+        <NewProposals/>
+      } else {
+        <p>"These are fixed during the discussion. To change them, reopen the ballots."</p>
+      }
+      <ul>
+        for id, proposal in session.panel.proposals { <ProposalRow id={id} proposal={proposal}/> }
+      </ul>
+    </section>
+    <aside class="box">
+      <h3>"The panel"</h3>
+      <label>"Name" <input value={session.panel.title} on.input={session.set_title(value)}/></label>
+      <label>
+        "Number of awards"
+        <input
+          type="number"
+          min="1"
+          value={session.panel.awards}
+          on.change={session.set_awards(value)}
+        />
+      </label>
+      <button
+        class="primary"
+        disabled={session.panel.proposals.is_empty()}
+        on.click={screens.go_to(:ballots)}
+      >
+        "Go to the ballots"
+      </button>
+    </aside>
+  </div>
+}
+
+view NewProposals() {
+  var typed = ""
+  var refused = 0
+  live found = read_proposals(@typed)
+
+  fn add() {
+    repeats = session.add_proposals(@found)
+    @refused = repeats.size
+    @typed = write_proposals(repeats)
+  }
+
+  <form on.submit={add()}>
+    <label>
+      "New proposals"
+      <textarea
+        rows="4"
+        placeholder="Pocket Orchard | Tree Wardens"
+        value={edit @typed}
+        on.input={@refused = 0}
+      ></textarea>
+    </label>
+    <small class="muted">
+      "Put one on each line, with any detail after a bar. Rows from a spreadsheet can be pasted too."
+    </small>
+    if @refused > 0 {
+      <div class="danger" role="alert">
+        "Titles have to differ, so {@refused.with_noun("line was", "lines were")} left here."
+      </div>
+    }
+    <div>
+      <button disabled={@found.is_empty()}>
+        <Icon name={icons.plus}/>
+        if @found.is_empty() {
+          "Add"
+        } else {
+          "Add {@found.size.with_noun("proposal", "proposals")}"
+        }
+      </button>
+    </div>
+  </form>
+}
+
+view ProposalRow(id: ProposalId, proposal: Proposal) {
+  var is_editing = false
+
+  <li class="proposal">
+    <div class="card-text"><strong>{proposal.title}</strong><small>{proposal.detail}</small></div>
+    if session.is_ranking {
+      <button
+        class="ghost icon"
+        aria-label="Edit {proposal.title}"
+        data-tip="Edit"
+        on.click={@is_editing = true}
+      >
+        <Icon name={icons.pencil}/>
+      </button>
+      <button
+        class="ghost icon"
+        aria-label="Remove {proposal.title}"
+        data-tip="Remove"
+        on.click={remove(id)}
+      >
+        <Icon name={icons.trash_2}/>
+      </button>
+      if @is_editing {
+        <Rewording id={id} proposal={proposal} on.close={@is_editing = false}/>
+      }
+    }
+  </li>
+}
+
+action remove(id: ProposalId) {
+  skip if running
+
+  question = "Remove {session.title_of(id)}?"
+  if await dialog.confirm(
+    question,
+    detail: "It comes off every ballot.",
+    accept: "Remove",
+    is_destructive: true,
+  ) {
+    session.remove_proposal(id)
+  }
+}
+
+view Rewording(id: ProposalId, proposal: Proposal, on.close) {
+  var title: Text = proposal.title
+  var detail = proposal.detail
+  var is_taken = false
+
+  fn save() {
+    reworded = Proposal { title: Name.of(@title.trim()) else return, detail: @detail.trim() }
+    if session.reword_proposal(id, reworded) { on.close() } else { @is_taken = true }
+  }
+
+  <dialog.AlertDialog aria-label="Edit a proposal" on.close={on.close()}>
+    <form on.submit={save()}>
+      <h2>"Edit a proposal"</h2>
+      <label>"Title" <input value={edit @title} on.input={@is_taken = false}/></label>
+      if @is_taken {
+        <p class="danger" role="alert">"Another proposal has that title."</p>
+      }
+      <label>"Detail" <input value={edit @detail}/></label>
+      <footer>
+        <button type="button" on.click={on.close()}>"Cancel"</button>
+        <button class="primary" disabled={@title.is_blank()}>"Save"</button>
+      </footer>
+    </form>
+  </dialog.AlertDialog>
+}

@@ -1,0 +1,50 @@
+import test_tabs { css, role }
+import ../pages { open_panel }
+import ../rules/helpers { panel_of }
+
+with test_tabs
+
+test "pasted proposals are added, and a repeat is left to be corrected" {
+  tab = open_panel(panel_of("a", ""))
+  tab.click(role(:tab, "Proposals"))
+  tab.type("New proposals", "Bakery | Ben\n\napiary | Again\nChoir")
+  tab.click("Add 3 proposals")
+  expect tab.texts(css(".proposal strong")) == ["Apiary", "Bakery", "Choir"]
+  expect tab.value("New proposals") == "apiary | Again"
+  expect tab.is_visible("Titles have to differ, so 1 line was left here.")
+}
+
+test "a reworded proposal keeps its marks, and a new one inherits none" {
+  var panel = panel_of("abc", "c>b>a")
+  panel.reopen_ballots()
+  tab = open_panel(panel)
+  tab.click(role(:tab, "Proposals"))
+  tab.click("Edit Bakery")
+  tab.type("Title", "Choir")
+  tab.click("Save")
+  expect tab.is_visible("Another proposal has that title.")
+  tab.type("Title", "Brewery")
+  tab.click("Save")
+  tab.click("Remove Choir")
+  tab.click("Remove")
+  tab.type("New proposals", "Dock")
+  tab.click("Add 1 proposal")
+  tab.click("Go to the ballots")
+  expect tab.is_visible("Handed in, with 1 not placed")
+  tab.click("Begin the discussion")
+  expect tab.texts(css(".band-winners strong")) == ["Brewery", "Apiary"]
+  expect tab.texts(css(".no-tier strong")) == ["Dock"]
+}
+
+test "during the discussion the awards can change, but the proposals can't" {
+  tab = open_panel(panel_of("abc", "c>b>a"))
+  tab.click(role(:tab, "Proposals"))
+  expect tab.count(css(".proposal")) == 3 and tab.count(css(".proposal button, textarea")) == 0
+  for number in ["1", "0", ""] {
+    tab.type("Number of awards", number)
+    tab.press("enter")
+  }
+
+  tab.click(role(:tab, "Board"))
+  expect tab.texts(css(".band-winners strong")) == ["Choir"]
+}
