@@ -12,6 +12,7 @@ import ./views/final_list { FinalList }
 import ./views/judges { Judges, Sealed }
 import ./views/move_dialog { MoveDialog }
 import ./views/pairs { Pairs }
+import ./views/panel_menu { PanelMenu, SampleBanner }
 import ./views/proposals { Proposals }
 
 view Page() {
@@ -26,7 +27,7 @@ view Page() {
 
 view LocalBallot(judge: JudgeId, ballot: Ballot) {
   <BallotPaper
-    panel_title={session.panel.title}
+    panel_title={session.title}
     judge={session.panel.judges.get(judge)?.name else ""}
     proposals={session.panel.proposals}
     ballot={ballot}
@@ -42,7 +43,7 @@ view LocalBallot(judge: JudgeId, ballot: Ballot) {
 
 view Meeting() {
   <header class="masthead">
-    <hgroup><p>"Proposal Ranking Panel"</p><h1>{session.panel.title}</h1></hgroup>
+    <hgroup><p>"Proposal Ranking Panel"</p><h1>{session.title}</h1></hgroup>
     <tabs.Tabs
       id="screens"
       aria-label="Steps"
@@ -52,8 +53,9 @@ view Meeting() {
     >
       view label(screen) { {screen.label} }
     </tabs.Tabs>
+    <PanelMenu/>
   </header>
-  <main><tabs.Panel id="screens"><CurrentScreen/></tabs.Panel></main>
+  <main><SampleBanner/><tabs.Panel id="screens"><CurrentScreen/></tabs.Panel></main>
   <DetailsSheet/>
   <MoveDialog/>
 }

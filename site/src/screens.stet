@@ -24,8 +24,15 @@ pub var voter: JudgeId? = none
 
 pub fn show_ballot(judge: JudgeId?) { @voter = judge }
 
-task hide_stale_ballot {
-  restart on session.panel.id, session.panel.stage
+// Another tab may close this ballot. It mustn't pop up again if it's later reopened.
+task leave_closed_ballot {
+  run while @voter is some(judge) and session.panel.open_ballot(judge) is none
+
+  @voter = none
+}
+
+task leave_replaced_panel {
+  restart on session.panel.id
 
   @voter = none
 }

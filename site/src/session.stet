@@ -2,7 +2,7 @@
 import storage
 import ./rules/ballot { Ballot, Mark, ProposalId }
 import ./rules/lineup { Move }
-import ./rules/panel { Awards, JudgeId, Name, Proposal }
+import ./rules/panel { Awards, JudgeId, Name, Panel, Proposal }
 import ./rules/results { Results }
 import ./rules/sample { sample_panel }
 
@@ -10,6 +10,8 @@ import ./rules/sample { sample_panel }
 live saved = storage.slot("panel", sample_panel(), area: :unsent)
 
 pub live panel = @saved.value
+pub live is_unreadable = @saved.is_unreadable
+pub live title = if @panel.title.is_blank() { "Untitled panel" } else { @panel.title }
 pub live is_ranking = @panel.stage == :ranking
 pub live results = Results(@panel)
 pub live close_calls = @results.close_calls()
@@ -18,7 +20,9 @@ pub fn title_of(id: ProposalId) -> Text { @panel.proposals.get(id)?.title else "
 
 pub fn detail_of(id: ProposalId) -> Text { @panel.proposals.get(id)?.detail else "" }
 
-pub fn set_title(title: Str) { @saved.change(it => it.set_title(title)) }
+pub fn open(other: Panel) { @saved.set(other) }
+
+pub fn set_title(typed: Str) { @saved.change(it => it.set_title(typed)) }
 
 pub fn set_awards(awards: Awards) { @saved.change(it => it.set_awards(awards)) }
 
@@ -33,7 +37,7 @@ pub fn reword_proposal(id: ProposalId, proposal: Proposal) -> Bool {
 
 pub fn remove_proposal(id: ProposalId) { @saved.change(it => it.remove_proposal(id)) }
 
-pub fn add_judge(name: Name) -> Bool { @saved.change(it => it.add_judge(name)) is not none }
+pub fn add_judge(name: Name) -> JudgeId? { @saved.change(it => it.add_judge(name)) }
 
 pub fn remove_judge(id: JudgeId) { @saved.change(it => it.remove_judge(id)) }
 

@@ -101,7 +101,7 @@ view NewJudge() {
 
   fn add() {
     name = Name.of(@typed.trim()) else return
-    @is_taken = not session.add_judge(name)
+    @is_taken = session.add_judge(name) is none
     if not @is_taken { @typed = "" }
   }
 
