@@ -73,7 +73,7 @@ main { padding-block: 1.25rem 4rem }
   > p { font-size: 0.95rem }
 }
 
-.one-line { display: flex; flex-direction: row; align-items: center; gap: 0.5rem }
+.one-line { display: flex; width: 100%; flex-direction: row; align-items: center; gap: 0.5rem }
 .one-line input { flex: 1; min-width: 0 }
 
 /* Tiers, on a ballot and on the combined board */

@@ -1,5 +1,8 @@
+import router
+import site
 import widgets/dialog
 import widgets/tabs
+import widgets/toasts
 import widgets/tooltips
 import ./rules/ballot { Ballot }
 import ./rules/panel { JudgeId }
@@ -14,14 +17,20 @@ import ./views/move_dialog { MoveDialog }
 import ./views/pairs { Pairs }
 import ./views/panel_menu { PanelMenu, SampleBanner }
 import ./views/proposals { Proposals }
+import ./views/remote_ballot { RemoteBallot, link_prefix }
+
+const config = site.Config { base: "./" }
 
 view Page() {
-  if screens.voter is some(judge) and session.panel.open_ballot(judge) is some(ballot) {
+  if router.fragment().strip_prefix(link_prefix) is some(code) {
+    <RemoteBallot code={code}/>
+  } else if screens.voter is some(judge) and session.panel.open_ballot(judge) is some(ballot) {
     <LocalBallot judge={judge} ballot={ballot}/>
   } else {
     <Meeting/>
   }
   <tooltips.Tooltips/>
+  <toasts.ToastList/>
   <dialog.ConfirmDialog/>
 }
 

@@ -5,6 +5,7 @@ import widgets/dialog
 import ../rules/panel { Judge, JudgeId, Name }
 import ../screens
 import ../session
+import ./invitations { InviteButton, ReplyForm }
 import ./words { list_text }
 
 pub view Judges() {
@@ -20,7 +21,7 @@ pub view Judges() {
       if session.is_ranking { <NewJudge/> }
     </section>
     <aside class="stack">
-      if session.is_ranking { <BeginDiscussion/> } else { <ReopenBallots/> }
+      if session.is_ranking { <BeginDiscussion/><ReplyForm/> } else { <ReopenBallots/> }
     </aside>
   </div>
 }
@@ -49,6 +50,7 @@ view JudgeRow(id: JudgeId, judge: Judge) {
         >
           "Rank here"
         </button>
+        <InviteButton judge={id} name={judge.name}/>
       }
       <button
         class="ghost icon"

@@ -1,0 +1,45 @@
+import test_tabs { BrowserTab, css, open_tab }
+import ../pages { drop_on, open_panel, press_each, unranked_panel }
+
+with test_tabs
+
+fn invite_ben(chair: BrowserTab) -> BrowserTab {
+  chair.click("Send a link to Ben")
+  chair.click("Copy")
+  link = chair.copied() else panic("the link was copied")
+  chair.click("Done")
+  open_tab("/#{link.cut('#').1 else ""}", browser: "phone")
+}
+
+fn send_back(phone: BrowserTab, chair: BrowserTab) {
+  phone.click("Hand in")
+  chair.type("Ballot code", phone.value("Your code"))
+  chair.click("Add ballot")
+}
+
+test "a judge ranks on their own phone, and can send a second thought" {
+  chair = open_panel(unranked_panel())
+  phone = invite_ben(chair)
+  press_each(phone, "5")
+  phone.reload()
+  press_each(phone, "s5")
+  send_back(phone, chair)
+  expect chair.texts(css(".judge small")) == ["Not started", "Handed in"]
+
+  phone.click("Change my ballot")
+  drop_on(phone, css("strong", text: "Choir"), css(".tier-strongest .cards"))
+  send_back(phone, chair)
+  chair.click("Replace")
+  chair.click("Begin the discussion")
+  chair.click("Begin anyway")
+  expect chair.texts(css(".band-winners strong")) == ["Choir", "Apiary"]
+  expect chair.texts(css(".no-tier strong")) == ["Bakery"]
+}
+
+test "a damaged code or link is explained" {
+  chair = open_panel(unranked_panel())
+  chair.type("Ballot code", "hello")
+  chair.click("Add ballot")
+  expect chair.is_visible("That isn't a whole ballot code. Ask the judge to copy it again.")
+  expect open_tab("/#ballot=hello").is_visible("This link is damaged")
+}
