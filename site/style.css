@@ -29,7 +29,7 @@ main { padding-block: 1.25rem 4rem }
   border-bottom: 1px solid var(--border);
   background: var(--surface);
 
-  hgroup { flex: 1; min-width: 0; display: grid; gap: 0 }
+  hgroup { flex: 1 1 14rem; min-width: 0; display: grid; gap: 0 }
   h1 { font-size: 1.4rem; overflow-wrap: anywhere }
 }
 
@@ -85,7 +85,8 @@ main { padding-block: 1.25rem 4rem }
 .tier-weakest { --tone: #a13a3a }
 .band-rest, .no-tier { --tone: #706b62 }
 
-.tiers { display: grid; gap: 0.5rem }
+.tiers { display: grid; grid-template-columns: minmax(0, 1fr); gap: 0.5rem }
+.tiers .intro { margin-bottom: 0.4rem }
 
 .tier {
   display: grid;
@@ -167,6 +168,7 @@ ul.cards {
 }
 
 @media (max-width: 44rem) {
+  .masthead [role="tablist"] { flex: 1 0 100%; justify-content: space-between; order: 1; margin-bottom: -0.8rem }
   .tier { grid-template-columns: minmax(0, 1fr) }
   .tier > h3 { display: flex; justify-content: space-between; padding-block: 0.4rem; border-radius: 0.75rem 0.75rem 0 0 }
   ul.cards { --card-width: 9.5rem }

@@ -22,7 +22,7 @@ pub fn place_of_drop(from: Band, to: Band, index: Int, awards: Int) -> Int {
 
   // A card that comes from a higher band leaves a gap there, and the others move up to fill it.
   place = max(first, first + index - Int(Int(from) < Int(to)))
-  if to == :rest { place } else { min(place, first + awards - 1) }
+  if to == :rest { place } else { min(place, first - 1 + awards) }
 }
 
 expect place_of_drop(:winners, :winners, 1, 3) == 2

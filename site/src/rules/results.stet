@@ -4,7 +4,7 @@ import ./circles { Circle, find_circles }
 import ./lineup { Lineup, Outcome, computed_ranking }
 import ./panel { Panel }
 import ./ranking { Standing }
-import ./tally { Score, head_to_head }
+import ./tally { Score, head_to_head, margin }
 
 pub data Results {
   ballots: List<Ballot>,
@@ -35,6 +35,13 @@ pub fn Results.computed_rank(self, id: ProposalId) -> Int? {
 pub fn Results.scores_of(self, id: ProposalId) -> List<(ProposalId, Score)> {
   rivals = @lineup.entries.filter(entry => entry.id != id)
   rivals.map(rival => (rival.id, head_to_head(@ballots, id, rival.id)))
+}
+
+// Returns the proposal that beats every other ranked one, if there is one and it has any rivals.
+pub fn Results.champion(self) -> ProposalId? {
+  if @standings.size < 2 { return none }
+  first = @standings[0].id
+  if @standings[1..].all(rival => margin(@ballots, first, rival.id) > 0) { first } else { none }
 }
 
 // `upper` is the one that's higher on the board, and the score is from its side.

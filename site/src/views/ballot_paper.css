@@ -18,6 +18,9 @@ main {
 .dealer h2 { font-size: 1.5rem }
 progress { width: 100% }
 
+/* The buttons would look like places to drop a card. */
+.is-holding .dealer > * { visibility: hidden }
+
 .choices { display: grid; grid-template-columns: repeat(3, 1fr); gap: 0.35rem }
 .choices button { justify-content: space-between; min-height: 2.75rem; padding-inline: 0.6rem; background: var(--tone); color: #fff; overflow-wrap: normal }
 .choices button:hover { filter: brightness(1.12) }

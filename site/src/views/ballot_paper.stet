@@ -58,6 +58,7 @@ pub view BallotPaper(
   }
 
   fn run(shortcut: Shortcut) {
+    if @board.holding is not none { return }
     match shortcut {
       :deal(mark) => place(@pile.first()?.id else return, mark)
       :undo => on.place(@history.pop() else return)
@@ -89,7 +90,7 @@ pub view BallotPaper(
         "Hand in"
       </button>
     </header>
-    <main>
+    <main class.is-holding={@board.holding is not none}>
       <Dealer pile={@pile} total={@cards.size} on.deal={run(:deal(value))}/>
       <Tiers board={@board}/>
       <section class="pile">
@@ -163,7 +164,7 @@ view Dealer(pile: List<Card>, total: Int, on.deal: Mark) {
       </hgroup>
     }
     <p>
-      "You can drag any card. Those in one tier are tied, and a skip never counts against a proposal."
+      "You can drag any card. Those in one tier are tied, and a skipped one never counts as last."
     </p>
   </section>
 }

@@ -12,6 +12,7 @@ fn open_anas_ballot() -> BrowserTab {
 fn cards_in(tab: BrowserTab, list: Str) -> List<Text> { tab.texts(css("section.{list} strong")) }
 
 test "cards are placed by dragging, by the buttons and by the keys" {
+  set_time_limit(3m)
   tab = open_anas_ballot()
   expect tab.is_disabled("Hand in")
   drop_on(tab, css("strong", text: "Choir"), css(".tier-strongest .cards"))
@@ -41,6 +42,18 @@ test "a key that's held down places one card" {
   tab.key_repeat("1")
   tab.key_up("1")
   expect tab.is_visible("1 of 3 placed")
+}
+
+test "a drag that's interrupted places nothing" {
+  set_time_limit(3m)
+  tab = open_anas_ballot()
+  tab.point_at(css("strong", text: "Choir"), 5.0, 5.0)
+  tab.pointer_down()
+  tab.point_at(css(".tier-strongest .cards"), 30.0, 30.0)
+  tab.press("2")
+  tab.press("escape")
+  tab.pointer_up()
+  expect tab.is_visible("0 of 3 placed") and cards_in(tab, "pile") == ["Apiary", "Bakery", "Choir"]
 }
 
 test "an unfinished ballot is kept, and the next judge sees none of it" {

@@ -9,9 +9,26 @@ import ./result_card { ResultCard }
 
 pub view Board() {
   <div class="with-aside">
-    <div class="tiers"><Bands/><Unranked/></div>
+    <div class="tiers"><Intro/><Bands/><Unranked/></div>
     <aside class="stack"><Moves/><Circles/><CloseCalls/></aside>
   </div>
+}
+
+view Intro() {
+  <header class="intro">
+    <hgroup>
+      <h2>
+        if session.results.champion() is some(champion) {
+          "{session.title_of(champion)} beats every rival head to head"
+        } else {
+          "The combined board"
+        }
+      </h2>
+      <p>
+        "A card's bars are the judges' tiers, from strongest to weakest. Open a card to see its results."
+      </p>
+    </hgroup>
+  </header>
 }
 
 view Bands() {

@@ -31,6 +31,7 @@ test "a circle is drawn, with its scores and the win that was set aside" {
   tab = open_panel(panel_of("abc", "a>b>c a>b>c a>b>c b>c>a b>c>a c>a>b c>a>b"))
   expect tab.texts(css(".circle-link"))
     == ["Apiary beats Bakery 5–2", "Bakery beats Choir 5–2", "Choir beats Apiary 4–3 (set aside)"]
+  expect tab.texts(css("h2")) == ["The combined board"]
   expect tab.texts(css("figure text")) == ["1", "2", "3"]
   expect tab.texts(css("figure .overruled text")) == ["3"]
   expect tab.texts(css(".duel span")) == ["Apiary", "3–4", "Choir"]
@@ -38,6 +39,7 @@ test "a circle is drawn, with its scores and the win that was set aside" {
 
 test "a panel that agrees is told that there's nothing to argue about" {
   tab = open_panel(panel_of("abc", "a>b>c a>b>c"))
+  expect tab.texts(css("h2")) == ["Apiary beats every rival head to head"]
   expect tab.is_visible("There are none. No chain of wins leads back to where it began.")
   expect tab.is_visible("No winner is within a vote of a proposal that missed out.")
 }

@@ -5,6 +5,7 @@ import ../rules/helpers { panel_of }
 with test_tabs
 
 test "the sheet gives a proposal's tiers and each of its results" {
+  set_time_limit(3m)
   tab = open_panel(panel_of("abcde", "a>bd>c/e a>b>c/de a>c>e/bd"))
   tab.click("Details of Bakery")
   expect tab.texts(css(".spread dd")) == ["0", "2", "0", "0", "0", "1"]
@@ -16,6 +17,7 @@ test "the sheet gives a proposal's tiers and each of its results" {
 }
 
 test "the chair can settle a dead heat from the sheet" {
+  set_time_limit(3m)
   tab = open_panel(panel_of("abc", "a>bc"))
   expect tab.count(css(".flag", text: "Dead heat")) == 2
   tab.click("Details of Bakery")

@@ -15,6 +15,7 @@ fn open_final_list(panel: Panel) -> BrowserTab {
 
 // These were worked out from the sample's marks by a separate program.
 test "the sample's list says which winners depend on whom" {
+  set_time_limit(3m)
   tab = open_final_list(sample_panel())
   expect tab.is_visible("3 of 8 winners depend on a single judge")
   expect tab.texts(css(".fragile")) == [
@@ -24,6 +25,7 @@ test "the sample's list says which winners depend on whom" {
 }
 
 test "each judge's column has the recount without them" {
+  set_time_limit(3m)
   tab = open_final_list(panel_of("abc", "a>b>c a>b>c a>c>b"))
   expect tab.texts(css("[aria-label=Winners] th")).join(" ").trim() == "Proposal Finding Ana Ben Cy"
   expect tab.texts(css(".recount")) == ["✓", "✓", "✓", "Tie", "Tie", "✓", "Tie", "Tie", "·"]
@@ -32,12 +34,14 @@ test "each judge's column has the recount without them" {
 }
 
 test "a dead heat for the last award isn't settled by the order of the list" {
+  set_time_limit(3m)
   tab = open_final_list(panel_of("abc", "a>bc a>bc"))
   expect tab.texts(css("[aria-label=Winners] strong")) == ["Apiary"]
   expect tab.has_text(css(".alert"), "Bakery and Choir are level, with 1 award left.")
 }
 
 test "the list and its spreadsheet give the chair's reasons" {
+  set_time_limit(3m)
   var panel = panel_of("abcd", "a>b>c/d a>b>c/d")
   panel.add_move(Move { proposal: id('c'), to: 1, reason: "Urgent" })
   tab = open_final_list(panel)

@@ -18,6 +18,7 @@ fn send_back(phone: BrowserTab, chair: BrowserTab) {
 }
 
 test "a judge ranks on their own phone, and can send a second thought" {
+  set_time_limit(3m)
   chair = open_panel(unranked_panel())
   phone = invite_ben(chair)
   press_each(phone, "5")

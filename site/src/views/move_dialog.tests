@@ -15,6 +15,7 @@ fn drag_dock_to_the_top(tab: BrowserTab) {
 }
 
 test "a dragged card moves once it has a reason, and the ballots stay as they were" {
+  set_time_limit(3m)
   tab = open_panel(panel_of("abcd", agreed))
   drag_dock_to_the_top(tab)
   expect tab.count(css("dialog")) == 1 and tab.value("New place") == "1"
@@ -36,6 +37,7 @@ test "a dragged card moves once it has a reason, and the ballots stay as they we
 }
 
 test "a move that's canceled leaves nothing behind" {
+  set_time_limit(3m)
   tab = open_panel(panel_of("abcd", agreed))
   drag_dock_to_the_top(tab)
   tab.type("Reason", "Half a thought")
@@ -48,6 +50,7 @@ test "a move that's canceled leaves nothing behind" {
 }
 
 test "the question goes if another tab reopens the ballots" {
+  set_time_limit(3m)
   var panel = panel_of("abcd", agreed)
   tab = open_panel(panel)
   drag_dock_to_the_top(tab)

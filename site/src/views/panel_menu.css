@@ -10,6 +10,7 @@
 }
 
 .banner p { flex: 1 1 20rem }
+.banner button:not(.primary) { background: var(--surface) }
 
 @media print {
   .banner { display: none }

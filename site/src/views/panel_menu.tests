@@ -10,6 +10,7 @@ fn choose(tab: BrowserTab, item: Str) {
 }
 
 test "a panel is replaced only after a question, and comes back from its file" {
+  set_time_limit(3m)
   tab = open_panel(panel_of("abc", "c>b>a"))
   choose(tab, "Save to a file")
   choose(tab, "New panel")

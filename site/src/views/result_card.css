@@ -18,3 +18,6 @@
 
 .spread-bars { display: flex; align-items: end; gap: 2px; height: 1.5rem }
 .spread-bars i { width: 6px; min-height: 1px; border-radius: 2px 2px 0 0; background: var(--tone) }
+
+/* Three flags fit on a line only without their icons. */
+.card-foot:has(> :nth-child(4)) :global(svg) { display: none }

@@ -38,13 +38,19 @@ view Flags(id: ProposalId, is_split: Bool) {
     <span class="flag divided"><Icon name={icons.equal}/>"Dead heat"</span>
   }
   if session.results.circles.any(circle => circle.has(id)) {
-    <span class="flag circle"><Icon name={icons.refresh_cw}/>"Circle"</span>
+    <span class="flag circle" data-tip="A chain of wins leads from it back to itself">
+      <Icon name={icons.refresh_cw}/>"Circle"
+    </span>
   }
   if session.close_calls.any(call => call.upper == id or call.lower == id) {
-    <span class="flag close"><Icon name={icons.scale}/>"Close"</span>
+    <span class="flag close" data-tip="Within one vote of a rival for an award">
+      <Icon name={icons.scale}/>"Close"
+    </span>
   }
   if is_split {
-    <span class="flag divided"><Icon name={icons.split}/>"Split"</span>
+    <span class="flag divided" data-tip="Some judges rank it high, and others low">
+      <Icon name={icons.split}/>"Split"
+    </span>
   }
 }
 

@@ -1,0 +1,56 @@
+import test_tabs { css, open_tab, role }
+import ./pages { open_panel, press_each, unranked_panel }
+import ./rules/helpers { panel_of }
+
+with test_tabs
+
+test "a committee goes from an empty panel to its final list" {
+  set_time_limit(3m)
+  tab = open_tab("/")
+  tab.click("Start your own")
+  tab.type("Name", "Spring grants")
+  tab.type("Number of awards", "1")
+  tab.type("New proposals", "Apiary\nBakery\nChoir")
+  tab.click("Add 3 proposals")
+  tab.click("Go to the ballots")
+
+  // If the skips counted as last, the choir would lose.
+  for (name, keys) in [("Ana", "12s"), ("Ben", "12s"), ("Cy", "231")] {
+    tab.type("Judge's name", name)
+    tab.press("enter")
+    tab.click("Rank here as {name}")
+    press_each(tab, keys)
+    tab.click("Hand in")
+  }
+
+  tab.click("Begin the discussion")
+  tab.click(role(:tab, "Final list"))
+  tab.reload()
+  expect tab.texts(css("h1")) == ["Spring grants"]
+  expect tab.texts(css(".entry strong")) == ["Choir", "Apiary", "Bakery"]
+  expect tab.texts(css(".fragile")) == ["Depends on Cy", "Wins without Cy"]
+}
+
+test "every screen fits a phone" {
+  set_time_limit(3m)
+  tab = open_tab("/")
+  tab.resize(360, 740)
+  for screen in Screen.all {
+    tab.click(role(:tab, screen.label))
+    expect not tab.overflows_horizontally(css("html"))
+    expect tab.bounding_box(css(".masthead")).height < 150.0
+  }
+
+  tab.click("Try a ballot")
+  expect not tab.overflows_horizontally(css("html"))
+}
+
+test "random use doesn't break the page while judges are ranking" {
+  set_time_limit(3m)
+  open_panel(unranked_panel()).run_random_steps(60)
+}
+
+test "nor during the discussion" {
+  set_time_limit(3m)
+  open_panel(panel_of("abcd", "a>b>c/d b>c>a/d c>a>b/d")).run_random_steps(60)
+}
