@@ -1,6 +1,7 @@
 // The order that the committee settles on: the computed ranking, and then the chair's moves.
 import ./ballot { Ballot, ProposalId }
-import ./ranking { Standing, beats_all, is_alone_in_first, rank }
+import ./ranking { Standing, is_alone_in_first, rank }
+import ./tally { margin }
 
 pub type Place = Int where it >= 1
 pub type Reason = Text where not it.is_blank(), "can't be blank"
@@ -16,12 +17,21 @@ pub type Outcome = wins | tied | loses
 
 pub data Lineup { entries: List<Entry> }
 
+// The winner doesn't have to beat a proposal that no judge put in a tier, since nothing can.
+pub spec fn beats_the_field(
+  ballots: [Ballot],
+  proposals: [ProposalId],
+  winner: ProposalId,
+) -> Bool {
+  is_ranked(ballots, winner) and every rival in proposals {
+    rival == winner or not is_ranked(ballots, rival) or margin(ballots, winner, rival) > 0
+  }
+}
+
 // A proposal that no judge put in a tier gets no rank at all, and not the last one.
 pub fn computed_ranking(ballots: [Ballot], proposals: [ProposalId]) -> List<Standing> {
   claim every winner in proposals {
-    if is_ranked(ballots, winner) and beats_all(ballots, proposals, winner) {
-      is_alone_in_first(result, winner)
-    }
+    if beats_the_field(ballots, proposals, winner) { is_alone_in_first(result, winner) }
   }
 
   rank(ballots, proposals.filter(proposal => is_ranked(ballots, proposal)))
@@ -32,6 +42,12 @@ fn is_ranked(ballots: [Ballot], proposal: ProposalId) -> Bool {
 }
 
 pub fn Lineup.new(standings: [Standing], moves: [Move]) -> Lineup {
+  // Until the chair moves a card, the board is the computed ranking.
+  claim if moves.is_empty() {
+    result.entries.size == standings.size
+      and every at, entry in result.entries { entry.id == standings[at].id }
+  }
+
   var lineup = Lineup { entries: standings.map(it => Entry { id: it.id, rank: it.rank }) }
   for move in moves { lineup.move(move.proposal, move.to) }
   lineup

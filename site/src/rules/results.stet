@@ -1,9 +1,9 @@
 // What the combined board shows: the order, and where the judges disagree.
 import ./ballot { Ballot, ProposalId, Tier }
 import ./circles { Circle, find_circles }
-import ./lineup { Lineup, Outcome, computed_ranking }
+import ./lineup { Lineup, Outcome, beats_the_field, computed_ranking }
 import ./panel { Panel }
-import ./ranking { Standing }
+import ./ranking { Standing, is_alone_in_first }
 import ./tally { Score, head_to_head, margin }
 
 pub data Results {
@@ -17,6 +17,15 @@ pub data Results {
 }
 
 pub fn Results.new(panel: Panel) -> Results {
+  // The computed ranking comes from the counted ballots, and no move by the chair upsets its first
+  // place.
+  claim result.ballots == panel.counted_ballots().map(((_, ballot)) => ballot)
+  claim every winner in panel.proposals.keys() {
+    if beats_the_field(result.ballots, panel.proposals.keys(), winner) {
+      is_alone_in_first(result.standings, winner)
+    }
+  }
+
   ballots = panel.counted_ballots().map(((_, ballot)) => ballot)
   standings = computed_ranking(ballots, panel.proposals.keys())
   lineup = Lineup(standings, panel.moves)

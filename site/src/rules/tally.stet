@@ -27,6 +27,9 @@ pub fn head_to_head(ballots: [Ballot], proposal: ProposalId, rival: ProposalId) 
 pub fn margin(ballots: [Ballot], proposal: ProposalId, rival: ProposalId) -> Int {
   claim result == head_to_head(ballots, proposal, rival).margin()
 
+  // Ties and skips can't make it lose. That takes a judge who really put the rival higher.
+  claim result >= 0 or any ballot in ballots { ballot.opinion(proposal, rival) == :lower }
+
   Int(votes(ballots, proposal, rival, :higher)) - votes(ballots, rival, proposal, :higher)
 }
 
