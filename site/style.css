@@ -7,7 +7,8 @@
 :root {
   --font-heading: "Iowan Old Style", "Palatino Linotype", Charter, Georgia, serif;
   --paper: light-dark(#f7f4ed, #171614);
-  --surface: light-dark(#fff, #272521);
+  --surface: var(--background);
+  --background: light-dark(#fff, #272521);
   --circle: light-dark(#6b3fb3, #c3a6f7);
   --close: light-dark(#855400, #efc069);
   --divided: light-dark(#ab2f4b, #f59bb0);
@@ -47,7 +48,6 @@ main { padding-block: 1.25rem 4rem }
 .with-aside { display: grid; grid-template-columns: minmax(0, 1fr) 23rem; align-items: start; gap: 1rem }
 
 .box {
-  --background: var(--surface);
   display: grid;
   grid-template-columns: minmax(0, 1fr);
   align-content: start;
@@ -172,6 +172,7 @@ ul.cards {
   .tier { grid-template-columns: minmax(0, 1fr) }
   .tier > h3 { display: flex; justify-content: space-between; padding-block: 0.4rem; border-radius: 0.75rem 0.75rem 0 0 }
   ul.cards { --card-width: 9.5rem }
+  .flag svg { display: none }
 }
 
 @media print {

@@ -34,3 +34,8 @@ kbd { border: 0; background: #0003; color: inherit }
   main { grid-template: "dealer" "tiers" "pile" / minmax(0, 1fr) }
   .pile { max-height: none }
 }
+
+@media (max-width: 36rem) {
+  .masthead hgroup { flex-basis: 100% }
+  .masthead .primary { margin-inline-start: auto }
+}

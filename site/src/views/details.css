@@ -1,4 +1,4 @@
-.details { width: min(32rem, 100vw) }
+.details { width: min(32rem, 100vw); max-width: none }
 header { display: flex; align-items: start; gap: 0.5rem }
 hgroup { flex: 1; min-width: 0; overflow-wrap: anywhere }
 

@@ -51,8 +51,10 @@ fn columns_for(judges: [Text]) -> List<data_table.Column> {
     data_table.column("finding", "Finding", sortable: false, width: 280, cell_class: "wrap"),
   ]
   for at, name in judges {
+    // The widths are fixed so that the tables line up, and they leave room for the name.
+    width = (24 + 8 * name.char_count()).clamp(76, 240)
     columns.push(
-      data_table.column("{at}", name, width: 76, cell_class: "wide-only", has_data: false)
+      data_table.column("{at}", name, width: width, cell_class: "wide-only", has_data: false)
     )
   }
 

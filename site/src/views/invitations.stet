@@ -56,6 +56,11 @@ pub view ReplyForm() {
       if not await dialog.confirm(question, accept: "Replace") { return }
     }
 
+    // Another tab may have begun the discussion while that question was open.
+    if not session.is_ranking {
+      return toasts.show("The ballots are already locked.", kind: :error)
+    }
+
     session.hand_in(reply.judge, reply.ballot)
     @code = ""
     toasts.show("{reply.name}'s ballot is in", kind: :success)

@@ -1,4 +1,4 @@
-import test_tabs { BrowserTab, css, open_tab }
+import test_tabs { BrowserTab, css, open_tab, wait }
 import ../pages { drop_on, open_panel, press_each, unranked_panel }
 
 with test_tabs
@@ -43,4 +43,21 @@ test "a damaged code or link is explained" {
   chair.click("Add ballot")
   expect chair.is_visible("That isn't a whole ballot code. Ask the judge to copy it again.")
   expect open_tab("/#ballot=hello").is_visible("This link is damaged")
+}
+
+test "a replacement that comes too late isn't reported as in" {
+  chair = open_panel(unranked_panel())
+  phone = invite_ben(chair)
+  press_each(phone, "123")
+  send_back(phone, chair)
+  expect chair.is_visible("Ben's ballot is in")
+  wait(1m)
+  phone.click("Change my ballot")
+  send_back(phone, chair)
+  projector = open_tab("/")
+  projector.click("Begin the discussion")
+  projector.click("Begin anyway")
+  chair.click("Replace")
+  expect chair.is_visible("The ballots are already locked.")
+  expect not chair.is_visible("Ben's ballot is in")
 }

@@ -15,6 +15,9 @@ pub view Judges() {
       if session.panel.judges.is_empty() {
         <p>"Add each member of the committee. Each gets a ballot of their own."</p>
       }
+      if session.panel.proposals.is_empty() {
+        <p>"There's nothing to rank yet. List the proposals first."</p>
+      }
       <ul>
         for id, judge in session.panel.judges { <JudgeRow id={id} judge={judge}/> }
       </ul>
