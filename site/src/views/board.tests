@@ -33,6 +33,7 @@ test "a circle is drawn, with its scores and the win that was set aside" {
     == ["Apiary beats Bakery 5–2", "Bakery beats Choir 5–2", "Choir beats Apiary 4–3 (set aside)"]
   expect tab.texts(css("h2")) == ["The combined board"]
   expect tab.texts(css("figure text")) == ["1", "2", "3"]
+  expect tab.texts(css("figure .winner + text")) == ["1", "2"]
   expect tab.texts(css("figure .overruled text")) == ["3"]
   expect tab.texts(css(".duel span")) == ["Apiary", "3–4", "Choir"]
 }

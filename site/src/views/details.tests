@@ -14,6 +14,9 @@ test "the sheet gives a proposal's tiers and each of its results" {
     "Apiary", "Lost", "0–2", "Dock", "Level", "0–0, close", "Choir", "Won", "2–0", "Elms",
     "Not compared", "0–0",
   ]
+  tab.press("escape")
+  tab.click("Details of Choir")
+  expect tab.is_visible("It has 1 win and 3 losses.")
 }
 
 test "the chair can settle a dead heat from the sheet" {

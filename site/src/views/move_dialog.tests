@@ -1,5 +1,5 @@
 import json
-import test_tabs { BrowserTab, css }
+import test_tabs { BrowserTab, css, wait }
 import ../pages { drop_on, open_panel }
 import ../rules/helpers { panel_of }
 import ../rules/panel { Panel }
@@ -34,6 +34,20 @@ test "a dragged card moves once it has a reason, and the ballots stay as they we
   tab.click("Withdraw move 1")
   tab.click("Withdraw it")
   expect order(tab) == "Apiary Bakery Choir Dock"
+}
+
+test "a card that's dragged down lands between the two that it was dropped between" {
+  set_time_limit(3m)
+  tab = open_panel(panel_of("abcd", agreed))
+  card_width = tab.bounding_box(css(".band-reserves li:first-child")).width
+  tab.point_at(css(".result-card strong", text: "Apiary"), 5.0, 5.0)
+  tab.pointer_down()
+  tab.point_at(css(".band-reserves .cards"), card_width + 40.0, 30.0)
+  wait(300ms)
+  tab.pointer_up()
+  tab.type("Reason", "Funded elsewhere")
+  tab.click("Move it")
+  expect order(tab) == "Bakery Choir Apiary Dock"
 }
 
 test "a move that's canceled leaves nothing behind" {
