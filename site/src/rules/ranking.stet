@@ -63,8 +63,6 @@ fn blockers_of(rivals: [ProposalId], margins: [Int], chains: [Int]) -> List<Prop
 
   var blockers = List<ProposalId>()
   for at, lead in margins {
-    invariant if is_unbeaten(margins) { blockers.is_empty() }
-
     if lead < 0 and chains[at] < -lead { blockers.push(rivals[at]) }
   }
 
@@ -165,14 +163,10 @@ proof fn winner_stands_out(
   require is_margin_table(margins, ballots, proposals) and describes(contenders, proposals, margins)
   claim stands_out(contenders, at)
 
-  prove is_unbeaten(margins[at])
   prove every other in 0..proposals.size {
     proposals[other] == proposals[at] or record_of(margins[other]) < record_of(margins[at])
   } by {
-    if proposals[other] != proposals[at] {
-      prove margins[other][at] < 0
-      has_worse_record(margins[other], margins[at])
-    }
+    if proposals[other] != proposals[at] { has_worse_record(margins[other], margins[at]) }
   }
 }
 
