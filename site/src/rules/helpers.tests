@@ -1,5 +1,6 @@
 import random
 import ./ballot { Ballot, Mark, ProposalId, Tier }
+import ./lineup { Move, Place }
 import ./panel { Name, Panel, Proposal }
 
 // In tests, the proposals are called a, b, c and so on.
@@ -55,4 +56,14 @@ pub fn panel_of(proposals: Str, ballots: Str, awards: Int = 2) -> Panel {
 
   made.begin_discussion()
   made
+}
+
+// Makes the chair's moves in order. Each gives a proposal's title, and its new place.
+pub fn with_moves(take panel: Panel, moves: [(Str, Place)]) -> Panel {
+  for (title, to) in moves {
+    found = panel.proposals.keys().first_where(key => panel.proposals.get(key)?.title == title)
+    panel.add_move(Move { proposal: found else panic("no such title"), to, reason: "Less urgent" })
+  }
+
+  panel
 }

@@ -1,4 +1,4 @@
-import ./helpers { id, letter, panel_of }
+import ./helpers { id, letter, panel_of, with_moves }
 import ./lineup { Move }
 
 fn summary(panel: Panel) -> List<Text> {
@@ -26,4 +26,44 @@ test "a card that the chair moved stays put in every recount" {
   var panel = panel_of("abc", "a>b>c a>c>b a>b>c")
   panel.add_move(Move { proposal: id('c'), to: 2, reason: "Urgent" })
   expect summary(panel) == ["a wins", "c wins", "b loses"]
+}
+
+test "reordering the winners doesn't give an award to a card that a recount leaves unranked" {
+  panel = with_moves(panel_of("abc", "a>b>c b>c/a b>c/a"), [("Apiary", 2)])
+  expect summary(panel) == ["b wins", "a wins Ana", "c loses Ana"]
+  expect verdicts_of(panel)[2].recounts[0] == ("Ana", :wins)
+}
+
+test "taking a card out of a dead heat decides, whether it goes up or down" {
+  level = panel_of("ab", "a>b b>a", awards: 1)
+  expect summary(with_moves(level, [("Bakery", 1)])) == ["b wins", "a loses"]
+  expect summary(with_moves(level, [("Apiary", 2)])) == ["b wins", "a loses"]
+}
+
+test "a move that only reorders doesn't settle a recount's dead heat" {
+  panel = panel_of("abcd", "a>b>c>d a>c>b>d a>b>c>d")
+  expect summary(with_moves(panel, [("Bakery", 1)]))
+    == ["b wins Ana Cy", "a wins", "c loses Ana Cy", "d loses"]
+  expect summary(with_moves(panel, [("Choir", 4)]))
+    == ["a wins", "b wins Ana Cy", "d loses", "c loses Ana Cy"]
+}
+
+test "placing an unranked card decides only if it gets an award" {
+  panel = panel_of("abc", "a>b/c b/ac")
+  expect summary(with_moves(panel, [("Choir", 3)])) == ["a wins Ana", "b wins", "c loses"]
+  expect summary(with_moves(panel, [("Choir", 2)])) == ["a wins Ana", "c wins", "b loses Ana"]
+}
+
+test "whether a move decides follows the present number of awards" {
+  var panel = with_moves(panel_of("abc", "a>b>c b>c/a b>c/a", awards: 1), [("Apiary", 2)])
+  expect summary(panel) == ["b wins", "a loses", "c loses"]
+  panel.set_awards(2)
+  expect summary(panel) == ["b wins", "a wins Ana", "c loses Ana"]
+}
+
+test "withdrawing a move can change whether a later one decides" {
+  var panel = with_moves(panel_of("abc", "a>b>c b>c/a b>c/a"), [("Apiary", 3), ("Apiary", 2)])
+  expect summary(panel) == ["b wins", "a wins", "c loses"]
+  panel.withdraw_move(0, copy panel.moves[0])
+  expect summary(panel) == ["b wins", "a wins Ana", "c loses Ana"]
 }

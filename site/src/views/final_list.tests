@@ -1,6 +1,6 @@
 import test_tabs { BrowserTab, css, role }
 import ../pages { open_panel }
-import ../rules/helpers { id, panel_of }
+import ../rules/helpers { id, panel_of, with_moves }
 import ../rules/lineup { Move }
 import ../rules/panel { Panel }
 import ../rules/sample { sample_panel }
@@ -21,6 +21,24 @@ test "the sample's list says which winners depend on whom" {
   expect tab.texts(css(".fragile")) == [
     "Depends on Amara", "Depends on Bruno and on Gita", "Depends on Emeka and on Gita",
     "Wins without Amara, Bruno or Gita", "Wins without Emeka or Gita",
+  ]
+}
+
+test "a saved panel whose winners were reordered keeps its warnings, in the spreadsheet too" {
+  set_time_limit(3m)
+  tab = open_final_list(with_moves(sample_panel(), [("Free Swim Lessons", 8)]))
+  expect tab.is_visible("3 of 8 winners depend on a single judge")
+  expect tab.texts(css("[aria-label=Winners] strong"))[5..]
+    == ["Step-Free Shopfronts", "Repair Café", "Free Swim Lessons"]
+  expect tab.texts(css("[aria-label=Winners] .finding"))[5..]
+    == ["Depends on Bruno and on Gita", "Depends on Emeka and on Gita", "Depends on Amara"]
+  expect tab.texts(css("[aria-label=Winners] tr:last-child .recount")).join(" ")
+    == "Out ✓ ✓ ✓ ✓ ✓ ✓"
+  tab.click("Download CSV")
+  expect tab.downloads()[0].text().replace(`"`, "").lines()[6..9] == [
+    "6,Step-Free Shopfronts,Access Group,Wins,Depends on Bruno and on Gita,",
+    "7,Repair Café,The Fixers,Wins,Depends on Emeka and on Gita,",
+    "8,Free Swim Lessons,Lido Trust,Wins,Depends on Amara,Moved from 6: “Less urgent”",
   ]
 }
 

@@ -1,0 +1,62 @@
+import ../rules/helpers { with_moves }
+import ../rules/lineup { Place }
+import ../rules/sample { sample_panel }
+
+// Gives the place, title and finding of each result that depends on a single judge.
+fn warnings(panel: Panel) -> List<Text> {
+  fragile = report(panel, Results(panel)).filter(line => line.is_fragile)
+  fragile.map(line => "{line.place} {line.title}: {line.finding}")
+}
+
+// The lists below were checked against a separate program, from the sample's marks.
+fn sample_warnings(moves: [(Str, Place)]) -> List<Text> {
+  warnings(with_moves(sample_panel(), moves))
+}
+
+test "moving a winner down among the winners changes no finding" {
+  expect sample_warnings([("Free Swim Lessons", 8)]) == [
+    "6 Step-Free Shopfronts: Depends on Bruno and on Gita",
+    "7 Repair Café: Depends on Emeka and on Gita",
+    "8 Free Swim Lessons: Depends on Amara",
+    "9 Skate Bowl: Wins without Amara, Bruno or Gita",
+    "10 Bike Bus to School: Wins without Emeka or Gita",
+  ]
+}
+
+test "moving a winner up changes no finding" {
+  expect sample_warnings([("Repair Café", 7)]) == [
+    "6 Free Swim Lessons: Depends on Amara",
+    "7 Repair Café: Depends on Emeka and on Gita",
+    "8 Step-Free Shopfronts: Depends on Bruno and on Gita",
+    "9 Skate Bowl: Wins without Amara, Bruno or Gita",
+    "10 Bike Bus to School: Wins without Emeka or Gita",
+  ]
+}
+
+test "reordering the reserves changes no finding" {
+  expect sample_warnings([("Bike Bus to School", 9)]) == [
+    "6 Free Swim Lessons: Depends on Amara",
+    "7 Step-Free Shopfronts: Depends on Bruno and on Gita",
+    "8 Repair Café: Depends on Emeka and on Gita",
+    "9 Bike Bus to School: Wins without Emeka or Gita",
+    "10 Skate Bowl: Wins without Amara, Bruno or Gita",
+  ]
+}
+
+test "a reserve that the chair gives an award wins in every recount" {
+  expect sample_warnings([("Skate Bowl", 8)]) == [
+    "6 Free Swim Lessons: Depends on Amara and on Freya",
+    "7 Step-Free Shopfronts: Depends on Bruno, Emeka and on Gita",
+    "9 Repair Café: Wins without Amara, Bruno or Freya",
+    "10 Bike Bus to School: Wins without Gita. Dead heat without Emeka",
+  ]
+}
+
+test "a reordering counts in the recounts when a later move pushes its card out" {
+  expect sample_warnings([("Free Swim Lessons", 8), ("Skate Bowl", 3)]) == [
+    "7 Step-Free Shopfronts: Depends on Bruno and on Gita",
+    "8 Repair Café: Depends on Emeka and on Gita",
+    "9 Free Swim Lessons: Wins without Bruno or Gita",
+    "10 Bike Bus to School: Wins without Emeka or Gita",
+  ]
+}
