@@ -109,3 +109,11 @@ pub fn Lineup.changes_if_moved(
   outcomes = moved.entries.map(entry => (entry.id, moved.outcome(entry.id, awards)))
   outcomes.filter(((id, outcome)) => outcome != @outcome(id, awards))
 }
+
+// Each of these moves leaves its own card's outcome as it was just before.
+pub spec fn only_reorder(standings: [Standing], moves: [Move], awards: Int) -> Bool {
+  every at, move in moves {
+    Lineup(standings, moves[..at + 1]).outcome(move.proposal, awards)
+      == Lineup(standings, moves[..at]).outcome(move.proposal, awards)
+  }
+}

@@ -1,8 +1,9 @@
 // Finds out which results depend on a single judge, by counting again without each ballot in turn.
 // The chair's moves are made again on every recount, since they're part of the final list.
 import ./ballot { ProposalId }
-import ./lineup { Lineup, Outcome, computed_ranking }
+import ./lineup { Lineup, Outcome, computed_ranking, only_reorder }
 import ./panel { Panel }
+import ./ranking { Standing }
 
 // `recounts` has each judge's name, and the proposal's outcome without their ballot.
 pub data Verdict { key id: ProposalId, outcome: Outcome, recounts: List<(Text, Outcome)> }
@@ -14,9 +15,31 @@ pub fn Verdict.depends_on(self) -> List<Text> {
 
 // Returns a verdict for each proposal on the final list, in order.
 pub fn verdicts_of(panel: Panel) -> List<Verdict> {
+  claim every verdict in result { verdict.recounts.size == panel.counted_ballots().size }
+
+  // If every move only reorders, each recount has the results that it would have with no moves.
+  claim if only_reorder(ranking_without(panel, none), panel.moves, panel.awards) {
+    every verdict in result {
+      every at, (_, outcome) in verdict.recounts {
+        outcome == Lineup(ranking_without(panel, at), []).outcome(verdict.id, panel.awards)
+      }
+    }
+  }
+
+  // Whatever the moves, nothing depends on a judge who makes no difference to the computed ranking.
+  claim every verdict in result {
+    every at, (_, outcome) in verdict.recounts {
+      if ranking_without(panel, at) == ranking_without(panel, none) { outcome == verdict.outcome }
+    }
+  }
+
   counted = panel.counted_ballots()
-  final = lineup_without(panel, none)
-  recounts = List.filled_by(counted.size, at => (counted[at].0, lineup_without(panel, at)))
+  standings = ranking_without(panel, none)
+  final = Lineup(standings, panel.moves)
+  recounts = List.filled_by(counted.size, at => {
+    (counted[at].0, Lineup(ranking_without(panel, at), panel.moves))
+  })
+
   final.entries.map(entry => Verdict {
     id: entry.id,
     outcome: final.outcome(entry.id, panel.awards),
@@ -24,8 +47,8 @@ pub fn verdicts_of(panel: Panel) -> List<Verdict> {
   })
 }
 
-fn lineup_without(panel: Panel, absent: Int?) -> Lineup {
+fn ranking_without(panel: Panel, absent: Int?) -> List<Standing> {
   var ballots = panel.counted_ballots().map(((_, ballot)) => ballot)
   if absent is some(at) { _ = ballots.remove(at) }
-  Lineup(computed_ranking(ballots, panel.proposals.keys()), panel.moves)
+  computed_ranking(ballots, panel.proposals.keys())
 }

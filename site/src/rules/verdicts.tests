@@ -1,5 +1,7 @@
-import ./helpers { id, letter, panel_of, with_moves }
+import random
+import ./helpers { id, ids, letter, panel_of, with_moves }
 import ./lineup { Move }
+import ./results { Results }
 
 fn summary(panel: Panel) -> List<Text> {
   verdicts_of(panel).map(it => ([letter(it.id), "{it.outcome.name}"] + it.depends_on()).join(" "))
@@ -66,4 +68,71 @@ test "withdrawing a move can change whether a later one decides" {
   expect summary(panel) == ["b wins", "a wins", "c loses"]
   panel.withdraw_move(0, copy panel.moves[0])
   expect summary(panel) == ["b wins", "a wins Ana", "c loses Ana"]
+}
+
+// Up to four judges put six cards in three tiers or skip them, so there are often dead heats, and
+// cards that one judge or nobody ranked.
+fn random_panel(edit dice: random.Rng) -> Panel {
+  ballots = List.filled_by(1 + dice.below(4), _ => {
+    var piles: List<Text> = ["", "", "", ""]
+    for card in "abcdef".chars { piles[dice.below(4)].push_char(card) }
+    "{piles[..3].join(">")}/{piles[3]}"
+  })
+
+  panel_of("abcdef", ballots.join(" "), awards: 1 + dice.below(6))
+}
+
+fn random_move(edit dice: random.Rng) -> Move {
+  Move { proposal: ids("abcdef")[dice.below(6)], to: 1 + dice.below(7), reason: "Because" }
+}
+
+fn outcome_after(panel: Panel, absent: Int?, moves: [Move], proposal: ProposalId) -> Outcome {
+  var ballots = panel.counted_ballots().map(((_, ballot)) => ballot)
+  if absent is some(at) { _ = ballots.remove(at) }
+  Lineup(computed_ranking(ballots, panel.proposals.keys()), moves).outcome(proposal, panel.awards)
+}
+
+fn changes_own_outcome(panel: Panel, absent: Int?, earlier: [Move], move: Move) -> Bool {
+  outcome_after(panel, absent, earlier + [move], move.proposal)
+    != outcome_after(panel, absent, earlier, move.proposal)
+}
+
+// A slow model of which moves a recount makes, which counts from the ballots for every question.
+fn moves_made_without(panel: Panel, absent: Int) -> List<Move> {
+  var made = List<Move>()
+  for at, move in panel.moves {
+    decides = changes_own_outcome(panel, none, panel.moves[..at], move)
+    if decides or not changes_own_outcome(panel, absent, made, move) { made.push(move) }
+  }
+
+  made
+}
+
+test "any mix of moves is recounted as a slow model does it" (seed: u64) {
+  var dice = random.new(seed)
+  var panel = random_panel(edit dice)
+  for _ in 0..=dice.below(6) { panel.add_move(random_move(edit dice)) }
+  verdicts = verdicts_of(panel)
+  for absent in 0..panel.judges.size {
+    made = moves_made_without(panel, absent)
+    for verdict in verdicts {
+      expect verdict.outcome == outcome_after(panel, none, panel.moves, verdict.id)
+      expect verdict.recounts[absent].1 == outcome_after(panel, absent, made, verdict.id)
+    }
+  }
+}
+
+test "moves that change nobody's award change no verdict" (seed: u64) {
+  var dice = random.new(seed)
+  var panel = random_panel(edit dice)
+  unmoved = verdicts_of(panel)
+  for _ in 0..8 {
+    move = random_move(edit dice)
+    if Results(panel).lineup.changes_if_moved(move.proposal, move.to, panel.awards).is_empty() {
+      panel.add_move(move)
+    }
+  }
+
+  verdicts = verdicts_of(panel)
+  expect unmoved.all(verdict => verdicts.has(verdict))
 }
