@@ -44,7 +44,17 @@ The brief left these open:
   the chair gives it one. A single judge's tier is enough to rank a card.
 - Only ballots that are handed in count. Reopening the ballots withdraws the chair's moves.
 - A winner **depends on a judge** if it would miss out, or fall into a dead heat for an award, without
-  that ballot. The chair's moves are made again in each recount.
+  that ballot.
+
+The recounts treat the chair's moves like this:
+
+- A move **only reorders** if, with every ballot counted, its card's result is the same just after it
+  as just before. An unranked card has no award. Any other move **decides**, and that includes taking
+  a card out of a dead heat for an award, upward or downward.
+- A move's kind isn't saved. It follows from the moves on record, in order, and the present number of
+  awards, so it can change when an earlier move is withdrawn.
+- A move that decides is made again in every recount. One that only reorders is made again if it
+  leaves its card's result the same there too, and otherwise that recount leaves it out.
 
 Privacy rests on trust, since there are no passwords. Anyone at the shared device can open a ballot,
 and the saved file and the codes aren't encrypted or signed. The board shows tiers without names, but
@@ -62,6 +72,10 @@ The claims are in site/src/rules, and hold for any number of proposals and judge
   with nobody. It doesn't have to beat one that no judge ranked.
 - **The chair's moves never change a ballot.** Nor does any other change to a panel during the
   discussion. Opening another panel in its place is outside this claim.
+- **Reordering alone changes no recount.** If every move only reorders, each proposal on the
+  final list has the same result in each recount as it would with no moves.
+- **No result depends on a judge who makes no difference** to the computed ranking, whatever the moves.
+- No proposal is in the computed ranking twice.
 - A move puts its card at the chosen place, or last if the list is shorter, and keeps the others in
   order. Nothing below the winners' line is given an award.
 - No ballot is counted before the discussion begins.
@@ -72,7 +86,10 @@ The claims are in site/src/rules, and hold for any number of proposals and judge
 - The rest of the ranking: that the middle tiers are read in order, that every ranked proposal gets a
   place, that a win is set aside only as the narrowest in a circle, and that the order of entry favors
   nobody. The last three are tried on generated ballots, and so is the search for circles.
-- Which ballots are counted, close calls, splits, dead heats, and the recounts without each judge.
+- Which ballots are counted, close calls, splits and dead heats.
+- The rest of the recounts: that each leaves out the right ballot, that every card on the board is
+  recounted, and which moves are made again once some of them decide. Generated panels and moves are
+  compared with a slow model. Turning the recounts into findings and a CSV is only tested too.
 - That a code brings back the ballot that went into it, and that a damaged one is refused.
 - All that the page draws, and all that its controls do, including two judges at once in two tabs.
 

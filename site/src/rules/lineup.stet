@@ -3,6 +3,8 @@ import ./ballot { Ballot, ProposalId }
 import ./ranking { Standing, is_alone_in_first, rank }
 import ./tally { margin }
 
+part proofs/lineup
+
 pub type Place = Int where it >= 1
 pub type Reason = Text where not it.is_blank(), "can't be blank"
 
@@ -30,6 +32,7 @@ pub spec fn beats_the_field(
 
 // A proposal that no judge put in a tier gets no rank at all, and not the last one.
 pub fn computed_ranking(ballots: [Ballot], proposals: [ProposalId]) -> List<Standing> {
+  claim if proposals.all_distinct(id => id) { result.all_distinct(standing => standing.id) }
   claim every winner in proposals {
     if beats_the_field(ballots, proposals, winner) { is_alone_in_first(result, winner) }
   }
@@ -41,12 +44,23 @@ fn is_ranked(ballots: [Ballot], proposal: ProposalId) -> Bool {
   ballots.any(ballot => ballot.ranks(proposal))
 }
 
+// Lets a claim speak of the board partway through the chair's moves.
+spec fn entries_after(standings: [Standing], moves: [Move]) -> [Entry] {
+  move = moves.last() else return standings.map(it => Entry { id: it.id, rank: it.rank })
+  others =
+    entries_after(standings, moves[..moves.size - 1]).filter(entry => entry.id != move.proposal)
+  at = min(move.to - 1, others.size)
+  others[..at] + [Entry { id: move.proposal, rank: none }] + others[at..]
+}
+
 pub fn Lineup.new(standings: [Standing], moves: [Move]) -> Lineup {
   // Until the chair moves a card, the board is the computed ranking.
   claim if moves.is_empty() {
     result.entries.size == standings.size
       and every at, entry in result.entries { entry.id == standings[at].id }
   }
+
+  claim result.entries == entries_after(standings, moves)
 
   var lineup = Lineup { entries: standings.map(it => Entry { id: it.id, rank: it.rank }) }
   for move in moves { lineup.move(move.proposal, move.to) }
@@ -61,6 +75,12 @@ pub fn Lineup.move(edit self, proposal: ProposalId, to: Place) {
 
   @entries.retain(entry => entry.id != proposal)
   @entries.insert(min(to - 1, @entries.size), Entry { id: proposal, rank: none })
+}
+
+fn Lineup.with_move(self, proposal: ProposalId, to: Place) -> Lineup {
+  var moved = copy self
+  moved.move(proposal, to)
+  moved
 }
 
 // Returns the first and last places that a proposal shares. They differ only in a dead heat.
@@ -104,8 +124,7 @@ pub fn Lineup.changes_if_moved(
   to: Place,
   awards: Int,
 ) -> List<(ProposalId, Outcome)> {
-  var moved = copy self
-  moved.move(proposal, to)
+  moved = @with_move(proposal, to)
   outcomes = moved.entries.map(entry => (entry.id, moved.outcome(entry.id, awards)))
   outcomes.filter(((id, outcome)) => outcome != @outcome(id, awards))
 }
@@ -113,7 +132,53 @@ pub fn Lineup.changes_if_moved(
 // Each of these moves leaves its own card's outcome as it was just before.
 pub spec fn only_reorder(standings: [Standing], moves: [Move], awards: Int) -> Bool {
   every at, move in moves {
-    Lineup(standings, moves[..at + 1]).outcome(move.proposal, awards)
-      == Lineup(standings, moves[..at]).outcome(move.proposal, awards)
+    every before: Lineup {
+      every after: Lineup {
+        if before.entries == entries_after(standings, moves[..at])
+            and after.entries == entries_after(standings, moves[..at + 1]) {
+          after.outcome(move.proposal, awards) == before.outcome(move.proposal, awards)
+        }
+      }
+    }
   }
+}
+
+// Makes the chair's moves again in a recount. `full` is the ranking from all the ballots, and
+// `partial` is the recount's. A move that decides on the board is always made, but one that only
+// reorders the board is left out if it would decide here.
+pub fn recount(full: [Standing], partial: [Standing], moves: [Move], awards: Int) -> Lineup {
+  proved require partial.all_distinct(standing => standing.id)
+  claim if full == partial { result.entries == entries_after(full, moves) }
+  claim if only_reorder(full, moves, awards) {
+    every id: ProposalId {
+      result.outcome(id, awards) == Lineup(partial, []).outcome(id, awards)
+    }
+  }
+
+  var board = Lineup(full, []), recounted = Lineup(partial, [])
+  spec unmoved = recounted
+  for at, move in moves {
+    invariant board.entries == entries_after(full, moves[..at])
+    invariant if full == partial { recounted == board }
+    invariant recounted.entries.all_distinct(entry => entry.id)
+    invariant if only_reorder(full, moves, awards) {
+      every id: ProposalId { recounted.outcome(id, awards) == unmoved.outcome(id, awards) }
+    }
+
+    if board.is_decided_by(move, awards) or not recounted.is_decided_by(move, awards) {
+      spec before = recounted
+      recounted.move(move.proposal, move.to)
+      proof reordering_changes_no_outcome(before, recounted, move, awards)
+    }
+
+    board.move(move.proposal, move.to)
+  }
+
+  recounted
+}
+
+// A move decides if it changes its own card's outcome, as leaving a dead heat for an award does.
+fn Lineup.is_decided_by(self, move: Move, awards: Int) -> Bool {
+  moved = @with_move(move.proposal, move.to)
+  moved.outcome(move.proposal, awards) != @outcome(move.proposal, awards)
 }

@@ -24,6 +24,7 @@ pub spec fn is_alone_in_first(standings: [Standing], winner: ProposalId) -> Bool
 }
 
 pub fn rank(ballots: [Ballot], proposals: [ProposalId]) -> List<Standing> {
+  claim if proposals.all_distinct(id => id) { result.all_distinct(standing => standing.id) }
   claim every winner in proposals {
     if beats_all(ballots, proposals, winner) { is_alone_in_first(result, winner) }
   }
@@ -88,6 +89,7 @@ fn strongest_chains(margins: [List<Int>]) -> List<List<Int>> {
 fn Contender.priority(self) -> (Int, Int) { (-Int(@blockers.size), @record) }
 
 fn put_in_order(contenders: [Contender]) -> List<Standing> {
+  claim if contenders.all_distinct(it => it.id) { result.all_distinct(it => it.id) }
   claim every at, contender in contenders {
     if stands_out(contenders, at) { is_alone_in_first(result, contender.id) }
   }
@@ -101,6 +103,14 @@ fn put_in_order(contenders: [Contender]) -> List<Standing> {
       }
     }
 
+    invariant if contenders.all_distinct(it => it.id) {
+      standings.all_distinct(it => it.id)
+        and waiting.all_distinct(it => it.id)
+        and every standing in standings {
+          every contender in waiting { contender.id != standing.id }
+        }
+    }
+
     leaders = leaders_of(waiting)
     next_rank = standings.size + 1
     standings.append(leaders.map(id => Standing { id, rank: next_rank }))
@@ -112,6 +122,11 @@ fn put_in_order(contenders: [Contender]) -> List<Standing> {
 
 fn leaders_of(waiting: [Contender]) -> List<ProposalId> {
   claim result.is_empty() == waiting.is_empty()
+  claim if waiting.all_distinct(it => it.id) { result.all_distinct(id => id) }
+  claim every leader in result {
+    any contender in waiting { contender.id == leader }
+  }
+
   claim every at, contender in waiting {
     if stands_out(waiting, at) {
       every leader in result { leader == contender.id }
@@ -123,6 +138,11 @@ fn leaders_of(waiting: [Contender]) -> List<ProposalId> {
 }
 
 fn without(take waiting: List<Contender>, ranked: [ProposalId]) -> List<Contender> {
+  claim if (old waiting).all_distinct(it => it.id) { result.all_distinct(it => it.id) }
+  claim every left in result {
+    not ranked.has(left.id) and any contender in old waiting { contender.id == left.id }
+  }
+
   waiting.retain(contender => not ranked.has(contender.id))
   for edit contender in waiting {
     contender.blockers.retain(blocker => not ranked.has(blocker))

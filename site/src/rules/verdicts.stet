@@ -1,7 +1,6 @@
 // Finds out which results depend on a single judge, by counting again without each ballot in turn.
-// The chair's moves are made again on every recount, since they're part of the final list.
 import ./ballot { ProposalId }
-import ./lineup { Lineup, Outcome, computed_ranking, only_reorder }
+import ./lineup { Lineup, Outcome, computed_ranking, only_reorder, recount }
 import ./panel { Panel }
 import ./ranking { Standing }
 
@@ -37,7 +36,7 @@ pub fn verdicts_of(panel: Panel) -> List<Verdict> {
   standings = ranking_without(panel, none)
   final = Lineup(standings, panel.moves)
   recounts = List.filled_by(counted.size, at => {
-    (counted[at].0, Lineup(ranking_without(panel, at), panel.moves))
+    (counted[at].0, recount(standings, ranking_without(panel, at), panel.moves, panel.awards))
   })
 
   final.entries.map(entry => Verdict {

@@ -24,7 +24,7 @@ test "every winner of a panel of one depends on its judge" {
   expect summary(panel_of("abc", "a>b>c")) == ["a wins Ana", "b wins Ana", "c loses"]
 }
 
-test "a card that the chair moved stays put in every recount" {
+test "a card that the chair gave an award keeps it in every recount" {
   var panel = panel_of("abc", "a>b>c a>c>b a>b>c")
   panel.add_move(Move { proposal: id('c'), to: 2, reason: "Urgent" })
   expect summary(panel) == ["a wins", "c wins", "b loses"]
@@ -113,6 +113,7 @@ test "any mix of moves is recounted as a slow model does it" (seed: u64) {
   var panel = random_panel(edit dice)
   for _ in 0..=dice.below(6) { panel.add_move(random_move(edit dice)) }
   verdicts = verdicts_of(panel)
+  expect verdicts.map(verdict => verdict.id) == Results(panel).lineup.entries.map(entry => entry.id)
   for absent in 0..panel.judges.size {
     made = moves_made_without(panel, absent)
     for verdict in verdicts {

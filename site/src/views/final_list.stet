@@ -16,7 +16,9 @@ pub view FinalList() {
     <header class="intro">
       <hgroup>
         <h2>{headline(@winners)}</h2>
-        <p>"Each judge's column is a recount without their ballot, and with the chair's moves."</p>
+        <p>
+          "Each judge's column is a recount without their ballot. A move by the chair that decided its card's result is always made again. One that only reordered is left out where it would change that result."
+        </p>
       </hgroup>
       <button on.click={Files.download(File([spreadsheet(@lines)], "final-list.csv"))}>
         <Icon name={icons.download}/>"Download CSV"

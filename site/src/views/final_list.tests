@@ -28,12 +28,12 @@ test "a saved panel whose winners were reordered keeps its warnings, in the spre
   set_time_limit(3m)
   tab = open_final_list(with_moves(sample_panel(), [("Free Swim Lessons", 8)]))
   expect tab.is_visible("3 of 8 winners depend on a single judge")
+  expect tab.has_text(css(".intro"), "One that only reordered is left out where it would change")
   expect tab.texts(css("[aria-label=Winners] strong"))[5..]
     == ["Step-Free Shopfronts", "Repair Café", "Free Swim Lessons"]
   expect tab.texts(css("[aria-label=Winners] .finding"))[5..]
     == ["Depends on Bruno and on Gita", "Depends on Emeka and on Gita", "Depends on Amara"]
-  expect tab.texts(css("[aria-label=Winners] tr:last-child .recount")).join(" ")
-    == "Out ✓ ✓ ✓ ✓ ✓ ✓"
+  expect tab.texts(css("[aria-label=Winners] .recount"))[7 * 7..].join(" ") == "Out ✓ ✓ ✓ ✓ ✓ ✓"
   tab.click("Download CSV")
   expect tab.downloads()[0].text().replace(`"`, "").lines()[6..9] == [
     "6,Step-Free Shopfronts,Access Group,Wins,Depends on Bruno and on Gita,",
