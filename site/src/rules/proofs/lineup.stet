@@ -40,42 +40,13 @@ proof fn others_keep_sides(before: Lineup, after: Lineup, move: Move, awards: In
 
   spec others = before.entries.filter(entry => entry.id != move.proposal)
   spec to = min(move.to - 1, others.size)
-  prove after.entries[to] == Entry { id: move.proposal, rank: none }
   prove after.entries.without(to) == others
   prove after.outcome(move.proposal, awards)
     == if to < awards { Outcome.wins } else { Outcome.loses }
   if before.entries.find_where(entry => entry.id == move.proposal) is some(from) {
     lifting_a_card(before.entries, from, move.proposal)
-    prove (from < awards) == (to < awards)
-    shifting(before.entries, from, after.entries, to, awards)
-    shifting(after.entries, to, before.entries, from, awards)
   } else {
-    prove others == before.entries
     prove to >= awards
-    prove every at, entry in before.entries {
-      after.entries[if at < to { at } else { at + 1 }] == entry
-    }
-
-    prove every at, entry in after.entries {
-      at == to or before.entries[if at < to { at } else { at - 1 }] == entry
-    }
-  }
-}
-
-proof fn shifting(one: [Entry], from: Int, other: [Entry], to: Int, awards: Int) {
-  require 0 <= from < one.size and 0 <= to < other.size and (from < awards) == (to < awards)
-  require one.without(from) == other.without(to)
-  claim keeps_sides(one, other, one[from].id, awards)
-
-  prove every at, entry in one {
-    if at != from {
-      any there, same in other { same == entry and (there < awards) == (at < awards) }
-    }
-  } by {
-    spec lifted = if at < from { at } else { at - 1 }
-    spec landed = if lifted < to { lifted } else { lifted + 1 }
-    prove one.without(from)[lifted] == entry
-    prove other[landed] == entry and (landed < awards) == (at < awards)
   }
 }
 
@@ -92,10 +63,6 @@ proof fn still_reaches(
   require 0 <= at < one.entries.size and one.entries[at].id != card
   claim if reaches(one.entries, one.entries[at], awards, is_above) {
     reaches(other.entries, one.entries[at], awards, is_above)
-  }
-
-  if one.entries.find_where(entry => entry.id == card) is some(from) {
-    outcome_by_sides(one, from, awards)
   }
 }
 
@@ -115,7 +82,6 @@ proof fn same_outcome(
 
   if before.entries.find_where(entry => entry.id == id) is some(at)
       and after.entries.find_where(entry => entry.id == id) is some(there) {
-    prove before.entries[at] == after.entries[there]
     outcome_by_sides(before, at, awards)
     outcome_by_sides(after, there, awards)
     still_reaches(before, after, card, at, awards, true)
