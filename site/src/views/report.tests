@@ -46,7 +46,7 @@ test "reordering the reserves changes no finding" {
 test "a reserve that the chair gives an award wins in every recount" {
   expect sample_warnings([("Skate Bowl", 8)]) == [
     "6 Free Swim Lessons: Depends on Amara and on Freya",
-    "7 Step-Free Shopfronts: Depends on Bruno, Emeka and on Gita",
+    "7 Step-Free Shopfronts: Depends on Bruno, on Emeka and on Gita",
     "9 Repair Café: Wins without Amara, Bruno or Freya",
     "10 Bike Bus to School: Wins without Gita. Dead heat without Emeka",
   ]
