@@ -60,3 +60,9 @@ test "a reordering counts in the recounts when a later move pushes its card out"
     "10 Bike Bus to School: Wins without Emeka or Gita",
   ]
 }
+
+test "each judge that a winner depends on gets an “on” of their own" (outcomes: List<Outcome>) {
+  recounts = List.filled_by(outcomes.size, at => ("Judge {at}.", outcomes[at]))
+  text = finding(Verdict { id: ProposalId(1), outcome: :wins, recounts })
+  for (judge, outcome) in recounts { expect text.contains(" on {judge}") == (outcome != :wins) }
+}
