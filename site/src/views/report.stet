@@ -52,7 +52,7 @@ fn finding(verdict: Verdict) -> Text {
     return if judges.is_empty() {
       "Wins without any one judge"
     } else {
-      "Depends on {list_text(judges, last_joint: "and on")}"
+      "Depends {list_text(judges.map(judge => "on {judge}"))}"
     }
   }
 
