@@ -44,13 +44,18 @@ pub fn random_ballots(seed: Int) -> List<Ballot> {
 const titles: List<Name> = ["Apiary", "Bakery", "Choir", "Dock", "Elms", "Ferry"]
 const judges: List<Name> = ["Ana", "Ben", "Cy", "Di", "Ed", "Flo", "Gus"]
 
+// A large panel runs out of names, and numbers the rest.
+fn name_at(names: [Name], at: Int) -> Name {
+  names.get(at) else Name.of("No. {at + 1}") else panic("it isn't blank")
+}
+
 // Makes a panel in which each ballot has been handed in, and the discussion has begun if it can.
 pub fn panel_of(proposals: Str, ballots: Str, awards: Int = 2) -> Panel {
   var made = Panel("test")
   made.set_awards(awards)
-  for title in titles[..proposals.size] { _ = made.add_proposal(Proposal { title }) }
+  for at in 0..proposals.size { _ = made.add_proposal(Proposal { title: name_at(titles, at) }) }
   for at, ballot in ballots_of(ballots) {
-    judge = made.add_judge(judges[at]) else panic("the names differ")
+    judge = made.add_judge(name_at(judges, at)) else panic("the names differ")
     made.hand_in(judge, ballot)
   }
 

@@ -131,16 +131,37 @@ pub fn Panel.counted_ballots(self) -> List<(Text, Ballot)> {
   // No result can be worked out while anyone may still be ranking.
   claim if @stage == :ranking { result.is_empty() }
 
+  // After that, every ballot that was handed in counts once, under its judge's name.
+  claim if @stage == :discussion {
+    result.size == @judges.values().count(judge => judge.is_handed_in)
+      and every _, judge in @judges {
+        if judge.is_handed_in { result.has((judge.name, judge.ballot)) }
+      }
+  }
+
+  // No other ballot counts.
+  claim every (name, ballot) in result {
+    any _, judge in @judges {
+      judge.is_handed_in and judge.name == name and judge.ballot == ballot
+    }
+  }
+
   if @stage == :ranking { return [] }
   @judges.values().filter(judge => judge.is_handed_in).map(judge => (judge.name, judge.ballot))
 }
 
 pub fn Panel.begin_discussion(edit self) {
+  claim identical(self, Panel { ..old self, stage: @stage })
+  claim (@stage == :discussion)
+    == (old @stage == :discussion or any _, judge in @judges { judge.is_handed_in })
+
   if @handed_in() > 0 { @stage = :discussion }
 }
 
 // The chair's moves answered a ranking that may now change, so they're withdrawn.
 pub fn Panel.reopen_ballots(edit self) {
+  claim identical(self, Panel { ..old self, stage: :ranking, moves: [] })
+
   @moves.clear()
   @stage = :ranking
 }

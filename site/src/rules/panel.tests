@@ -39,6 +39,16 @@ test "the discussion needs a ballot, and counts only those that were handed in" 
   expect panel.open_ballot(ana) is none
 }
 
+test "a large panel counts every ballot but the one that was taken back" {
+  var panel = panel_of("ab", "a/b " + "a>b ".repeat(19) + "b>a ".repeat(20))
+  panel.reopen_ballots()
+  panel.take_back(ana)
+  expect panel.counted_ballots().is_empty()
+  panel.begin_discussion()
+  expect panel.counted_ballots().map(((_, ballot)) => ballot)
+    == List.filled(19, ballot_of("a>b")) + List.filled(20, ballot_of("b>a"))
+}
+
 test "reopening the ballots withdraws the chair's moves" {
   var panel = panel_of("ab", "a>b")
   panel.add_move(Move { proposal: id('b'), to: 1, reason: "Urgent" })
