@@ -53,7 +53,10 @@ fn name_at(names: [Name], at: Int) -> Name {
 pub fn panel_of(proposals: Str, ballots: Str, awards: Int = 2) -> Panel {
   var made = Panel("test")
   made.set_awards(awards)
-  for at in 0..proposals.size { _ = made.add_proposal(Proposal { title: name_at(titles, at) }) }
+  for at in 0..proposals.size {
+    _ = made.add_proposal(Proposal { title: name_at(titles, at) })
+  }
+
   for at, ballot in ballots_of(ballots) {
     judge = made.add_judge(name_at(judges, at)) else panic("the names differ")
     made.hand_in(judge, ballot)

@@ -88,8 +88,22 @@ pub fn Panel.remove_judge(edit self, id: JudgeId) {
   if @stage == :ranking { @judges.retain((other, _) => other != id) }
 }
 
+spec fn Panel.may_rank(self, id: JudgeId) -> Bool {
+  @stage == :ranking and @judges.get(id)?.is_handed_in == false
+}
+
+// Nothing differs from before, except perhaps what this judge has entered.
+spec fn Panel.differs_only_in(self, id: JudgeId, before: Panel) -> Bool {
+  identical(self, Panel { ..before, judges: @judges })
+    and @judges.keys() == before.judges.keys()
+    and @judges.get(id)?.name == before.judges.get(id)?.name
+    and every other, judge in before.judges { other == id or @judges.get(other) == judge }
+}
+
 // A judge's ballot can be looked at only while they're still filling it in.
 pub fn Panel.open_ballot(self, id: JudgeId) -> Ballot? {
+  claim result == if @may_rank(id) { @judges.get(id)?.ballot } else { none }
+
   judge = try @judges.get(id)
   if @stage == :ranking and not judge.is_handed_in { judge.ballot } else { none }
 }
@@ -97,6 +111,15 @@ pub fn Panel.open_ballot(self, id: JudgeId) -> Ballot? {
 pub fn Panel.mark(edit self, id: JudgeId, proposal: ProposalId, mark: Mark) {
   claim every other, judge in old @judges {
     if other != id or judge.is_handed_in { @judges.get(other) == judge }
+  }
+
+  claim if old @may_rank(id) { @differs_only_in(id, old self) } else { identical(self, old self) }
+
+  // The card is where the judge put it, and their other cards are where they were.
+  claim if old @open_ballot(id) is some(before) {
+    @open_ballot(id) is some(after) and every card: ProposalId {
+      after.mark(card) == if card == proposal { mark } else { before.mark(card) }
+    }
   }
 
   if @stage != :ranking { return }
@@ -107,6 +130,12 @@ pub fn Panel.mark(edit self, id: JudgeId, proposal: ProposalId, mark: Mark) {
 
 pub fn Panel.hand_in(edit self, id: JudgeId, ballot: Ballot) {
   claim every other, judge in old @judges { other == id or @judges.get(other) == judge }
+  claim @differs_only_in(id, old self)
+
+  // The ballot is stored just as it's given, and none of an earlier one is left.
+  claim if @stage == :ranking and @judges.get(id) is some(judge) {
+    judge.is_handed_in and judge.ballot == ballot
+  }
 
   if @stage != :ranking { return }
   if edit @judges.get(id) is some(judge) {
@@ -116,6 +145,9 @@ pub fn Panel.hand_in(edit self, id: JudgeId, ballot: Ballot) {
 }
 
 pub fn Panel.take_back(edit self, id: JudgeId) {
+  claim @differs_only_in(id, old self)
+  claim if @stage == :ranking { @open_ballot(id) == (old @judges).get(id)?.ballot }
+
   if @stage != :ranking { return }
   if edit @judges.get(id) is some(judge) { judge.is_handed_in = false }
 }

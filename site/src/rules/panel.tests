@@ -26,6 +26,14 @@ test "a ballot that's handed in is hidden and fixed until it's taken back" {
   expect panel.open_ballot(ana) == ballot_of("a>b")
 }
 
+test "a second ballot replaces all of the first" {
+  var panel = fresh_panel()
+  panel.hand_in(ana, ballot_of("a>b"))
+  panel.hand_in(ana, ballot_of("b"))
+  panel.begin_discussion()
+  expect panel.counted_ballots() == [("Ana", ballot_of("b"))]
+}
+
 test "the discussion needs a ballot, and counts only those that were handed in" {
   var panel = fresh_panel()
   panel.mark(ana, id('a'), :ranked(:weak))
