@@ -11,6 +11,10 @@ pub fn open_panel(panel: Panel) -> BrowserTab {
   tab
 }
 
+pub fn saved_panel(tab: BrowserTab) -> Panel {
+  json.try_decode<Panel>(tab.stored(:unsent, "panel") else "") else panic("a panel was saved")
+}
+
 // Drags a card with the mouse, and drops it at the start of a list.
 pub fn drop_on(tab: BrowserTab, card: Str, list: Str) {
   tab.resize(1400, 1100)

@@ -201,6 +201,7 @@ pub fn Panel.reopen_ballots(edit self) {
 pub fn Panel.add_move(edit self, move: Move) {
   claim identical(self, Panel { ..old self, moves: @moves })
   claim if @stage == :discussion and @proposals.has(move.proposal) { @moves == old @moves + [move] }
+  claim if not @proposals.has(move.proposal) { @moves == old @moves }
 
   if @stage == :discussion and @proposals.has(move.proposal) { @moves.push(move) }
 }
@@ -208,6 +209,9 @@ pub fn Panel.add_move(edit self, move: Move) {
 // The move is named as well as its position, in case another tab has changed the list meanwhile.
 pub fn Panel.withdraw_move(edit self, at: Size, move: Move) {
   claim identical(self, Panel { ..old self, moves: @moves })
+
+  // Just that one move goes, even if another is the same in every way.
+  claim @moves == if (old @moves).get(at) == move { (old @moves).without(at) } else { old @moves }
 
   if @moves.get(at) == move { _ = @moves.remove(at) }
 }

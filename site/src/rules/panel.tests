@@ -1,4 +1,4 @@
-import ./helpers { ballot_of, id, panel_of }
+import ./helpers { ballot_of, id, panel_of, with_moves }
 
 const ana = JudgeId(3)
 
@@ -63,6 +63,16 @@ test "reopening the ballots withdraws the chair's moves" {
   expect panel.moves.size == 1
   panel.reopen_ballots()
   expect panel.moves.is_empty() and panel.handed_in() == 1
+}
+
+test "withdrawing a move leaves its twin, and a stale request withdraws nothing" {
+  unmoved = panel_of("ab", "a>b")
+  var panel = with_moves(unmoved, [("Bakery", 1), ("Apiary", 1), ("Bakery", 1)])
+  twin = copy panel.moves[2]
+  for at in [2, 2, 1] {
+    panel.withdraw_move(at, twin)
+    expect panel == with_moves(unmoved, [("Bakery", 1), ("Apiary", 1)])
+  }
 }
 
 test "a saved panel reads back, unless it has been altered to break a rule" {

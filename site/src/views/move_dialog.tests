@@ -1,8 +1,7 @@
 import json
 import test_tabs { BrowserTab, css, wait }
-import ../pages { drop_on, open_panel }
-import ../rules/helpers { panel_of }
-import ../rules/panel { Panel }
+import ../pages { drop_on, open_panel, saved_panel }
+import ../rules/helpers { panel_of, with_moves }
 
 with test_tabs
 
@@ -28,12 +27,23 @@ test "a dragged card moves once it has a reason, and the ballots stay as they we
   expect order(tab) == "Dock Apiary Bakery Choir"
   expect tab.texts(css(".result-card .chair")) == ["Moved from 4"]
   expect tab.texts(css(".move p")) == ["Dock to place 1", "It's falling down"]
-  saved = json.decode<Panel>(tab.stored(:unsent, "panel") else "")
+  saved = saved_panel(tab)
   expect saved.moves.size == 1 and saved.judges == panel_of("abcd", agreed).judges
 
   tab.click("Withdraw move 1")
   tab.click("Withdraw it")
   expect order(tab) == "Apiary Bakery Choir Dock"
+}
+
+test "Withdraw takes just its own move off the record, and only after a yes" {
+  unmoved = panel_of("abcd", agreed)
+  tab = open_panel(with_moves(unmoved, [("Dock", 1), ("Choir", 1), ("Dock", 1)]))
+  tab.click("Withdraw move 2")
+  tab.click("Cancel")
+  tab.click("Withdraw move 3")
+  tab.click("Withdraw it")
+  expect order(tab) == "Choir Dock Apiary Bakery"
+  expect saved_panel(tab) == with_moves(unmoved, [("Dock", 1), ("Choir", 1)])
 }
 
 test "a card that's dragged down lands between the two that it was dropped between" {
