@@ -33,11 +33,16 @@ pub type Panel {
   // An id is never used again, so a new proposal can't inherit the marks of one that was removed.
   claim every id, _ in @proposals { Int(id) < @next_id }
   claim every id, _ in @judges { Int(id) < @next_id }
+  claim every method { @next_id >= old @next_id }
   claim @stage == :discussion or @moves.is_empty()
   claim every move in @moves { @proposals.has(move.proposal) }
   // Nothing that's done during the discussion changes a ballot.
   claim every method {
     if old @stage == :discussion { identical(@judges, old @judges) }
+  }
+  // Nor does it change what the judges were asked to rank.
+  claim every method {
+    if old @stage == :discussion { identical(@proposals, old @proposals) }
   }
 
 pub Judge is Json
@@ -45,14 +50,30 @@ pub Panel is Json
 
 pub fn Panel.new(id: Str) -> Panel { Panel { id, proposals: Map(), judges: Map() } }
 
-pub fn Panel.set_title(edit self, title: Str) { @title = title }
+pub fn Panel.set_title(edit self, title: Str) {
+  claim @title == title and identical(self, Panel { ..old self, title: @title })
 
-pub fn Panel.set_awards(edit self, awards: Awards) { @awards = awards }
+  @title = title
+}
+
+pub fn Panel.set_awards(edit self, awards: Awards) {
+  claim identical(self, Panel { ..old self, awards })
+
+  @awards = awards
+}
 
 fn is_same_name(one: Str, other: Str) -> Bool { unicode.name_key(one) == unicode.name_key(other) }
 
 // Returns none if the title is taken, or the discussion has begun.
 pub fn Panel.add_proposal(edit self, proposal: Proposal) -> ProposalId? {
+  claim identical(self, Panel { ..old self, proposals: @proposals, next_id: @next_id })
+  claim if result is some(added) {
+    @proposals.entry_list()
+      == (old @proposals).entry_list() + [MapEntry { key: added, value: proposal }]
+  } else {
+    identical(self, old self)
+  }
+
   is_taken = @proposals.any((_, other) => is_same_name(other.title, proposal.title))
   if @stage != :ranking or is_taken { return none }
   id = ProposalId(@next_id)
@@ -63,6 +84,12 @@ pub fn Panel.add_proposal(edit self, proposal: Proposal) -> ProposalId? {
 
 // Returns false if nothing could be changed, as when another proposal has that title.
 pub fn Panel.reword_proposal(edit self, id: ProposalId, proposal: Proposal) -> Bool {
+  claim identical(self, Panel { ..old self, proposals: @proposals })
+  claim every card: ProposalId {
+    @proposals.get(card)
+      == if result and card == id { some(proposal) } else { (old @proposals).get(card) }
+  }
+
   is_taken = @proposals.any(
     (other_id, other) => other_id != id and is_same_name(other.title, proposal.title)
   )
@@ -72,11 +99,27 @@ pub fn Panel.reword_proposal(edit self, id: ProposalId, proposal: Proposal) -> B
 }
 
 pub fn Panel.remove_proposal(edit self, id: ProposalId) {
+  claim identical(self, Panel { ..old self, proposals: @proposals })
+  claim if @stage == :ranking { not @proposals.has(id) }
+  claim every other: ProposalId {
+    other == id or @proposals.get(other) == (old @proposals).get(other)
+  }
+
   if @stage == :ranking { @proposals.retain((other, _) => other != id) }
 }
 
 // Returns none if the name is taken, or the discussion has begun.
 pub fn Panel.add_judge(edit self, name: Name) -> JudgeId? {
+  claim identical(self, Panel { ..old self, judges: @judges, next_id: @next_id })
+
+  // A new judge starts with a blank ballot, and takes nobody's seat.
+  claim if result is some(added) {
+    @judges.entry_list()
+      == (old @judges).entry_list() + [MapEntry { key: added, value: Judge { name } }]
+  } else {
+    identical(self, old self)
+  }
+
   if @stage != :ranking or @judges.any((_, judge) => is_same_name(judge.name, name)) { return none }
   id = JudgeId(@next_id)
   @next_id += 1
@@ -85,6 +128,12 @@ pub fn Panel.add_judge(edit self, name: Name) -> JudgeId? {
 }
 
 pub fn Panel.remove_judge(edit self, id: JudgeId) {
+  claim identical(self, Panel { ..old self, judges: @judges })
+  claim if @stage == :ranking { not @judges.has(id) }
+  claim every other: JudgeId {
+    other == id or @judges.get(other) == (old @judges).get(other)
+  }
+
   if @stage == :ranking { @judges.retain((other, _) => other != id) }
 }
 
