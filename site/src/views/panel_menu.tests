@@ -1,6 +1,7 @@
+import json
 import test_tabs { BrowserTab, css, open_tab }
-import ../pages { open_panel }
-import ../rules/helpers { panel_of }
+import ../pages { open_panel, saved_panel, unranked_panel }
+import ../rules/helpers { panel_of, with_moves }
 
 with test_tabs
 
@@ -32,6 +33,50 @@ test "a panel is replaced only after a question, and comes back from its file" {
   tab.drop_files(css(".drop-zone"), ["panel.json"])
   tab.click("Replace")
   expect tab.count(css("dialog")) == 0
+}
+
+fn open_file(tab: BrowserTab, panel: Panel) {
+  tab.add_file("other.json", "application/json", json.encode(panel).bytes)
+  choose(tab, "Open a file…")
+  tab.drop_files(css(".drop-zone"), ["other.json"])
+}
+
+test "Replace opens all of the chosen file, and Cancel opens none of it" {
+  set_time_limit(3m)
+  other = with_moves(panel_of("abcd", "d>c>b/a d>cb>a", awards: 1), [("Apiary", 2)])
+  tab = open_panel(unranked_panel())
+  open_file(tab, other)
+  tab.click("Cancel")
+  expect saved_panel(tab) == unranked_panel()
+
+  open_file(tab, other)
+  tab.click("Replace")
+  expect tab.texts(css(".result-card strong")) == ["Dock", "Apiary", "Choir", "Bakery"]
+  expect saved_panel(tab) == other
+  choose(tab, "Save to a file")
+  expect json.try_decode<Panel>(tab.downloads()[0].text()) == other
+}
+
+test "any work is worth a question: proposals alone, judges alone, or a move in the sample" {
+  set_time_limit(3m)
+  var only_judges = Panel("test")
+  _ = only_judges.add_judge("Ana")
+  for panel in [panel_of("a", ""), only_judges, with_moves(sample_panel(), [("Skate Bowl", 1)])] {
+    tab = open_panel(panel)
+    choose(tab, "Open the sample")
+    expect saved_panel(tab) == panel
+    tab.click("Replace")
+    expect saved_panel(tab) == sample_panel()
+    tab.close()
+  }
+}
+
+test "each new panel has an id of its own, so that it refuses another's ballots" {
+  tab = open_panel(Panel("test"))
+  choose(tab, "New panel")
+  first = saved_panel(tab)
+  choose(tab, "New panel")
+  expect first.id != "test" and saved_panel(tab).id != first.id
 }
 
 test "a visitor can try a ballot in the sample" {
