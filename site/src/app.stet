@@ -42,7 +42,8 @@ view LocalBallot(judge: JudgeId, ballot: Ballot) {
     ballot={ballot}
     on.place={session.mark(judge, value.proposal, value.mark)}
     on.hand_in={
-      session.hand_in(judge, ballot)
+      // Another tab may have closed this ballot while its judge was being asked a question.
+      if screens.voter == judge { session.hand_in(judge, ballot) }
       screens.show_ballot(none)
     }
   >
@@ -71,7 +72,7 @@ view Meeting() {
 
 view CurrentScreen() {
   match screens.current {
-    :proposals => <Proposals/>
+    :proposals => <Proposals key={session.panel.id}/>
     :ballots => <Judges/>
     _ if session.is_ranking => <Sealed/>
     :board => <Board/>

@@ -1,6 +1,7 @@
 import test_tabs { css, open_tab, role }
-import ./pages { open_panel, press_each, unranked_panel }
-import ./rules/helpers { panel_of }
+import ./pages { lookalike, open_panel, press_each, save_elsewhere, saved_panel, unranked_panel }
+import ./rules/helpers { panel_of, with_moves }
+import ./rules/panel { Panel }
 
 with test_tabs
 
@@ -53,4 +54,49 @@ test "random use doesn't break the page while judges are ranking" {
 test "nor during the discussion" {
   set_time_limit(3m)
   open_panel(panel_of("abcd", "a>b>c/d b>c>a/d c>a>b/d")).run_random_steps(60)
+}
+
+// Clicks up to a question, and says yes to it after another tab has opened a different panel.
+fn expect_late_yes_ignored(panel: Panel, clicks: [Str], yes: Str) {
+  tab = open_panel(panel)
+  for target in clicks { tab.click(target) }
+  save_elsewhere(tab, lookalike(panel))
+  tab.click(yes)
+  expect saved_panel(tab) == lookalike(panel)
+}
+
+// Ana has handed in, and Ben hasn't.
+fn half_ranked_panel() -> Panel {
+  var panel = panel_of("abc", "a>b>c")
+  panel.reopen_ballots()
+  _ = panel.add_judge("Ben")
+  panel
+}
+
+test "a yes doesn't remove another panel's judge or proposal" {
+  expect_late_yes_ignored(half_ranked_panel(), ["Remove Ana"], "Remove")
+  expect_late_yes_ignored(half_ranked_panel(), [role(:tab, "Proposals"), "Remove Choir"], "Remove")
+}
+
+test "a yes doesn't open another panel's ballot, or begin its discussion" {
+  expect_late_yes_ignored(half_ranked_panel(), ["Change Ana's ballot"], "I'm Ana")
+  expect_late_yes_ignored(half_ranked_panel(), ["Begin the discussion"], "Begin anyway")
+}
+
+test "a yes doesn't hand a ballot in to another panel" {
+  expect_late_yes_ignored(
+    half_ranked_panel(),
+    ["Rank here as Ben", "Skip", "Hand in"],
+    "Hand in anyway",
+  )
+}
+
+test "a yes doesn't withdraw another panel's moves" {
+  moved = with_moves(panel_of("abc", "a>b>c"), [("Choir", 1)])
+  expect_late_yes_ignored(moved, ["Withdraw move 1"], "Withdraw it")
+  expect_late_yes_ignored(moved, [role(:tab, "Ballots"), "Reopen the ballots"], "Reopen")
+}
+
+test "a yes doesn't replace another panel" {
+  expect_late_yes_ignored(half_ranked_panel(), ["Panel menu", "New panel"], "Replace")
 }

@@ -6,9 +6,14 @@ import ./rules/panel { Panel }
 
 pub fn open_panel(panel: Panel) -> BrowserTab {
   tab = open_tab("/")
-  tab.store(:unsent, "panel", json.encode(panel))
+  save_elsewhere(tab, panel)
   tab.reload()
   tab
+}
+
+// The page hears this as another tab's change.
+pub fn save_elsewhere(tab: BrowserTab, panel: Panel) {
+  tab.store(:unsent, "panel", json.encode(panel))
 }
 
 pub fn saved_panel(tab: BrowserTab) -> Panel {
@@ -38,4 +43,10 @@ pub fn unranked_panel() -> Panel {
 
 pub fn press_each(tab: BrowserTab, keys: Str) {
   for key in keys.chars { tab.press("{key}") }
+}
+
+// Every panel numbers its cards and judges from 1, so another's numbers can all be the same.
+pub fn lookalike(panel: Panel) -> Panel {
+  json.try_decode<Panel>(json.encode(panel).replace(`"id":"test"`, `"id":"other"`))
+    else panic("only the id has changed")
 }

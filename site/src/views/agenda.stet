@@ -1,10 +1,10 @@
 // What the committee should talk about, shown beside the combined board.
 import icons { Icon }
-import widgets/dialog
 import ../rules/lineup { Move }
 import ../rules/results { CloseCall }
 import ../session
 import ./circle_figure { CircleFigure }
+import ./questions { confirm }
 import ./words { score_text }
 
 const circles_at_first = 2
@@ -38,7 +38,7 @@ action withdraw(at: Size, move: Move) {
   skip if running
 
   question = "Withdraw the move of {session.title_of(move.proposal)}?"
-  if await dialog.confirm(
+  if await confirm(
     question,
     detail: "Its reason is taken off the record too.",
     accept: "Withdraw it",

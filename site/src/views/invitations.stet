@@ -8,6 +8,7 @@ import ../rules/panel { JudgeId }
 import ../rules/remote { Refusal, invitation_code, read_reply }
 import ../session
 import ./copy_field { CopyField }
+import ./questions { confirm }
 import ./remote_ballot { link_prefix }
 
 pub view InviteButton(judge: JudgeId, name: Str) {
@@ -53,12 +54,18 @@ pub view ReplyForm() {
 
     if session.panel.judges.get(reply.judge)?.is_handed_in == true {
       question = "Replace the ballot that {reply.name} has handed in?"
-      if not await dialog.confirm(question, accept: "Replace") { return }
+      if not await confirm(question, accept: "Replace") { return }
     }
 
-    // Another tab may have begun the discussion while that question was open.
+    // Another tab may have begun the discussion, or removed the judge, while that question was
+    // open.
     if not session.is_ranking {
       return toasts.show("The ballots are already locked.", kind: :error)
+    }
+
+    if not session.panel.judges.has(reply.judge) {
+      @refusal = :unknown_judge
+      return
     }
 
     session.hand_in(reply.judge, reply.ballot)

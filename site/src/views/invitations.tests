@@ -1,5 +1,7 @@
 import test_tabs { BrowserTab, css, open_tab, wait }
-import ../pages { drop_on, open_panel, press_each, unranked_panel }
+import ../pages {
+  drop_on, lookalike, open_panel, press_each, save_elsewhere, saved_panel, unranked_panel,
+}
 
 with test_tabs
 
@@ -60,4 +62,34 @@ test "a replacement that comes too late isn't reported as in" {
   chair.click("Replace")
   expect chair.is_visible("The ballots are already locked.")
   expect not chair.is_visible("Ben's ballot is in")
+}
+
+test "nor is one whose judge was removed while the question was open" {
+  chair = open_panel(unranked_panel())
+  phone = invite_ben(chair)
+  press_each(phone, "123")
+  send_back(phone, chair)
+  wait(1m)
+  phone.click("Change my ballot")
+  send_back(phone, chair)
+  projector = open_tab("/")
+  projector.click("Remove Ben")
+  projector.click("Remove")
+  chair.click("Replace")
+  expect not chair.is_visible("Ben's ballot is in")
+  expect chair.is_visible("That ballot's judge is no longer on this panel.")
+}
+
+test "a replacement doesn't go into a panel that was opened meanwhile" {
+  chair = open_panel(unranked_panel())
+  phone = invite_ben(chair)
+  press_each(phone, "123")
+  send_back(phone, chair)
+  phone.click("Change my ballot")
+  send_back(phone, chair)
+  other = lookalike(unranked_panel())
+  save_elsewhere(chair, other)
+  chair.click("Replace")
+  expect saved_panel(chair) == other
+  expect chair.is_visible("Another tab has opened a different panel, so nothing was changed.")
 }

@@ -1,11 +1,11 @@
 // Who is judging, how far each has got, and the switch between ranking and discussion.
 import avatar { Avatar }
 import icons { Icon }
-import widgets/dialog
 import ../rules/panel { Judge, JudgeId, Name }
 import ../screens
 import ../session
 import ./invitations { InviteButton, ReplyForm }
+import ./questions { confirm }
 import ./words { list_text }
 
 pub view Judges() {
@@ -81,7 +81,7 @@ action take_back(id: JudgeId, name: Text) {
   skip if running
 
   detail = "This shows their ballot, which then has to be handed in again."
-  if await dialog.confirm("Are you {name}?", detail: detail, accept: "I'm {name}") {
+  if await confirm("Are you {name}?", detail: detail, accept: "I'm {name}") {
     session.take_back(id)
     screens.show_ballot(id)
   }
@@ -90,7 +90,7 @@ action take_back(id: JudgeId, name: Text) {
 action remove(id: JudgeId, name: Text) {
   skip if running
 
-  if await dialog.confirm(
+  if await confirm(
     "Remove {name}?",
     detail: "Their ballot is deleted too.",
     accept: "Remove",
@@ -148,7 +148,7 @@ action begin_discussion() {
   if not late.is_empty() {
     question = "Begin without {list_text(late.map(judge => judge.name))}?"
     detail = "A ballot that isn't handed in won't be counted."
-    if not await dialog.confirm(question, detail: detail, accept: "Begin anyway") { return }
+    if not await confirm(question, detail: detail, accept: "Begin anyway") { return }
   }
 
   session.begin_discussion()
@@ -171,7 +171,7 @@ action reopen_ballots() {
   moves = session.panel.moves.size
   if moves > 0 {
     detail = "The chair's {moves.with_noun("move", "moves")} will be withdrawn, since the ranking may change."
-    if not await dialog.confirm(
+    if not await confirm(
       "Reopen the ballots?",
       detail: detail,
       accept: "Reopen",

@@ -1,6 +1,5 @@
-import json
 import test_tabs { BrowserTab, css, wait }
-import ../pages { drop_on, open_panel, saved_panel }
+import ../pages { drop_on, open_panel, save_elsewhere, saved_panel }
 import ../rules/helpers { panel_of, with_moves }
 
 with test_tabs
@@ -80,6 +79,6 @@ test "the question goes if another tab reopens the ballots" {
   drag_dock_to_the_top(tab)
   expect tab.is_visible("Move it")
   panel.reopen_ballots()
-  tab.store(:unsent, "panel", json.encode(panel))
+  save_elsewhere(tab, panel)
   expect not tab.is_visible("Move it")
 }

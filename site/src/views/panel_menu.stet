@@ -10,6 +10,7 @@ import ../rules/panel { Panel }
 import ../rules/sample { sample_id, sample_panel }
 import ../screens
 import ../session
+import ./questions { confirm }
 
 pub view PanelMenu() {
   var is_opening = false
@@ -32,7 +33,7 @@ action switch_to(panel: Panel) {
   is_empty = session.panel.proposals.is_empty() and session.panel.judges.is_empty()
   if not is_empty and session.panel != sample_panel() {
     detail = "Its ballots and moves will be lost, unless you've saved it to a file."
-    if not await dialog.confirm(
+    if not await confirm(
       "Replace this panel?",
       detail: detail,
       accept: "Replace",

@@ -6,6 +6,7 @@ import ../rules/panel { Name, Proposal }
 import ../rules/pasting { read_proposals, write_proposals }
 import ../screens
 import ../session
+import ./questions { confirm }
 
 pub view Proposals() {
   <div class="with-aside">
@@ -118,7 +119,7 @@ action remove(id: ProposalId) {
   skip if running
 
   question = "Remove {session.title_of(id)}?"
-  if await dialog.confirm(
+  if await confirm(
     question,
     detail: "It comes off every ballot.",
     accept: "Remove",

@@ -1,5 +1,5 @@
 import test_tabs { css, role }
-import ../pages { open_panel }
+import ../pages { lookalike, open_panel, save_elsewhere }
 import ../rules/helpers { panel_of }
 
 with test_tabs
@@ -47,4 +47,13 @@ test "during the discussion the awards can change, but the proposals can't" {
 
   tab.click(role(:tab, "Board"))
   expect tab.texts(css(".band-winners strong")) == ["Choir"]
+}
+
+test "a rewording is dropped if another tab opens a different panel" {
+  tab = open_panel(panel_of("ab", ""))
+  tab.click(role(:tab, "Proposals"))
+  tab.click("Edit Bakery")
+  expect tab.is_visible("Save")
+  save_elsewhere(tab, lookalike(panel_of("ab", "")))
+  expect not tab.is_visible("Save")
 }
