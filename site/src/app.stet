@@ -17,9 +17,17 @@ import ./views/move_dialog { MoveDialog }
 import ./views/pairs { Pairs }
 import ./views/panel_menu { PanelMenu, SampleBanner }
 import ./views/proposals { Proposals }
+import ./views/questions { confirm }
 import ./views/remote_ballot { RemoteBallot, link_prefix }
 
 const config = site.Config { base: "./" }
+
+// No control deletes a ballot, a proposal or a move, or reveals a handed-in ballot, without a yes.
+// Replacing the panel and reopening the ballots don't always ask, and are only tested.
+claim before session.remove_judge(_) { confirm returned true and dialog.confirm returned true }
+claim before session.remove_proposal(_) { confirm returned true and dialog.confirm returned true }
+claim before session.withdraw_move(_, _) { confirm returned true and dialog.confirm returned true }
+claim before session.take_back(_) { confirm returned true and dialog.confirm returned true }
 
 view Page() {
   if router.fragment().strip_prefix(link_prefix) is some(code) {
