@@ -17,7 +17,12 @@ pub data Ballot { marks: Map<ProposalId, Mark> = Map() }
 
 pub fn Ballot.mark(self, proposal: ProposalId) -> Mark { @marks.get(proposal) else :unplaced }
 
-pub fn Ballot.ranks(self, proposal: ProposalId) -> Bool { @mark(proposal) is :ranked(_) }
+pub fn Ballot.ranks(self, proposal: ProposalId) -> Bool {
+  // A card that was skipped, or never placed, is in no tier.
+  claim result == (@marks.get(proposal) is some(:ranked(_)))
+
+  @mark(proposal) is :ranked(_)
+}
 
 pub fn Ballot.place(edit self, proposal: ProposalId, mark: Mark) {
   claim @mark(proposal) == mark
@@ -27,6 +32,23 @@ pub fn Ballot.place(edit self, proposal: ProposalId, mark: Mark) {
 }
 
 pub type Opinion = higher | lower | tied | silent
+
+// This spells out the order of the tiers, so that no claim relies on how they're listed above.
+spec fn strength(tier: Tier) -> Int {
+  match tier {
+    :strongest => 5
+    :strong => 4
+    :middling => 3
+    :weak => 2
+    :weakest => 1
+  }
+}
+
+pub spec fn Ballot.prefers(self, proposal: ProposalId, rival: ProposalId) -> Bool {
+  @marks.get(proposal) is some(:ranked(own))
+    and @marks.get(rival) is some(:ranked(other))
+    and strength(own) > strength(other)
+}
 
 // Says where this judge put a proposal, compared with its rival.
 pub fn Ballot.opinion(self, proposal: ProposalId, rival: ProposalId) -> Opinion {
@@ -39,6 +61,10 @@ pub fn Ballot.opinion(self, proposal: ProposalId, rival: ProposalId) -> Opinion 
   // The tiers aren't read upside down.
   claim if @mark(proposal) == :ranked(:strongest) { result != :lower }
   claim if @mark(proposal) == :ranked(:weakest) { result != :higher }
+
+  // Nor are any two of them out of order.
+  claim (result == :higher) == @prefers(proposal, rival)
+  claim (result == :lower) == @prefers(rival, proposal)
 
   :ranked(own) = @mark(proposal) else return :silent
   :ranked(other) = @mark(rival) else return :silent

@@ -16,6 +16,12 @@ fn votes(ballots: [Ballot], proposal: ProposalId, rival: ProposalId, opinion: Op
 }
 
 pub fn head_to_head(ballots: [Ballot], proposal: ProposalId, rival: ProposalId) -> Score {
+  // Each judge who ranked both has one vote, and no other judge has any.
+  claim result.higher == ballots.count(ballot => ballot.prefers(proposal, rival))
+  claim result.lower == ballots.count(ballot => ballot.prefers(rival, proposal))
+  claim result.higher + result.lower + result.tied
+    == ballots.count(ballot => ballot.ranks(proposal) and ballot.ranks(rival))
+
   Score {
     higher: votes(ballots, proposal, rival, :higher),
     lower: votes(ballots, rival, proposal, :higher),

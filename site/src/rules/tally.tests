@@ -6,6 +6,15 @@ test "each judge has one vote on a pair, however far apart their tiers are" {
   expect a_against_b("a>b a>b b>>>>a ab") == Score { higher: 2, lower: 1, tied: 1 }
 }
 
+test "each tier beats all those below it" {
+  for upper in 0..5 {
+    for lower in upper + 1..5 {
+      expect a_against_b("{">".repeat(upper)}a{">".repeat(lower - upper)}b")
+        == Score { higher: 1, lower: 0, tied: 0 }
+    }
+  }
+}
+
 test "a judge who skipped either card, or never placed it, has no vote" {
   expect a_against_b("a>b b/a a/b b") == Score { higher: 1, lower: 0, tied: 0 }
 }
