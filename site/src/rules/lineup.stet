@@ -1,6 +1,6 @@
 // The order that the committee settles on: the computed ranking, and then the chair's moves.
 import ./ballot { Ballot, ProposalId }
-import ./ranking { Standing, is_alone_in_first, rank }
+import ./ranking { Standing, has_place, is_alone_in_first, is_numbered, rank }
 import ./tally { margin }
 
 part proofs/lineup
@@ -32,6 +32,11 @@ pub spec fn beats_the_field(
 
 // A proposal that no judge put in a tier gets no rank at all, and not the last one.
 pub fn computed_ranking(ballots: [Ballot], proposals: [ProposalId]) -> List<Standing> {
+  claim every id: ProposalId {
+    has_place(result, id) == (proposals.has(id) and any ballot in ballots { ballot.ranks(id) })
+  }
+
+  claim is_numbered(result)
   claim if proposals.all_distinct(id => id) { result.all_distinct(standing => standing.id) }
   claim every winner in proposals {
     if beats_the_field(ballots, proposals, winner) { is_alone_in_first(result, winner) }

@@ -25,7 +25,21 @@ pub spec fn is_alone_in_first(standings: [Standing], winner: ProposalId) -> Bool
     and every standing in standings { standing.rank > 1 or standing.id == winner }
 }
 
+pub spec fn has_place(standings: [Standing], proposal: ProposalId) -> Bool {
+  any standing in standings { standing.id == proposal }
+}
+
+// Each rank is its place in the list, or is shared with the one before.
+pub spec fn is_numbered(standings: [Standing]) -> Bool {
+  every at, standing in standings {
+    1 <= standing.rank <= at + 1
+      and (standing.rank == at + 1 or standing.rank == standings[at - 1].rank)
+  }
+}
+
 pub fn rank(ballots: [Ballot], proposals: [ProposalId]) -> List<Standing> {
+  claim every id: ProposalId { has_place(result, id) == proposals.has(id) }
+  claim is_numbered(result)
   claim if proposals.all_distinct(id => id) { result.all_distinct(standing => standing.id) }
   claim every winner in proposals {
     if beats_all(ballots, proposals, winner) { is_alone_in_first(result, winner) }
@@ -91,6 +105,8 @@ fn strongest_chains(margins: [List<Int>]) -> List<List<Int>> {
 fn Contender.priority(self) -> (Int, Int) { (-Int(@blockers.size), @record) }
 
 fn put_in_order(contenders: [Contender]) -> List<Standing> {
+  claim every id: ProposalId { has_place(result, id) == is_among(contenders, id) }
+  claim is_numbered(result)
   claim if contenders.all_distinct(it => it.id) { result.all_distinct(it => it.id) }
   claim every at, contender in contenders {
     if stands_out(contenders, at) { is_alone_in_first(result, contender.id) }
@@ -98,6 +114,11 @@ fn put_in_order(contenders: [Contender]) -> List<Standing> {
 
   var standings = List<Standing>(), waiting: List<Contender> = copy contenders
   while not waiting.is_empty() {
+    invariant is_numbered(standings)
+    invariant every id: ProposalId {
+      is_among(contenders, id) == (has_place(standings, id) or is_among(waiting, id))
+    }
+
     invariant if standings.is_empty() { identical(waiting[..], contenders) }
     invariant every at, contender in contenders {
       if stands_out(contenders, at) {
@@ -143,6 +164,10 @@ fn without(take waiting: List<Contender>, ranked: [ProposalId]) -> List<Contende
   claim if (old waiting).all_distinct(it => it.id) { result.all_distinct(it => it.id) }
   claim every left in result {
     not ranked.has(left.id) and any contender in old waiting { contender.id == left.id }
+  }
+
+  claim every contender in old waiting {
+    ranked.has(contender.id) or is_among(result, contender.id)
   }
 
   waiting.retain(contender => not ranked.has(contender.id))

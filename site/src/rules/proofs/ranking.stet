@@ -1,5 +1,9 @@
 part of ranking
 
+spec fn is_among(contenders: [Contender], id: ProposalId) -> Bool {
+  any contender in contenders { contender.id == id }
+}
+
 // A proposal that beats all the others has no blockers and the best record, so it's the only leader
 // in the first round.
 
