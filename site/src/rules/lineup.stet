@@ -50,12 +50,16 @@ fn is_ranked(ballots: [Ballot], proposal: ProposalId) -> Bool {
 }
 
 // Lets a claim speak of the board partway through the chair's moves.
-spec fn entries_after(standings: [Standing], moves: [Move]) -> [Entry] {
+pub spec fn entries_after(standings: [Standing], moves: [Move]) -> [Entry] {
   move = moves.last() else return standings.map(it => Entry { id: it.id, rank: it.rank })
   others =
     entries_after(standings, moves[..moves.size - 1]).filter(entry => entry.id != move.proposal)
   at = min(move.to - 1, others.size)
   others[..at] + [Entry { id: move.proposal, rank: none }] + others[at..]
+}
+
+pub spec fn Lineup.shows(self, proposal: ProposalId) -> Bool {
+  any entry in @entries { entry.id == proposal }
 }
 
 pub fn Lineup.new(standings: [Standing], moves: [Move]) -> Lineup {
@@ -66,6 +70,12 @@ pub fn Lineup.new(standings: [Standing], moves: [Move]) -> Lineup {
   }
 
   claim result.entries == entries_after(standings, moves)
+
+  // No move loses a card, or leaves it on the board twice.
+  claim if standings.all_distinct(it => it.id) { result.entries.all_distinct(entry => entry.id) }
+  claim every id: ProposalId {
+    result.shows(id) == (has_place(standings, id) or any move in moves { move.proposal == id })
+  }
 
   var lineup = Lineup { entries: standings.map(it => Entry { id: it.id, rank: it.rank }) }
   for move in moves { lineup.move(move.proposal, move.to) }
@@ -90,6 +100,7 @@ fn Lineup.with_move(self, proposal: ProposalId, to: Place) -> Lineup {
 
 // Returns the first and last places that a proposal shares. They differ only in a dead heat.
 pub fn Lineup.places(self, proposal: ProposalId) -> (Int, Int)? {
+  claim (result is not none) == @shows(proposal)
   claim every at, entry in @entries {
     if entry.id == proposal { result is some((first, last)) and first <= at + 1 <= last }
   }

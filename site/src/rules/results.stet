@@ -1,7 +1,7 @@
 // What the combined board shows: the order, and where the judges disagree.
 import ./ballot { Ballot, ProposalId, Tier }
 import ./circles { Circle, find_circles }
-import ./lineup { Lineup, Outcome, beats_the_field, computed_ranking }
+import ./lineup { Lineup, Outcome, beats_the_field, computed_ranking, entries_after }
 import ./panel { Panel }
 import ./ranking { Standing, is_alone_in_first }
 import ./tally { Score, head_to_head, margin }
@@ -16,6 +16,11 @@ pub data Results {
   unranked: List<ProposalId>,
 }
 
+spec fn was_placed(panel: Panel, proposal: ProposalId) -> Bool {
+  panel.moves.any(move => move.proposal == proposal)
+    or any (_, ballot) in panel.counted_ballots() { ballot.ranks(proposal) }
+}
+
 pub fn Results.new(panel: Panel) -> Results {
   // The computed ranking comes from the counted ballots, and no move by the chair upsets its first
   // place.
@@ -25,6 +30,19 @@ pub fn Results.new(panel: Panel) -> Results {
       is_alone_in_first(result.standings, winner)
     }
   }
+
+  // The board is the ranking of all the proposals, with all of the chair's moves made in order.
+  claim result.standings == computed_ranking(result.ballots, panel.proposals.keys())
+  claim result.lineup.entries == entries_after(result.standings, panel.moves)
+  claim result.awards == panel.awards
+
+  // A proposal is on the board once if a judge or the chair placed it, and is otherwise set apart.
+  claim result.lineup.entries.all_distinct(entry => entry.id)
+  claim every id: ProposalId {
+    result.lineup.shows(id) == (panel.proposals.has(id) and was_placed(panel, id))
+  }
+
+  claim result.unranked == panel.proposals.keys().filter(id => not result.lineup.shows(id))
 
   ballots = panel.counted_ballots().map(((_, ballot)) => ballot)
   standings = computed_ranking(ballots, panel.proposals.keys())
