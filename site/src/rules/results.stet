@@ -24,7 +24,7 @@ spec fn was_placed(panel: Panel, proposal: ProposalId) -> Bool {
 pub fn Results.new(panel: Panel) -> Results {
   // The computed ranking comes from the counted ballots, and no move by the chair upsets its first
   // place.
-  claim result.ballots == panel.counted_ballots().map(((_, ballot)) => ballot)
+  claim identical(result.ballots, panel.counted_ballots().map(((_, ballot)) => ballot))
   claim every winner in panel.proposals.keys() {
     if beats_the_field(result.ballots, panel.proposals.keys(), winner) {
       is_alone_in_first(result.standings, winner)

@@ -3,18 +3,33 @@ import ./ballot { ProposalId }
 import ./lineup { Lineup, Outcome, computed_ranking, only_reorder, recount }
 import ./panel { Panel }
 import ./ranking { Standing }
+import ./results { Results }
 
 // `recounts` has each judge's name, and the proposal's outcome without their ballot.
 pub data Verdict { key id: ProposalId, outcome: Outcome, recounts: List<(Text, Outcome)> }
 
 // Names the judges without whom the outcome would be different.
 pub fn Verdict.depends_on(self) -> List<Text> {
+  claim result.is_empty() == every (_, outcome) in @recounts { outcome == @outcome }
+  claim every name: Text {
+    result.has(name) == any (judge, outcome) in @recounts { judge == name and outcome != @outcome }
+  }
+
   @recounts.filter(((_, outcome)) => outcome != @outcome).map(((judge, _)) => judge)
 }
 
 // Returns a verdict for each proposal on the final list, in order.
 pub fn verdicts_of(panel: Panel) -> List<Verdict> {
+  // The final list has just the board's cards, in the board's order, with the board's awards.
+  claim if Results(panel) returns board {
+    result.map(verdict => verdict.id) == board.lineup.entries.map(entry => entry.id)
+      and every verdict in result { verdict.outcome == board.outcome(verdict.id) }
+  }
+
   claim every verdict in result { verdict.recounts.size == panel.counted_ballots().size }
+  claim every verdict in result {
+    every at, (judge, _) in verdict.recounts { judge == panel.counted_ballots()[at].0 }
+  }
 
   // If every move only reorders, each recount has the results that it would have with no moves.
   claim if only_reorder(ranking_without(panel, none), panel.moves, panel.awards) {
@@ -47,6 +62,11 @@ pub fn verdicts_of(panel: Panel) -> List<Verdict> {
 }
 
 fn ranking_without(panel: Panel, absent: Int?) -> List<Standing> {
+  // A recount leaves out that one ballot, and nothing else.
+  spec all = panel.counted_ballots().map(((_, ballot)) => ballot)
+  spec present = if absent is some(at) { all.without(at) } else { all }
+  claim result == computed_ranking(present, panel.proposals.keys())
+
   var ballots = panel.counted_ballots().map(((_, ballot)) => ballot)
   if absent is some(at) { _ = ballots.remove(at) }
   computed_ranking(ballots, panel.proposals.keys())

@@ -24,6 +24,26 @@ pub data Line {
 pub Line is fields.Fields
 
 pub fn report(panel: Panel, results: Results) -> List<Line> {
+  // There's a line for each verdict, and so for each card on the board, and then for the unranked.
+  spec verdicts = verdicts_of(panel)
+  claim result.size == verdicts.size + results.unranked.size
+  claim every at, id in results.unranked {
+    result[verdicts.size + at].id == Int(id) and result[verdicts.size + at].outcome is none
+  }
+
+  claim every line in result {
+    panel.proposals.get(ProposalId(line.id))?.title == line.title
+  }
+
+  // A card's line has its own results, and is flagged just if some recount gives another.
+  claim every at, verdict in verdicts {
+    result[at].id == Int(verdict.id)
+      and result[at].outcome == verdict.outcome
+      and result[at].recounts == verdict.recounts.map(((_, outcome)) => outcome)
+      and result[at].is_fragile
+        == any (_, outcome) in verdict.recounts { outcome != verdict.outcome }
+  }
+
   ranked = verdicts_of(panel).map(verdict => Line {
     ..plain_line(panel, results, verdict.id),
     outcome: verdict.outcome,
