@@ -115,7 +115,24 @@ fn Entry.is_level_with(self, other: Entry) -> Bool {
   @id == other.id or (@rank is not none and @rank == other.rank)
 }
 
+// A card wins if it's above the line along with all that share its computed rank, and loses if none
+// of them is.
+pub spec fn outcome_in(entries: [Entry], proposal: ProposalId, awards: Int) -> Outcome {
+  opaque
+
+  own = entries.first_where(entry => entry.id == proposal) else return :loses
+  is_above = any at, entry in entries { at < awards and shares_place(entry, own) }
+  is_below = any at, entry in entries { at >= awards and shares_place(entry, own) }
+  if not is_above { :loses } else if is_below { :tied } else { :wins }
+}
+
+spec fn shares_place(one: Entry, other: Entry) -> Bool {
+  one.id == other.id or (one.rank is some(shared) and other.rank == shared)
+}
+
 pub fn Lineup.outcome(self, proposal: ProposalId, awards: Int) -> Outcome {
+  claim result == outcome_in(@entries, proposal, awards)
+
   // Nothing below the line wins, so there are never more winners than awards.
   claim every at, entry in @entries {
     if entry.id == proposal and at >= awards { result != :wins }
@@ -129,10 +146,6 @@ pub fn Lineup.outcome(self, proposal: ProposalId, awards: Int) -> Outcome {
   if last <= awards { :wins } else if first <= awards { :tied } else { :loses }
 }
 
-pub fn Lineup.with_outcome(self, outcome: Outcome, awards: Int) -> List<ProposalId> {
-  @entries.map(entry => entry.id).filter(id => @outcome(id, awards) == outcome)
-}
-
 // Lists the proposals whose outcome a move would change, each with its new one.
 pub fn Lineup.changes_if_moved(
   self,
@@ -140,6 +153,15 @@ pub fn Lineup.changes_if_moved(
   to: Place,
   awards: Int,
 ) -> List<(ProposalId, Outcome)> {
+  // The chair is warned of every change, and of none that wouldn't happen.
+  spec after = @with_move(proposal, to)
+  claim every id: ProposalId {
+    every outcome: Outcome {
+      result.has((id, outcome))
+        == (outcome == after.outcome(id, awards) and outcome != @outcome(id, awards))
+    }
+  }
+
   moved = @with_move(proposal, to)
   outcomes = moved.entries.map(entry => (entry.id, moved.outcome(entry.id, awards)))
   outcomes.filter(((id, outcome)) => outcome != @outcome(id, awards))
@@ -159,11 +181,32 @@ pub spec fn only_reorder(standings: [Standing], moves: [Move], awards: Int) -> B
   }
 }
 
+// After the earlier moves, this one changes its own card's outcome.
+spec fn decides(standings: [Standing], earlier: [Move], move: Move, awards: Int) -> Bool {
+  outcome_in(entries_after(standings, earlier + [move]), move.proposal, awards)
+    != outcome_in(entries_after(standings, earlier), move.proposal, awards)
+}
+
+// These are the moves that a recount has to make again.
+pub spec fn moves_kept(
+  full: [Standing],
+  partial: [Standing],
+  moves: [Move],
+  awards: Int,
+) -> [Move] {
+  move = moves.last() else return []
+  earlier = moves[..moves.size - 1]
+  kept = moves_kept(full, partial, earlier, awards)
+  is_left_out = not decides(full, earlier, move, awards) and decides(partial, kept, move, awards)
+  if is_left_out { kept } else { kept + [move] }
+}
+
 // Makes the chair's moves again in a recount. `full` is the ranking from all the ballots, and
 // `partial` is the recount's. A move that decides on the board is always made, but one that only
 // reorders the board is left out if it would decide here.
 pub fn recount(full: [Standing], partial: [Standing], moves: [Move], awards: Int) -> Lineup {
   proved require partial.all_distinct(standing => standing.id)
+  claim result.entries == entries_after(partial, moves_kept(full, partial, moves, awards))
   claim if full == partial { result.entries == entries_after(full, moves) }
   claim if only_reorder(full, moves, awards) {
     every id: ProposalId {
@@ -175,6 +218,8 @@ pub fn recount(full: [Standing], partial: [Standing], moves: [Move], awards: Int
   spec unmoved = recounted
   for at, move in moves {
     invariant board.entries == entries_after(full, moves[..at])
+    invariant recounted.entries
+      == entries_after(partial, moves_kept(full, partial, moves[..at], awards))
     invariant if full == partial { recounted == board }
     invariant recounted.entries.all_distinct(entry => entry.id)
     invariant if only_reorder(full, moves, awards) {

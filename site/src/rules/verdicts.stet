@@ -1,6 +1,8 @@
 // Finds out which results depend on a single judge, by counting again without each ballot in turn.
 import ./ballot { ProposalId }
-import ./lineup { Lineup, Outcome, computed_ranking, only_reorder, recount }
+import ./lineup {
+  Lineup, Outcome, computed_ranking, entries_after, moves_kept, only_reorder, outcome_in, recount,
+}
 import ./panel { Panel }
 import ./ranking { Standing }
 import ./results { Results }
@@ -18,6 +20,12 @@ pub fn Verdict.depends_on(self) -> List<Text> {
   @recounts.filter(((_, outcome)) => outcome != @outcome).map(((judge, _)) => judge)
 }
 
+spec fn outcome_without(panel: Panel, absent: Size, proposal: ProposalId) -> Outcome {
+  partial = ranking_without(panel, absent)
+  moves = moves_kept(ranking_without(panel, none), partial, panel.moves, panel.awards)
+  outcome_in(entries_after(partial, moves), proposal, panel.awards)
+}
+
 // Returns a verdict for each proposal on the final list, in order.
 pub fn verdicts_of(panel: Panel) -> List<Verdict> {
   // The final list has just the board's cards, in the board's order, with the board's awards.
@@ -29,6 +37,10 @@ pub fn verdicts_of(panel: Panel) -> List<Verdict> {
   claim every verdict in result { verdict.recounts.size == panel.counted_ballots().size }
   claim every verdict in result {
     every at, (judge, _) in verdict.recounts { judge == panel.counted_ballots()[at].0 }
+  }
+
+  claim every verdict in result {
+    every at, (_, outcome) in verdict.recounts { outcome == outcome_without(panel, at, verdict.id) }
   }
 
   // If every move only reorders, each recount has the results that it would have with no moves.
