@@ -4,6 +4,7 @@
 // have a standing win over it. Where that leaves a choice, the better record of wins less losses
 // goes first. Proposals that are level on that too share a rank.
 import ./ballot { Ballot, ProposalId }
+import ./chains { is_square, strongest_chains }
 import ./tally { is_margin_table, margin, margin_table }
 
 part proofs/ranking
@@ -60,6 +61,7 @@ pub fn rank(ballots: [Ballot], proposals: [ProposalId]) -> List<Standing> {
 
 fn contenders_of(proposals: [ProposalId], margins: [List<Int>]) -> List<Contender> {
   require margins.size == proposals.size
+  proved require is_square(margins)
   claim describes(result, proposals, margins)
 
   chains = strongest_chains(margins)
@@ -84,22 +86,6 @@ fn blockers_of(rivals: [ProposalId], margins: [Int], chains: [Int]) -> List<Prop
   }
 
   blockers
-}
-
-// Finds the strongest chain of wins from each proposal to each other. A chain is as strong as its
-// narrowest win, and where there's no chain the strength is zero or less.
-fn strongest_chains(margins: [List<Int>]) -> List<List<Int>> {
-  var chains: List<List<Int>> = copy margins
-  for via in 0..margins.size {
-    onward = copy chains[via]
-    for edit row in chains {
-      first_leg = copy row[via]
-      if first_leg <= 0 { continue }
-      for to, second_leg in onward { row[to] = max(row[to], min(first_leg, second_leg)) }
-    }
-  }
-
-  chains
 }
 
 fn Contender.priority(self) -> (Int, Int) { (-Int(@blockers.size), @record) }
