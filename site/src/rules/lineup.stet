@@ -1,6 +1,6 @@
 // The order that the committee settles on: the computed ranking, and then the chair's moves.
 import ./ballot { Ballot, ProposalId }
-import ./ranking { Standing, has_place, is_alone_in_first, is_numbered, rank }
+import ./ranking { Standing, has_place, honors_wins, is_alone_in_first, is_numbered, rank }
 import ./tally { margin }
 
 part proofs/lineup
@@ -37,6 +37,7 @@ pub fn computed_ranking(ballots: [Ballot], proposals: [ProposalId]) -> List<Stan
   }
 
   claim is_numbered(result)
+  claim if proposals.all_distinct(id => id) { honors_wins(ballots, result) }
   claim if proposals.all_distinct(id => id) { result.all_distinct(standing => standing.id) }
   claim every winner in proposals {
     if beats_the_field(ballots, proposals, winner) { is_alone_in_first(result, winner) }

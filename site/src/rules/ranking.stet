@@ -4,10 +4,13 @@
 // have a standing win over it. Where that leaves a choice, the better record of wins less losses
 // goes first. Proposals that are level on that too share a rank.
 import ./ballot { Ballot, ProposalId }
-import ./chains { is_square, strongest_chains }
+import ./chains {
+  Chain, are_strongest, is_chain, is_square, leads_to, runs_between, strongest_chains,
+}
 import ./tally { is_margin_table, margin, margin_table }
 
 part proofs/ranking
+part proofs/split_cycle
 
 // Ranks run 1, 2, 2, 4 when there's a dead heat.
 pub data Standing { id: ProposalId, rank: Int }
@@ -38,7 +41,52 @@ pub spec fn is_numbered(standings: [Standing]) -> Bool {
   }
 }
 
+pub spec data Trail { cards: List<ProposalId> }
+
+// The cards run from the loser to the winner, and each beats the next by as much as that win.
+pub spec fn leads_back(
+  ballots: [Ballot],
+  cards: [ProposalId],
+  winner: ProposalId,
+  loser: ProposalId,
+) -> Bool {
+  cards.size >= 2
+    and cards[0] == loser
+    and cards[cards.size - 1] == winner
+    and every at in 1..cards.size {
+      margin(ballots, cards[at - 1], cards[at]) >= margin(ballots, winner, loser)
+    }
+}
+
+pub spec fn is_narrowest_in_a_circle(
+  ballots: [Ballot],
+  standings: [Standing],
+  winner: ProposalId,
+  loser: ProposalId,
+) -> Bool {
+  opaque
+
+  any trail: Trail {
+    leads_back(ballots, trail.cards, winner, loser)
+      and every card in trail.cards { has_place(standings, card) }
+  }
+}
+
+// The winner of each pair is ranked above the loser, unless that win is the narrowest in a circle.
+pub spec fn honors_wins(ballots: [Ballot], standings: [Standing]) -> Bool {
+  opaque
+
+  every winner in standings {
+    every loser in standings {
+      if margin(ballots, winner.id, loser.id) > 0 and winner.rank >= loser.rank {
+        is_narrowest_in_a_circle(ballots, standings, winner.id, loser.id)
+      }
+    }
+  }
+}
+
 pub fn rank(ballots: [Ballot], proposals: [ProposalId]) -> List<Standing> {
+  claim if proposals.all_distinct(id => id) { honors_wins(ballots, result) }
   claim every id: ProposalId { has_place(result, id) == proposals.has(id) }
   claim is_numbered(result)
   claim if proposals.all_distinct(id => id) { result.all_distinct(standing => standing.id) }
@@ -47,7 +95,8 @@ pub fn rank(ballots: [Ballot], proposals: [ProposalId]) -> List<Standing> {
   }
 
   margins = margin_table(ballots, proposals)
-  contenders = contenders_of(proposals, margins)
+  chains = strongest_chains(margins)
+  contenders = contenders_of(proposals, margins, chains)
   prove every at, winner in proposals {
     if beats_all(ballots, proposals, winner) { stands_out(contenders, at) }
   } by {
@@ -56,15 +105,21 @@ pub fn rank(ballots: [Ballot], proposals: [ProposalId]) -> List<Standing> {
     }
   }
 
-  put_in_order(contenders)
+  standings = put_in_order(contenders)
+  proof ranking_honors_wins(ballots, proposals, margins, chains, contenders, standings)
+  standings
 }
 
-fn contenders_of(proposals: [ProposalId], margins: [List<Int>]) -> List<Contender> {
+fn contenders_of(
+  proposals: [ProposalId],
+  margins: [List<Int>],
+  chains: [List<Int>],
+) -> List<Contender> {
   require margins.size == proposals.size
-  proved require is_square(margins)
+  proved require is_square(margins) and is_square(chains) and chains.size == margins.size
   claim describes(result, proposals, margins)
+  claim lists_blockers(result, margins, chains)
 
-  chains = strongest_chains(margins)
   List.filled_by(proposals.size, at => Contender {
     id: proposals[at],
     record: record_of(margins[at]),
@@ -78,7 +133,11 @@ fn record_of(margins: [Int]) -> Int {
 
 // A loss is set aside if a chain of wins that's at least as strong leads back to the winner.
 fn blockers_of(rivals: [ProposalId], margins: [Int], chains: [Int]) -> List<ProposalId> {
+  proved require rivals.size == margins.size == chains.size
   claim if is_unbeaten(margins) { result.is_empty() }
+  claim every id: ProposalId {
+    result.has(id) == any at, lead in margins { rivals[at] == id and loss_stands(lead, chains[at]) }
+  }
 
   var blockers = List<ProposalId>()
   for at, lead in margins {
@@ -91,6 +150,7 @@ fn blockers_of(rivals: [ProposalId], margins: [Int], chains: [Int]) -> List<Prop
 fn Contender.priority(self) -> (Int, Int) { (-Int(@blockers.size), @record) }
 
 fn put_in_order(contenders: [Contender]) -> List<Standing> {
+  claim if can_be_ordered(contenders) { follows_blockers(result, contenders) }
   claim every id: ProposalId { has_place(result, id) == is_among(contenders, id) }
   claim is_numbered(result)
   claim if contenders.all_distinct(it => it.id) { result.all_distinct(it => it.id) }
@@ -120,10 +180,23 @@ fn put_in_order(contenders: [Contender]) -> List<Standing> {
         }
     }
 
+    invariant if can_be_ordered(contenders) {
+      follows_blockers(standings, contenders) and are_still_blocked(waiting, contenders)
+    }
+
+    spec ranked = standings
+    spec unranked = waiting
     leaders = leaders_of(waiting)
     next_rank = standings.size + 1
     standings.append(leaders.map(id => Standing { id, rank: next_rank }))
     waiting = without(waiting, leaders)
+    prove if can_be_ordered(contenders) {
+      follows_blockers(standings, contenders) and are_still_blocked(waiting, contenders)
+    } by {
+      someone_is_unblocked(unranked, contenders)
+      leaders_follow_blockers(contenders, unranked, leaders, ranked, standings)
+      others_stay_blocked(contenders, unranked, leaders, waiting)
+    }
   }
 
   standings
@@ -142,6 +215,10 @@ fn leaders_of(waiting: [Contender]) -> List<ProposalId> {
     }
   }
 
+  claim if any contender in waiting { contender.blockers.is_empty() } {
+    are_unblocked(result, waiting)
+  }
+
   best = waiting.max_by(contender => contender.priority()) else return []
   waiting.filter(contender => contender.priority() == best.priority()).map(leader => leader.id)
 }
@@ -156,10 +233,18 @@ fn without(take waiting: List<Contender>, ranked: [ProposalId]) -> List<Contende
     ranked.has(contender.id) or is_among(result, contender.id)
   }
 
+  claim is_left_of(result, old waiting, ranked)
+
   waiting.retain(contender => not ranked.has(contender.id))
-  for edit contender in waiting {
-    contender.blockers.retain(blocker => not ranked.has(blocker))
+  for edit contender in waiting { contender.unblock(ranked) }
+  waiting
+}
+
+fn Contender.unblock(edit self, ranked: [ProposalId]) {
+  claim @id == old @id and @record == old @record
+  claim every id: ProposalId {
+    @blockers.has(id) == ((old @blockers).has(id) and not ranked.has(id))
   }
 
-  waiting
+  @blockers.retain(blocker => not ranked.has(blocker))
 }

@@ -33,7 +33,7 @@ test "of two that are level head to head, the better record goes first" {
 }
 
 // A slow search for a chain of wins, each by at least `least` votes.
-fn leads_to(ballots: [Ballot], from: ProposalId, to: ProposalId, least: Int) -> Bool {
+fn has_chain(ballots: [Ballot], from: ProposalId, to: ProposalId, least: Int) -> Bool {
   var reached: List<ProposalId> = [from]
   for _ in 0..6 {
     reached = ids("abcdef")
@@ -52,7 +52,7 @@ fn expect_fair_ranking(ballots: [Ballot]) {
 
       // A win is overruled only if it's the weakest link of a circle.
       if lead > 0 and winner.rank >= loser.rank {
-        expect leads_to(ballots, loser.id, winner.id, lead)
+        expect has_chain(ballots, loser.id, winner.id, lead)
       }
     }
   }

@@ -3,7 +3,7 @@ import ./ballot { Ballot, ProposalId, Tier }
 import ./circles { Circle, find_circles }
 import ./lineup { Lineup, Outcome, beats_the_field, computed_ranking, entries_after }
 import ./panel { Panel }
-import ./ranking { Standing, is_alone_in_first }
+import ./ranking { Standing, honors_wins, is_alone_in_first }
 import ./tally { Score, head_to_head, margin }
 
 pub data Results {
@@ -30,6 +30,8 @@ pub fn Results.new(panel: Panel) -> Results {
       is_alone_in_first(result.standings, winner)
     }
   }
+
+  claim honors_wins(result.ballots, result.standings)
 
   // The board is the ranking of all the proposals, with all of the chair's moves made in order.
   claim result.standings == computed_ranking(result.ballots, panel.proposals.keys())
