@@ -4,8 +4,11 @@
 // to explain each win that the ranking overrules, and one for any other proposal that's in a
 // circle.
 import ./ballot { Ballot, ProposalId }
-import ./ranking { Standing }
-import ./tally { Score, head_to_head, margin_table }
+import ./chains { Chain, a_chain_leads, is_chain, is_square, leads_to, runs_between }
+import ./ranking { Standing, Trail, has_place, honors_wins, is_narrowest_in_a_circle, leads_back }
+import ./tally { Score, head_to_head, is_margin_table, margin, margin_table }
+
+part proofs/circles
 
 pub data Link { winner: ProposalId, loser: ProposalId, score: Score, is_overruled: Bool }
 
@@ -16,34 +19,84 @@ pub fn Circle.has(self, proposal: ProposalId) -> Bool {
   @links.any(link => link.winner == proposal)
 }
 
-pub fn find_circles(ballots: [Ballot], standings: [Standing]) -> List<Circle> {
-  margins = margin_table(ballots, standings.map(standing => standing.id))
+// Each link is a real win over the next link's winner, with its true score.
+pub spec fn Circle.is_real(self, ballots: [Ballot]) -> Bool {
+  @links.size > 0 and every at, link in @links {
+    margin(ballots, link.winner, link.loser) > 0
+      and link.score == head_to_head(ballots, link.winner, link.loser)
+      and link.loser == @links[if at + 1 < @links.size { at + 1 } else { 0 }].winner
+  }
+}
 
-  // A ring is a circle's members, as positions in the standings.
+pub fn find_circles(ballots: [Ballot], standings: [Standing]) -> List<Circle> {
+  proved require honors_wins(ballots, standings)
+  claim never panics
+  claim every circle in result { circle.is_real(ballots) }
+
+  margins = margin_table(ballots, standings.map(standing => standing.id))
+  proof overruled_wins_lead_back(ballots, standings, margins)
+  rings = find_rings(margins, standings).keys().sorted()
+  rings.map(ring => circle_of(ballots, ring.map(at => standings[at])))
+}
+
+// A ring is a circle's members, as positions in the standings.
+fn find_rings(margins: [List<Int>], standings: [Standing]) -> Set<List<Int>> {
+  proved require can_explain(margins, standings)
+  claim never panics
+  claim every ring in result { is_ring(margins, ring) }
+
   var rings = Set<List<Int>>()
   for winner, row in margins {
     for loser, lead in row {
       if lead <= 0 or standings[winner].rank < standings[loser].rank { continue }
       ring = shortest_chain(margins, loser, winner, least_margin: lead)
         else panic("a win is only overruled in a circle")
+      prove is_ring(margins, ring)
       rings.add(best_first(ring))
     }
   }
 
   for member in 0..standings.size {
     if rings.any(ring => ring.has(member)) { continue }
-    if shortest_chain(margins, member, member) is some(trip) { rings.add(best_first(trip[1..])) }
+    if shortest_chain(margins, member, member) is some(trip) {
+      prove is_ring(margins, trip[1..])
+      rings.add(best_first(trip[1..]))
+    }
   }
 
-  rings.keys().sorted().map(ring => circle_of(ballots, ring.map(at => standings[at])))
+  rings
 }
 
 // Returns the shortest chain of one or more wins between two proposals, with both of its ends.
 fn shortest_chain(margins: [List<Int>], from: Int, to: Int, least_margin: Int = 1) -> List<Int>? {
+  proved require is_square(margins) and 0 <= from < margins.size
+  claim never panics
+  claim if result is some(stops) {
+    runs_between(stops, from, to) and is_chain(margins, stops, least_margin)
+  } else {
+    not leads_to(margins, from, to, least_margin)
+  }
+
   var chains = Deque<List<Int>>(), reached = Set.of([from])
   chains.push_back([from])
   while chains.pop_front() is some(chain) {
-    for next, lead in margins[chain[chain.size - 1]] {
+    invariant reached.has(from) and all_start_at(margins, chains.items(), from, least_margin)
+    invariant every stop in 0..margins.size {
+      if reached.has(stop) {
+        one_ends_at(chains.items(), stop) or is_explored(margins[stop], reached, to, least_margin)
+      }
+    }
+
+    last = chain[chain.size - 1]
+    for next, lead in margins[last] {
+      invariant reached.has(from) and all_start_at(margins, chains.items(), from, least_margin)
+      invariant is_explored(margins[last][..next], reached, to, least_margin)
+      invariant every stop in 0..margins.size {
+        if reached.has(stop) and stop != last {
+          one_ends_at(chains.items(), stop) or is_explored(margins[stop], reached, to, least_margin)
+        }
+      }
+
       if lead < least_margin { continue }
       if next == to { return chain + [next] }
       if reached.has(next) { continue }
@@ -52,15 +105,29 @@ fn shortest_chain(margins: [List<Int>], from: Int, to: Int, least_margin: Int = 
     }
   }
 
+  proof no_chain_gets_out(margins, reached, from, to, least_margin)
   none
 }
 
 fn best_first(ring: [Int]) -> List<Int> {
+  proved require ring.size > 0
+  claim never panics
+  claim result.size == ring.size and every at, member in result {
+    any was, same in ring {
+      same == member and following(ring, was) == following(result, at)
+    }
+  }
+
   start = ring.find_where(member => member == ring.min()) else panic("a ring has members")
   ring[start..] + ring[..start]
 }
 
 fn circle_of(ballots: [Ballot], members: [Standing]) -> Circle {
+  claim result.links.size == members.size and every at, link in result.links {
+    link
+      == link_between(ballots, members[at], members[if at + 1 < members.size { at + 1 } else { 0 }])
+  }
+
   links = List.filled_by(members.size, at => {
     (winner, loser) = (members[at], members[(at + 1) % members.size])
     Link {
