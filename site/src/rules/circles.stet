@@ -5,7 +5,7 @@
 // circle.
 import ./ballot { Ballot, ProposalId }
 import ./chains { Chain, a_chain_leads, is_chain, is_square, leads_to, runs_between }
-import ./ranking { Standing, Trail, has_place, honors_wins, is_narrowest_in_a_circle, leads_back }
+import ./ranking { Standing, Trail, honors_wins, is_narrowest_in_a_circle, is_trail }
 import ./tally { Score, head_to_head, is_margin_table, margin, margin_table }
 
 part proofs/circles
@@ -28,15 +28,44 @@ pub spec fn Circle.is_real(self, ballots: [Ballot]) -> Bool {
   }
 }
 
+// A chain of wins among the ranked proposals leads from this one back to itself.
+pub spec fn is_in_a_circle(ballots: [Ballot], standings: [Standing], proposal: ProposalId) -> Bool {
+  opaque
+
+  any trail: Trail {
+    is_trail(ballots, standings, trail.cards, proposal, proposal, 1)
+  }
+}
+
 pub fn find_circles(ballots: [Ballot], standings: [Standing]) -> List<Circle> {
   proved require honors_wins(ballots, standings)
   claim never panics
+  claim terminates
   claim every circle in result { circle.is_real(ballots) }
+  claim every standing in standings {
+    if is_in_a_circle(ballots, standings, standing.id) {
+      any circle in result { circle.has(standing.id) }
+    }
+  }
 
   margins = margin_table(ballots, standings.map(standing => standing.id))
   proof overruled_wins_lead_back(ballots, standings, margins)
   rings = find_rings(margins, standings).keys().sorted()
-  rings.map(ring => circle_of(ballots, ring.map(at => standings[at])))
+  circles = rings.map(ring => circle_of(ballots, ring.map(at => standings[at])))
+  prove every at, circle in circles {
+    circle.is_real(ballots) and shows_ring(circle, rings[at], standings)
+  }
+
+  prove every at, standing in standings {
+    if is_in_a_circle(ballots, standings, standing.id) {
+      any circle in circles { circle.has(standing.id) }
+    }
+  } by {
+    a_trail_leads(ballots, standings, margins, at, at, 1)
+    prove any ring in rings { ring.has(at) }
+  }
+
+  circles
 }
 
 // A ring is a circle's members, as positions in the standings.
@@ -44,6 +73,7 @@ fn find_rings(margins: [List<Int>], standings: [Standing]) -> Set<List<Int>> {
   proved require can_explain(margins, standings)
   claim never panics
   claim every ring in result { is_ring(margins, ring) }
+  claim every member in 0..standings.size { is_covered(margins, result, member) }
 
   var rings = Set<List<Int>>()
   for winner, row in margins {
@@ -57,6 +87,8 @@ fn find_rings(margins: [List<Int>], standings: [Standing]) -> Set<List<Int>> {
   }
 
   for member in 0..standings.size {
+    invariant every done in 0..member { is_covered(margins, rings, done) }
+
     if rings.any(ring => ring.has(member)) { continue }
     if shortest_chain(margins, member, member) is some(trip) {
       prove is_ring(margins, trip[1..])
@@ -71,6 +103,7 @@ fn find_rings(margins: [List<Int>], standings: [Standing]) -> Set<List<Int>> {
 fn shortest_chain(margins: [List<Int>], from: Int, to: Int, least_margin: Int = 1) -> List<Int>? {
   proved require is_square(margins) and 0 <= from < margins.size
   claim never panics
+  claim terminates
   claim if result is some(stops) {
     runs_between(stops, from, to) and is_chain(margins, stops, least_margin)
   } else {
@@ -78,8 +111,11 @@ fn shortest_chain(margins: [List<Int>], from: Int, to: Int, least_margin: Int = 
   }
 
   var chains = Deque<List<Int>>(), reached = Set.of([from])
+  spec var unreached = range_list(0, margins.size)
   chains.push_back([from])
   while chains.pop_front() is some(chain) {
+    decreases chains.size + unreached.size
+    invariant every stop in 0..margins.size { reached.has(stop) or unreached.has(stop) }
     invariant reached.has(from) and all_start_at(margins, chains.items(), from, least_margin)
     invariant every stop in 0..margins.size {
       if reached.has(stop) {
@@ -88,7 +124,10 @@ fn shortest_chain(margins: [List<Int>], from: Int, to: Int, least_margin: Int = 
     }
 
     last = chain[chain.size - 1]
+    spec work_left = chains.size + unreached.size
     for next, lead in margins[last] {
+      invariant chains.size + unreached.size <= work_left
+      invariant every stop in 0..margins.size { reached.has(stop) or unreached.has(stop) }
       invariant reached.has(from) and all_start_at(margins, chains.items(), from, least_margin)
       invariant is_explored(margins[last][..next], reached, to, least_margin)
       invariant every stop in 0..margins.size {
@@ -101,6 +140,7 @@ fn shortest_chain(margins: [List<Int>], from: Int, to: Int, least_margin: Int = 
       if next == to { return chain + [next] }
       if reached.has(next) { continue }
       reached.add(next)
+      spec unreached = unreached.without(unreached.find(next) else 0)
       chains.push_back(chain + [next])
     }
   }
@@ -112,6 +152,7 @@ fn shortest_chain(margins: [List<Int>], from: Int, to: Int, least_margin: Int = 
 fn best_first(ring: [Int]) -> List<Int> {
   proved require ring.size > 0
   claim never panics
+  claim every member in ring { result.has(member) }
   claim result.size == ring.size and every at, member in result {
     any was, same in ring {
       same == member and following(ring, was) == following(result, at)

@@ -43,19 +43,20 @@ pub spec fn is_numbered(standings: [Standing]) -> Bool {
 
 pub spec data Trail { cards: List<ProposalId> }
 
-// The cards run from the loser to the winner, and each beats the next by as much as that win.
-pub spec fn leads_back(
+// The cards are ranked proposals, and each beats the next by at least `least` votes.
+pub spec fn is_trail(
   ballots: [Ballot],
+  standings: [Standing],
   cards: [ProposalId],
-  winner: ProposalId,
-  loser: ProposalId,
+  from: ProposalId,
+  to: ProposalId,
+  least: Int,
 ) -> Bool {
   cards.size >= 2
-    and cards[0] == loser
-    and cards[cards.size - 1] == winner
-    and every at in 1..cards.size {
-      margin(ballots, cards[at - 1], cards[at]) >= margin(ballots, winner, loser)
-    }
+    and cards[0] == from
+    and cards[cards.size - 1] == to
+    and (every card in cards { has_place(standings, card) })
+    and every at in 1..cards.size { margin(ballots, cards[at - 1], cards[at]) >= least }
 }
 
 pub spec fn is_narrowest_in_a_circle(
@@ -67,8 +68,7 @@ pub spec fn is_narrowest_in_a_circle(
   opaque
 
   any trail: Trail {
-    leads_back(ballots, trail.cards, winner, loser)
-      and every card in trail.cards { has_place(standings, card) }
+    is_trail(ballots, standings, trail.cards, loser, winner, margin(ballots, winner, loser))
   }
 }
 
@@ -93,6 +93,9 @@ pub fn rank(ballots: [Ballot], proposals: [ProposalId]) -> List<Standing> {
   claim every winner in proposals {
     if beats_all(ballots, proposals, winner) { is_alone_in_first(result, winner) }
   }
+
+  claim never panics
+  claim terminates
 
   margins = margin_table(ballots, proposals)
   chains = strongest_chains(margins)
@@ -160,6 +163,7 @@ fn put_in_order(contenders: [Contender]) -> List<Standing> {
 
   var standings = List<Standing>(), waiting: List<Contender> = copy contenders
   while not waiting.is_empty() {
+    decreases waiting.size
     invariant is_numbered(standings)
     invariant every id: ProposalId {
       is_among(contenders, id) == (has_place(standings, id) or is_among(waiting, id))
@@ -231,6 +235,10 @@ fn without(take waiting: List<Contender>, ranked: [ProposalId]) -> List<Contende
 
   claim every contender in old waiting {
     ranked.has(contender.id) or is_among(result, contender.id)
+  }
+
+  claim if any contender in old waiting { ranked.has(contender.id) } {
+    result.size < (old waiting).size
   }
 
   claim is_left_of(result, old waiting, ranked)

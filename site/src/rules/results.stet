@@ -46,6 +46,10 @@ pub fn Results.new(panel: Panel) -> Results {
 
   claim result.unranked == panel.proposals.keys().filter(id => not result.lineup.shows(id))
 
+  claim result.circles == find_circles(result.ballots, result.standings)
+  claim never panics
+  claim terminates
+
   ballots = panel.counted_ballots().map(((_, ballot)) => ballot)
   standings = computed_ranking(ballots, panel.proposals.keys())
   lineup = Lineup(standings, panel.moves)

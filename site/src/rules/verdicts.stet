@@ -29,10 +29,9 @@ spec fn outcome_without(panel: Panel, absent: Size, proposal: ProposalId) -> Out
 // Returns a verdict for each proposal on the final list, in order.
 pub fn verdicts_of(panel: Panel) -> List<Verdict> {
   // The final list has just the board's cards, in the board's order, with the board's awards.
-  claim if Results(panel) returns board {
-    result.map(verdict => verdict.id) == board.lineup.entries.map(entry => entry.id)
-      and every verdict in result { verdict.outcome == board.outcome(verdict.id) }
-  }
+  spec board = Results(panel)
+  claim result.map(verdict => verdict.id) == board.lineup.entries.map(entry => entry.id)
+  claim every verdict in result { verdict.outcome == board.outcome(verdict.id) }
 
   claim every verdict in result { verdict.recounts.size == panel.counted_ballots().size }
   claim every verdict in result {
@@ -58,6 +57,9 @@ pub fn verdicts_of(panel: Panel) -> List<Verdict> {
       if ranking_without(panel, at) == ranking_without(panel, none) { outcome == verdict.outcome }
     }
   }
+
+  claim never panics
+  claim terminates
 
   counted = panel.counted_ballots()
   standings = ranking_without(panel, none)

@@ -41,35 +41,35 @@ proof fn no_chain_gets_out(
   }
 }
 
-proof fn an_overruled_win_leads_back(
+// The claims name proposals by their ids, and the search names them by their positions.
+proof fn a_trail_leads(
   ballots: [Ballot],
   standings: [Standing],
   margins: [List<Int>],
-  winner: Int,
-  loser: Int,
+  from: Int,
+  to: Int,
+  least: Int,
 ) {
-  require honors_wins(ballots, standings)
   require is_margin_table(margins, ballots, standings.map(standing => standing.id))
-  require 0 <= winner < standings.size and 0 <= loser < standings.size
-  require margins[winner][loser] > 0 and standings[winner].rank >= standings[loser].rank
-  claim leads_to(margins, loser, winner, margins[winner][loser])
+  require 0 <= from < standings.size and 0 <= to < standings.size
+  require any trail: Trail {
+    is_trail(ballots, standings, trail.cards, standings[from].id, standings[to].id, least)
+  }
 
-  spec won = standings[winner].id
-  spec lost = standings[loser].id
-  prove is_narrowest_in_a_circle(ballots, standings, won, lost)
+  claim leads_to(margins, from, to, least)
+
   prove every trail: Trail {
-    if leads_back(ballots, trail.cards, won, lost)
-        and every card in trail.cards { has_place(standings, card) } {
-      leads_to(margins, loser, winner, margins[winner][loser])
+    if is_trail(ballots, standings, trail.cards, standings[from].id, standings[to].id, least) {
+      leads_to(margins, from, to, least)
     }
   } by {
     spec found = trail.cards.map(card => Int(standings.find_where(it => it.id == card) else 0))
-    spec stops = found.with_item_at(0, loser).with_item_at(found.size - 1, winner)
+    spec stops = found.with_item_at(0, from).with_item_at(found.size - 1, to)
     prove every at, stop in stops {
       0 <= stop < standings.size and standings[stop].id == trail.cards[at]
     }
 
-    a_chain_leads(margins, Chain { stops }, loser, winner, margins[winner][loser])
+    a_chain_leads(margins, Chain { stops }, from, to, least)
   }
 }
 
@@ -95,7 +95,8 @@ proof fn overruled_wins_lead_back(ballots: [Ballot], standings: [Standing], marg
       }
     }
   } by {
-    an_overruled_win_leads_back(ballots, standings, margins, winner, loser)
+    prove is_narrowest_in_a_circle(ballots, standings, standings[winner].id, standings[loser].id)
+    a_trail_leads(ballots, standings, margins, loser, winner, lead)
   }
 }
 
@@ -120,4 +121,13 @@ spec fn link_between(ballots: [Ballot], winner: Standing, loser: Standing) -> Li
     score: head_to_head(ballots, winner.id, loser.id),
     is_overruled: winner.rank >= loser.rank,
   }
+}
+
+spec fn is_covered(margins: [List<Int>], rings: Set<List<Int>>, member: Int) -> Bool {
+  not leads_to(margins, member, member, 1) or any ring in rings { ring.has(member) }
+}
+
+spec fn shows_ring(circle: Circle, ring: [Int], standings: [Standing]) -> Bool {
+  circle.links.size == ring.size
+    and every at, link in circle.links { standings.get(ring[at])?.id == link.winner }
 }

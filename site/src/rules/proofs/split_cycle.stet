@@ -225,8 +225,14 @@ proof fn a_chain_back_makes_a_circle(
     }
   } by {
     spec trail = Trail { cards: chain.stops.map(at => proposals[at]) }
-    prove leads_back(ballots, trail.cards, proposals[winner], proposals[loser])
-    prove every card in trail.cards { has_place(standings, card) }
+    prove is_trail(
+      ballots,
+      standings,
+      trail.cards,
+      proposals[loser],
+      proposals[winner],
+      margins[winner][loser],
+    )
   }
 }
 
