@@ -1,4 +1,4 @@
-import ./helpers { ballots_of, ids, letter, random_ballots }
+import ./helpers { ballots_of, ids, letter, random_ballots, random_field, reached_from }
 import ./ranking { rank }
 import ./tally { margin }
 
@@ -31,25 +31,47 @@ test "skips can make a circle of four that has no shorter one inside it" {
   expect circles("abcd", "a>b a>b b>c b>c c>d c>d d>a") == ["a2-0b b2-0c c2-0d d1-0a!"]
 }
 
-test "every circle is real, and every proposal that's in a circle is shown in one" {
-  for seed in 0..300 {
-    ballots = random_ballots(seed)
-    found = find_circles(ballots, rank(ballots, ids("abcdef")))
-    for circle in found {
-      for at, link in circle.links {
-        expect margin(ballots, link.winner, link.loser) > 0
-        expect link.loser == circle.links[(at + 1) % circle.links.size].winner
-      }
-    }
+test "a circle can run through all the proposals" {
+  alphabet = "abcdefghijklmnopqrstuvwxyz"
+  wins = List.filled_by(25, at => "{alphabet[at..at + 1]}>{alphabet[at + 1..at + 2]}")
+  expect circles(alphabet, "{(wins + wins).join(" ")} z>a")
+    == ["{wins.join(" ").replace(">", "2-0")} z1-0a!"]
+}
 
-    for start in ids("abcdef") {
-      var beaten = List<ProposalId>()
-      for _ in 0..6 {
-        beaten =
-          ids("abcdef").filter(next => (beaten + [start]).any(it => margin(ballots, it, next) > 0))
+fn expect_true_circles(proposals: [ProposalId], ballots: [Ballot]) {
+  standings = rank(ballots, proposals)
+  found = find_circles(ballots, standings)
+  var set_aside = Set<(ProposalId, ProposalId)>(), explained = Set<(ProposalId, ProposalId)>()
+  for circle in found {
+    expect Set.of(circle.links.map(link => link.winner)).size == circle.links.size
+    for at, link in circle.links {
+      expect margin(ballots, link.winner, link.loser) > 0
+      expect link.loser == circle.links[(at + 1) % circle.links.size].winner
+      if link.is_overruled { set_aside.add((link.winner, link.loser)) }
+      if circle.links.all(other => other.score.margin() >= link.score.margin()) {
+        explained.add((link.winner, link.loser))
       }
-
-      expect found.any(circle => circle.has(start)) == beaten.has(start)
     }
   }
+
+  for winner in standings {
+    expect found.any(circle => circle.has(winner.id))
+      == reached_from(ballots, proposals, winner.id, 1).has(winner.id)
+
+    // Just the overruled wins are marked, and each is shown as the narrowest of some circle.
+    for loser in standings {
+      is_overruled = margin(ballots, winner.id, loser.id) > 0 and winner.rank >= loser.rank
+      expect set_aside.has((winner.id, loser.id)) == is_overruled
+      expect not is_overruled or explained.has((winner.id, loser.id))
+    }
+  }
+}
+
+test "every circle is real, and every proposal that's in a circle is shown in one" {
+  for seed in 0..300 { expect_true_circles(ids("abcdef"), random_ballots(seed)) }
+}
+
+test "that holds for up to thirty proposals, with any share of skips" (seed: u64) {
+  (proposals, ballots) = random_field(seed)
+  expect_true_circles(proposals, ballots)
 }

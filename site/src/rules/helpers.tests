@@ -2,6 +2,7 @@ import random
 import ./ballot { Ballot, Mark, ProposalId, Tier }
 import ./lineup { Move, Place }
 import ./panel { Name, Panel, Proposal }
+import ./tally { margin }
 
 // In tests, the proposals are called a, b, c and so on.
 pub fn id(letter: u8) -> ProposalId { ProposalId(Int(letter) - 96) }
@@ -39,6 +40,43 @@ pub fn random_ballots(seed: Int) -> List<Ballot> {
   List.filled_by(7, _ => {
     Ballot { marks: Map.of(ids("abcdef"), each_id => (each_id, :ranked(Tier.all[dice.below(5)]))) }
   })
+}
+
+// Up to thirty proposals and fifteen judges. In some fields nearly every card is skipped, which
+// makes long circles, and pairs that nobody compared.
+pub fn random_field(seed: u64) -> (List<ProposalId>, List<Ballot>) {
+  var dice = random.new(seed)
+  proposals = List.filled_by(dice.below(31), at => ProposalId(at + 1))
+  percent_ranked = [10, 25, 60, 90][dice.below(4)]
+  var ballots = List.filled(1 + dice.below(15), Ballot {})
+  for edit ballot in ballots {
+    for proposal in proposals {
+      if dice.below(100) < percent_ranked {
+        ballot.place(proposal, :ranked(Tier.all[dice.below(5)]))
+      } else if dice.below(2) == 0 {
+        ballot.place(proposal, :skipped)
+      }
+    }
+  }
+
+  (proposals, ballots)
+}
+
+// A slow search for all that a chain of wins leads to, where each is by at least `least` votes.
+pub fn reached_from(
+  ballots: [Ballot],
+  proposals: [ProposalId],
+  from: ProposalId,
+  least: Int,
+) -> List<ProposalId> {
+  var reached = List<ProposalId>(), to_visit: List<ProposalId> = [from]
+  while to_visit.pop() is some(winner) {
+    beaten = proposals.filter(it => not reached.has(it) and margin(ballots, winner, it) >= least)
+    reached.extend(beaten)
+    to_visit.extend(beaten)
+  }
+
+  reached
 }
 
 const titles: List<Name> = ["Apiary", "Bakery", "Choir", "Dock", "Elms", "Ferry"]

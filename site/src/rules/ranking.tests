@@ -1,4 +1,6 @@
-import ./helpers { Marks, ballot_from, ballots_of, ids, letter, random_ballots }
+import ./helpers {
+  Marks, ballot_from, ballots_of, ids, letter, random_ballots, random_field, reached_from,
+}
 
 fn ranks(proposals: Str, ballots: Str) -> Text {
   rank(ballots_of(ballots), ids(proposals)).map(it => "{it.rank}{letter(it.id)}").join(" ")
@@ -32,17 +34,6 @@ test "of two that are level head to head, the better record goes first" {
   expect ranks("bac", "a>c>b b>a>c") == "1a 2b 3c"
 }
 
-// A slow search for a chain of wins, each by at least `least` votes.
-fn has_chain(ballots: [Ballot], from: ProposalId, to: ProposalId, least: Int) -> Bool {
-  var reached: List<ProposalId> = [from]
-  for _ in 0..6 {
-    reached = ids("abcdef")
-      .filter(next => reached.any(it => it == next or margin(ballots, it, next) >= least))
-  }
-
-  reached.has(to)
-}
-
 fn expect_fair_ranking(ballots: [Ballot]) {
   standings = rank(ballots, ids("abcdef"))
   for winner in standings {
@@ -52,7 +43,7 @@ fn expect_fair_ranking(ballots: [Ballot]) {
 
       // A win is overruled only if it's the weakest link of a circle.
       if lead > 0 and winner.rank >= loser.rank {
-        expect has_chain(ballots, loser.id, winner.id, lead)
+        expect reached_from(ballots, ids("abcdef"), loser.id, lead).has(winner.id)
       }
     }
   }
@@ -68,4 +59,39 @@ test "any ballots are ranked fairly" (marks: List<Marks>) {
 
 test "so are full ballots, which make more circles" {
   for seed in 0..500 { expect_fair_ranking(random_ballots(seed)) }
+}
+
+// A slow model of README.md's "How it counts".
+fn model_ranking(ballots: [Ballot], proposals: [ProposalId]) -> List<Standing> {
+  var standing_wins = Set<(ProposalId, ProposalId)>(), records = Map.of(proposals, id => (id, 0))
+  for winner in proposals {
+    for loser in proposals {
+      lead = margin(ballots, winner, loser)
+      if lead <= 0 { continue }
+      records.get_or_insert(winner, 0) += 1
+      records.get_or_insert(loser, 0) -= 1
+      if not reached_from(ballots, proposals, loser, lead).has(winner) {
+        standing_wins.add((winner, loser))
+      }
+    }
+  }
+
+  var standings = List<Standing>()
+  for _ in proposals {
+    left = proposals.filter(id => standings.all(it => it.id != id))
+    free = left.filter(id => not left.any(rival => standing_wins.has((rival, id))))
+    best = free.filter(id => free.all(rival => records[rival] <= records[id]))
+    place = standings.size + 1
+    for id in best { standings.push(Standing { id, rank: place }) }
+  }
+
+  standings
+}
+
+test "up to thirty proposals are ranked as a slow model does it, in any order" (seed: u64) {
+  set_time_limit(2m)
+  (proposals, ballots) = random_field(seed)
+  expected = model_ranking(ballots, proposals)
+  expect rank(ballots, proposals) == expected
+  expect Set.of(rank(ballots.reversed(), proposals.reversed())) == Set.of(expected)
 }
