@@ -10,8 +10,23 @@ pub table Band | label: Str {
 
 // Returns the cards of each band, in order.
 pub fn bands_of(lineup: Lineup, awards: Int) -> List<List<ProposalId>> {
+  proved require awards >= 1
+
+  // The bands hold the whole board, in its order.
+  claim result.size == 3
+    and result[0] + result[1] + result[2] == lineup.entries.map(entry => entry.id)
+  claim result[0].size == min(awards, lineup.entries.size)
+  claim result[1].size == min(awards, lineup.entries.size - result[0].size)
+
   var bands = Band.all.map(_ => List<ProposalId>())
-  for at, entry in lineup.entries { bands[min(at / awards, Int(Band.rest))].push(entry.id) }
+  for at, entry in lineup.entries {
+    invariant bands.size == 3
+      and bands[0] + bands[1] + bands[2] == lineup.entries[..at].map(it => it.id)
+    invariant bands[0].size == min(awards, at) and bands[1].size == min(awards, at - bands[0].size)
+
+    bands[min(at / awards, Int(Band.rest))].push(entry.id)
+  }
+
   bands
 }
 

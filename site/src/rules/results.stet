@@ -1,7 +1,7 @@
 // What the combined board shows: the order, and where the judges disagree.
 import ./ballot { Ballot, ProposalId, Tier }
 import ./circles { Circle, find_circles }
-import ./lineup { Lineup, Outcome, beats_the_field, computed_ranking, entries_after }
+import ./lineup { Lineup, Outcome, beats_the_field, computed_ranking, entries_after, outcome_in }
 import ./panel { Panel }
 import ./ranking { Standing, honors_wins, is_alone_in_first }
 import ./tally { Score, head_to_head, margin }
@@ -58,7 +58,11 @@ pub fn Results.new(panel: Panel) -> Results {
   Results { ballots, awards: panel.awards, standings, lineup, circles, unranked }
 }
 
-pub fn Results.outcome(self, id: ProposalId) -> Outcome { @lineup.outcome(id, @awards) }
+pub fn Results.outcome(self, id: ProposalId) -> Outcome {
+  claim result == outcome_in(@lineup.entries, id, @awards)
+
+  @lineup.outcome(id, @awards)
+}
 
 pub fn Results.computed_rank(self, id: ProposalId) -> Int? {
   @standings.first_where(standing => standing.id == id)?.rank
@@ -72,6 +76,13 @@ pub fn Results.scores_of(self, id: ProposalId) -> List<(ProposalId, Score)> {
 
 // Returns the proposal that beats every other ranked one, if there is one and it has any rivals.
 pub fn Results.champion(self) -> ProposalId? {
+  claim every winner: ProposalId {
+    (result == winner)
+      == (@standings.size >= 2
+        and @standings[0].id == winner
+        and every rival in @standings[1..] { margin(@ballots, winner, rival.id) > 0 })
+  }
+
   if @standings.size < 2 { return none }
   first = @standings[0].id
   if @standings[1..].all(rival => margin(@ballots, first, rival.id) > 0) { first } else { none }
@@ -101,6 +112,9 @@ pub fn Results.close_calls(self) -> List<CloseCall> {
 pub data Spread { tiers: List<Int>, skips: Int }
 
 pub fn Results.spread(self, id: ProposalId) -> Spread {
+  // Each judge shows up once, so a skip isn't counted in any tier.
+  claim result.tiers.size == 5 and result.tiers.sum() + result.skips == @ballots.size
+
   Spread {
     tiers: Tier.all.map(tier => @ballots.count(ballot => ballot.mark(id) == :ranked(tier))),
     skips: @ballots.count(ballot => not ballot.ranks(id)),

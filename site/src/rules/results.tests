@@ -1,4 +1,4 @@
-import ./helpers { id, ids, letter, panel_of }
+import ./helpers { id, ids, letter, panel_of, with_moves }
 import ./lineup { Move }
 
 fn close_calls_in(panel: Panel) -> List<Text> {
@@ -32,4 +32,28 @@ test "a split needs over a quarter of the judges on each side" {
   expect not Spread { tiers: [1, 1, 4, 0, 2], skips: 0 }.is_split()
   expect not Spread { tiers: [3, 0, 3, 0, 0], skips: 0 }.is_split()
   expect not Spread { tiers: [0, 0, 0, 0, 0], skips: 3 }.is_split()
+}
+
+test "a card in a dead heat has an award at stake against every other" {
+  expect close_calls_in(panel_of("abcd", "a>bc>d")) == ["ab", "ac", "ad", "bc", "bd", "cd"]
+}
+
+test "a close call is listed however far apart its cards are" {
+  results =
+    Results(panel_of("abcdefghijklmnopqrstuvwxyz", "abcdefghijkl>mnopqrstuvwxyz", awards: 12))
+  expect results.close_calls().size == 12 * 14
+  expect results.scores_of(id('z')).map(((_, score)) => score.margin())
+    == List.filled(12, -1) + List.filled(13, 0)
+}
+
+test "a champion has beaten every rival, wherever the chair puts it" {
+  expect Results(with_moves(panel_of("abc", "a>b>c"), [("Apiary", 3)])).champion() == id('a')
+  expect Results(panel_of("abc", "a>b/c b>c/a")).champion() is none
+  expect Results(panel_of("ab", "a/b")).champion() is none
+}
+
+test "a panel whose every card was skipped has an empty board" {
+  results = Results(panel_of("ab", "/ab"))
+  expect results.lineup.entries.is_empty() and results.unranked == ids("ab")
+  expect results.close_calls().is_empty() and results.champion() is none
 }
