@@ -74,6 +74,10 @@ pub fn Panel.add_proposal(edit self, proposal: Proposal) -> ProposalId? {
     identical(self, old self)
   }
 
+  claim (result is not none)
+    == (@stage == :ranking
+      and every _, other in old @proposals { not is_same_name(other.title, proposal.title) })
+
   is_taken = @proposals.any((_, other) => is_same_name(other.title, proposal.title))
   if @stage != :ranking or is_taken { return none }
   id = ProposalId(@next_id)
@@ -89,6 +93,11 @@ pub fn Panel.reword_proposal(edit self, id: ProposalId, proposal: Proposal) -> B
     @proposals.get(card)
       == if result and card == id { some(proposal) } else { (old @proposals).get(card) }
   }
+
+  claim result
+    == (@stage == :ranking and @proposals.has(id) and every card, other in old @proposals {
+      card == id or not is_same_name(other.title, proposal.title)
+    })
 
   is_taken = @proposals.any(
     (other_id, other) => other_id != id and is_same_name(other.title, proposal.title)
@@ -119,6 +128,9 @@ pub fn Panel.add_judge(edit self, name: Name) -> JudgeId? {
   } else {
     identical(self, old self)
   }
+
+  claim (result is not none)
+    == (@stage == :ranking and every _, judge in old @judges { not is_same_name(judge.name, name) })
 
   if @stage != :ranking or @judges.any((_, judge) => is_same_name(judge.name, name)) { return none }
   id = JudgeId(@next_id)
