@@ -1,4 +1,5 @@
 import ./helpers { Marks, ballot_from, ballot_of, panel_of }
+import ./sample { sample_panel }
 
 const ana = JudgeId(7)
 
@@ -33,4 +34,21 @@ test "a code is refused by another panel, and once its judge has gone" {
   panel.reopen_ballots()
   panel.remove_judge(ana)
   expect read_reply(panel, code) fails Refusal.unknown_judge
+}
+
+test "each of the sample's judges is sent every proposal, and their whole ballot comes back" {
+  panel = sample_panel()
+  for at, judge in panel.judges.keys() {
+    (name, ballot) = panel.counted_ballots()[at]
+    invitation = read_invitation(invitation_code(panel, judge) else "") else panic("it's whole")
+    expect invitation
+      == Invitation { panel: panel.id, title: panel.title, judge, name, proposals: panel.proposals }
+    expect read_reply(panel, reply_code(invitation, ballot))
+      == Reply { panel: panel.id, judge, name, ballot }
+  }
+}
+
+test "an invitation is the same whatever anyone has ranked" {
+  expect invitation_code(panel_of("abcdef", "a>b c/d"), ana)
+    == invitation_code(panel_of("abcdef", "f e>a"), ana)
 }

@@ -1,5 +1,6 @@
-import test_tabs { BrowserTab, css, open_tab }
-import ../pages { drop_on, open_panel, press_each, unranked_panel }
+import test_tabs { BrowserTab, css, open_tab, role }
+import ../pages { drop_on, open_panel, press_each, saved_panel, unranked_panel }
+import ../rules/helpers { ballot_of, panel_of }
 
 with test_tabs
 
@@ -22,6 +23,51 @@ test "cards are placed by dragging, by the buttons and by the keys" {
   expect cards_in(tab, "no-tier") == ["Apiary"] and tab.is_visible("Every card is placed")
   drop_on(tab, css("strong", text: "Choir"), css(".pile .cards"))
   expect cards_in(tab, "pile") == ["Choir"]
+}
+
+fn open_six_cards() -> BrowserTab {
+  var panel = panel_of("abcdef", "")
+  _ = panel.add_judge("Ana")
+  tab = open_panel(panel)
+  tab.click("Rank here as Ana")
+  tab
+}
+
+fn hand_in_and_count(tab: BrowserTab) -> List<(Text, Ballot)> {
+  tab.click("Hand in")
+  tab.click("Begin the discussion")
+  saved_panel(tab).counted_ballots()
+}
+
+test "each button's own tier is what gets counted" {
+  tab = open_six_cards()
+  for tier in ["weak", "strongest", "middling", "weakest", "strong"] { tab.click("Rank as {tier}") }
+  tab.click("Skip")
+  expect hand_in_and_count(tab) == [("Ana", ballot_of("b>e>c>a>d/f"))]
+}
+
+test "so is the row that a card is dropped in" {
+  set_time_limit(3m)
+  tab = open_six_cards()
+  expect tab.texts(css(".tier h3"))[..5] == ["Strongest", "Strong", "Middling", "Weak", "Weakest"]
+  for row in [4, 1, 3, 5, 2, 6] {
+    drop_on(tab, css(".pile li:first-child strong"), css(".tier:nth-child({row}) .cards"))
+  }
+
+  expect hand_in_and_count(tab) == [("Ana", ballot_of("b>e>c>a>d/f"))]
+}
+
+test "so is each key, for all thirty cards of an eighth judge" {
+  set_time_limit(3m)
+  tab = open_tab("/")
+  tab.click("Try a ballot")
+  press_each(tab, "41352s".repeat(5) + "1")
+  counted = hand_in_and_count(tab)
+  expect counted.size == 8 and counted[7].0 == "Guest"
+  dealt = ballot_of("b>e>c>a>d/f")
+  for at in 0..30 {
+    expect counted[7].1.mark(ProposalId(at + 1)) == dealt.mark(ProposalId(at % 6 + 1))
+  }
 }
 
 test "Undo takes back one card at a time, and the keys still work afterward" {
@@ -108,4 +154,9 @@ test "a ballot closes if the chair begins the discussion in another tab" {
   chair.click("Begin the discussion")
   chair.click("Begin anyway")
   expect not ben.is_visible("Ben's ballot")
+
+  // Ben may have left that screen by now, so his ballot mustn't come back by itself.
+  chair.click(role(:tab, "Ballots"))
+  chair.click("Reopen the ballots")
+  expect not ben.is_visible("Ben's ballot") and ben.is_visible("Rank here as Ben")
 }

@@ -2,11 +2,13 @@ import test_tabs { BrowserTab, css, open_tab, wait }
 import ../pages {
   drop_on, lookalike, open_panel, press_each, save_elsewhere, saved_panel, unranked_panel,
 }
+import ../rules/helpers { ballot_of }
+import ../rules/remote { read_invitation, reply_code }
 
 with test_tabs
 
-fn invite_ben(chair: BrowserTab) -> BrowserTab {
-  chair.click("Send a link to Ben")
+fn invite(chair: BrowserTab, name: Str) -> BrowserTab {
+  chair.click("Send a link to {name}")
   chair.click("Copy")
   link = chair.copied() else panic("the link was copied")
   chair.click("Done")
@@ -22,7 +24,7 @@ fn send_back(phone: BrowserTab, chair: BrowserTab) {
 test "a judge ranks on their own phone, and can send a second thought" {
   set_time_limit(3m)
   chair = open_panel(unranked_panel())
-  phone = invite_ben(chair)
+  phone = invite(chair, "Ben")
   press_each(phone, "5")
   phone.reload()
   press_each(phone, "s5")
@@ -39,6 +41,32 @@ test "a judge ranks on their own phone, and can send a second thought" {
   expect chair.texts(css(".no-tier strong")) == ["Bakery"]
 }
 
+test "a phone keeps each judge's ballot apart, and each panel's" {
+  chair = open_panel(unranked_panel())
+  press_each(invite(chair, "Ben"), "12")
+  expect invite(chair, "Ben").is_visible("2 of 3 placed")
+  expect invite(chair, "Ana").is_visible("0 of 3 placed")
+  save_elsewhere(chair, lookalike(unranked_panel()))
+  expect invite(chair, "Ben").is_visible("0 of 3 placed")
+}
+
+test "a code is stored as its own judge's ballot, which a no doesn't replace" {
+  chair = open_panel(unranked_panel())
+  phone = invite(chair, "Ben")
+  press_each(phone, "2s1")
+  send_back(phone, chair)
+  chair.click("Begin the discussion")
+  chair.click("Cancel")
+
+  invitation = read_invitation(phone.address().cut('=').1 else "") else panic("the link is whole")
+  chair.type("Ballot code", reply_code(invitation, ballot_of("a>b>c")))
+  chair.click("Add ballot")
+  chair.click("Cancel")
+  chair.click("Begin the discussion")
+  chair.click("Begin anyway")
+  expect saved_panel(chair).counted_ballots() == [("Ben", ballot_of("c>a/b"))]
+}
+
 test "a damaged code or link is explained" {
   chair = open_panel(unranked_panel())
   chair.type("Ballot code", "hello")
@@ -49,7 +77,7 @@ test "a damaged code or link is explained" {
 
 test "a replacement that comes too late isn't reported as in" {
   chair = open_panel(unranked_panel())
-  phone = invite_ben(chair)
+  phone = invite(chair, "Ben")
   press_each(phone, "123")
   send_back(phone, chair)
   expect chair.is_visible("Ben's ballot is in")
@@ -66,7 +94,7 @@ test "a replacement that comes too late isn't reported as in" {
 
 test "nor is one whose judge was removed while the question was open" {
   chair = open_panel(unranked_panel())
-  phone = invite_ben(chair)
+  phone = invite(chair, "Ben")
   press_each(phone, "123")
   send_back(phone, chair)
   wait(1m)
@@ -82,7 +110,7 @@ test "nor is one whose judge was removed while the question was open" {
 
 test "a replacement doesn't go into a panel that was opened meanwhile" {
   chair = open_panel(unranked_panel())
-  phone = invite_ben(chair)
+  phone = invite(chair, "Ben")
   press_each(phone, "123")
   send_back(phone, chair)
   phone.click("Change my ballot")
