@@ -57,3 +57,12 @@ test "a proposal that every judge skipped is set apart, with no place" {
   expect tab.texts(css(".no-tier strong")) == ["Apiary"]
   expect tab.texts(css(".place")) == ["1", "2", "–"]
 }
+
+test "every circle can be unfolded, and just their members are flagged" {
+  tab = open_panel(panel_of("abcdefghij", "a>b b>c c>a d>e e>f f>d g>h h>i i>g j>a"))
+  expect tab.count(css("figure")) == 2
+  tab.click("Show all 3 circles")
+  expect tab.count(css("figure")) == 3 and tab.count(css(".result-card .circle")) == 9
+  expect tab.texts(css(".result-card strong"))[0] == "No. 10"
+  expect tab.count(css(".band-winners li:first-child .circle")) == 0
+}

@@ -1,5 +1,5 @@
 import test_tabs { css }
-import ../pages { open_panel }
+import ../pages { open_panel, save_elsewhere }
 import ../rules/helpers { panel_of }
 
 with test_tabs
@@ -31,4 +31,32 @@ test "the chair can settle a dead heat from the sheet" {
   tab.press("enter")
   expect tab.count(css(".flag", text: "Dead heat")) == 0
   expect tab.texts(css(".place")) == ["1", "2", "3"]
+}
+
+test "an unranked card can be given any place, and the chair sees what each would do" {
+  set_time_limit(3m)
+  tab = open_panel(panel_of("abc", "ab/c"))
+  tab.click("Details of Choir")
+  tab.click("Move…")
+  expect tab.texts(css(".consequences p")) == [
+    "Choir would win an award.",
+    "Apiary would be in a dead heat for an award.",
+    "Bakery would be in a dead heat for an award.",
+  ]
+  tab.type("New place", "3")
+  expect tab.texts(css(".consequences p")) == ["The winners would stay the same."]
+  tab.type("Reason", "For the record")
+  tab.press("enter")
+  expect tab.texts(css(".place")) == ["1=", "1=", "3"] and tab.is_visible("Added by the chair")
+}
+
+test "the sheet closes if another tab reopens the ballots" {
+  set_time_limit(3m)
+  var panel = panel_of("ab", "a>b")
+  tab = open_panel(panel)
+  tab.click("Details of Bakery")
+  expect tab.is_visible("Where the judges put it")
+  panel.reopen_ballots()
+  save_elsewhere(tab, panel)
+  expect not tab.is_visible("Where the judges put it")
 }

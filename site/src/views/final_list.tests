@@ -56,6 +56,10 @@ test "a dead heat for the last award isn't settled by the order of the list" {
   tab = open_final_list(panel_of("abc", "a>bc a>bc"))
   expect tab.texts(css("[aria-label=Winners] strong")) == ["Apiary"]
   expect tab.has_text(css(".alert"), "Bakery and Choir are level, with 1 award left.")
+  expect tab.texts(css("[aria-label='Still to settle'] strong")) == ["Bakery", "Choir"]
+  tab.click("Download CSV")
+  expect tab.downloads()[0].text().replace(`"`, "").lines()[2..]
+    == ["2=,Bakery,,Dead heat,,", "2=,Choir,,Dead heat,,"]
 }
 
 test "the list and its spreadsheet give the chair's reasons" {
@@ -65,6 +69,8 @@ test "the list and its spreadsheet give the chair's reasons" {
   tab = open_final_list(panel)
   expect tab.is_visible("No winner depends on a single judge")
   expect tab.texts(css(".chairs-note")) == ["Moved from 3: “Urgent”"]
+  expect tab.texts(css("[aria-label='No award'] strong")) == ["Bakery"]
+  expect tab.texts(css("[aria-label=Unranked] strong")) == ["Dock"]
   tab.click("Download CSV")
   expect tab.downloads()[0].text().replace(`"`, "").lines()[1..] == [
     "1,Choir,,Wins,Wins without any one judge,Moved from 3: “Urgent”",
@@ -72,4 +78,33 @@ test "the list and its spreadsheet give the chair's reasons" {
     "3,Bakery,,No award,,",
     "–,Dock,,Unranked,No judge ranked it,",
   ]
+}
+
+test "a ninth judge has a column, and a result can depend on them" {
+  set_time_limit(3m)
+  tab = open_final_list(panel_of("ab", "{"a/b ".repeat(8)} b>a", awards: 1))
+  expect tab.is_visible("1 of 1 winner depends on a single judge")
+  expect tab.texts(css("[aria-label=Winners] th")).join(" ").trim().ends_with("Gus No. 8 No. 9")
+  expect tab.texts(css(".recount")).join("") == "✓✓✓✓✓✓✓✓Out········In"
+  expect tab.texts(css(".finding")) == ["Depends on No. 9", "Wins without No. 9"]
+}
+
+test "after thirty moves the board, the pairs, the list and its spreadsheet have one order" {
+  set_time_limit(3m)
+  var panel = sample_panel()
+  for proposal in panel.proposals.keys() {
+    panel.add_move(Move { proposal, to: 1, reason: "Urgent" })
+  }
+
+  expected = panel.proposals.values().map(proposal => "{proposal.title}").reversed()
+  tab = open_final_list(panel)
+  expect tab.texts(css(".entry strong")) == expected
+  tab.click("Download CSV")
+  rows = tab.downloads()[0].text().replace(`"`, "")
+  expect rows.lines()[1..].map(row => "{row.split(',').list()[1]}") == expected
+  tab.click(role(:tab, "Board"))
+  expect tab.texts(css(".result-card strong")) == expected and tab.count(css(".move")) == 30
+  tab.click(role(:tab, "Pairs"))
+  expect tab.texts(css(".heat-row button")) == List.filled_by(30, at => "{at + 1} {expected[at]}")
+  expect tab.count(css(".cell")) == 30 * 29
 }

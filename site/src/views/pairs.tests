@@ -12,3 +12,15 @@ test "each square has its row's lead over its column" with test_tabs {
   expect tab.attribute(css(".cell", text: "-2"), "data-tip")
     == "Apiary loses to Bakery 0–2, with 1 tie"
 }
+
+test "a square's tip tells a win, a level pair and one that nobody compared apart" with test_tabs {
+  tab = open_panel(panel_of("abc", "ab/c a>c/b"))
+  tab.click(role(:tab, "Pairs"))
+  for tip in [
+    "Apiary beats Choir 1–0, with 0 ties",
+    "Apiary is level with Bakery 0–0, with 1 tie",
+    "No judge ranked both Bakery and Choir",
+  ] {
+    expect tab.count(css("[data-tip='{tip}']")) == 1
+  }
+}

@@ -1,5 +1,5 @@
-import ../rules/helpers { with_moves }
-import ../rules/lineup { Place }
+import ../rules/helpers { id, panel_of, with_moves }
+import ../rules/lineup { Move, Place }
 import ../rules/sample { sample_panel }
 
 // Gives the place, title and finding of each result that depends on a single judge.
@@ -65,4 +65,16 @@ test "each judge that a winner depends on gets an “on” of their own" (outcom
   recounts = List.filled_by(outcomes.size, at => ("Judge {at}.", outcomes[at]))
   text = finding(Verdict { id: ProposalId(1), outcome: :wins, recounts })
   for (judge, outcome) in recounts { expect text.contains(" on {judge}") == (outcome != :wins) }
+}
+
+test "a card's line has all of the chair's reasons, in order" {
+  var panel = with_moves(panel_of("abc", "a>b/c"), [("Choir", 3)])
+  panel.add_move(Move { proposal: id('c'), to: 1, reason: "Urgent after all" })
+  expect report(panel, Results(panel)).map(line => line.chairs_note)
+    == ["Added by the chair: “Less urgent”, then “Urgent after all”", "", ""]
+}
+
+test "an applicant's words can't add a cell or a formula to the spreadsheet" {
+  line = Line { id: 1, place: "1", title: `Tea, "cake"`, detail: "=1+1" }
+  expect spreadsheet([line]).lines()[1].contains(`"Tea, ""cake""","'=1+1"`)
 }
