@@ -1,6 +1,6 @@
 import test_tabs { css, role }
-import ../pages { open_panel }
-import ../rules/helpers { id, panel_of }
+import ../pages { open_panel, saved_panel }
+import ../rules/helpers { id, panel_of, with_moves }
 import ../rules/lineup { Move }
 
 with test_tabs
@@ -44,4 +44,37 @@ test "reopening the ballots seals the results, and a late judge is left out only
   expect tab.texts(css(".result-card strong")) == ["Apiary", "Bakery"]
   tab.click(role(:tab, "Ballots"))
   expect tab.texts(css(".judge small")) == ["Handed in", "Not handed in, so not counted"]
+}
+
+test "a no to reopening keeps the chair's moves" {
+  panel = with_moves(panel_of("ab", "a>b"), [("Bakery", 1)])
+  tab = open_panel(panel)
+  tab.click(role(:tab, "Ballots"))
+  tab.click("Reopen the ballots")
+  tab.click("Cancel")
+  expect saved_panel(tab) == panel
+}
+
+test "a judge who changes their mind gets their own ballot back" {
+  tab = open_panel(panel_of("ab", "a>b b/a"))
+  tab.click(role(:tab, "Ballots"))
+  tab.click("Reopen the ballots")
+  tab.click("Change Ben's ballot")
+  tab.click("I'm Ben")
+  expect tab.texts(css(".tier-strongest strong")) == ["Bakery"]
+  expect tab.texts(css(".no-tier strong")) == ["Apiary"]
+}
+
+fn every_screen(ballots: Str) -> List<Text> {
+  var panel = panel_of("abc", ballots)
+  panel.reopen_ballots()
+  tab = open_panel(panel)
+  screens.Screen.all.map(screen => {
+    tab.click(role(:tab, screen.label))
+    tab.screen()
+  })
+}
+
+test "until the discussion, no screen depends on what's in a ballot that was handed in" {
+  expect every_screen("a>b>c a>b>c") == every_screen("c/ab >>bc>a")
 }

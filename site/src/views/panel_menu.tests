@@ -85,6 +85,21 @@ test "a visitor can try a ballot in the sample" {
   expect tab.is_visible("Guest's ballot") and tab.is_visible("0 of 30 placed")
 }
 
+test "a trial ballot isn't offered where it would withdraw moves, or reopen a real panel" {
+  expect not open_panel(with_moves(sample_panel(), [("Skate Bowl", 1)])).is_visible("Try a ballot")
+  expect not open_panel(panel_of("ab", "a>b")).is_visible("Try a ballot")
+}
+
+test "a file can be chosen by the button too" {
+  set_time_limit(3m)
+  tab = open_panel(unranked_panel())
+  tab.add_file("other.json", "application/json", json.encode(panel_of("ab", "b>a")).bytes)
+  choose(tab, "Open a file…")
+  tab.type(css("input[type=file]"), "other.json")
+  tab.click("Replace")
+  expect saved_panel(tab) == panel_of("ab", "b>a")
+}
+
 test "a saved panel that's damaged isn't passed over in silence" {
   tab = open_tab("/")
   tab.store(:unsent, "panel", "damaged")
