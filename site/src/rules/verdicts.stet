@@ -20,9 +20,16 @@ pub fn Verdict.depends_on(self) -> List<Text> {
   @recounts.filter(((_, outcome)) => outcome != @outcome).map(((judge, _)) => judge)
 }
 
-spec fn outcome_without(panel: Panel, absent: Size, proposal: ProposalId) -> Outcome {
+spec fn outcome_without(
+  panel: Panel,
+  full: [Standing],
+  absent: Size,
+  proposal: ProposalId,
+) -> Outcome {
+  opaque
+
   partial = ranking_without(panel, absent)
-  moves = moves_kept(ranking_without(panel, none), partial, panel.moves, panel.awards)
+  moves = moves_kept(full, partial, panel.moves, panel.awards)
   outcome_in(entries_after(partial, moves), proposal, panel.awards)
 }
 
@@ -39,7 +46,9 @@ pub fn verdicts_of(panel: Panel) -> List<Verdict> {
   }
 
   claim every verdict in result {
-    every at, (_, outcome) in verdict.recounts { outcome == outcome_without(panel, at, verdict.id) }
+    every at, (_, outcome) in verdict.recounts {
+      outcome == outcome_without(panel, ranking_without(panel, none), at, verdict.id)
+    }
   }
 
   // If every move only reorders, each recount has the results that it would have with no moves.
@@ -64,10 +73,8 @@ pub fn verdicts_of(panel: Panel) -> List<Verdict> {
   counted = panel.counted_ballots()
   standings = ranking_without(panel, none)
   final = Lineup(standings, panel.moves)
-  recounts = List.filled_by(counted.size, at => {
-    (counted[at].0, recount(standings, ranking_without(panel, at), panel.moves, panel.awards))
-  })
-
+  recounts =
+    List.filled_by(counted.size, at => (counted[at].0, recount_without(panel, standings, at)))
   final.entries.map(entry => Verdict {
     id: entry.id,
     outcome: final.outcome(entry.id, panel.awards),
@@ -75,13 +82,37 @@ pub fn verdicts_of(panel: Panel) -> List<Verdict> {
   })
 }
 
+fn recount_without(panel: Panel, standings: [Standing], absent: Size) -> Lineup {
+  proved require absent < panel.counted_ballots().size
+  claim every id: ProposalId {
+    result.outcome(id, panel.awards) == outcome_without(panel, standings, absent, id)
+  }
+
+  claim if only_reorder(standings, panel.moves, panel.awards) {
+    every id: ProposalId {
+      result.outcome(id, panel.awards)
+        == Lineup(ranking_without(panel, absent), []).outcome(id, panel.awards)
+    }
+  }
+
+  claim if ranking_without(panel, absent) == standings {
+    result.entries == entries_after(standings, panel.moves)
+  }
+
+  recount(standings, ranking_without(panel, absent), panel.moves, panel.awards)
+}
+
 fn ranking_without(panel: Panel, absent: Int?) -> List<Standing> {
+  proved require if absent is some(at) { 0 <= at < panel.counted_ballots().size }
+
   // A recount leaves out that one ballot, and nothing else.
   spec all = panel.counted_ballots().map(((_, ballot)) => ballot)
   spec present = if absent is some(at) { all.without(at) } else { all }
   claim result == computed_ranking(present, panel.proposals.keys())
+  claim result.all_distinct(standing => standing.id)
 
   var ballots = panel.counted_ballots().map(((_, ballot)) => ballot)
   if absent is some(at) { _ = ballots.remove(at) }
+  prove panel.proposals.keys().all_distinct(id => id)
   computed_ranking(ballots, panel.proposals.keys())
 }

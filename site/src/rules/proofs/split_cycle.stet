@@ -19,10 +19,14 @@ spec fn lists_blockers(contenders: [Contender], margins: [List<Int>], chains: [L
     }
 }
 
-spec fn has_a_free_member(group: [Contender], contenders: [Contender]) -> Bool {
-  any contender in contenders {
-    is_among(group, contender.id) and every id in contender.blockers { not is_among(group, id) }
-  }
+// If any contenders are in this group, one of them has no blocker in it.
+spec fn is_not_stuck(group: [Contender], contenders: [Contender]) -> Bool {
+  opaque
+
+  (every contender in contenders { not is_among(group, contender.id) })
+    or any contender in contenders {
+      is_among(group, contender.id) and every id in contender.blockers { not is_among(group, id) }
+    }
 }
 
 spec fn can_be_ordered(contenders: [Contender]) -> Bool {
@@ -32,11 +36,7 @@ spec fn can_be_ordered(contenders: [Contender]) -> Bool {
     and (every contender in contenders {
       every id in contender.blockers { is_among(contenders, id) }
     })
-    and every group: List<Contender> {
-      if any contender in contenders { is_among(group, contender.id) } {
-        has_a_free_member(group, contenders)
-      }
-    }
+    and every group: List<Contender> { is_not_stuck(group, contenders) }
 }
 
 // Every win that stands is one of these, and they're transitive.
@@ -94,7 +94,7 @@ proof fn standing_wins_form_no_circle(
 
   require contenders.all_distinct(it => it.id)
   require any contender in contenders { is_among(group, contender.id) }
-  claim has_a_free_member(group, contenders)
+  claim is_not_stuck(group, contenders)
 
   spec members = range_list(0, contenders.size)
     .filter(at => contenders.get(at) is some(it) and is_among(group, it.id))
@@ -161,7 +161,7 @@ proof fn someone_is_unblocked(waiting: List<Contender>, contenders: [Contender])
   require waiting.size > 0 and is_among(contenders, waiting[0].id)
   claim any contender in waiting { contender.blockers.is_empty() }
 
-  prove has_a_free_member(waiting, contenders)
+  prove is_not_stuck(waiting, contenders)
   prove every left in waiting {
     left.blockers.is_empty() or left.blockers.has(left.blockers[0])
   }
@@ -255,12 +255,10 @@ proof fn ranking_honors_wins(
 
   if proposals.all_distinct(id => id) {
     prove contenders.all_distinct(it => it.id)
-    prove every group: List<Contender> {
+    prove every group: List<Contender> { is_not_stuck(group, contenders) } by {
       if any contender in contenders { is_among(group, contender.id) } {
-        has_a_free_member(group, contenders)
+        standing_wins_form_no_circle(margins, chains, contenders, group)
       }
-    } by {
-      standing_wins_form_no_circle(margins, chains, contenders, group)
     }
 
     prove can_be_ordered(contenders)
