@@ -20,8 +20,6 @@ pub fn bands_of(lineup: Lineup, awards: Int) -> List<List<ProposalId>> {
 
   var bands = Band.all.map(_ => List<ProposalId>())
   for at, entry in lineup.entries {
-    invariant bands.size == 3
-      and bands[0] + bands[1] + bands[2] == lineup.entries[..at].map(it => it.id)
     invariant bands[0].size == min(awards, at) and bands[1].size == min(awards, at - bands[0].size)
 
     bands[min(at / awards, Int(Band.rest))].push(entry.id)

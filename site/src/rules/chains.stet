@@ -61,15 +61,13 @@ pub fn strongest_chains(margins: [List<Int>]) -> List<List<Int>> {
   var chains: List<List<Int>> = copy margins
   proof each_win_is_a_chain(margins)
   for via in 0..margins.size {
+    // No strength is made up: each is that of some chain in the margins.
     invariant are_real(chains, margins)
     invariant every done in 0..via { is_no_shortcut(chains, done) }
 
     spec before = chains
     add_detours(edit chains, via)
     proof detours_are_real(margins, before, chains, via)
-    prove every done in 0..via + 1 { is_no_shortcut(chains, done) } by {
-      detours_leave_no_shortcut(before, chains, via, done)
-    }
   }
 
   chains

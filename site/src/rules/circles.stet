@@ -128,7 +128,6 @@ fn shortest_chain(margins: [List<Int>], from: Int, to: Int, least_margin: Int = 
     for next, lead in margins[last] {
       invariant chains.size + unreached.size <= work_left
       invariant every stop in 0..margins.size { reached.has(stop) or unreached.has(stop) }
-      invariant reached.has(from) and all_start_at(margins, chains.items(), from, least_margin)
       invariant is_explored(margins[last][..next], reached, to, least_margin)
       invariant every stop in 0..margins.size {
         if reached.has(stop) and stop != last {

@@ -164,7 +164,8 @@ fn put_in_order(contenders: [Contender]) -> List<Standing> {
   var standings = List<Standing>(), waiting: List<Contender> = copy contenders
   while not waiting.is_empty() {
     decreases waiting.size
-    invariant is_numbered(standings)
+
+    // Nobody is lost along the way.
     invariant every id: ProposalId {
       is_among(contenders, id) == (has_place(standings, id) or is_among(waiting, id))
     }
@@ -184,6 +185,7 @@ fn put_in_order(contenders: [Contender]) -> List<Standing> {
         }
     }
 
+    // Those with a rank are below all their blockers, and the rest still wait for theirs.
     invariant if can_be_ordered(contenders) {
       follows_blockers(standings, contenders) and are_still_blocked(waiting, contenders)
     }

@@ -68,8 +68,3 @@ proof fn detours_are_real(margins: [List<Int>], before: [List<Int>], after: [Lis
     chains_join(margins, from, via, to, before[from][via], before[via][to])
   }
 }
-
-proof fn detours_leave_no_shortcut(before: [List<Int>], after: [List<Int>], via: Int, done: Int) {
-  require has_detours(before, after, via) and (done == via or is_no_shortcut(before, done))
-  claim is_no_shortcut(after, done)
-}

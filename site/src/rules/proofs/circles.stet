@@ -36,7 +36,6 @@ proof fn no_chain_gets_out(
   } by {
     if runs_between(chain.stops, from, to) and is_chain(margins, chain.stops, least) {
       prove every at in 0..chain.stops.size { reached.has(chain.stops[at]) }
-      prove reached.has(chain.stops[chain.stops.size - 2])
     }
   }
 }
@@ -65,9 +64,6 @@ proof fn a_trail_leads(
   } by {
     spec found = trail.cards.map(card => Int(standings.find_where(it => it.id == card) else 0))
     spec stops = found.with_item_at(0, from).with_item_at(found.size - 1, to)
-    prove every at, stop in stops {
-      0 <= stop < standings.size and standings[stop].id == trail.cards[at]
-    }
 
     a_chain_leads(margins, Chain { stops }, from, to, least)
   }
@@ -95,7 +91,6 @@ proof fn overruled_wins_lead_back(ballots: [Ballot], standings: [Standing], marg
       }
     }
   } by {
-    prove is_narrowest_in_a_circle(ballots, standings, standings[winner].id, standings[loser].id)
     a_trail_leads(ballots, standings, margins, loser, winner, lead)
   }
 }

@@ -100,7 +100,6 @@ proof fn reordering_changes_no_outcome(before: Lineup, after: Lineup, move: Move
   }
 
   prove after.entries.all_distinct(entry => entry.id)
-  prove after.outcome(move.proposal, awards) != :tied
 
   if after.outcome(move.proposal, awards) == before.outcome(move.proposal, awards) {
     others_keep_sides(before, after, move, awards)

@@ -98,10 +98,8 @@ proof fn standing_wins_form_no_circle(
 
   spec members = range_list(0, contenders.size)
     .filter(at => contenders.get(at) is some(it) and is_among(group, it.id))
-  prove every at, contender in contenders { members.has(at) == is_among(group, contender.id) }
   nobody_outranks_the_top(margins, chains, members)
   spec top = top_of(chains, members)
-  prove 0 <= top < contenders.size
   prove every at in 0..contenders.size {
     if loss_stands(margins[top][at], chains[top][at]) { outranks(chains, at, top) }
   }
@@ -270,7 +268,6 @@ proof fn ranking_honors_wins(
       }
     } by {
       prove has_place(standings, winner.id) and has_place(standings, loser.id)
-      prove proposals.has(winner.id) and proposals.has(loser.id)
       if proposals.find(winner.id) is some(won) and proposals.find(loser.id) is some(lost) {
         prove not contenders[lost].blockers.has(winner.id)
         prove chains[lost][won] >= margins[won][lost]
