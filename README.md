@@ -56,47 +56,88 @@ The recounts treat the chair's moves like this:
 - A move that decides is made again in every recount. One that only reorders is made again if it
   leaves its card's result the same there too, and otherwise that recount leaves it out.
 
+If another tab opens a different panel while a question is up, a yes to it changes nothing.
+
 Privacy rests on trust, since there are no passwords. Anyone at the shared device can open a ballot,
 and the saved file and the codes aren't encrypted or signed. The board shows tiers without names, but
 the final list names the judges that a result depends on.
 
 ## What's proved
 
-The claims are in site/src/rules, and hold for any number of proposals and judges.
+These hold for any number of proposals, judges and moves. The claims are in site/src/rules, apart from
+a few in views/report.stet and app.stet.
 
+**The ballots**
+
+- While a ballot is open, placing a card stores the judge's choice and moves no other card. Handing in
+  stores just the ballot that's given, and taking it back returns it. None of them touches another
+  judge's. Adding, rewording or removing a proposal or a judge leaves the others as they were.
+- Once the discussion begins, every ballot that was handed in counts once, and no other does. None
+  counts before that.
+- **The chair's moves never change a ballot.** Nor does any other change to a panel during the
+  discussion. Opening another panel in its place is outside this claim.
+- A ballot code is read only if it names this panel and one of its judges.
+
+**The computed ranking**
+
+- All five tiers are read in order, and a judge who ranked both cards of a pair has one vote on it.
 - **A skip never counts as last.** Against every rival, a skipped proposal has just the votes, for and
   against, that it would have without that judge. It can lose a pair only if some judge put both cards
   in tiers, and preferred the rival.
 - **Cards in one tier are tied** on that ballot, and no others are.
-- **A proposal that beats every other comes first** in the computed ranking, and shares that place
-  with nobody. It doesn't have to beat one that no judge ranked.
-- **The chair's moves never change a ballot.** Nor does any other change to a panel during the
-  discussion. Opening another panel in its place is outside this claim.
+- Every proposal that a judge ranked gets one place, and no other gets any.
+- **A proposal that beats every other comes first,** and shares that place with nobody. It doesn't
+  have to beat one that no judge ranked.
+- The winner of each pair is ranked above the loser, unless that win is the narrowest in a circle.
+- Every circle that's listed is real, with its true scores, and every proposal that's in a circle is
+  listed in one.
+
+**The board and the final list**
+
+- The board is the computed ranking with all of the chair's moves, in order. A move puts its card at
+  the chosen place, or last if the list is shorter, and keeps the others in order. Each proposal is on
+  the board once or among the unranked, and the three bands hold the whole board.
+- Withdrawing a move takes just that one off the record.
+- A card wins just if it's above the winners' line, along with any that share its rank. It's in a dead
+  heat just if they lie on both sides. The warning before a move lists just the results that change.
+- The final list has the board's cards, order and results, and then the unranked proposals.
+- Each counted judge has a recount, which leaves out just their ballot and treats the moves as "How it
+  counts" says. A result is flagged just if some recount gives another.
 - **Reordering alone changes no recount.** If every move only reorders, each proposal on the
   final list has the same result in each recount as it would with no moves.
 - **No result depends on a judge who makes no difference** to the computed ranking, whatever the moves.
-- No proposal is in the computed ranking twice.
-- A move puts its card at the chosen place, or last if the list is shorter, and keeps the others in
-  order. Nothing below the winners' line is given an award.
-- No ballot is counted before the discussion begins.
-- A ballot code is read only if it names this panel and one of its judges.
+- Working out the ranking, its circles, the board's order and the recounts always ends, and never
+  panics, given enough memory.
+
+**The page** removes a judge or a proposal, withdraws a single move, or takes a ballot back only after
+a yes to a question. That rests on Stet's experimental model of pages. That it acts on the right one
+is only tested.
 
 ## What's only tested
 
-- The rest of the ranking: that the middle tiers are read in order, that every ranked proposal gets a
-  place, that a win is set aside only as the narrowest in a circle, and that the order of entry favors
-  nobody. The last three are tried on generated ballots, and so is the search for circles.
-- Which ballots are counted, close calls, splits and dead heats.
-- The rest of the recounts: that each leaves out the right ballot, that every card on the board is
-  recounted, and which moves are made again once some of them decide. Generated panels and moves are
-  compared with a slow model. Turning the recounts into findings and a CSV is only tested too.
-- That a code brings back the ballot that went into it, and that a damaged one is refused.
-- All that the page draws, and all that its controls do, including two judges at once in two tabs.
+The proofs start at a call on the panel, and stop at the values that the screens are drawn from.
+
+- That each control makes the right call, that the panel is saved, and all that the page draws. This
+  includes opening a file, two judges at once in two tabs, and a yes that comes after another tab has
+  changed the panel.
+- The choice by record, which proposals share a place, and that the order of entry favors nobody.
+  These are compared with a slow model, on up to thirty cards and fifteen judges, with many skips.
+- Which of a circle's wins are marked as set aside, and that each is shown as the narrowest of some
+  circle. These are tried on the same kind of ballots.
+- Close calls, splits, the count in each of a card's tiers, and the place that a drop suggests.
+- The place numbers and the wording of the findings, the chair's notes and the CSV.
+- That a code brings back the ballot that went into it, that a damaged one is refused, and that an
+  invitation holds no marks.
+- That no screen shows a result before the discussion.
+
+A panel from a file or from the browser's storage is **checked as it's read**, and refused if it breaks
+a rule of its type, such as a move with no reason. Printing isn't tested.
 
 ## The code
 
-site/src/rules has the rules, with no vars or views. session.stet keeps the panel, screens.stet knows
-what's showing, and site/src/views has the screens, with their styles and tests beside them.
+site/src/rules has the rules, with no vars or views, and their lemmas are in its proofs folder.
+session.stet keeps the panel, screens.stet knows what's showing, and site/src/views has the screens,
+with their styles and tests beside them.
 
 The page uses Stet's look, sortable, data_table, dialog, tabs, menus, toasts, tooltips, shortcuts,
 uploads, avatar and icons. These parts might have fitted, and were left:
