@@ -1,4 +1,4 @@
-import test_tabs { BrowserTab, css, open_tab, wait }
+import test_tabs { BrowserTab, css, open_tab, role, wait }
 import ../pages {
   drop_on, lookalike, open_panel, press_each, save_elsewhere, saved_panel, unranked_panel,
 }
@@ -120,4 +120,33 @@ test "a replacement doesn't go into a panel that was opened meanwhile" {
   chair.click("Replace")
   expect saved_panel(chair) == other
   expect chair.is_visible("Another tab has opened a different panel, so nothing was changed.")
+}
+
+fn add_proposal(chair: BrowserTab, title: Str) {
+  chair.click(role(:tab, "Proposals"))
+  chair.type("New proposals", title)
+  chair.click("Add 1 proposal")
+  chair.click("Go to the ballots")
+}
+
+test "a code from before an older file was opened doesn't rank a card that its judge never saw" {
+  set_time_limit(3m)
+  chair = open_panel(unranked_panel())
+  chair.click("Panel menu")
+  chair.click("Save to a file")
+  add_proposal(chair, "Dock")
+  phone = invite(chair, "Ben")
+  press_each(phone, "2341")
+
+  chair.add_file("panel.json", "application/json", chair.downloads()[0].body)
+  chair.click("Panel menu")
+  chair.click("Open a file…")
+  chair.drop_files(css(".drop-zone"), ["panel.json"])
+  chair.click("Replace")
+  add_proposal(chair, "Elms")
+  send_back(phone, chair)
+  chair.click("Begin the discussion")
+  chair.click("Begin anyway")
+  expect chair.texts(css(".band-winners strong")) == ["Apiary", "Bakery"]
+  expect chair.texts(css(".no-tier strong")) == ["Elms"]
 }
