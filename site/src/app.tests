@@ -1,4 +1,4 @@
-import test_tabs { css, open_tab, role }
+import test_tabs { BrowserTab, css, open_tab, role }
 import ./pages { lookalike, open_panel, press_each, save_elsewhere, saved_panel, unranked_panel }
 import ./rules/helpers { panel_of, with_moves }
 import ./rules/panel { Panel }
@@ -99,4 +99,40 @@ test "a yes doesn't withdraw another panel's moves" {
 
 test "a yes doesn't replace another panel" {
   expect_late_yes_ignored(half_ranked_panel(), ["Panel menu", "New panel"], "Replace")
+}
+
+type Addition = one_proposal | two_proposals | judge
+
+// Makes the additions, with the label in each name, and returns what each number then stands for.
+fn names_after(tab: BrowserTab, additions: [Addition], label: Str) -> Map<Int, Text> {
+  for at, addition in additions {
+    name = "{label} {at}"
+    if addition == :judge {
+      tab.click(role(:tab, "Ballots"))
+      tab.type("Judge's name", name)
+      tab.click("Add judge")
+    } else {
+      tab.click(role(:tab, "Proposals"))
+      tab.type("New proposals", if addition == :one_proposal { name } else { "{name}a\n{name}b" })
+      tab.click(css("form button"))
+    }
+  }
+
+  panel = saved_panel(tab)
+  var names = Map<Int, Text>()
+  for id, proposal in panel.proposals { names[Int(id)] = proposal.title }
+  for id, judge in panel.judges { names[Int(id)] = judge.name }
+  names
+}
+
+// Links, codes, the ballots that phones keep and open questions all rely on this.
+test "two copies of a panel never give one number to two things" {
+  set_time_limit(3m)
+  (one, other) = (Addition.all[each(0..3)], Addition.all[each(0..3)])
+  tab = open_panel(unranked_panel())
+  earlier = names_after(tab, [one, other], "First")
+  save_elsewhere(tab, unranked_panel())
+  later = names_after(tab, [other, one], "Second")
+  expect later.size == 7 + [one, other].count(addition => addition == :two_proposals)
+  for number, name in later { expect (earlier.get(number) else name) == name }
 }
