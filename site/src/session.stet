@@ -26,8 +26,16 @@ pub fn set_title(typed: Str) { @saved.change(it => it.set_title(typed)) }
 
 pub fn set_awards(awards: Awards) { @saved.change(it => it.set_awards(awards)) }
 
+// Another copy of this panel, such as a later save, may have given out the next ids, and links and
+// codes still use them. So each addition first skips a random number of ids.
+fn skip_ids() {
+  count = Size(Random.below(1_000_000_000))
+  @saved.change(it => it.skip_ids(count))
+}
+
 // Returns those that were refused.
 pub fn add_proposals(proposals: List<Proposal>) -> List<Proposal> {
+  skip_ids()
   @saved.change(it => proposals.filter(proposal => it.add_proposal(proposal) is none))
 }
 
@@ -37,7 +45,10 @@ pub fn reword_proposal(id: ProposalId, proposal: Proposal) -> Bool {
 
 pub fn remove_proposal(id: ProposalId) { @saved.change(it => it.remove_proposal(id)) }
 
-pub fn add_judge(name: Name) -> JudgeId? { @saved.change(it => it.add_judge(name)) }
+pub fn add_judge(name: Name) -> JudgeId? {
+  skip_ids()
+  @saved.change(it => it.add_judge(name))
+}
 
 pub fn remove_judge(id: JudgeId) { @saved.change(it => it.remove_judge(id)) }
 

@@ -62,6 +62,13 @@ pub fn Panel.set_awards(edit self, awards: Awards) {
   @awards = awards
 }
 
+pub fn Panel.skip_ids(edit self, count: Size) {
+  claim identical(self, Panel { ..old self, next_id: @next_id })
+  claim @next_id == old @next_id + count
+
+  @next_id += count
+}
+
 fn is_same_name(one: Str, other: Str) -> Bool { unicode.name_key(one) == unicode.name_key(other) }
 
 // Returns none if the title is taken, or the discussion has begun.
