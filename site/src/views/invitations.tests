@@ -150,3 +150,20 @@ test "a code from before an older file was opened doesn't rank a card that its j
   expect chair.texts(css(".band-winners strong")) == ["Apiary", "Bakery"]
   expect chair.texts(css(".no-tier strong")) == ["Elms"]
 }
+
+test "a code doesn't wipe out a ballot that its judge has begun here, without a yes" {
+  chair = open_panel(unranked_panel())
+  phone = invite(chair, "Ben")
+  press_each(phone, "123")
+  chair.click("Rank here as Ben")
+  press_each(chair, "s21")
+  chair.click("Finish later")
+  before = saved_panel(chair)
+  send_back(phone, chair)
+  expect saved_panel(chair) == before
+  expect chair.is_visible("Replace the ballot that Ben has begun here?")
+  chair.click("Replace")
+  chair.click("Begin the discussion")
+  chair.click("Begin anyway")
+  expect saved_panel(chair).counted_ballots() == [("Ben", ballot_of("a>b>c"))]
+}
