@@ -5,7 +5,8 @@ import widgets/tabs
 import widgets/toasts
 import widgets/tooltips
 import ./rules/ballot { Ballot }
-import ./rules/panel { JudgeId }
+import ./rules/panel { JudgeId, Panel }
+import ./rules/sample { sample_panel }
 import ./screens { Screen }
 import ./session
 import ./views/ballot_paper { BallotPaper }
@@ -27,7 +28,15 @@ const config = site.Config { base: "./" }
 claim before session.remove_judge(_) { confirm returned true and dialog.confirm returned true }
 claim before session.remove_proposal(_) { confirm returned true and dialog.confirm returned true }
 claim before session.withdraw_move(_, _) { confirm returned true and dialog.confirm returned true }
+claim before session.replace_ballot(_, _) { confirm returned true and dialog.confirm returned true }
 claim before session.take_back(_) { confirm returned true and dialog.confirm returned true }
+
+// Nor can a control get round those, by calling the panel some other way.
+claim never uses Panel.remove_judge except [session.remove_judge]
+claim never uses Panel.remove_proposal except [session.remove_proposal]
+claim never uses Panel.withdraw_move except [session.withdraw_move]
+claim never uses Panel.hand_in except [session.replace_ballot, sample_panel]
+claim never uses Panel.take_back except [session.take_back]
 
 view Page() {
   if router.fragment().strip_prefix(link_prefix) is some(code) {
@@ -51,7 +60,7 @@ view LocalBallot(judge: JudgeId, ballot: Ballot) {
     on.place={session.mark(judge, value.proposal, value.mark)}
     on.hand_in={
       // Another tab may have closed this ballot while its judge was being asked a question.
-      if screens.voter == judge { session.hand_in(judge, ballot) }
+      if screens.voter == judge { session.hand_in(judge) }
       screens.show_ballot(none)
     }
   >

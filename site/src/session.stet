@@ -56,7 +56,11 @@ pub fn mark(judge: JudgeId, proposal: ProposalId, new_mark: Mark) {
   @saved.change(it => it.mark(judge, proposal, new_mark))
 }
 
-pub fn hand_in(judge: JudgeId, ballot: Ballot) { @saved.change(it => it.hand_in(judge, ballot)) }
+pub fn hand_in(judge: JudgeId) { @saved.change(it => it.close_ballot(judge)) }
+
+pub fn replace_ballot(judge: JudgeId, ballot: Ballot) {
+  @saved.change(it => it.hand_in(judge, ballot))
+}
 
 pub fn take_back(judge: JudgeId) { @saved.change(it => it.take_back(judge)) }
 

@@ -212,6 +212,15 @@ pub fn Panel.hand_in(edit self, id: JudgeId, ballot: Ballot) {
   }
 }
 
+// Hands in the ballot that the judge has been filling in here.
+pub fn Panel.close_ballot(edit self, id: JudgeId) {
+  claim @differs_only_in(id, old self) and not @may_rank(id)
+  claim @judges.get(id)?.ballot == (old @judges).get(id)?.ballot
+
+  if @stage != :ranking { return }
+  if edit @judges.get(id) is some(judge) { judge.is_handed_in = true }
+}
+
 pub fn Panel.take_back(edit self, id: JudgeId) {
   claim @differs_only_in(id, old self)
   claim if @stage == :ranking { @open_ballot(id) == (old @judges).get(id)?.ballot }

@@ -68,7 +68,7 @@ pub view ReplyForm() {
       return
     }
 
-    session.hand_in(reply.judge, reply.ballot)
+    session.replace_ballot(reply.judge, reply.ballot)
     @code = ""
     toasts.show("{reply.name}'s ballot is in", kind: :success)
   }
