@@ -35,7 +35,7 @@ claim before session.take_back(_) { confirm returned true and dialog.confirm ret
 claim never uses Panel.remove_judge except [session.remove_judge]
 claim never uses Panel.remove_proposal except [session.remove_proposal]
 claim never uses Panel.withdraw_move except [session.withdraw_move]
-claim never uses Panel.hand_in except [session.replace_ballot, sample_panel]
+claim never uses Panel.hand_in except [session.replace_ballot, Panel.add_ballot, sample_panel]
 claim never uses Panel.take_back except [session.take_back]
 
 view Page() {

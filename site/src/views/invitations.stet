@@ -52,10 +52,12 @@ pub view ReplyForm() {
       return
     }
 
-    if session.panel.judges.get(reply.judge)?.is_handed_in == true {
-      question = "Replace the ballot that {reply.name} has handed in?"
-      if not await confirm(question, accept: "Replace") { return }
-    }
+    if session.add_ballot(reply.judge, reply.ballot) { return report_as_in(reply.name) }
+
+    is_begun = session.panel.open_ballot(reply.judge) is not none
+    state = if is_begun { "begun here" } else { "handed in" }
+    question = "Replace the ballot that {reply.name} has {state}?"
+    if not await confirm(question, accept: "Replace") { return }
 
     // Another tab may have begun the discussion, or removed the judge, while that question was
     // open.
@@ -69,8 +71,12 @@ pub view ReplyForm() {
     }
 
     session.replace_ballot(reply.judge, reply.ballot)
+    report_as_in(reply.name)
+  }
+
+  fn report_as_in(name: Str) {
     @code = ""
-    toasts.show("{reply.name}'s ballot is in", kind: :success)
+    toasts.show("{name}'s ballot is in", kind: :success)
   }
 
   <section class="box">
