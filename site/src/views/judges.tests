@@ -1,4 +1,4 @@
-import test_tabs { css, role }
+import test_tabs { css, open_tab, role }
 import ../pages { open_panel, saved_panel }
 import ../rules/helpers { id, panel_of, with_moves }
 import ../rules/lineup { Move }
@@ -77,4 +77,20 @@ fn every_screen(ballots: Str) -> List<Text> {
 
 test "until the discussion, no screen depends on what's in a ballot that was handed in" {
   expect every_screen("a>b>c a>b>c") == every_screen("c/ab >>bc>a")
+}
+
+test "a yes to beginning without one judge doesn't leave out another" {
+  var panel = panel_of("ab", "a>b b>a")
+  panel.reopen_ballots()
+  _ = panel.add_judge("Cy")
+  chair = open_panel(panel)
+  chair.click("Begin the discussion")
+  expect chair.is_visible("Begin without Cy?")
+  ana = open_tab("/")
+  ana.click("Change Ana's ballot")
+  ana.click("I'm Ana")
+  chair.click("Begin anyway")
+  expect saved_panel(chair).stage == :ranking and chair.is_visible("Begin without Ana and Cy?")
+  chair.click("Begin anyway")
+  expect saved_panel(chair).counted_ballots().map(((name, _)) => name) == ["Ben"]
 }
