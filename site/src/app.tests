@@ -1,7 +1,8 @@
 import test_tabs { BrowserTab, css, open_tab, role }
 import ./pages { lookalike, open_panel, press_each, save_elsewhere, saved_panel, unranked_panel }
-import ./rules/helpers { panel_of, with_moves }
-import ./rules/panel { Panel }
+import ./rules/helpers { id, panel_of, with_moves }
+import ./rules/lineup { Move }
+import ./rules/panel { Panel, Proposal }
 
 with test_tabs
 
@@ -99,6 +100,62 @@ test "a yes doesn't withdraw another panel's moves" {
 
 test "a yes doesn't replace another panel" {
   expect_late_yes_ignored(half_ranked_panel(), ["Panel menu", "New panel"], "Replace")
+}
+
+type Change = add_judge | add_proposal | take_back | hand_in | add_move | rename
+
+// In a half-ranked panel, Ana is judge 4 and Ben is judge 5.
+fn changed(take panel: Panel, change: Change) -> Panel {
+  match change {
+    :add_judge => _ = panel.add_judge("Cy")
+    :add_proposal => _ = panel.add_proposal(Proposal { title: "Dock" })
+    :take_back => panel.take_back(JudgeId(4))
+    :hand_in => panel.close_ballot(JudgeId(5))
+    :add_move => panel.add_move(Move { proposal: id('b'), to: 1, reason: "Urgent" })
+    :rename => panel.set_title("Spring grants")
+  }
+
+  panel
+}
+
+// Clicks up to a question, and says yes to it after another tab has changed this same panel.
+fn expect_asked_again(panel: Panel, clicks: [Str], yes: Str, new_questions: [(Change, Str)]) {
+  change = Change.all[each(0..Change.all.size)]
+  tab = open_panel(panel)
+  for target in clicks { tab.click(target) }
+  latest = changed(saved_panel(tab), change)
+  save_elsewhere(tab, latest)
+  tab.click(yes)
+  if new_questions.first_where(((cause, _)) => cause == change) is some((_, question)) {
+    expect saved_panel(tab) == latest and tab.has_text(css("dialog"), question)
+    tab.click("Cancel")
+    expect saved_panel(tab) == latest
+  } else {
+    expect not tab.is_visible(yes)
+  }
+}
+
+test "a yes leaves out only the judges that its question named" {
+  expect_asked_again(half_ranked_panel(), ["Begin the discussion"], "Begin anyway", [
+    (:add_judge, "without Ben and Cy?"),
+    (:take_back, "without Ana and Ben?"),
+  ])
+}
+
+test "a yes skips only as many cards as its question said" {
+  expect_asked_again(
+    half_ranked_panel(),
+    ["Rank here as Ben", "Skip", "Hand in"],
+    "Hand in anyway",
+    [(:add_proposal, "3 cards not placed")],
+  )
+}
+
+test "a yes withdraws only the moves that its question counted" {
+  moved = with_moves(panel_of("abc", "a>b>c"), [("Choir", 1)])
+  expect_asked_again(moved, [role(:tab, "Ballots"), "Reopen the ballots"], "Reopen", [
+    (:add_move, "2 moves"),
+  ])
 }
 
 type Addition = one_proposal | two_proposals | judge
