@@ -59,8 +59,7 @@ view LocalBallot(judge: JudgeId, ballot: Ballot) {
     ballot={ballot}
     on.place={session.mark(judge, value.proposal, value.mark)}
     on.hand_in={
-      // Another tab may have closed this ballot while its judge was being asked a question.
-      if screens.voter == judge { session.hand_in(judge) }
+      session.hand_in(judge)
       screens.show_ballot(none)
     }
   >

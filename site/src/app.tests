@@ -84,12 +84,12 @@ test "a yes doesn't open another panel's ballot, or begin its discussion" {
   expect_late_yes_ignored(half_ranked_panel(), ["Begin the discussion"], "Begin anyway")
 }
 
-test "a yes doesn't hand a ballot in to another panel" {
-  expect_late_yes_ignored(
-    half_ranked_panel(),
-    ["Rank here as Ben", "Skip", "Hand in"],
-    "Hand in anyway",
-  )
+test "a ballot's question goes with it, so a yes can't hand it in to another panel" {
+  tab = open_panel(half_ranked_panel())
+  for target in ["Rank here as Ben", "Skip", "Hand in"] { tab.click(target) }
+  expect tab.is_visible("Hand in anyway")
+  save_elsewhere(tab, lookalike(half_ranked_panel()))
+  expect not tab.is_visible("Hand in anyway") and saved_panel(tab) == lookalike(half_ranked_panel())
 }
 
 test "a yes doesn't withdraw another panel's moves" {
@@ -119,19 +119,30 @@ fn changed(take panel: Panel, change: Change) -> Panel {
 }
 
 // Clicks up to a question, and says yes to it after another tab has changed this same panel.
-fn expect_asked_again(panel: Panel, clicks: [Str], yes: Str, new_questions: [(Change, Str)]) {
+fn expect_asked_again(
+  panel: Panel,
+  clicks: [Str],
+  yes: Str,
+  new_questions: [(Change, Str)],
+  closed_by: Change? = none,
+) {
   change = Change.all[each(0..Change.all.size)]
   tab = open_panel(panel)
   for target in clicks { tab.click(target) }
   latest = changed(saved_panel(tab), change)
   save_elsewhere(tab, latest)
+  if change == closed_by {
+    expect not tab.is_visible(yes) and saved_panel(tab) == latest
+    return
+  }
+
   tab.click(yes)
   if new_questions.first_where(((cause, _)) => cause == change) is some((_, question)) {
     expect saved_panel(tab) == latest and tab.has_text(css("dialog"), question)
     tab.click("Cancel")
     expect saved_panel(tab) == latest
   } else {
-    expect not tab.is_visible(yes)
+    expect not tab.is_visible(yes) and saved_panel(tab) != latest
   }
 }
 
@@ -148,6 +159,7 @@ test "a yes skips only as many cards as its question said" {
     ["Rank here as Ben", "Skip", "Hand in"],
     "Hand in anyway",
     [(:add_proposal, "3 cards not placed")],
+    closed_by: :hand_in,
   )
 }
 

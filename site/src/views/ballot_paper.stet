@@ -39,6 +39,7 @@ pub view BallotPaper(
 ) {
   // This has where each card was before it was moved, with the latest move last.
   var history = List<Placement>()
+  var is_handing_in = false
   var listener = shortcuts.Listener()
   live cards = proposals.map((id, proposal) => Card { id, proposal })
   live lists = marks.map(mark => @cards.filter(card => ballot.mark(card.id) == mark))
@@ -65,10 +66,23 @@ pub view BallotPaper(
     }
   }
 
-  action hand_in() {
-    skip if running
+  // Another tab may add a proposal while the question is up. A task sees that, but an action keeps
+  // the parameters that it began with.
+  task hand_in {
+    run while @is_handing_in
 
-    if @pile.is_empty() or await confirm_unfinished(@pile.size) { await on.hand_in() }
+    if await agrees_to_skip_pile() { on.hand_in() }
+    @is_handing_in = false
+  }
+
+  fn agrees_to_skip_pile() -> Bool {
+    var counted = 0
+    while @pile.size > counted {
+      counted = @pile.size
+      if not await confirm_unfinished(counted) { return false }
+    }
+
+    true
   }
 
   <div
@@ -86,7 +100,7 @@ pub view BallotPaper(
         <Icon name={icons.undo_2}/>"Undo"
       </button>
       children()
-      <button class="primary" disabled={@pile.size == @cards.size} on.click={hand_in()}>
+      <button class="primary" disabled={@pile.size == @cards.size} on.click={@is_handing_in = true}>
         "Hand in"
       </button>
     </header>

@@ -118,6 +118,8 @@ test "handing in early asks first, and so does opening a ballot that's handed in
   tab = open_anas_ballot()
   tab.press("1")
   tab.click("Hand in")
+  tab.click("Cancel")
+  tab.click("Hand in")
   expect tab.is_visible("Hand in with 2 cards not placed?")
   tab.press("2")
   tab.click("Hand in anyway")

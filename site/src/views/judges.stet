@@ -144,15 +144,21 @@ view BeginDiscussion() {
 action begin_discussion() {
   skip if running
 
-  late = session.panel.judges.values().filter(judge => not judge.is_handed_in)
-  if not late.is_empty() {
-    question = "Begin without {list_text(late.map(judge => judge.name))}?"
+  // Another tab may add a judge, or take a ballot back, while the question is up.
+  var named = List<Name>()
+  while late_judges().any(name => not named.has(name)) {
+    named = late_judges()
+    question = "Begin without {list_text(named)}?"
     detail = "A ballot that isn't handed in won't be counted."
     if not await confirm(question, detail: detail, accept: "Begin anyway") { return }
   }
 
   session.begin_discussion()
   screens.go_to(:board)
+}
+
+fn late_judges() -> List<Name> {
+  session.panel.judges.values().filter(judge => not judge.is_handed_in).map(judge => judge.name)
 }
 
 view ReopenBallots() {
@@ -168,9 +174,11 @@ view ReopenBallots() {
 action reopen_ballots() {
   skip if running
 
-  moves = session.panel.moves.size
-  if moves > 0 {
-    detail = "The chair's {moves.with_noun("move", "moves")} will be withdrawn, since the ranking may change."
+  // Another tab may add a move while the question is up.
+  var counted = 0
+  while session.panel.moves.size > counted {
+    counted = session.panel.moves.size
+    detail = "The chair's {counted.with_noun("move", "moves")} will be withdrawn, since the ranking may change."
     if not await confirm(
       "Reopen the ballots?",
       detail: detail,
