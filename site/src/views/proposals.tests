@@ -57,3 +57,15 @@ test "a rewording is dropped if another tab opens a different panel" {
   save_elsewhere(tab, lookalike(panel_of("ab", "")))
   expect not tab.is_visible("Save")
 }
+
+test "proposals that were typed and not yet added are still there after a look at the ballots" {
+  tab = open_panel(panel_of("a", ""))
+  tab.click(role(:tab, "Proposals"))
+  tab.type("New proposals", "Bakery | Ben\nChoir")
+  tab.click("Go to the ballots")
+  tab.click(role(:tab, "Proposals"))
+  expect tab.value("New proposals") == "Bakery | Ben\nChoir"
+  tab.click("Add 2 proposals")
+  tab.reload()
+  expect tab.count(css(".proposal")) == 3 and tab.value("New proposals") == ""
+}
