@@ -1,5 +1,5 @@
-import test_tabs { css, role }
-import ../pages { lookalike, open_panel, save_elsewhere }
+import test_tabs { BrowserTab, css, open_tab, role }
+import ../pages { lookalike, open_panel, save_elsewhere, saved_panel }
 import ../rules/helpers { panel_of }
 
 with test_tabs
@@ -68,4 +68,47 @@ test "proposals that were typed and not yet added are still there after a look a
   tab.click("Add 2 proposals")
   tab.reload()
   expect tab.count(css(".proposal")) == 3 and tab.value("New proposals") == ""
+}
+
+type Interruption = other_screen | ballot | reload | closed_tab | discussion
+
+// Returns the tab that the chair carries on in.
+fn interrupt(tab: BrowserTab, interruption: Interruption) -> BrowserTab {
+  match interruption {
+    :other_screen => tab.click(role(:tab, "Board"))
+    :ballot => for target in ["Go to the ballots", "Change Ana's ballot", "I'm Ana", "Hand in"] {
+      tab.click(target)
+    }
+    :reload => tab.reload()
+    :closed_tab => {
+      tab.close()
+      return open_tab("/")
+    }
+    :discussion => {
+      var panel = saved_panel(tab)
+      panel.begin_discussion()
+      save_elsewhere(tab, panel)
+      panel.reopen_ballots()
+      save_elsewhere(tab, panel)
+    }
+  }
+
+  tab
+}
+
+// The number of awards is saved as the focus leaves it, so it isn't typed last.
+test "no interruption loses anything that the chair has typed on this screen" {
+  set_time_limit(3m)
+  typed = [
+    ("Name", "Spring grants"), ("Number of awards", "7"), ("New proposals", "Bakery | Ben\nCho"),
+  ]
+  var panel = panel_of("a", "a")
+  panel.reopen_ballots()
+  first = open_panel(panel)
+  first.click(role(:tab, "Proposals"))
+  expect first.count(css("input, textarea")) == typed.size
+  for (field, text) in typed { first.type(field, text) }
+  tab = interrupt(first, Interruption.all[each(0..Interruption.all.size)])
+  tab.click(role(:tab, "Proposals"))
+  for (field, text) in typed { expect tab.value(field) == text }
 }
