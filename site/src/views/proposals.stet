@@ -1,5 +1,6 @@
 // Where the chair names the panel and lists its proposals.
 import icons { Icon }
+import storage
 import widgets/dialog
 import ../rules/ballot { ProposalId }
 import ../rules/panel { Name, Proposal }
@@ -45,14 +46,15 @@ pub view Proposals() {
 }
 
 view NewProposals() {
-  var typed = ""
+  // A list takes a while to type, so it's kept until it has been added.
+  live typed = storage.slot<Text>("new proposals", "", area: :unsent)
   var refused = 0
-  live found = read_proposals(@typed)
+  live found = read_proposals(@typed.value)
 
   fn add() {
     repeats = session.add_proposals(@found)
     @refused = repeats.size
-    @typed = write_proposals(repeats)
+    @typed.set(write_proposals(repeats))
   }
 
   <form on.submit={add()}>
@@ -61,8 +63,11 @@ view NewProposals() {
       <textarea
         rows="4"
         placeholder="Pocket Orchard | Tree Wardens"
-        value={edit @typed}
-        on.input={@refused = 0}
+        value={@typed.value}
+        on.input={
+          @typed.set(value)
+          @refused = 0
+        }
       ></textarea>
     </label>
     <small class="muted">
