@@ -167,3 +167,20 @@ test "a code doesn't wipe out a ballot that its judge has begun here, without a 
   chair.click("Begin anyway")
   expect saved_panel(chair).counted_ballots() == [("Ben", ballot_of("a>b>c"))]
 }
+
+test "a judge who has handed in can rank a late proposal, without the chair opening their ballot" {
+  chair = open_panel(unranked_panel())
+  phone = invite(chair, "Ben")
+  press_each(phone, "234")
+  send_back(phone, chair)
+  add_proposal(chair, "Dock")
+
+  again = invite(chair, "Ben")
+  expect again.is_visible("3 of 4 placed")
+  again.press("1")
+  send_back(again, chair)
+  chair.click("Replace")
+  chair.click("Begin the discussion")
+  chair.click("Begin anyway")
+  expect chair.texts(css(".result-card strong")) == ["Dock", "Apiary", "Bakery", "Choir"]
+}
