@@ -2,7 +2,7 @@ import test_tabs { BrowserTab, css, open_tab, role, wait }
 import ../pages {
   drop_on, lookalike, open_panel, press_each, save_elsewhere, saved_panel, unranked_panel,
 }
-import ../rules/helpers { ballot_of }
+import ../rules/helpers { ballot_of, id }
 import ../rules/remote { read_invitation, reply_code }
 
 with test_tabs
@@ -183,4 +183,17 @@ test "a judge who has handed in can rank a late proposal, without the chair open
   chair.click("Begin the discussion")
   chair.click("Begin anyway")
   expect chair.texts(css(".result-card strong")) == ["Dock", "Apiary", "Bakery", "Choir"]
+}
+
+type Progress = not_started | begun | handed_in | taken_back
+
+test "however far a judge has got, they can be sent a link, which shows and changes no ballot" {
+  var panel = unranked_panel()
+  ben = panel.judges.keys()[1]
+  progress = Progress.all[each(0..Progress.all.size)]
+  if progress != :not_started { panel.mark(ben, id('a'), :ranked(:strong)) }
+  if progress is :handed_in | :taken_back { panel.close_ballot(ben) }
+  if progress == :taken_back { panel.take_back(ben) }
+  chair = open_panel(panel)
+  expect invite(chair, "Ben").is_visible("0 of 3 placed") and saved_panel(chair) == panel
 }
