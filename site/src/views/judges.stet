@@ -53,8 +53,8 @@ view JudgeRow(id: JudgeId, judge: Judge) {
         >
           "Rank here"
         </button>
-        <InviteButton judge={id} name={judge.name}/>
       }
+      <InviteButton judge={id} name={judge.name}/>
       <button
         class="ghost icon"
         aria-label="Remove {judge.name}"
