@@ -85,6 +85,18 @@ test "a visitor can try a ballot in the sample" {
   expect tab.is_visible("Guest's ballot") and tab.is_visible("0 of 30 placed")
 }
 
+test "and can try another, as often as they like" {
+  set_time_limit(3m)
+  tab = open_tab("/")
+  for name in ["Guest", "Guest 2", "Guest 3"] {
+    tab.click("Try a ballot")
+    expect tab.is_visible("{name}'s ballot") and tab.is_visible("0 of 30 placed")
+    for target in ["Skip", "Hand in", "Hand in anyway", "Begin the discussion"] {
+      tab.click(target)
+    }
+  }
+}
+
 test "a trial ballot isn't offered where it would withdraw moves, or reopen a real panel" {
   expect not open_panel(with_moves(sample_panel(), [("Skate Bowl", 1)])).is_visible("Try a ballot")
   expect not open_panel(panel_of("ab", "a>b")).is_visible("Try a ballot")
