@@ -60,10 +60,10 @@ view LocalBallot(judge: JudgeId, ballot: Ballot) {
     on.place={session.mark(judge, value.proposal, value.mark)}
     on.hand_in={
       session.hand_in(judge)
-      screens.show_ballot(none)
+      screens.hide_ballot()
     }
   >
-    <button on.click={screens.show_ballot(none)}>"Finish later"</button>
+    <button on.click={screens.hide_ballot()}>"Finish later"</button>
   </BallotPaper>
 }
 

@@ -22,7 +22,9 @@ pub fn go_to(screen: Screen) { @chosen.set(screen.name) }
 // This is the judge who's ranking on this device. It isn't saved, so a reload hides their ballot.
 pub var voter: JudgeId? = none
 
-pub fn show_ballot(judge: JudgeId?) { @voter = judge }
+pub fn show_ballot(judge: JudgeId) { @voter = judge }
+
+pub fn hide_ballot() { @voter = none }
 
 // Another tab may close this ballot. It mustn't pop up again if it's later reopened.
 task leave_closed_ballot {
