@@ -6,7 +6,7 @@ import page
 import uploads
 import widgets/dialog
 import widgets/menus
-import ../rules/panel { Panel }
+import ../rules/panel { Name, Panel }
 import ../rules/sample { sample_id, sample_panel }
 import ../screens
 import ../session
@@ -110,5 +110,8 @@ pub view SampleBanner() {
 fn try_a_ballot() {
   session.reopen_ballots()
   screens.go_to(:ballots)
-  screens.show_ballot(session.add_judge("Guest"))
+  for number in 1..=session.panel.judges.size + 1 {
+    name = Name(if number == 1 { "Guest" } else { "Guest {number}" })
+    if session.add_judge(name) is some(guest) { return screens.show_ballot(guest) }
+  }
 }
