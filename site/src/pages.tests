@@ -50,3 +50,11 @@ pub fn lookalike(panel: Panel) -> Panel {
   json.try_decode<Panel>(json.encode(panel).replace(`"id":"test"`, `"id":"other"`))
     else panic("only the id has changed")
 }
+
+// This many pixels fit between the margins of an A4 page.
+pub const paper_width = 718
+
+pub fn put_on_paper(tab: BrowserTab) {
+  tab.resize(paper_width, 1000)
+  tab.set_printing(true)
+}

@@ -1,5 +1,5 @@
 import test_tabs { BrowserTab, css, role }
-import ../pages { open_panel }
+import ../pages { open_panel, paper_width, put_on_paper }
 import ../rules/helpers { id, panel_of, with_moves }
 import ../rules/lineup { Move }
 import ../rules/panel { Panel }
@@ -107,4 +107,12 @@ test "after thirty moves the board, the pairs, the list and its spreadsheet have
   tab.click(role(:tab, "Pairs"))
   expect tab.texts(css(".heat-row button")) == List.filled_by(30, at => "{at + 1} {expected[at]}")
   expect tab.count(css(".cell")) == 30 * 29
+}
+
+test "the printed list has room for every judge's column" {
+  set_time_limit(3m)
+  tab = open_final_list(panel_of("abc", "a>b>c ".repeat(15)))
+  put_on_paper(tab)
+  last = tab.bounding_box(css("[aria-label=Winners] th", text: "No. 15"))
+  expect last.x + last.width <= F64(paper_width)
 }
