@@ -1,8 +1,11 @@
 import test_tabs { BrowserTab, css, open_tab, role }
-import ./pages { lookalike, open_panel, press_each, save_elsewhere, saved_panel, unranked_panel }
+import ./pages {
+  lookalike, open_panel, paper_width, press_each, put_on_paper, save_elsewhere, saved_panel,
+  unranked_panel,
+}
 import ./rules/helpers { id, panel_of, with_moves }
 import ./rules/lineup { Move }
-import ./rules/panel { Panel, Proposal }
+import ./rules/panel { Name, Panel, Proposal }
 
 with test_tabs
 
@@ -45,6 +48,32 @@ test "every screen fits a phone" {
 
   tab.click("Try a ballot")
   expect not tab.overflows_horizontally(css("html"))
+}
+
+test "every screen fits on paper, with thirty proposals and up to twenty judges" {
+  set_time_limit(3m)
+  var panel = sample_panel()
+  ballot = copy panel.counted_ballots()[0].1
+  panel.reopen_ballots()
+  for at in 0..each(0, 13) {
+    panel.hand_in(
+      panel.add_judge(Name("Freya Lindqvist {at}")) else panic("the names differ"),
+      ballot,
+    )
+  }
+
+  panel.begin_discussion()
+  tab = open_panel(panel)
+  for screen in Screen.all {
+    tab.click(role(:tab, screen.label))
+    put_on_paper(tab)
+    expect not tab.overflows_horizontally(css("html"))
+
+    // Paper can't be scrolled, so nothing may be wider than the page inside a box either.
+    expect tab.bounding_boxes(css("h1, td, .cell"))
+      .all(box => box.x + box.width <= F64(paper_width))
+    tab.set_printing(false)
+  }
 }
 
 test "random use doesn't break the page while judges are ranking" {
