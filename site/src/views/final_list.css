@@ -10,3 +10,11 @@
 .recount-tied { --flag: var(--close) }
 .recount-loses { --flag: var(--divided) }
 .differs { background: color-mix(in srgb, var(--flag) 16%, var(--surface)); color: var(--flag); font-size: 0.75rem; font-weight: 700 }
+
+/* Paper can't be scrolled, so the judges' names are turned on their sides, over narrow columns. */
+@media print {
+  section :global(:is(th, td):nth-child(n + 3)) { padding-left: 0; padding-right: 0; text-align: center }
+  section :global(th:nth-child(n + 3)) { height: 7rem; writing-mode: vertical-rl; font-size: 0.7rem; line-height: 1; text-align: end }
+  section :global(tr) { break-inside: avoid }
+  .recount { width: 1.05rem; font-size: 0.6rem }
+}

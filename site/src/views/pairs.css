@@ -25,3 +25,9 @@ b { display: inline-block; width: 1.6rem }
 .lost { background: color-mix(in srgb, light-dark(#ec7a33, #bd5a1c) var(--depth), var(--surface)) }
 
 ol { display: grid; gap: 0.4rem; margin: 0; padding-inline-start: 1.2rem; font-size: 0.825rem }
+
+@media print {
+  .heat-map { grid-template-columns: minmax(0, 1fr) }
+  .heat-row { font-size: 0.6rem }
+  .heat-row > * { min-width: 0 }
+}
