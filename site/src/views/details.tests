@@ -60,3 +60,11 @@ test "the sheet closes if another tab reopens the ballots" {
   save_elsewhere(tab, panel)
   expect not tab.is_visible("Where the judges put it")
 }
+
+test "the keyboard can find out how many judges tied a pair, and what a split is" {
+  set_time_limit(3m)
+  tab = open_panel(panel_of("ab", "ab ab >>>ab b>>>>a"))
+  tab.press_in("Details of Apiary", "enter")
+  expect tab.texts(css("tbody td")).join(" ").trim() == "Bakery Lost 0–1, close 3"
+  expect tab.has_text(css("dialog"), "Some judges rank it high, and others low")
+}
