@@ -24,3 +24,22 @@ test "a square's tip tells a win, a level pair and one that nobody compared apar
     expect tab.count(css("[data-tip='{tip}']")) == 1
   }
 }
+
+fn figures_in(text: Str) -> List<u8> { text.bytes.filter(byte => byte.is_digit()) }
+
+test "every figure in a square's tip can be reached by the keyboard" with test_tabs {
+  set_time_limit(3m)
+  tab = open_panel(panel_of("abcd", "ab>cd a>bc>d abd>c d>ca/b b>a>c>d"))
+  tab.press_in(role(:tab, "Board"), "right")
+  for row in 0..4 {
+    heat_row = ".heat-row:nth-child({row + 2})"
+    tab.press_in(css("{heat_row} button"), "enter")
+    for at, column in [0, 1, 2, 3].filter(other => other != row) {
+      tip = tab.attribute(css("{heat_row} > :nth-child({column + 2})"), "data-tip")
+      expect figures_in(tab.texts(css("tbody tr"))[at])
+        == figures_in(tip else panic("it has a tip"))
+    }
+
+    tab.press("escape")
+  }
+}
