@@ -8,7 +8,7 @@ import ../rules/results { Spread }
 import ../rules/tally { Score }
 import ../session
 import ./move_dialog { ask_to_move }
-import ./words { place_text, score_text }
+import ./words { place_text, score_text, split_text }
 
 var shown: ProposalId? = none
 
@@ -71,6 +71,7 @@ view SpreadDots(spread: Spread) {
     }
     <div class="no-tier"><dt>"Skipped"</dt><Dots count={spread.skips}/></div>
   </dl>
+  if spread.is_split() { <p>"Split: {split_text}."</p> }
 }
 
 view Dots(count: Int) {
@@ -79,7 +80,7 @@ view Dots(count: Int) {
   </dd>
 }
 
-data RivalRow { id: Int, rival: Text, result: Text, votes: Text, is_close: Bool }
+data RivalRow { id: Int, rival: Text, result: Text, votes: Text, ties: Int, is_close: Bool }
 RivalRow is fields.Fields
 
 view Rivals(scores: List<(ProposalId, Score)>) {
@@ -88,6 +89,7 @@ view Rivals(scores: List<(ProposalId, Score)>) {
     rival: session.title_of(rival),
     result: result_text(score),
     votes: score_text(score),
+    ties: score.tied,
     is_close: score.is_close(),
   })
 
@@ -95,6 +97,7 @@ view Rivals(scores: List<(ProposalId, Score)>) {
     data_table.column("rival", "Against", cell_class: "wrap"),
     data_table.column("result", "Result"),
     data_table.column("votes", "Votes", sortable: false),
+    data_table.column("ties", "Ties"),
   ]
   live table = data_table.table(@rows, row => "{row.id}", @columns, is_paged: false)
   live wins = scores.count(((_, score)) => score.margin() > 0)

@@ -3,7 +3,7 @@ import ../rules/ballot { ProposalId, Tier }
 import ../rules/results { Spread }
 import ../session
 import ./details { show_details }
-import ./words { moved_text, place_text }
+import ./words { moved_text, place_text, split_text }
 
 pub view ResultCard(id: ProposalId) {
   live spread = session.results.spread(id)
@@ -48,7 +48,7 @@ view Flags(id: ProposalId, is_split: Bool) {
     </span>
   }
   if is_split {
-    <span class="flag divided" data-tip="Some judges rank it high, and others low">
+    <span class="flag divided" data-tip={split_text}>
       <Icon name={icons.split}/>"Split"
     </span>
   }

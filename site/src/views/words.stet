@@ -3,6 +3,8 @@ import ../rules/ballot { ProposalId }
 import ../rules/lineup { Lineup }
 import ../rules/tally { Score }
 
+pub const split_text = "Some judges rank it high, and others low"
+
 // Gives "7" for a place, and "7=" for one that's shared.
 pub fn place_text(lineup: Lineup, id: ProposalId) -> Text {
   (first, last) = lineup.places(id) else return "–"
