@@ -82,3 +82,18 @@ test "the question goes if another tab reopens the ballots" {
   save_elsewhere(tab, panel)
   expect not tab.is_visible("Move it")
 }
+
+fn pick_up(tab: BrowserTab, title: Str, keys: [Str]) {
+  tab.press_in("Move {title}", "space")
+  for key in keys {
+    tab.press(key)
+    wait(300ms)
+  }
+}
+
+test "the down arrow doesn't drop a card when there's no band below" {
+  set_time_limit(3m)
+  tab = open_panel(panel_of("abcd", agreed))
+  pick_up(tab, "Choir", ["down", "right", "space"])
+  expect tab.value("New place") == "4"
+}
