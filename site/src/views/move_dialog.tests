@@ -97,3 +97,10 @@ test "the down arrow doesn't drop a card when there's no band below" {
   pick_up(tab, "Choir", ["down", "right", "space"])
   expect tab.value("New place") == "4"
 }
+
+test "no arrow key lets go of a card, however many bands there are" {
+  set_time_limit(3m)
+  tab = open_panel(panel_of("abcd", agreed, awards: each(1, 2, 4)))
+  pick_up(tab, "Apiary", "up left down down down right right left up up up".words().list())
+  expect tab.attribute("Move Apiary", "aria-pressed") == "true"
+}
