@@ -32,7 +32,9 @@ view Intro() {
 }
 
 view Bands() {
-  live bands = bands_of(session.results.lineup, session.panel.awards)
+  // Only the last bands can be empty. They aren't drawn, so the arrow keys mustn't reach them.
+  live bands =
+    bands_of(session.results.lineup, session.panel.awards).filter(cards => not cards.is_empty())
   live board = sortable.board(
     @bands,
     id => id,
@@ -41,7 +43,7 @@ view Bands() {
     on.move: ask_about(value),
   )
 
-  for at, band in Band.all if not @bands[at].is_empty() key band {
+  for at, band in Band.all if at < @bands.size key band {
     <section class="tier band-{band.name}">
       <h3>{band.label}</h3>
       <sortable.Column board={@board} index={at} label={band.label} class="cards">
