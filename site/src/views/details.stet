@@ -95,9 +95,9 @@ view Rivals(scores: List<(ProposalId, Score)>) {
 
   live columns = [
     data_table.column("rival", "Against", cell_class: "wrap"),
-    data_table.column("result", "Result"),
-    data_table.column("votes", "Votes", sortable: false),
-    data_table.column("ties", "Ties"),
+    data_table.column("result", "Result", width: 96, cell_class: "wrap"),
+    data_table.column("votes", "Votes", sortable: false, width: 104),
+    data_table.column("ties", "Ties", sortable: false, width: 48),
   ]
   live table = data_table.table(@rows, row => "{row.id}", @columns, is_paged: false)
   live wins = scores.count(((_, score)) => score.margin() > 0)
