@@ -58,7 +58,9 @@ pub fn mark(judge: JudgeId, proposal: ProposalId, new_mark: Mark) {
 
 pub fn hand_in(judge: JudgeId) { @saved.change(it => it.close_ballot(judge)) }
 
-pub fn add_ballot(judge: JudgeId, ballot: Ballot) -> Bool { @saved.change(it => it.add_ballot(judge, ballot)) }
+pub fn add_ballot(judge: JudgeId, ballot: Ballot) -> Bool {
+  @saved.change(it => it.add_ballot(judge, ballot))
+}
 
 pub fn replace_ballot(judge: JudgeId, ballot: Ballot) {
   @saved.change(it => it.hand_in(judge, ballot))

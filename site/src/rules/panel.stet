@@ -214,9 +214,13 @@ pub fn Panel.hand_in(edit self, id: JudgeId, ballot: Ballot) {
 
 // Hands in a ballot from elsewhere, unless its judge has placed a card here or has handed in.
 pub fn Panel.add_ballot(edit self, id: JudgeId, ballot: Ballot) -> Bool {
-  claim result == (old @open_ballot(id) is some(before) and every card, _ in @proposals { before.mark(card) == :unplaced })
+  claim result
+    == (old @open_ballot(id) is some(before)
+      and every card, _ in @proposals { before.mark(card) == :unplaced })
   claim if result { @differs_only_in(id, old self) } else { identical(self, old self) }
-  claim if result { @judges.get(id) is some(judge) and judge.is_handed_in and judge.ballot == ballot }
+  claim if result {
+    @judges.get(id) is some(judge) and judge.is_handed_in and judge.ballot == ballot
+  }
 
   begun = @open_ballot(id) else return false
   if @proposals.any((card, _) => begun.mark(card) != :unplaced) { return false }
