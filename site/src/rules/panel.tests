@@ -84,3 +84,14 @@ test "a saved panel reads back, unless it has been altered to break a rule" {
   expect json.try_decode<Panel>(saved.replace("discussion", "ranking")) is none
   expect json.try_decode<Panel>(saved.replace(`"next_id":5`, `"next_id":2`)) is none
 }
+
+test "a file that has already been saved still reads" {
+  file = """
+    \{"id":"test","title":"","awards":2,"stage":"discussion",
+    "proposals":[[1,\{"title":"Apiary","detail":""}],[2,\{"title":"Bakery","detail":""}]],
+    "judges":[[3,\{"name":"Ana","is_handed_in":true,
+    "ballot":\{"marks":[[1,\{"ranked":"strongest"}],[2,"skipped"]]}}]],
+    "moves":[\{"proposal":2,"to":1,"reason":"Less urgent"}],"next_id":4}
+    """
+  expect json.try_decode<Panel>(file) == with_moves(panel_of("ab", "a/b"), [("Bakery", 1)])
+}

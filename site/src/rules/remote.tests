@@ -52,3 +52,12 @@ test "an invitation is the same whatever anyone has ranked" {
   expect invitation_code(panel_of("abcdef", "a>b c/d"), ana)
     == invitation_code(panel_of("abcdef", "f e>a"), ana)
 }
+
+// Links and codes outlive the page that made them, and Stet doesn't check them as saved types.
+test "a link and a code that have already been sent still read" {
+  link = "mqyYcnsicGFuZWwiOiJ0ZXN0IiwidGl0bGUiOiIiLCJqdWRnZSI6MywibmFtZSI6IkFuYSIsInByb3Bvc2FscyI6W1sxLHsidGl0bGUiOiJBcGlhcnkiLCJkZXRhaWwiOiIifV0sWzIseyJ0aXRsZSI6IkJha2VyeSIsImRldGFpbCI6IiJ9XV19"
+  code = "LWx3M3sicGFuZWwiOiJ0ZXN0IiwianVkZ2UiOjMsIm5hbWUiOiJBbmEiLCJiYWxsb3QiOnsibWFya3MiOltbMSx7InJhbmtlZCI6InN0cm9uZ2VzdCJ9XSxbMiwic2tpcHBlZCJdXX19"
+  panel = panel_of("ab", "b")
+  expect read_invitation(link)?.proposals == panel.proposals
+  expect read_reply(panel, code).ballot == ballot_of("a/b")
+}
