@@ -11,6 +11,22 @@ It's written in Stet, whose pages are experimental, and has been tried only in C
     stet prove          # proves the claims
     stet release        # writes the site to site/dist
 
+## Open questions
+
+1. **Should the order in which proposals were entered ever matter?** Cards that share a place lie in
+   that order, and a move's place counts along them. So after two moves it can decide an award, or
+   whether a winner depends on a judge. With one award, let Ana tie Apiary and Bakery above Choir,
+   and Ben rank Apiary, Bakery, Choir. Move Choir to 2, and then Apiary to 3. Choir "Wins without any
+   one judge", but if Bakery was entered first it "Depends on Ben". The alternative is that a card
+   which leaves a shared place always frees the last of its positions. That could change the winners
+   of a panel that's already saved.
+2. **Should a card in a dead heat sit under "Winners"?** The one that was entered first does, with a
+   flag, though it has no award yet. The alternative is a band for them, as the final list has.
+3. **Should a skip affect the choice by record?** A skipped card has fewer wins and losses. So one that
+   Ana ties for first and Ben skips can miss the award, and one that a single judge put in Weakest,
+   and compared with nothing, can get an award ahead of a card that lost. The alternatives are to leave
+   such pairs level, and to leave a card unranked until it has been compared.
+
 ## Using it
 
 A first visit opens a sample with thirty proposals and seven judges. Choose **Start your own**, and
@@ -25,7 +41,15 @@ go through the tabs.
 4. **Pairs** has every head-to-head result in one picture.
 5. **Final list** counts again without each judge in turn. It can be printed, or saved as CSV.
 
-The menu saves the whole panel to a file, and opens one.
+The menu saves the whole panel to a file, and opens one. It asks before replacing a panel that has a
+proposal or a judge, other than the untouched sample.
+
+- A link holds the proposals as they were when it was made. After adding one, send a new link, which
+  keeps the judge's tiers if they open it in the same browser. Rewording a proposal keeps its marks.
+- A proposal or a judge that's added to an older file is a new one, even if a later copy had the same
+  name. A code from that later copy doesn't rank it, or count as that judge's.
+- Two tabs that save within about five milliseconds can lose one of the changes, since a browser has
+  no lock on this storage.
 
 ## How it counts
 
@@ -56,7 +80,9 @@ The recounts treat the chair's moves like this:
 - A move that decides is made again in every recount. One that only reorders is made again if it
   leaves its card's result the same there too, and otherwise that recount leaves it out.
 
-If another tab opens a different panel while a question is up, a yes to it changes nothing.
+If another tab opens a different panel while a question is up, a yes to it changes nothing. If
+another tab's change means that a yes would leave out more judges, cards or moves than the question
+said, it's asked again.
 
 Privacy rests on trust, since there are no passwords. Anyone at the shared device can open a ballot,
 and the saved file and the codes aren't encrypted or signed. The board shows tiers without names, but
@@ -69,9 +95,10 @@ a few in views/report.stet and app.stet.
 
 **The ballots**
 
-- While a ballot is open, placing a card stores the judge's choice and moves no other card. Handing in
-  stores just the ballot that's given, and taking it back returns it. None of them touches another
-  judge's. Adding, rewording or removing a proposal or a judge leaves the others as they were.
+- While a ballot is open, placing a card stores the judge's choice and moves no other card. Handing it
+  in and taking it back leave it as it is, and one from a code is stored just as it's given. None of
+  these touches another judge's. Adding, rewording or removing a proposal or a judge leaves the others
+  as they were.
 - Once the discussion begins, every ballot that was handed in counts once, and no other does. None
   counts before that.
 - **The chair's moves never change a ballot.** Nor does any other change to a panel during the
@@ -81,9 +108,9 @@ a few in views/report.stet and app.stet.
 **The computed ranking**
 
 - All five tiers are read in order, and a judge who ranked both cards of a pair has one vote on it.
-- **A skip never counts as last.** Against every rival, a skipped proposal has just the votes, for and
-  against, that it would have without that judge. It can lose a pair only if some judge put both cards
-  in tiers, and preferred the rival.
+- **A skip never counts as last in a pair.** Against every rival, a skipped proposal has just the
+  votes, for and against, that it would have without that judge. It can lose a pair only if some judge
+  put both cards in tiers, and preferred the rival. Its place by record is only tested.
 - **Cards in one tier are tied** on that ballot, and no others are.
 - Every proposal that a judge ranked gets one place, and no other gets any.
 - **A proposal that beats every other comes first,** and shares that place with nobody. It doesn't
@@ -110,8 +137,9 @@ a few in views/report.stet and app.stet.
   panics, given enough memory.
 
 **The page** removes a judge or a proposal, withdraws a single move, or takes a ballot back only after
-a yes to a question. That rests on Stet's experimental model of pages. That it acts on the right one
-is only tested.
+a yes to a question. The same goes for replacing a ballot that's handed in, or has a card placed. That
+rests on Stet's experimental model of pages. That it acts on the right one is only tested, and so are
+the questions before reopening the ballots and replacing the whole panel.
 
 ## What's only tested
 
@@ -120,18 +148,23 @@ The proofs start at a call on the panel, and stop at the values that the screens
 - That each control makes the right call, that the panel is saved, and all that the page draws. This
   includes opening a file, two judges at once in two tabs, and a yes that comes after another tab has
   changed the panel.
-- The choice by record, which proposals share a place, and that the order of entry favors nobody.
-  These are compared with a slow model, on up to thirty cards and fifteen judges, with many skips.
+- The choice by record, which proposals share a place, and that the order of entry doesn't change
+  the computed ranking. These are compared with a slow model, on up to thirty cards and fifteen
+  judges, with many skips.
 - Which of a circle's wins are marked as set aside, and that each is shown as the narrowest of some
   circle. These are tried on the same kind of ballots.
 - Close calls, splits, the count in each of a card's tiers, and the place that a drop suggests.
 - The place numbers and the wording of the findings, the chair's notes and the CSV.
 - That a code brings back the ballot that went into it, that a damaged one is refused, and that an
   invitation holds no marks.
+- That two copies of a panel don't give one number to different proposals or judges. The numbers are
+  random, so this is very unlikely, and not impossible.
+- Reading pasted rows, and keeping typed proposals until they're added.
+- That each screen fits the width of A4 paper, with thirty proposals and up to twenty judges.
 - That no screen shows a result before the discussion.
 
 A panel from a file or from the browser's storage is **checked as it's read**, and refused if it breaks
-a rule of its type, such as a move with no reason. Printing isn't tested.
+a rule of its type, such as a move with no reason.
 
 ## The code
 
