@@ -113,3 +113,21 @@ pub fn with_moves(take panel: Panel, moves: [(Str, Place)]) -> Panel {
 
   panel
 }
+
+// Makes the same panel again, with its proposals entered in this order, and so with other ids.
+pub fn entered_as(panel: Panel, order: [ProposalId]) -> Panel {
+  var made = Panel(panel.id), new_ids = Map<ProposalId, ProposalId>()
+  made.set_awards(panel.awards)
+  for old_id in order {
+    new_ids[old_id] = made.add_proposal(panel.proposals[old_id]) else panic("the titles differ")
+  }
+
+  for (name, ballot) in panel.counted_ballots() {
+    judge = made.add_judge(Name(name)) else panic("the names differ")
+    made.hand_in(judge, Ballot { marks: Map.of(order, it => (new_ids[it], ballot.mark(it))) })
+  }
+
+  made.begin_discussion()
+  for move in panel.moves { made.add_move(Move { ..move, proposal: new_ids[move.proposal] }) }
+  made
+}

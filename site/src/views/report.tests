@@ -61,6 +61,12 @@ test "a reordering counts in the recounts when a later move pushes its card out"
   ]
 }
 
+test "no finding in the sample rests on which of two level cards was entered first" {
+  found = sample_warnings([("Skate Bowl", 8), ("Bike Bus to School", 8)])
+  expect found.has("7 Step-Free Shopfronts: Depends on Bruno and on Gita")
+  expect found.has("9 Skate Bowl: Wins without Gita")
+}
+
 test "each judge that a winner depends on gets an “on” of their own" (outcomes: List<Outcome>) {
   recounts = List.filled_by(outcomes.size, at => ("Judge {at}.", outcomes[at]))
   text = finding(Verdict { id: ProposalId(1), outcome: :wins, recounts })
