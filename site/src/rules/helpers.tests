@@ -104,11 +104,15 @@ pub fn panel_of(proposals: Str, ballots: Str, awards: Int = 2) -> Panel {
   made
 }
 
+pub fn titled(panel: Panel, title: Str) -> ProposalId {
+  panel.proposals.keys().first_where(key => panel.proposals[key].title == title)
+    else panic("no such title")
+}
+
 // Makes the chair's moves in order. Each gives a proposal's title, and its new place.
 pub fn with_moves(take panel: Panel, moves: [(Str, Place)]) -> Panel {
   for (title, to) in moves {
-    found = panel.proposals.keys().first_where(key => panel.proposals.get(key)?.title == title)
-    panel.add_move(Move { proposal: found else panic("no such title"), to, reason: "Less urgent" })
+    panel.add_move(Move { proposal: titled(panel, title), to, reason: "Less urgent" })
   }
 
   panel

@@ -244,3 +244,40 @@ fn Lineup.is_decided_by(self, move: Move, awards: Int) -> Bool {
   moved = @with_move(move.proposal, move.to)
   moved.outcome(move.proposal, awards) != @outcome(move.proposal, awards)
 }
+
+// The two rankings differ only in the order in which level cards are listed.
+pub spec fn rank_alike(one: [Standing], other: [Standing]) -> Bool {
+  one.size == other.size
+    and one.all_distinct(standing => standing.id)
+    and other.all_distinct(standing => standing.id)
+    and (every at, standing in one { other.has(standing) and other[at].rank == standing.rank })
+    and every standing in other { one.has(standing) }
+}
+
+// Whatever the moves, the order in which level cards are listed changes no card's place or result.
+pub proof fn listing_changes_no_result(
+  one: [Standing],
+  other: [Standing],
+  moves: [Move],
+  id: ProposalId,
+  awards: Int,
+) {
+  require rank_alike(one, other)
+  claim Lineup(one, moves).places(id) == Lineup(other, moves).places(id)
+  claim Lineup(one, moves).outcome(id, awards) == Lineup(other, moves).outcome(id, awards)
+}
+
+// Nor does it change any card's result in a recount.
+pub proof fn listing_changes_no_recount(
+  full: [Standing],
+  other_full: [Standing],
+  partial: [Standing],
+  other_partial: [Standing],
+  moves: [Move],
+  id: ProposalId,
+  awards: Int,
+) {
+  require rank_alike(full, other_full) and rank_alike(partial, other_partial)
+  claim recount(full, partial, moves, awards).outcome(id, awards)
+    == recount(other_full, other_partial, moves, awards).outcome(id, awards)
+}

@@ -1,6 +1,6 @@
 import random
-import ./helpers { id, ids, letter, panel_of, with_moves }
-import ./lineup { Move }
+import ./helpers { entered_as, id, ids, letter, panel_of, titled, with_moves }
+import ./lineup { Move, Place }
 import ./results { Results }
 
 fn summary(panel: Panel) -> List<Text> {
@@ -136,4 +136,36 @@ test "moves that change nobody's award change no verdict" (seed: u64) {
 
   verdicts = verdicts_of(panel)
   expect unmoved.all(verdict => verdicts.has(verdict))
+}
+
+// Says all that the committee is told of each proposal, and what this next move would change.
+fn facts_of(panel: Panel, title: Str, to: Place) -> List<Text> {
+  results = Results(panel)
+  var facts = List<Text>()
+  for verdict in verdicts_of(panel) {
+    (first, last) = results.lineup.places(verdict.id) else panic("it's on the board")
+    recounts = verdict.recounts.map(((judge, outcome)) => "{outcome.name} without {judge}")
+    facts.push("{title_of(panel, verdict.id)} {first}-{last} {verdict.outcome.name}")
+    facts.push("{title_of(panel, verdict.id)} {recounts.join(", ")}")
+  }
+
+  for (card, outcome) in results.lineup.changes_if_moved(titled(panel, title), to, panel.awards) {
+    facts.push("{title_of(panel, card)} would be {outcome.name}")
+  }
+
+  facts.sorted()
+}
+
+fn title_of(panel: Panel, card: ProposalId) -> Text { panel.proposals[card].title }
+
+test "whatever the moves, the order of entry changes nothing that's said of a card" (seed: u64) {
+  var dice = random.new(seed)
+  var panel = random_panel(edit dice), order = ids("abcdef")
+  for _ in 0..8 {
+    move = random_move(edit dice)
+    title = title_of(panel, move.proposal)
+    dice.shuffle(edit order)
+    expect facts_of(entered_as(panel, order), title, move.to) == facts_of(panel, title, move.to)
+    panel.add_move(move)
+  }
 }
