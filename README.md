@@ -13,16 +13,9 @@ It's written in Stet, whose pages are experimental, and has been tried only in C
 
 ## Open questions
 
-1. **Should the order in which proposals were entered ever matter?** Cards that share a place lie in
-   that order, and a move's place counts along them. So after two moves it can decide an award, or
-   whether a winner depends on a judge. With one award, let Ana tie Apiary and Bakery above Choir,
-   and Ben rank Apiary, Bakery, Choir. Move Choir to 2, and then Apiary to 3. Choir "Wins without any
-   one judge", but if Bakery was entered first it "Depends on Ben". The alternative is that a card
-   which leaves a shared place always frees the last of its positions. That could change the winners
-   of a panel that's already saved.
-2. **Should a card in a dead heat sit under "Winners"?** The one that was entered first does, with a
+1. **Should a card in a dead heat sit under "Winners"?** The one that was entered first does, with a
    flag, though it has no award yet. The alternative is a band for them, as the final list has.
-3. **Should a skip affect the choice by record?** A skipped card has fewer wins and losses. So one that
+2. **Should a skip affect the choice by record?** A skipped card has fewer wins and losses. So one that
    Ana ties for first and Ben skips can miss the award, and one that a single judge put in Weakest,
    and compared with nothing, can get an award ahead of a card that lost. The alternatives are to leave
    such pairs level, and to leave a card unranked until it has been compared.
@@ -69,6 +62,12 @@ The brief left these open:
 - Only ballots that are handed in count. Reopening the ballots withdraws the chair's moves.
 - A winner **depends on a judge** if it would miss out, or fall into a dead heat for an award, without
   that ballot.
+
+**The order in which proposals were entered** changes no proposal's place, result or recount. It only
+sets the order in which level cards are listed. When the chair moves a card out of a shared place, it
+leaves from whichever of that place's positions is nearest to the chosen place, or the later of two
+that are equally near. The cards that still share the place hold its other positions. That goes for
+the board, the warning before a move and every recount, in a panel that's already saved too.
 
 The recounts treat the chair's moves like this:
 

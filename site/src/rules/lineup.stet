@@ -53,10 +53,36 @@ fn is_ranked(ballots: [Ballot], proposal: ProposalId) -> Bool {
 // Lets a claim speak of the board partway through the chair's moves.
 pub spec fn entries_after(standings: [Standing], moves: [Move]) -> [Entry] {
   move = moves.last() else return standings.map(it => Entry { id: it.id, rank: it.rank })
-  others =
-    entries_after(standings, moves[..moves.size - 1]).filter(entry => entry.id != move.proposal)
+  others = left_behind(entries_after(standings, moves[..moves.size - 1]), move.proposal, move.to)
   at = min(move.to - 1, others.size)
   others[..at] + [Entry { id: move.proposal, rank: none }] + others[at..]
+}
+
+// The board once a card has left it for the place `to`. The cards that still share its place hold
+// that place's other positions, in the order that they had.
+spec fn left_behind(entries: [Entry], proposal: ProposalId, to: Int) -> [Entry] {
+  from = entries.find_where(entry => entry.id == proposal) else return entries
+  own = entries[from]
+  exit = range_list(0, entries.size).find_where(at => is_exit(entries, own, at, to)) else from
+  refilled(entries.without(exit), own, entries.without(from).filter(it => shares_place(it, own)))
+}
+
+// Of the positions of the card's place, this is the nearest to `to`, or the later of two that are.
+spec fn is_exit(entries: [Entry], own: Entry, exit: Int, to: Int) -> Bool {
+  distance = (exit + 1 - to).abs()
+  0 <= exit < entries.size and shares_place(entries[exit], own) and every at, entry in entries {
+    if shares_place(entry, own) {
+      distance < (at + 1 - to).abs() or (distance == (at + 1 - to).abs() and at <= exit)
+    }
+  }
+}
+
+// Puts the cards, in order, in the positions of the place that `own` has left.
+spec fn refilled(entries: [Entry], own: Entry, cards: [Entry]) -> [Entry] {
+  last = entries.last() else return []
+  earlier = entries[..entries.size - 1]
+  card = cards.get(earlier.count(entry => shares_place(entry, own))) else last
+  refilled(earlier, own, cards) + [if shares_place(last, own) { card } else { last }]
 }
 
 pub spec fn Lineup.shows(self, proposal: ProposalId) -> Bool {
@@ -84,13 +110,33 @@ pub fn Lineup.new(standings: [Standing], moves: [Move]) -> Lineup {
 }
 
 pub fn Lineup.move(edit self, proposal: ProposalId, to: Place) {
-  // The card lands where the chair put it, and the others keep their order.
-  spec others = (old @entries).filter(entry => entry.id != proposal)
+  // The card lands where the chair put it, and the others close up as it leaves.
+  spec others = left_behind(old @entries, proposal, to)
   spec at = min(to - 1, others.size)
   claim @entries[at].id == proposal and @entries.without(at) == others
 
-  @entries.retain(entry => entry.id != proposal)
+  if @entries.find_where(entry => entry.id == proposal) is some(from) { @lift(from, to) }
   @entries.insert(min(to - 1, @entries.size), Entry { id: proposal, rank: none })
+}
+
+// Level cards are listed in the order that they were entered, which mustn't decide anything. So the
+// position that a card frees follows from where it's going, and not from where it was listed.
+fn Lineup.lift(edit self, from: Size, to: Place) {
+  own = copy @entries[from]
+  exit = @nearest_position(own, to)
+  staying = (@entries[..from] + @entries[from + 1..]).filter(entry => entry.is_level_with(own))
+  _ = @entries.remove(exit)
+  var next = 0
+  for edit entry in @entries {
+    if not entry.is_level_with(own) { continue }
+    entry = staying[next]
+    next += 1
+  }
+}
+
+fn Lineup.nearest_position(self, own: Entry, to: Place) -> Int {
+  positions = List.filled_by(@entries.size, at => at).filter(at => @entries[at].is_level_with(own))
+  positions.min_by(at => ((at + 1 - to).abs(), -at)) else panic("the card is on the board")
 }
 
 fn Lineup.with_move(self, proposal: ProposalId, to: Place) -> Lineup {
