@@ -38,6 +38,11 @@ test "a card in a dead heat has an award at stake against every other" {
   expect close_calls_in(panel_of("abcd", "a>bc>d")) == ["ab", "ac", "ad", "bc", "bd", "cd"]
 }
 
+test "that includes a card that the chair has put in the middle of the dead heat" {
+  panel = with_moves(panel_of("abc", "ab>c", awards: each(1, 2)), [("Choir", 2)])
+  expect close_calls_in(panel) == ["ac", "ab", "cb"]
+}
+
 test "a close call is listed however far apart its cards are" {
   results =
     Results(panel_of("abcdefghijklmnopqrstuvwxyz", "abcdefghijkl>mnopqrstuvwxyz", awards: 12))
