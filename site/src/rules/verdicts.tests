@@ -149,6 +149,10 @@ fn facts_of(panel: Panel, title: Str, to: Place) -> List<Text> {
     facts.push("{title_of(panel, verdict.id)} {recounts.join(", ")}")
   }
 
+  for call in results.close_calls() {
+    facts.push([title_of(panel, call.upper), title_of(panel, call.lower)].sorted().join(" near "))
+  }
+
   for (card, outcome) in results.lineup.changes_if_moved(titled(panel, title), to, panel.awards) {
     facts.push("{title_of(panel, card)} would be {outcome.name}")
   }
