@@ -98,7 +98,7 @@ pub fn Results.close_calls(self) -> List<CloseCall> {
   var calls = List<CloseCall>()
   for at, (upper, upper_outcome) in order {
     for (lower, lower_outcome) in order[at + 1..] {
-      if upper_outcome == :loses or lower_outcome == :wins { continue }
+      if upper_outcome == lower_outcome and upper_outcome != :tied { continue }
       score = head_to_head(@ballots, upper, lower)
       if score.is_close() { calls.push(CloseCall { upper, lower, score }) }
     }
