@@ -33,6 +33,15 @@ pub fn drop_on(tab: BrowserTab, card: Str, list: Str) {
   wait(500ms)
 }
 
+// Lifts a card on the board by the keyboard, and presses these keys.
+pub fn pick_up(tab: BrowserTab, title: Str, keys: [Str]) {
+  tab.press_in("Move {title}", "space")
+  for key in keys {
+    tab.press(key)
+    wait(300ms)
+  }
+}
+
 // Has three proposals, and two judges who haven't started.
 pub fn unranked_panel() -> Panel {
   var panel = panel_of("abc", "")

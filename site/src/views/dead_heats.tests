@@ -1,7 +1,7 @@
 // In each of these, Ana ties Apiary and Bakery above Choir.
 import json
 import test_tabs { BrowserTab, css, role }
-import ../pages { open_panel }
+import ../pages { drop_on, open_panel, pick_up, saved_panel }
 import ../rules/helpers { entered_as, ids, panel_of, with_moves }
 import ../rules/panel { Panel }
 
@@ -21,9 +21,19 @@ fn open_each_way(panel: Panel) -> BrowserTab {
 
 fn titles(tab: BrowserTab, within: Str) -> Text { tab.texts(css("{within} strong")).join(" ") }
 
+// Gives each band's heading, and then its cards by name.
+fn bands(tab: BrowserTab) -> List<Text> {
+  List.filled_by(tab.count(css(".tier")), at => {
+    band = ".tier:nth-of-type({at + 1})"
+    (tab.texts(css("{band} h3")) + tab.texts(css("{band} strong")).sorted()).join(" | ")
+  })
+}
+
 test "settling a dead heat doesn't cost the card between the two its award" {
   set_time_limit(3m)
   tab = open_each_way(with_moves(panel_of("abc", "ab>c"), [("Choir", 2)]))
+  expect bands(tab)
+    == ["Winners | Choir", "Still to settle 1 award left | Apiary | Bakery", "Reserves"]
   tab.click("Details of Bakery")
   tab.click("Move…")
   tab.type("New place", "1")
@@ -32,7 +42,7 @@ test "settling a dead heat doesn't cost the card between the two its award" {
   tab.type("Reason", "Show of hands")
   tab.click("Move it")
   expect titles(tab, ".result-card") == "Bakery Choir Apiary"
-  expect titles(tab, ".band-winners") == "Bakery Choir"
+  expect bands(tab) == ["Winners | Bakery | Choir", "Reserves | Apiary"]
 }
 
 test "a card leaves from the later of two positions that are equally near" {
@@ -50,4 +60,42 @@ test "a card leaves a recount's dead heat in the same way" {
   expect titles(tab, ".entry") == "Choir Bakery Apiary"
   expect titles(tab, "[aria-label=Winners]") == "Choir"
   expect tab.texts(css(".finding")) == ["Depends on Ben", "Wins without Ben", ""]
+}
+
+const unsettled: List<Text> = [
+  "Winners",
+  "Still to settle 1 award left | Apiary | Bakery",
+  "Reserves",
+  "The rest | Choir",
+]
+
+test "neither card in a dead heat is under Winners, and the mouse can drop one on either side" {
+  set_time_limit(3m)
+  tab = open_each_way(panel_of("abc", "ab>c", awards: 1))
+  expect bands(tab) == unsettled
+  drop_on(tab, css(".result-card strong", text: "Choir"), css(".band-tied .cards"))
+  expect tab.count(css("dialog")) == 0 and bands(tab) == unsettled
+  for (band, place) in [("winners", "1"), ("reserves", "2")] {
+    drop_on(tab, css(".result-card strong", text: "Bakery"), css(".band-{band} .cards"))
+    expect tab.value("New place") == place
+    tab.click("Cancel")
+  }
+
+  expect saved_panel(tab).moves.is_empty()
+}
+
+test "so can the keyboard" {
+  set_time_limit(3m)
+  tab = open_each_way(panel_of("abc", "ab>c", awards: 1))
+  pick_up(tab, "Choir", ["up", "up"])
+  expect titles(tab, ".band-tied").contains("Choir")
+  tab.press("space")
+  expect tab.count(css("dialog")) == 0 and bands(tab) == unsettled
+  for (key, place) in [("up", "1"), ("down", "2")] {
+    pick_up(tab, "Bakery", [key, "space"])
+    expect tab.value("New place") == place
+    tab.press("escape")
+  }
+
+  expect saved_panel(tab).moves.is_empty()
 }

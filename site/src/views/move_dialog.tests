@@ -1,5 +1,5 @@
 import test_tabs { BrowserTab, css, wait }
-import ../pages { drop_on, open_panel, save_elsewhere, saved_panel }
+import ../pages { drop_on, open_panel, pick_up, save_elsewhere, saved_panel }
 import ../rules/helpers { panel_of, with_moves }
 
 with test_tabs
@@ -81,14 +81,6 @@ test "the question goes if another tab reopens the ballots" {
   panel.reopen_ballots()
   save_elsewhere(tab, panel)
   expect not tab.is_visible("Move it")
-}
-
-fn pick_up(tab: BrowserTab, title: Str, keys: [Str]) {
-  tab.press_in("Move {title}", "space")
-  for key in keys {
-    tab.press(key)
-    wait(300ms)
-  }
 }
 
 test "the down arrow doesn't drop a card when there's no band below" {
