@@ -12,6 +12,9 @@ pub table Band | label: Str {
 pub fn bands_of(lineup: Lineup, awards: Int) -> List<List<ProposalId>> {
   proved require awards >= 1
 
+  // A card is under Winners just if it has an award.
+  claim every id: ProposalId { result[0].has(id) == (lineup.outcome(id, awards) == :wins) }
+
   // The bands hold the whole board, in its order.
   claim result.size == 3
     and result[0] + result[1] + result[2] == lineup.entries.map(entry => entry.id)

@@ -132,6 +132,9 @@ pub fn entered_as(panel: Panel, order: [ProposalId]) -> Panel {
   }
 
   made.begin_discussion()
-  for move in panel.moves { made.add_move(Move { ..move, proposal: new_ids[move.proposal] }) }
+  for move in panel.moves {
+    made.add_move(Move { ..move, proposal: new_ids[move.proposal] })
+  }
+
   made
 }

@@ -17,7 +17,9 @@ pub data Entry { id: ProposalId, rank: Int? }
 // A proposal is `tied` if it's in a dead heat that has too few awards to go round.
 pub type Outcome = wins | tied | loses
 
-pub data Lineup { entries: List<Entry> }
+pub type Lineup { pub readonly entries: List<Entry> }
+  // No card is on the board twice.
+  claim @entries.all_distinct(entry => entry.id)
 
 // The winner doesn't have to beat a proposal that no judge put in a tier, since nothing can.
 pub spec fn beats_the_field(
@@ -90,6 +92,8 @@ pub spec fn Lineup.shows(self, proposal: ProposalId) -> Bool {
 }
 
 pub fn Lineup.new(standings: [Standing], moves: [Move]) -> Lineup {
+  proved require standings.all_distinct(standing => standing.id)
+
   // Until the chair moves a card, the board is the computed ranking.
   claim if moves.is_empty() {
     result.entries.size == standings.size
@@ -98,8 +102,7 @@ pub fn Lineup.new(standings: [Standing], moves: [Move]) -> Lineup {
 
   claim result.entries == entries_after(standings, moves)
 
-  // No move loses a card, or leaves it on the board twice.
-  claim if standings.all_distinct(it => it.id) { result.entries.all_distinct(entry => entry.id) }
+  // No move loses a card.
   claim every id: ProposalId {
     result.shows(id) == (has_place(standings, id) or any move in moves { move.proposal == id })
   }
@@ -252,7 +255,7 @@ pub spec fn moves_kept(
 // `partial` is the recount's. A move that decides on the board is always made, but one that only
 // reorders the board is left out if it would decide here.
 pub fn recount(full: [Standing], partial: [Standing], moves: [Move], awards: Int) -> Lineup {
-  proved require partial.all_distinct(standing => standing.id)
+  proved require full.all_distinct(it => it.id) and partial.all_distinct(it => it.id)
   claim result.entries == entries_after(partial, moves_kept(full, partial, moves, awards))
   claim if full == partial { result.entries == entries_after(full, moves) }
   claim if only_reorder(full, moves, awards) {
@@ -268,7 +271,6 @@ pub fn recount(full: [Standing], partial: [Standing], moves: [Move], awards: Int
     invariant recounted.entries
       == entries_after(partial, moves_kept(full, partial, moves[..at], awards))
     invariant if full == partial { recounted == board }
-    invariant recounted.entries.all_distinct(entry => entry.id)
     invariant if only_reorder(full, moves, awards) {
       every id: ProposalId { recounted.outcome(id, awards) == unmoved.outcome(id, awards) }
     }

@@ -84,6 +84,7 @@ pub fn verdicts_of(panel: Panel) -> List<Verdict> {
 
 fn recount_without(panel: Panel, standings: [Standing], absent: Size) -> Lineup {
   proved require absent < panel.counted_ballots().size
+  proved require standings.all_distinct(standing => standing.id)
   claim every id: ProposalId {
     result.outcome(id, panel.awards) == outcome_without(panel, standings, absent, id)
   }
