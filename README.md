@@ -13,9 +13,7 @@ It's written in Stet, whose pages are experimental, and has been tried only in C
 
 ## Open questions
 
-1. **Should a card in a dead heat sit under "Winners"?** The one that was entered first does, with a
-   flag, though it has no award yet. The alternative is a band for them, as the final list has.
-2. **Should a skip affect the choice by record?** A skipped card has fewer wins and losses. So one that
+1. **Should a skip affect the choice by record?** A skipped card has fewer wins and losses. So one that
    Ana ties for first and Ben skips can miss the award, and one that a single judge put in Weakest,
    and compared with nothing, can get an award ahead of a card that lost. The alternatives are to leave
    such pairs level, and to leave a card unranked until it has been compared.
@@ -68,6 +66,17 @@ sets the order in which level cards are listed. When the chair moves a card out 
 leaves from whichever of that place's positions is nearest to the chosen place, or the later of two
 that are equally near. The cards that still share the place hold its other positions. That goes for
 the board, the warning before a move and every recount, in a panel that's already saved too.
+
+The board has these bands:
+
+- **Winners** has the cards with an award, as the final list does.
+- **Still to settle** has those in a dead heat for one, and says how many awards are left for them. It
+  shows only while it has cards, and then Winners and Reserves show too, even if they're empty.
+- **Reserves** has the other cards down to the place that's twice the number of awards, and
+  **The rest** has those below.
+- A drop in Winners suggests a place with an award, and a drop in Reserves or The rest one without.
+  It's the band's highest place that comes closest to where the card was dropped. A drop in Still to
+  settle asks nothing and moves nothing.
 
 The recounts treat the chair's moves like this:
 

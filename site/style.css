@@ -82,7 +82,7 @@ main { padding-block: 1.25rem 4rem }
 .tier-strong { --tone: #4d7f36 }
 .tier-middling, .band-reserves { --tone: #94701a }
 .tier-weak { --tone: #b25c24 }
-.tier-weakest { --tone: #a13a3a }
+.tier-weakest, .band-tied { --tone: #a13a3a }
 .band-rest, .no-tier { --tone: #706b62 }
 
 .tiers { display: grid; grid-template-columns: minmax(0, 1fr); gap: 0.5rem }

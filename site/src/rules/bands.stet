@@ -1,49 +1,86 @@
-// The tiers of the combined board. The first has a place for each award, and so does the second.
+// The tiers of the combined board. Winners has a place for each award, and so does Reserves. Cards
+// in a dead heat for an award are set apart, whichever places they hold.
 import ./ballot { ProposalId }
-import ./lineup { Lineup }
+import ./lineup { Lineup, Outcome, Place }
 
 pub table Band | label: Str {
   winners      | "Winners"
+  tied         | "Still to settle"
   reserves     | "Reserves"
   rest         | "The rest"
 }
 
-// Returns the cards of each band, in order.
-pub fn bands_of(lineup: Lineup, awards: Int) -> List<List<ProposalId>> {
+// Returns a band's cards.
+pub fn Band.cards(self, lineup: Lineup, awards: Int) -> List<ProposalId> {
   proved require awards >= 1
 
-  // A card is under Winners just if it has an award.
-  claim every id: ProposalId { result[0].has(id) == (lineup.outcome(id, awards) == :wins) }
-
-  // The bands hold the whole board, in its order.
-  claim result.size == 3
-    and result[0] + result[1] + result[2] == lineup.entries.map(entry => entry.id)
-  claim result[0].size == min(awards, lineup.entries.size)
-  claim result[1].size == min(awards, lineup.entries.size - result[0].size)
-
-  var bands = Band.all.map(_ => List<ProposalId>())
-  for at, entry in lineup.entries {
-    invariant bands[0].size == min(awards, at) and bands[1].size == min(awards, at - bands[0].size)
-
-    bands[min(at / awards, Int(Band.rest))].push(entry.id)
+  // A card is under Winners just if it has an award, and is still to settle just if it's tied.
+  claim every id: ProposalId {
+    result.has(id) == match lineup.outcome(id, awards) {
+      :wins => self == :winners
+      :tied => self == :tied
+      :loses => any at, entry in lineup.entries {
+        entry.id == id and self == if at < 2 * awards { Band.reserves } else { Band.rest }
+      }
+    }
   }
 
-  bands
+  // A band has each of its cards once, in the board's order.
+  claim result == lineup.entries.map(entry => entry.id).filter(id => result.has(id))
+
+  lineup.entries.map(entry => entry.id).filter(id => band_of_card(lineup, id, awards) == self)
 }
 
-// Returns the place for a card that's dropped in a band, after `index` other cards. The bands have
-// fixed sizes, so a card that's dropped at the very edge of one is kept inside it.
-pub fn place_of_drop(from: Band, to: Band, index: Int, awards: Int) -> Int {
-  first = Int(to) * awards + 1
-
-  // A card that comes from a higher band leaves a gap there, and the others move up to fill it.
-  place = max(first, first + index - Int(Int(from) < Int(to)))
-  if to == :rest { place } else { min(place, first - 1 + awards) }
+fn band_of_card(lineup: Lineup, card: ProposalId, awards: Int) -> Band {
+  if lineup.outcome(card, awards) == :tied { return :tied }
+  at = lineup.entries.find_where(entry => entry.id == card) else panic("it's on the board")
+  band_of_place(at + 1, awards)
 }
 
-expect place_of_drop(:winners, :winners, 1, 3) == 2
-expect place_of_drop(:rest, :winners, 3, 3) == 3
-expect place_of_drop(:rest, :reserves, 1, 3) == 5
-expect place_of_drop(:winners, :reserves, 0, 3) == 4
-expect place_of_drop(:winners, :reserves, 2, 3) == 5
-expect place_of_drop(:winners, :rest, 5, 3) == 11
+fn band_of_place(place: Int, awards: Int) -> Band {
+  if place <= awards { :winners } else if place - awards <= awards { :reserves } else { :rest }
+}
+
+// Returns the bands to draw, in order.
+pub fn bands_shown(lineup: Lineup, awards: Int) -> List<Band> {
+  proved require awards >= 1
+
+  // An empty band is drawn only so that the chair can settle a dead heat by dragging a card there.
+  claim every band: Band {
+    result.has(band)
+      == (not band.cards(lineup, awards).is_empty()
+        or (band is :winners | :reserves and not Band.tied.cards(lineup, awards).is_empty()))
+  }
+
+  is_settled = Band.tied.cards(lineup, awards).is_empty()
+  Band.all.filter(
+    band => not band.cards(lineup, awards).is_empty() or not (is_settled or band == :rest)
+  )
+}
+
+// Suggests a place for a card that's dropped in a band, after `index` other cards. Cards in a dead
+// heat can hold any of the band's places, so each place is tried, to see which comes closest.
+pub fn place_of_drop(
+  lineup: Lineup,
+  awards: Int,
+  card: ProposalId,
+  band: Band,
+  index: Size,
+) -> Place? {
+  proved require awards >= 1
+  claim if bands_shown(lineup, awards).has(band) { (result is none) == (band == :tied) }
+
+  // The place is on the board, and has an award just if the card was dropped in Winners.
+  claim if result is some(place) {
+    place <= lineup.entries.size
+      and lineup.with_move(card, place).outcome(card, awards)
+        == if band == :winners { Outcome.wins } else { Outcome.loses }
+  }
+
+  neighbors = Set.of(band.cards(lineup, awards))
+  places = List.filled_by(lineup.entries.size, at => Place(at + 1))
+  places.filter(place => band_of_place(place, awards) == band).min_by(place => {
+    above = lineup.with_move(card, place).entries.first_items(place - 1)
+    (above.count(entry => neighbors.has(entry.id)) - index).abs()
+  })
+}

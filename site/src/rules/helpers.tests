@@ -138,3 +138,19 @@ pub fn entered_as(panel: Panel, order: [ProposalId]) -> Panel {
 
   made
 }
+
+// Up to four judges put six cards in three tiers or skip them, so there are often dead heats, and
+// cards that one judge or nobody ranked.
+pub fn random_panel(edit dice: random.Rng) -> Panel {
+  ballots = List.filled_by(1 + dice.below(4), _ => {
+    var piles: List<Text> = ["", "", "", ""]
+    for card in "abcdef".chars { piles[dice.below(4)].push_char(card) }
+    "{piles[..3].join(">")}/{piles[3]}"
+  })
+
+  panel_of("abcdef", ballots.join(" "), awards: 1 + dice.below(6))
+}
+
+pub fn random_move(edit dice: random.Rng) -> Move {
+  Move { proposal: ids("abcdef")[dice.below(6)], to: 1 + dice.below(7), reason: "Because" }
+}

@@ -142,7 +142,7 @@ fn Lineup.nearest_position(self, own: Entry, to: Place) -> Int {
   positions.min_by(at => ((at + 1 - to).abs(), -at)) else panic("the card is on the board")
 }
 
-fn Lineup.with_move(self, proposal: ProposalId, to: Place) -> Lineup {
+pub fn Lineup.with_move(self, proposal: ProposalId, to: Place) -> Lineup {
   var moved = copy self
   moved.move(proposal, to)
   moved

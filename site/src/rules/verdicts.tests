@@ -1,5 +1,5 @@
 import random
-import ./helpers { entered_as, id, ids, letter, panel_of, titled, with_moves }
+import ./helpers { entered_as, id, ids, letter, panel_of, random_move, random_panel, titled, with_moves }
 import ./lineup { Move, Place }
 import ./results { Results }
 
@@ -68,22 +68,6 @@ test "withdrawing a move can change whether a later one decides" {
   expect summary(panel) == ["b wins", "a wins", "c loses"]
   panel.withdraw_move(0, copy panel.moves[0])
   expect summary(panel) == ["b wins", "a wins Ana", "c loses Ana"]
-}
-
-// Up to four judges put six cards in three tiers or skip them, so there are often dead heats, and
-// cards that one judge or nobody ranked.
-fn random_panel(edit dice: random.Rng) -> Panel {
-  ballots = List.filled_by(1 + dice.below(4), _ => {
-    var piles: List<Text> = ["", "", "", ""]
-    for card in "abcdef".chars { piles[dice.below(4)].push_char(card) }
-    "{piles[..3].join(">")}/{piles[3]}"
-  })
-
-  panel_of("abcdef", ballots.join(" "), awards: 1 + dice.below(6))
-}
-
-fn random_move(edit dice: random.Rng) -> Move {
-  Move { proposal: ids("abcdef")[dice.below(6)], to: 1 + dice.below(7), reason: "Because" }
 }
 
 fn outcome_after(panel: Panel, absent: Int?, moves: [Move], proposal: ProposalId) -> Outcome {

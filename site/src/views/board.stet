@@ -1,11 +1,12 @@
 // The combined board, which the committee looks at together.
 import extra/sortable
 import ../rules/ballot { ProposalId }
-import ../rules/bands { Band, bands_of, place_of_drop }
+import ../rules/bands { Band, bands_shown, place_of_drop }
 import ../session
 import ./agenda { Circles, CloseCalls, Moves }
 import ./move_dialog { ask_to_move }
 import ./result_card { ResultCard }
+import ./words { awards_left_text }
 
 pub view Board() {
   <div class="with-aside">
@@ -32,20 +33,23 @@ view Intro() {
 }
 
 view Bands() {
-  // Only the last bands can be empty. They aren't drawn, so the arrow keys mustn't reach them.
-  live bands =
-    bands_of(session.results.lineup, session.panel.awards).filter(cards => not cards.is_empty())
+  // The arrow keys reach every list that they're given, so they're given only those that are drawn.
+  live bands = bands_shown(session.results.lineup, session.panel.awards)
+  live lists = @bands.map(band => band.cards(session.results.lineup, session.panel.awards))
   live board = sortable.board(
-    @bands,
+    @lists,
     id => id,
     id => session.title_of(id),
     flow: :across,
-    on.move: ask_about(value),
+    on.move: ask_about(value.id, @bands[value.to.list], value.to.index),
   )
 
-  for at, band in Band.all if at < @bands.size key band {
+  for at, band in @bands key band {
     <section class="tier band-{band.name}">
-      <h3>{band.label}</h3>
+      <h3>
+        {band.label}
+        if band == :tied { " " <small>{awards_left_text(session.results)}</small> }
+      </h3>
       <sortable.Column board={@board} index={at} label={band.label} class="cards">
         view row(id) { <ResultCard id={id}/> }
       </sortable.Column>
@@ -53,9 +57,9 @@ view Bands() {
   }
 }
 
-fn ask_about(drop: sortable.Move<ProposalId>) {
-  (from, to) = (Band.all[drop.from.list], Band.all[drop.to.list])
-  ask_to_move(drop.id, place_of_drop(from, to, drop.to.index, session.panel.awards))
+fn ask_about(card: ProposalId, band: Band, index: Size) {
+  place = place_of_drop(session.results.lineup, session.panel.awards, card, band, index) else return
+  ask_to_move(card, place)
 }
 
 view Unranked() {

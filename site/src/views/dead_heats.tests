@@ -88,7 +88,7 @@ test "so can the keyboard" {
   set_time_limit(3m)
   tab = open_each_way(panel_of("abc", "ab>c", awards: 1))
   pick_up(tab, "Choir", ["up", "up"])
-  expect titles(tab, ".band-tied").contains("Choir")
+  expect tab.is_visible("Choir is 1 of 3 in Still to settle.")
   tab.press("space")
   expect tab.count(css("dialog")) == 0 and bands(tab) == unsettled
   for (key, place) in [("up", "1"), ("down", "2")] {
@@ -98,4 +98,34 @@ test "so can the keyboard" {
   }
 
   expect saved_panel(tab).moves.is_empty()
+}
+
+test "the bands take drops as the dead heat is settled, and again when it comes back" {
+  set_time_limit(3m)
+  tab = open_panel(panel_of("abc", "ab>c", awards: 1))
+  pick_up(tab, "Bakery", ["up", "space"])
+  tab.type("Reason", "Show of hands")
+  tab.press("enter")
+  expect bands(tab) == ["Winners | Bakery", "Reserves | Apiary", "The rest | Choir"]
+  pick_up(tab, "Choir", ["up", "space"])
+  expect tab.value("New place") == "2"
+  tab.press("escape")
+  tab.click("Withdraw move 1")
+  tab.click("Withdraw it")
+  expect bands(tab) == unsettled
+  pick_up(tab, "Apiary", ["down", "down", "space"])
+  expect tab.value("New place") == "3"
+}
+
+test "the band counts the awards that are left, and the final list has the same cards" {
+  set_time_limit(3m)
+  tab = open_panel(panel_of("abcde", "e>abd>c", awards: 3))
+  expect bands(tab) == [
+    "Winners | Elms",
+    "Still to settle 2 awards left | Apiary | Bakery | Dock",
+    "Reserves | Choir",
+  ]
+  tab.click(role(:tab, "Final list"))
+  expect titles(tab, "[aria-label=Winners]") == "Elms"
+  expect titles(tab, "[aria-label='Still to settle']") == "Apiary Bakery Dock"
 }

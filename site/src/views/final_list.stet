@@ -5,7 +5,7 @@ import extra/data_table
 import ../rules/lineup { Outcome }
 import ../session
 import ./report { Line, outcome_text, report, spreadsheet }
-import ./words { list_text }
+import ./words { awards_left_text, list_text }
 
 pub view FinalList() {
   live lines = report(session.panel, session.results)
@@ -26,9 +26,8 @@ pub view FinalList() {
       <button on.click={Window.print()}><Icon name={icons.printer}/>"Print"</button>
     </header>
     if not @tied.is_empty() {
-      left = session.panel.awards - @winners.size
       <p class="alert warning">
-        "{list_text(@tied.map(line => line.title))} are level, with {left.with_noun("award", "awards")} left. The chair can settle it with a move."
+        "{list_text(@tied.map(line => line.title))} are level, with {awards_left_text(session.results)}. The chair can settle it with a move."
       </p>
     }
     <Lines title="Winners" lines={@winners}/>

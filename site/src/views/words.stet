@@ -1,6 +1,7 @@
 // Wording that several screens share.
 import ../rules/ballot { ProposalId }
 import ../rules/lineup { Lineup }
+import ../rules/results { Results }
 import ../rules/tally { Score }
 
 pub const split_text = "Some judges rank it high, and others low"
@@ -9,6 +10,12 @@ pub const split_text = "Some judges rank it high, and others low"
 pub fn place_text(lineup: Lineup, id: ProposalId) -> Text {
   (first, last) = lineup.places(id) else return "–"
   if first == last { "{first}" } else { "{first}=" }
+}
+
+// Says how many awards there are for the cards in a dead heat.
+pub fn awards_left_text(results: Results) -> Text {
+  left = results.awards - results.lineup.entries.count(entry => results.outcome(entry.id) == :wins)
+  "{left.with_noun("award", "awards")} left"
 }
 
 pub fn moved_text(computed_rank: Int?) -> Text {
