@@ -1,6 +1,6 @@
 import test_tabs { BrowserTab, css, role }
 import ../pages { open_panel, paper_width, put_on_paper }
-import ../rules/helpers { id, panel_of, with_moves }
+import ../rules/helpers { id, panel_of, titled, with_moves }
 import ../rules/lineup { Move }
 import ../rules/panel { Panel }
 import ../rules/sample { sample_panel }
@@ -78,6 +78,22 @@ test "the list and its spreadsheet give the chair's reasons" {
     "3,Bakery,,No award,,",
     "–,Dock,,Unranked,No judge ranked it,",
   ]
+}
+
+test "an award that the chair gave is called that on the screen, on paper and in the spreadsheet" {
+  set_time_limit(3m)
+  var panel = sample_panel()
+  panel.add_move(Move { proposal: titled(panel, "Skate Bowl"), to: 8, reason: "Youth" })
+  panel.add_move(Move { proposal: titled(panel, "Skate Bowl"), to: 5, reason: "Urgent" })
+  note = "Moved from 9: “Youth” (decides), then “Urgent” (only reorders)"
+  tab = open_final_list(panel)
+  expect tab.texts(css(".finding"))[4] == "By the chair's decision"
+  expect tab.texts(css(".chairs-note")) == [note]
+  tab.click("Download CSV")
+  expect tab.downloads()[0].text().replace(`"`, "").lines()[5]
+    == "5,Skate Bowl,Youth Council,Wins,By the chair's decision,{note}"
+  put_on_paper(tab)
+  expect tab.is_visible("By the chair's decision") and tab.is_visible(note)
 }
 
 test "a ninth judge has a column, and a result can depend on them" {

@@ -67,6 +67,34 @@ test "no finding in the sample rests on which of two level cards was entered fir
   expect found.has("9 Skate Bowl: Wins without Gita")
 }
 
+fn sample_line(title: Str, moves: [(Str, Place)]) -> Line {
+  panel = with_moves(sample_panel(), moves)
+  report(panel, Results(panel)).first_where(line => line.title == title) else panic("it's listed")
+}
+
+test "a winner that the chair moves out, and then back in, is there by the chair's decision" {
+  swim = "Free Swim Lessons"
+  out = sample_line(swim, [(swim, 9)])
+  expect out.outcome == :loses and out.finding.starts_with("By the chair's decision")
+  back = sample_line(swim, [(swim, 9), (swim, 6)])
+  expect back.outcome == :wins and back.finding == "By the chair's decision"
+  expect back.chairs_note == "Moved from 6: “Less urgent” (decides), then “Less urgent” (decides)"
+  expect sample_line("Repair Café", [(swim, 9), (swim, 6)]).finding
+    == "Depends on Amara, on Emeka and on Gita"
+}
+
+test "a move that only reorders is marked so, and isn't the chair's decision" {
+  line = sample_line("Free Swim Lessons", [("Free Swim Lessons", 8)])
+  expect line.chairs_note == "Moved from 6: “Less urgent” (only reorders)"
+  expect line.finding == "Depends on Amara"
+}
+
+test "nor is a result that another card's move has since changed" {
+  line = sample_line("Skate Bowl", [("Skate Bowl", 8), ("Bike Bus to School", 8)])
+  expect line.place == "9" and line.finding == "Wins without Gita"
+  expect line.chairs_note == "Moved from 9: “Less urgent” (decides)"
+}
+
 test "each judge that a winner depends on gets an “on” of their own" (outcomes: List<Outcome>) {
   recounts = List.filled_by(outcomes.size, at => ("Judge {at}.", outcomes[at]))
   text = finding(Verdict { id: ProposalId(1), outcome: :wins, recounts })
