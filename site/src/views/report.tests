@@ -1,5 +1,6 @@
-import ../rules/helpers { id, panel_of, with_moves }
-import ../rules/lineup { Move, Place }
+import random
+import ../rules/helpers { id, panel_of, random_move, random_panel, with_moves }
+import ../rules/lineup { Move, Place, Reason }
 import ../rules/sample { sample_panel }
 
 // Gives the place, title and finding of each result that depends on a single judge.
@@ -93,6 +94,34 @@ test "nor is a result that another card's move has since changed" {
   line = sample_line("Skate Bowl", [("Skate Bowl", 8), ("Bike Bus to School", 8)])
   expect line.place == "9" and line.finding == "Wins without Gita"
   expect line.chairs_note == "Moved from 9: “Less urgent” (decides)"
+}
+
+// The model here only watches the board before and after each move.
+test "whatever the moves, the list tells the chair's decisions from the judges'" (seed: u64) {
+  var dice = random.new(seed)
+  var panel = random_panel(edit dice)
+  var given = Map<ProposalId, Outcome>(), reasons = Map<ProposalId, List<Text>>()
+  for at in 0..dice.below(10) {
+    move = Move { ..random_move(edit dice), reason: Reason("No. {at}") }
+    before = Results(panel).outcome(move.proposal)
+    panel.add_move(move)
+    after = Results(panel).outcome(move.proposal)
+    if after != before { given[move.proposal] = after }
+    kind = if after != before { "decides" } else { "only reorders" }
+    reasons.get_or_insert(move.proposal, []).push("“No. {at}” ({kind})")
+  }
+
+  for line in report(panel, Results(panel)) {
+    card = ProposalId(line.id)
+    expect (line.chairs_note.cut_text(": ").1 else "")
+      == (reasons.get(card) else []).join(", then ")
+    is_chairs = given.has(card) and given.get(card) == line.outcome
+    (first, others) = line.finding.cut_text(". ")
+    expect (first == "By the chair's decision") == is_chairs
+    expect line.finding.contains("Wins without any one judge")
+      == (line.outcome == :wins and not line.is_fragile and not is_chairs)
+    if is_chairs { expect (others is not none) == line.is_fragile }
+  }
 }
 
 test "each judge that a winner depends on gets an “on” of their own" (outcomes: List<Outcome>) {
