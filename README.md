@@ -88,6 +88,14 @@ The recounts treat the chair's moves like this:
 - A move that decides is made again in every recount. One that only reorders is made again if it
   leaves its card's result the same there too, and otherwise that recount leaves it out.
 
+The final list says what the chair did, on the screen, on paper and in the CSV:
+
+- Each reason in the chair's note is followed by "(decides)" or "(only reorders)". A winner that's
+  moved out and back in has two moves that decide. The list doesn't say which a recount left out.
+- If a card's latest move that decides gave it the result that it has now, its finding begins **By the
+  chair's decision**, in place of "Wins without any one judge". Any other finding follows it. Only the
+  card's own moves count for this, so it isn't said of one that gains an award as another is moved out.
+
 If another tab opens a different panel while a question is up, a yes to it changes nothing. If
 another tab's change means that a yes would leave out more judges, cards or moves than the question
 said, it's asked again.

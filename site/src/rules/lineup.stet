@@ -293,6 +293,34 @@ fn Lineup.is_decided_by(self, move: Move, awards: Int) -> Bool {
   moved.outcome(move.proposal, awards) != @outcome(move.proposal, awards)
 }
 
+// `decided` is the outcome that the move gave its card, or none if the move only reorders.
+pub data Ruling { move: Move, decided: Outcome? }
+
+pub fn rulings_of(standings: [Standing], moves: [Move], awards: Int) -> List<Ruling> {
+  proved require standings.all_distinct(standing => standing.id)
+  claim result.map(ruling => ruling.move) == moves
+
+  // A move decides here just if it's one that every recount has to make again.
+  claim every at, ruling in result {
+    ruling.decided
+      == if decides(standings, moves[..at], moves[at], awards) {
+        some(outcome_in(entries_after(standings, moves[..at + 1]), moves[at].proposal, awards))
+      } else {
+        none
+      }
+  }
+
+  var board = Lineup(standings, []), rulings = List<Ruling>()
+  for move in moves {
+    is_deciding = board.is_decided_by(move, awards)
+    board.move(move.proposal, move.to)
+    decided = if is_deciding { board.outcome(move.proposal, awards) } else { none }
+    rulings.push(Ruling { move, decided })
+  }
+
+  rulings
+}
+
 // The two rankings differ only in the order in which level cards are listed.
 pub spec fn rank_alike(one: [Standing], other: [Standing]) -> Bool {
   one.size == other.size

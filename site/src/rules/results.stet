@@ -1,7 +1,9 @@
 // What the combined board shows: the order, and where the judges disagree.
 import ./ballot { Ballot, ProposalId, Tier }
 import ./circles { Circle, find_circles }
-import ./lineup { Lineup, Outcome, beats_the_field, computed_ranking, entries_after, outcome_in }
+import ./lineup {
+  Lineup, Outcome, Ruling, beats_the_field, computed_ranking, entries_after, outcome_in, rulings_of,
+}
 import ./panel { Panel }
 import ./ranking { Standing, honors_wins, is_alone_in_first }
 import ./tally { Score, head_to_head, margin }
@@ -11,6 +13,7 @@ pub data Results {
   awards: Int,
   standings: List<Standing>,
   lineup: Lineup,
+  rulings: List<Ruling>,
   circles: List<Circle>,
   // These are the proposals that no judge put in a tier, and that the chair hasn't placed.
   unranked: List<ProposalId>,
@@ -37,6 +40,7 @@ pub fn Results.new(panel: Panel) -> Results {
   claim result.standings == computed_ranking(result.ballots, panel.proposals.keys())
   claim result.lineup.entries == entries_after(result.standings, panel.moves)
   claim result.awards == panel.awards
+  claim result.rulings == rulings_of(result.standings, panel.moves, panel.awards)
 
   // A proposal is on the board once if a judge or the chair placed it, and is otherwise set apart.
   claim result.lineup.entries.all_distinct(entry => entry.id)
@@ -53,15 +57,22 @@ pub fn Results.new(panel: Panel) -> Results {
   ballots = panel.counted_ballots().map(((_, ballot)) => ballot)
   standings = computed_ranking(ballots, panel.proposals.keys())
   lineup = Lineup(standings, panel.moves)
+  rulings = rulings_of(standings, panel.moves, panel.awards)
   circles = find_circles(ballots, standings)
   unranked = panel.proposals.keys().filter(id => lineup.places(id) is none)
-  Results { ballots, awards: panel.awards, standings, lineup, circles, unranked }
+  Results { ballots, awards: panel.awards, standings, lineup, rulings, circles, unranked }
 }
 
 pub fn Results.outcome(self, id: ProposalId) -> Outcome {
   claim result == outcome_in(@lineup.entries, id, @awards)
 
   @lineup.outcome(id, @awards)
+}
+
+// The card's latest move that decides gave it the outcome that it has now.
+pub fn Results.is_chairs_decision(self, id: ProposalId) -> Bool {
+  latest = @rulings.last_where(ruling => ruling.move.proposal == id and ruling.decided is not none)
+  latest?.decided == @outcome(id)
 }
 
 pub fn Results.computed_rank(self, id: ProposalId) -> Int? {

@@ -1,5 +1,7 @@
 import random
-import ./helpers { entered_as, id, ids, letter, panel_of, random_move, random_panel, titled, with_moves }
+import ./helpers {
+  entered_as, id, ids, letter, panel_of, random_move, random_panel, titled, with_moves,
+}
 import ./lineup { Move, Place }
 import ./results { Results }
 

@@ -59,7 +59,8 @@ test "a card leaves a recount's dead heat in the same way" {
   tab.click(role(:tab, "Final list"))
   expect titles(tab, ".entry") == "Choir Bakery Apiary"
   expect titles(tab, "[aria-label=Winners]") == "Choir"
-  expect tab.texts(css(".finding")) == ["Depends on Ben", "Wins without Ben", "By the chair's decision"]
+  expect tab.texts(css(".finding"))
+    == ["Depends on Ben", "Wins without Ben", "By the chair's decision"]
 }
 
 const unsettled: List<Text> = [

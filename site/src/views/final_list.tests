@@ -38,7 +38,7 @@ test "a saved panel whose winners were reordered keeps its warnings, in the spre
   expect tab.downloads()[0].text().replace(`"`, "").lines()[6..9] == [
     "6,Step-Free Shopfronts,Access Group,Wins,Depends on Bruno and on Gita,",
     "7,Repair Café,The Fixers,Wins,Depends on Emeka and on Gita,",
-    "8,Free Swim Lessons,Lido Trust,Wins,Depends on Amara,Moved from 6: “Less urgent”",
+    "8,Free Swim Lessons,Lido Trust,Wins,Depends on Amara,Moved from 6: “Less urgent” (only reorders)",
   ]
 }
 
@@ -68,12 +68,12 @@ test "the list and its spreadsheet give the chair's reasons" {
   panel.add_move(Move { proposal: id('c'), to: 1, reason: "Urgent" })
   tab = open_final_list(panel)
   expect tab.is_visible("No winner depends on a single judge")
-  expect tab.texts(css(".chairs-note")) == ["Moved from 3: “Urgent”"]
+  expect tab.texts(css(".chairs-note")) == ["Moved from 3: “Urgent” (decides)"]
   expect tab.texts(css("[aria-label='No award'] strong")) == ["Bakery"]
   expect tab.texts(css("[aria-label=Unranked] strong")) == ["Dock"]
   tab.click("Download CSV")
   expect tab.downloads()[0].text().replace(`"`, "").lines()[1..] == [
-    "1,Choir,,Wins,Wins without any one judge,Moved from 3: “Urgent”",
+    "1,Choir,,Wins,By the chair's decision,Moved from 3: “Urgent” (decides)",
     "2,Apiary,,Wins,Wins without any one judge,",
     "3,Bakery,,No award,,",
     "–,Dock,,Unranked,No judge ranked it,",

@@ -2,7 +2,7 @@
 import csv
 import fields
 import ../rules/ballot { ProposalId }
-import ../rules/lineup { Outcome }
+import ../rules/lineup { Outcome, Ruling }
 import ../rules/panel { Panel }
 import ../rules/results { Results }
 import ../rules/verdicts { Verdict, verdicts_of }
@@ -49,8 +49,8 @@ pub fn report(panel: Panel, results: Results) -> List<Line> {
     outcome: verdict.outcome,
     recounts: verdict.recounts.map(((_, outcome)) => outcome),
     is_fragile: not verdict.depends_on().is_empty(),
-    finding: finding(verdict),
-    chairs_note: chairs_note(panel, results, verdict.id),
+    finding: finding(verdict, is_chairs_decision: results.is_chairs_decision(verdict.id)),
+    chairs_note: chairs_note(results, verdict.id),
   })
 
   ranked + results.unranked.map(id => plain_line(panel, results, id))
@@ -66,17 +66,18 @@ fn plain_line(panel: Panel, results: Results, id: ProposalId) -> Line {
   }
 }
 
-fn finding(verdict: Verdict) -> Text {
-  judges = verdict.depends_on()
+fn finding(verdict: Verdict, is_chairs_decision: Bool = false) -> Text {
+  var parts = List<Text>()
+  if is_chairs_decision { parts.push("By the chair's decision") }
   if verdict.outcome == :wins {
-    return if judges.is_empty() {
-      "Wins without any one judge"
-    } else {
-      "Depends {list_text(judges.map(judge => "on {judge}"))}"
+    judges = verdict.depends_on()
+    if not judges.is_empty() {
+      parts.push("Depends {list_text(judges.map(it => "on {it}"))}")
     }
+
+    return if parts.is_empty() { "Wins without any one judge" } else { parts.join(". ") }
   }
 
-  var parts = List<Text>()
   for other in Outcome.all {
     absent = verdict.recounts.filter(((_, outcome)) => outcome == other).map(((judge, _)) => judge)
     if other == verdict.outcome or absent.is_empty() { continue }
@@ -86,13 +87,18 @@ fn finding(verdict: Verdict) -> Text {
   parts.join(". ")
 }
 
-fn chairs_note(panel: Panel, results: Results, id: ProposalId) -> Text {
-  reasons = panel.moves.filter(move => move.proposal == id).map(move => "“{move.reason}”")
+fn chairs_note(results: Results, id: ProposalId) -> Text {
+  reasons = results.rulings.filter(ruling => ruling.move.proposal == id).map(reason_text)
   if reasons.is_empty() {
     ""
   } else {
     "{moved_text(results.computed_rank(id))}: {reasons.join(", then ")}"
   }
+}
+
+fn reason_text(ruling: Ruling) -> Text {
+  kind = if ruling.decided is none { "only reorders" } else { "decides" }
+  "“{ruling.move.reason}” ({kind})"
 }
 
 pub table outcome_text(outcome: Outcome?) -> Str {

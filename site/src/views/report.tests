@@ -96,6 +96,14 @@ test "nor is a result that another card's move has since changed" {
   expect line.chairs_note == "Moved from 9: “Less urgent” (decides)"
 }
 
+test "any other finding follows the chair's decision, after a full stop" {
+  recounts: List<(Text, Outcome)> = [("Ana", :wins), ("Ben", :tied)]
+  expect finding(Verdict { id: id('a'), outcome: :wins, recounts }, is_chairs_decision: true)
+    == "By the chair's decision. Depends on Ben"
+  expect finding(Verdict { id: id('a'), outcome: :loses, recounts }, is_chairs_decision: true)
+    == "By the chair's decision. Wins without Ana. Dead heat without Ben"
+}
+
 // The model here only watches the board before and after each move.
 test "whatever the moves, the list tells the chair's decisions from the judges'" (seed: u64) {
   var dice = random.new(seed)
@@ -133,8 +141,11 @@ test "each judge that a winner depends on gets an “on” of their own" (outcom
 test "a card's line has all of the chair's reasons, in order" {
   var panel = with_moves(panel_of("abc", "a>b/c"), [("Choir", 3)])
   panel.add_move(Move { proposal: id('c'), to: 1, reason: "Urgent after all" })
-  expect report(panel, Results(panel)).map(line => line.chairs_note)
-    == ["Added by the chair: “Less urgent”, then “Urgent after all”", "", ""]
+  expect report(panel, Results(panel)).map(line => line.chairs_note) == [
+    "Added by the chair: “Less urgent” (only reorders), then “Urgent after all” (decides)",
+    "",
+    "",
+  ]
 }
 
 test "an applicant's words can't add a cell or a formula to the spreadsheet" {
