@@ -41,21 +41,37 @@ fn band_of_place(place: Int, awards: Int) -> Band {
   if place <= awards { :winners } else if place - awards <= awards { :reserves } else { :rest }
 }
 
-// Returns the bands to draw, in order.
-pub fn bands_shown(lineup: Lineup, awards: Int) -> List<Band> {
+// An empty band is drawn only so that the chair can settle a dead heat by dragging a card there.
+pub fn Band.is_shown(self, lineup: Lineup, awards: Int) -> Bool {
   proved require awards >= 1
 
-  // An empty band is drawn only so that the chair can settle a dead heat by dragging a card there.
-  claim every band: Band {
-    result.has(band)
-      == (not band.cards(lineup, awards).is_empty()
-        or (band is :winners | :reserves and not Band.tied.cards(lineup, awards).is_empty()))
+  not @cards(lineup, awards).is_empty()
+    or (self is :winners | :reserves and not Band.tied.cards(lineup, awards).is_empty())
+}
+
+fn Band.places(self, lineup: Lineup, awards: Int) -> List<Place> {
+  proved require awards >= 1
+  claim every place in result {
+    place <= lineup.entries.size and band_of_place(place, awards) == self
   }
 
-  is_settled = Band.tied.cards(lineup, awards).is_empty()
-  Band.all.filter(
-    band => not band.cards(lineup, awards).is_empty() or not (is_settled or band == :rest)
-  )
+  claim if @is_shown(lineup, awards) { result.is_empty() == (self == :tied) }
+
+  places = List.filled_by(lineup.entries.size, at => Place(at + 1))
+  prove if @is_shown(lineup, awards) and self != :tied {
+    any place in places { band_of_place(place, awards) == self }
+  } by {
+    spec first = match self {
+      :winners | :tied => 0
+      :reserves => awards
+      :rest => 2 * awards
+    }
+
+    prove first < lineup.entries.size
+    prove band_of_place(places[first], awards) == self
+  }
+
+  places.filter(place => band_of_place(place, awards) == self)
 }
 
 // Suggests a place for a card that's dropped in a band, after `index` other cards. Cards in a dead
@@ -68,7 +84,7 @@ pub fn place_of_drop(
   index: Size,
 ) -> Place? {
   proved require awards >= 1
-  claim if bands_shown(lineup, awards).has(band) { (result is none) == (band == :tied) }
+  claim if band.is_shown(lineup, awards) { (result is none) == (band == :tied) }
 
   // The place is on the board, and has an award just if the card was dropped in Winners.
   claim if result is some(place) {
@@ -78,8 +94,7 @@ pub fn place_of_drop(
   }
 
   neighbors = Set.of(band.cards(lineup, awards))
-  places = List.filled_by(lineup.entries.size, at => Place(at + 1))
-  places.filter(place => band_of_place(place, awards) == band).min_by(place => {
+  band.places(lineup, awards).min_by(place => {
     above = lineup.with_move(card, place).entries.first_items(place - 1)
     (above.count(entry => neighbors.has(entry.id)) - index).abs()
   })

@@ -5,7 +5,7 @@ import ./results { Results }
 
 fn bands(panel: Panel) -> List<Text> {
   lineup = Results(panel).lineup
-  bands_shown(lineup, panel.awards).map(band => {
+  Band.all.filter(band => band.is_shown(lineup, panel.awards)).map(band => {
     "{band.name} {band.cards(lineup, panel.awards).map(letter).join("")}".trim()
   })
 }
@@ -52,7 +52,7 @@ test "with no dead heat for an award, a drop suggests the position of its gap" (
   var panel = random_panel(edit dice)
   for _ in 0..dice.below(4) { panel.add_move(random_move(edit dice)) }
   (lineup, awards) = (Results(panel).lineup, Int(panel.awards))
-  shown = bands_shown(lineup, awards)
+  shown = Band.all.filter(band => band.is_shown(lineup, awards))
   if shown.has(:tied) { return }
   for from, entry in lineup.entries {
     for row, band in shown {

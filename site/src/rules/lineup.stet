@@ -3,7 +3,9 @@ import ./ballot { Ballot, ProposalId }
 import ./ranking { Standing, has_place, honors_wins, is_alone_in_first, is_numbered, rank }
 import ./tally { margin }
 
+part proofs/leaving
 part proofs/lineup
+part proofs/listing
 
 pub type Place = Int where it >= 1
 pub type Reason = Text where not it.is_blank(), "can't be blank"
@@ -63,9 +65,11 @@ pub spec fn entries_after(standings: [Standing], moves: [Move]) -> [Entry] {
 // The board once a card has left it for the place `to`. The cards that still share its place hold
 // that place's other positions, in the order that they had.
 spec fn left_behind(entries: [Entry], proposal: ProposalId, to: Int) -> [Entry] {
+  opaque
+
   from = entries.find_where(entry => entry.id == proposal) else return entries
   own = entries[from]
-  exit = range_list(0, entries.size).find_where(at => is_exit(entries, own, at, to)) else from
+  exit = exit_of(entries, own, to) else from
   refilled(entries.without(exit), own, entries.without(from).filter(it => shares_place(it, own)))
 }
 
@@ -79,8 +83,23 @@ spec fn is_exit(entries: [Entry], own: Entry, exit: Int, to: Int) -> Bool {
   }
 }
 
+spec fn exit_of(entries: [Entry], own: Entry, to: Int) -> Int? {
+  claim if result is some(exit) {
+    is_exit(entries, own, exit, to)
+  } else {
+    every entry in entries { not shares_place(entry, own) }
+  }
+
+  last = entries.last() else return none
+  earlier = exit_of(entries[..entries.size - 1], own, to)
+  is_farther = earlier is some(at) and (at + 1 - to).abs() < (entries.size - to).abs()
+  if is_farther or not shares_place(last, own) { earlier } else { entries.size - 1 }
+}
+
 // Puts the cards, in order, in the positions of the place that `own` has left.
 spec fn refilled(entries: [Entry], own: Entry, cards: [Entry]) -> [Entry] {
+  claim result.size == entries.size
+
   last = entries.last() else return []
   earlier = entries[..entries.size - 1]
   card = cards.get(earlier.count(entry => shares_place(entry, own))) else last
@@ -108,41 +127,97 @@ pub fn Lineup.new(standings: [Standing], moves: [Move]) -> Lineup {
   }
 
   var lineup = Lineup { entries: standings.map(it => Entry { id: it.id, rank: it.rank }) }
-  for move in moves { lineup.move(move.proposal, move.to) }
+  for at, move in moves {
+    invariant lineup.entries == entries_after(standings, moves[..at])
+    invariant every id: ProposalId {
+      lineup.shows(id)
+        == (has_place(standings, id) or any made in moves[..at] { made.proposal == id })
+    }
+
+    lineup.move(move.proposal, move.to)
+  }
+
   lineup
+}
+
+spec fn keeps_order(before: [Entry], after: [Entry], own: Entry) -> Bool {
+  after.filter(it => shares_place(it, own)) == before.filter(it => shares_place(it, own))
+    and after.filter(it => not shares_place(it, own))
+      == before.filter(it => not shares_place(it, own))
 }
 
 pub fn Lineup.move(edit self, proposal: ProposalId, to: Place) {
   // The card lands where the chair put it, and the others close up as it leaves.
   spec others = left_behind(old @entries, proposal, to)
   spec at = min(to - 1, others.size)
-  claim @entries[at].id == proposal and @entries.without(at) == others
+  claim @entries == others[..at] + [Entry { id: proposal, rank: none }] + others[at..]
 
-  if @entries.find_where(entry => entry.id == proposal) is some(from) { @lift(from, to) }
+  // No other card comes or goes.
+  claim every id: ProposalId { @shows(id) == (id == proposal or (old self).shows(id)) }
+
+  // The cards that were level with it keep their order, and so do the rest.
+  claim if (old @entries).find_where(entry => entry.id == proposal) is some(from) {
+    keeps_order((old @entries).without(from), @entries.without(at), (old @entries)[from])
+  }
+
+  proof only_the_card_leaves(@entries, proposal, to)
+  @entries = @others(proposal, to)
   @entries.insert(min(to - 1, @entries.size), Entry { id: proposal, rank: none })
 }
 
 // Level cards are listed in the order that they were entered, which mustn't decide anything. So the
 // position that a card frees follows from where it's going, and not from where it was listed.
-fn Lineup.lift(edit self, from: Size, to: Place) {
-  own = copy @entries[from]
+fn Lineup.others(self, proposal: ProposalId, to: Place) -> List<Entry> {
+  claim result == left_behind(@entries, proposal, to)
+  claim never panics
+
+  from = @entries.find_where(entry => entry.id == proposal) else return @entries
+  own = @entries[from]
   exit = @nearest_position(own, to)
   staying = (@entries[..from] + @entries[from + 1..]).filter(entry => entry.is_level_with(own))
-  _ = @entries.remove(exit)
-  var next = 0
-  for edit entry in @entries {
-    if not entry.is_level_with(own) { continue }
-    entry = staying[next]
-    next += 1
+  proof leaves_from(@entries, from, exit, to)
+  proof filter_same(
+    @entries.without(from),
+    it => it.is_level_with(own),
+    it => shares_place(it, own),
+  )
+  refill(@entries[..exit] + @entries[exit + 1..], own, staying)
+}
+
+fn refill(entries: [Entry], own: Entry, cards: [Entry]) -> List<Entry> {
+  proved require cards.size == entries.count(entry => shares_place(entry, own))
+  claim result == refilled(entries, own, cards)
+  claim never panics
+
+  var filled = List<Entry>(), next = 0
+  for at, entry in entries {
+    invariant next == entries[..at].count(it => shares_place(it, own))
+    invariant filled == refilled(entries[..at], own, cards)
+
+    if entry.is_level_with(own) {
+      filled.push(cards[next])
+      next += 1
+    } else {
+      filled.push(entry)
+    }
   }
+
+  filled
 }
 
 fn Lineup.nearest_position(self, own: Entry, to: Place) -> Int {
+  proved require @entries.has(own)
+  claim is_exit(@entries, own, result, to)
+  claim never panics
+
   positions = List.filled_by(@entries.size, at => at).filter(at => @entries[at].is_level_with(own))
   positions.min_by(at => ((at + 1 - to).abs(), -at)) else panic("the card is on the board")
 }
 
 pub fn Lineup.with_move(self, proposal: ProposalId, to: Place) -> Lineup {
+  // A card that the chair has just placed shares that place with nobody.
+  claim if to <= @entries.size { result.places(proposal) == some((Int(to), Int(to))) }
+
   var moved = copy self
   moved.move(proposal, to)
   moved
@@ -296,6 +371,11 @@ fn Lineup.is_decided_by(self, move: Move, awards: Int) -> Bool {
 // `decided` is the outcome that the move gave its card, or none if the move only reorders.
 pub data Ruling { move: Move, decided: Outcome? }
 
+spec fn outcome_given(standings: [Standing], earlier: [Move], move: Move, awards: Int) -> Outcome? {
+  if not decides(standings, earlier, move, awards) { return none }
+  outcome_in(entries_after(standings, earlier + [move]), move.proposal, awards)
+}
+
 pub fn rulings_of(standings: [Standing], moves: [Move], awards: Int) -> List<Ruling> {
   proved require standings.all_distinct(standing => standing.id)
   claim result.map(ruling => ruling.move) == moves
@@ -311,7 +391,13 @@ pub fn rulings_of(standings: [Standing], moves: [Move], awards: Int) -> List<Rul
   }
 
   var board = Lineup(standings, []), rulings = List<Ruling>()
-  for move in moves {
+  for at, move in moves {
+    invariant board.entries == entries_after(standings, moves[..at])
+    invariant rulings.map(ruling => ruling.move) == moves[..at]
+    invariant every made, ruling in rulings {
+      ruling.decided == outcome_given(standings, moves[..made], moves[made], awards)
+    }
+
     is_deciding = board.is_decided_by(move, awards)
     board.move(move.proposal, move.to)
     decided = if is_deciding { board.outcome(move.proposal, awards) } else { none }
@@ -341,6 +427,9 @@ pub proof fn listing_changes_no_result(
   require rank_alike(one, other)
   claim Lineup(one, moves).places(id) == Lineup(other, moves).places(id)
   claim Lineup(one, moves).outcome(id, awards) == Lineup(other, moves).outcome(id, awards)
+
+  boards_stay_alike(one, other, moves)
+  same_places(Lineup(one, moves), Lineup(other, moves), id)
 }
 
 // Nor does it change any card's result in a recount.
@@ -356,4 +445,7 @@ pub proof fn listing_changes_no_recount(
   require rank_alike(full, other_full) and rank_alike(partial, other_partial)
   claim recount(full, partial, moves, awards).outcome(id, awards)
     == recount(other_full, other_partial, moves, awards).outcome(id, awards)
+
+  same_moves_kept(full, other_full, partial, other_partial, moves, awards)
+  same_outcomes(partial, other_partial, moves_kept(full, partial, moves, awards), id, awards)
 }

@@ -42,8 +42,7 @@ pub fn Results.new(panel: Panel) -> Results {
   claim result.awards == panel.awards
   claim result.rulings == rulings_of(result.standings, panel.moves, panel.awards)
 
-  // A proposal is on the board once if a judge or the chair placed it, and is otherwise set apart.
-  claim result.lineup.entries.all_distinct(entry => entry.id)
+  // A proposal is on the board if a judge or the chair placed it, and is otherwise set apart.
   claim every id: ProposalId {
     result.lineup.shows(id) == (panel.proposals.has(id) and was_placed(panel, id))
   }

@@ -1,7 +1,7 @@
 // The combined board, which the committee looks at together.
 import extra/sortable
 import ../rules/ballot { ProposalId }
-import ../rules/bands { Band, bands_shown, place_of_drop }
+import ../rules/bands { Band, place_of_drop }
 import ../session
 import ./agenda { Circles, CloseCalls, Moves }
 import ./move_dialog { ask_to_move }
@@ -34,7 +34,7 @@ view Intro() {
 
 view Bands() {
   // The arrow keys reach every list that they're given, so they're given only those that are drawn.
-  live bands = bands_shown(session.results.lineup, session.panel.awards)
+  live bands = Band.all.filter(band => band.is_shown(session.results.lineup, session.panel.awards))
   live lists = @bands.map(band => band.cards(session.results.lineup, session.panel.awards))
   live board = sortable.board(
     @lists,

@@ -9,18 +9,11 @@ spec fn reaches(entries: [Entry], own: Entry, awards: Int, is_above: Bool) -> Bo
 }
 
 proof fn outcome_by_sides(lineup: Lineup, at: Int, awards: Int) {
-  require lineup.entries.all_distinct(entry => entry.id) and 0 <= at < lineup.entries.size
+  require 0 <= at < lineup.entries.size
 
   spec own = lineup.entries[at]
   claim (lineup.outcome(own.id, awards) != :loses) == reaches(lineup.entries, own, awards, true)
   claim (lineup.outcome(own.id, awards) != :wins) == reaches(lineup.entries, own, awards, false)
-}
-
-proof fn lifting_a_card(entries: [Entry], from: Int, card: ProposalId) {
-  require entries.all_distinct(entry => entry.id)
-    and 0 <= from < entries.size
-    and entries[from].id == card
-  claim entries.filter(entry => entry.id != card) == entries.without(from)
 }
 
 // Each entry but the card's is in `other` too, on the same side of the winners' line.
@@ -31,21 +24,74 @@ spec fn keeps_sides(one: [Entry], other: [Entry], card: ProposalId, awards: Int)
   }
 }
 
+// Level cards may trade positions, but only if all of those are on the card's side.
+proof fn closing_up_keeps_sides(
+  entries: [Entry],
+  others: [Entry],
+  after: [Entry],
+  own: Entry,
+  exit: Int,
+  to: Int,
+  awards: Int,
+) {
+  require closes_up(entries, others, own, exit)
+    and 0 <= exit < entries.size
+    and 0 <= to <= others.size
+  require shares_place(entries[exit], own)
+  require after == others[..to] + [Entry { id: own.id, rank: none }] + others[to..]
+  require every entry in others { entries.has(entry) }
+  require every entry in entries { entry.id == own.id or others.has(entry) }
+  require every at, entry in entries {
+    if shares_place(entry, own) { (at < awards) == (to < awards) }
+  }
+
+  claim keeps_sides(entries, after, own.id, awards)
+  claim keeps_sides(after, entries, own.id, awards)
+
+  prove every at, entry in others { after[at + Int(at >= to)] == entry }
+  prove every at, entry in others {
+    any was, same in entries {
+      same == entry and (was < awards) == (at + Int(at >= to) < awards)
+    }
+  } by {
+    prove shares_place(entry, own) or entries[at + Int(at >= exit)] == entry
+  }
+
+  prove every was, entry in entries {
+    entry.id == own.id or any at, same in others {
+      same == entry and (was < awards) == (at + Int(at >= to) < awards)
+    }
+  } by {
+    prove shares_place(entry, own) or others[was - Int(was > exit)] == entry
+  }
+}
+
 proof fn others_keep_sides(before: Lineup, after: Lineup, move: Move, awards: Int) {
-  require before.entries.all_distinct(entry => entry.id)
   require after == before.with_move(move.proposal, move.to)
   require after.outcome(move.proposal, awards) == before.outcome(move.proposal, awards)
   claim keeps_sides(before.entries, after.entries, move.proposal, awards)
   claim keeps_sides(after.entries, before.entries, move.proposal, awards)
 
-  spec others = before.entries.filter(entry => entry.id != move.proposal)
+  spec others = left_behind(before.entries, move.proposal, move.to)
   spec to = min(move.to - 1, others.size)
-  prove after.entries.without(to) == others
+  only_the_card_leaves(before.entries, move.proposal, move.to)
   prove after.outcome(move.proposal, awards)
     == if to < awards { Outcome.wins } else { Outcome.loses }
-  if before.entries.find_where(entry => entry.id == move.proposal) is some(from) {
-    lifting_a_card(before.entries, from, move.proposal)
+  if before.entries.find_where(entry => entry.id == move.proposal) is some(from)
+      and exit_of(before.entries, before.entries[from], move.to) is some(exit) {
+    others_close_up(before.entries, from, exit, move.to)
+    outcome_by_sides(before, from, awards)
+    closing_up_keeps_sides(
+      before.entries,
+      others,
+      after.entries,
+      before.entries[from],
+      exit,
+      to,
+      awards,
+    )
   } else {
+    prove others == before.entries
     prove to >= awards
   }
 }
@@ -58,7 +104,7 @@ proof fn still_reaches(
   awards: Int,
   is_above: Bool,
 ) {
-  require one.entries.all_distinct(entry => entry.id) and one.outcome(card, awards) != :tied
+  require one.outcome(card, awards) != :tied
   require keeps_sides(one.entries, other.entries, card, awards)
   require 0 <= at < one.entries.size and one.entries[at].id != card
   claim if reaches(one.entries, one.entries[at], awards, is_above) {
@@ -73,8 +119,8 @@ proof fn same_outcome(
   id: ProposalId,
   awards: Int,
 ) {
-  require before.entries.all_distinct(entry => entry.id) and before.outcome(card, awards) != :tied
-  require after.entries.all_distinct(entry => entry.id) and after.outcome(card, awards) != :tied
+  require before.outcome(card, awards) != :tied
+  require after.outcome(card, awards) != :tied
   require keeps_sides(before.entries, after.entries, card, awards)
   require keeps_sides(after.entries, before.entries, card, awards)
   require id != card
@@ -92,14 +138,10 @@ proof fn same_outcome(
 }
 
 proof fn reordering_changes_no_outcome(before: Lineup, after: Lineup, move: Move, awards: Int) {
-  require before.entries.all_distinct(entry => entry.id)
   require after == before.with_move(move.proposal, move.to)
-  claim after.entries.all_distinct(entry => entry.id)
   claim if after.outcome(move.proposal, awards) == before.outcome(move.proposal, awards) {
     every id: ProposalId { after.outcome(id, awards) == before.outcome(id, awards) }
   }
-
-  prove after.entries.all_distinct(entry => entry.id)
 
   if after.outcome(move.proposal, awards) == before.outcome(move.proposal, awards) {
     others_keep_sides(before, after, move, awards)
