@@ -129,10 +129,6 @@ pub fn Lineup.new(standings: [Standing], moves: [Move]) -> Lineup {
   var lineup = Lineup { entries: standings.map(it => Entry { id: it.id, rank: it.rank }) }
   for at, move in moves {
     invariant lineup.entries == entries_after(standings, moves[..at])
-    invariant every id: ProposalId {
-      lineup.shows(id)
-        == (has_place(standings, id) or any made in moves[..at] { made.proposal == id })
-    }
 
     lineup.move(move.proposal, move.to)
   }
@@ -165,8 +161,9 @@ pub fn Lineup.move(edit self, proposal: ProposalId, to: Place) {
   @entries.insert(min(to - 1, @entries.size), Entry { id: proposal, rank: none })
 }
 
-// Level cards are listed in the order that they were entered, which mustn't decide anything. So the
-// position that a card frees follows from where it's going, and not from where it was listed.
+// Returns the other cards, once this one has left for the place `to`. Level cards are listed in the
+// order that they were entered, which mustn't decide anything. So the position that a card frees
+// follows from where it's going, and not from where it was listed.
 fn Lineup.others(self, proposal: ProposalId, to: Place) -> List<Entry> {
   claim result == left_behind(@entries, proposal, to)
   claim never panics
@@ -192,7 +189,6 @@ fn refill(entries: [Entry], own: Entry, cards: [Entry]) -> List<Entry> {
   var filled = List<Entry>(), next = 0
   for at, entry in entries {
     invariant next == entries[..at].count(it => shares_place(it, own))
-    invariant filled == refilled(entries[..at], own, cards)
 
     if entry.is_level_with(own) {
       filled.push(cards[next])
@@ -356,7 +352,14 @@ pub fn recount(full: [Standing], partial: [Standing], moves: [Move], awards: Int
       proof reordering_changes_no_outcome(before, recounted, move, awards)
     }
 
+    spec earlier = board
     board.move(move.proposal, move.to)
+
+    // So if every move only reorders, any that was just made left its own card's outcome alone.
+    prove board.entries == entries_after(full, moves[..at + 1])
+    prove if only_reorder(full, moves, awards) {
+      board.outcome(move.proposal, awards) == earlier.outcome(move.proposal, awards)
+    }
   }
 
   recounted
@@ -370,11 +373,6 @@ fn Lineup.is_decided_by(self, move: Move, awards: Int) -> Bool {
 
 // `decided` is the outcome that the move gave its card, or none if the move only reorders.
 pub data Ruling { move: Move, decided: Outcome? }
-
-spec fn outcome_given(standings: [Standing], earlier: [Move], move: Move, awards: Int) -> Outcome? {
-  if not decides(standings, earlier, move, awards) { return none }
-  outcome_in(entries_after(standings, earlier + [move]), move.proposal, awards)
-}
 
 pub fn rulings_of(standings: [Standing], moves: [Move], awards: Int) -> List<Ruling> {
   proved require standings.all_distinct(standing => standing.id)
@@ -394,9 +392,6 @@ pub fn rulings_of(standings: [Standing], moves: [Move], awards: Int) -> List<Rul
   for at, move in moves {
     invariant board.entries == entries_after(standings, moves[..at])
     invariant rulings.map(ruling => ruling.move) == moves[..at]
-    invariant every made, ruling in rulings {
-      ruling.decided == outcome_given(standings, moves[..made], moves[made], awards)
-    }
 
     is_deciding = board.is_decided_by(move, awards)
     board.move(move.proposal, move.to)

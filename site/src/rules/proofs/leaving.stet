@@ -10,9 +10,6 @@ proof fn leaves_from(entries: [Entry], from: Int, exit: Int, to: Int) {
   spec staying = entries.without(from).filter(it => shares_place(it, own))
   claim left_behind(entries, own.id, to) == refilled(entries.without(exit), own, staying)
   claim staying.size == entries.without(exit).count(it => shares_place(it, own))
-
-  prove entries.find_where(entry => entry.id == own.id) == from
-  prove exit_of(entries, own, to) == exit
 }
 
 proof fn refilling(entries: [Entry], own: Entry, cards: [Entry]) {
@@ -79,7 +76,6 @@ proof fn only_the_card_leaves(entries: [Entry], card: ProposalId, to: Int) {
   if entries.find_where(entry => entry.id == card) is some(from)
       and exit_of(entries, entries[from], to) is some(exit) {
     others_close_up(entries, from, exit, to)
-    distinct_without(entries, from, entry => entry.id)
     permutation_distinct(others, entries.without(from), entry => entry.id)
     permutation_has_same_items(others, entries.without(from))
   }

@@ -48,15 +48,6 @@ proof fn closing_up_keeps_sides(
   claim keeps_sides(entries, after, own.id, awards)
   claim keeps_sides(after, entries, own.id, awards)
 
-  prove every at, entry in others { after[at + Int(at >= to)] == entry }
-  prove every at, entry in others {
-    any was, same in entries {
-      same == entry and (was < awards) == (at + Int(at >= to) < awards)
-    }
-  } by {
-    prove shares_place(entry, own) or entries[at + Int(at >= exit)] == entry
-  }
-
   prove every was, entry in entries {
     entry.id == own.id or any at, same in others {
       same == entry and (was < awards) == (at + Int(at >= to) < awards)
@@ -90,9 +81,6 @@ proof fn others_keep_sides(before: Lineup, after: Lineup, move: Move, awards: In
       to,
       awards,
     )
-  } else {
-    prove others == before.entries
-    prove to >= awards
   }
 }
 
@@ -128,6 +116,7 @@ proof fn same_outcome(
 
   if before.entries.find_where(entry => entry.id == id) is some(at)
       and after.entries.find_where(entry => entry.id == id) is some(there) {
+    // The card's dead heat reaches the same sides on both boards.
     outcome_by_sides(before, at, awards)
     outcome_by_sides(after, there, awards)
     still_reaches(before, after, card, at, awards, true)

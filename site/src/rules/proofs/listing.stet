@@ -117,6 +117,8 @@ proof fn same_moves_kept(
     spec earlier = moves[..moves.size - 1]
     spec kept = moves_kept(full, partial, earlier, awards)
     same_moves_kept(full, other_full, partial, other_partial, earlier, awards)
+
+    // Whether the move is kept follows from its card's outcome on these four boards.
     same_outcomes(full, other_full, earlier, move.proposal, awards)
     same_outcomes(full, other_full, earlier + [move], move.proposal, awards)
     same_outcomes(partial, other_partial, kept, move.proposal, awards)
