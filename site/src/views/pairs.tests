@@ -1,6 +1,6 @@
 import test_tabs { css, role }
 import ../pages { open_panel }
-import ../rules/helpers { panel_of }
+import ../rules/helpers { panel_of, with_moves }
 
 test "each square has its row's lead over its column" with test_tabs {
   tab = open_panel(panel_of("abc", "b>a/c b>a/c ab/c a>c/b"))
@@ -23,6 +23,13 @@ test "a square's tip tells a win, a level pair and one that nobody compared apar
   ] {
     expect tab.count(css("[data-tip='{tip}']")) == 1
   }
+}
+
+test "the winners' line isn't drawn through a dead heat" with test_tabs {
+  tab = open_panel(with_moves(panel_of("abc", "ab>c"), [("Choir", 2)]))
+  tab.click(role(:tab, "Pairs"))
+  expect tab.texts(css(".heat-row button")) == ["1= Apiary", "2 Choir", "1= Bakery"]
+  expect tab.count(css(".last-winner")) == 0
 }
 
 fn figures_in(text: Str) -> List<u8> { text.bytes.filter(byte => byte.is_digit()) }
