@@ -1,6 +1,8 @@
+import random
 import test_tabs { css, role }
 import ../pages { open_panel }
-import ../rules/helpers { panel_of, with_moves }
+import ../rules/helpers { panel_of, random_move, random_panel, with_moves }
+import ../rules/results { Results }
 
 test "each square has its row's lead over its column" with test_tabs {
   tab = open_panel(panel_of("abc", "b>a/c b>a/c ab/c a>c/b"))
@@ -30,6 +32,23 @@ test "the winners' line isn't drawn through a dead heat" with test_tabs {
   tab.click(role(:tab, "Pairs"))
   expect tab.texts(css(".heat-row button")) == ["1= Apiary", "2 Choir", "1= Bakery"]
   expect tab.count(css(".last-winner")) == 0
+}
+
+test "the winners' line is drawn just where it parts the winners from the losers" with test_tabs {
+  set_time_limit(3m)
+  var dice = random.new(u64(each(0..20)))
+  var panel = random_panel(edit dice)
+  panel.add_move(random_move(edit dice))
+  results = Results(panel)
+  outcomes = results.lineup.entries.map(entry => results.outcome(entry.id))
+  tab = open_panel(panel)
+  tab.click(role(:tab, "Pairs"))
+  for at in 0..outcomes.size {
+    parts_them = at + 1 == panel.awards
+      and outcomes[..at + 1].all(it => it == :wins)
+      and outcomes[at + 1..].all(it => it == :loses)
+    expect tab.count(css(".last-winner:nth-child({at + 2})")) == Int(parts_them)
+  }
 }
 
 fn figures_in(text: Str) -> List<u8> { text.bytes.filter(byte => byte.is_digit()) }
