@@ -29,7 +29,8 @@ go through the tabs.
    their own from a link and send back a code. The chair then begins the discussion.
 3. **Board.** This is the combined ranking, with its circles, close calls and splits. The chair drags
    a card to move it, sees who would gain or lose an award, and gives a reason.
-4. **Pairs** has every head-to-head result in one picture.
+4. **Pairs** has every head-to-head result in one picture. It draws a line under the winners, unless
+   there's a dead heat for an award.
 5. **Final list** counts again without each judge in turn. It can be printed, or saved as CSV.
 
 The menu saves the whole panel to a file, and opens one. It asks before replacing a panel that has a

@@ -8,6 +8,9 @@ import ./words { place_text, score_text }
 pub view Pairs() {
   live order = session.results.lineup.entries.map(entry => entry.id)
 
+  // A line through a dead heat would show whichever card is listed first as a winner.
+  live is_settled = @order.all(id => session.results.outcome(id) != :tied)
+
   <div class="with-aside">
     <div class="box heat-map">
       <div class="heat-row heading" aria-hidden="true">
@@ -15,7 +18,7 @@ pub view Pairs() {
         for id in @order { <span>{place_text(session.results.lineup, id)}</span> }
       </div>
       for at, id in @order key id {
-        <div class="heat-row" class.last-winner={at + 1 == session.panel.awards}>
+        <div class="heat-row" class.last-winner={@is_settled and at + 1 == session.panel.awards}>
           <button class="plain" on.click={show_details(id)}>
             <b>{place_text(session.results.lineup, id)}</b> " {session.title_of(id)}"
           </button>
