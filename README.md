@@ -11,13 +11,6 @@ It's written in Stet, whose pages are experimental, and has been tried only in C
     stet prove          # proves the claims
     stet release        # writes the site to site/dist
 
-## Open questions
-
-1. **Should a skip affect the choice by record?** A skipped card has fewer wins and losses. So one that
-   Ana ties for first and Ben skips can miss the award, and one that a single judge put in Weakest,
-   and compared with nothing, can get an award ahead of a card that lost. The alternatives are to leave
-   such pairs level, and to leave a card unranked until it has been compared.
-
 ## Using it
 
 A first visit opens a sample with thirty proposals and seven judges. Choose **Start your own**, and
@@ -34,14 +27,16 @@ go through the tabs.
 5. **Final list** counts again without each judge in turn. It can be printed, or saved as CSV.
 
 The menu saves the whole panel to a file, and opens one. It asks before replacing a panel that has a
-proposal or a judge, other than the untouched sample.
+proposal or a judge, other than the untouched sample. So one with only a name is replaced unasked.
 
 - A link holds the proposals as they were when it was made. After adding one, send a new link, which
-  keeps the judge's tiers if they open it in the same browser. Rewording a proposal keeps its marks.
+  keeps the judge's tiers if they open it in the same browser. Rewording a proposal keeps its marks,
+  even those from a link with the old wording.
 - A proposal or a judge that's added to an older file is a new one, even if a later copy had the same
   name. A code from that later copy doesn't rank it, or count as that judge's.
 - Two tabs that save within about five milliseconds can lose one of the changes, since a browser has
   no lock on this storage.
+- A reload loses a half-typed judge's name, code or reason.
 
 ## How it counts
 
@@ -57,7 +52,10 @@ The brief left these open:
   at stake, and a card's details flag them all.
 - Judges are **split** if over a quarter of those who ranked a card are on each side of the middle tier.
 - A card that a judge never placed counts as skipped. One that no judge ranked has no place, unless
-  the chair gives it one. A single judge's tier is enough to rank a card.
+  the chair gives it one.
+- A skip adds neither a win nor a loss to a card's record, and one judge's tier is enough to rank a
+  card. So one that Ana ties for first and Ben skips can miss the award. One that a single judge put
+  in Weakest, and compared with nothing, can get an award ahead of a card that lost.
 - Only ballots that are handed in count. Reopening the ballots withdraws the chair's moves.
 - A winner **depends on a judge** if it would miss out, or fall into a dead heat for an award, without
   that ballot.
@@ -67,6 +65,9 @@ sets the order in which level cards are listed. When the chair moves a card out 
 leaves from whichever of that place's positions is nearest to the chosen place, or the later of two
 that are equally near. The cards that still share the place hold its other positions. That goes for
 the board, the warning before a move and every recount, in a panel that's already saved too.
+
+Two things follow that listing: which of two level cards is under Reserves if only one fits, and which
+of several equally short circles is drawn as an example.
 
 The board has these bands:
 
@@ -139,8 +140,18 @@ a few in views/report.stet and app.stet.
 **The board and the final list**
 
 - The board is the computed ranking with all of the chair's moves, in order. A move puts its card at
-  the chosen place, or last if the list is shorter, and keeps the others in order. Each proposal is on
-  the board once or among the unranked, and the three bands hold the whole board.
+  the chosen place, or last if the list is shorter. It leaves a shared place as "How it counts" says.
+  The cards that were level with it keep their order, and so do the rest. Each proposal is on the
+  board once or among the unranked.
+- **The order in which level cards are listed changes no card's place, result or recount,** whatever
+  the moves. That the order of entry changes only that listing in the computed ranking is only tested.
+- Each card on the board is in one band, as "How it counts" says. **It's under Winners just if it
+  wins, and under Still to settle just if it's in a dead heat for an award.** The final list's lines
+  have those same results.
+- A drop in Winners suggests a place at which the card wins, and one in Reserves or The rest a place
+  at which it has no award. A drop in Still to settle suggests none.
+- Each move is recorded as deciding just if it changes its card's result, along with the result that
+  it gave. Choosing the findings and notes from that record is only tested.
 - Withdrawing a move takes just that one off the record.
 - A card wins just if it's above the winners' line, along with any that share its rank. It's in a dead
   heat just if they lie on both sides. The warning before a move lists just the results that change.
@@ -168,10 +179,14 @@ The proofs start at a call on the panel, and stop at the values that the screens
 - The choice by record, which proposals share a place, and that the order of entry doesn't change
   the computed ranking. These are compared with a slow model, on up to thirty cards and fifteen
   judges, with many skips.
+- That a whole panel, entered again in another order, has the same places, results, recounts, warnings
+  and close calls after any moves. This is tried on six cards and up to four judges.
 - Which of a circle's wins are marked as set aside, and that each is shown as the narrowest of some
   circle. These are tried on the same kind of ballots.
-- Close calls, splits, the count in each of a card's tiers, and the place that a drop suggests.
-- The place numbers and the wording of the findings, the chair's notes and the CSV.
+- Close calls, splits, the count in each of a card's tiers, which bands show, the number of awards
+  left, and which of a band's places a drop suggests.
+- The place numbers, the findings, the chair's notes and the CSV. That includes when a finding begins
+  "By the chair's decision", which is compared with a slow model.
 - That a code brings back the ballot that went into it, that a damaged one is refused, and that an
   invitation holds no marks.
 - That two copies of a panel don't give one number to different proposals or judges. The numbers are
