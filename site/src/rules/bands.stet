@@ -87,15 +87,17 @@ pub fn place_of_drop(
   claim if band.is_shown(lineup, awards) { (result is none) == (band == :tied) }
 
   // The place is on the board, and has an award just if the card was dropped in Winners.
-  claim if result is some(place) {
-    place <= lineup.entries.size
-      and lineup.with_move(card, place).outcome(card, awards)
-        == if band == :winners { Outcome.wins } else { Outcome.loses }
+  claim if result is some(place) { place <= lineup.entries.size }
+  claim if result is some(place) and lineup.with_move(card, place) returns moved {
+    moved.outcome(card, awards) == if band == :winners { Outcome.wins } else { Outcome.loses }
   }
 
   neighbors = Set.of(band.cards(lineup, awards))
+  is_tied = lineup.outcome(card, awards) == :tied
   band.places(lineup, awards).min_by(place => {
-    above = lineup.with_move(card, place).entries.first_items(place - 1)
+    // The gap that a tied card leaves isn't in any band, and depends on where the card is going.
+    board = if is_tied { lineup.with_move(card, place) } else { lineup }
+    above = board.entries.filter(entry => entry.id != card).first_items(place - 1)
     (above.count(entry => neighbors.has(entry.id)) - index).abs()
   })
 }

@@ -47,6 +47,12 @@ test "a drop beside a winner in the middle of a dead heat doesn't take its award
   expect suggested(panel, each('a', 'b'), :winners, each(0, 1)) == 1
 }
 
+test "a reserve can be dragged down one, though it's level with a card in The rest" {
+  panel = with_moves(panel_of("abcde", "ab>cd>e"), [("Elms", 4)])
+  expect bands(panel) == ["winners ab", "reserves ce", "rest d"]
+  expect suggested(panel, 'c', :reserves, 1) == 4
+}
+
 test "with no dead heat for an award, a drop suggests the position of its gap" (seed: u64) {
   var dice = random.new(seed)
   var panel = random_panel(edit dice)
