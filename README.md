@@ -16,14 +16,14 @@ It's written in Stet, whose pages are experimental, and has been tried only in C
 A first visit opens a sample with thirty proposals and seven judges. Choose **Start your own**, and
 go through the tabs.
 
-1. **Proposals.** Paste the list, and say how many awards there are.
+1. **Proposals.** Paste the list, and say how many awards there are, or give a budget.
 2. **Ballots.** Add the judges. Each drags the cards into five tiers, or deals them with the keys 1
    to 5, and skips any in which they have an interest. They can take turns on one device, or rank on
    their own from a link and send back a code. The chair then begins the discussion.
 3. **Board.** This is the combined ranking, with its circles, close calls and splits. The chair drags
    a card to move it, sees who would gain or lose an award, and gives a reason.
 4. **Pairs** has every head-to-head result in one picture. It draws a line under the winners, unless
-   there's a dead heat for an award.
+   there's a dead heat for an award. With a budget it marks their rows instead.
 5. **Final list** counts again without each judge in turn. It can be printed, or saved as CSV.
 
 The menu saves the whole panel to a file, and opens one. It asks before replacing a panel that has a
@@ -105,6 +105,55 @@ said, it's asked again.
 Privacy rests on trust, since there are no passwords. Anyone at the shared device can open a ballot,
 and the saved file and the codes aren't encrypted or signed. The board shows tiers without names, but
 the final list names the judges that a result depends on.
+
+## Sharing out a budget
+
+A **budget** replaces the number of awards, and can have a **cut-off**, the lowest place worth funding.
+Either can be changed or cleared at any time, under Proposals. Without a budget, the amounts, the
+cut-off and the offers are kept but do nothing, and no card, link or list has an amount.
+
+**Amounts** are whole numbers from 1 to 999,999,999, and so are budgets and offers. They may have
+thousands commas, a leading $, £ or €, and a final ".00". They can be edited until the discussion.
+
+- A pasted row's last cell is its amount, and a title that's already listed gets only its amount set.
+- A row without a valid amount stays in the box. That includes one whose last cell is blank, so that a
+  year or a phone number before it isn't taken for money. So does a second row with one title.
+- A discussion can't have a budget while an amount is missing, even an unranked proposal's.
+
+**Who wins.** The count goes down the board by place number, as far as the cut-off. Cards that share a
+place are taken together, even if the chair has put another between them.
+
+- A card that asks for more than is left is **passed over**, and lower cards still get their turn.
+- The place's other cards win if they all fit together. Otherwise they're in a dead heat for what's
+  left, and nothing lower wins or is passed over until that's settled.
+- A card's **result** is a win, a dead heat or no award. Being passed over is one way to get no award,
+  so it's no change of result to go from that to below the cut-off, or to win a different sum.
+
+**Offers.** From a card's details, the chair can offer it less than it asked, with a reason, after
+seeing whose result would change. The offer stands in for its amount, and replaces any earlier one.
+Offers are listed and withdrawn as moves are, also by reopening the ballots. They stay listed if the
+budget is cleared.
+
+These differ from "How it counts":
+
+- Each recount shares out the budget afresh, with the same offers.
+- A move **decides** if it changes any card's result, under the present budget, cut-off and offers. A
+  recount leaves out one that only reorders if it would change any result there.
+- **By the chair's decision** goes by the card's latest move that changed its own result. It's also
+  said of a winner that wouldn't win without its offer, if the other offers stood.
+- **Reserves** has the other cards whose place number is within the cut-off, or all of them if there's
+  none, and **The rest** has those below. Winners shows even when nothing fits.
+- A drop suggests the place that puts the card in that band and is nearest to where it was dropped, or
+  says that none would. Of several that are as near, it takes the shortest move, and then the highest.
+- The final list adds Asked and Awarded, and each offer with its reason. In the CSV every amount is
+  plain digits, an offer's too.
+
+These always hold:
+
+- The awards never add up to more than the budget, on the board or in any recount. Each winner gets
+  exactly its offer, or else what it asked.
+- Money never changes a ballot or the computed ranking.
+- The order of entry changes no result, and reordering alone changes no recount.
 
 ## What's proved
 
