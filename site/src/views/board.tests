@@ -1,6 +1,6 @@
 import test_tabs { css, open_tab }
 import ../pages { open_panel }
-import ../rules/helpers { panel_of }
+import ../rules/helpers { panel_of, with_moves }
 
 with test_tabs
 
@@ -65,4 +65,24 @@ test "every circle can be unfolded, and just their members are flagged" {
   expect tab.count(css("figure")) == 3 and tab.count(css(".result-card .circle")) == 9
   expect tab.texts(css(".result-card strong"))[0] == "No. 10"
   expect tab.count(css(".band-winners li:first-child .circle")) == 0
+}
+
+test "no flag drops under a card's bars, and Close fits beside Dead heat" {
+  set_time_limit(3m)
+  tab = open_panel(with_moves(panel_of("abcd", "ab>c/d", awards: 1), [("Dock", 4)]))
+  for width in [360, 800, 1100, 1280, 1400] {
+    tab.resize(width, 900)
+    for card in [".band-tied li:first-child", ".band-rest li:last-child"] {
+      bars = tab.bounding_box(css("{card} .spread-bars"))
+      flags = tab.bounding_boxes(css("{card} .flag"))
+      expect not flags.is_empty() and flags.all(flag => flag.x >= bars.x + bars.width)
+    }
+
+    expect tab.texts(css(".band-tied li:first-child .flag")) == ["Dead heat", "Close"]
+    [dead_heat, close] = tab.bounding_boxes(css(".band-tied li:first-child .flag")) else {
+      panic("there are two")
+    }
+
+    if width >= 800 { expect dead_heat.y == close.y }
+  }
 }

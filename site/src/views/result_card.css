@@ -13,11 +13,15 @@
   font-variant-numeric: lining-nums;
 }
 
-.card-foot { display: flex; flex-wrap: wrap; grid-column: 1 / -1; align-items: end; gap: 0.2rem }
-.card-foot button { width: auto; margin-inline-end: auto }
+.card-foot { display: flex; grid-column: 1 / -1; align-items: end; gap: 0.2rem }
+.card-foot button { flex: none; width: auto }
+
+/* Flags that need a second line take it beside the bars, and never under them. */
+.flags { display: flex; flex: 1; flex-wrap: wrap; justify-content: end; gap: 0.2rem; min-width: 0 }
+.flag { white-space: normal }
 
 .spread-bars { display: flex; align-items: end; gap: 2px; height: 1.5rem }
 .spread-bars i { width: 6px; min-height: 1px; border-radius: 2px 2px 0 0; background: var(--tone) }
 
-/* Three flags fit on a line only without their icons. */
-.card-foot:has(> :nth-child(4)) :global(svg) { display: none }
+/* Three flags fit on a line only without their icons, and so do a long one and another. */
+.flags:has(> :nth-child(3), > :is(.chair, .dead-heat) + *) :global(svg) { display: none }

@@ -23,7 +23,7 @@ pub view ResultCard(id: ProposalId) {
       >
         <SpreadBars spread={@spread}/>
       </button>
-      <Flags id={id} is_split={@spread.is_split()}/>
+      <div class="flags"><Flags id={id} is_split={@spread.is_split()}/></div>
     </div>
   </div>
 }
@@ -35,7 +35,7 @@ view Flags(id: ProposalId, is_split: Bool) {
     </span>
   }
   if session.results.outcome(id) == :tied {
-    <span class="flag divided"><Icon name={icons.equal}/>"Dead heat"</span>
+    <span class="flag divided dead-heat"><Icon name={icons.equal}/>"Dead heat"</span>
   }
   if session.results.circles.any(circle => circle.has(id)) {
     <span class="flag circle" data-tip="A chain of wins leads from it back to itself">
