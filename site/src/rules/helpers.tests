@@ -1,7 +1,8 @@
 import random
 import ./ballot { Ballot, Mark, ProposalId, Tier }
 import ./lineup { Move, Place }
-import ./panel { Name, Panel, Proposal }
+import ./money { Amount }
+import ./panel { Name, Offer, Panel, Proposal }
 import ./tally { margin }
 
 // In tests, the proposals are called a, b, c and so on.
@@ -104,6 +105,34 @@ pub fn panel_of(proposals: Str, ballots: Str, awards: Int = 2) -> Panel {
   made
 }
 
+const requests: List<(Name, Amount)> = [
+  ("Apiary", 6000), ("Bakery", 5000), ("Choir", 3000), ("Dance", 1000),
+]
+
+// These are three judges' ballots, for a fund.
+pub const agreed_ballots = "a>b>c>d a>b>c>d a>b>c>d"
+pub const level_ballots = "ab>c>d ab>c>d ab>c>d"
+pub const divided_ballots = "a>b>c>d a>b>c>d b>a>c>d"
+
+// Makes a panel whose four proposals ask for money, and begins its discussion.
+pub fn fund_of(ballots: Str, budget: Amount? = 10_000, cutoff: Place? = none) -> Panel {
+  var made = panel_of("abcd", ballots)
+  made.reopen_ballots()
+  for at, (title, amount) in requests {
+    expect made.reword_proposal(ProposalId(at + 1), Proposal { title, amount })
+  }
+
+  expect made.set_budget(budget)
+  made.set_cutoff(cutoff)
+  made.begin_discussion()
+  made
+}
+
+pub fn with_offer(take panel: Panel, title: Str, amount: Amount) -> Panel {
+  expect panel.make_offer(titled(panel, title), Offer { amount, reason: "Ovens only" })
+  panel
+}
+
 pub fn titled(panel: Panel, title: Str) -> ProposalId {
   panel.proposals.keys().first_where(key => panel.proposals[key].title == title)
     else panic("no such title")
@@ -122,6 +151,8 @@ pub fn with_moves(take panel: Panel, moves: [(Str, Place)]) -> Panel {
 pub fn entered_as(panel: Panel, order: [ProposalId]) -> Panel {
   var made = Panel(panel.id), new_ids = Map<ProposalId, ProposalId>()
   made.set_awards(panel.awards)
+  expect made.set_budget(panel.budget)
+  made.set_cutoff(panel.cutoff)
   for old_id in order {
     new_ids[old_id] = made.add_proposal(panel.proposals[old_id]) else panic("the titles differ")
   }
@@ -135,6 +166,8 @@ pub fn entered_as(panel: Panel, order: [ProposalId]) -> Panel {
   for move in panel.moves {
     made.add_move(Move { ..move, proposal: new_ids[move.proposal] })
   }
+
+  for card, offer in panel.offers { expect made.make_offer(new_ids[card], offer) }
 
   made
 }

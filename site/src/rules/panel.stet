@@ -2,7 +2,8 @@
 import json { Json }
 import unicode
 import ./ballot { Ballot, Mark, ProposalId }
-import ./lineup { Move }
+import ./lineup { Move, Place, Reason }
+import ./money { Amount }
 
 pub type JudgeId = distinct Int
 pub type Name = Text where not it.is_blank(), "can't be blank"
@@ -11,7 +12,9 @@ pub type Awards = Int where it >= 1, "There has to be at least one award."
 // The ballots can change only in the first stage, and are counted only in the second.
 pub type Stage = ranking | discussion
 
-pub data Proposal { title: Name, detail: Text = "" }
+pub data Proposal { title: Name, detail: Text = "", amount: Amount? = none }
+
+pub data Offer { amount: Amount, reason: Reason }
 
 pub type Judge {
   pub readonly name: Name,
@@ -24,10 +27,14 @@ pub type Panel {
   pub readonly id: Text,
   pub readonly title: Text = "",
   pub readonly awards: Awards = 3,
+  // A budget replaces the number of awards. The cut-off and the offers do nothing without one.
+  pub readonly budget: Amount? = none,
+  pub readonly cutoff: Place? = none,
   pub readonly stage: Stage = :ranking,
   pub readonly proposals: Map<ProposalId, Proposal>,
   pub readonly judges: Map<JudgeId, Judge>,
   pub readonly moves: List<Move> = [],
+  pub readonly offers: Map<ProposalId, Offer> = Map(),
   next_id: Int = 1,
 }
   // An id is never used again, so a new proposal can't inherit the marks of one that was removed.
@@ -36,6 +43,15 @@ pub type Panel {
   claim every method { @next_id >= old @next_id }
   claim @stage == :discussion or @moves.is_empty()
   claim every move in @moves { @proposals.has(move.proposal) }
+  // A discussion can't have a budget while an amount is missing.
+  claim if @stage == :discussion and @budget is not none {
+    every _, proposal in @proposals { proposal.amount is not none }
+  }
+  // An offer is for less than its card asked.
+  claim @stage == :discussion or @offers.is_empty()
+  claim every id, offer in @offers {
+    @proposals.get(id)?.amount is some(asked) and offer.amount < asked
+  }
   // Nothing that's done during the discussion changes a ballot.
   claim every method {
     if old @stage == :discussion { identical(@judges, old @judges) }
@@ -60,6 +76,33 @@ pub fn Panel.set_awards(edit self, awards: Awards) {
   claim identical(self, Panel { ..old self, awards })
 
   @awards = awards
+}
+
+// Names the proposals that have no amount.
+pub fn Panel.unpriced(self) -> List<Name> {
+  claim result.is_empty() == every _, proposal in @proposals { proposal.amount is not none }
+  claim every title: Name {
+    result.has(title)
+      == any _, proposal in @proposals { proposal.title == title and proposal.amount is none }
+  }
+
+  @proposals.values().filter(proposal => proposal.amount is none).map(proposal => proposal.title)
+}
+
+// Returns false if the discussion has begun, and an amount is missing.
+pub fn Panel.set_budget(edit self, budget: Amount?) -> Bool {
+  claim result == (budget is none or @stage == :ranking or @unpriced().is_empty())
+  claim identical(self, Panel { ..old self, budget: if result { budget } else { old @budget } })
+
+  if budget is not none and @stage == :discussion and not @unpriced().is_empty() { return false }
+  @budget = budget
+  true
+}
+
+pub fn Panel.set_cutoff(edit self, cutoff: Place?) {
+  claim identical(self, Panel { ..old self, cutoff })
+
+  @cutoff = cutoff
 }
 
 pub fn Panel.skip_ids(edit self, count: Size) {
@@ -278,16 +321,26 @@ pub fn Panel.counted_ballots(self) -> List<(Text, Ballot)> {
 pub fn Panel.begin_discussion(edit self) {
   claim identical(self, Panel { ..old self, stage: @stage })
   claim (@stage == :discussion)
-    == (old @stage == :discussion or any _, judge in @judges { judge.is_handed_in })
+    == (old @stage == :discussion
+      or ((any _, judge in @judges { judge.is_handed_in }) and not @lacks_amounts()))
 
-  if @handed_in() > 0 { @stage = :discussion }
+  if @handed_in() > 0 and not @lacks_amounts() { @stage = :discussion }
 }
 
-// The chair's moves answered a ranking that may now change, so they're withdrawn.
+pub fn Panel.lacks_amounts(self) -> Bool {
+  claim result
+    == (@budget is not none and any _, proposal in @proposals { proposal.amount is none })
+
+  @budget is not none and not @unpriced().is_empty()
+}
+
+// The chair's moves and offers answered a ranking that may now change, so they're withdrawn.
 pub fn Panel.reopen_ballots(edit self) {
-  claim identical(self, Panel { ..old self, stage: :ranking, moves: [] })
+  claim identical(self, Panel { ..old self, stage: :ranking, moves: [], offers: @offers })
+  claim @offers.is_empty()
 
   @moves.clear()
+  @offers.clear()
   @stage = :ranking
 }
 
@@ -307,4 +360,35 @@ pub fn Panel.withdraw_move(edit self, at: Size, move: Move) {
   claim @moves == if (old @moves).get(at) == move { (old @moves).without(at) } else { old @moves }
 
   if @moves.get(at) == move { _ = @moves.remove(at) }
+}
+
+// Returns false unless there's a discussion with a budget, and the card asked for more than this.
+pub fn Panel.make_offer(edit self, id: ProposalId, offer: Offer) -> Bool {
+  claim identical(self, Panel { ..old self, offers: @offers })
+  claim result
+    == (@stage == :discussion
+      and @budget is not none
+      and @proposals.get(id)?.amount is some(asked)
+      and offer.amount < asked)
+
+  // It replaces this card's old offer, and no other's.
+  claim every card: ProposalId {
+    @offers.get(card) == if result and card == id { some(offer) } else { (old @offers).get(card) }
+  }
+
+  asked = @proposals.get(id)?.amount else return false
+  if @stage != :discussion or @budget is none or offer.amount >= asked { return false }
+  @offers[id] = offer
+  true
+}
+
+// The offer is named as well as its card, in case another tab has replaced it meanwhile.
+pub fn Panel.withdraw_offer(edit self, id: ProposalId, offer: Offer) {
+  claim identical(self, Panel { ..old self, offers: @offers })
+  claim every card: ProposalId {
+    spec before = (old @offers).get(card)
+    @offers.get(card) == if card == id and before == offer { none } else { before }
+  }
+
+  @offers.retain((card, made) => card != id or made != offer)
 }

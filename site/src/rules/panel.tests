@@ -1,4 +1,4 @@
-import ./helpers { ballot_of, id, panel_of, with_moves }
+import ./helpers { agreed_ballots, ballot_of, fund_of, id, panel_of, with_moves, with_offer }
 
 const ana = JudgeId(3)
 
@@ -94,4 +94,57 @@ test "a file that has already been saved still reads" {
     "moves":[\{"proposal":2,"to":1,"reason":"Less urgent"}],"next_id":4}
     """
   expect json.try_decode<Panel>(file) == with_moves(panel_of("ab", "a/b"), [("Bakery", 1)])
+}
+
+test "a discussion can't have a budget while an amount is missing, whichever comes first" {
+  var panel = panel_of("abc", "a>b/c")
+  expect not panel.set_budget(100) and panel.budget is none
+  panel.reopen_ballots()
+  expect panel.set_budget(100)
+  for card, proposal in copy panel.proposals {
+    panel.begin_discussion()
+    expect panel.stage == :ranking and panel.unpriced().first() == proposal.title
+    expect panel.reword_proposal(card, Proposal { ..proposal, amount: 50 })
+  }
+
+  panel.begin_discussion()
+  expect panel.stage == :discussion and panel.set_budget(200) and panel.set_budget(none)
+}
+
+test "an offer needs a discussion, a budget and a card that asked for more" {
+  offer = Offer { amount: 4999, reason: "Ovens only" }
+  var panel = fund_of(agreed_ballots, budget: none)
+  expect not panel.make_offer(id('b'), offer)
+  expect panel.set_budget(10_000)
+  expect not panel.make_offer(id('b'), Offer { ..offer, amount: 5000 })
+  expect not panel.make_offer(id('z'), offer)
+  expect panel.make_offer(id('b'), offer)
+  panel.reopen_ballots()
+  expect not panel.make_offer(id('b'), offer) and panel.offers.is_empty()
+}
+
+test "a new offer replaces the old, which a stale request then can't withdraw" {
+  others = with_offer(fund_of(agreed_ballots), "Apiary", 4000)
+  var panel = with_offer(with_offer(others, "Bakery", 4000), "Bakery", 4500)
+  panel.withdraw_offer(id('b'), Offer { amount: 4000, reason: "Ovens only" })
+  expect panel == with_offer(others, "Bakery", 4500)
+  panel.withdraw_offer(id('b'), Offer { amount: 4500, reason: "Ovens only" })
+  expect panel == others
+}
+
+test "a saved fund reads back, unless it has been altered to break a rule" {
+  panel = with_offer(fund_of(agreed_ballots, cutoff: 3), "Bakery", 4000)
+  saved = json.encode(panel)
+  expect json.try_decode<Panel>(saved) == panel
+  for (whole, altered) in [
+    (`"amount":4000`, `"amount":5000`),
+    (`"amount":4000`, `"amount":0`),
+    (`,"amount":3000`, ""),
+    (`"budget":10000`, `"budget":1000000000`),
+    (`"cutoff":3`, `"cutoff":0`),
+    ("Ovens only", " "),
+    ("discussion", "ranking"),
+  ] {
+    expect json.try_decode<Panel>(saved.replace(whole, altered)) is none
+  }
 }
