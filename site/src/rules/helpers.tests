@@ -184,6 +184,29 @@ pub fn random_panel(edit dice: random.Rng) -> Panel {
   panel_of("abcdef", ballots.join(" "), awards: 1 + dice.below(6))
 }
 
+// The sums are small, so that cards often fit exactly, or just fail to.
+pub fn random_fund(edit dice: random.Rng) -> Panel {
+  var panel = random_panel(edit dice)
+  panel.reopen_ballots()
+  for card, proposal in copy panel.proposals {
+    expect panel.reword_proposal(card, Proposal { ..proposal, amount: Amount(1 + dice.below(6)) })
+  }
+
+  expect panel.set_budget(Amount(1 + dice.below(16)))
+  panel.set_cutoff(Place.of(dice.below(8) - 1))
+  panel.begin_discussion()
+  for _ in 0..dice.below(5) {
+    offer = Offer { amount: 1 + dice.below(3), reason: "In part" }
+    _ = panel.make_offer(ids("abcdef")[dice.below(6)], offer)
+  }
+
+  panel
+}
+
+pub fn random_panel_or_fund(edit dice: random.Rng, has_budget: Bool) -> Panel {
+  if has_budget { random_fund(edit dice) } else { random_panel(edit dice) }
+}
+
 pub fn random_move(edit dice: random.Rng) -> Move {
   Move { proposal: ids("abcdef")[dice.below(6)], to: 1 + dice.below(7), reason: "Because" }
 }

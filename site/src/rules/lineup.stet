@@ -1,5 +1,7 @@
 // The order that the committee settles on: the computed ranking, and then the chair's moves.
 import ./ballot { Ballot, ProposalId }
+import ./budget { Budget, Seat, Share, share_of, share_out }
+import ./panel { Awards }
 import ./ranking { Standing, has_place, honors_wins, is_alone_in_first, is_numbered, rank }
 import ./tally { margin }
 
@@ -16,8 +18,16 @@ pub data Move { proposal: ProposalId, to: Place, reason: Reason }
 // heat that it was in.
 pub data Entry { id: ProposalId, rank: Int? }
 
-// A proposal is `tied` if it's in a dead heat that has too few awards to go round.
+// What the panel has to give out.
+pub type Prizes = awards(Awards) | budget(Budget)
+
+// A proposal is `tied` if it's in a dead heat that has too few awards, or too little money, to go
+// round.
 pub type Outcome = wins | tied | loses
+
+pub type Outcomes { on_board: Map<ProposalId, Outcome> }
+
+pub fn Outcomes.of(self, id: ProposalId) -> Outcome { @on_board.get(id) else :loses }
 
 pub type Lineup { pub readonly entries: List<Entry> }
   // No card is on the board twice.
@@ -238,7 +248,7 @@ fn Entry.is_level_with(self, other: Entry) -> Bool {
 
 // A card wins if it's above the line along with all that share its computed rank, and loses if none
 // of them is.
-pub spec fn outcome_in(entries: [Entry], proposal: ProposalId, awards: Int) -> Outcome {
+pub spec fn outcome_by_line(entries: [Entry], proposal: ProposalId, awards: Int) -> Outcome {
   opaque
 
   own = entries.first_where(entry => entry.id == proposal) else return :loses
@@ -252,7 +262,7 @@ spec fn shares_place(one: Entry, other: Entry) -> Bool {
 }
 
 pub fn Lineup.outcome(self, proposal: ProposalId, awards: Int) -> Outcome {
-  claim result == outcome_in(@entries, proposal, awards)
+  claim result == outcome_by_line(@entries, proposal, awards)
 
   // Nothing below the line wins, so there are never more winners than awards.
   claim every at, entry in @entries {
@@ -267,45 +277,111 @@ pub fn Lineup.outcome(self, proposal: ProposalId, awards: Int) -> Outcome {
   if last <= awards { :wins } else if first <= awards { :tied } else { :loses }
 }
 
+// A card's place number is the first position of the place that it's in.
+pub spec fn seat_in(entries: [Entry], own: Entry) -> Seat {
+  Seat { id: own.id, place: (entries.find_where(entry => shares_place(entry, own)) else 0) + 1 }
+}
+
+pub spec fn share_in(entries: [Entry], proposal: ProposalId, budget: Budget) -> Share {
+  opaque
+
+  own = entries.first_where(entry => entry.id == proposal) else return :unreached
+  share_of(entries.map(entry => seat_in(entries, entry)), budget, seat_in(entries, own))
+}
+
+// Returns the share of each card on the board.
+pub fn Lineup.shares(self, budget: Budget) -> Map<ProposalId, Share> {
+  claim result.keys() == @entries.map(entry => entry.id)
+  claim every id: ProposalId {
+    (result.get(id) else :unreached) == share_in(@entries, id, budget)
+  }
+
+  claim result.values().sum(share => Int(share.award())) <= budget.total
+
+  seats = @entries.map(own => Seat { id: own.id, place: @place_number(own) })
+  shares = share_out(seats, budget)
+  Map.of(List.filled_by(seats.size, at => (seats[at].id, shares[at])), pair => pair)
+}
+
+fn Lineup.place_number(self, own: Entry) -> Int {
+  proved require @entries.has(own)
+  claim result == seat_in(@entries, own).place and 1 <= result <= @entries.size
+
+  (@entries.find_where(entry => entry.is_level_with(own)) else panic("the card is on the board"))
+    + 1
+}
+
+pub spec fn outcome_in(entries: [Entry], proposal: ProposalId, prizes: Prizes) -> Outcome {
+  match prizes {
+    :awards(count) => outcome_by_line(entries, proposal, count)
+    :budget(budget) => share_in(entries, proposal, budget).outcome()
+  }
+}
+
+pub fn Lineup.outcomes(self, prizes: Prizes) -> Outcomes {
+  claim every id: ProposalId { result.of(id) == outcome_in(@entries, id, prizes) }
+
+  on_board = match prizes {
+    :awards(count) => Map.of(@entries, entry => (entry.id, @outcome(entry.id, count)))
+    :budget(budget) => {
+      shares = @shares(budget)
+      Map.of(@entries, entry => (entry.id, shares[entry.id].outcome()))
+    }
+  }
+
+  Outcomes { on_board }
+}
+
+// Lists the cards whose outcome differs from what it was, each with its new one.
+fn Lineup.changes_since(self, before: Outcomes, prizes: Prizes) -> List<(ProposalId, Outcome)> {
+  claim every id: ProposalId {
+    every outcome: Outcome {
+      result.has((id, outcome))
+        == (@shows(id) and outcome == outcome_in(@entries, id, prizes) and outcome != before.of(id))
+    }
+  }
+
+  after = @outcomes(prizes)
+  outcomes = @entries.map(entry => (entry.id, after.of(entry.id)))
+  outcomes.filter(((id, outcome)) => outcome != before.of(id))
+}
+
 // Lists the proposals whose outcome a move would change, each with its new one.
 pub fn Lineup.changes_if_moved(
   self,
   proposal: ProposalId,
   to: Place,
-  awards: Int,
+  prizes: Prizes,
 ) -> List<(ProposalId, Outcome)> {
   // The chair is warned of every change, and of none that wouldn't happen.
   spec after = @with_move(proposal, to)
   claim every id: ProposalId {
     every outcome: Outcome {
       result.has((id, outcome))
-        == (outcome == after.outcome(id, awards) and outcome != @outcome(id, awards))
+        == (outcome == outcome_in(after.entries, id, prizes)
+          and outcome != outcome_in(@entries, id, prizes))
     }
   }
 
-  moved = @with_move(proposal, to)
-  outcomes = moved.entries.map(entry => (entry.id, moved.outcome(entry.id, awards)))
-  outcomes.filter(((id, outcome)) => outcome != @outcome(id, awards))
+  @with_move(proposal, to).changes_since(@outcomes(prizes), prizes)
 }
 
-// Each of these moves leaves its own card's outcome as it was just before.
-pub spec fn only_reorder(standings: [Standing], moves: [Move], awards: Int) -> Bool {
-  every at, move in moves {
-    every before: Lineup {
-      every after: Lineup {
-        if before.entries == entries_after(standings, moves[..at])
-            and after.entries == entries_after(standings, moves[..at + 1]) {
-          after.outcome(move.proposal, awards) == before.outcome(move.proposal, awards)
-        }
-      }
-    }
-  }
+// None of these moves changes any card's outcome from what it was just before.
+pub spec fn only_reorder(standings: [Standing], moves: [Move], prizes: Prizes) -> Bool {
+  every at, move in moves { not decides(standings, moves[..at], move, prizes) }
 }
 
-// After the earlier moves, this one changes its own card's outcome.
-spec fn decides(standings: [Standing], earlier: [Move], move: Move, awards: Int) -> Bool {
-  outcome_in(entries_after(standings, earlier + [move]), move.proposal, awards)
-    != outcome_in(entries_after(standings, earlier), move.proposal, awards)
+spec fn have_same_outcomes(one: [Entry], other: [Entry], prizes: Prizes) -> Bool {
+  every id: ProposalId { outcome_in(one, id, prizes) == outcome_in(other, id, prizes) }
+}
+
+// After the earlier moves, this one changes some card's outcome.
+spec fn decides(standings: [Standing], earlier: [Move], move: Move, prizes: Prizes) -> Bool {
+  not have_same_outcomes(
+    entries_after(standings, earlier),
+    entries_after(standings, earlier + [move]),
+    prizes,
+  )
 }
 
 // These are the moves that a recount has to make again.
@@ -313,79 +389,77 @@ pub spec fn moves_kept(
   full: [Standing],
   partial: [Standing],
   moves: [Move],
-  awards: Int,
+  prizes: Prizes,
 ) -> [Move] {
   move = moves.last() else return []
   earlier = moves[..moves.size - 1]
-  kept = moves_kept(full, partial, earlier, awards)
-  is_left_out = not decides(full, earlier, move, awards) and decides(partial, kept, move, awards)
+  kept = moves_kept(full, partial, earlier, prizes)
+  is_left_out = not decides(full, earlier, move, prizes) and decides(partial, kept, move, prizes)
   if is_left_out { kept } else { kept + [move] }
 }
 
 // Makes the chair's moves again in a recount. `full` is the ranking from all the ballots, and
 // `partial` is the recount's. A move that decides on the board is always made, but one that only
 // reorders the board is left out if it would decide here.
-pub fn recount(full: [Standing], partial: [Standing], moves: [Move], awards: Int) -> Lineup {
+pub fn recount(full: [Standing], partial: [Standing], moves: [Move], prizes: Prizes) -> Lineup {
   proved require full.all_distinct(it => it.id) and partial.all_distinct(it => it.id)
-  claim result.entries == entries_after(partial, moves_kept(full, partial, moves, awards))
+  claim result.entries == entries_after(partial, moves_kept(full, partial, moves, prizes))
   claim if full == partial { result.entries == entries_after(full, moves) }
-  claim if only_reorder(full, moves, awards) {
-    every id: ProposalId {
-      result.outcome(id, awards) == Lineup(partial, []).outcome(id, awards)
-    }
+  claim if only_reorder(full, moves, prizes) {
+    have_same_outcomes(result.entries, entries_after(partial, []), prizes)
   }
 
   var board = Lineup(full, []), recounted = Lineup(partial, [])
-  spec unmoved = recounted
   for at, move in moves {
     invariant board.entries == entries_after(full, moves[..at])
     invariant recounted.entries
-      == entries_after(partial, moves_kept(full, partial, moves[..at], awards))
+      == entries_after(partial, moves_kept(full, partial, moves[..at], prizes))
     invariant if full == partial { recounted == board }
-    invariant if only_reorder(full, moves, awards) {
-      every id: ProposalId { recounted.outcome(id, awards) == unmoved.outcome(id, awards) }
+    invariant if only_reorder(full, moves, prizes) {
+      have_same_outcomes(recounted.entries, entries_after(partial, []), prizes)
     }
 
-    if board.is_decided_by(move, awards) or not recounted.is_decided_by(move, awards) {
-      spec before = recounted
+    if board.is_decided_by(move, prizes) or not recounted.is_decided_by(move, prizes) {
       recounted.move(move.proposal, move.to)
-      proof reordering_changes_no_outcome(before, recounted, move, awards)
     }
 
-    spec earlier = board
     board.move(move.proposal, move.to)
-
-    // So if every move only reorders, any that was just made left its own card's outcome alone.
-    prove board.entries == entries_after(full, moves[..at + 1])
-    prove if only_reorder(full, moves, awards) {
-      board.outcome(move.proposal, awards) == earlier.outcome(move.proposal, awards)
-    }
   }
 
   recounted
 }
 
-// A move decides if it changes its own card's outcome, as leaving a dead heat for an award does.
-fn Lineup.is_decided_by(self, move: Move, awards: Int) -> Bool {
+// A move decides if it changes any card's outcome, as leaving a dead heat for an award does.
+fn Lineup.is_decided_by(self, move: Move, prizes: Prizes) -> Bool {
+  claim result
+    == not have_same_outcomes(@entries, @with_move(move.proposal, move.to).entries, prizes)
+
+  :awards(count) =
+    prizes else return not @changes_if_moved(move.proposal, move.to, prizes).is_empty()
+
+  // Without a budget, a move can't change another card's outcome unless it changes its own.
   moved = @with_move(move.proposal, move.to)
-  moved.outcome(move.proposal, awards) != @outcome(move.proposal, awards)
+  proof reordering_changes_no_outcome(self, moved, move, count)
+  moved.outcome(move.proposal, count) != @outcome(move.proposal, count)
 }
 
-// `decided` is the outcome that the move gave its card, or none if the move only reorders.
-pub data Ruling { move: Move, decided: Outcome? }
+// With a budget, a move can decide for other cards alone. `gave` is the outcome that it gave its
+// own card, or none if that stayed the same.
+pub data Ruling { move: Move, is_deciding: Bool, gave: Outcome? }
 
-pub fn rulings_of(standings: [Standing], moves: [Move], awards: Int) -> List<Ruling> {
+pub fn rulings_of(standings: [Standing], moves: [Move], prizes: Prizes) -> List<Ruling> {
   proved require standings.all_distinct(standing => standing.id)
   claim result.map(ruling => ruling.move) == moves
 
   // A move decides here just if it's one that every recount has to make again.
   claim every at, ruling in result {
-    ruling.decided
-      == if decides(standings, moves[..at], moves[at], awards) {
-        some(outcome_in(entries_after(standings, moves[..at + 1]), moves[at].proposal, awards))
-      } else {
-        none
-      }
+    ruling.is_deciding == decides(standings, moves[..at], moves[at], prizes)
+  }
+
+  claim every at, ruling in result {
+    spec before = outcome_in(entries_after(standings, moves[..at]), moves[at].proposal, prizes)
+    spec after = outcome_in(entries_after(standings, moves[..at + 1]), moves[at].proposal, prizes)
+    ruling.gave == if after != before { some(after) } else { none }
   }
 
   var board = Lineup(standings, []), rulings = List<Ruling>()
@@ -393,13 +467,21 @@ pub fn rulings_of(standings: [Standing], moves: [Move], awards: Int) -> List<Rul
     invariant board.entries == entries_after(standings, moves[..at])
     invariant rulings.map(ruling => ruling.move) == moves[..at]
 
-    is_deciding = board.is_decided_by(move, awards)
+    is_deciding = board.is_decided_by(move, prizes)
+    before = board.outcome_under(prizes, move.proposal)
     board.move(move.proposal, move.to)
-    decided = if is_deciding { board.outcome(move.proposal, awards) } else { none }
-    rulings.push(Ruling { move, decided })
+    after = board.outcome_under(prizes, move.proposal)
+    rulings.push(Ruling { move, is_deciding, gave: if after != before { after } else { none } })
   }
 
   rulings
+}
+
+// For one card, this is quicker than `outcomes`.
+pub fn Lineup.outcome_under(self, prizes: Prizes, proposal: ProposalId) -> Outcome {
+  claim result == outcome_in(@entries, proposal, prizes)
+
+  if prizes is :awards(count) { @outcome(proposal, count) } else { @outcomes(prizes).of(proposal) }
 }
 
 // The two rankings differ only in the order in which level cards are listed.
@@ -417,14 +499,16 @@ pub proof fn listing_changes_no_result(
   other: [Standing],
   moves: [Move],
   id: ProposalId,
-  awards: Int,
+  prizes: Prizes,
 ) {
   require rank_alike(one, other)
   claim Lineup(one, moves).places(id) == Lineup(other, moves).places(id)
-  claim Lineup(one, moves).outcome(id, awards) == Lineup(other, moves).outcome(id, awards)
+  claim Lineup(one, moves).outcome_under(prizes, id)
+    == Lineup(other, moves).outcome_under(prizes, id)
 
   boards_stay_alike(one, other, moves)
   same_places(Lineup(one, moves), Lineup(other, moves), id)
+  same_outcomes(one, other, moves, id, prizes)
 }
 
 // Nor does it change any card's result in a recount.
@@ -435,12 +519,12 @@ pub proof fn listing_changes_no_recount(
   other_partial: [Standing],
   moves: [Move],
   id: ProposalId,
-  awards: Int,
+  prizes: Prizes,
 ) {
   require rank_alike(full, other_full) and rank_alike(partial, other_partial)
-  claim recount(full, partial, moves, awards).outcome(id, awards)
-    == recount(other_full, other_partial, moves, awards).outcome(id, awards)
+  claim recount(full, partial, moves, prizes).outcome_under(prizes, id)
+    == recount(other_full, other_partial, moves, prizes).outcome_under(prizes, id)
 
-  same_moves_kept(full, other_full, partial, other_partial, moves, awards)
-  same_outcomes(partial, other_partial, moves_kept(full, partial, moves, awards), id, awards)
+  same_moves_kept(full, other_full, partial, other_partial, moves, prizes)
+  same_outcomes(partial, other_partial, moves_kept(full, partial, moves, prizes), id, prizes)
 }

@@ -2,7 +2,8 @@
 import json { Json }
 import unicode
 import ./ballot { Ballot, Mark, ProposalId }
-import ./lineup { Move, Place, Reason }
+import ./budget { Budget }
+import ./lineup { Move, Place, Prizes, Reason }
 import ./money { Amount }
 
 pub type JudgeId = distinct Int
@@ -103,6 +104,33 @@ pub fn Panel.set_cutoff(edit self, cutoff: Place?) {
   claim identical(self, Panel { ..old self, cutoff })
 
   @cutoff = cutoff
+}
+
+pub fn Panel.prizes(self) -> Prizes {
+  claim match result {
+    :awards(count) => @budget is none and count == @awards
+    :budget(budget) => budget.total == @budget and budget.cutoff == @cutoff
+  }
+
+  // An offer stands in for its card's amount.
+  claim if result is :budget(budget) {
+    every id: ProposalId {
+      budget.amounts.get(id)
+        == if @offers.get(id) is some(offer) {
+          some(offer.amount)
+        } else {
+          @proposals.get(id)?.amount
+        }
+    }
+  }
+
+  total = @budget else return :awards(@awards)
+  var amounts = Map<ProposalId, Amount>()
+  for id, proposal in @proposals {
+    if proposal.amount is some(asked) { amounts[id] = @offers.get(id)?.amount else asked }
+  }
+
+  :budget(Budget { total, cutoff: @cutoff, amounts })
 }
 
 pub fn Panel.skip_ids(edit self, count: Size) {

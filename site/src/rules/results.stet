@@ -1,8 +1,10 @@
 // What the combined board shows: the order, and where the judges disagree.
 import ./ballot { Ballot, ProposalId, Tier }
+import ./budget { Share }
 import ./circles { Circle, find_circles }
 import ./lineup {
-  Lineup, Outcome, Ruling, beats_the_field, computed_ranking, entries_after, outcome_in, rulings_of,
+  Lineup, Outcome, Outcomes, Prizes, Ruling, beats_the_field, computed_ranking, entries_after,
+  outcome_in, rulings_of, share_in,
 }
 import ./panel { Panel }
 import ./ranking { Standing, honors_wins, is_alone_in_first }
@@ -10,9 +12,12 @@ import ./tally { Score, head_to_head, margin }
 
 pub data Results {
   ballots: List<Ballot>,
-  awards: Int,
+  prizes: Prizes,
   standings: List<Standing>,
   lineup: Lineup,
+  outcomes: Outcomes,
+  // This is empty if there's no budget.
+  shares: Map<ProposalId, Share>,
   rulings: List<Ruling>,
   circles: List<Circle>,
   // These are the proposals that no judge put in a tier, and that the chair hasn't placed.
@@ -39,8 +44,36 @@ pub fn Results.new(panel: Panel) -> Results {
   // The board is the ranking of all the proposals, with all of the chair's moves made in order.
   claim result.standings == computed_ranking(result.ballots, panel.proposals.keys())
   claim result.lineup.entries == entries_after(result.standings, panel.moves)
-  claim result.awards == panel.awards
-  claim result.rulings == rulings_of(result.standings, panel.moves, panel.awards)
+  claim identical(result.prizes, panel.prizes())
+  claim every id: ProposalId {
+    result.outcome(id) == outcome_in(result.lineup.entries, id, panel.prizes())
+  }
+
+  claim result.rulings == rulings_of(result.standings, panel.moves, panel.prizes())
+
+  claim if panel.prizes() is :budget(budget) {
+    every id: ProposalId {
+      result.share(id) == share_in(result.lineup.entries, id, budget)
+    }
+  }
+
+  // The awards fit the budget. A winner gets its offer, or else what it asked, and no other card
+  // gets anything.
+  claim if panel.budget is some(total) {
+    result.awarded() <= total and every id, proposal in panel.proposals {
+      spec due = if panel.offers.get(id) is some(offer) {
+        some(offer.amount)
+      } else {
+        proposal.amount
+      }
+
+      if result.outcome(id) == :wins {
+        due is some(amount) and result.share(id).award() == amount
+      } else {
+        result.share(id).award() == 0
+      }
+    }
+  }
 
   // A proposal is on the board if a judge or the chair placed it, and is otherwise set apart.
   claim every id: ProposalId {
@@ -56,22 +89,25 @@ pub fn Results.new(panel: Panel) -> Results {
   ballots = panel.counted_ballots().map(((_, ballot)) => ballot)
   standings = computed_ranking(ballots, panel.proposals.keys())
   lineup = Lineup(standings, panel.moves)
-  rulings = rulings_of(standings, panel.moves, panel.awards)
+  prizes = panel.prizes()
+  outcomes = lineup.outcomes(prizes)
+  shares = if prizes is :budget(budget) { lineup.shares(budget) } else { Map<ProposalId, Share>() }
+  rulings = rulings_of(standings, panel.moves, prizes)
   circles = find_circles(ballots, standings)
   unranked = panel.proposals.keys().filter(id => lineup.places(id) is none)
-  Results { ballots, awards: panel.awards, standings, lineup, rulings, circles, unranked }
+  Results { ballots, prizes, standings, lineup, outcomes, shares, rulings, circles, unranked }
 }
 
-pub fn Results.outcome(self, id: ProposalId) -> Outcome {
-  claim result == outcome_in(@lineup.entries, id, @awards)
+pub fn Results.outcome(self, id: ProposalId) -> Outcome { @outcomes.of(id) }
 
-  @lineup.outcome(id, @awards)
-}
+pub fn Results.share(self, id: ProposalId) -> Share { @shares.get(id) else :unreached }
 
-// The card's latest move that decides gave it the outcome that it has now.
+pub fn Results.awarded(self) -> Int { @shares.values().sum(share => Int(share.award())) }
+
+// The card's latest move that changed its own outcome gave it the one that it has now.
 pub fn Results.is_chairs_decision(self, id: ProposalId) -> Bool {
-  latest = @rulings.last_where(ruling => ruling.move.proposal == id and ruling.decided is not none)
-  latest?.decided == @outcome(id)
+  latest = @rulings.last_where(ruling => ruling.move.proposal == id and ruling.gave is not none)
+  latest?.gave == @outcome(id)
 }
 
 pub fn Results.computed_rank(self, id: ProposalId) -> Int? {

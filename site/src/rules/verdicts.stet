@@ -29,8 +29,8 @@ spec fn outcome_without(
   opaque
 
   partial = ranking_without(panel, absent)
-  moves = moves_kept(full, partial, panel.moves, panel.awards)
-  outcome_in(entries_after(partial, moves), proposal, panel.awards)
+  moves = moves_kept(full, partial, panel.moves, panel.prizes())
+  outcome_in(entries_after(partial, moves), proposal, panel.prizes())
 }
 
 // Returns a verdict for each proposal on the final list, in order.
@@ -52,10 +52,11 @@ pub fn verdicts_of(panel: Panel) -> List<Verdict> {
   }
 
   // If every move only reorders, each recount has the results that it would have with no moves.
-  claim if only_reorder(ranking_without(panel, none), panel.moves, panel.awards) {
+  claim if only_reorder(ranking_without(panel, none), panel.moves, panel.prizes()) {
     every verdict in result {
       every at, (_, outcome) in verdict.recounts {
-        outcome == Lineup(ranking_without(panel, at), []).outcome(verdict.id, panel.awards)
+        outcome
+          == outcome_in(entries_after(ranking_without(panel, at), []), verdict.id, panel.prizes())
       }
     }
   }
@@ -73,12 +74,16 @@ pub fn verdicts_of(panel: Panel) -> List<Verdict> {
   counted = panel.counted_ballots()
   standings = ranking_without(panel, none)
   final = Lineup(standings, panel.moves)
-  recounts =
-    List.filled_by(counted.size, at => (counted[at].0, recount_without(panel, standings, at)))
+  prizes = panel.prizes()
+  outcomes = final.outcomes(prizes)
+  recounts = List.filled_by(counted.size, at => {
+    (counted[at].0, recount_without(panel, standings, at).outcomes(prizes))
+  })
+
   final.entries.map(entry => Verdict {
     id: entry.id,
-    outcome: final.outcome(entry.id, panel.awards),
-    recounts: recounts.map(((judge, lineup)) => (judge, lineup.outcome(entry.id, panel.awards))),
+    outcome: outcomes.of(entry.id),
+    recounts: recounts.map(((judge, recounted)) => (judge, recounted.of(entry.id))),
   })
 }
 
@@ -86,13 +91,13 @@ fn recount_without(panel: Panel, standings: [Standing], absent: Size) -> Lineup 
   proved require absent < panel.counted_ballots().size
   proved require standings.all_distinct(standing => standing.id)
   claim every id: ProposalId {
-    result.outcome(id, panel.awards) == outcome_without(panel, standings, absent, id)
+    outcome_in(result.entries, id, panel.prizes()) == outcome_without(panel, standings, absent, id)
   }
 
-  claim if only_reorder(standings, panel.moves, panel.awards) {
+  claim if only_reorder(standings, panel.moves, panel.prizes()) {
     every id: ProposalId {
-      result.outcome(id, panel.awards)
-        == Lineup(ranking_without(panel, absent), []).outcome(id, panel.awards)
+      outcome_in(result.entries, id, panel.prizes())
+        == outcome_in(entries_after(ranking_without(panel, absent), []), id, panel.prizes())
     }
   }
 
@@ -100,7 +105,7 @@ fn recount_without(panel: Panel, standings: [Standing], absent: Size) -> Lineup 
     result.entries == entries_after(standings, panel.moves)
   }
 
-  recount(standings, ranking_without(panel, absent), panel.moves, panel.awards)
+  recount(standings, ranking_without(panel, absent), panel.moves, panel.prizes())
 }
 
 fn ranking_without(panel: Panel, absent: Int?) -> List<Standing> {

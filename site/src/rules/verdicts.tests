@@ -1,6 +1,7 @@
 import random
 import ./helpers {
-  entered_as, id, ids, letter, panel_of, random_move, random_panel, titled, with_moves,
+  entered_as, id, ids, letter, panel_of, random_move, random_panel, random_panel_or_fund, titled,
+  with_moves,
 }
 import ./lineup { Move, Place }
 import ./results { Results }
@@ -111,11 +112,11 @@ test "any mix of moves is recounted as a slow model does it" (seed: u64) {
 
 test "moves that change nobody's award change no verdict" (seed: u64) {
   var dice = random.new(seed)
-  var panel = random_panel(edit dice)
+  var panel = random_panel_or_fund(edit dice, each(false, true))
   unmoved = verdicts_of(panel)
   for _ in 0..8 {
     move = random_move(edit dice)
-    if Results(panel).lineup.changes_if_moved(move.proposal, move.to, panel.awards).is_empty() {
+    if Results(panel).lineup.changes_if_moved(move.proposal, move.to, panel.prizes()).is_empty() {
       panel.add_move(move)
     }
   }
@@ -133,13 +134,16 @@ fn facts_of(panel: Panel, title: Str, to: Place) -> List<Text> {
     recounts = verdict.recounts.map(((judge, outcome)) => "{outcome.name} without {judge}")
     facts.push("{title_of(panel, verdict.id)} {first}-{last} {verdict.outcome.name}")
     facts.push("{title_of(panel, verdict.id)} {recounts.join(", ")}")
+    if results.share(verdict.id) is :passed_over(left) {
+      facts.push("{title_of(panel, verdict.id)} passed over with {left}")
+    }
   }
 
   for call in results.close_calls() {
     facts.push([title_of(panel, call.upper), title_of(panel, call.lower)].sorted().join(" near "))
   }
 
-  for (card, outcome) in results.lineup.changes_if_moved(titled(panel, title), to, panel.awards) {
+  for (card, outcome) in results.lineup.changes_if_moved(titled(panel, title), to, panel.prizes()) {
     facts.push("{title_of(panel, card)} would be {outcome.name}")
   }
 
@@ -150,7 +154,7 @@ fn title_of(panel: Panel, card: ProposalId) -> Text { panel.proposals[card].titl
 
 test "whatever the moves, the order of entry changes nothing that's said of a card" (seed: u64) {
   var dice = random.new(seed)
-  var panel = random_panel(edit dice), order = ids("abcdef")
+  var panel = random_panel_or_fund(edit dice, each(false, true)), order = ids("abcdef")
   for _ in 0..8 {
     move = random_move(edit dice)
     title = title_of(panel, move.proposal)

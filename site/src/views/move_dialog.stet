@@ -66,7 +66,7 @@ view MoveForm(proposal: ProposalId, suggested: Int, on.done) {
 }
 
 view Consequences(proposal: ProposalId, to: Place) {
-  live changes = session.results.lineup.changes_if_moved(proposal, to, session.panel.awards)
+  live changes = session.results.lineup.changes_if_moved(proposal, to, session.results.prizes)
 
   <div class="consequences" role="status">
     for (id, outcome) in @changes key id {

@@ -97,7 +97,7 @@ fn chairs_note(results: Results, id: ProposalId) -> Text {
 }
 
 fn reason_text(ruling: Ruling) -> Text {
-  kind = if ruling.decided is none { "only reorders" } else { "decides" }
+  kind = if ruling.is_deciding { "decides" } else { "only reorders" }
   "“{ruling.move.reason}” ({kind})"
 }
 

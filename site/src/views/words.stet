@@ -12,10 +12,15 @@ pub fn place_text(lineup: Lineup, id: ProposalId) -> Text {
   if first == last { "{first}" } else { "{first}=" }
 }
 
-// Says how many awards there are for the cards in a dead heat.
+// Says how many awards there are for the cards in a dead heat, or how much money.
 pub fn awards_left_text(results: Results) -> Text {
-  left = results.awards - results.lineup.entries.count(entry => results.outcome(entry.id) == :wins)
-  "{left.with_noun("award", "awards")} left"
+  match results.prizes {
+    :awards(count) => {
+      left = count - results.lineup.entries.count(entry => results.outcome(entry.id) == :wins)
+      "{left.with_noun("award", "awards")} left"
+    }
+    :budget(budget) => "{(budget.total - results.awarded()).with_commas()} left"
+  }
 }
 
 pub fn moved_text(computed_rank: Int?) -> Text {

@@ -89,11 +89,11 @@ proof fn same_outcomes(
   other: [Standing],
   moves: [Move],
   id: ProposalId,
-  awards: Int,
+  prizes: Prizes,
 ) {
   require rank_alike(one, other)
-  claim outcome_in(entries_after(one, moves), id, awards)
-    == outcome_in(entries_after(other, moves), id, awards)
+  claim outcome_in(entries_after(one, moves), id, prizes)
+    == outcome_in(entries_after(other, moves), id, prizes)
 
   boards_stay_alike(one, other, moves)
   if entries_after(one, moves).first_where(entry => entry.id == id) is some(own) {
@@ -107,21 +107,21 @@ proof fn same_moves_kept(
   partial: [Standing],
   other_partial: [Standing],
   moves: [Move],
-  awards: Int,
+  prizes: Prizes,
 ) {
   require rank_alike(full, other_full) and rank_alike(partial, other_partial)
-  claim moves_kept(full, partial, moves, awards)
-    == moves_kept(other_full, other_partial, moves, awards)
+  claim moves_kept(full, partial, moves, prizes)
+    == moves_kept(other_full, other_partial, moves, prizes)
 
   if moves.last() is some(move) {
     spec earlier = moves[..moves.size - 1]
-    spec kept = moves_kept(full, partial, earlier, awards)
-    same_moves_kept(full, other_full, partial, other_partial, earlier, awards)
+    spec kept = moves_kept(full, partial, earlier, prizes)
+    same_moves_kept(full, other_full, partial, other_partial, earlier, prizes)
 
     // Whether the move is kept follows from its card's outcome on these four boards.
-    same_outcomes(full, other_full, earlier, move.proposal, awards)
-    same_outcomes(full, other_full, earlier + [move], move.proposal, awards)
-    same_outcomes(partial, other_partial, kept, move.proposal, awards)
-    same_outcomes(partial, other_partial, kept + [move], move.proposal, awards)
+    same_outcomes(full, other_full, earlier, move.proposal, prizes)
+    same_outcomes(full, other_full, earlier + [move], move.proposal, prizes)
+    same_outcomes(partial, other_partial, kept, move.proposal, prizes)
+    same_outcomes(partial, other_partial, kept + [move], move.proposal, prizes)
   }
 }
