@@ -1,7 +1,9 @@
-// The tiers of the combined board. Winners has a place for each award, and so does Reserves. Cards
-// in a dead heat for an award are set apart, whichever places they hold.
+// The tiers of the combined board. Winners has the cards with an award. Reserves has a place for
+// each award, or with a budget goes down to the cut-off. Cards in a dead heat for an award are set
+// apart, whichever places they hold.
 import ./ballot { ProposalId }
-import ./lineup { Lineup, Outcome, Place }
+import ./lineup { Lineup, Outcome, Place, Prizes, outcome_in }
+import ./panel { Awards }
 
 pub table Band | label: Str {
   winners      | "Winners"
@@ -10,55 +12,71 @@ pub table Band | label: Str {
   rest         | "The rest"
 }
 
-// Returns a band's cards.
-pub fn Band.cards(self, lineup: Lineup, awards: Int) -> List<ProposalId> {
-  proved require awards >= 1
-
-  // A card is under Winners just if it has an award, and is still to settle just if it's tied.
-  claim every id: ProposalId {
-    result.has(id) == match lineup.outcome(id, awards) {
-      :wins => self == :winners
-      :tied => self == :tied
-      :loses => any at, entry in lineup.entries {
-        entry.id == id and self == if at < 2 * awards { Band.reserves } else { Band.rest }
+spec fn is_in_band(lineup: Lineup, prizes: Prizes, id: ProposalId, band: Band) -> Bool {
+  match outcome_in(lineup.entries, id, prizes) {
+    :wins => band == :winners
+    :tied => band == :tied
+    :loses => any at, entry in lineup.entries {
+      spec is_reserve = match prizes {
+        :awards(count) => at < 2 * count
+        :budget(budget) => lineup.places(id) is some((first, _)) and budget.reaches(first)
       }
+
+      entry.id == id and band == if is_reserve { Band.reserves } else { Band.rest }
     }
   }
+}
+
+// Returns a band's cards.
+pub fn Band.cards(self, lineup: Lineup, prizes: Prizes) -> List<ProposalId> {
+  // A card is under Winners just if it has an award, and is still to settle just if it's tied.
+  claim every id: ProposalId { result.has(id) == is_in_band(lineup, prizes, id, self) }
 
   // A band has each of its cards once, in the board's order.
   claim result == lineup.entries.map(entry => entry.id).filter(id => result.has(id))
 
-  lineup.entries.map(entry => entry.id).filter(id => band_of_card(lineup, id, awards) == self)
+  outcomes = lineup.outcomes(prizes)
+  cards = lineup.entries.map(entry => entry.id)
+  cards.filter(id => band_of_card(lineup, id, outcomes.of(id), prizes) == self)
 }
 
-fn band_of_card(lineup: Lineup, card: ProposalId, awards: Int) -> Band {
-  if lineup.outcome(card, awards) == :tied { return :tied }
-  at = lineup.entries.find_where(entry => entry.id == card) else panic("it's on the board")
-  band_of_place(at + 1, awards)
+fn band_of_card(lineup: Lineup, card: ProposalId, outcome: Outcome, prizes: Prizes) -> Band {
+  if outcome == :wins { return :winners }
+  if outcome == :tied { return :tied }
+  match prizes {
+    :awards(count) => band_of_place(position_of(lineup, card) + 1, count)
+    :budget(budget) => {
+      (number, _) = lineup.places(card) else panic("it's on the board")
+      if budget.reaches(number) { :reserves } else { :rest }
+    }
+  }
+}
+
+fn position_of(lineup: Lineup, card: ProposalId) -> Int {
+  lineup.entries.find_where(entry => entry.id == card) else panic("it's on the board")
 }
 
 fn band_of_place(place: Int, awards: Int) -> Band {
   if place <= awards { :winners } else if place - awards <= awards { :reserves } else { :rest }
 }
 
-// An empty band is drawn only so that the chair can settle a dead heat by dragging a card there.
-pub fn Band.is_shown(self, lineup: Lineup, awards: Int) -> Bool {
-  proved require awards >= 1
-
-  not @cards(lineup, awards).is_empty()
-    or (self is :winners | :reserves and not Band.tied.cards(lineup, awards).is_empty())
+// An empty band is drawn only so that the chair can drag a card there: to settle a dead heat, or to
+// find one that fits the budget.
+pub fn Band.is_shown(self, lineup: Lineup, prizes: Prizes) -> Bool {
+  not @cards(lineup, prizes).is_empty()
+    or (self == :winners and not lineup.entries.is_empty())
+    or (self == :reserves and not Band.tied.cards(lineup, prizes).is_empty())
 }
 
-fn Band.places(self, lineup: Lineup, awards: Int) -> List<Place> {
-  proved require awards >= 1
+fn Band.places(self, lineup: Lineup, awards: Awards) -> List<Place> {
   claim every place in result {
     place <= lineup.entries.size and band_of_place(place, awards) == self
   }
 
-  claim if @is_shown(lineup, awards) { result.is_empty() == (self == :tied) }
+  claim if @is_shown(lineup, :awards(awards)) { result.is_empty() == (self == :tied) }
 
   places = List.filled_by(lineup.entries.size, at => Place(at + 1))
-  prove if @is_shown(lineup, awards) and self != :tied {
+  prove if @is_shown(lineup, :awards(awards)) and self != :tied {
     any place in places { band_of_place(place, awards) == self }
   } by {
     spec first = match self {
@@ -74,17 +92,71 @@ fn Band.places(self, lineup: Lineup, awards: Int) -> List<Place> {
   places.filter(place => band_of_place(place, awards) == self)
 }
 
-// Suggests a place for a card that's dropped in a band, after `index` other cards. Cards in a dead
-// heat can hold any of the band's places, so each place is tried, to see which comes closest.
+// Suggests a place for a card that's dropped in a band, after `index` other cards.
 pub fn place_of_drop(
   lineup: Lineup,
-  awards: Int,
+  prizes: Prizes,
   card: ProposalId,
   band: Band,
   index: Size,
 ) -> Place? {
-  proved require awards >= 1
-  claim if band.is_shown(lineup, awards) { (result is none) == (band == :tied) }
+  match prizes {
+    :awards(count) => place_among_awards(lineup, count, card, band, index)
+    :budget(_) => nearest_place(lineup, prizes, card, band, index)
+  }
+}
+
+// With a budget, a band's cards can be anywhere on the board, and a card's band depends on its
+// amount. So each place is tried. Of those that are as near to the drop, this takes the shortest
+// move.
+fn nearest_place(
+  lineup: Lineup,
+  prizes: Prizes,
+  card: ProposalId,
+  band: Band,
+  index: Size,
+) -> Place? {
+  claim if result is some(place) {
+    place <= lineup.entries.size and is_in_band(lineup.with_move(card, place), prizes, card, band)
+  }
+
+  // The chair is told that no place would do only if that's so.
+  claim (result is none)
+    == (band == :tied or every place: Place {
+      place > lineup.entries.size
+        or not is_in_band(lineup.with_move(card, place), prizes, card, band)
+    })
+
+  neighbors = band.cards(lineup, prizes).filter(id => id != card)
+  (above, below) = (neighbors.first_items(index).last(), neighbors.get(index))
+  places = List.filled_by(lineup.entries.size, at => Place(at + 1))
+  places.filter(place => band_after_move(lineup, prizes, card, place) == band).min_by(place => {
+    moved = lineup.with_move(card, place)
+    too_high = if above is some(id) { position_of(moved, id) + 1 - place } else { 0 }
+    too_low = if below is some(id) { place - 1 - position_of(moved, id) } else { 0 }
+    (max(0, max(too_high, too_low)), (position_of(lineup, card) + 1 - place).abs())
+  })
+}
+
+fn band_after_move(lineup: Lineup, prizes: Prizes, card: ProposalId, to: Place) -> Band {
+  claim every band: Band {
+    (result == band) == is_in_band(lineup.with_move(card, to), prizes, card, band)
+  }
+
+  moved = lineup.with_move(card, to)
+  band_of_card(moved, card, moved.outcome_under(prizes, card), prizes)
+}
+
+// Cards in a dead heat can hold any of the band's places, so each is tried, to see which comes
+// closest.
+fn place_among_awards(
+  lineup: Lineup,
+  awards: Awards,
+  card: ProposalId,
+  band: Band,
+  index: Size,
+) -> Place? {
+  claim if band.is_shown(lineup, :awards(awards)) { (result is none) == (band == :tied) }
 
   // The place is on the board, and has an award just if the card was dropped in Winners.
   claim if result is some(place) { place <= lineup.entries.size }
@@ -92,7 +164,7 @@ pub fn place_of_drop(
     moved.outcome(card, awards) == if band == :winners { Outcome.wins } else { Outcome.loses }
   }
 
-  neighbors = Set.of(band.cards(lineup, awards))
+  neighbors = Set.of(band.cards(lineup, :awards(awards)))
   is_tied = lineup.outcome(card, awards) == :tied
   band.places(lineup, awards).min_by(place => {
     // The gap that a tied card leaves isn't in any band, and depends on where the card is going.

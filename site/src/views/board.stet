@@ -34,8 +34,8 @@ view Intro() {
 
 view Bands() {
   // The arrow keys reach every list that they're given, so they're given only those that are drawn.
-  live bands = Band.all.filter(band => band.is_shown(session.results.lineup, session.panel.awards))
-  live lists = @bands.map(band => band.cards(session.results.lineup, session.panel.awards))
+  live bands = Band.all.filter(band => band.is_shown(session.results.lineup, session.results.prizes))
+  live lists = @bands.map(band => band.cards(session.results.lineup, session.results.prizes))
   live board = sortable.board(
     @lists,
     id => id,
@@ -58,7 +58,7 @@ view Bands() {
 }
 
 fn ask_about(card: ProposalId, band: Band, index: Size) {
-  place = place_of_drop(session.results.lineup, session.panel.awards, card, band, index) else return
+  place = place_of_drop(session.results.lineup, session.results.prizes, card, band, index) else return
   ask_to_move(card, place)
 }
 
