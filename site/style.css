@@ -141,6 +141,8 @@ ul.cards {
   small { overflow: hidden; color: var(--muted-foreground); font-size: 0.75rem; text-overflow: ellipsis; white-space: nowrap }
 }
 
+.amount { font-size: 0.8rem; font-weight: 600; font-variant-numeric: tabular-nums }
+
 /* Flags */
 
 .circle { --flag: var(--circle) }

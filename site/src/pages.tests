@@ -1,6 +1,6 @@
 // Helpers for the page tests.
 import json
-import test_tabs { BrowserTab, open_tab, wait }
+import test_tabs { BrowserTab, open_tab, role, wait }
 import ./rules/helpers { panel_of }
 import ./rules/panel { Panel }
 
@@ -66,4 +66,11 @@ pub const paper_width = 718
 pub fn put_on_paper(tab: BrowserTab) {
   tab.resize(paper_width, 1000)
   tab.set_printing(true)
+}
+
+// Fills in a field on the Proposals screen, and saves it.
+pub fn enter(tab: BrowserTab, field: Str, text: Str) {
+  tab.click(role(:tab, "Proposals"))
+  tab.type(field, text)
+  tab.press("enter")
 }

@@ -1,7 +1,8 @@
 // The panel that this browser keeps, and what's worked out from it.
 import storage
 import ./rules/ballot { Ballot, Mark, ProposalId }
-import ./rules/lineup { Move }
+import ./rules/lineup { Move, Place }
+import ./rules/money { Amount }
 import ./rules/panel { Awards, JudgeId, Name, Panel, Proposal }
 import ./rules/results { Results }
 import ./rules/sample { sample_panel }
@@ -13,6 +14,7 @@ pub live panel = @saved.value
 pub live is_unreadable = @saved.is_unreadable
 pub live title = if @panel.title.is_blank() { "Untitled panel" } else { @panel.title }
 pub live is_ranking = @panel.stage == :ranking
+pub live has_budget = @panel.budget is not none
 pub live results = Results(@panel)
 pub live close_calls = @results.close_calls()
 
@@ -26,6 +28,10 @@ pub fn set_title(typed: Str) { @saved.change(it => it.set_title(typed)) }
 
 pub fn set_awards(awards: Awards) { @saved.change(it => it.set_awards(awards)) }
 
+pub fn set_budget(budget: Amount?) -> Bool { @saved.change(it => it.set_budget(budget)) }
+
+pub fn set_cutoff(cutoff: Place?) { @saved.change(it => it.set_cutoff(cutoff)) }
+
 // Another copy of this panel, such as a later save, may have given out the next ids, and links and
 // codes still use them. So each addition first skips a random number of ids.
 fn skip_ids() {
@@ -37,6 +43,15 @@ fn skip_ids() {
 pub fn add_proposals(proposals: List<Proposal>) -> List<Proposal> {
   skip_ids()
   @saved.change(it => proposals.filter(proposal => it.add_proposal(proposal) is none))
+}
+
+// A title that's already listed gets only its amount set. Returns false if the discussion has
+// begun.
+pub fn add_requests(requests: List<Proposal>) -> Bool {
+  skip_ids()
+  @saved.change(it => requests.all(request => {
+    it.set_amount(request.title, request.amount) or it.add_proposal(request) is not none
+  }))
 }
 
 pub fn reword_proposal(id: ProposalId, proposal: Proposal) -> Bool {

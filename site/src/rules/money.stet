@@ -6,11 +6,11 @@ pub const max_amount = 999_999_999
 pub type Amount = Int where 1 <= it <= max_amount
 
 pub table AmountProblem | advice: Str {
-  missing               | "It needs an amount."
-  not_a_number          | "Use only digits and commas, after any $, £ or €."
-  fraction              | "It has to be whole, so a point can only come in a final “.00”."
+  missing               | "An amount is needed."
+  not_a_number          | "An amount can have only digits and commas, after any $, £ or €."
+  fraction              | "An amount has to be whole, so a point can only come in a final “.00”."
   misplaced_comma       | "Commas can only mark the thousands, as in 12,500."
-  out_of_range          | "It has to be from 1 to 999,999,999."
+  out_of_range          | "An amount has to be from 1 to 999,999,999."
 }
 
 // Other countries write 1.500 for fifteen hundred, and 12,50 for twelve and a half. Those are
@@ -39,4 +39,8 @@ fn marks_thousands(number: Str) -> Bool {
 pub fn problem_with(typed: Str) -> AmountProblem? {
   _ = read_amount(typed) catch problem { return problem }
   none
+}
+
+pub fn amount_in(typed: Str) -> Amount? {
+  read_amount(typed) catch _ { return none }
 }

@@ -140,7 +140,9 @@ pub fn Panel.skip_ids(edit self, count: Size) {
   @next_id += count
 }
 
-fn is_same_name(one: Str, other: Str) -> Bool { unicode.name_key(one) == unicode.name_key(other) }
+pub fn is_same_name(one: Str, other: Str) -> Bool {
+  unicode.name_key(one) == unicode.name_key(other)
+}
 
 // Returns none if the title is taken, or the discussion has begun.
 pub fn Panel.add_proposal(edit self, proposal: Proposal) -> ProposalId? {
@@ -182,6 +184,34 @@ pub fn Panel.reword_proposal(edit self, id: ProposalId, proposal: Proposal) -> B
   )
   if @stage != :ranking or is_taken or not @proposals.has(id) { return false }
   @proposals[id] = proposal
+  true
+}
+
+// Sets only the amount of the proposal that has this title. Returns false if there's none, or the
+// discussion has begun.
+pub fn Panel.set_amount(edit self, title: Str, amount: Amount?) -> Bool {
+  claim identical(self, Panel { ..old self, proposals: @proposals })
+  claim @proposals.keys() == (old @proposals).keys()
+  claim result
+    == (@stage == :ranking
+      and any _, proposal in old @proposals { is_same_name(proposal.title, title) })
+  claim every id, before in old @proposals {
+    @proposals.get(id)
+      == if result and is_same_name(before.title, title) {
+        Proposal { ..before, amount }
+      } else {
+        before
+      }
+  }
+
+  if @stage != :ranking or not @proposals.any((_, it) => is_same_name(it.title, title)) {
+    return false
+  }
+
+  for _, edit proposal in @proposals {
+    if is_same_name(proposal.title, title) { proposal.amount = amount }
+  }
+
   true
 }
 

@@ -1,7 +1,8 @@
 // Reads proposals from typed lines, or from rows that were copied out of a spreadsheet.
 import csv
 import unicode
-import ./panel { Name, Proposal }
+import ./money { AmountProblem, read_amount }
+import ./panel { Name, Proposal, is_same_name }
 
 // A row's first cell is the title, and any others are its detail. A tab or a bar ends a cell.
 pub fn read_proposals(text: Str) -> List<Proposal> { rows_of(text).filter_map(read_row) }
@@ -15,13 +16,58 @@ fn rows_of(text: Str) -> List<List<Text>> {
   }
 }
 
-fn read_row(row: List<Text>) -> Proposal? {
+// Blank cells are left out.
+fn cells_of(row: [Text]) -> List<Text> {
   var cells = List<Text>()
   for cell in row.join("|").split('|') {
     if not unicode.trim(cell).is_empty() { cells.push(unicode.trim(cell).words().list().join(" ")) }
   }
 
+  cells
+}
+
+fn read_row(row: List<Text>) -> Proposal? { proposal_of(cells_of(row)) }
+
+fn proposal_of(cells: [Text]) -> Proposal? {
   Proposal { title: try Name.of(try cells.first()), detail: cells[1..].join(" · ") }
+}
+
+pub type RowProblem = amount(AmountProblem) | repeated
+pub data Leftover { line: Text, problem: RowProblem }
+
+// With a budget, a row's last cell is its amount. Returns the proposals, and the rows that have to
+// be corrected first.
+pub fn read_requests(text: Str) -> (List<Proposal>, List<Leftover>) {
+  var requests = List<Proposal>(), leftovers = List<Leftover>()
+  for row in rows_of(text) {
+    var cells = cells_of(row)
+    if cells.is_empty() { continue }
+
+    // An amount that was left blank still counts as a cell, or the one before would be read as
+    // money.
+    if row.join("|").cut_last('|').1 is some(last) and unicode.trim(last).is_empty() {
+      cells.push("")
+    }
+
+    line = "{cells.join(" | ").trim()}"
+    request = request_of(cells) catch problem {
+      leftovers.push(Leftover { line, problem: :amount(problem) })
+      continue
+    }
+
+    if requests.any(earlier => is_same_name(earlier.title, request.title)) {
+      leftovers.push(Leftover { line, problem: :repeated })
+    } else {
+      requests.push(request)
+    }
+  }
+
+  (requests, leftovers)
+}
+
+fn request_of(cells: [Text]) -> Proposal {
+  proposal = proposal_of(cells[..cells.size - 1]) else fail AmountProblem.missing
+  Proposal { ..proposal, amount: read_amount(cells[cells.size - 1]) }
 }
 
 pub fn write_proposals(proposals: [Proposal]) -> Text {

@@ -43,3 +43,38 @@ test "quotes in typed lines are kept, even if one is never closed" {
   expect read_proposals("\"Big Bake\tBen\nChoir")
     == [Proposal { title: `"Big Bake`, detail: "Ben" }, Proposal { title: "Choir" }]
 }
+
+test "with a budget, a row's last cell is its amount" {
+  (requests, leftovers) = read_requests("Apiary | $6,000\r\n\nBakery\tBen\t\t2024\t£5000.00\n | \n")
+  expect leftovers.is_empty()
+    and requests == [
+      Proposal { title: "Apiary", amount: 6000 },
+      Proposal { title: "Bakery", detail: "Ben · 2024", amount: 5000 },
+    ]
+}
+
+test "a row without a valid amount is left over, and is refused again if it isn't corrected" {
+  typed = "Choir | 1.500\nDance\tDi\t12,50\nFigs\n500\nElms\t2024\t\nGym | 5 | Gus"
+  (requests, leftovers) = read_requests(typed)
+  expect requests.is_empty()
+    and leftovers == [
+      Leftover { line: "Choir | 1.500", problem: :amount(:fraction) },
+      Leftover { line: "Dance | Di | 12,50", problem: :amount(:misplaced_comma) },
+      Leftover { line: "Figs", problem: :amount(:missing) },
+      Leftover { line: "500", problem: :amount(:missing) },
+      Leftover { line: "Elms | 2024 |", problem: :amount(:missing) },
+      Leftover { line: "Gym | 5 | Gus", problem: :amount(:not_a_number) },
+    ]
+  expect read_requests(leftovers.map(it => it.line).join("\n")).1 == leftovers
+}
+
+test "two rows with one title aren't merged" {
+  (requests, leftovers) = read_requests("Garden | Ana | 100\ngarden | Ben | 200")
+  expect requests == [Proposal { title: "Garden", detail: "Ana", amount: 100 }]
+  expect leftovers == [Leftover { line: "garden | Ben | 200", problem: :repeated }]
+}
+
+test "no row is lost, whatever is pasted" (text: Text) {
+  (requests, leftovers) = read_requests(text)
+  expect requests.size + leftovers.size == read_proposals(text).size
+}

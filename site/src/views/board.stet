@@ -34,7 +34,8 @@ view Intro() {
 
 view Bands() {
   // The arrow keys reach every list that they're given, so they're given only those that are drawn.
-  live bands = Band.all.filter(band => band.is_shown(session.results.lineup, session.results.prizes))
+  live bands =
+    Band.all.filter(band => band.is_shown(session.results.lineup, session.results.prizes))
   live lists = @bands.map(band => band.cards(session.results.lineup, session.results.prizes))
   live board = sortable.board(
     @lists,
@@ -58,7 +59,8 @@ view Bands() {
 }
 
 fn ask_about(card: ProposalId, band: Band, index: Size) {
-  place = place_of_drop(session.results.lineup, session.results.prizes, card, band, index) else return
+  place =
+    place_of_drop(session.results.lineup, session.results.prizes, card, band, index) else return
   ask_to_move(card, place)
 }
 

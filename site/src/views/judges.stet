@@ -6,7 +6,7 @@ import ../screens
 import ../session
 import ./invitations { InviteButton, ReplyForm }
 import ./questions { confirm }
-import ./words { list_text }
+import ./words { list_text, unpriced_text }
 
 pub view Judges() {
   <div class="with-aside">
@@ -135,7 +135,14 @@ view BeginDiscussion() {
       max={max(1, session.panel.judges.size)}
     ></progress>
     <p>"Nobody sees a result until the discussion begins. The ballots are then locked."</p>
-    <button class="primary" disabled={@count == 0} on.click={begin_discussion()}>
+    if session.panel.lacks_amounts() {
+      <div class="alert warning" role="status">{unpriced_text(session.panel)}</div>
+    }
+    <button
+      class="primary"
+      disabled={@count == 0 or session.panel.lacks_amounts()}
+      on.click={begin_discussion()}
+    >
       "Begin the discussion"
     </button>
   </section>
@@ -153,6 +160,8 @@ action begin_discussion() {
     if not await confirm(question, detail: detail, accept: "Begin anyway") { return }
   }
 
+  // It may also set a budget, and this screen then says which amounts are missing.
+  if session.panel.lacks_amounts() { return }
   session.begin_discussion()
   screens.go_to(:board)
 }

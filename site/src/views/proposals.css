@@ -3,3 +3,5 @@ ul { display: grid; grid-template-columns: repeat(auto-fill, minmax(min(16rem, 1
 section > form { max-width: none; gap: 0.5rem }
 form > small { margin: 0 }
 textarea { min-height: 6rem }
+.leftovers { display: grid; gap: 0.2rem; font-size: 0.825rem }
+.proposal .amount { padding-inline-end: 0.3rem }

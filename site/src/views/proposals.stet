@@ -3,10 +3,12 @@ import icons { Icon }
 import storage
 import widgets/dialog
 import ../rules/ballot { ProposalId }
+import ../rules/money { amount_in, problem_with }
 import ../rules/panel { Name, Proposal }
-import ../rules/pasting { read_proposals, write_proposals }
+import ../rules/pasting { Leftover, read_proposals, read_requests, write_proposals }
 import ../screens
 import ../session
+import ./prize_fields { PrizeFields }
 import ./questions { confirm }
 
 pub view Proposals() {
@@ -25,15 +27,7 @@ pub view Proposals() {
     <aside class="box">
       <h3>"The panel"</h3>
       <label>"Name" <input value={session.panel.title} on.input={session.set_title(value)}/></label>
-      <label>
-        "Number of awards"
-        <input
-          type="number"
-          min="1"
-          value={session.panel.awards}
-          on.change={session.set_awards(value)}
-        />
-      </label>
+      <PrizeFields/>
       <button
         class="primary"
         disabled={session.panel.proposals.is_empty()}
@@ -49,9 +43,24 @@ view NewProposals() {
   // A list takes a while to type, so it's kept until it has been added.
   live typed = storage.slot<Text>("new proposals", "", area: :unsent)
   var refused = 0
+  var leftovers = List<Leftover>()
   live found = read_proposals(@typed.value)
 
+  fn forget_refusals() {
+    @refused = 0
+    @leftovers.clear()
+  }
+
+  fn add_with_amounts() {
+    (requests, left) = read_requests(@typed.value)
+    if not session.add_requests(requests) { return }
+    @typed.set(left.map(row => row.line).join("\n"))
+    @leftovers = left
+  }
+
   fn add() {
+    forget_refusals()
+    if session.has_budget { return add_with_amounts() }
     repeats = session.add_proposals(@found)
     @refused = repeats.size
     @typed.set(write_proposals(repeats))
@@ -62,17 +71,21 @@ view NewProposals() {
       "New proposals"
       <textarea
         rows="4"
-        placeholder="Pocket Orchard | Tree Wardens"
+        placeholder="Pocket Orchard | Tree Wardens{if session.has_budget { " | 2,500" } else { "" }}"
         value={@typed.value}
         on.input={
           @typed.set(value)
-          @refused = 0
+          forget_refusals()
         }
       ></textarea>
     </label>
     <small class="muted">
       "Put one on each line, with any detail after a bar. Rows from a spreadsheet can be pasted too."
+      if session.has_budget {
+        " End each with its amount. A title that's already listed gets only its amount set."
+      }
     </small>
+    if session.has_budget and not @leftovers.is_empty() { <Leftovers rows={@leftovers}/> }
     if @refused > 0 {
       <div class="danger" role="alert">
         "Titles have to differ, so {@refused.with_noun("line was", "lines were")} left here."
@@ -91,11 +104,31 @@ view NewProposals() {
   </form>
 }
 
+view Leftovers(rows: List<Leftover>) {
+  <div class="danger leftovers" role="alert">
+    <p>"{rows.size.with_noun("line was", "lines were")} left here."</p>
+    for at, row in rows key at {
+      <p>
+        <b>"“{row.line}”"</b> " "
+        match row.problem {
+          :amount(problem) => "{problem.advice}"
+          :repeated => "An earlier line had the same title. Add it again to replace that amount."
+        }
+      </p>
+    }
+  </div>
+}
+
 view ProposalRow(id: ProposalId, proposal: Proposal) {
   var is_editing = false
 
   <li class="proposal">
     <div class="card-text"><strong>{proposal.title}</strong><small>{proposal.detail}</small></div>
+    if session.has_budget {
+      <span class="amount" class.danger={proposal.amount is none}>
+        {proposal.amount.map(asked => asked.with_commas()) else "No amount"}
+      </span>
+    }
     if session.is_ranking {
       <button
         class="ghost icon"
@@ -137,10 +170,23 @@ action remove(id: ProposalId) {
 view Rewording(id: ProposalId, proposal: Proposal, on.close) {
   var title: Text = proposal.title
   var detail = proposal.detail
+  var typed_amount = proposal.amount.map(asked => asked.with_commas()) else ""
   var is_taken = false
+  live problem = if session.has_budget and not @typed_amount.is_blank() {
+    problem_with(@typed_amount)
+  } else {
+    none
+  }
 
   fn save() {
-    reworded = Proposal { title: Name.of(@title.trim()) else return, detail: @detail.trim() }
+    if @problem is not none { return }
+    var reworded = Proposal {
+      ..proposal,
+      title: Name.of(@title.trim()) else return,
+      detail: @detail.trim(),
+    }
+
+    if session.has_budget { reworded.amount = amount_in(@typed_amount) }
     if session.reword_proposal(id, reworded) { on.close() } else { @is_taken = true }
   }
 
@@ -152,9 +198,15 @@ view Rewording(id: ProposalId, proposal: Proposal, on.close) {
         <p class="danger" role="alert">"Another proposal has that title."</p>
       }
       <label>"Detail" <input value={edit @detail}/></label>
+      if session.has_budget {
+        <label>
+          "Amount" <input inputmode="numeric" autocomplete="off" value={edit @typed_amount}/>
+        </label>
+      }
+      if @problem is some(problem) { <p class="danger" role="alert">{problem.advice}</p> }
       <footer>
         <button type="button" on.click={on.close()}>"Cancel"</button>
-        <button class="primary" disabled={@title.is_blank()}>"Save"</button>
+        <button class="primary" disabled={@title.is_blank() or @problem is not none}>"Save"</button>
       </footer>
     </form>
   </dialog.AlertDialog>

@@ -1,6 +1,7 @@
 import test_tabs { BrowserTab, css, open_tab, role }
-import ../pages { lookalike, open_panel, save_elsewhere, saved_panel }
-import ../rules/helpers { panel_of }
+import ../pages { enter, lookalike, open_panel, press_each, save_elsewhere, saved_panel }
+import ../rules/panel { Panel }
+import ../rules/helpers { agreed_ballots, fund_of, id, panel_of }
 
 with test_tabs
 
@@ -96,19 +97,118 @@ fn interrupt(tab: BrowserTab, interruption: Interruption) -> BrowserTab {
   tab
 }
 
-// The number of awards is saved as the focus leaves it, so it isn't typed last.
+// A number is saved as the focus leaves it, so none is typed last.
 test "no interruption loses anything that the chair has typed on this screen" {
   set_time_limit(3m)
-  typed = [
-    ("Name", "Spring grants"), ("Number of awards", "7"), ("New proposals", "Bakery | Ben\nCho"),
-  ]
+  prizes = if each(false, true) {
+    [("Budget", "7,000"), ("Cut-off", "7")]
+  } else {
+    [("Budget", ""), ("Number of awards", "7")]
+  }
+
+  typed = [("Name", "Spring grants"), prizes[0], prizes[1], ("New proposals", "Bakery | Ben\nCho")]
   var panel = panel_of("a", "a")
   panel.reopen_ballots()
   first = open_panel(panel)
   first.click(role(:tab, "Proposals"))
   expect first.count(css("input, textarea")) == typed.size
-  for (field, text) in typed { first.type(field, text) }
+  for (field, text) in typed {
+    first.focus("Name")
+    first.type(field, text)
+  }
+
   tab = interrupt(first, Interruption.all[each(0..Interruption.all.size)])
   tab.click(role(:tab, "Proposals"))
   for (field, text) in typed { expect tab.value(field) == text }
+}
+
+fn open_proposals(panel: Panel) -> BrowserTab {
+  tab = open_panel(panel)
+  tab.click(role(:tab, "Proposals"))
+  tab
+}
+
+test "a budget holds up the discussion until each proposal has an amount, which can be pasted" {
+  tab = open_proposals(Panel("new"))
+  tab.type("New proposals", "Apiary | Ana | $6,000\nEels")
+  tab.click("Add 2 proposals")
+  expect tab.texts(css(".proposal small")) == ["Ana · $6,000", ""]
+  tab.click("Go to the ballots")
+  tab.type("Judge's name", "Ana")
+  tab.press("enter")
+  tab.click("Rank here as Ana")
+  press_each(tab, "12")
+  tab.click("Hand in")
+  expect not tab.is_disabled("Begin the discussion")
+  judges = copy saved_panel(tab).judges
+
+  enter(tab, "Budget", "10000")
+  expect tab.texts(css(".amount")) == ["No amount", "No amount"]
+  tab.click("Go to the ballots")
+  expect tab.is_disabled("Begin the discussion")
+  expect tab.has_text(css(".alert"), ", and Apiary and Eels have none.")
+
+  tab.click(role(:tab, "Proposals"))
+  apiary = saved_panel(tab).proposals.keys()[0]
+  refused = "Choir | 1.500\nDance | 12,50\nFigs"
+  tab.type("New proposals", "Apiary | $6,000\nBakery | Ben | £5000.00\n{refused}")
+  tab.click("Add 5 proposals")
+  expect tab.value("New proposals") == refused
+  expect tab.texts(css(".leftovers p")) == [
+    "3 lines were left here.",
+    "“Choir | 1.500” An amount has to be whole, so a point can only come in a final “.00”.",
+    "“Dance | 12,50” Commas can only mark the thousands, as in 12,500.",
+    "“Figs” An amount is needed.",
+  ]
+  tab.reload()
+  expect tab.texts(css(".proposal strong")) == ["Apiary", "Eels", "Bakery"]
+  expect tab.texts(css(".proposal small")) == ["Ana · $6,000", "", "Ben"]
+  expect tab.texts(css(".amount")) == ["6,000", "No amount", "5,000"]
+  expect saved_panel(tab).judges == judges and saved_panel(tab).proposals.keys()[0] == apiary
+  tab.click("Go to the ballots")
+  expect tab.is_disabled("Begin the discussion")
+    and tab.has_text(css(".alert"), ", and Eels has none.")
+
+  tab.click(role(:tab, "Proposals"))
+  tab.click("Edit Eels")
+  tab.type("Amount", "0")
+  expect tab.is_disabled("Save") and tab.is_visible("An amount has to be from 1 to 999,999,999.")
+  tab.type("Amount", "€4,000")
+  tab.click("Save")
+  tab.click("Go to the ballots")
+  tab.click("Begin the discussion")
+  expect tab.texts(css(".band-winners strong")) == ["Apiary", "Eels"]
+}
+
+test "a discussion is refused a budget while an amount is missing" {
+  tab = open_panel(panel_of("ab", "a>b"))
+  enter(tab, "Budget", "10,000")
+  expect tab.has_text(role(:alert), ", and Apiary and Bakery have none.")
+  expect tab.value("Budget") == "" and saved_panel(tab) == panel_of("ab", "a>b")
+}
+
+test "the budget and the cut-off can be changed or cleared, but not by a mistake" {
+  tab = open_panel(fund_of(agreed_ballots, budget: none))
+  enter(tab, "Budget", "$5999.00")
+  expect tab.value("Budget") == "5,999" and not tab.is_visible("Number of awards")
+  enter(tab, "Budget", "12,50")
+  expect tab.texts(role(:alert))
+    == ["“12,50” can't be the budget. Commas can only mark the thousands, as in 12,500."]
+  for number in ["3", "0", "-1", "1.5"] { enter(tab, "Cut-off", number) }
+  expect saved_panel(tab) == fund_of(agreed_ballots, budget: 5999, cutoff: 3)
+  enter(tab, "Cut-off", "")
+  enter(tab, "Budget", "")
+  expect saved_panel(tab) == fund_of(agreed_ballots, budget: none)
+    and tab.is_visible("Number of awards")
+}
+
+test "without a budget, an amount isn't shown, and a rewording keeps it" {
+  var panel = fund_of(agreed_ballots, budget: none)
+  panel.reopen_ballots()
+  tab = open_proposals(panel)
+  tab.click("Edit Bakery")
+  expect tab.count(css(".amount")) == 0 and not tab.is_visible("Amount")
+  tab.type("Title", "Brewery")
+  tab.click("Save")
+  expect saved_panel(tab).proposals[id('b')] == Proposal { title: "Brewery", amount: 5000 }
 }

@@ -1,6 +1,7 @@
 // Wording that several screens share.
 import ../rules/ballot { ProposalId }
 import ../rules/lineup { Lineup }
+import ../rules/panel { Panel }
 import ../rules/results { Results }
 import ../rules/tally { Score }
 
@@ -21,6 +22,12 @@ pub fn awards_left_text(results: Results) -> Text {
     }
     :budget(budget) => "{(budget.total - results.awarded()).with_commas()} left"
   }
+}
+
+pub fn unpriced_text(panel: Panel) -> Text {
+  titles = panel.unpriced()
+  verb = if titles.size == 1 { "has" } else { "have" }
+  "With a budget, the discussion needs every amount, and {list_text(titles)} {verb} none."
 }
 
 pub fn moved_text(computed_rank: Int?) -> Text {
