@@ -55,7 +55,7 @@ view LocalBallot(judge: JudgeId, ballot: Ballot) {
   <BallotPaper
     panel_title={session.title}
     judge={session.panel.judges.get(judge)?.name else ""}
-    proposals={session.panel.proposals}
+    proposals={session.panel.ballot_cards()}
     ballot={ballot}
     on.place={session.mark(judge, value.proposal, value.mark)}
     on.hand_in={

@@ -79,6 +79,16 @@ pub fn Panel.set_awards(edit self, awards: Awards) {
   @awards = awards
 }
 
+// Returns the proposals as the judges see them, which is with their amounts only if there's a budget.
+pub fn Panel.ballot_cards(self) -> Map<ProposalId, Proposal> {
+  var cards = @proposals
+  if @budget is none {
+    for _, edit card in cards { card.amount = none }
+  }
+
+  cards
+}
+
 // Names the proposals that have no amount.
 pub fn Panel.unpriced(self) -> List<Name> {
   claim result.is_empty() == every _, proposal in @proposals { proposal.amount is not none }

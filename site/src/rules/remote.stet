@@ -29,7 +29,7 @@ pub fn invitation_code(panel: Panel, judge: JudgeId) -> Text? {
     title: panel.title,
     judge,
     name,
-    proposals: panel.proposals,
+    proposals: panel.ballot_cards(),
   }))
 }
 

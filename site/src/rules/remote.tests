@@ -37,7 +37,8 @@ test "a code is refused by another panel, and once its judge has gone" {
 }
 
 test "each of the sample's judges is sent every proposal, and their whole ballot comes back" {
-  panel = sample_panel()
+  var panel = sample_panel()
+  expect panel.set_budget(60_000)
   for at, judge in panel.judges.keys() {
     (name, ballot) = panel.counted_ballots()[at]
     invitation = read_invitation(invitation_code(panel, judge) else "") else panic("it's whole")
@@ -46,6 +47,14 @@ test "each of the sample's judges is sent every proposal, and their whole ballot
     expect read_reply(panel, reply_code(invitation, ballot))
       == Reply { panel: panel.id, judge, name, ballot }
   }
+}
+
+test "without a budget, an invitation has no amounts" {
+  panel = sample_panel()
+  invitation = read_invitation(invitation_code(panel, panel.judges.keys()[0]) else "")
+  expect panel.budget is none and panel.unpriced().is_empty()
+  expect invitation?.proposals.values()
+    == panel.proposals.values().map(it => Proposal { title: it.title, detail: it.detail })
 }
 
 test "an invitation is the same whatever anyone has ranked" {
@@ -59,5 +68,6 @@ test "a link and a code that have already been sent still read" {
   code = "LWx3M3sicGFuZWwiOiJ0ZXN0IiwianVkZ2UiOjMsIm5hbWUiOiJBbmEiLCJiYWxsb3QiOnsibWFya3MiOltbMSx7InJhbmtlZCI6InN0cm9uZ2VzdCJ9XSxbMiwic2tpcHBlZCJdXX19"
   panel = panel_of("ab", "b")
   expect read_invitation(link)?.proposals == panel.proposals
+  expect invitation_code(panel, JudgeId(3)) == link
   expect read_reply(panel, code).ballot == ballot_of("a/b")
 }

@@ -144,9 +144,14 @@ view Cards(board: sortable.board<Card, ProposalId>, list: Size, label: Str) {
     view row(card) {
       <div class="card-text">
         <strong>{card.proposal.title}</strong><small>{card.proposal.detail}</small>
+        <Asked proposal={card.proposal}/>
       </div>
     }
   </sortable.Column>
+}
+
+view Asked(proposal: Proposal) {
+  if proposal.amount is some(amount) { <p class="amount">{amount.with_commas()}</p> }
 }
 
 // Offers the top card of the pile, which is quicker than dragging thirty of them.
@@ -157,6 +162,7 @@ view Dealer(pile: List<Card>, total: Int, on.deal: Mark) {
     if pile.first() is some(card) {
       <hgroup aria-live="polite">
         <h2>{card.proposal.title}</h2><p>{card.proposal.detail}</p>
+        <Asked proposal={card.proposal}/>
       </hgroup>
       <div class="choices">
         for at, tier in Tier.all key tier {

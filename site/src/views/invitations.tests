@@ -2,7 +2,7 @@ import test_tabs { BrowserTab, css, open_tab, role, wait }
 import ../pages {
   drop_on, lookalike, open_panel, press_each, save_elsewhere, saved_panel, unranked_panel,
 }
-import ../rules/helpers { ballot_of, id }
+import ../rules/helpers { ballot_of, fund_of, id }
 import ../rules/remote { read_invitation, reply_code }
 
 with test_tabs
@@ -196,4 +196,18 @@ test "however far a judge has got, they can be sent a link, which shows and chan
   if progress == :taken_back { panel.take_back(ben) }
   chair = open_panel(panel)
   expect invite(chair, "Ben").is_visible("0 of 3 placed") and saved_panel(chair) == panel
+}
+
+test "a ballot's cards show their amounts just if there's a budget, here and by link" {
+  has_budget = each(false, true)
+  var panel = fund_of("", budget: if has_budget { 10_000 } else { none })
+  _ = panel.add_judge("Ana")
+  chair = open_panel(panel)
+  phone = invite(chair, "Ana")
+  chair.click("Rank here as Ana")
+  for tab in [chair, phone] {
+    expect tab.count(css(".pile strong")) == 4
+    expect tab.texts(css(".dealer .amount, .pile .amount")).join(" ")
+      == if has_budget { "6,000 6,000 5,000 3,000 1,000" } else { "" }
+  }
 }

@@ -7,7 +7,7 @@ import uploads
 import widgets/dialog
 import widgets/menus
 import ../rules/panel { Name, Panel }
-import ../rules/sample { sample_id, sample_panel }
+import ../rules/sample { is_untouched_sample, sample_id, sample_panel }
 import ../screens
 import ../session
 import ./questions { confirm }
@@ -31,7 +31,7 @@ action switch_to(panel: Panel) {
   skip if running
 
   is_empty = session.panel.proposals.is_empty() and session.panel.judges.is_empty()
-  if not is_empty and session.panel != sample_panel() {
+  if not is_empty and not is_untouched_sample(session.panel) {
     detail = "Its ballots and moves will be lost, unless you've saved it to a file."
     if not await confirm(
       "Replace this panel?",

@@ -118,3 +118,16 @@ test "a saved panel that's damaged isn't passed over in silence" {
   tab.reload()
   expect tab.has_text(css(".alert"), "couldn't be read")
 }
+
+test "the sample is replaced unasked, even if it was saved before it had amounts" {
+  var saved = json.encode(sample_panel())
+  for _, proposal in sample_panel().proposals {
+    saved = saved.replace(`,"amount":` + "{proposal.amount else 0}}", "}")
+  }
+
+  earlier = json.try_decode<Panel>(saved) else panic("it's a panel")
+  expect earlier.unpriced().size == 30
+  tab = open_panel(earlier)
+  tab.click("Start your own")
+  expect saved_panel(tab).proposals.is_empty()
+}
