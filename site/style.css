@@ -44,6 +44,7 @@ main { padding-block: 1.25rem 4rem }
 .intro { display: flex; flex-wrap: wrap; align-items: center; gap: 0.5rem }
 .intro hgroup { display: grid; flex: 1 1 20rem; gap: 0.1rem; min-width: 0; overflow-wrap: anywhere }
 .intro h2 { font-size: 1.5rem }
+.intro .spending { margin-top: 0.2rem; color: var(--primary-text); font-size: 1rem; font-weight: 600 }
 
 .with-aside { display: grid; grid-template-columns: minmax(0, 1fr) 23rem; align-items: start; gap: 1rem }
 
@@ -142,6 +143,7 @@ ul.cards {
 }
 
 .amount { font-size: 0.8rem; font-weight: 600; font-variant-numeric: tabular-nums }
+.passed-over { color: var(--divided); font-size: 0.75rem; line-height: 1.25 }
 
 /* Flags */
 

@@ -1,6 +1,6 @@
 // Helpers for the page tests.
 import json
-import test_tabs { BrowserTab, open_tab, role, wait }
+import test_tabs { BrowserTab, css, open_tab, role, wait }
 import ./rules/helpers { panel_of }
 import ./rules/panel { Panel }
 
@@ -73,4 +73,12 @@ pub fn enter(tab: BrowserTab, field: Str, text: Str) {
   tab.click(role(:tab, "Proposals"))
   tab.type(field, text)
   tab.press("enter")
+}
+
+// Gives each band's heading, and then its cards by name.
+pub fn bands(tab: BrowserTab) -> List<Text> {
+  List.filled_by(tab.count(css(".tier")), at => {
+    band = ".tier:nth-of-type({at + 1})"
+    (tab.texts(css("{band} h3")) + tab.texts(css("{band} strong")).sorted()).join(" | ")
+  })
 }

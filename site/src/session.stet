@@ -22,6 +22,11 @@ pub fn title_of(id: ProposalId) -> Text { @panel.proposals.get(id)?.title else "
 
 pub fn detail_of(id: ProposalId) -> Text { @panel.proposals.get(id)?.detail else "" }
 
+// Without a budget, no amount is shown.
+pub fn asked_by(id: ProposalId) -> Amount? {
+  if @has_budget { @panel.proposals.get(id)?.amount } else { none }
+}
+
 pub fn open(other: Panel) { @saved.set(other) }
 
 pub fn set_title(typed: Str) { @saved.change(it => it.set_title(typed)) }

@@ -79,7 +79,8 @@ pub fn Panel.set_awards(edit self, awards: Awards) {
   @awards = awards
 }
 
-// Returns the proposals as the judges see them, which is with their amounts only if there's a budget.
+// Returns the proposals as the judges see them, which is with their amounts only if there's a
+// budget.
 pub fn Panel.ballot_cards(self) -> Map<ProposalId, Proposal> {
   var cards = @proposals
   if @budget is none {

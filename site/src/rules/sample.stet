@@ -7,8 +7,8 @@ pub const sample_id = "sample"
 
 const judges: List<Name> = ["Amara", "Bruno", "Chen", "Dalia", "Emeka", "Freya", "Gita"]
 
-// Each row has a title, an applicant, an amount and a mark from each judge. Tier 1 is the strongest, and a
-// dash is a skip.
+// Each row has a title, an applicant, an amount and a mark from each judge. Tier 1 is the
+// strongest, and a dash is a skip.
 const rows: List<(Name, Text, Amount, Text)> = [
   ("Harbor Webcam", "Sailing Club", 1800, "45453-3"),
   ("After-School Kitchen", "Mill Lane School", 9500, "1212111"),

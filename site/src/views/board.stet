@@ -1,12 +1,13 @@
 // The combined board, which the committee looks at together.
 import extra/sortable
+import widgets/toasts
 import ../rules/ballot { ProposalId }
 import ../rules/bands { Band, place_of_drop }
 import ../session
 import ./agenda { Circles, CloseCalls, Moves }
 import ./move_dialog { ask_to_move }
 import ./result_card { ResultCard }
-import ./words { awards_left_text }
+import ./words { awards_left_text, spending_text }
 
 pub view Board() {
   <div class="with-aside">
@@ -28,6 +29,7 @@ view Intro() {
       <p>
         "A card's bars are the judges' tiers, from strongest to weakest. Open a card to see its results."
       </p>
+      if spending_text(session.results) is some(spending) { <p class="spending">{spending}</p> }
     </hgroup>
   </header>
 }
@@ -59,9 +61,12 @@ view Bands() {
 }
 
 fn ask_about(card: ProposalId, band: Band, index: Size) {
-  place =
-    place_of_drop(session.results.lineup, session.results.prizes, card, band, index) else return
-  ask_to_move(card, place)
+  if place_of_drop(session.results.lineup, session.results.prizes, card, band, index)
+      is some(place) {
+    ask_to_move(card, place)
+  } else if band != :tied {
+    toasts.show("No place would put {session.title_of(card)} in {band.label}.")
+  }
 }
 
 view Unranked() {

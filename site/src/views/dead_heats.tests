@@ -1,7 +1,7 @@
 // In each of these, Ana ties Apiary and Bakery above Choir.
 import json
 import test_tabs { BrowserTab, css, role }
-import ../pages { drop_on, open_panel, pick_up, saved_panel }
+import ../pages { bands, drop_on, open_panel, pick_up, saved_panel }
 import ../rules/helpers { entered_as, ids, panel_of, with_moves }
 import ../rules/panel { Panel }
 
@@ -20,14 +20,6 @@ fn open_each_way(panel: Panel) -> BrowserTab {
 }
 
 fn titles(tab: BrowserTab, within: Str) -> Text { tab.texts(css("{within} strong")).join(" ") }
-
-// Gives each band's heading, and then its cards by name.
-fn bands(tab: BrowserTab) -> List<Text> {
-  List.filled_by(tab.count(css(".tier")), at => {
-    band = ".tier:nth-of-type({at + 1})"
-    (tab.texts(css("{band} h3")) + tab.texts(css("{band} strong")).sorted()).join(" | ")
-  })
-}
 
 test "settling a dead heat doesn't cost the card between the two its award" {
   set_time_limit(3m)

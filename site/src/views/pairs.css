@@ -18,6 +18,7 @@
 b { display: inline-block; width: 1.6rem }
 .heading { color: var(--muted-foreground); font-size: 0.65rem }
 .last-winner { margin-bottom: 2px; padding-bottom: 3px; border-bottom: 2px solid var(--foreground) }
+.winner > :first-child { background: color-mix(in srgb, var(--primary) 12%, var(--surface)); color: var(--primary-text); font-weight: 600 }
 
 .cell { background: var(--muted); cursor: default }
 .cell:hover { outline: 2px solid var(--foreground) }

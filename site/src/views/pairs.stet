@@ -9,7 +9,8 @@ pub view Pairs() {
   live order = session.results.lineup.entries.map(entry => entry.id)
 
   // A line through a dead heat would show whichever card is listed first as a winner.
-  live is_settled = @order.all(id => session.results.outcome(id) != :tied)
+  // With a budget there's no line at all, since a winner can be below a card that's passed over.
+  live has_line = not session.has_budget and @order.all(id => session.results.outcome(id) != :tied)
 
   <div class="with-aside">
     <div class="box heat-map">
@@ -18,9 +19,16 @@ pub view Pairs() {
         for id in @order { <span>{place_text(session.results.lineup, id)}</span> }
       </div>
       for at, id in @order key id {
-        <div class="heat-row" class.last-winner={@is_settled and at + 1 == session.panel.awards}>
+        is_marked = session.has_budget and session.results.outcome(id) == :wins
+        <div
+          class="heat-row"
+          class.winner={is_marked}
+          class.last-winner={@has_line and at + 1 == session.panel.awards}
+        >
           <button class="plain" on.click={show_details(id)}>
-            <b>{place_text(session.results.lineup, id)}</b> " {session.title_of(id)}"
+            <b>{place_text(session.results.lineup, id)}</b>
+            if is_marked { " " <span role="img" aria-label="Wins">"✓"</span> }
+            " {session.title_of(id)}"
           </button>
           for rival in @order {
             if rival == id { <span class="own"></span> } else { <Cell id={id} rival={rival}/> }
@@ -69,6 +77,7 @@ view Key() {
     <p>
       "Look for orange above the diagonal. That's a card sitting above one that beats it, because of a circle or a move by the chair."
     </p>
+    if session.has_budget { <p>"The winners' rows have a ✓."</p> }
   </section>
 }
 

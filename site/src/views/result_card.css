@@ -13,6 +13,8 @@
   font-variant-numeric: lining-nums;
 }
 
+.passed-over { grid-column: 1 / -1 }
+
 .card-foot { display: flex; grid-column: 1 / -1; align-items: end; gap: 0.2rem }
 .card-foot button { flex: none; width: auto }
 

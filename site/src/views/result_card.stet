@@ -3,7 +3,7 @@ import ../rules/ballot { ProposalId, Tier }
 import ../rules/results { Spread }
 import ../session
 import ./details { show_details }
-import ./words { moved_text, place_text, split_text }
+import ./words { moved_text, passed_over_text, place_text, split_text }
 
 pub view ResultCard(id: ProposalId) {
   live spread = session.results.spread(id)
@@ -14,7 +14,11 @@ pub view ResultCard(id: ProposalId) {
     <div class="card-text">
       <strong>{session.title_of(id)}</strong>
       <small>{session.detail_of(id)}</small>
+      if session.asked_by(id) is some(asked) { <p class="amount">{asked.with_commas()}</p> }
     </div>
+    if passed_over_text(session.results.share(id)) is some(text) {
+      <p class="passed-over">{text}</p>
+    }
     <div class="card-foot">
       <button
         class="plain"

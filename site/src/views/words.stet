@@ -1,5 +1,6 @@
 // Wording that several screens share.
 import ../rules/ballot { ProposalId }
+import ../rules/budget { Share }
 import ../rules/lineup { Lineup }
 import ../rules/panel { Panel }
 import ../rules/results { Results }
@@ -22,6 +23,18 @@ pub fn awards_left_text(results: Results) -> Text {
     }
     :budget(budget) => "{(budget.total - results.awarded()).with_commas()} left"
   }
+}
+
+pub fn spending_text(results: Results) -> Text? {
+  :budget(budget) = results.prizes else return none
+  awarded = "{results.awarded().with_commas()} of {budget.total.with_commas()} awarded"
+  cutoff = if budget.cutoff is some(place) { " The cut-off is place {place}." } else { "" }
+  "{awarded}, with {awards_left_text(results)}.{cutoff}"
+}
+
+pub fn passed_over_text(share: Share) -> Text? {
+  :passed_over(left) = share else return none
+  "Passed over with {left.with_commas()} left"
 }
 
 pub fn unpriced_text(panel: Panel) -> Text {

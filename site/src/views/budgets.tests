@@ -1,0 +1,132 @@
+// In each of these, Apiary asks for 6,000, Bakery 5,000, Choir 3,000 and Dance 1,000.
+import json
+import test_tabs { BrowserTab, css, role }
+import ../pages { bands, drop_on, enter, open_panel, pick_up, saved_panel }
+import ../rules/helpers { agreed_ballots, divided_ballots, entered_as, fund_of, ids, level_ballots }
+import ../rules/panel { Panel }
+
+with test_tabs
+
+// Tries the panel from the browser's storage, and then from a file, entered in the opposite order.
+fn open_each_way(panel: Panel) -> BrowserTab {
+  if each("storage", "file") == "storage" { return open_panel(panel) }
+  tab = open_panel(Panel("blank"))
+  tab.add_file("panel.json", "application/json", json.encode(entered_as(panel, ids("dcba"))).bytes)
+  tab.click("Panel menu")
+  tab.click("Open a file…")
+  tab.type(css("input[type=file]"), "panel.json")
+  tab
+}
+
+fn spending(tab: BrowserTab) -> Text { tab.texts(css(".spending")).join("") }
+
+fn warning(tab: BrowserTab) -> List<Text> { tab.texts(css(".consequences p")) }
+
+// Returns the warning that the chair was given.
+fn move(tab: BrowserTab, title: Str, place: Int) -> List<Text> {
+  tab.click("Details of {title}")
+  tab.click("Move…")
+  tab.type("New place", "{place}")
+  warned = warning(tab)
+  tab.type("Reason", "Agreed")
+  tab.click("Move it")
+  warned
+}
+
+test "a card that doesn't fit is passed over, and lower cards win" {
+  set_time_limit(3m)
+  tab = open_each_way(fund_of(agreed_ballots))
+  expect bands(tab) == ["Winners | Apiary | Choir | Dance", "Reserves | Bakery"]
+  expect spending(tab) == "10,000 of 10,000 awarded, with 0 left."
+  expect tab.texts(css(".amount")) == ["6,000", "3,000", "1,000", "5,000"]
+  expect tab.texts(css(".band-reserves .passed-over")) == ["Passed over with 4,000 left"]
+  tab.click(role(:tab, "Pairs"))
+  expect tab.texts(css(".heat-row button")) == ["1 ✓ Apiary", "2 Bakery", "3 ✓ Choir", "4 ✓ Dance"]
+  expect tab.count(css(".heat-row.winner")) == 3 and tab.count(css(".last-winner")) == 0
+
+  enter(tab, "Budget", "")
+  expect tab.value("Number of awards") == "2"
+  tab.click(role(:tab, "Board"))
+  expect bands(tab) == ["Winners | Apiary | Bakery", "Reserves | Choir | Dance"]
+  expect tab.count(css(".spending, .amount, .passed-over")) == 0
+}
+
+test "a drop suggests a place that fits the budget, or says that there's none" {
+  set_time_limit(3m)
+  tab = open_each_way(fund_of(agreed_ballots))
+  for index in 0..=3 {
+    pick_up(tab, "Bakery", ["up"] + List.filled(index, "right"))
+    expect tab.is_visible("Bakery is {index + 1} of 4 in Winners.")
+    tab.press("space")
+    expect tab.value("New place") == "1"
+    expect warning(tab) == ["Bakery would win an award.", "Apiary would miss out."]
+    tab.press("escape")
+  }
+
+  drop_on(tab, css(".result-card strong", text: "Dance"), css(".band-reserves .cards"))
+  expect tab.is_visible("No place would put Dance in Reserves.") and tab.count(css("dialog")) == 0
+  expect bands(tab) == ["Winners | Apiary | Choir | Dance", "Reserves | Bakery"]
+}
+
+test "the card that beats every rival stays first, though it can't be funded" {
+  set_time_limit(3m)
+  tab = open_each_way(fund_of(agreed_ballots, budget: 5999))
+  expect tab.texts(css("h2")) == ["Apiary beats every rival head to head"]
+  expect bands(tab) == ["Winners | Bakery", "Reserves | Apiary | Choir | Dance"]
+  expect tab.texts(css(".place")) == ["2", "1", "3", "4"]
+  expect tab.texts(css(".passed-over"))
+    == ["Passed over with 5,999 left", "Passed over with 999 left", "Passed over with 999 left"]
+  expect spending(tab) == "5,000 of 5,999 awarded, with 999 left."
+  pick_up(tab, "Apiary", ["up", "space"])
+  expect tab.is_visible("No place would put Apiary in Winners.") and tab.count(css("dialog")) == 0
+}
+
+const unsettled: List<Text> = [
+  "Winners",
+  "Still to settle 10,000 left | Apiary | Bakery",
+  "Reserves | Choir | Dance",
+]
+
+test "nothing below a dead heat wins or is passed over, even when it's moved into the middle" {
+  set_time_limit(3m)
+  tab = open_each_way(fund_of(level_ballots))
+  expect bands(tab) == unsettled and tab.count(css(".passed-over")) == 0
+  expect spending(tab) == "0 of 10,000 awarded, with 10,000 left."
+  pick_up(tab, "Choir", ["up", "space"])
+  expect tab.count(css("dialog, .toast")) == 0 and saved_panel(tab).moves.is_empty()
+  expect move(tab, "Choir", 2) == ["The winners would stay the same."]
+  expect bands(tab) == unsettled and tab.count(css(".passed-over")) == 0
+}
+
+test "settling a dead heat gives the lower cards their turn" {
+  set_time_limit(3m)
+  tab = open_each_way(fund_of(level_ballots))
+  expect move(tab, "Bakery", 1) == [
+    "Bakery would win an award.",
+    "Apiary would miss out.",
+    "Choir would win an award.",
+    "Dance would win an award.",
+  ]
+  expect bands(tab) == ["Winners | Bakery | Choir | Dance", "Reserves | Apiary"]
+  expect spending(tab) == "9,000 of 10,000 awarded, with 1,000 left."
+  expect tab.texts(css(".passed-over")) == ["Passed over with 5,000 left"]
+}
+
+test "level cards aren't in a dead heat if both fit, or if only one can" {
+  set_time_limit(3m)
+  tab = open_each_way(fund_of(level_ballots, budget: 12_000))
+  expect bands(tab) == ["Winners | Apiary | Bakery | Dance", "Reserves | Choir"]
+  enter(tab, "Budget", "5,500")
+  tab.click(role(:tab, "Board"))
+  expect bands(tab) == ["Winners | Bakery", "Reserves | Apiary | Choir | Dance"]
+  expect tab.texts(css(".passed-over"))[0] == "Passed over with 5,500 left"
+  expect spending(tab) == "5,000 of 5,500 awarded, with 500 left."
+}
+
+test "a close call is one with money at stake" {
+  tab = open_panel(fund_of(divided_ballots))
+  expect tab.texts(css(".duel span")) == ["Apiary", "2–1", "Bakery"]
+  enter(tab, "Budget", "11,000")
+  tab.click(role(:tab, "Board"))
+  expect tab.count(css(".duel")) == 0
+}
