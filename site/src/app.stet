@@ -15,6 +15,7 @@ import ./views/details { DetailsSheet }
 import ./views/final_list { FinalList }
 import ./views/judges { Judges, Sealed }
 import ./views/move_dialog { MoveDialog }
+import ./views/offer_dialog { OfferDialog }
 import ./views/pairs { Pairs }
 import ./views/panel_menu { PanelMenu, SampleBanner }
 import ./views/proposals { Proposals }
@@ -23,11 +24,13 @@ import ./views/remote_ballot { RemoteBallot, link_prefix }
 
 const config = site.Config { base: "./" }
 
-// No control deletes a ballot, a proposal or a move, or reveals a handed-in ballot, without a yes.
-// Replacing the panel and reopening the ballots don't always ask, and are only tested.
+// No control deletes a ballot, a proposal, a move or an offer, or reveals a handed-in ballot,
+// without a yes. Replacing the panel and reopening the ballots don't always ask, and are only
+// tested.
 claim before session.remove_judge(_) { confirm returned true and dialog.confirm returned true }
 claim before session.remove_proposal(_) { confirm returned true and dialog.confirm returned true }
 claim before session.withdraw_move(_, _) { confirm returned true and dialog.confirm returned true }
+claim before session.withdraw_offer(_, _) { confirm returned true and dialog.confirm returned true }
 claim before session.replace_ballot(_, _) { confirm returned true and dialog.confirm returned true }
 claim before session.take_back(_) { confirm returned true and dialog.confirm returned true }
 
@@ -35,6 +38,7 @@ claim before session.take_back(_) { confirm returned true and dialog.confirm ret
 claim never uses Panel.remove_judge except [session.remove_judge]
 claim never uses Panel.remove_proposal except [session.remove_proposal]
 claim never uses Panel.withdraw_move except [session.withdraw_move]
+claim never uses Panel.withdraw_offer except [session.withdraw_offer]
 claim never uses Panel.hand_in except [session.replace_ballot, Panel.add_ballot, sample_panel]
 claim never uses Panel.take_back except [session.take_back]
 
@@ -84,6 +88,7 @@ view Meeting() {
   <main><SampleBanner/><tabs.Panel id="screens"><CurrentScreen/></tabs.Panel></main>
   <DetailsSheet/>
   <MoveDialog/>
+  <OfferDialog/>
 }
 
 view CurrentScreen() {

@@ -3,7 +3,7 @@ import storage
 import ./rules/ballot { Ballot, Mark, ProposalId }
 import ./rules/lineup { Move, Place }
 import ./rules/money { Amount }
-import ./rules/panel { Awards, JudgeId, Name, Panel, Proposal }
+import ./rules/panel { Awards, JudgeId, Name, Offer, Panel, Proposal }
 import ./rules/results { Results }
 import ./rules/sample { sample_panel }
 
@@ -95,3 +95,11 @@ pub fn reopen_ballots() { @saved.change(it => it.reopen_ballots()) }
 pub fn add_move(move: Move) { @saved.change(it => it.add_move(move)) }
 
 pub fn withdraw_move(at: Size, move: Move) { @saved.change(it => it.withdraw_move(at, move)) }
+
+pub fn make_offer(id: ProposalId, offer: Offer) -> Bool {
+  @saved.change(it => it.make_offer(id, offer))
+}
+
+pub fn withdraw_offer(id: ProposalId, offer: Offer) {
+  @saved.change(it => it.withdraw_offer(id, offer))
+}

@@ -32,6 +32,17 @@ pub fn Budget.reaches(self, place: Int) -> Bool {
   place <= (@cutoff else return true)
 }
 
+pub fn Budget.with_amount(self, id: ProposalId, amount: Amount) -> Budget {
+  claim result.total == @total and result.cutoff == @cutoff
+  claim every card: ProposalId {
+    result.amounts.get(card) == if card == id { some(amount) } else { @amounts.get(card) }
+  }
+
+  var changed = copy self
+  changed.amounts[id] = amount
+  changed
+}
+
 // A card that asks for more than is left is passed over, and so takes none of it.
 spec fn wanted_by(budget: Budget, id: ProposalId, left: Int) -> Int {
   if budget.amounts.get(id) is some(amount) and amount <= left { Int(amount) } else { 0 }

@@ -1,6 +1,7 @@
 // The order that the committee settles on: the computed ranking, and then the chair's moves.
 import ./ballot { Ballot, ProposalId }
 import ./budget { Budget, Seat, Share, share_of, share_out }
+import ./money { Amount }
 import ./panel { Awards }
 import ./ranking { Standing, has_place, honors_wins, is_alone_in_first, is_numbered, rank }
 import ./tally { margin }
@@ -364,6 +365,24 @@ pub fn Lineup.changes_if_moved(
   }
 
   @with_move(proposal, to).changes_since(@outcomes(prizes), prizes)
+}
+
+// Lists the proposals whose outcome an offer would change, each with its new one.
+pub fn Lineup.changes_if_offered(
+  self,
+  proposal: ProposalId,
+  amount: Amount,
+  budget: Budget,
+) -> List<(ProposalId, Outcome)> {
+  claim every id: ProposalId {
+    every outcome: Outcome {
+      result.has((id, outcome))
+        == (outcome == share_in(@entries, id, budget.with_amount(proposal, amount)).outcome()
+          and outcome != share_in(@entries, id, budget).outcome())
+    }
+  }
+
+  @changes_since(@outcomes(:budget(budget)), :budget(budget.with_amount(proposal, amount)))
 }
 
 // None of these moves changes any card's outcome from what it was just before.

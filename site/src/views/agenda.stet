@@ -1,6 +1,8 @@
 // What the committee should talk about, shown beside the combined board.
 import icons { Icon }
+import ../rules/ballot { ProposalId }
 import ../rules/lineup { Move }
+import ../rules/panel { Offer }
 import ../rules/results { CloseCall }
 import ../session
 import ./circle_figure { CircleFigure }
@@ -44,6 +46,47 @@ action withdraw(at: Size, move: Move) {
     accept: "Withdraw it",
   ) {
     session.withdraw_move(at, move)
+  }
+}
+
+// Offers outlast a budget that's cleared, so they stay in sight.
+pub view Offers() {
+  if not session.has_budget and session.panel.offers.is_empty() { return }
+  <section class="box chair" aria-label="The chair's offers" tabindex="-1">
+    <h3><Icon name={icons.coins}/>"The chair's offers"</h3>
+    if not session.has_budget {
+      <p>"These do nothing without a budget."</p>
+    } else if session.panel.offers.is_empty() {
+      <p>"None so far. Open a card to offer it less than it asked."</p>
+    }
+    for id, offer in session.panel.offers {
+      <div class="offer">
+        <div>
+          <p><b>{session.title_of(id)}</b> " is offered {offer.amount.with_commas()}"</p>
+          <p class="muted">{offer.reason}</p>
+        </div>
+        <button
+          class="ghost small"
+          aria-label="Withdraw the offer to {session.title_of(id)}"
+          on.click={withdraw_offer(id, offer)}
+        >
+          "Withdraw"
+        </button>
+      </div>
+    }
+  </section>
+}
+
+action withdraw_offer(id: ProposalId, offer: Offer) {
+  skip if running
+
+  question = "Withdraw the offer to {session.title_of(id)}?"
+  if await confirm(
+    question,
+    detail: "Its reason is taken off the record too.",
+    accept: "Withdraw it",
+  ) {
+    session.withdraw_offer(id, offer)
   }
 }
 

@@ -4,7 +4,7 @@ import widgets/toasts
 import ../rules/ballot { ProposalId }
 import ../rules/bands { Band, place_of_drop }
 import ../session
-import ./agenda { Circles, CloseCalls, Moves }
+import ./agenda { Circles, CloseCalls, Moves, Offers }
 import ./move_dialog { ask_to_move }
 import ./result_card { ResultCard }
 import ./words { awards_left_text, spending_text }
@@ -12,7 +12,7 @@ import ./words { awards_left_text, spending_text }
 pub view Board() {
   <div class="with-aside">
     <div class="tiers"><Intro/><Bands/><Unranked/></div>
-    <aside class="stack"><Moves/><Circles/><CloseCalls/></aside>
+    <aside class="stack"><Moves/><Offers/><Circles/><CloseCalls/></aside>
   </div>
 }
 

@@ -33,6 +33,12 @@ fn move(tab: BrowserTab, title: Str, place: Int) -> List<Text> {
   warned
 }
 
+fn begin_offer(tab: BrowserTab, title: Str, amount: Str) {
+  tab.click("Details of {title}")
+  tab.click("Offer less…")
+  tab.type("Amount offered", amount)
+}
+
 test "a card that doesn't fit is passed over, and lower cards win" {
   set_time_limit(3m)
   tab = open_each_way(fund_of(agreed_ballots))
@@ -79,6 +85,47 @@ test "the card that beats every rival stays first, though it can't be funded" {
   expect spending(tab) == "5,000 of 5,999 awarded, with 999 left."
   pick_up(tab, "Apiary", ["up", "space"])
   expect tab.is_visible("No place would put Apiary in Winners.") and tab.count(css("dialog")) == 0
+}
+
+test "an offer stands in for its card's amount, until a new one replaces it" {
+  set_time_limit(3m)
+  tab = open_each_way(fund_of(agreed_ballots))
+  begin_offer(tab, "Bakery", "4,000")
+  expect warning(tab)
+    == ["Bakery would win an award.", "Choir would miss out.", "Dance would miss out."]
+  tab.type("Reason", "Ovens only")
+  tab.click("Offer it")
+  tab.reload()
+  expect bands(tab) == ["Winners | Apiary | Bakery", "Reserves | Choir | Dance"]
+  expect spending(tab) == "10,000 of 10,000 awarded, with 0 left."
+  expect tab.texts(css(".band-winners .amount")) == ["6,000", "Offered 4,000 of 5,000"]
+  expect tab.texts(css(".offer p")) == ["Bakery is offered 4,000", "Ovens only"]
+
+  begin_offer(tab, "Bakery", "4,001")
+  expect warning(tab)
+    == ["Bakery would miss out.", "Choir would win an award.", "Dance would win an award."]
+  tab.type("Reason", "And a tray")
+  tab.click("Offer it")
+  expect bands(tab) == ["Winners | Apiary | Choir | Dance", "Reserves | Bakery"]
+  expect tab.texts(css(".offer p")) == ["Bakery is offered 4,001", "And a tray"]
+}
+
+test "an offer is refused unless it's less than was asked, and has a reason" {
+  set_time_limit(3m)
+  tab = open_panel(fund_of(agreed_ballots))
+  begin_offer(tab, "Bakery", "")
+  for (amount, reason, why) in [
+    ("0", "Ovens only", "An amount has to be from 1 to 999,999,999."),
+    ("5,000", "Ovens only", "An offer has to be less than was asked."),
+    ("4,000", " ", ""),
+  ] {
+    tab.type("Amount offered", amount)
+    tab.type("Reason", reason)
+    tab.press("enter")
+    expect tab.is_disabled("Offer it") and tab.texts(css("dialog .danger")).join("") == why
+  }
+
+  expect saved_panel(tab) == fund_of(agreed_ballots)
 }
 
 const unsettled: List<Text> = [

@@ -4,11 +4,13 @@ import icons { Icon }
 import extra/data_table
 import widgets/dialog
 import ../rules/ballot { ProposalId, Tier }
+import ../rules/money { Amount }
 import ../rules/results { Spread }
 import ../rules/tally { Score }
 import ../session
 import ./move_dialog { ask_to_move }
-import ./words { place_text, score_text, split_text }
+import ./offer_dialog { ask_to_offer }
+import ./words { passed_over_text, place_text, score_text, split_text }
 
 var shown: ProposalId? = none
 
@@ -38,6 +40,11 @@ fn start_move(id: ProposalId) {
   ask_to_move(id, session.results.lineup.places(id)?.0 else 1)
 }
 
+fn start_offer(id: ProposalId) {
+  @shown = none
+  ask_to_offer(id)
+}
+
 view Details(id: ProposalId) {
   <div class="stack">
     <header>
@@ -57,10 +64,29 @@ view Details(id: ProposalId) {
         <Icon name={icons.x}/>
       </button>
     </header>
+    if session.asked_by(id) is some(asked) { <Money id={id} asked={asked}/> }
     <h3>"Where the judges put it"</h3>
     <SpreadDots spread={session.results.spread(id)}/>
     <h3>"Head to head"</h3>
     <Rivals scores={session.results.scores_of(id)}/>
+  </div>
+}
+
+view Money(id: ProposalId, asked: Amount) {
+  <div class="money">
+    <div>
+      <p>
+        "It asked for {asked.with_commas()}"
+        if session.panel.offers.get(id) is some(offer) {
+          ", and is offered {offer.amount.with_commas()}"
+        }
+        "."
+      </p>
+      if passed_over_text(session.results.share(id)) is some(text) {
+        <p class="passed-over">{text}</p>
+      }
+    </div>
+    <button on.click={start_offer(id)}><Icon name={icons.coins}/>"Offer less…"</button>
   </div>
 }
 

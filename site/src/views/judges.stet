@@ -183,11 +183,15 @@ view ReopenBallots() {
 action reopen_ballots() {
   skip if running
 
-  // Another tab may add a move while the question is up.
-  var counted = 0
-  while session.panel.moves.size > counted {
-    counted = session.panel.moves.size
-    detail = "The chair's {counted.with_noun("move", "moves")} will be withdrawn, since the ranking may change."
+  // Another tab may add a move or an offer while the question is up.
+  var moves = 0, offers = 0
+  while session.panel.moves.size > moves or session.panel.offers.size > offers {
+    moves = session.panel.moves.size
+    offers = session.panel.offers.size
+    var lost = List<Text>()
+    if moves > 0 { lost.push(moves.with_noun("move", "moves")) }
+    if offers > 0 { lost.push(offers.with_noun("offer", "offers")) }
+    detail = "The chair's {list_text(lost)} will be withdrawn, since the ranking may change."
     if not await confirm(
       "Reopen the ballots?",
       detail: detail,

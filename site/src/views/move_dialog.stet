@@ -52,7 +52,9 @@ view MoveForm(proposal: ProposalId, suggested: Int, on.done) {
       <input type="number" min="1" max={@last_place} value={edit @typed_place}/>
     </label>
     if @place is some(to) {
-      <Consequences proposal={proposal} to={to}/>
+      <Consequences
+        changes={session.results.lineup.changes_if_moved(proposal, to, session.results.prizes)}
+      />
     } else {
       <p class="danger" role="alert">"Choose a place from 1 to {@last_place}."</p>
     }
@@ -65,14 +67,12 @@ view MoveForm(proposal: ProposalId, suggested: Int, on.done) {
   </form>
 }
 
-view Consequences(proposal: ProposalId, to: Place) {
-  live changes = session.results.lineup.changes_if_moved(proposal, to, session.results.prizes)
-
+pub view Consequences(changes: List<(ProposalId, Outcome)>) {
   <div class="consequences" role="status">
-    for (id, outcome) in @changes key id {
+    for (id, outcome) in changes key id {
       <p><b>{session.title_of(id)}</b> " {change_text(outcome)}"</p>
     }
-    if @changes.is_empty() { <p>"The winners would stay the same."</p> }
+    if changes.is_empty() { <p>"The winners would stay the same."</p> }
   </div>
 }
 

@@ -98,8 +98,11 @@ pub view SampleBanner() {
         <b>"This is a sample."</b>
         " Each judge sorts the proposals into tiers in private, and the page combines their ballots."
       </p>
-      // Trying a ballot reopens them all, which would withdraw any moves without a question.
-      if not session.is_ranking and session.panel.moves.is_empty() {
+      // Trying a ballot reopens them all, which would withdraw any moves and offers without a
+      // question.
+      if not session.is_ranking
+          and session.panel.moves.is_empty()
+          and session.panel.offers.is_empty() {
         <button class="small" on.click={try_a_ballot()}>"Try a ballot"</button>
       }
       <button class="small primary" on.click={start_afresh()}>"Start your own"</button>

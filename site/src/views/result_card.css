@@ -13,6 +13,7 @@
   font-variant-numeric: lining-nums;
 }
 
+.offered { color: var(--chair) }
 .passed-over { grid-column: 1 / -1 }
 
 .card-foot { display: flex; grid-column: 1 / -1; align-items: end; gap: 0.2rem }

@@ -1,5 +1,6 @@
 import icons { Icon }
 import ../rules/ballot { ProposalId, Tier }
+import ../rules/money { Amount }
 import ../rules/results { Spread }
 import ../session
 import ./details { show_details }
@@ -14,7 +15,7 @@ pub view ResultCard(id: ProposalId) {
     <div class="card-text">
       <strong>{session.title_of(id)}</strong>
       <small>{session.detail_of(id)}</small>
-      if session.asked_by(id) is some(asked) { <p class="amount">{asked.with_commas()}</p> }
+      if session.asked_by(id) is some(asked) { <Asked id={id} asked={asked}/> }
     </div>
     if passed_over_text(session.results.share(id)) is some(text) {
       <p class="passed-over">{text}</p>
@@ -30,6 +31,14 @@ pub view ResultCard(id: ProposalId) {
       <div class="flags"><Flags id={id} is_split={@spread.is_split()}/></div>
     </div>
   </div>
+}
+
+view Asked(id: ProposalId, asked: Amount) {
+  if session.panel.offers.get(id) is some(offer) {
+    <p class="amount offered">"Offered {offer.amount.with_commas()} of {asked.with_commas()}"</p>
+  } else {
+    <p class="amount">{asked.with_commas()}</p>
+  }
 }
 
 view Flags(id: ProposalId, is_split: Bool) {
