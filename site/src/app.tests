@@ -3,8 +3,9 @@ import ./pages {
   lookalike, open_panel, paper_width, press_each, put_on_paper, save_elsewhere, saved_panel,
   unranked_panel,
 }
-import ./rules/helpers { id, panel_of, with_moves }
+import ./rules/helpers { fund_of, id, panel_of, with_moves, with_offer }
 import ./rules/lineup { Move }
+import ./rules/money { Amount, max_amount }
 import ./rules/panel { Name, Panel, Proposal }
 
 with test_tabs
@@ -36,9 +37,15 @@ test "a committee goes from an empty panel to its final list" {
   expect tab.texts(css(".fragile")) == ["Depends on Cy", "Wins without Cy"]
 }
 
+fn sample_with(budget: Amount?) -> Panel {
+  var panel = sample_panel()
+  expect panel.set_budget(budget)
+  panel
+}
+
 test "every screen fits a phone" {
   set_time_limit(3m)
-  tab = open_tab("/")
+  tab = open_panel(sample_with(each(none, some(Amount(60_000)))))
   tab.resize(360, 740)
   for screen in Screen.all {
     tab.click(role(:tab, screen.label))
@@ -52,9 +59,10 @@ test "every screen fits a phone" {
 
 test "every screen fits on paper, with thirty proposals and up to twenty judges" {
   set_time_limit(3m)
-  var panel = sample_panel()
+  var panel = sample_with(each(none, some(Amount(max_amount))))
   ballot = copy panel.counted_ballots()[0].1
   panel.reopen_ballots()
+  expect panel.set_amount("Library of Things", 999_900_000)
   for at in 0..each(0, 13) {
     panel.hand_in(
       panel.add_judge(Name("Freya Lindqvist {at}")) else panic("the names differ"),
@@ -84,6 +92,11 @@ test "random use doesn't break the page while judges are ranking" {
 test "nor during the discussion" {
   set_time_limit(3m)
   open_panel(panel_of("abcd", "a>b>c/d b>c>a/d c>a>b/d")).run_random_steps(60)
+}
+
+test "nor with a budget" {
+  set_time_limit(3m)
+  open_panel(with_offer(fund_of("a>b>c/d b>c>a/d c>a>b/d"), "Choir", 2000)).run_random_steps(60)
 }
 
 // Clicks up to a question, and says yes to it after another tab has opened a different panel.
@@ -125,6 +138,21 @@ test "a yes doesn't withdraw another panel's moves" {
   moved = with_moves(panel_of("abc", "a>b>c"), [("Choir", 1)])
   expect_late_yes_ignored(moved, ["Withdraw move 1"], "Withdraw it")
   expect_late_yes_ignored(moved, [role(:tab, "Ballots"), "Reopen the ballots"], "Reopen")
+}
+
+test "a yes doesn't withdraw another panel's offer" {
+  offered = with_offer(fund_of("a>b>c>d"), "Choir", 2000)
+  expect_late_yes_ignored(offered, ["Withdraw the offer to Choir"], "Withdraw it")
+}
+
+test "a yes doesn't begin a discussion once another tab has set a budget that lacks amounts" {
+  var panel = half_ranked_panel()
+  tab = open_panel(panel)
+  tab.click("Begin the discussion")
+  expect panel.set_budget(100)
+  save_elsewhere(tab, panel)
+  tab.click("Begin anyway")
+  expect saved_panel(tab) == panel and tab.has_text(css(".alert"), "Apiary, Bakery and Choir")
 }
 
 test "a yes doesn't replace another panel" {

@@ -6,6 +6,7 @@ import ./lineup {
   Lineup, Outcome, Outcomes, Prizes, Ruling, beats_the_field, computed_ranking, entries_after,
   outcome_in, rulings_of, share_in,
 }
+import ./money { Amount }
 import ./panel { Panel }
 import ./ranking { Standing, honors_wins, is_alone_in_first }
 import ./tally { Score, head_to_head, margin }
@@ -108,6 +109,13 @@ pub fn Results.awarded(self) -> Int { @shares.values().sum(share => Int(share.aw
 pub fn Results.is_chairs_decision(self, id: ProposalId) -> Bool {
   latest = @rulings.last_where(ruling => ruling.move.proposal == id and ruling.gave is not none)
   latest?.gave == @outcome(id)
+}
+
+// The card wins, and wouldn't if it alone had to be given all that it asked.
+pub fn Results.needs_its_offer(self, id: ProposalId, asked: Amount) -> Bool {
+  :budget(budget) = @prizes else return false
+  @outcome(id) == :wins
+    and @lineup.outcome_under(:budget(budget.with_amount(id, asked)), id) != :wins
 }
 
 pub fn Results.computed_rank(self, id: ProposalId) -> Int? {

@@ -1,8 +1,10 @@
 // In each of these, Apiary asks for 6,000, Bakery 5,000, Choir 3,000 and Dance 1,000.
 import json
 import test_tabs { BrowserTab, css, role }
-import ../pages { bands, drop_on, enter, open_panel, pick_up, saved_panel }
-import ../rules/helpers { agreed_ballots, divided_ballots, entered_as, fund_of, ids, level_ballots }
+import ../pages { bands, drop_on, enter, open_panel, pick_up, put_on_paper, saved_panel }
+import ../rules/helpers {
+  agreed_ballots, divided_ballots, entered_as, fund_of, ids, level_ballots, with_moves, with_offer,
+}
 import ../rules/panel { Panel }
 
 with test_tabs
@@ -176,4 +178,84 @@ test "a close call is one with money at stake" {
   enter(tab, "Budget", "11,000")
   tab.click(role(:tab, "Board"))
   expect tab.count(css(".duel")) == 0
+}
+
+// Leaves the final list showing.
+fn spreadsheet_rows(tab: BrowserTab) -> List<Text> {
+  tab.click(role(:tab, "Final list"))
+  tab.click("Download CSV")
+  file = tab.downloads().last()?.text() else panic("it was downloaded")
+  file.replace("\u{feff}", "").replace(`"`, "").lines().map(line => "{line}")
+}
+
+test "the final list has what was asked and awarded, in plain digits in the spreadsheet" {
+  set_time_limit(3m)
+  tab = open_each_way(fund_of(agreed_ballots))
+  expect spreadsheet_rows(tab) == [
+    "Place,Proposal,Detail,Result,Asked,Awarded,Without one judge,The chair's moves",
+    "1,Apiary,,Wins,6000,6000,Wins without any one judge,",
+    "2,Bakery,,No award,5000,0,,",
+    "3,Choir,,Wins,3000,3000,Wins without any one judge,",
+    "4,Dance,,Wins,1000,1000,Wins without any one judge,",
+  ]
+  expect spending(tab) == "10,000 of 10,000 awarded, with 0 left."
+  expect tab.texts(css(".entry strong")) == ["Apiary", "Choir", "Dance", "Bakery"]
+  expect tab.texts(css(".asked")) == ["6,000", "3,000", "1,000", "5,000"]
+  expect tab.texts(css(".awarded")) == ["6,000", "3,000", "1,000", "0"]
+  expect tab.texts(css(".passed-over")) == ["Passed over with 4,000 left"]
+}
+
+test "a winner that needs its offer is there by the chair's decision, on paper too" {
+  set_time_limit(3m)
+  tab = open_each_way(with_offer(fund_of(agreed_ballots), "Bakery", 4000))
+  expect spreadsheet_rows(tab)[2]
+    == "2,Bakery,,Wins,5000,4000,By the chair's decision,Offered 4000: “Ovens only”"
+  put_on_paper(tab)
+  expect tab.texts(css("[aria-label=Winners] :is(.asked, .awarded, .finding, .chairs-note)")) == [
+    "6,000", "6,000", "Wins without any one judge",
+    "Offered 4,000: “Ovens only”", "5,000", "4,000", "By the chair's decision",
+  ]
+  expect tab.is_visible("Offered 4,000: “Ovens only”") and tab.is_visible("4,000")
+  expect tab.is_visible("10,000 of 10,000 awarded, with 0 left.")
+}
+
+test "a move that decides for another card alone isn't the chair's decision for its own" {
+  set_time_limit(3m)
+  tab = open_each_way(fund_of(agreed_ballots, cutoff: 3))
+  expect bands(tab) == ["Winners | Apiary | Choir", "Reserves | Bakery", "The rest | Dance"]
+  expect spending(tab) == "9,000 of 10,000 awarded, with 1,000 left. The cut-off is place 3."
+  expect move(tab, "Bakery", 4) == ["Dance would win an award."]
+  expect bands(tab) == ["Winners | Apiary | Choir | Dance", "The rest | Bakery"]
+  expect spreadsheet_rows(tab)[4] == "4,Bakery,,No award,5000,0,,Moved from 2: “Agreed” (decides)"
+  enter(tab, "Cut-off", "")
+  expect spreadsheet_rows(tab)[4]
+    == "4,Bakery,,No award,5000,0,,Moved from 2: “Agreed” (only reorders)"
+}
+
+test "the winners below a close pair depend on its judges too, however they're reordered" {
+  set_time_limit(3m)
+  findings = List<Text>.filled(3, "Depends on Ana and on Ben") + ["Dead heat without Ana or Ben"]
+  tab = open_each_way(fund_of(divided_ballots))
+  tab.click(role(:tab, "Final list"))
+  expect tab.texts(css("[aria-label=Winners] strong")) == ["Apiary", "Choir", "Dance"]
+  expect tab.texts(css(".finding")) == findings
+  tab.click(role(:tab, "Board"))
+  expect move(tab, "Dance", 1) == ["The winners would stay the same."]
+  tab.click(role(:tab, "Final list"))
+  expect tab.texts(css("[aria-label=Winners] strong")) == ["Dance", "Apiary", "Choir"]
+  expect tab.texts(css(".chairs-note")) == ["Moved from 4: “Agreed” (only reorders)"]
+  expect tab.texts(css(".finding")) == findings
+}
+
+test "the final list gives the money that's left for a dead heat, and an unranked card's offer" {
+  set_time_limit(3m)
+  panel = with_offer(fund_of("c>ab/d c>ab/d"), "Dance", 500)
+  tab = open_panel(with_offer(with_moves(panel, [("Choir", 1)]), "Choir", 2500))
+  expect spreadsheet_rows(tab)[1..] == [
+    "1,Choir,,Wins,3000,2500,Wins without any one judge,Moved from 1: “Less urgent” (only reorders). Offered 2500: “Ovens only”",
+    "2=,Apiary,,Dead heat,6000,0,,",
+    "2=,Bakery,,Dead heat,5000,0,,",
+    "–,Dance,,Unranked,1000,0,No judge ranked it,Offered 500: “Ovens only”",
+  ]
+  expect tab.has_text(css(".alert"), "Apiary and Bakery are level, with 7,500 left.")
 }

@@ -11,10 +11,20 @@
 .recount-loses { --flag: var(--divided) }
 .differs { background: color-mix(in srgb, var(--flag) 16%, var(--surface)); color: var(--flag); font-size: 0.75rem; font-weight: 700 }
 
+/* A table leaves a wide gap after a column of numbers, which the findings need. */
+.with-amounts :global(:is(th, td):nth-child(4)) { padding-inline-start: 1rem }
+
 /* Paper can't be scrolled, so the judges' names are turned on their sides, over narrow columns. */
 @media print {
-  section :global(:is(th, td):nth-child(n + 3)) { padding-left: 0; padding-right: 0; text-align: center }
-  section :global(th:nth-child(n + 3)) { height: 7rem; writing-mode: vertical-rl; font-size: 0.7rem; line-height: 1; text-align: end }
+  .with-awards :global(:is(th, td):nth-child(n + 3)), .with-amounts :global(:is(th, td):nth-child(n + 5)) { padding-left: 0; padding-right: 0; text-align: center }
+  .with-awards :global(th:nth-child(n + 3)), .with-amounts :global(th:nth-child(n + 5)) { height: 7rem; writing-mode: vertical-rl; font-size: 0.7rem; line-height: 1; text-align: end }
   section :global(tr) { break-inside: avoid }
   .recount { width: 1.05rem; font-size: 0.6rem }
+
+  /* Two columns of amounts fit beside twenty judges only in smaller type. */
+  .with-amounts .box { padding-inline: 0.4rem }
+  .with-amounts :global(:is(th, td):nth-child(-n + 4)) { min-width: 0; padding-inline: 0.25rem; font-size: 0.7rem }
+  .with-amounts .entry { grid-template-columns: 1.6rem minmax(4.75rem, 1fr) }
+  .with-amounts .entry :is(b, small, p) { font-size: inherit }
+  .with-amounts .finding { display: block; min-width: 4rem }
 }

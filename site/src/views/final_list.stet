@@ -5,22 +5,36 @@ import extra/data_table
 import ../rules/lineup { Outcome }
 import ../session
 import ./report { Line, outcome_text, report, spreadsheet }
-import ./words { awards_left_text, list_text }
+import ./words { awards_left_text, list_text, spending_text }
 
 pub view FinalList() {
   live lines = report(session.panel, session.results)
   live winners = @lines.filter(line => line.outcome == :wins)
   live tied = @lines.filter(line => line.outcome == :tied)
 
-  <div class="stack">
+  <div
+    class="stack"
+    class.with-amounts={session.has_budget}
+    class.with-awards={not session.has_budget}
+  >
     <header class="intro">
       <hgroup>
         <h2>{headline(@winners)}</h2>
         <p>
-          "Each judge's column is a recount without their ballot. A move by the chair that decided its card's result is always made again. One that only reordered is left out where it would change that result."
+          "Each judge's column is a recount without their ballot. "
+          if session.has_budget {
+            "It shares out the budget afresh, with the chair's offers. A move by the chair that decided any result is always made again. One that only reordered is left out where it would change a result."
+          } else {
+            "A move by the chair that decided its card's result is always made again. One that only reordered is left out where it would change that result."
+          }
         </p>
+        if spending_text(session.results) is some(spending) { <p class="spending">{spending}</p> }
       </hgroup>
-      <button on.click={Files.download(File([spreadsheet(@lines)], "final-list.csv"))}>
+      <button
+        on.click={Files.download(
+          File([spreadsheet(@lines, has_budget: session.has_budget)], "final-list.csv")
+        )}
+      >
         <Icon name={icons.download}/>"Download CSV"
       </button>
       <button on.click={Window.print()}><Icon name={icons.printer}/>"Print"</button>
@@ -46,11 +60,25 @@ fn headline(winners: [Line]) -> Text {
 }
 
 // A judge's column is named by its position among the recounts.
-fn columns_for(judges: [Text]) -> List<data_table.Column> {
+fn columns_for(judges: [Text], has_budget: Bool) -> List<data_table.Column> {
+  (title_width, finding_width) = if has_budget { (300, 230) } else { (340, 280) }
   var columns: List<data_table.Column> = [
-    data_table.column("title", "Proposal", sortable: false, width: 340, cell_class: "wrap"),
-    data_table.column("finding", "Finding", sortable: false, width: 280, cell_class: "wrap"),
+    data_table.column("title", "Proposal", sortable: false, width: title_width, cell_class: "wrap"),
   ]
+  if has_budget {
+    columns.push(data_table.column("asked", "Asked", sortable: false, width: 112))
+    columns.push(data_table.column("awarded", "Awarded", sortable: false, width: 112))
+  }
+
+  columns.push(
+    data_table.column(
+      "finding",
+      "Finding",
+      sortable: false,
+      width: finding_width,
+      cell_class: "wrap",
+    )
+  )
   for at, name in judges {
     // The widths are fixed so that the tables line up, and they leave room for the name.
     width = (24 + 8 * name.char_count()).clamp(76, 240)
@@ -63,7 +91,8 @@ fn columns_for(judges: [Text]) -> List<data_table.Column> {
 }
 
 view Lines(title: Str, lines: List<Line>) {
-  live columns = columns_for(session.panel.counted_ballots().map(((name, _)) => name))
+  live columns =
+    columns_for(session.panel.counted_ballots().map(((name, _)) => name), session.has_budget)
   live table = data_table.table(lines, line => "{line.id}", @columns, is_paged: false)
 
   if not lines.is_empty() {
@@ -83,12 +112,18 @@ view Cell(line: Line, field: Str) {
     }
   } else if field == "finding" {
     <span class="finding" class.fragile={line.is_fragile}>{line.finding}</span>
+  } else if field == "asked" {
+    if line.asked is some(asked) { <span class="asked">{asked.with_commas()}</span> }
+  } else if field == "awarded" {
+    <span class="awarded" class.muted={line.awarded == 0}>{line.awarded.with_commas()}</span>
   } else {
+    note = line.note(amount => amount.with_commas())
     <div class="entry">
       <b>{line.place}</b>
       <div>
         <strong>{line.title}</strong> " " <small class="muted">{line.detail}</small>
-        if not line.chairs_note.is_empty() { <p class="chairs-note">{line.chairs_note}</p> }
+        if line.passed_over is some(text) { <p class="passed-over">{text}</p> }
+        if not note.is_empty() { <p class="chairs-note">{note}</p> }
       </div>
     </div>
   }

@@ -6,7 +6,7 @@ import ../rules/lineup { Outcome, Ruling }
 import ../rules/panel { Panel }
 import ../rules/results { Results }
 import ../rules/verdicts { Verdict, verdicts_of }
-import ./words { list_text, moved_text, place_text }
+import ./words { list_text, moved_text, passed_over_text, place_text }
 
 pub data Line {
   id: Int,
@@ -19,9 +19,22 @@ pub data Line {
   is_fragile: Bool = false,
   finding: Text = "No judge ranked it",
   chairs_note: Text = "",
+  // The rest are filled in only if there's a budget.
+  asked: Int? = none,
+  awarded: Int = 0,
+  offered: Int? = none,
+  offer_reason: Text = "",
+  passed_over: Text? = none,
 }
 
 pub Line is fields.Fields
+
+// Gives the chair's moves, and then any offer.
+pub fn Line.note(self, write_amount: fn(Int) -> Text) -> Text {
+  offered = @offered else return @chairs_note
+  offer = "Offered {write_amount(offered)}: “{@offer_reason}”"
+  if @chairs_note.is_empty() { offer } else { "{@chairs_note}. {offer}" }
+}
 
 pub fn report(panel: Panel, results: Results) -> List<Line> {
   // There's a line for each verdict, and so for each card on the board, and then for the unranked.
@@ -33,6 +46,13 @@ pub fn report(panel: Panel, results: Results) -> List<Line> {
 
   claim every line in result {
     panel.proposals.get(ProposalId(line.id))?.title == line.title
+  }
+
+  claim if panel.budget is not none {
+    every line in result {
+      line.awarded == results.share(ProposalId(line.id)).award()
+        and line.asked == panel.proposals.get(ProposalId(line.id))?.amount
+    }
   }
 
   // A card's line has its own results, and is flagged just if some recount gives another.
@@ -49,7 +69,7 @@ pub fn report(panel: Panel, results: Results) -> List<Line> {
     outcome: verdict.outcome,
     recounts: verdict.recounts.map(((_, outcome)) => outcome),
     is_fragile: not verdict.depends_on().is_empty(),
-    finding: finding(verdict, is_chairs_decision: results.is_chairs_decision(verdict.id)),
+    finding: finding(verdict, is_chairs_decision: is_by_the_chair(panel, results, verdict.id)),
     chairs_note: chairs_note(results, verdict.id),
   })
 
@@ -58,12 +78,29 @@ pub fn report(panel: Panel, results: Results) -> List<Line> {
 
 fn plain_line(panel: Panel, results: Results, id: ProposalId) -> Line {
   proposal = panel.proposals.get(id) else panic("the results are this panel's")
-  Line {
+  line = Line {
     id: Int(id),
     place: place_text(results.lineup, id),
     title: proposal.title,
     detail: proposal.detail,
   }
+
+  if panel.budget is none { return line }
+  Line {
+    ..line,
+    asked: proposal.amount,
+    awarded: results.share(id).award(),
+    offered: panel.offers.get(id)?.amount,
+    offer_reason: panel.offers.get(id)?.reason else "",
+    passed_over: passed_over_text(results.share(id)),
+  }
+}
+
+fn is_by_the_chair(panel: Panel, results: Results, id: ProposalId) -> Bool {
+  results.is_chairs_decision(id)
+    or (panel.offers.has(id)
+      and panel.proposals.get(id)?.amount is some(asked)
+      and results.needs_its_offer(id, asked))
 }
 
 fn finding(verdict: Verdict, is_chairs_decision: Bool = false) -> Text {
@@ -108,20 +145,16 @@ pub table outcome_text(outcome: Outcome?) -> Str {
   none         => "Unranked"
 }
 
-pub fn spreadsheet(lines: [Line]) -> Text {
+// Amounts are plain digits, so that a spreadsheet in any language can add them up.
+pub fn spreadsheet(lines: [Line], has_budget: Bool = false) -> Text {
   var sheet = csv.Writer.for_people(',', [:general, :words, :words])
-  sheet.write_row([
-    "Place", "Proposal", "Detail", "Result", "Without one judge", "The chair's moves",
-  ])
+  var headings: List<Text> = ["Place", "Proposal", "Detail", "Result"]
+  if has_budget { headings.extend(["Asked", "Awarded"]) }
+  sheet.write_row(headings + ["Without one judge", "The chair's moves"])
   for line in lines {
-    sheet.write_row([
-      line.place,
-      line.title,
-      line.detail,
-      outcome_text(line.outcome),
-      line.finding,
-      line.chairs_note,
-    ])
+    var cells: List<Text> = [line.place, line.title, line.detail, outcome_text(line.outcome)]
+    if line.asked is some(asked) { cells.extend(["{asked}", "{line.awarded}"]) }
+    sheet.write_row(cells + [line.finding, line.note(amount => "{amount}")])
   }
 
   // Excel needs this mark to read the file as UTF-8.

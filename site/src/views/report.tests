@@ -1,5 +1,5 @@
 import random
-import ../rules/helpers { id, panel_of, random_move, random_panel, with_moves }
+import ../rules/helpers { id, panel_of, random_move, random_fund, random_panel, with_moves }
 import ../rules/lineup { Move, Place, Reason }
 import ../rules/sample { sample_panel }
 
@@ -130,6 +130,47 @@ test "whatever the moves, the list tells the chair's decisions from the judges'"
       == (line.outcome == :wins and not line.is_fragile and not is_chairs)
     if is_chairs { expect (others is not none) == line.is_fragile }
   }
+}
+
+fn outcomes_in(panel: Panel) -> List<Outcome> {
+  results = Results(panel)
+  panel.proposals.keys().map(card => results.outcome(card))
+}
+
+// This one also withdraws each winner's offer, to see whether it still wins.
+test "with a budget, the list tells the chair's decisions from the judges' too" (seed: u64) {
+  var dice = random.new(seed)
+  var panel = random_fund(edit dice)
+  var given = Map<ProposalId, Outcome>(), reasons = Map<ProposalId, List<Text>>()
+  for at in 0..dice.below(8) {
+    move = Move { ..random_move(edit dice), reason: Reason("No. {at}") }
+    before = outcomes_in(panel)
+    panel.add_move(move)
+    (after, own) = (outcomes_in(panel), Int(move.proposal) - 1)
+    if after[own] != before[own] { given[move.proposal] = after[own] }
+    kind = if after != before { "decides" } else { "only reorders" }
+    reasons.get_or_insert(move.proposal, []).push("“No. {at}” ({kind})")
+  }
+
+  for line in report(panel, Results(panel)) {
+    card = ProposalId(line.id)
+    expect (line.chairs_note.cut_text(": ").1 else "")
+      == (reasons.get(card) else []).join(", then ")
+    var unoffered = copy panel
+    if panel.offers.get(card) is some(offer) { unoffered.withdraw_offer(card, offer) }
+    needs_offer = line.outcome == :wins and Results(unoffered).outcome(card) != :wins
+    expect line.finding.starts_with("By the chair's decision")
+      == (needs_offer or (given.has(card) and given.get(card) == line.outcome))
+    expect line.awarded
+      == if line.outcome == :wins { line.offered else line.asked else 0 } else { 0 }
+  }
+
+  // Once the budget is cleared, the list has no trace of it.
+  expect panel.set_budget(none)
+  var same_dice = random.new(seed)
+  var plain = random_panel(edit same_dice)
+  for move in panel.moves { plain.add_move(move) }
+  expect report(panel, Results(panel)) == report(plain, Results(plain))
 }
 
 test "each judge that a winner depends on gets an “on” of their own" (outcomes: List<Outcome>) {
