@@ -1,10 +1,16 @@
 // Where the chair says what there is to give out: a number of awards, or a budget.
+import ../rules/lineup { Place }
 import ../rules/money { read_amount }
 import ../session
 import ./words { unpriced_text }
 
 pub view PrizeFields() {
   var refusal = ""
+  live number = if session.has_budget {
+    session.panel.cutoff
+  } else {
+    Place.of(session.panel.awards)
+  }
 
   // A refused entry leaves the field, so it's quoted.
   fn set_budget(typed: Str) {
@@ -35,30 +41,25 @@ pub view PrizeFields() {
     />
   </label>
   if not @refusal.is_empty() { <div class="danger" role="alert">{@refusal}</div> }
+
+  // One field serves for both, so that it keeps the focus when Tab saves the budget.
+  <label>
+    if session.has_budget { "Cut-off" } else { "Number of awards" }
+    <input type="number" min="1" value={@number} on.change={set_number(value)}/>
+  </label>
+  <p>
+    if session.has_budget {
+      "The cut-off is the lowest place worth funding, and can be left blank."
+    } else {
+      "If the proposals ask for money, a budget replaces the number of awards."
+    }
+  </p>
+}
+
+fn set_number(number: Place?) {
   if session.has_budget {
-    <label>
-      "Cut-off"
-      <input
-        type="number"
-        min="1"
-        placeholder="None"
-        value={session.panel.cutoff}
-        on.change={session.set_cutoff(value)}
-      />
-    </label>
-    <p>
-      "The cut-off is the lowest place worth funding. Clear the budget to go back to a number of awards."
-    </p>
+    session.set_cutoff(number)
   } else {
-    <label>
-      "Number of awards"
-      <input
-        type="number"
-        min="1"
-        value={session.panel.awards}
-        on.change={session.set_awards(value)}
-      />
-    </label>
-    <p>"If the proposals ask for money, a budget replaces the number of awards."</p>
+    session.set_awards(number else return)
   }
 }

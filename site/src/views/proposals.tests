@@ -212,3 +212,15 @@ test "without a budget, an amount isn't shown, and a rewording keeps it" {
   tab.click("Save")
   expect saved_panel(tab).proposals[id('b')] == Proposal { title: "Brewery", amount: 5000 }
 }
+
+test "Tab goes from the budget to the field that it brings" {
+  set_time_limit(3m)
+  tab = open_proposals(fund_of(agreed_ballots, budget: none))
+  for (budget, field, number) in [("10,000", "Cut-off", ""), ("", "Number of awards", "2")] {
+    tab.type("Budget", budget)
+    tab.press("tab")
+    expect tab.is_focused(field) and tab.value(field) == number
+  }
+
+  expect saved_panel(tab) == fund_of(agreed_ballots, budget: none)
+}
