@@ -100,6 +100,18 @@ pub fn place_of_drop(
   band: Band,
   index: Size,
 ) -> Place? {
+  claim if band == :tied { result is none }
+  claim if prizes is :awards(_) and band.is_shown(lineup, prizes) {
+    (result is none) == (band == :tied)
+  }
+
+  // The place is on the board, and has an award just if the card was dropped in Winners.
+  claim if result is some(place) { place <= lineup.entries.size }
+  claim if result is some(place) and lineup.with_move(card, place) returns moved {
+    outcome_in(moved.entries, card, prizes)
+      == if band == :winners { Outcome.wins } else { Outcome.loses }
+  }
+
   match prizes {
     :awards(count) => place_among_awards(lineup, count, card, band, index)
     :budget(_) => nearest_place(lineup, prizes, card, band, index)
@@ -127,10 +139,20 @@ fn nearest_place(
         or not is_in_band(lineup.with_move(card, place), prizes, card, band)
     })
 
+  if band == :tied { return none }
   neighbors = band.cards(lineup, prizes).filter(id => id != card)
   (above, below) = (neighbors.first_items(index).last(), neighbors.get(index))
   places = List.filled_by(lineup.entries.size, at => Place(at + 1))
-  places.filter(place => band_after_move(lineup, prizes, card, place) == band).min_by(place => {
+  fitting = places.filter(place => band_after_move(lineup, prizes, card, place) == band)
+  prove every place: Place {
+    if place <= places.size and band_after_move(lineup, prizes, card, place) == band {
+      fitting.has(place)
+    }
+  } by {
+    prove places[place - 1] == place
+  }
+
+  fitting.min_by(place => {
     moved = lineup.with_move(card, place)
     too_high = if above is some(id) { position_of(moved, id) + 1 - place } else { 0 }
     too_low = if below is some(id) { place - 1 - position_of(moved, id) } else { 0 }
@@ -156,14 +178,6 @@ fn place_among_awards(
   band: Band,
   index: Size,
 ) -> Place? {
-  claim if band.is_shown(lineup, :awards(awards)) { (result is none) == (band == :tied) }
-
-  // The place is on the board, and has an award just if the card was dropped in Winners.
-  claim if result is some(place) { place <= lineup.entries.size }
-  claim if result is some(place) and lineup.with_move(card, place) returns moved {
-    moved.outcome(card, awards) == if band == :winners { Outcome.wins } else { Outcome.loses }
-  }
-
   neighbors = Set.of(band.cards(lineup, :awards(awards)))
   is_tied = lineup.outcome(card, awards) == :tied
   band.places(lineup, awards).min_by(place => {

@@ -3,6 +3,8 @@ import ./ballot { ProposalId }
 import ./lineup { Outcome, Place }
 import ./money { Amount, max_amount }
 
+part proofs/budget
+
 // `amounts` has what each proposal would be given: its offer, or else what it asked.
 pub data Budget { total: Amount, cutoff: Place?, amounts: Map<ProposalId, Amount> }
 
@@ -85,7 +87,14 @@ pub fn share_out(seats: [Seat], budget: Budget) -> List<Share> {
   claim terminates
 
   balances = balances_of(seats, budget)
-  seats.map(seat => budget.share(seat, balances))
+  shares = seats.map(seat => budget.share(seat, balances))
+  prove every at, seat in seats { shares[at] == share_of(seats, budget, seat) } by {
+    prove balances.get(seat.place - 1) == left_for(seats, budget, seat.place)
+    prove balances.get(seat.place) == left_for(seats, budget, seat.place + 1)
+  }
+
+  proof awards_fit(seats, budget)
+  shares
 }
 
 fn Budget.share(self, seat: Seat, balances: [Balance]) -> Share {
@@ -102,6 +111,9 @@ fn balances_of(seats: [Seat], budget: Budget) -> List<Balance> {
 
   var left = Balance(budget.total), balances: List<Balance> = [left]
   for place in 1..=seats.size {
+    invariant balances.size == place and left_for(seats, budget, place) == left
+    invariant every at, balance in balances { left_for(seats, budget, at + 1) == balance }
+
     left = left_after(seats, budget, place, left) else break
     balances.push(left)
   }
@@ -115,7 +127,9 @@ fn left_after(seats: [Seat], budget: Budget, place: Int, before: Balance) -> Bal
   claim if result is some(left) { left == before - wanted } else { wanted > before }
 
   var left = before
-  for seat in seats {
+  for at, seat in seats {
+    invariant left == before - wanted_at(seats[..at], budget, place, before)
+
     if seat.place == place and budget.amounts.get(seat.id) is some(amount) and amount <= before {
       left = try Balance.of(left - amount)
     }

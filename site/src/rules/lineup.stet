@@ -1,6 +1,6 @@
 // The order that the committee settles on: the computed ranking, and then the chair's moves.
 import ./ballot { Ballot, ProposalId }
-import ./budget { Budget, Seat, Share, share_of, share_out }
+import ./budget { Budget, Seat, Share, order_changes_no_share, share_of, share_out }
 import ./money { Amount }
 import ./panel { Awards }
 import ./ranking { Standing, has_place, honors_wins, is_alone_in_first, is_numbered, rank }
@@ -278,13 +278,17 @@ pub fn Lineup.outcome(self, proposal: ProposalId, awards: Int) -> Outcome {
   if last <= awards { :wins } else if first <= awards { :tied } else { :loses }
 }
 
-// A card's place number is the first position of the place that it's in.
+// A card's place number is the first position of the place that it's in. Only a claim's board can
+// be too long for a Size.
 pub spec fn seat_in(entries: [Entry], own: Entry) -> Seat {
-  Seat { id: own.id, place: (entries.find_where(entry => shares_place(entry, own)) else 0) + 1 }
+  first = entries.find_where(entry => shares_place(entry, own)) else 0
+  Seat { id: own.id, place: Size.of(first + 1) else 0 }
 }
 
 pub spec fn share_in(entries: [Entry], proposal: ProposalId, budget: Budget) -> Share {
   opaque
+
+  claim if result is :awarded(amount) { budget.amounts.get(proposal) == amount }
 
   own = entries.first_where(entry => entry.id == proposal) else return :unreached
   share_of(entries.map(entry => seat_in(entries, entry)), budget, seat_in(entries, own))
@@ -321,6 +325,15 @@ pub spec fn outcome_in(entries: [Entry], proposal: ProposalId, prizes: Prizes) -
 
 pub fn Lineup.outcomes(self, prizes: Prizes) -> Outcomes {
   claim every id: ProposalId { result.of(id) == outcome_in(@entries, id, prizes) }
+
+  // On the board or in any recount, the winners' amounts fit the budget.
+  claim if prizes is :budget(budget) {
+    @entries.sum(entry => if result.of(entry.id) == :wins {
+      Int(budget.amounts.get(entry.id) else 0)
+    } else {
+      0
+    }) <= budget.total
+  }
 
   on_board = match prizes {
     :awards(count) => Map.of(@entries, entry => (entry.id, @outcome(entry.id, count)))
@@ -453,8 +466,11 @@ fn Lineup.is_decided_by(self, move: Move, prizes: Prizes) -> Bool {
   claim result
     == not have_same_outcomes(@entries, @with_move(move.proposal, move.to).entries, prizes)
 
-  :awards(count) =
-    prizes else return not @changes_if_moved(move.proposal, move.to, prizes).is_empty()
+  :awards(count) = prizes else {
+    changes = @changes_if_moved(move.proposal, move.to, prizes)
+    prove if changes.first() is some(change) { changes.has(change) }
+    return not changes.is_empty()
+  }
 
   // Without a budget, a move can't change another card's outcome unless it changes its own.
   moved = @with_move(move.proposal, move.to)
@@ -527,7 +543,7 @@ pub proof fn listing_changes_no_result(
 
   boards_stay_alike(one, other, moves)
   same_places(Lineup(one, moves), Lineup(other, moves), id)
-  same_outcomes(one, other, moves, id, prizes)
+  same_outcomes(one, other, moves, prizes)
 }
 
 // Nor does it change any card's result in a recount.
@@ -545,5 +561,5 @@ pub proof fn listing_changes_no_recount(
     == recount(other_full, other_partial, moves, prizes).outcome_under(prizes, id)
 
   same_moves_kept(full, other_full, partial, other_partial, moves, prizes)
-  same_outcomes(partial, other_partial, moves_kept(full, partial, moves, prizes), id, prizes)
+  same_outcomes(partial, other_partial, moves_kept(full, partial, moves, prizes), prizes)
 }

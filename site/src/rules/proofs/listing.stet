@@ -84,21 +84,63 @@ proof fn boards_stay_alike(one: [Standing], other: [Standing], moves: [Move]) {
   }
 }
 
-proof fn same_outcomes(
+proof fn same_cards(one: [Entry], other: [Entry]) {
+  require are_alike(one, other)
+  claim is_permutation(one, other)
+}
+
+proof fn same_shares(one: [Entry], other: [Entry], id: ProposalId, budget: Budget) {
+  require are_alike(one, other)
+  claim share_in(one, id, budget) == share_in(other, id, budget)
+
+  if one.first_where(entry => entry.id == id) is some(own) {
+    same_positions(one, other, own)
+    same_cards(one, other)
+    prove every entry in one { seat_in(one, entry) == seat_in(other, entry) } by {
+      same_positions(one, other, entry)
+    }
+
+    map_same(one, entry => seat_in(one, entry), entry => seat_in(other, entry))
+    permutation_map(one, other, entry => seat_in(other, entry))
+    order_changes_no_share(
+      one.map(entry => seat_in(one, entry)),
+      other.map(entry => seat_in(other, entry)),
+      budget,
+      seat_in(one, own),
+    )
+  }
+}
+
+proof fn same_outcomes(one: [Standing], other: [Standing], moves: [Move], prizes: Prizes) {
+  require rank_alike(one, other)
+
+  spec board = entries_after(one, moves)
+  spec other_board = entries_after(other, moves)
+  claim have_same_outcomes(board, other_board, prizes)
+
+  boards_stay_alike(one, other, moves)
+  prove every id: ProposalId {
+    outcome_in(board, id, prizes) == outcome_in(other_board, id, prizes)
+  } by {
+    if prizes is :budget(budget) { same_shares(board, other_board, id, budget) }
+    if board.first_where(entry => entry.id == id) is some(own) {
+      same_positions(board, other_board, own)
+    }
+  }
+}
+
+proof fn same_decision(
   one: [Standing],
   other: [Standing],
-  moves: [Move],
-  id: ProposalId,
+  earlier: [Move],
+  move: Move,
   prizes: Prizes,
 ) {
   require rank_alike(one, other)
-  claim outcome_in(entries_after(one, moves), id, prizes)
-    == outcome_in(entries_after(other, moves), id, prizes)
+  claim decides(one, earlier, move, prizes) == decides(other, earlier, move, prizes)
 
-  boards_stay_alike(one, other, moves)
-  if entries_after(one, moves).first_where(entry => entry.id == id) is some(own) {
-    same_positions(entries_after(one, moves), entries_after(other, moves), own)
-  }
+  same_outcomes(one, other, earlier, prizes)
+  same_outcomes(one, other, earlier + [move], prizes)
 }
 
 proof fn same_moves_kept(
@@ -118,10 +160,7 @@ proof fn same_moves_kept(
     spec kept = moves_kept(full, partial, earlier, prizes)
     same_moves_kept(full, other_full, partial, other_partial, earlier, prizes)
 
-    // Whether the move is kept follows from its card's outcome on these four boards.
-    same_outcomes(full, other_full, earlier, move.proposal, prizes)
-    same_outcomes(full, other_full, earlier + [move], move.proposal, prizes)
-    same_outcomes(partial, other_partial, kept, move.proposal, prizes)
-    same_outcomes(partial, other_partial, kept + [move], move.proposal, prizes)
+    same_decision(full, other_full, earlier, move, prizes)
+    same_decision(partial, other_partial, kept, move, prizes)
   }
 }
