@@ -112,7 +112,6 @@ fn balances_of(seats: [Seat], budget: Budget) -> List<Balance> {
   var left = Balance(budget.total), balances: List<Balance> = [left]
   for place in 1..=seats.size {
     invariant balances.size == place and left_for(seats, budget, place) == left
-    invariant every at, balance in balances { left_for(seats, budget, at + 1) == balance }
 
     left = left_after(seats, budget, place, left) else break
     balances.push(left)

@@ -7,6 +7,7 @@ spec fn awarded_above(cards: [Seat], seats: [Seat], budget: Budget, place: Int) 
   cards.sum(seat => if seat.place < place { Int(share_of(seats, budget, seat).award()) } else { 0 })
 }
 
+// This is the step of the induction: a place awards no more than is taken from what's left.
 proof fn a_place_takes_what_it_wants(cards: [Seat], seats: [Seat], budget: Budget, place: Int) {
   spec taken = if left_for(seats, budget, place) is some(left)
       and wanted_at(seats, budget, place, left) <= left {

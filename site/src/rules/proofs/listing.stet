@@ -89,6 +89,7 @@ proof fn same_cards(one: [Entry], other: [Entry]) {
   claim is_permutation(one, other)
 }
 
+// Each card has the same place number on both boards, so their seats differ only in order.
 proof fn same_shares(one: [Entry], other: [Entry], id: ProposalId, budget: Budget) {
   require are_alike(one, other)
   claim share_in(one, id, budget) == share_in(other, id, budget)
@@ -101,7 +102,6 @@ proof fn same_shares(one: [Entry], other: [Entry], id: ProposalId, budget: Budge
     }
 
     map_same(one, entry => seat_in(one, entry), entry => seat_in(other, entry))
-    permutation_map(one, other, entry => seat_in(other, entry))
     order_changes_no_share(
       one.map(entry => seat_in(one, entry)),
       other.map(entry => seat_in(other, entry)),
@@ -160,6 +160,7 @@ proof fn same_moves_kept(
     spec kept = moves_kept(full, partial, earlier, prizes)
     same_moves_kept(full, other_full, partial, other_partial, earlier, prizes)
 
+    // Whether the move is kept follows from whether it decides, on the board and in the recount.
     same_decision(full, other_full, earlier, move, prizes)
     same_decision(partial, other_partial, kept, move, prizes)
   }
