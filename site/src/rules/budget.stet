@@ -17,6 +17,9 @@ pub type Balance = Int where 0 <= it <= max_amount
 pub type Share = awarded(Amount) | tied | passed_over(left: Balance) | unreached
 
 pub fn Share.outcome(self) -> Outcome {
+  // Other claims rest on this. A card wins just if it's given money.
+  claim (result == :wins) == (@award() > 0) and (result == :tied) == (self == :tied)
+
   match self {
     :awarded(_) => :wins
     :tied => :tied
