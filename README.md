@@ -13,8 +13,8 @@ It's written in Stet, whose pages are experimental, and has been tried only in C
 
 ## Using it
 
-A first visit opens a sample with thirty proposals and seven judges. Choose **Start your own**, and
-go through the tabs.
+A first visit opens a sample with thirty proposals and seven judges. They have amounts, which show
+once it's given a budget. Choose **Start your own**, and go through the tabs.
 
 1. **Proposals.** Paste the list, and say how many awards there are, or give a budget.
 2. **Ballots.** Add the judges. Each drags the cards into five tiers, or deals them with the keys 1
@@ -31,12 +31,12 @@ proposal or a judge, other than the untouched sample. So one with only a name is
 
 - A link holds the proposals as they were when it was made. After adding one, send a new link, which
   keeps the judge's tiers if they open it in the same browser. Rewording a proposal keeps its marks,
-  even those from a link with the old wording.
+  even those from a link with the old wording. A link has amounts if there was a budget at the time.
 - A proposal or a judge that's added to an older file is a new one, even if a later copy had the same
   name. A code from that later copy doesn't rank it, or count as that judge's.
 - Two tabs that save within about five milliseconds can lose one of the changes, since a browser has
   no lock on this storage.
-- A reload loses a half-typed judge's name, code or reason.
+- A reload loses a half-typed judge's name, code, amount or reason.
 
 ## How it counts
 
@@ -110,14 +110,15 @@ the final list names the judges that a result depends on.
 
 A **budget** replaces the number of awards, and can have a **cut-off**, the lowest place worth funding.
 Either can be changed or cleared at any time, under Proposals. Without a budget, the amounts, the
-cut-off and the offers are kept but do nothing, and no card, link or list has an amount.
+cut-off and the offers are kept but do nothing, and no card, link or final list has an amount.
 
 **Amounts** are whole numbers from 1 to 999,999,999, and so are budgets and offers. They may have
 thousands commas, a leading $, £ or €, and a final ".00". They can be edited until the discussion.
 
 - A pasted row's last cell is its amount, and a title that's already listed gets only its amount set.
 - A row without a valid amount stays in the box. That includes one whose last cell is blank, so that a
-  year or a phone number before it isn't taken for money. So does a second row with one title.
+  year or a phone number before it isn't taken for money. So does a row that repeats the title of
+  another in the same paste.
 - A discussion can't have a budget while an amount is missing, even an unranked proposal's.
 
 **Who wins.** The count goes down the board by place number, as far as the cut-off. Cards that share a
@@ -186,7 +187,7 @@ a few in views/report.stet and app.stet.
 - Every circle that's listed is real, with its true scores, and every proposal that's in a circle is
   listed in one.
 
-**The board and the final list**
+**The board and the final list,** with a budget or without
 
 - The board is the computed ranking with all of the chair's moves, in order. A move puts its card at
   the chosen place, or last if the list is shorter. It leaves a shared place as "How it counts" says.
@@ -194,29 +195,49 @@ a few in views/report.stet and app.stet.
   board once or among the unranked.
 - **The order in which level cards are listed changes no card's place, result or recount,** whatever
   the moves. That the order of entry changes only that listing in the computed ranking is only tested.
-- Each card on the board is in one band, as "How it counts" says. **It's under Winners just if it
+- Each card on the board is in one band, as the rules above say. **It's under Winners just if it
   wins, and under Still to settle just if it's in a dead heat for an award.** The final list's lines
   have those same results.
-- A drop in Winners suggests a place at which the card wins, and one in Reserves or The rest a place
-  at which it has no award. A drop in Still to settle suggests none.
-- Each move is recorded as deciding just if it changes its card's result, along with the result that
-  it gave. Choosing the findings and notes from that record is only tested.
+- A place that's suggested for a drop in Winners is one at which the card wins, and for Reserves or The
+  rest one at which it has no award. Without a budget there's always one. A drop in Still to settle
+  suggests none.
+- Each move is recorded as deciding just if it changes some card's result, along with any result that
+  it gave its own. Without a budget, it can't change another's and not its own. Choosing the findings
+  and notes from that record is only tested.
 - Withdrawing a move takes just that one off the record.
-- A card wins just if it's above the winners' line, along with any that share its rank. It's in a dead
-  heat just if they lie on both sides. The warning before a move lists just the results that change.
+- Without a budget, a card wins just if it's above the winners' line, along with any that share its
+  rank. It's in a dead heat just if they lie on both sides.
+- The warning before a move lists just the results that change.
 - The final list has the board's cards, order and results, and then the unranked proposals.
-- Each counted judge has a recount, which leaves out just their ballot and treats the moves as "How it
-  counts" says. A result is flagged just if some recount gives another.
+- Each counted judge has a recount, which leaves out just their ballot and treats the moves as the rules
+  above say. A result is flagged just if some recount gives another.
 - **Reordering alone changes no recount.** If every move only reorders, each proposal on the
   final list has the same result in each recount as it would with no moves.
 - **No result depends on a judge who makes no difference** to the computed ranking, whatever the moves.
 - Working out the ranking, its circles, the board's order and the recounts always ends, and never
   panics, given enough memory.
 
-**The page** removes a judge or a proposal, withdraws a single move, or takes a ballot back only after
-a yes to a question. The same goes for replacing a ballot that's handed in, or has a card placed. That
-rests on Stet's experimental model of pages. That it acts on the right one is only tested, and so are
-the questions before reopening the ballots and replacing the whole panel.
+**The budget**
+
+- Each card wins, is in a dead heat, is passed over or isn't reached just as "Who wins" says, on the
+  board and in each recount. An offer stands in for its card's amount in both.
+- **The awards never add up to more than the budget,** on the board or in any recount.
+- **Each winner gets exactly its offer, or else what it asked,** and no other card gets anything. The
+  final list's lines have those sums, and what each card asked.
+- **Money never changes a ballot or the computed ranking.** Setting a budget, a cut-off, an amount or
+  an offer leaves the judges as they were, and the ranking comes from just their ballots and which
+  proposals there are.
+- A discussion never has a budget while an amount is missing, and just the proposals that lack one are
+  named. Setting an amount by its title changes nothing else.
+- An offer is always for less than its card asked. Making or withdrawing one touches no other card's,
+  and reopening the ballots withdraws them all. Its warning lists just the results that change.
+- A place that's suggested for a drop puts the card in that band, and outside Still to settle there's
+  no suggestion only if no place would. That it's the nearest is only tested.
+
+**The page** removes a judge or a proposal, withdraws a single move or offer, or takes a ballot back
+only after a yes to a question. The same goes for replacing a ballot that's handed in, or has a card
+placed. That rests on Stet's experimental model of pages. That it acts on the right one is only tested,
+and so are the questions before reopening the ballots and replacing the whole panel.
 
 ## What's only tested
 
@@ -229,7 +250,8 @@ The proofs start at a call on the panel, and stop at the values that the screens
   the computed ranking. These are compared with a slow model, on up to thirty cards and fifteen
   judges, with many skips.
 - That a whole panel, entered again in another order, has the same places, results, recounts, warnings
-  and close calls after any moves. This is tried on six cards and up to four judges.
+  and close calls after any moves. This is tried on six cards and up to four judges, with a budget and
+  without.
 - Which of a circle's wins are marked as set aside, and that each is shown as the narrowest of some
   circle. These are tried on the same kind of ballots.
 - Close calls, splits, the count in each of a card's tiers, which bands show, the number of awards
@@ -240,18 +262,22 @@ The proofs start at a call on the panel, and stop at the values that the screens
   invitation holds no marks.
 - That two copies of a panel don't give one number to different proposals or judges. The numbers are
   random, so this is very unlikely, and not impossible.
-- Reading pasted rows, and keeping typed proposals until they're added.
-- That each screen fits the width of A4 paper, with thirty proposals and up to twenty judges.
+- Reading amounts and pasted rows, and keeping typed proposals until they're added.
+- Whether a winner needs its offer, the money left, and that a cleared budget leaves no trace in the
+  final list. Whole funds of six cards are also compared with a slow model, recounts included.
+- That ballots and links show amounts just if there's a budget.
+- That each screen fits the width of A4 paper, with thirty proposals and up to twenty judges, with a
+  budget or without. No flag on a card drops under its bars.
 - That no screen shows a result before the discussion.
 
 A panel from a file or from the browser's storage is **checked as it's read**, and refused if it breaks
-a rule of its type, such as a move with no reason.
+a rule of its type, such as a move with no reason, or an offer of all that was asked.
 
 ## The code
 
 site/src/rules has the rules, with no vars or views, and their lemmas are in its proofs folder.
-session.stet keeps the panel, screens.stet knows what's showing, and site/src/views has the screens,
-with their styles and tests beside them.
+money.stet reads amounts, and budget.stet shares them out. session.stet keeps the panel, screens.stet
+knows what's showing, and site/src/views has the screens, with their styles and tests beside them.
 
 The page uses Stet's look, sortable, data_table, dialog, tabs, menus, toasts, tooltips, shortcuts,
 uploads, avatar and icons. These parts might have fitted, and were left:
