@@ -41,7 +41,7 @@ pub fn read_requests(text: Str) -> (List<Proposal>, List<Leftover>) {
   var requests = List<Proposal>(), leftovers = List<Leftover>()
   for row in rows_of(text) {
     var cells = cells_of(row)
-    if cells.is_empty() { continue }
+    if proposal_of(cells) is none { continue }
 
     // An amount that was left blank still counts as a cell, or the one before would be read as
     // money.

@@ -78,3 +78,8 @@ test "no row is lost, whatever is pasted" (text: Text) {
   (requests, leftovers) = read_requests(text)
   expect requests.size + leftovers.size == read_proposals(text).size
 }
+
+test "a row of invisible characters is blank, with a budget too" {
+  (requests, leftovers) = read_requests("\u{200d}")
+  expect requests.is_empty() and leftovers.is_empty()
+}
