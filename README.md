@@ -16,7 +16,8 @@ It's written in Stet, whose pages are experimental, and has been tried only in C
 A first visit opens a sample with thirty proposals and seven judges. They have amounts, which show
 once it's given a budget. Choose **Start your own**, and go through the tabs.
 
-1. **Proposals.** Paste the list, and say how many awards there are, or give a budget.
+1. **Proposals.** Paste the list, and say how many awards there are, or give a budget. Say how many
+   readers a proposal needs, if one isn't enough.
 2. **Ballots.** Add the judges. Each drags the cards into five tiers, or deals them with the keys 1
    to 5, and skips any in which they have an interest. They can take turns on one device, or rank on
    their own from a link and send back a code. The chair then begins the discussion.
@@ -53,9 +54,9 @@ The brief left these open:
 - Judges are **split** if over a quarter of those who ranked a card are on each side of the middle tier.
 - A card that a judge never placed counts as skipped. One that no judge ranked has no place, unless
   the chair gives it one.
-- A skip adds neither a win nor a loss to a card's record, and one judge's tier is enough to rank a
-  card. So one that Ana ties for first and Ben skips can miss the award. One that a single judge put
-  in Weakest, and compared with nothing, can get an award ahead of a card that lost.
+- A skip adds neither a win nor a loss to a card's record. So with one reader needed, a card that Ana
+  ties for first and Ben skips can miss the award. One that a single judge put in Weakest, and
+  compared with nothing, can get an award ahead of a card that lost.
 - Only ballots that are handed in count. Reopening the ballots withdraws the chair's moves.
 - A winner **depends on a judge** if it would miss out, or fall into a dead heat for an award, without
   that ballot.
@@ -76,6 +77,7 @@ The board has these bands:
   shows only while it has cards, and then Winners and Reserves show too, even if they're empty.
 - **Reserves** has the other cards down to the place that's twice the number of awards, and
   **The rest** has those below.
+- **Unranked** has those with too few readers, or none, until the chair places them.
 - A drop in Winners suggests a place with an award, and a drop in Reserves or The rest one without.
   It's the band's highest place that comes closest to where the card was dropped. A drop in Still to
   settle asks nothing and moves nothing.
@@ -105,6 +107,32 @@ said, it's asked again.
 Privacy rests on trust, since there are no passwords. Anyone at the shared device can open a ballot,
 and the saved file and the codes aren't encrypted or signed. The board shows tiers without names, but
 the final list names the judges that a result depends on.
+
+## Asking for enough readers
+
+**Readers needed** is a whole number from 1 up, and is 1 until it's changed, also in the sample and in
+an older panel. It can be changed at any time, under Proposals. Any other entry leaves it as it was.
+
+- A proposal's **readers** are the judges who put it in a tier, on a ballot that's counted.
+- One with too few is under Unranked, with no place and no award, unless the chair gives it a place.
+  The others are ranked as if it had never been entered, so it's in no circle.
+- Its card and its details say "Read by 1 of the 2 needed", and its finding ends with those words,
+  even once the chair has placed it. One with no readers has none of this, and while it's unranked
+  its finding is "No judge ranked it".
+- Readers are counted once, from all the counted ballots, so a recount sets no card aside for having
+  too few. A card still has no rank in the recount that leaves out its only reader.
+- Moves and offers stay when the number changes, and apply to the new ranking. So a card that was
+  moved keeps that place if the number then rises above its readers, and is "Added by the chair".
+- The number can be more than there are judges, and then no proposal is ranked.
+
+**For the owner to confirm:** the brief says that a proposal that beats every other comes first. That's
+now read as being about the proposals that have enough readers. One that only Ana read, and put above
+all the rest, wins each pair 1–0, and is still unranked if two are needed.
+
+These always hold:
+
+- With one reader needed, every place, result and finding is what it would be without this rule.
+- The number of readers needed never changes a ballot.
 
 ## Sharing out a budget
 
