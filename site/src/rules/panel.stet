@@ -9,6 +9,7 @@ import ./money { Amount }
 pub type JudgeId = distinct Int
 pub type Name = Text where not it.is_blank(), "can't be blank"
 pub type Awards = Int where it >= 1, "There has to be at least one award."
+pub type ReadersNeeded = Int where it >= 1, "At least one reader is needed."
 
 // The ballots can change only in the first stage, and are counted only in the second.
 pub type Stage = ranking | discussion
@@ -31,6 +32,7 @@ pub type Panel {
   // A budget replaces the number of awards. The cut-off and the offers do nothing without one.
   pub readonly budget: Amount? = none,
   pub readonly cutoff: Place? = none,
+  pub readonly readers_needed: ReadersNeeded = 1,
   pub readonly stage: Stage = :ranking,
   pub readonly proposals: Map<ProposalId, Proposal>,
   pub readonly judges: Map<JudgeId, Judge>,
@@ -115,6 +117,13 @@ pub fn Panel.set_cutoff(edit self, cutoff: Place?) {
   claim identical(self, Panel { ..old self, cutoff })
 
   @cutoff = cutoff
+}
+
+pub fn Panel.set_readers_needed(edit self, readers_needed: ReadersNeeded) {
+  // No ballot changes, and the moves and offers stay.
+  claim identical(self, Panel { ..old self, readers_needed })
+
+  @readers_needed = readers_needed
 }
 
 pub fn Panel.prizes(self) -> Prizes {

@@ -94,6 +94,17 @@ test "a file that has already been saved still reads" {
     "moves":[\{"proposal":2,"to":1,"reason":"Less urgent"}],"next_id":4}
     """
   expect json.try_decode<Panel>(file) == with_moves(panel_of("ab", "a/b"), [("Bakery", 1)])
+  expect json.try_decode<Panel>(file)?.readers_needed == 1
+}
+
+test "the number of readers needed is saved, and is a whole number from 1 up" {
+  var panel = panel_of("ab", "a>b")
+  expect panel.readers_needed == 1
+  panel.set_readers_needed(3)
+  saved = json.encode(panel)
+  expect json.try_decode<Panel>(saved)?.readers_needed == 3
+  altered = saved.replace(`"readers_needed":3`, `"readers_needed":` + each("0", "-1", "2.5"))
+  expect json.try_decode<Panel>(altered) is none
 }
 
 test "a discussion can't have a budget while an amount is missing, whichever comes first" {
