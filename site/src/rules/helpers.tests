@@ -2,7 +2,7 @@ import random
 import ./ballot { Ballot, Mark, ProposalId, Tier }
 import ./lineup { Move, Place }
 import ./money { Amount }
-import ./panel { Name, Offer, Panel, Proposal }
+import ./panel { Name, Offer, Panel, Proposal, ReadersNeeded }
 import ./tally { margin }
 
 // In tests, the proposals are called a, b, c and so on.
@@ -133,6 +133,11 @@ pub fn with_offer(take panel: Panel, title: Str, amount: Amount) -> Panel {
   panel
 }
 
+pub fn needing(take panel: Panel, readers: ReadersNeeded) -> Panel {
+  panel.set_readers_needed(readers)
+  panel
+}
+
 pub fn titled(panel: Panel, title: Str) -> ProposalId {
   panel.proposals.keys().first_where(key => panel.proposals[key].title == title)
     else panic("no such title")
@@ -153,6 +158,7 @@ pub fn entered_as(panel: Panel, order: [ProposalId]) -> Panel {
   made.set_awards(panel.awards)
   expect made.set_budget(panel.budget)
   made.set_cutoff(panel.cutoff)
+  made.set_readers_needed(panel.readers_needed)
   for old_id in order {
     new_ids[old_id] = made.add_proposal(panel.proposals[old_id]) else panic("the titles differ")
   }

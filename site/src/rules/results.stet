@@ -9,6 +9,7 @@ import ./lineup {
 import ./money { Amount }
 import ./panel { Panel }
 import ./ranking { Standing, honors_wins, is_alone_in_first }
+import ./readers { has_enough_readers, well_read }
 import ./tally { Score, head_to_head, margin }
 
 pub data Results {
@@ -21,29 +22,29 @@ pub data Results {
   shares: Map<ProposalId, Share>,
   rulings: List<Ruling>,
   circles: List<Circle>,
-  // These are the proposals that no judge put in a tier, and that the chair hasn't placed.
+  // These are the proposals that have too few readers, and that the chair hasn't placed.
   unranked: List<ProposalId>,
 }
 
 spec fn was_placed(panel: Panel, proposal: ProposalId) -> Bool {
-  panel.moves.any(move => move.proposal == proposal)
-    or any (_, ballot) in panel.counted_ballots() { ballot.ranks(proposal) }
+  panel.moves.any(move => move.proposal == proposal) or has_enough_readers(panel, proposal)
 }
 
 pub fn Results.new(panel: Panel) -> Results {
   // The computed ranking comes from the counted ballots, and no move by the chair upsets its first
   // place.
   claim identical(result.ballots, panel.counted_ballots().map(((_, ballot)) => ballot))
-  claim every winner in panel.proposals.keys() {
-    if beats_the_field(result.ballots, panel.proposals.keys(), winner) {
+  claim every winner in well_read(panel) {
+    if beats_the_field(result.ballots, well_read(panel), winner) {
       is_alone_in_first(result.standings, winner)
     }
   }
 
   claim honors_wins(result.ballots, result.standings)
 
-  // The board is the ranking of all the proposals, with all of the chair's moves made in order.
-  claim result.standings == computed_ranking(result.ballots, panel.proposals.keys())
+  // The board is the ranking of the proposals that have enough readers, with all of the chair's
+  // moves made in order.
+  claim result.standings == computed_ranking(result.ballots, well_read(panel))
   claim result.lineup.entries == entries_after(result.standings, panel.moves)
   claim identical(result.prizes, panel.prizes())
   claim every id: ProposalId {
@@ -76,7 +77,7 @@ pub fn Results.new(panel: Panel) -> Results {
     }
   }
 
-  // A proposal is on the board if a judge or the chair placed it, and is otherwise set apart.
+  // A proposal is on the board if enough judges or the chair placed it, and is otherwise set apart.
   claim every id: ProposalId {
     result.lineup.shows(id) == (panel.proposals.has(id) and was_placed(panel, id))
   }
@@ -88,7 +89,7 @@ pub fn Results.new(panel: Panel) -> Results {
   claim terminates
 
   ballots = panel.counted_ballots().map(((_, ballot)) => ballot)
-  standings = computed_ranking(ballots, panel.proposals.keys())
+  standings = computed_ranking(ballots, well_read(panel))
   lineup = Lineup(standings, panel.moves)
   prizes = panel.prizes()
   outcomes = lineup.outcomes(prizes)

@@ -5,6 +5,7 @@ import ./lineup {
 }
 import ./panel { Panel }
 import ./ranking { Standing }
+import ./readers { well_read }
 import ./results { Results }
 
 // `recounts` has each judge's name, and the proposal's outcome without their ballot.
@@ -111,14 +112,13 @@ fn recount_without(panel: Panel, standings: [Standing], absent: Size) -> Lineup 
 fn ranking_without(panel: Panel, absent: Int?) -> List<Standing> {
   proved require if absent is some(at) { 0 <= at < panel.counted_ballots().size }
 
-  // A recount leaves out that one ballot, and nothing else.
+  // A recount leaves out that one ballot, and nothing else. It doesn't count the readers again.
   spec all = panel.counted_ballots().map(((_, ballot)) => ballot)
   spec present = if absent is some(at) { all.without(at) } else { all }
-  claim result == computed_ranking(present, panel.proposals.keys())
+  claim result == computed_ranking(present, well_read(panel))
   claim result.all_distinct(standing => standing.id)
 
   var ballots = panel.counted_ballots().map(((_, ballot)) => ballot)
   if absent is some(at) { _ = ballots.remove(at) }
-  prove panel.proposals.keys().all_distinct(id => id)
-  computed_ranking(ballots, panel.proposals.keys())
+  computed_ranking(ballots, well_read(panel))
 }

@@ -1,0 +1,21 @@
+// Decides which proposals enough judges have read for them to be ranked.
+import ./ballot { Ballot, ProposalId }
+import ./panel { Panel }
+
+// A card that a judge skipped, or never placed, wasn't read by them.
+pub fn readers_of(ballots: [Ballot], proposal: ProposalId) -> Size {
+  ballots.count(ballot => ballot.ranks(proposal))
+}
+
+pub spec fn has_enough_readers(panel: Panel, proposal: ProposalId) -> Bool {
+  panel.counted_ballots().count(((_, ballot)) => ballot.ranks(proposal)) >= panel.readers_needed
+}
+
+// These are the proposals that are ranked, on the board and in every recount.
+pub fn well_read(panel: Panel) -> List<ProposalId> {
+  claim result == panel.proposals.keys().filter(id => has_enough_readers(panel, id))
+  claim result.all_distinct(id => id)
+
+  ballots = panel.counted_ballots().map(((_, ballot)) => ballot)
+  panel.proposals.keys().filter(id => readers_of(ballots, id) >= panel.readers_needed)
+}

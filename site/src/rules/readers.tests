@@ -1,0 +1,76 @@
+import random
+import ./helpers {
+  ballot_of, id, ids, letter, needing, panel_of, random_move, random_panel_or_fund, with_moves,
+}
+import ./results { Results }
+import ./verdicts { verdicts_of }
+
+test "a reader put the card in any tier, on a ballot that's counted" {
+  var panel = needing(panel_of("abcde", "a>b>c>d/e >>>>ab/c"), 2)
+  panel.reopen_ballots()
+  cy = panel.add_judge("Cy") else panic("the name is free")
+  panel.hand_in(cy, ballot_of("abcde"))
+  panel.take_back(cy)
+  panel.begin_discussion()
+  expect well_read(panel) == ids("ab") and Results(panel).unranked == ids("cde")
+}
+
+test "a card that beats every other is still unranked if too few read it" {
+  panel = panel_of("abc", "c>a>b a>b/c a>b/c", awards: 1)
+  expect Results(panel).champion() == id('c')
+  results = Results(needing(panel, 2))
+  expect results.unranked == ids("c") and results.champion() == id('a')
+}
+
+test "nothing is ranked if more readers are needed than there are judges" {
+  panel = needing(panel_of("ab", "a>b a>b"), each(3, Int.max_value()))
+  expect Results(panel).unranked == ids("ab") and verdicts_of(panel).is_empty()
+  placed = verdicts_of(with_moves(panel, [("Bakery", 2)]))
+  expect placed.map(it => "{letter(it.id)} {it.outcome.name}") == ["b wins"]
+}
+
+test "a recount doesn't set a card aside for the reader that it leaves out" {
+  verdicts = verdicts_of(needing(panel_of("abc", "a>b>c a>b>c b>c/a", awards: 1), 2))
+  expect verdicts[0].id == id('a') and verdicts[0].depends_on().is_empty()
+}
+
+// A slow model, which needs one reader, and has the thinly read cards struck off every ballot.
+fn struck_off(panel: Panel, needed: Int) -> Panel {
+  var model = copy panel
+  model.reopen_ballots()
+  for judge in panel.judges.keys() { model.take_back(judge) }
+  for card in panel.proposals.keys() {
+    readers = panel.counted_ballots().filter(((_, ballot)) => ballot.mark(card) is :ranked(_))
+    if readers.size >= needed { continue }
+    for judge in panel.judges.keys() { model.mark(judge, card, :unplaced) }
+  }
+
+  for judge in panel.judges.keys() { model.close_ballot(judge) }
+  model.begin_discussion()
+  for move in panel.moves { model.add_move(move) }
+  for card, offer in panel.offers { expect model.make_offer(card, offer) }
+  model
+}
+
+test "a card with too few readers counts just as one that nobody ranked" (seed: u64) {
+  var dice = random.new(seed)
+  var panel = random_panel_or_fund(edit dice, each(false, true))
+  for _ in 0..dice.below(5) { panel.add_move(random_move(edit dice)) }
+  needed = 1 + dice.below(panel.judges.size + 1)
+  (real, model) = (needing(panel, needed), struck_off(panel, needed))
+  expect Results(real) == Results { ..Results(model), ballots: Results(panel).ballots }
+  expect verdicts_of(real) == verdicts_of(model)
+  expect needing(real, 1) == panel
+}
+
+test "the others are ranked and recounted as if it had never been entered" (seed: u64) {
+  var dice = random.new(seed)
+  var fewer = random_panel_or_fund(edit dice, false)
+  panel = needing(fewer, 1 + dice.below(fewer.judges.size))
+  fewer.reopen_ballots()
+  for card in Results(panel).unranked { fewer.remove_proposal(card) }
+  fewer.begin_discussion()
+  expect Results(panel).standings == Results(fewer).standings
+  expect Results(panel).circles == Results(fewer).circles
+  expect verdicts_of(panel) == verdicts_of(fewer)
+}
