@@ -3,7 +3,7 @@ import storage
 import ./rules/ballot { Ballot, Mark, ProposalId }
 import ./rules/lineup { Move, Place }
 import ./rules/money { Amount }
-import ./rules/panel { Awards, JudgeId, Name, Offer, Panel, Proposal }
+import ./rules/panel { Awards, JudgeId, Name, Offer, Panel, Proposal, ReadersNeeded }
 import ./rules/results { Results }
 import ./rules/sample { sample_panel }
 
@@ -36,6 +36,10 @@ pub fn set_awards(awards: Awards) { @saved.change(it => it.set_awards(awards)) }
 pub fn set_budget(budget: Amount?) -> Bool { @saved.change(it => it.set_budget(budget)) }
 
 pub fn set_cutoff(cutoff: Place?) { @saved.change(it => it.set_cutoff(cutoff)) }
+
+pub fn set_readers_needed(count: ReadersNeeded) {
+  @saved.change(it => it.set_readers_needed(count))
+}
 
 // Another copy of this panel, such as a later save, may have given out the next ids, and links and
 // codes still use them. So each addition first skips a random number of ids.

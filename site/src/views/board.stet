@@ -72,7 +72,7 @@ fn ask_about(card: ProposalId, band: Band, index: Size) {
 view Unranked() {
   if not session.results.unranked.is_empty() {
     <section class="tier no-tier">
-      <h3>"Unranked" <small>"In no judge's tiers"</small></h3>
+      <h3>"Unranked" <small>"Too few readers"</small></h3>
       <ul class="cards">
         for id in session.results.unranked { <li><ResultCard id={id}/></li> }
       </ul>

@@ -1,6 +1,8 @@
-// Where the chair says what there is to give out: a number of awards, or a budget.
+// Where the chair says what there is to give out: a number of awards, or a budget. And how many
+// judges have to read a proposal before it can have any.
 import ../rules/lineup { Place }
 import ../rules/money { read_amount }
+import ../rules/panel { ReadersNeeded }
 import ../session
 import ./words { unpriced_text }
 
@@ -54,6 +56,26 @@ pub view PrizeFields() {
       "If the proposals ask for money, a budget replaces the number of awards."
     }
   </p>
+}
+
+// The entry is read as text, so that the field goes back to the number in force as soon as one is
+// refused.
+pub view ReadersField() {
+  fn set_readers(typed: Str) {
+    number = typed.to_int() else return
+    session.set_readers_needed(ReadersNeeded.of(number) else return)
+  }
+
+  <label>
+    "Readers needed"
+    <input
+      type="number"
+      min="1"
+      value="{session.panel.readers_needed}"
+      on.change={set_readers(value)}
+    />
+  </label>
+  <p>"A proposal is ranked only if at least this many judges put it in a tier."</p>
 }
 
 fn set_number(number: Place?) {

@@ -8,7 +8,7 @@ import ../rules/panel { Name, Proposal }
 import ../rules/pasting { Leftover, read_proposals, read_requests, write_proposals }
 import ../screens
 import ../session
-import ./prize_fields { PrizeFields }
+import ./prize_fields { PrizeFields, ReadersField }
 import ./questions { confirm }
 
 pub view Proposals() {
@@ -28,6 +28,7 @@ pub view Proposals() {
       <h3>"The panel"</h3>
       <label>"Name" <input value={session.panel.title} on.input={session.set_title(value)}/></label>
       <PrizeFields/>
+      <ReadersField/>
       <button
         class="primary"
         disabled={session.panel.proposals.is_empty()}

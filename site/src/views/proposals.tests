@@ -1,7 +1,7 @@
 import test_tabs { BrowserTab, css, open_tab, role }
 import ../pages { enter, lookalike, open_panel, press_each, save_elsewhere, saved_panel }
 import ../rules/panel { Panel }
-import ../rules/helpers { agreed_ballots, fund_of, id, panel_of }
+import ../rules/helpers { agreed_ballots, fund_of, id, needing, panel_of, with_moves, with_offer }
 
 with test_tabs
 
@@ -106,7 +106,13 @@ test "no interruption loses anything that the chair has typed on this screen" {
     [("Budget", ""), ("Number of awards", "7")]
   }
 
-  typed = [("Name", "Spring grants"), prizes[0], prizes[1], ("New proposals", "Bakery | Ben\nCho")]
+  typed = [
+    ("Name", "Spring grants"),
+    prizes[0],
+    prizes[1],
+    ("Readers needed", "2"),
+    ("New proposals", "Bakery | Ben\nCho"),
+  ]
   var panel = panel_of("a", "a")
   panel.reopen_ballots()
   first = open_panel(panel)
@@ -223,4 +229,28 @@ test "Tab goes from the budget to the field that it brings" {
   }
 
   expect saved_panel(tab) == fund_of(agreed_ballots, budget: none)
+}
+
+test "one reader is needed in the sample, and in a new panel" {
+  tab = open_tab("/")
+  enter(tab, "Name", "Ours")
+  expect tab.value("Readers needed") == "1"
+  enter(tab, "Readers needed", "3")
+  for target in ["Start your own", "Replace"] { tab.click(target) }
+  expect tab.value("Readers needed") == "1"
+}
+
+test "the readers needed can change during the discussion, but not by a mistake" {
+  panel = with_offer(with_moves(fund_of(agreed_ballots), [("Dance", 1)]), "Choir", 2000)
+  tab = open_panel(panel)
+  enter(tab, "Readers needed", "4")
+  for mistake in ["0", "2.5", "", "-1", "99999999999999999999"] {
+    enter(tab, "Readers needed", mistake)
+    expect tab.value("Readers needed") == "4" and saved_panel(tab) == needing(panel, 4)
+  }
+
+  tab.click(role(:tab, "Board"))
+  expect tab.texts(css(".no-tier h3 small")) == ["Too few readers"]
+  expect tab.texts(css(".no-tier strong")) == ["Apiary", "Bakery", "Choir"]
+  expect tab.texts(css(".band-winners strong")) == ["Dance"]
 }
