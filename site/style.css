@@ -143,7 +143,7 @@ ul.cards {
 }
 
 .amount { font-size: 0.8rem; font-weight: 600; font-variant-numeric: tabular-nums }
-.passed-over { color: var(--divided); font-size: 0.75rem; line-height: 1.25 }
+.passed-over, .few-readers { color: var(--divided); font-size: 0.75rem; line-height: 1.25 }
 
 /* Flags */
 

@@ -1,7 +1,7 @@
 // Helpers for the page tests.
 import json
 import test_tabs { BrowserTab, css, open_tab, role, wait }
-import ./rules/helpers { panel_of }
+import ./rules/helpers { entered_as, panel_of }
 import ./rules/panel { Panel }
 
 pub fn open_panel(panel: Panel) -> BrowserTab {
@@ -81,4 +81,39 @@ pub fn bands(tab: BrowserTab) -> List<Text> {
     band = ".tier:nth-of-type({at + 1})"
     (tab.texts(css("{band} h3")) + tab.texts(css("{band} strong")).sorted()).join(" | ")
   })
+}
+
+// Tries the panel from the browser's storage, and then from a file, entered in the opposite order.
+pub fn open_each_way(panel: Panel) -> BrowserTab {
+  if each("storage", "file") == "storage" { return open_panel(panel) }
+  backward = entered_as(panel, panel.proposals.keys().reversed())
+  tab = open_panel(Panel("blank"))
+  tab.add_file("panel.json", "application/json", json.encode(backward).bytes)
+  tab.click("Panel menu")
+  tab.click("Open a file…")
+  tab.type(css("input[type=file]"), "panel.json")
+  tab
+}
+
+pub fn spending(tab: BrowserTab) -> Text { tab.texts(css(".spending")).join("") }
+
+pub fn warning(tab: BrowserTab) -> List<Text> { tab.texts(css(".consequences p")) }
+
+// Returns the warning that the chair was given.
+pub fn move(tab: BrowserTab, title: Str, place: Int, reason: Str = "Agreed") -> List<Text> {
+  tab.click("Details of {title}")
+  tab.click("Move…")
+  tab.type("New place", "{place}")
+  warned = warning(tab)
+  tab.type("Reason", reason)
+  tab.click("Move it")
+  warned
+}
+
+// Leaves the final list showing.
+pub fn spreadsheet_rows(tab: BrowserTab) -> List<Text> {
+  tab.click(role(:tab, "Final list"))
+  tab.click("Download CSV")
+  file = tab.downloads().last()?.text() else panic("it was downloaded")
+  file.replace("\u{feff}", "").replace(`"`, "").lines().map(line => "{line}")
 }

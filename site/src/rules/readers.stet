@@ -1,6 +1,6 @@
 // Decides which proposals enough judges have read for them to be ranked.
 import ./ballot { Ballot, ProposalId }
-import ./panel { Panel }
+import ./panel { Panel, ReadersNeeded }
 
 // A card that a judge skipped, or never placed, wasn't read by them.
 pub fn readers_of(ballots: [Ballot], proposal: ProposalId) -> Size {
@@ -18,4 +18,16 @@ pub fn well_read(panel: Panel) -> List<ProposalId> {
 
   ballots = panel.counted_ballots().map(((_, ballot)) => ballot)
   panel.proposals.keys().filter(id => readers_of(ballots, id) >= panel.readers_needed)
+}
+
+pub data Shortfall { readers: Size, needed: ReadersNeeded }
+
+// Returns none if a proposal has enough readers, or has none at all.
+pub fn shortfall_of(ballots: [Ballot], proposal: ProposalId, needed: ReadersNeeded) -> Shortfall? {
+  spec count = ballots.count(ballot => ballot.ranks(proposal))
+  claim (result is not none) == (0 < count < needed)
+  claim if result is some(shortfall) { shortfall.readers == count and shortfall.needed == needed }
+
+  readers = readers_of(ballots, proposal)
+  if 0 < readers < needed { Shortfall { readers, needed } } else { none }
 }

@@ -1,39 +1,14 @@
 // In each of these, Apiary asks for 6,000, Bakery 5,000, Choir 3,000 and Dance 1,000.
-import json
 import test_tabs { BrowserTab, css, role }
-import ../pages { bands, drop_on, enter, open_panel, pick_up, put_on_paper, saved_panel }
-import ../rules/helpers {
-  agreed_ballots, divided_ballots, entered_as, fund_of, ids, level_ballots, with_moves, with_offer,
+import ../pages {
+  bands, drop_on, enter, move, open_each_way, open_panel, pick_up, put_on_paper, saved_panel,
+  spending, spreadsheet_rows, warning,
 }
-import ../rules/panel { Panel }
+import ../rules/helpers {
+  agreed_ballots, divided_ballots, fund_of, level_ballots, with_moves, with_offer,
+}
 
 with test_tabs
-
-// Tries the panel from the browser's storage, and then from a file, entered in the opposite order.
-fn open_each_way(panel: Panel) -> BrowserTab {
-  if each("storage", "file") == "storage" { return open_panel(panel) }
-  tab = open_panel(Panel("blank"))
-  tab.add_file("panel.json", "application/json", json.encode(entered_as(panel, ids("dcba"))).bytes)
-  tab.click("Panel menu")
-  tab.click("Open a file…")
-  tab.type(css("input[type=file]"), "panel.json")
-  tab
-}
-
-fn spending(tab: BrowserTab) -> Text { tab.texts(css(".spending")).join("") }
-
-fn warning(tab: BrowserTab) -> List<Text> { tab.texts(css(".consequences p")) }
-
-// Returns the warning that the chair was given.
-fn move(tab: BrowserTab, title: Str, place: Int) -> List<Text> {
-  tab.click("Details of {title}")
-  tab.click("Move…")
-  tab.type("New place", "{place}")
-  warned = warning(tab)
-  tab.type("Reason", "Agreed")
-  tab.click("Move it")
-  warned
-}
 
 fn begin_offer(tab: BrowserTab, title: Str, amount: Str) {
   tab.click("Details of {title}")
@@ -178,14 +153,6 @@ test "a close call is one with money at stake" {
   enter(tab, "Budget", "11,000")
   tab.click(role(:tab, "Board"))
   expect tab.count(css(".duel")) == 0
-}
-
-// Leaves the final list showing.
-fn spreadsheet_rows(tab: BrowserTab) -> List<Text> {
-  tab.click(role(:tab, "Final list"))
-  tab.click("Download CSV")
-  file = tab.downloads().last()?.text() else panic("it was downloaded")
-  file.replace("\u{feff}", "").replace(`"`, "").lines().map(line => "{line}")
 }
 
 test "the final list has what was asked and awarded, in plain digits in the spreadsheet" {

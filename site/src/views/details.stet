@@ -10,7 +10,7 @@ import ../rules/tally { Score }
 import ../session
 import ./move_dialog { ask_to_move }
 import ./offer_dialog { ask_to_offer }
-import ./words { passed_over_text, place_text, score_text, split_text }
+import ./words { passed_over_text, place_text, readers_text, score_text, split_text }
 
 var shown: ProposalId? = none
 
@@ -67,6 +67,9 @@ view Details(id: ProposalId) {
     if session.asked_by(id) is some(asked) { <Money id={id} asked={asked}/> }
     <h3>"Where the judges put it"</h3>
     <SpreadDots spread={session.results.spread(id)}/>
+    if readers_text(session.panel, session.results, id) is some(text) {
+      <p class="few-readers">{text}</p>
+    }
     <h3>"Head to head"</h3>
     <Rivals scores={session.results.scores_of(id)}/>
   </div>

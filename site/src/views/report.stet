@@ -6,18 +6,18 @@ import ../rules/lineup { Outcome, Ruling }
 import ../rules/panel { Panel }
 import ../rules/results { Results }
 import ../rules/verdicts { Verdict, verdicts_of }
-import ./words { list_text, moved_text, passed_over_text, place_text }
+import ./words { list_text, moved_text, passed_over_text, place_text, readers_text }
 
 pub data Line {
   id: Int,
   place: Text,
   title: Text,
   detail: Text,
-  // This is none for a proposal that nobody ranked.
+  // This is none for a proposal that's unranked.
   outcome: Outcome? = none,
   recounts: List<Outcome> = [],
   is_fragile: Bool = false,
-  finding: Text = "No judge ranked it",
+  finding: Text = "",
   chairs_note: Text = "",
   // The rest are filled in only if there's a budget.
   asked: Int? = none,
@@ -69,7 +69,10 @@ pub fn report(panel: Panel, results: Results) -> List<Line> {
     outcome: verdict.outcome,
     recounts: verdict.recounts.map(((_, outcome)) => outcome),
     is_fragile: not verdict.depends_on().is_empty(),
-    finding: finding(verdict, is_chairs_decision: is_by_the_chair(panel, results, verdict.id)),
+    finding: followed_by(
+      finding(verdict, is_chairs_decision: is_by_the_chair(panel, results, verdict.id)),
+      readers_text(panel, results, verdict.id),
+    ),
     chairs_note: chairs_note(results, verdict.id),
   })
 
@@ -83,6 +86,7 @@ fn plain_line(panel: Panel, results: Results, id: ProposalId) -> Line {
     place: place_text(results.lineup, id),
     title: proposal.title,
     detail: proposal.detail,
+    finding: readers_text(panel, results, id) else "No judge ranked it",
   }
 
   if panel.budget is none { return line }
@@ -122,6 +126,11 @@ fn finding(verdict: Verdict, is_chairs_decision: Bool = false) -> Text {
   }
 
   parts.join(". ")
+}
+
+fn followed_by(text: Str, ending: Text?) -> Text {
+  last = ending else return text
+  if text.is_empty() { last } else { "{text}. {last}" }
 }
 
 fn chairs_note(results: Results, id: ProposalId) -> Text {

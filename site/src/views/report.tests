@@ -1,5 +1,7 @@
 import random
-import ../rules/helpers { id, panel_of, random_move, random_fund, random_panel, with_moves }
+import ../rules/helpers {
+  id, needing, panel_of, random_move, random_fund, random_panel, random_panel_or_fund, with_moves,
+}
 import ../rules/lineup { Move, Place, Reason }
 import ../rules/sample { sample_panel }
 
@@ -171,6 +173,38 @@ test "with a budget, the list tells the chair's decisions from the judges' too" 
   var plain = random_panel(edit same_dice)
   for move in panel.moves { plain.add_move(move) }
   expect report(panel, Results(panel)) == report(plain, Results(plain))
+}
+
+test "a finding ends with its readers just if there are some, but too few" (seed: u64) {
+  var dice = random.new(seed)
+  var panel = random_panel_or_fund(edit dice, each(false, true))
+  needed = 1 + dice.below(5)
+  panel.set_readers_needed(needed)
+  for _ in 0..dice.below(5) { panel.add_move(random_move(edit dice)) }
+  for line in report(panel, Results(panel)) {
+    card = ProposalId(line.id)
+    readers = panel.counted_ballots().count(((_, ballot)) => ballot.mark(card) is :ranked(_))
+    if 0 < readers < needed {
+      expect line.finding.split_text(". ").list().last()
+        == "Read by {readers} of the {needed} needed"
+    } else {
+      expect not line.finding.contains("Read by")
+    }
+
+    expect line.finding.contains("No judge ranked it") == (readers == 0 and line.outcome is none)
+  }
+}
+
+test "a placed card's readers follow any other finding, after a full stop" {
+  panel = needing(panel_of("abcd", "a>c>b>d a>b>d/c a>b>d/c"), 2)
+  for (moves, expected) in [
+    (1, "Read by 1 of the 2 needed"),
+    (2, "Wins without any one judge. Read by 1 of the 2 needed"),
+  ] {
+    moved = with_moves(panel, [("Choir", Place(3)), ("Apiary", Place(4))][..moves])
+    expect report(moved, Results(moved)).first_where(line => line.title == "Choir")?.finding
+      == expected
+  }
 }
 
 test "each judge that a winner depends on gets an “on” of their own" (outcomes: List<Outcome>) {

@@ -14,7 +14,7 @@
 }
 
 .offered { color: var(--chair) }
-.passed-over { grid-column: 1 / -1 }
+.passed-over, .few-readers { grid-column: 1 / -1 }
 
 .card-foot { display: flex; grid-column: 1 / -1; align-items: end; gap: 0.2rem }
 .card-foot button { flex: none; width: auto }

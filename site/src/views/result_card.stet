@@ -4,7 +4,7 @@ import ../rules/money { Amount }
 import ../rules/results { Spread }
 import ../session
 import ./details { show_details }
-import ./words { moved_text, passed_over_text, place_text, split_text }
+import ./words { moved_text, passed_over_text, place_text, readers_text, split_text }
 
 pub view ResultCard(id: ProposalId) {
   live spread = session.results.spread(id)
@@ -19,6 +19,9 @@ pub view ResultCard(id: ProposalId) {
     </div>
     if passed_over_text(session.results.share(id)) is some(text) {
       <p class="passed-over">{text}</p>
+    }
+    if readers_text(session.panel, session.results, id) is some(text) {
+      <p class="few-readers">{text}</p>
     }
     <div class="card-foot">
       <button

@@ -3,6 +3,7 @@ import ../rules/ballot { ProposalId }
 import ../rules/budget { Share }
 import ../rules/lineup { Lineup }
 import ../rules/panel { Panel }
+import ../rules/readers { shortfall_of }
 import ../rules/results { Results }
 import ../rules/tally { Score }
 
@@ -35,6 +36,11 @@ pub fn spending_text(results: Results) -> Text? {
 pub fn passed_over_text(share: Share) -> Text? {
   :passed_over(left) = share else return none
   "Passed over with {left.with_commas()} left"
+}
+
+pub fn readers_text(panel: Panel, results: Results, id: ProposalId) -> Text? {
+  shortfall = try shortfall_of(results.ballots, id, panel.readers_needed)
+  "Read by {shortfall.readers} of the {shortfall.needed} needed"
 }
 
 pub fn unpriced_text(panel: Panel) -> Text {

@@ -1,0 +1,134 @@
+// Unless a test says otherwise, there are two awards, two readers are needed, and only Ana has read
+// Choir.
+import test_tabs { BrowserTab, css, role }
+import ../pages {
+  bands, enter, move, open_each_way, put_on_paper, saved_panel, spending, spreadsheet_rows,
+}
+import ../rules/helpers { fund_of, id, needing }
+import ../rules/panel { Panel, Proposal }
+
+with test_tabs
+
+const late_entry = "a>c>b>d a>b>d/c a>b>d/c"
+const one_of_two = "Read by 1 of the 2 needed"
+const sure = "Wins without any one judge"
+
+fn panel_with(ballots: Str, readers: Int = 2) -> Panel {
+  needing(fund_of(ballots, budget: none), readers)
+}
+
+// Leaves the board showing.
+fn need(tab: BrowserTab, readers: Str) {
+  enter(tab, "Readers needed", readers)
+  tab.click(role(:tab, "Board"))
+}
+
+// Leaves the final list showing.
+fn findings(tab: BrowserTab) -> List<Text> {
+  tab.click(role(:tab, "Final list"))
+  tab.texts(css(".entry strong, .finding")).chunks(2).map(pair => pair.join(": "))
+}
+
+test "a card that one judge read is unranked, until one reader is enough" {
+  set_time_limit(3m)
+  tab = open_each_way(panel_with(late_entry))
+  expect bands(tab)
+    == ["Winners | Apiary | Bakery", "Reserves | Dance", "Unranked Too few readers | Choir"]
+  expect tab.texts(css(".place")) == ["1", "2", "3", "–"]
+  expect tab.texts(css(".few-readers")) == [one_of_two]
+  expect tab.texts(css(".no-tier .few-readers")) == [one_of_two]
+  expect findings(tab) == ["Apiary: {sure}", "Bakery: {sure}", "Dance: ", "Choir: {one_of_two}"]
+  expect spreadsheet_rows(tab)[4] == "–,Choir,,Unranked,{one_of_two},"
+
+  judges = copy saved_panel(tab).judges
+  for entry in ["1", "0", "2.5", ""] {
+    need(tab, entry)
+    expect saved_panel(tab).readers_needed == 1 and saved_panel(tab).judges == judges
+  }
+
+  tab.reload()
+  expect bands(tab) == ["Winners | Apiary | Choir", "Reserves | Bakery | Dance"]
+  expect tab.count(css(".few-readers")) == 0
+  expect findings(tab)[1] == "Choir: Depends on Ana"
+}
+
+test "the winners don't depend on a judge just because every reader is needed" {
+  set_time_limit(3m)
+  tab = open_each_way(panel_with(late_entry, readers: 3))
+  expect tab.texts(css(".few-readers")) == ["Read by 1 of the 3 needed"]
+  tab.click("Details of Choir")
+  expect tab.texts(css("dialog .few-readers")) == ["Read by 1 of the 3 needed"]
+  tab.press("escape")
+  expect findings(tab)
+    == ["Apiary: {sure}", "Bakery: {sure}", "Dance: ", "Choir: Read by 1 of the 3 needed"]
+}
+
+test "the chair can place a card with too few readers, and the move outlasts the number" {
+  set_time_limit(3m)
+  tab = open_each_way(panel_with(late_entry))
+  expect move(tab, "Choir", 2, reason: "Read aloud")
+    == ["Choir would win an award.", "Bakery would miss out."]
+  expect bands(tab) == ["Winners | Apiary | Choir", "Reserves | Bakery | Dance"]
+  expect tab.texts(css(".band-winners li:nth-child(2) :is(.few-readers, .chair)"))
+    == [one_of_two, "Added by the chair"]
+  finding = "By the chair's decision. {one_of_two}"
+  expect findings(tab)[1] == "Choir: {finding}"
+  expect spreadsheet_rows(tab)[2]
+    == "2,Choir,,Wins,{finding},Added by the chair: “Read aloud” (decides)"
+  put_on_paper(tab)
+  expect tab.is_visible(finding)
+  tab.set_printing(false)
+
+  need(tab, "1")
+  expect tab.texts(css(".move p")) == ["Choir to place 2", "Read aloud"]
+  expect spreadsheet_rows(tab)[2]
+    == "2,Choir,,Wins,Depends on Ana,Moved from 2: “Read aloud” (only reorders)"
+}
+
+test "a second reader is enough, in the recounts too" {
+  set_time_limit(3m)
+  tab = open_each_way(panel_with("a>c>b>d a>c>b>d a>b>d/c"))
+  expect bands(tab) == ["Winners | Apiary | Choir", "Reserves | Bakery | Dance"]
+  expect not tab.has_text(css("main"), "Read by")
+  expect findings(tab) == ["Apiary: {sure}", "Choir: {sure}", "Bakery: ", "Dance: "]
+}
+
+test "an unplaced card or an open ballot adds no reader, and a card with none keeps its words" {
+  set_time_limit(3m)
+  var panel = panel_with("a>c>b>d a>b>d/c a>b>d")
+  panel.reopen_ballots()
+  _ = panel.add_proposal(Proposal { title: "Eels" })
+  panel.mark(panel.add_judge("Di") else panic("the name is free"), id('c'), :ranked(:strong))
+  panel.begin_discussion()
+  tab = open_each_way(panel)
+  expect bands(tab)[2] == "Unranked Too few readers | Choir | Eels"
+  expect tab.texts(css(".few-readers")) == [one_of_two]
+  expect findings(tab)[3..].sorted() == ["Choir: {one_of_two}", "Eels: No judge ranked it"]
+  put_on_paper(tab)
+  expect tab.is_visible(one_of_two) and tab.is_visible("No judge ranked it")
+}
+
+test "a card with too few readers makes no circle" {
+  set_time_limit(3m)
+  tab = open_each_way(panel_with("a>d>c>b a>b>d/c a>b>d/c"))
+  expect tab.count(css("figure, .result-card .circle")) == 0
+  expect findings(tab)[..2] == ["Apiary: {sure}", "Bakery: Depends on Ben and on Cy"]
+  expect tab.texts(css("[aria-label=Winners] strong")) == ["Apiary", "Bakery"]
+  need(tab, "1")
+  expect bands(tab)
+    == ["Winners | Apiary", "Still to settle 1 award left | Bakery | Choir | Dance", "Reserves"]
+  expect tab.count(css("figure")) == 1 and tab.count(css(".band-tied .circle")) == 3
+}
+
+test "a card with too few readers takes none of the budget" {
+  set_time_limit(3m)
+  tab = open_each_way(needing(fund_of(late_entry), 2))
+  expect bands(tab)
+    == ["Winners | Apiary | Dance", "Reserves | Bakery", "Unranked Too few readers | Choir"]
+  expect spending(tab) == "7,000 of 10,000 awarded, with 3,000 left."
+  expect tab.texts(css(".passed-over")) == ["Passed over with 4,000 left"]
+  expect spreadsheet_rows(tab)[4] == "–,Choir,,Unranked,3000,0,{one_of_two},"
+  need(tab, "1")
+  expect bands(tab) == ["Winners | Apiary | Choir | Dance", "Reserves | Bakery"]
+  expect spending(tab) == "10,000 of 10,000 awarded, with 0 left."
+}
