@@ -123,6 +123,8 @@ an older panel. It can be changed at any time, under Proposals. Any other entry 
   too few. A card still has no rank in the recount that leaves out its only reader.
 - Moves and offers stay when the number changes, and apply to the new ranking. So a card that was
   moved keeps that place if the number then rises above its readers, and is "Added by the chair".
+- If the leader doesn't beat a card that has too few readers, the board's heading says that it "beats
+  every rival that has enough readers".
 - The number can be more than there are judges, and then no proposal is ranked.
 
 **For the owner to confirm:** the brief says that a proposal that beats every other comes first. That's

@@ -3,6 +3,8 @@ import extra/sortable
 import widgets/toasts
 import ../rules/ballot { ProposalId }
 import ../rules/bands { Band, place_of_drop }
+import ../rules/readers { shortfall_of }
+import ../rules/tally { margin }
 import ../session
 import ./agenda { Circles, CloseCalls, Moves, Offers }
 import ./move_dialog { ask_to_move }
@@ -21,7 +23,7 @@ view Intro() {
     <hgroup>
       <h2>
         if session.results.champion() is some(champion) {
-          "{session.title_of(champion)} beats every rival head to head"
+          {champion_text(champion)}
         } else {
           "The combined board"
         }
@@ -32,6 +34,22 @@ view Intro() {
       if spending_text(session.results) is some(spending) { <p class="spending">{spending}</p> }
     </hgroup>
   </header>
+}
+
+// A card with too few readers is no rival in the ranking, but its votes can still be looked up.
+fn champion_text(champion: ProposalId) -> Text {
+  has_exception = session.panel.proposals.keys().any(id => {
+    shortfall_of(session.results.ballots, id, session.panel.readers_needed) is not none
+      and margin(session.results.ballots, champion, id) <= 0
+  })
+
+  rivals = if has_exception {
+    "every rival that has enough readers"
+  } else {
+    "every rival head to head"
+  }
+
+  "{session.title_of(champion)} beats {rivals}"
 }
 
 view Bands() {

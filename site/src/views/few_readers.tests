@@ -2,7 +2,8 @@
 // Choir.
 import test_tabs { BrowserTab, css, role }
 import ../pages {
-  bands, enter, move, open_each_way, put_on_paper, saved_panel, spending, spreadsheet_rows,
+  bands, enter, move, open_each_way, open_panel, put_on_paper, saved_panel, spending,
+  spreadsheet_rows,
 }
 import ../rules/helpers { fund_of, id, needing }
 import ../rules/panel { Panel, Proposal }
@@ -131,4 +132,26 @@ test "a card with too few readers takes none of the budget" {
   need(tab, "1")
   expect bands(tab) == ["Winners | Apiary | Choir | Dance", "Reserves | Bakery"]
   expect spending(tab) == "10,000 of 10,000 awarded, with 0 left."
+}
+
+test "the headline doesn't say that the leader beats a card that's set aside, unless it does" {
+  for (ballots, rivals) in [
+    (late_entry, "every rival head to head"),
+    ("c>a>b>d a>b>d/c a>b>d/c", "every rival that has enough readers"),
+    ("ac>b>d a>b>d/c a>b>d/c", "every rival that has enough readers"),
+    ("a>b>d/c a>b>d/c", "every rival head to head"),
+  ] {
+    expect open_panel(panel_with(ballots)).texts(css("h2")) == ["Apiary beats {rivals}"]
+  }
+}
+
+test "Pairs leaves the card out, and says why" {
+  tab = open_panel(panel_with(late_entry))
+  rule = "A proposal is ranked only if at least 2 judges put it in a tier."
+  tab.click(role(:tab, "Pairs"))
+  expect tab.texts(css(".heat-row button")) == ["1 Apiary", "2 Bakery", "3 Dance"]
+  expect tab.is_visible(rule) and tab.count(css("ol li")) == 5
+  need(tab, "1")
+  tab.click(role(:tab, "Pairs"))
+  expect tab.count(css(".heat-row button")) == 4 and tab.count(css("ol li")) == 4
 }

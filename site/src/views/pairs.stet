@@ -85,6 +85,11 @@ view Method() {
   <section class="box">
     <h3>"How it's counted"</h3>
     <ol>
+      if session.panel.readers_needed > 1 {
+        <li>
+          "A proposal is ranked only if at least {session.panel.readers_needed} judges put it in a tier."
+        </li>
+      }
       <li>
         "For each pair, a judge votes for the one in their higher tier. If they tied the two or skipped either, they don't vote."
       </li>
