@@ -18,12 +18,14 @@
 @media print {
   .with-awards :global(:is(th, td):nth-child(n + 3)), .with-amounts :global(:is(th, td):nth-child(n + 5)) { padding-left: 0; padding-right: 0; text-align: center }
   .with-awards :global(th:nth-child(n + 3)), .with-amounts :global(th:nth-child(n + 5)) { height: 7rem; writing-mode: vertical-rl; font-size: 0.7rem; line-height: 1; text-align: end }
+  .with-awards :global(th:nth-child(-n + 2)), .with-amounts :global(th:nth-child(-n + 4)) { padding-bottom: 0.3rem; vertical-align: bottom }
   section :global(tr) { break-inside: avoid }
   .recount { width: 1.05rem; font-size: 0.6rem }
 
-  /* Two columns of amounts fit beside twenty judges only in smaller type. */
-  .with-amounts .box { padding-inline: 0.4rem }
+  /* Two columns of amounts fit beside twenty judges only in smaller type, and a wider box. */
+  .with-amounts .box { margin-inline: -0.5rem; padding-inline: 0.4rem }
   .with-amounts :global(:is(th, td):nth-child(-n + 4)) { min-width: 0; padding-inline: 0.25rem; font-size: 0.7rem }
+  .with-amounts :global(:is(th, td):nth-child(4)) { padding-inline-start: 1.1rem }
   .with-amounts .entry { grid-template-columns: 1.6rem minmax(4.75rem, 1fr) }
   .with-amounts .entry :is(b, small, p) { font-size: inherit }
   .with-amounts .finding { display: block; min-width: 4rem }

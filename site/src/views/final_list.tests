@@ -1,6 +1,6 @@
 import test_tabs { BrowserTab, css, role }
 import ../pages { open_panel, paper_width, put_on_paper }
-import ../rules/helpers { id, panel_of, titled, with_moves }
+import ../rules/helpers { fund_of, id, panel_of, titled, with_moves }
 import ../rules/lineup { Move }
 import ../rules/panel { Panel }
 import ../rules/sample { sample_panel }
@@ -131,4 +131,25 @@ test "the printed list has room for every judge's column" {
   put_on_paper(tab)
   last = tab.bounding_box(css("[aria-label=Winners] th", text: "No. 15"))
   expect last.x + last.width <= F64(paper_width)
+}
+
+test "on paper, a finding stands clear of the amount before it" {
+  set_time_limit(3m)
+  tab = open_final_list(fund_of("a>b>c>d ".repeat(each(3, 20))))
+  put_on_paper(tab)
+  findings = tab.bounding_boxes(css("[aria-label=Winners] .finding"))
+  amounts = tab.bounding_boxes(css("[aria-label=Winners] .awarded"))
+  expect amounts.size == 3
+  for at, amount in amounts { expect findings[at].x - (amount.x + amount.width) >= 16.0 }
+}
+
+test "on paper, the headings are just above the rows" {
+  set_time_limit(3m)
+  has_budget = each(false, true)
+  tab = open_final_list(fund_of("a>b>c>d", budget: if has_budget { 10_000 } else { none }))
+  put_on_paper(tab)
+  rows = tab.bounding_box(css("[aria-label=Winners] tbody"))
+  headings = tab.bounding_boxes(css("[aria-label=Winners] th > *"))
+  expect headings.size == if has_budget { 5 } else { 3 }
+  expect headings.all(heading => rows.y - (heading.y + heading.height) < 12.0)
 }
