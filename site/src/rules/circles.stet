@@ -5,7 +5,7 @@
 // circle.
 import ./ballot { Ballot, ProposalId }
 import ./chains { Chain, a_chain_leads, is_chain, is_square, leads_to, runs_between }
-import ./ranking { Standing, Trail, honors_wins, is_narrowest_in_a_circle, is_trail }
+import ./ranking { Standing, Trail, has_place, honors_wins, is_narrowest_in_a_circle, is_trail }
 import ./tally { Score, head_to_head, is_margin_table, margin, margin_table }
 
 part proofs/circles
@@ -42,6 +42,10 @@ pub fn find_circles(ballots: [Ballot], standings: [Standing]) -> List<Circle> {
   claim never panics
   claim terminates
   claim every circle in result { circle.is_real(ballots) }
+  claim every circle in result {
+    every link in circle.links { has_place(standings, link.winner) }
+  }
+
   claim every standing in standings {
     if is_in_a_circle(ballots, standings, standing.id) {
       any circle in result { circle.has(standing.id) }

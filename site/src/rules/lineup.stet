@@ -61,7 +61,7 @@ pub fn computed_ranking(ballots: [Ballot], proposals: [ProposalId]) -> List<Stan
   rank(ballots, proposals.filter(proposal => is_ranked(ballots, proposal)))
 }
 
-fn is_ranked(ballots: [Ballot], proposal: ProposalId) -> Bool {
+pub fn is_ranked(ballots: [Ballot], proposal: ProposalId) -> Bool {
   ballots.any(ballot => ballot.ranks(proposal))
 }
 

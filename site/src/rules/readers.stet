@@ -1,6 +1,9 @@
 // Decides which proposals enough judges have read for them to be ranked.
 import ./ballot { Ballot, ProposalId }
+import ./lineup { computed_ranking, is_ranked }
 import ./panel { Panel, ReadersNeeded }
+
+part proofs/readers
 
 // A card that a judge skipped, or never placed, wasn't read by them.
 pub fn readers_of(ballots: [Ballot], proposal: ProposalId) -> Size {
@@ -15,6 +18,9 @@ pub spec fn has_enough_readers(panel: Panel, proposal: ProposalId) -> Bool {
 pub fn well_read(panel: Panel) -> List<ProposalId> {
   claim result == panel.proposals.keys().filter(id => has_enough_readers(panel, id))
   claim result.all_distinct(id => id)
+  claim every id: ProposalId {
+    result.has(id) == (panel.proposals.has(id) and has_enough_readers(panel, id))
+  }
 
   ballots = panel.counted_ballots().map(((_, ballot)) => ballot)
   panel.proposals.keys().filter(id => readers_of(ballots, id) >= panel.readers_needed)

@@ -9,7 +9,7 @@ import ./lineup {
 import ./money { Amount }
 import ./panel { Panel }
 import ./ranking { Standing, honors_wins, is_alone_in_first }
-import ./readers { has_enough_readers, well_read }
+import ./readers { has_enough_readers, one_reader_holds_none_back, well_read }
 import ./tally { Score, head_to_head, margin }
 
 pub data Results {
@@ -84,12 +84,30 @@ pub fn Results.new(panel: Panel) -> Results {
 
   claim result.unranked == panel.proposals.keys().filter(id => not result.lineup.shows(id))
 
+  // A card that too few judges read can't win, or be given money, unless the chair has moved it.
+  claim every id: ProposalId {
+    if not has_enough_readers(panel, id) and not panel.moves.any(move => move.proposal == id) {
+      result.outcome(id) == :loses and result.share(id).award() == 0
+    }
+  }
+
+  // Nor is it in a circle, even if the chair has.
+  claim every circle in result.circles {
+    every link in circle.links { has_enough_readers(panel, link.winner) }
+  }
+
+  // With one reader needed, no proposal is held back from the ranking.
+  claim if computed_ranking(result.ballots, panel.proposals.keys()) returns of_all {
+    panel.readers_needed > 1 or result.standings == of_all
+  }
+
   claim result.circles == find_circles(result.ballots, result.standings)
   claim never panics
   claim terminates
 
   ballots = panel.counted_ballots().map(((_, ballot)) => ballot)
   standings = computed_ranking(ballots, well_read(panel))
+  proof one_reader_holds_none_back(panel, ballots)
   lineup = Lineup(standings, panel.moves)
   prizes = panel.prizes()
   outcomes = lineup.outcomes(prizes)

@@ -4,8 +4,8 @@ import ./lineup {
   Lineup, Outcome, computed_ranking, entries_after, moves_kept, only_reorder, outcome_in, recount,
 }
 import ./panel { Panel }
-import ./ranking { Standing }
-import ./readers { well_read }
+import ./ranking { Standing, has_place }
+import ./readers { has_enough_readers, one_reader_holds_none_back, well_read }
 import ./results { Results }
 
 // `recounts` has each judge's name, and the proposal's outcome without their ballot.
@@ -118,7 +118,20 @@ fn ranking_without(panel: Panel, absent: Int?) -> List<Standing> {
   claim result == computed_ranking(present, well_read(panel))
   claim result.all_distinct(standing => standing.id)
 
+  // So a card that had enough keeps a rank as long as one of them is left, and no other gets one.
+  claim every id: ProposalId {
+    has_place(result, id)
+      == (panel.proposals.has(id)
+        and has_enough_readers(panel, id)
+        and any ballot in present { ballot.ranks(id) })
+  }
+
+  claim if computed_ranking(present, panel.proposals.keys()) returns of_all {
+    panel.readers_needed > 1 or result == of_all
+  }
+
   var ballots = panel.counted_ballots().map(((_, ballot)) => ballot)
   if absent is some(at) { _ = ballots.remove(at) }
+  proof one_reader_holds_none_back(panel, ballots)
   computed_ranking(ballots, well_read(panel))
 }
