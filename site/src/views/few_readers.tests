@@ -2,8 +2,8 @@
 // Choir.
 import test_tabs { BrowserTab, css, role }
 import ../pages {
-  bands, enter, move, open_each_way, open_panel, put_on_paper, saved_panel, spending,
-  spreadsheet_rows,
+  bands, enter, move, open_each_way, open_panel, put_on_paper, save_elsewhere, saved_panel,
+  spending, spreadsheet_rows, warning,
 }
 import ../rules/helpers { fund_of, id, needing }
 import ../rules/panel { Panel, Proposal }
@@ -154,4 +154,22 @@ test "Pairs leaves the card out, and says why" {
   need(tab, "1")
   tab.click(role(:tab, "Pairs"))
   expect tab.count(css(".heat-row button")) == 4 and tab.count(css("ol li")) == 4
+}
+
+test "a move's warning follows a number that another tab sets meanwhile, and both are kept" {
+  set_time_limit(3m)
+  tab = open_panel(panel_with(late_entry, readers: 1))
+  tab.click("Details of Choir")
+  tab.click("Move…")
+  expect warning(tab) == ["The winners would stay the same."]
+  save_elsewhere(tab, panel_with(late_entry))
+  expect warning(tab) == ["Choir would win an award.", "Bakery would miss out."]
+  tab.type("Reason", "Read aloud")
+  tab.click("Move it")
+  expect saved_panel(tab).readers_needed == 2 and saved_panel(tab).moves.size == 1
+}
+
+test "random use doesn't break the page when some cards, or all, have too few readers" {
+  set_time_limit(3m)
+  open_panel(needing(fund_of(late_entry), each(2, 4))).run_random_steps(60)
 }
