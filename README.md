@@ -210,12 +210,11 @@ a few in views/report.stet and app.stet.
   votes, for and against, that it would have without that judge. It can lose a pair only if some judge
   put both cards in tiers, and preferred the rival. Its place by record is only tested.
 - **Cards in one tier are tied** on that ballot, and no others are.
-- Every proposal that a judge ranked gets one place, and no other gets any.
-- **A proposal that beats every other comes first,** and shares that place with nobody. It doesn't
-  have to beat one that no judge ranked.
+- Every proposal that has enough readers gets one place, and no other gets any.
+- **Among those, a proposal that beats every other comes first,** and shares that place with nobody.
 - The winner of each pair is ranked above the loser, unless that win is the narrowest in a circle.
-- Every circle that's listed is real, with its true scores, and every proposal that's in a circle is
-  listed in one.
+- Every circle that's listed is real, with its true scores, and every proposal that's in a circle of
+  ranked ones is listed in one.
 
 **The board and the final list,** with a budget or without
 
@@ -247,6 +246,16 @@ a few in views/report.stet and app.stet.
 - Working out the ranking, its circles, the board's order and the recounts always ends, and never
   panics, given enough memory.
 
+**The readers**
+
+- **A proposal with too few readers has no place, no award and no money,** unless the chair has moved
+  it. It's in no circle even then. The ranking is worked out from a list that leaves it out.
+- In each recount, a proposal has a rank just if it had enough readers on all the counted ballots, and
+  one of them is left.
+- **With one reader needed, the computed ranking is that of all the proposals,** and so is each
+  recount's. That the findings are then as they were is only tested.
+- **Setting the number changes nothing else in the panel,** so no ballot, move or offer.
+
 **The budget**
 
 - Each card wins, is in a dead heat, is passed over or isn't reached just as "Who wins" says, on the
@@ -255,8 +264,8 @@ a few in views/report.stet and app.stet.
 - **Each winner gets exactly its offer, or else what it asked,** and no other card gets anything. The
   final list's lines have those sums, and what each card asked.
 - **Money never changes a ballot or the computed ranking.** Setting a budget, a cut-off, an amount or
-  an offer leaves the judges as they were, and the ranking comes from just their ballots and which
-  proposals there are.
+  an offer leaves the judges as they were, and the ranking comes from just their ballots, which
+  proposals there are and how many readers are needed.
 - A discussion never has a budget while an amount is missing, and just the proposals that lack one are
   named. Setting an amount by its title changes nothing else.
 - An offer is always for less than its card asked. Making or withdrawing one touches no other card's,
@@ -295,9 +304,13 @@ The proofs start at a call on the panel, and stop at the values that the screens
 - Reading amounts and pasted rows, and keeping typed proposals until they're added.
 - Whether a winner needs its offer, the money left, and that a cleared budget leaves no trace in the
   final list. Whole funds of six cards are also compared with a slow model, recounts included.
+- Reading the number of readers needed, and where "Read by" is said. A panel with too few readers for
+  some cards is compared with one that has them struck off every ballot, and with one that never had
+  them. This is tried on six cards and up to four judges, recounts included.
 - That ballots and links show amounts just if there's a budget.
 - That each screen fits the width of A4 paper, with thirty proposals and up to twenty judges, with a
-  budget or without. No flag on a card drops under its bars.
+  budget or without. No flag on a card drops under its bars. On paper, a finding stands clear of its
+  amount, and the headings are just above the rows.
 - That no screen shows a result before the discussion.
 
 A panel from a file or from the browser's storage is **checked as it's read**, and refused if it breaks
@@ -306,8 +319,9 @@ a rule of its type, such as a move with no reason, or an offer of all that was a
 ## The code
 
 site/src/rules has the rules, with no vars or views, and their lemmas are in its proofs folder.
-money.stet reads amounts, and budget.stet shares them out. session.stet keeps the panel, screens.stet
-knows what's showing, and site/src/views has the screens, with their styles and tests beside them.
+readers.stet says which proposals are ranked, money.stet reads amounts, and budget.stet shares them
+out. session.stet keeps the panel, screens.stet knows what's showing, and site/src/views has the
+screens, with their styles and tests beside them.
 
 The page uses Stet's look, sortable, data_table, dialog, tabs, menus, toasts, tooltips, shortcuts,
 uploads, avatar and icons. These parts might have fitted, and were left:
