@@ -188,8 +188,11 @@ These always hold:
 
 ## What's proved
 
-These hold for any number of proposals, judges and moves. The claims are in site/src/rules, apart from
-a few in views/report.stet and app.stet.
+These hold for any number of proposals, judges and moves. They're about the panel as it's stored, and
+the results that are worked out from it. Reading what's typed or pasted, saving it, and all that's
+shown or printed are only tested, so check a pasted list's titles and amounts.
+
+The claims are in site/src/rules, apart from a few in views/report.stet and app.stet.
 
 **The ballots**
 
@@ -208,13 +211,17 @@ a few in views/report.stet and app.stet.
 - All five tiers are read in order, and a judge who ranked both cards of a pair has one vote on it.
 - **A skip never counts as last in a pair.** Against every rival, a skipped proposal has just the
   votes, for and against, that it would have without that judge. It can lose a pair only if some judge
-  put both cards in tiers, and preferred the rival. Its place by record is only tested.
+  put both cards in tiers, and preferred the rival.
 - **Cards in one tier are tied** on that ballot, and no others are.
 - Every proposal that has enough readers gets one place, and no other gets any.
 - **Among those, a proposal that beats every other comes first,** and shares that place with nobody.
 - The winner of each pair is ranked above the loser, unless that win is the narrowest in a circle.
 - Every circle that's listed is real, with its true scores, and every proposal that's in a circle of
   ranked ones is listed in one.
+
+These rules often leave a choice of order. The better record of wins less losses then goes first, and
+level cards share a place, whatever order they were entered in. That step is only tested, and an award
+can turn on it. A skip can cost a card there, since it has fewer chances to win a pair.
 
 **The board and the final list,** with a budget or without
 
@@ -223,23 +230,23 @@ a few in views/report.stet and app.stet.
   The cards that were level with it keep their order, and so do the rest. Each proposal is on the
   board once or among the unranked.
 - **The order in which level cards are listed changes no card's place, result or recount,** whatever
-  the moves. That the order of entry changes only that listing in the computed ranking is only tested.
+  the moves.
 - Each card on the board is in one band, as the rules above say. **It's under Winners just if it
   wins, and under Still to settle just if it's in a dead heat for an award.** The final list's lines
   have those same results.
-- A place that's suggested for a drop in Winners is one at which the card wins, and for Reserves or The
-  rest one at which it has no award. Without a budget there's always one. A drop in Still to settle
-  suggests none.
-- Each move is recorded as deciding just if it changes some card's result, along with any result that
-  it gave its own. Without a budget, it can't change another's and not its own. Choosing the findings
-  and notes from that record is only tested.
+- If a drop in Winners suggests a place, the card would win there. If a drop in Reserves or The rest
+  does, it would have no award. Without a budget, such a drop always suggests one. A drop in Still to
+  settle never does.
+- A move counts as deciding just if it changes some card's result. Without a budget, it can change
+  another card's result only if it changes its own card's too.
 - Withdrawing a move takes just that one off the record.
-- Without a budget, a card wins just if it's above the winners' line, along with any that share its
-  rank. It's in a dead heat just if they lie on both sides.
+- Without a budget, a card wins just if it and all that share its place are above the winners' line.
+  If the line runs between them, they're all in a dead heat, and none of them wins.
 - The warning before a move lists just the results that change.
 - The final list has the board's cards, order and results, and then the unranked proposals.
 - Each counted judge has a recount, which leaves out just their ballot and treats the moves as the rules
-  above say. A result is flagged just if some recount gives another.
+  above say. A result is flagged just if some recount gives another. The finding's words, including
+  which judges it names and "By the chair's decision", are only tested.
 - **Reordering alone changes no recount.** If every move only reorders, each proposal on the
   final list has the same result in each recount as it would with no moves.
 - **No result depends on a judge who makes no difference** to the computed ranking, whatever the moves.
@@ -249,12 +256,13 @@ a few in views/report.stet and app.stet.
 **The readers**
 
 - **A proposal with too few readers has no place, no award and no money,** unless the chair has moved
-  it. It's in no circle even then. The ranking is worked out from a list that leaves it out.
-- In each recount, a proposal has a rank just if it had enough readers on all the counted ballots, and
-  one of them is left.
-- **With one reader needed, the computed ranking is that of all the proposals,** and so is each
-  recount's. That the findings are then as they were is only tested.
-- **Setting the number changes nothing else in the panel,** so no ballot, move or offer.
+  it. After any move it may win, even if it was moved down before the number was raised.
+- Moved or not, it's left out of the computed ranking, and is in no circle that's listed.
+- A recount doesn't count the readers again. It ranks just the proposals that had enough, and that
+  still have at least one.
+- **With one reader needed, the computed ranking is what it would be without this rule,** and so is
+  each recount's. That the findings are too is only tested.
+- **Setting the number changes no ballot, move or offer.** It can change who wins.
 
 **The budget**
 
@@ -267,11 +275,11 @@ a few in views/report.stet and app.stet.
   an offer leaves the judges as they were, and the ranking comes from just their ballots, which
   proposals there are and how many readers are needed.
 - A discussion never has a budget while an amount is missing, and just the proposals that lack one are
-  named. Setting an amount by its title changes nothing else.
+  named. Giving a listed title a new amount changes nothing else.
 - An offer is always for less than its card asked. Making or withdrawing one touches no other card's,
   and reopening the ballots withdraws them all. Its warning lists just the results that change.
-- A place that's suggested for a drop puts the card in that band, and outside Still to settle there's
-  no suggestion only if no place would. That it's the nearest is only tested.
+- The place that's suggested for a drop puts the card in that band. If any place would do
+  that, one is suggested, except in Still to settle. That it's the nearest is only tested.
 
 **The page** removes a judge or a proposal, withdraws a single move or offer, or takes a ballot back
 only after a yes to a question. The same goes for replacing a ballot that's handed in, or has a card
@@ -279,8 +287,6 @@ placed. That rests on Stet's experimental model of pages. That it acts on the ri
 and so are the questions before reopening the ballots and replacing the whole panel.
 
 ## What's only tested
-
-The proofs start at a call on the panel, and stop at the values that the screens are drawn from.
 
 - That each control makes the right call, that the panel is saved, and all that the page draws. This
   includes opening a file, two judges at once in two tabs, and a yes that comes after another tab has
