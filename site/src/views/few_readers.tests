@@ -109,6 +109,54 @@ test "an unplaced card or an open ballot adds no reader, and a card with none ke
   expect tab.is_visible(one_of_two) and tab.is_visible("No judge ranked it")
 }
 
+// Nobody places Eels, so it's no rival.
+fn with_eels(take panel: Panel) -> Panel {
+  panel.reopen_ballots()
+  _ = panel.add_proposal(Proposal { title: "Eels" })
+  panel.begin_discussion()
+  panel
+}
+
+test "a card that beats every rival comes first, however many readers are needed" {
+  set_time_limit(3m)
+  tab = open_each_way(with_eels(panel_with("c>a>b>d a>b>d/c a>b>d/c")))
+  expect tab.texts(css("h2")) == ["Choir beats every rival head to head"]
+  expect tab.texts(css(".band-winners li:first-child .few-readers")) == [one_of_two]
+  expect spreadsheet_rows(tab)[1..] == [
+    "1,Choir,,Wins,Depends on Ana. {one_of_two},",
+    "2,Apiary,,Wins,{sure},",
+    "3,Bakery,,No award,Wins without Ana,",
+    "4,Dance,,No award,,",
+    "–,Eels,,Unranked,No judge ranked it,",
+  ]
+
+  need(tab, "4")
+  expect tab.texts(css("h2")) == ["Choir beats every rival head to head"]
+  expect bands(tab)
+    == ["Winners | Choir", "Unranked Too few readers | Apiary | Bakery | Dance | Eels"]
+}
+
+test "a card that wasn't compared with one rival doesn't beat them all" {
+  set_time_limit(3m)
+  tab = open_each_way(with_eels(panel_with("c>a>b a>b>d/c a>b>d/c")))
+  expect bands(tab)
+    == ["Winners | Apiary | Bakery", "Reserves | Dance", "Unranked Too few readers | Choir | Eels"]
+}
+
+test "a recount doesn't bring in a card that would beat every rival there" {
+  set_time_limit(3m)
+  tab = open_each_way(panel_with("c>a>b>d a>c>b>d a>b>d", readers: 3))
+  expect bands(tab)[2] == "Unranked Too few readers | Choir"
+  expect findings(tab)[..2] == ["Apiary: {sure}", "Bakery: {sure}"]
+}
+
+test "nor does it set one aside that no longer would" {
+  set_time_limit(3m)
+  tab = open_each_way(panel_with("c>a>b>d ac>b>d a>b>d", readers: 3))
+  expect bands(tab) == ["Winners | Apiary | Choir", "Reserves | Bakery | Dance"]
+  expect findings(tab)[..2] == ["Choir: {sure}. Read by 2 of the 3 needed", "Apiary: {sure}"]
+}
+
 test "a card with too few readers makes no circle" {
   set_time_limit(3m)
   tab = open_each_way(panel_with("a>d>c>b a>b>d/c a>b>d/c"))
