@@ -1,6 +1,6 @@
 // Decides which proposals enough judges have read for them to be ranked.
 import ./ballot { Ballot, ProposalId }
-import ./lineup { computed_ranking, is_ranked }
+import ./lineup { beats_the_field, computed_ranking, is_ranked }
 import ./panel { Panel, ReadersNeeded }
 
 part proofs/readers
@@ -12,6 +12,14 @@ pub fn readers_of(ballots: [Ballot], proposal: ProposalId) -> Size {
 
 pub spec fn has_enough_readers(panel: Panel, proposal: ProposalId) -> Bool {
   panel.counted_ballots().count(((_, ballot)) => ballot.ranks(proposal)) >= panel.readers_needed
+}
+
+// A proposal's rivals are all the others that a counted ballot ranks, however few readers they
+// have, and there has to be at least one.
+pub spec fn beats_every_rival(panel: Panel, winner: ProposalId) -> Bool {
+  ballots = panel.counted_ballots().map(((_, ballot)) => ballot)
+  beats_the_field(ballots, panel.proposals.keys(), winner)
+    and any rival in panel.proposals.keys() { rival != winner and is_ranked(ballots, rival) }
 }
 
 // These are the proposals that are ranked, on the board and in every recount.

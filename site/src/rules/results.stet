@@ -9,7 +9,7 @@ import ./lineup {
 import ./money { Amount }
 import ./panel { Panel }
 import ./ranking { Standing, honors_wins, is_alone_in_first }
-import ./readers { has_enough_readers, one_reader_holds_none_back, well_read }
+import ./readers { beats_every_rival, has_enough_readers, one_reader_holds_none_back, well_read }
 import ./tally { Score, head_to_head, margin }
 
 pub data Results {
@@ -38,6 +38,11 @@ pub fn Results.new(panel: Panel) -> Results {
     if beats_the_field(result.ballots, well_read(panel), winner) {
       is_alone_in_first(result.standings, winner)
     }
+  }
+
+  // The readers needed never keep a proposal that beats every other from coming first.
+  claim every winner in panel.proposals.keys() {
+    if beats_every_rival(panel, winner) { is_alone_in_first(result.standings, winner) }
   }
 
   claim honors_wins(result.ballots, result.standings)
