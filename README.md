@@ -77,7 +77,8 @@ The board has these bands:
   shows only while it has cards, and then Winners and Reserves show too, even if they're empty.
 - **Reserves** has the other cards down to the place that's twice the number of awards, and
   **The rest** has those below.
-- **Unranked** has those with too few readers, or none, until the chair places them.
+- **Unranked** has those with too few readers, or none, until the chair places them. It never has one
+  that beats every rival.
 - A drop in Winners suggests a place with an award, and a drop in Reserves or The rest one without.
   It's the band's highest place that comes closest to where the card was dropped. A drop in Still to
   settle asks nothing and moves nothing.
@@ -114,25 +115,27 @@ the final list names the judges that a result depends on.
 an older panel. It can be changed at any time, under Proposals. Any other entry leaves it as it was.
 
 - A proposal's **readers** are the judges who put it in a tier, on a ballot that's counted.
-- One with too few is under Unranked, with no place and no award, unless the chair gives it a place.
-  The others are ranked as if it had never been entered, so it's in no circle.
-- Its card and its details say "Read by 1 of the 2 needed", and its finding ends with those words,
-  even once the chair has placed it. One with no readers has none of this, and while it's unranked
+- One that **beats every rival** head to head is ranked as if it had enough, and so comes first. Its
+  rivals are all the other proposals that a counted ballot ranks, however few readers they have, and
+  there has to be at least one. The board's heading names it, even if no other card is ranked.
+- Any other with too few is under Unranked, with no place and no award, unless the chair gives it a
+  place. The others are ranked as if it had never been entered, so it's in no circle.
+- A card with too few, and its details, say "Read by 1 of the 2 needed", and its finding ends with
+  those words, even if it has a place. One with no readers has none of this, and while it's unranked
   its finding is "No judge ranked it".
-- Readers are counted once, from all the counted ballots, so a recount sets no card aside for having
-  too few. A card still has no rank in the recount that leaves out its only reader.
+- Which proposals are ranked is settled once, from all the counted ballots. A recount brings none in,
+  and sets none aside for having too few readers. A card still has no rank in the recount that leaves
+  out its only reader.
 - Moves and offers stay when the number changes, and apply to the new ranking. So a card that was
   moved keeps that place if the number then rises above its readers, and is "Added by the chair".
 - If the leader doesn't beat a card that has too few readers, the board's heading says that it "beats
   every rival that has enough readers".
-- The number can be more than there are judges, and then no proposal is ranked.
-
-**For the owner to confirm:** the brief says that a proposal that beats every other comes first. That's
-now read as being about the proposals that have enough readers. One that only Ana read, and put above
-all the rest, wins each pair 1–0, and is still unranked if two are needed.
+- The number can be more than there are judges, and then only one that beats every rival is ranked.
 
 These always hold:
 
+- A proposal that beats every other head to head comes first in the computed ranking, whatever the
+  readers needed.
 - With one reader needed, every place, result and finding is what it would be without this rule.
 - The number of readers needed never changes a ballot.
 
@@ -213,8 +216,9 @@ The claims are in site/src/rules, apart from a few in views/report.stet and app.
   votes, for and against, that it would have without that judge. It can lose a pair only if some judge
   put both cards in tiers, and preferred the rival.
 - **Cards in one tier are tied** on that ballot, and no others are.
-- Every proposal that has enough readers gets one place, and no other gets any.
-- **Among those, a proposal that beats every other comes first,** and shares that place with nobody.
+- Every proposal that has enough readers, or beats every rival, gets one place, and no other gets any.
+- **A proposal that beats every rival comes first, whatever the readers needed,** and shares that place
+  with nobody. So does a ranked one that beats all the other ranked ones.
 - The winner of each pair is ranked above the loser, unless that win is the narrowest in a circle.
 - Every circle that's listed is real, with its true scores, and every proposal that's in a circle of
   ranked ones is listed in one.
@@ -255,11 +259,10 @@ can turn on it. A skip can cost a card there, since it has fewer chances to win 
 
 **The readers**
 
-- **A proposal with too few readers has no place, no award and no money,** unless the chair has moved
-  it. After any move it may win, even if it was moved down before the number was raised.
-- Moved or not, it's left out of the computed ranking, and is in no circle that's listed.
-- A recount doesn't count the readers again. It ranks just the proposals that had enough, and that
-  still have at least one.
+- **A proposal with too few readers has no place, no award and no money,** unless it beats every rival
+  or the chair has moved it. After any move it may win, even if it was moved down before the number was raised.
+- No move puts it in the computed ranking, and it's in no circle that's listed.
+- A recount ranks just the proposals that are in the computed ranking, and that still have a reader.
 - **With one reader needed, the computed ranking is what it would be without this rule,** and so is
   each recount's. That the findings are too is only tested.
 - **Setting the number changes no ballot, move or offer.** It can change who wins.

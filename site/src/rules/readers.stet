@@ -1,7 +1,10 @@
-// Decides which proposals enough judges have read for them to be ranked.
+// Decides which proposals are ranked: those that enough judges have read, and one that beats every
+// rival.
 import ./ballot { Ballot, ProposalId }
+import ./circles { Circle }
 import ./lineup { beats_the_field, computed_ranking, is_ranked }
 import ./panel { Panel, ReadersNeeded }
+import ./tally { margin }
 
 part proofs/readers
 
@@ -16,22 +19,43 @@ pub spec fn has_enough_readers(panel: Panel, proposal: ProposalId) -> Bool {
 
 // A proposal's rivals are all the others that a counted ballot ranks, however few readers they
 // have, and there has to be at least one.
-pub spec fn beats_every_rival(panel: Panel, winner: ProposalId) -> Bool {
+pub spec fn beats_every_rival(
+  ballots: [Ballot],
+  proposals: [ProposalId],
+  winner: ProposalId,
+) -> Bool {
+  opaque
+
+  beats_the_field(ballots, proposals, winner)
+    and any rival in proposals { rival != winner and is_ranked(ballots, rival) }
+}
+
+pub spec fn is_eligible(panel: Panel, proposal: ProposalId) -> Bool {
   ballots = panel.counted_ballots().map(((_, ballot)) => ballot)
-  beats_the_field(ballots, panel.proposals.keys(), winner)
-    and any rival in panel.proposals.keys() { rival != winner and is_ranked(ballots, rival) }
+  has_enough_readers(panel, proposal)
+    or beats_every_rival(ballots, panel.proposals.keys(), proposal)
 }
 
 // These are the proposals that are ranked, on the board and in every recount.
-pub fn well_read(panel: Panel) -> List<ProposalId> {
-  claim result == panel.proposals.keys().filter(id => has_enough_readers(panel, id))
+pub fn eligible(panel: Panel) -> List<ProposalId> {
+  claim result == panel.proposals.keys().filter(id => is_eligible(panel, id))
   claim result.all_distinct(id => id)
   claim every id: ProposalId {
-    result.has(id) == (panel.proposals.has(id) and has_enough_readers(panel, id))
+    result.has(id) == (panel.proposals.has(id) and is_eligible(panel, id))
   }
 
   ballots = panel.counted_ballots().map(((_, ballot)) => ballot)
-  panel.proposals.keys().filter(id => readers_of(ballots, id) >= panel.readers_needed)
+  proposals = panel.proposals.keys()
+  proposals.filter(id => {
+    readers_of(ballots, id) >= panel.readers_needed or wins_outright(ballots, proposals, id)
+  })
+}
+
+fn wins_outright(ballots: [Ballot], proposals: [ProposalId], proposal: ProposalId) -> Bool {
+  claim result == beats_every_rival(ballots, proposals, proposal)
+
+  rivals = proposals.filter(rival => rival != proposal and is_ranked(ballots, rival))
+  not rivals.is_empty() and rivals.all(rival => margin(ballots, proposal, rival) > 0)
 }
 
 pub data Shortfall { readers: Size, needed: ReadersNeeded }

@@ -12,18 +12,31 @@ test "a reader put the card in any tier, on a ballot that's counted" {
   panel.hand_in(cy, ballot_of("abcde"))
   panel.take_back(cy)
   panel.begin_discussion()
-  expect well_read(panel) == ids("ab") and Results(panel).unranked == ids("cde")
+  expect eligible(panel) == ids("ab") and Results(panel).unranked == ids("cde")
 }
 
-test "a card that beats every other is still unranked if too few read it" {
-  panel = panel_of("abc", "c>a>b a>b/c a>b/c", awards: 1)
-  expect Results(panel).champion() == id('c')
-  results = Results(needing(panel, 2))
-  expect results.unranked == ids("c") and results.champion() == id('a')
+test "a card that beats every other comes first though too few read it" {
+  results = Results(needing(panel_of("abc", "c>a>b a>b/c a>b/c", awards: 1), each(1, 2, 3)))
+  expect results.unranked.is_empty() and results.champion() == id('c')
 }
 
-test "nothing is ranked if more readers are needed than there are judges" {
-  panel = needing(panel_of("ab", "a>b a>b"), each(3, Int.max_value()))
+test "it needs a rival, and has to beat those with too few readers too" {
+  expect eligible(needing(panel_of("ab", "a/b"), 2)).is_empty()
+  expect eligible(needing(panel_of("abcd", "c>a>b a>b>d"), 2)) == ids("ab")
+  expect eligible(needing(panel_of("abcd", "cd>a>b a>b"), 2)) == ids("ab")
+}
+
+test "a proposal that was removed is no rival" {
+  var panel = needing(panel_of("abc", "a>b>c"), 2)
+  panel.reopen_ballots()
+  panel.remove_proposal(id('a'))
+  panel.begin_discussion()
+  expect eligible(panel) == ids("b")
+}
+
+test "no other is ranked if more readers are needed than there are judges" {
+  expect eligible(needing(panel_of("ab", "a>b a>b"), Int.max_value())) == ids("a")
+  panel = needing(panel_of("ab", "a>b b>a"), each(3, Int.max_value()))
   expect Results(panel).unranked == ids("ab") and verdicts_of(panel).is_empty()
   placed = verdicts_of(with_moves(panel, [("Bakery", 2)]))
   expect placed.map(it => "{letter(it.id)} {it.outcome.name}") == ["b wins"]
@@ -34,14 +47,34 @@ test "a recount doesn't set a card aside for the reader that it leaves out" {
   expect verdicts[0].id == id('a') and verdicts[0].depends_on().is_empty()
 }
 
-// A slow model, which needs one reader, and has the thinly read cards struck off every ballot.
+fn beats_each_rival(panel: Panel, card: ProposalId) -> Bool {
+  var rivals = 0, wins = 0
+  for other in panel.proposals.keys() {
+    if other == card { continue }
+    var is_rival = false, lead = 0
+    for (_, ballot) in panel.counted_ballots() {
+      :ranked(theirs) = ballot.mark(other) else continue
+      is_rival = true
+      :ranked(own) = ballot.mark(card) else continue
+      lead += (Int(theirs) - Int(own)).clamp(-1, 1)
+    }
+
+    rivals += Int(is_rival)
+    wins += Int(lead > 0)
+  }
+
+  wins == rivals > 0
+}
+
+// A slow model, which needs one reader, and has the thinly read cards struck off every ballot,
+// unless one beats each rival.
 fn struck_off(panel: Panel, needed: Int) -> Panel {
   var model = copy panel
   model.reopen_ballots()
   for judge in panel.judges.keys() { model.take_back(judge) }
   for card in panel.proposals.keys() {
     readers = panel.counted_ballots().filter(((_, ballot)) => ballot.mark(card) is :ranked(_))
-    if readers.size >= needed { continue }
+    if readers.size >= needed or beats_each_rival(panel, card) { continue }
     for judge in panel.judges.keys() { model.mark(judge, card, :unplaced) }
   }
 
@@ -52,7 +85,7 @@ fn struck_off(panel: Panel, needed: Int) -> Panel {
   model
 }
 
-test "a card with too few readers counts just as one that nobody ranked" (seed: u64) {
+test "any other card with too few readers counts just as one that nobody ranked" (seed: u64) {
   var dice = random.new(seed)
   var panel = random_panel_or_fund(edit dice, each(false, true))
   for _ in 0..dice.below(5) { panel.add_move(random_move(edit dice)) }

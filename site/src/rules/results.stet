@@ -9,7 +9,10 @@ import ./lineup {
 import ./money { Amount }
 import ./panel { Panel }
 import ./ranking { Standing, honors_wins, is_alone_in_first }
-import ./readers { beats_every_rival, has_enough_readers, one_reader_holds_none_back, well_read }
+import ./readers {
+  beats_every_rival, beats_those_left, circles_have_enough_readers, eligible, has_enough_readers,
+  is_eligible, one_reader_holds_none_back,
+}
 import ./tally { Score, head_to_head, margin }
 
 pub data Results {
@@ -22,34 +25,36 @@ pub data Results {
   shares: Map<ProposalId, Share>,
   rulings: List<Ruling>,
   circles: List<Circle>,
-  // These are the proposals that have too few readers, and that the chair hasn't placed.
+  // These are the proposals that aren't eligible, and that the chair hasn't placed.
   unranked: List<ProposalId>,
 }
 
 spec fn was_placed(panel: Panel, proposal: ProposalId) -> Bool {
-  panel.moves.any(move => move.proposal == proposal) or has_enough_readers(panel, proposal)
+  panel.moves.any(move => move.proposal == proposal) or is_eligible(panel, proposal)
 }
 
 pub fn Results.new(panel: Panel) -> Results {
   // The computed ranking comes from the counted ballots, and no move by the chair upsets its first
   // place.
   claim identical(result.ballots, panel.counted_ballots().map(((_, ballot)) => ballot))
-  claim every winner in well_read(panel) {
-    if beats_the_field(result.ballots, well_read(panel), winner) {
+  claim every winner in eligible(panel) {
+    if beats_the_field(result.ballots, eligible(panel), winner) {
       is_alone_in_first(result.standings, winner)
     }
   }
 
   // The readers needed never keep a proposal that beats every other from coming first.
   claim every winner in panel.proposals.keys() {
-    if beats_every_rival(panel, winner) { is_alone_in_first(result.standings, winner) }
+    if beats_every_rival(result.ballots, panel.proposals.keys(), winner) {
+      is_alone_in_first(result.standings, winner)
+    }
   }
 
   claim honors_wins(result.ballots, result.standings)
 
-  // The board is the ranking of the proposals that have enough readers, with all of the chair's
-  // moves made in order.
-  claim result.standings == computed_ranking(result.ballots, well_read(panel))
+  // The board is the ranking of the eligible proposals, with all of the chair's moves made in
+  // order.
+  claim result.standings == computed_ranking(result.ballots, eligible(panel))
   claim result.lineup.entries == entries_after(result.standings, panel.moves)
   claim identical(result.prizes, panel.prizes())
   claim every id: ProposalId {
@@ -82,21 +87,22 @@ pub fn Results.new(panel: Panel) -> Results {
     }
   }
 
-  // A proposal is on the board if enough judges or the chair placed it, and is otherwise set apart.
+  // A proposal is on the board if it's eligible or the chair placed it, and is otherwise set apart.
   claim every id: ProposalId {
     result.lineup.shows(id) == (panel.proposals.has(id) and was_placed(panel, id))
   }
 
   claim result.unranked == panel.proposals.keys().filter(id => not result.lineup.shows(id))
 
-  // A card that too few judges read can't win, or be given money, unless the chair has moved it.
+  // A card that too few judges read can't win, or be given money, unless it beats every rival or
+  // the chair has moved it.
   claim every id: ProposalId {
-    if not has_enough_readers(panel, id) and not panel.moves.any(move => move.proposal == id) {
+    if not is_eligible(panel, id) and not panel.moves.any(move => move.proposal == id) {
       result.outcome(id) == :loses and result.share(id).award() == 0
     }
   }
 
-  // Nor is it in a circle, even if the chair has.
+  // Even then, it's in no circle.
   claim every circle in result.circles {
     every link in circle.links { has_enough_readers(panel, link.winner) }
   }
@@ -111,14 +117,28 @@ pub fn Results.new(panel: Panel) -> Results {
   claim terminates
 
   ballots = panel.counted_ballots().map(((_, ballot)) => ballot)
-  standings = computed_ranking(ballots, well_read(panel))
+  standings = computed_ranking(ballots, eligible(panel))
   proof one_reader_holds_none_back(panel, ballots)
+  prove every winner in panel.proposals.keys() {
+    if beats_every_rival(ballots, panel.proposals.keys(), winner) {
+      is_alone_in_first(standings, winner)
+    }
+  } by {
+    beats_those_left(panel, ballots, winner)
+  }
+
   lineup = Lineup(standings, panel.moves)
   prizes = panel.prizes()
   outcomes = lineup.outcomes(prizes)
   shares = if prizes is :budget(budget) { lineup.shares(budget) } else { Map<ProposalId, Share>() }
   rulings = rulings_of(standings, panel.moves, prizes)
   circles = find_circles(ballots, standings)
+  prove every circle in circles {
+    every link in circle.links { has_enough_readers(panel, link.winner) }
+  } by {
+    circles_have_enough_readers(panel, ballots, circle)
+  }
+
   unranked = panel.proposals.keys().filter(id => lineup.places(id) is none)
   Results { ballots, prizes, standings, lineup, outcomes, shares, rulings, circles, unranked }
 }

@@ -5,7 +5,7 @@ import ./lineup {
 }
 import ./panel { Panel }
 import ./ranking { Standing, has_place }
-import ./readers { has_enough_readers, one_reader_holds_none_back, well_read }
+import ./readers { eligible, is_eligible, one_reader_holds_none_back }
 import ./results { Results }
 
 // `recounts` has each judge's name, and the proposal's outcome without their ballot.
@@ -112,17 +112,17 @@ fn recount_without(panel: Panel, standings: [Standing], absent: Size) -> Lineup 
 fn ranking_without(panel: Panel, absent: Int?) -> List<Standing> {
   proved require if absent is some(at) { 0 <= at < panel.counted_ballots().size }
 
-  // A recount leaves out that one ballot, and nothing else. It doesn't count the readers again.
+  // A recount leaves out that one ballot, and nothing else. It doesn't ask again who's eligible.
   spec all = panel.counted_ballots().map(((_, ballot)) => ballot)
   spec present = if absent is some(at) { all.without(at) } else { all }
-  claim result == computed_ranking(present, well_read(panel))
+  claim result == computed_ranking(present, eligible(panel))
   claim result.all_distinct(standing => standing.id)
 
-  // So a card that had enough keeps a rank as long as one of them is left, and no other gets one.
+  // So an eligible card keeps a rank as long as it has a reader left, and no other gets one.
   claim every id: ProposalId {
     has_place(result, id)
       == (panel.proposals.has(id)
-        and has_enough_readers(panel, id)
+        and is_eligible(panel, id)
         and any ballot in present { ballot.ranks(id) })
   }
 
@@ -133,5 +133,5 @@ fn ranking_without(panel: Panel, absent: Int?) -> List<Standing> {
   var ballots = panel.counted_ballots().map(((_, ballot)) => ballot)
   if absent is some(at) { _ = ballots.remove(at) }
   proof one_reader_holds_none_back(panel, ballots)
-  computed_ranking(ballots, well_read(panel))
+  computed_ranking(ballots, eligible(panel))
 }

@@ -22,11 +22,7 @@ view Intro() {
   <header class="intro">
     <hgroup>
       <h2>
-        if session.results.champion() is some(champion) {
-          {champion_text(champion)}
-        } else {
-          "The combined board"
-        }
+        if headliner() is some(champion) { {champion_text(champion)} } else { "The combined board" }
       </h2>
       <p>
         "A card's bars are the judges' tiers, from strongest to weakest. Open a card to see its results."
@@ -36,10 +32,18 @@ view Intro() {
   </header>
 }
 
-// A card with too few readers is no rival in the ranking, but its votes can still be looked up.
+// A leader with too few readers is ranked for beating every rival, even if none of them is ranked.
+fn headliner() -> ProposalId? {
+  leader = try session.results.standings.first()?.id
+  shortfall = shortfall_of(session.results.ballots, leader, session.panel.readers_needed)
+  if shortfall is none { session.results.champion() } else { leader }
+}
+
+// The leader needn't beat a card that's set aside, but their votes can still be looked up.
 fn champion_text(champion: ProposalId) -> Text {
   has_exception = session.panel.proposals.keys().any(id => {
-    shortfall_of(session.results.ballots, id, session.panel.readers_needed) is not none
+    id != champion
+      and shortfall_of(session.results.ballots, id, session.panel.readers_needed) is not none
       and margin(session.results.ballots, champion, id) <= 0
   })
 

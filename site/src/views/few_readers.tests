@@ -185,7 +185,7 @@ test "a card with too few readers takes none of the budget" {
 test "the headline doesn't say that the leader beats a card that's set aside, unless it does" {
   for (ballots, rivals) in [
     (late_entry, "every rival head to head"),
-    ("c>a>b>d a>b>d/c a>b>d/c", "every rival that has enough readers"),
+    ("c>a>b a>b>d/c a>b>d/c", "every rival that has enough readers"),
     ("ac>b>d a>b>d/c a>b>d/c", "every rival that has enough readers"),
     ("a>b>d/c a>b>d/c", "every rival head to head"),
   ] {
@@ -195,7 +195,7 @@ test "the headline doesn't say that the leader beats a card that's set aside, un
 
 test "Pairs leaves the card out, and says why" {
   tab = open_panel(panel_with(late_entry))
-  rule = "A proposal is ranked only if at least 2 judges put it in a tier."
+  rule = "A proposal is ranked only if at least 2 judges put it in a tier, or it beats every rival head to head."
   tab.click(role(:tab, "Pairs"))
   expect tab.texts(css(".heat-row button")) == ["1 Apiary", "2 Bakery", "3 Dance"]
   expect tab.is_visible(rule) and tab.count(css("ol li")) == 5

@@ -87,7 +87,7 @@ view Method() {
     <ol>
       if session.panel.readers_needed > 1 {
         <li>
-          "A proposal is ranked only if at least {session.panel.readers_needed} judges put it in a tier."
+          "A proposal is ranked only if at least {session.panel.readers_needed} judges put it in a tier, or it beats every rival head to head."
         </li>
       }
       <li>

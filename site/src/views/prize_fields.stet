@@ -75,7 +75,9 @@ pub view ReadersField() {
       on.change={set_readers(value)}
     />
   </label>
-  <p>"A proposal is ranked only if at least this many judges put it in a tier."</p>
+  <p>
+    "A proposal is ranked only if at least this many judges put it in a tier, or it beats every rival head to head."
+  </p>
 }
 
 fn set_number(number: Place?) {

@@ -251,6 +251,6 @@ test "the readers needed can change during the discussion, but not by a mistake"
 
   tab.click(role(:tab, "Board"))
   expect tab.texts(css(".no-tier h3 small")) == ["Too few readers"]
-  expect tab.texts(css(".no-tier strong")) == ["Apiary", "Bakery", "Choir"]
-  expect tab.texts(css(".band-winners strong")) == ["Dance"]
+  expect tab.texts(css(".no-tier strong")) == ["Bakery", "Choir"]
+  expect tab.texts(css(".band-winners strong")) == ["Dance", "Apiary"]
 }

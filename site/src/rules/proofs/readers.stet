@@ -8,15 +8,41 @@ pub proof fn one_reader_holds_none_back(panel: Panel, ballots: [Ballot]) {
   }
 
   claim if panel.readers_needed == 1 {
-    computed_ranking(ballots, well_read(panel)) == computed_ranking(ballots, panel.proposals.keys())
+    computed_ranking(ballots, eligible(panel)) == computed_ranking(ballots, panel.proposals.keys())
   }
 
   if panel.readers_needed == 1 {
-    filter_twice(
-      panel.proposals.keys(),
-      id => has_enough_readers(panel, id),
-      id => is_ranked(ballots, id),
-    )
+    filter_twice(panel.proposals.keys(), id => is_eligible(panel, id), id => is_ranked(ballots, id))
+  }
+}
+
+// A proposal that beats every rival still does once some of them are set aside.
+pub proof fn beats_those_left(panel: Panel, ballots: [Ballot], winner: ProposalId) {
+  require identical(ballots, panel.counted_ballots().map(((_, ballot)) => ballot)[..])
+  claim if panel.proposals.has(winner)
+      and beats_every_rival(ballots, panel.proposals.keys(), winner) {
+    eligible(panel).has(winner) and beats_the_field(ballots, eligible(panel), winner)
+  }
+}
+
+// Each member of a circle loses to the one before, so none of them is there for beating every
+// rival.
+pub proof fn circles_have_enough_readers(panel: Panel, ballots: [Ballot], circle: Circle) {
+  require identical(ballots, panel.counted_ballots().map(((_, ballot)) => ballot)[..])
+  require circle.is_real(ballots)
+  require every link in circle.links { eligible(panel).has(link.winner) }
+  claim every link in circle.links { has_enough_readers(panel, link.winner) }
+
+  prove every at, link in circle.links { has_enough_readers(panel, link.winner) } by {
+    spec before = circle.links[if at == 0 { circle.links.size - 1 } else { at - 1 }]
+    prove margin(ballots, before.winner, link.winner) > 0
+    loses_to_none(ballots, panel.proposals.keys(), link.winner)
+  }
+}
+
+proof fn loses_to_none(ballots: [Ballot], proposals: [ProposalId], winner: ProposalId) {
+  claim if beats_every_rival(ballots, proposals, winner) {
+    every rival in proposals { margin(ballots, rival, winner) <= 0 }
   }
 }
 
