@@ -186,6 +186,51 @@ test "a budget holds up the discussion until each proposal has an amount, which 
   expect tab.texts(css(".band-winners strong")) == ["Apiary", "Eels"]
 }
 
+fn add_rows(tab: BrowserTab, rows: Str) {
+  tab.type("New proposals", rows)
+  tab.click(css("form button"))
+}
+
+// Gives each proposal's title and detail, and its amount if there's a budget.
+fn listed(tab: BrowserTab) -> List<Text> { tab.texts(css(".proposal :is(strong, small, .amount)")) }
+
+fn open_new_fund() -> BrowserTab {
+  tab = open_proposals(Panel("new"))
+  enter(tab, "Budget", "10,000")
+  tab
+}
+
+test "a second applicant with the same title stays in the box, and changes no amount" {
+  tab = open_new_fund()
+  (north, south) = ("Garden\tNorth Ward\t5000", "Garden\tSouth Ward\t2000")
+  for rows in if each(false, true) { [north, south] } else { ["{north}\n{south}", south] } {
+    add_rows(tab, rows)
+    expect tab.has_text(css("form"), "Titles have to differ") == (rows != north)
+  }
+
+  tab.click("Add 1 proposal")
+  expect listed(tab) == ["Garden", "North Ward", "5,000"]
+  expect tab.value("New proposals") == "Garden | South Ward | 2000"
+  expect tab.texts(css(".leftovers p")) == [
+    "1 line was left here.",
+    "“Garden | South Ward | 2000” Titles have to differ, and a proposal with another detail has this one.",
+  ]
+
+  for (row, amount) in [("Garden | 4000", "4,000"), ("Garden\tnorth ward\t4500", "4,500")] {
+    add_rows(tab, row)
+    expect listed(tab) == ["Garden", "North Ward", amount] and tab.value("New proposals") == ""
+  }
+}
+
+test "a row that was added without a budget gets its amount when it's added again with one" {
+  tab = open_proposals(Panel("new"))
+  add_rows(tab, "Apiary\tTown Trust\t6000")
+  enter(tab, "Budget", "10,000")
+  add_rows(tab, "Apiary\tTown Trust\t6000")
+  expect listed(tab) == ["Apiary", "Town Trust · 6000", "6,000"]
+    and tab.value("New proposals") == ""
+}
+
 test "a discussion is refused a budget while an amount is missing" {
   tab = open_panel(panel_of("ab", "a>b"))
   enter(tab, "Budget", "10,000")
