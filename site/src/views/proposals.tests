@@ -1,3 +1,4 @@
+import random
 import test_tabs { BrowserTab, css, open_tab, role }
 import ../pages { enter, lookalike, open_panel, press_each, save_elsewhere, saved_panel }
 import ../rules/panel { Panel }
@@ -229,6 +230,58 @@ test "a row that was added without a budget gets its amount when it's added agai
   add_rows(tab, "Apiary\tTown Trust\t6000")
   expect listed(tab) == ["Apiary", "Town Trust · 6000", "6,000"]
     and tab.value("New proposals") == ""
+}
+
+data Row { title: Text, cells: List<Text>, amount: Int }
+
+fn Row.line(self) -> Text { ([@title] + @cells + ["{@amount}"]).join(" | ") }
+
+fn Row.has_title_of(self, other: Row) -> Bool { @title.lower_ascii() == other.title.lower_ascii() }
+
+fn Row.is_rival_of(self, other: Row) -> Bool {
+  shared = min(@cells.size, other.cells.size)
+  @has_title_of(other)
+    and @cells[..shared].join("/").lower_ascii() != other.cells[..shared].join("/").lower_ascii()
+}
+
+// There are so few words that rows often clash, and one word begins another.
+fn random_row(edit dice: random.Rng) -> Row {
+  words: List<Text> = ["North", "NORTH", "North Ward"]
+  Row {
+    title: ["Garden", "garden", "Pond"][dice.below(3)],
+    cells: List.filled_by(dice.below(3), _ => words[dice.below(3)]),
+    amount: 1 + dice.below(999),
+  }
+}
+
+test "each row is added, sets its own proposal's amount, or stays in the box" (seed: u64) {
+  set_time_limit(3m)
+  var dice = random.new(seed), model = List<Row>()
+  tab = open_new_fund()
+  for _ in 0..4 {
+    rows = List.filled_by(1 + dice.below(4), _ => random_row(edit dice))
+    var taken = List<Row>(), left = List<Row>(), rivals = 0
+    for row in rows {
+      is_rival = (model + taken).any(other => row.is_rival_of(other))
+      rivals += Int(is_rival)
+      if is_rival or taken.any(other => row.has_title_of(other)) {
+        left.push(row)
+        continue
+      }
+
+      taken.push(row)
+      if model.find_where(other => row.has_title_of(other)) is some(at) {
+        model[at].amount = row.amount
+      } else {
+        model.push(row)
+      }
+    }
+
+    add_rows(tab, rows.map(row => row.line()).join("\n"))
+    expect listed(tab) == model.flat_map(row => [row.title, row.cells.join(" · "), "{row.amount}"])
+    expect tab.value("New proposals") == left.map(row => row.line()).join("\n")
+    expect tab.texts(css(".leftovers p")).count(it => it.contains("have to differ")) == rivals
+  }
 }
 
 test "a discussion is refused a budget while an amount is missing" {
