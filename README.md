@@ -148,11 +148,17 @@ cut-off and the offers are kept but do nothing, and no card, link or final list 
 **Amounts** are whole numbers from 1 to 999,999,999, and so are budgets and offers. They may have
 thousands commas, a leading $, £ or €, and a final ".00". They can be edited until the discussion.
 
-- A pasted row's last cell is its amount, and a title that's already listed gets only its amount set.
+- A pasted row's last cell is its amount. A title that's already listed gets only its amount set, and
+  only if their **details agree**: cell by cell, as far as the shorter goes, ignoring capitals. So an
+  empty detail always agrees. Otherwise the row stays in the box, since titles have to differ.
+- So does a row whose detail disagrees with an earlier one's of that title, in the same paste.
 - A row without a valid amount stays in the box. That includes one whose last cell is blank, so that a
-  year or a phone number before it isn't taken for money. So does a row that repeats the title of
-  another in the same paste.
+  year or a phone number before it isn't taken for money.
 - A discussion can't have a budget while an amount is missing, even an unranked proposal's.
+
+**For the owner to confirm:** a repeat within one paste stays in the box even if the details agree,
+since `Garden | 5000` and `Garden | 2000` may be two applicants. Its message says that adding it again
+replaces the amount.
 
 **Who wins.** The count goes down the board by place number, as far as the cut-off. Cards that share a
 place are taken together, even if the chair has put another between them.
@@ -186,6 +192,8 @@ These always hold:
 
 - The awards never add up to more than the budget, on the board or in any recount. Each winner gets
   exactly its offer, or else what it asked.
+- A pasted row is added, sets its own proposal's amount, or stays in the box. It never changes
+  another's.
 - Money never changes a ballot or the computed ranking.
 - The order of entry changes no result, and reordering alone changes no recount.
 
@@ -278,7 +286,8 @@ can turn on it. A skip can cost a card there, since it has fewer chances to win 
   an offer leaves the judges as they were, and the ranking comes from just their ballots, which
   proposals there are and how many readers are needed.
 - A discussion never has a budget while an amount is missing, and just the proposals that lack one are
-  named. Giving a listed title a new amount changes nothing else.
+  named. Setting an amount changes just the proposal that the row matches, and nothing else about it.
+  What counts as a match is only tested.
 - An offer is always for less than its card asked. Making or withdrawing one touches no other card's,
   and reopening the ballots withdraws them all. Its warning lists just the results that change.
 - The place that's suggested for a drop puts the card in that band. If any place would do
@@ -310,7 +319,8 @@ and so are the questions before reopening the ballots and replacing the whole pa
   invitation holds no marks.
 - That two copies of a panel don't give one number to different proposals or judges. The numbers are
   random, so this is very unlikely, and not impossible.
-- Reading amounts and pasted rows, and keeping typed proposals until they're added.
+- Reading amounts and pasted rows, and keeping typed proposals until they're added. Which rows are
+  added, set an amount or stay in the box is compared with a slow model.
 - Whether a winner needs its offer, the money left, and that a cleared budget leaves no trace in the
   final list. Whole funds of six cards are also compared with a slow model, recounts included.
 - Reading the number of readers needed, and where "Read by" is said. A panel with too few readers for

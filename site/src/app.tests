@@ -62,7 +62,7 @@ test "every screen fits on paper, with thirty proposals and up to twenty judges"
   var panel = sample_with(each(none, some(Amount(max_amount))))
   ballot = copy panel.counted_ballots()[0].1
   panel.reopen_ballots()
-  expect panel.set_amount("Library of Things", 999_900_000)
+  expect panel.set_amount(Proposal { title: "Library of Things", amount: 999_900_000 })
   for at in 0..each(0, 13) {
     panel.hand_in(
       panel.add_judge(Name("Freya Lindqvist {at}")) else panic("the names differ"),

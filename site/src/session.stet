@@ -4,6 +4,7 @@ import ./rules/ballot { Ballot, Mark, ProposalId }
 import ./rules/lineup { Move, Place }
 import ./rules/money { Amount }
 import ./rules/panel { Awards, JudgeId, Name, Offer, Panel, Proposal, ReadersNeeded }
+import ./rules/pasting { Leftover, read_requests }
 import ./rules/results { Results }
 import ./rules/sample { sample_panel }
 
@@ -54,13 +55,16 @@ pub fn add_proposals(proposals: List<Proposal>) -> List<Proposal> {
   @saved.change(it => proposals.filter(proposal => it.add_proposal(proposal) is none))
 }
 
-// A title that's already listed gets only its amount set. Returns false if the discussion has
-// begun.
-pub fn add_requests(requests: List<Proposal>) -> Bool {
+// A proposal that's already listed gets only its amount set. Returns the rows that were refused, or
+// none if the discussion has begun.
+pub fn add_requests(typed: Str) -> List<Leftover>? {
   skip_ids()
-  @saved.change(it => requests.all(request => {
-    it.set_amount(request.title, request.amount) or it.add_proposal(request) is not none
-  }))
+  @saved.change(it => {
+    (requests, leftovers) = read_requests(typed, listed: it.proposals.values())
+    is_done =
+      requests.all(request => it.set_amount(request) or it.add_proposal(request) is not none)
+    if is_done { some(leftovers) } else { none }
+  })
 }
 
 pub fn reword_proposal(id: ProposalId, proposal: Proposal) -> Bool {

@@ -16,6 +16,9 @@ pub type Stage = ranking | discussion
 
 pub data Proposal { title: Name, detail: Text = "", amount: Amount? = none }
 
+// This stands between the cells of a detail.
+pub const cell_joint = " · "
+
 pub data Offer { amount: Amount, reason: Reason }
 
 pub type Judge {
@@ -164,6 +167,23 @@ pub fn is_same_name(one: Str, other: Str) -> Bool {
   unicode.name_key(one) == unicode.name_key(other)
 }
 
+// The titles are the same, and the details agree cell by cell, as far as the shorter goes.
+pub fn Proposal.matches(self, other: Proposal) -> Bool {
+  if not is_same_name(@title, other.title) { return false }
+  (own, others) = (cell_keys(@detail), cell_keys(other.detail))
+  shared = min(own.size, others.size)
+  own[..shared] == others[..shared]
+}
+
+// A detail that was edited can have bars and runs of spaces, which a pasted one loses.
+fn cell_keys(detail: Str) -> List<Text> {
+  cells = detail.replace(cell_joint, "|")
+  cells.split('|')
+    .list()
+    .filter(cell => not cell.is_blank())
+    .map(cell => unicode.name_key(cell.words().list().join(" ")))
+}
+
 // Returns none if the title is taken, or the discussion has begun.
 pub fn Panel.add_proposal(edit self, proposal: Proposal) -> ProposalId? {
   claim identical(self, Panel { ..old self, proposals: @proposals, next_id: @next_id })
@@ -207,29 +227,26 @@ pub fn Panel.reword_proposal(edit self, id: ProposalId, proposal: Proposal) -> B
   true
 }
 
-// Sets only the amount of the proposal that has this title. Returns false if there's none, or the
-// discussion has begun.
-pub fn Panel.set_amount(edit self, title: Str, amount: Amount?) -> Bool {
+// Sets only the amount of the proposal that the request matches. Returns false if there's none, or
+// the discussion has begun.
+pub fn Panel.set_amount(edit self, request: Proposal) -> Bool {
   claim identical(self, Panel { ..old self, proposals: @proposals })
   claim @proposals.keys() == (old @proposals).keys()
   claim result
-    == (@stage == :ranking
-      and any _, proposal in old @proposals { is_same_name(proposal.title, title) })
+    == (@stage == :ranking and any _, proposal in old @proposals { proposal.matches(request) })
   claim every id, before in old @proposals {
     @proposals.get(id)
-      == if result and is_same_name(before.title, title) {
-        Proposal { ..before, amount }
+      == if result and before.matches(request) {
+        Proposal { ..before, amount: request.amount }
       } else {
         before
       }
   }
 
-  if @stage != :ranking or not @proposals.any((_, it) => is_same_name(it.title, title)) {
-    return false
-  }
+  if @stage != :ranking or not @proposals.any((_, it) => it.matches(request)) { return false }
 
   for _, edit proposal in @proposals {
-    if is_same_name(proposal.title, title) { proposal.amount = amount }
+    if proposal.matches(request) { proposal.amount = request.amount }
   }
 
   true

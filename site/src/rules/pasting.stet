@@ -2,7 +2,7 @@
 import csv
 import unicode
 import ./money { AmountProblem, read_amount }
-import ./panel { Name, Proposal, is_same_name }
+import ./panel { Name, Proposal, cell_joint, is_same_name }
 
 // A row's first cell is the title, and any others are its detail. A tab or a bar ends a cell.
 pub fn read_proposals(text: Str) -> List<Proposal> { rows_of(text).filter_map(read_row) }
@@ -29,15 +29,17 @@ fn cells_of(row: [Text]) -> List<Text> {
 fn read_row(row: List<Text>) -> Proposal? { proposal_of(cells_of(row)) }
 
 fn proposal_of(cells: [Text]) -> Proposal? {
-  Proposal { title: try Name.of(try cells.first()), detail: cells[1..].join(" · ") }
+  Proposal { title: try Name.of(try cells.first()), detail: cells[1..].join(cell_joint) }
 }
 
-pub type RowProblem = amount(AmountProblem) | repeated
+// A title is `taken` if a proposal with another detail has it. It's only `repeated` if an earlier
+// row of the same paste has it, and their details agree.
+pub type RowProblem = amount(AmountProblem) | taken | repeated
 pub data Leftover { line: Text, problem: RowProblem }
 
-// With a budget, a row's last cell is its amount. Returns the proposals, and the rows that have to
-// be corrected first.
-pub fn read_requests(text: Str) -> (List<Proposal>, List<Leftover>) {
+// With a budget, a row's last cell is its amount. Returns the requests, each of which is new or
+// matches a listed proposal, and the rows that have to be corrected first.
+pub fn read_requests(text: Str, listed: [Proposal] = []) -> (List<Proposal>, List<Leftover>) {
   var requests = List<Proposal>(), leftovers = List<Leftover>()
   for row in rows_of(text) {
     var cells = cells_of(row)
@@ -55,7 +57,9 @@ pub fn read_requests(text: Str) -> (List<Proposal>, List<Leftover>) {
       continue
     }
 
-    if requests.any(earlier => is_same_name(earlier.title, request.title)) {
+    if is_taken(request, listed) or is_taken(request, requests) {
+      leftovers.push(Leftover { line, problem: :taken })
+    } else if requests.any(earlier => earlier.matches(request)) {
       leftovers.push(Leftover { line, problem: :repeated })
     } else {
       requests.push(request)
@@ -63,6 +67,10 @@ pub fn read_requests(text: Str) -> (List<Proposal>, List<Leftover>) {
   }
 
   (requests, leftovers)
+}
+
+fn is_taken(request: Proposal, others: [Proposal]) -> Bool {
+  others.any(other => is_same_name(other.title, request.title) and not other.matches(request))
 }
 
 fn request_of(cells: [Text]) -> Proposal {

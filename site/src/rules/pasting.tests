@@ -69,9 +69,29 @@ test "a row without a valid amount is left over, and is refused again if it isn'
 }
 
 test "two rows with one title aren't merged" {
-  (requests, leftovers) = read_requests("Garden | Ana | 100\ngarden | Ben | 200")
+  (requests, leftovers) = read_requests("Garden | Ana | 100\ngarden | Ben | 200\nGarden | 300")
   expect requests == [Proposal { title: "Garden", detail: "Ana", amount: 100 }]
-  expect leftovers == [Leftover { line: "garden | Ben | 200", problem: :repeated }]
+  expect leftovers == [
+    Leftover { line: "garden | Ben | 200", problem: :taken },
+    Leftover { line: "Garden | 300", problem: :repeated },
+  ]
+}
+
+test "a row matches a listed proposal as far as the shorter detail goes, however that was typed" {
+  for (detail, row, is_match) in [
+    ("", "Ana | Ben", true),
+    ("Ana · Ben", "", true),
+    ("Ana · Ben", "ANA", true),
+    ("Ana · Ben", "Ana · Ben | Cy", true),
+    ("Émile  Zola|Ben", "émile zola | Ben", true),
+    ("Ana | | Ben |", "Ana | Ben | Cy", true),
+    ("Ana · Ben", "Ana | Cy", false),
+    ("Ana · Ben", "Ben", false),
+    ("Ana Lee", "Ana", false),
+  ] {
+    listed = [Proposal { title: "Garden", detail }]
+    expect read_requests("Garden | {row} | 100", listed: listed).1.is_empty() == is_match
+  }
 }
 
 test "no row is lost, whatever is pasted" (text: Text) {

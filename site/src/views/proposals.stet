@@ -5,7 +5,7 @@ import widgets/dialog
 import ../rules/ballot { ProposalId }
 import ../rules/money { amount_in, problem_with }
 import ../rules/panel { Name, Proposal }
-import ../rules/pasting { Leftover, read_proposals, read_requests, write_proposals }
+import ../rules/pasting { Leftover, read_proposals, write_proposals }
 import ../screens
 import ../session
 import ./prize_fields { PrizeFields, ReadersField }
@@ -53,8 +53,7 @@ view NewProposals() {
   }
 
   fn add_with_amounts() {
-    (requests, left) = read_requests(@typed.value)
-    if not session.add_requests(requests) { return }
+    left = session.add_requests(@typed.value) else return
     @typed.set(left.map(row => row.line).join("\n"))
     @leftovers = left
   }
@@ -83,7 +82,7 @@ view NewProposals() {
     <small class="muted">
       "Put one on each line, with any detail after a bar. Rows from a spreadsheet can be pasted too."
       if session.has_budget {
-        " End each with its amount. A title that's already listed gets only its amount set."
+        " End each with its amount. A title that's already listed gets only its amount set, if the details agree."
       }
     </small>
     if session.has_budget and not @leftovers.is_empty() { <Leftovers rows={@leftovers}/> }
@@ -113,6 +112,7 @@ view Leftovers(rows: List<Leftover>) {
         <b>"“{row.line}”"</b> " "
         match row.problem {
           :amount(problem) => "{problem.advice}"
+          :taken => "Titles have to differ, and a proposal with another detail has this one."
           :repeated => "An earlier line had the same title. Add it again to replace that amount."
         }
       </p>
