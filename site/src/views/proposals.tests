@@ -232,6 +232,31 @@ test "a row that was added without a budget gets its amount when it's added agai
     and tab.value("New proposals") == ""
 }
 
+test "ditto marks lose no proposal, with a budget or without" {
+  rows = "Apiary\tTown Trust\t6000\nBakery\t\"\t5000\nChoir\t\"\t3000\nDance\tDi\t1000"
+  has_budget = each(true, false)
+  tab = if has_budget { open_new_fund() } else { open_proposals(Panel("new")) }
+  add_rows(tab, rows)
+  expect tab.texts(css(".proposal strong")) == ["Apiary", "Bakery", "Choir", "Dance"]
+  if has_budget {
+    expect listed(tab)[3..9] == ["Bakery", `"`, "5,000", "Choir", `"`, "3,000"]
+  }
+}
+
+test "nor do marks that open one typed line and close another" {
+  tab = open_proposals(Panel("new"))
+  add_rows(tab, "\"Big Bake | Ben\nChoir | Cy\nVinyl 12\"")
+  expect listed(tab) == [`"Big Bake`, "Ben", "Choir", "Cy", `Vinyl 12"`, ""]
+}
+
+test "a stray mark doesn't split another row" {
+  tab = open_new_fund()
+  add_rows(tab, "Apiary\t\"Bees\nand honey\"\t6000\nBakery\t\"\t5000\nChoir\tCy\t300")
+  expect listed(tab)
+    == ["Apiary", "Bees and honey", "6,000", "Bakery", `"`, "5,000", "Choir", "Cy", "300"]
+  expect tab.value("New proposals") == ""
+}
+
 data Row { title: Text, cells: List<Text>, amount: Int }
 
 fn Row.line(self) -> Text { ([@title] + @cells + ["{@amount}"]).join(" | ") }
