@@ -37,6 +37,41 @@ test "each row from a spreadsheet is one proposal, with all of its words" (
   }
 }
 
+table Piece | pasted: Str             | shown: Str {
+  word      | "Apiary"                | "Apiary"
+  ditto     | `"`                     | `"`
+  opening   | `"Big`                  | `"Big`
+  closing   | `12"`                   | `12"`
+  two_pairs | `"Big" and "Bake"`      | `"Big" and "Bake"`
+  enclosed  | `"Tea"`                 | "Tea"
+  broken    | "\"Bees\nand honey\""   | "Bees and honey"
+  doubled   | "\"\"\"Big\"\"\nBake\"" | `"Big" Bake`
+  quotation | `"""Hope"""`            | `"Hope"`
+}
+
+test "a row is read the same, whatever marks the other rows have" (
+  rows: List<(Piece, List<Piece>)>,
+) {
+  joint = each("\t", " | ", "|")
+  lines = rows.map(((title, others)) => ([title] + others).map(it => "{it.pasted}{joint}").join(""))
+  text = lines.map(line => "{line}500").join(each("\n", "\r\n"))
+  (requests, leftovers) = read_requests(text)
+  expect requests.size + leftovers.size == rows.size
+  expect read_proposals(text) == rows.map(((title, others)) => Proposal {
+    title: Name(title.shown),
+    detail: others.map(it => "{it.shown} · ").join("") + "500",
+  })
+}
+
+test "the lines that are left in the box read back as they were" (rows: List<(Piece, Piece?)>) {
+  proposals = rows.map(((title, detail)) => Proposal {
+    title: Name(title.shown),
+    detail: detail?.shown else "",
+  })
+
+  expect read_proposals(write_proposals(proposals)) == proposals
+}
+
 test "quotes in typed lines are kept, even if one is never closed" {
   expect read_proposals("\"Big\" Bake | \"Ben\"\nA 5\" pipe")
     == [Proposal { title: `"Big" Bake`, detail: `"Ben"` }, Proposal { title: `A 5" pipe` }]
