@@ -39,6 +39,21 @@ proposal or a judge, other than the untouched sample. So one with only a name is
   no lock on this storage.
 - A reload loses a half-typed judge's name, code, amount or reason.
 
+## Pasting proposals
+
+Each row is a proposal. A tab or a bar ends a cell, the first cell is the title, and the others are its
+detail. One rule for **quote marks** holds with a budget or without:
+
+- A mark is plain text, and affects no other row, unless a pair encloses one whole cell with no tab in
+  it. If the paste has no tabs, that's a cell between bars, with no bar in it. Spaces around the pair
+  don't count.
+- Such a cell loses that pair. Its line breaks become spaces, and a doubled mark in it stands for one.
+- **The limit:** a spreadsheet's cell that has a tab in it is split there, and at any line break, and
+  keeps its marks. And two stray marks that do fit the rule are taken for a pair, so the lines
+  `"Big Bake` and `Vinyl 12"`, with no tab or bar between them, are one proposal.
+- Rows that stay in the box are written with bars. If their marks would then pair up, those cells are
+  quoted, so that they read the same when they're added again.
+
 ## How it counts
 
 One proposal beats another if more judges put it in a higher tier than in a lower one. The winner of

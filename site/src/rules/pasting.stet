@@ -1,5 +1,4 @@
 // Reads proposals from typed lines, or from rows that were copied out of a spreadsheet.
-import csv
 import unicode
 import ./money { AmountProblem, read_amount }
 import ./panel { Name, Proposal, cell_joint, is_same_name }
@@ -7,12 +6,46 @@ import ./panel { Name, Proposal, cell_joint, is_same_name }
 // A row's first cell is the title, and any others are its detail. A tab or a bar ends a cell.
 pub fn read_proposals(text: Str) -> List<Proposal> { rows_of(text).filter_map(read_row) }
 
-// A spreadsheet quotes a cell that has a line break. Typed quotes may not pair up, and are then
-// plain text.
+// Each cell is judged by itself, so that a mark which is plain text affects no other.
 fn rows_of(text: Str) -> List<List<Text>> {
-  repaired = csv.repair(text, '\t', csv.Leniency { quotes: :allow_stray })
-  csv.rows(repaired, '\t') catch _ {
-    text.lines().map(line => line.split('\t').list().map(cell => "{cell}"))
+  separator: u8 = if text.has('\t') { '\t' } else { '|' }
+  var rows = List<List<Text>>(), row = List<Text>(), start = 0
+  while start <= text.size {
+    rest = text[start..]
+    (cell, size) = quoted_cell(rest, separator) else plain_cell(rest, separator)
+    row.push(cell)
+    if rest.bytes.get(size) != separator { rows.push(replace(edit row, [])) }
+    start += size + 1
+  }
+
+  rows
+}
+
+// Returns the cell that the text begins with, and how many bytes it takes up.
+fn plain_cell(text: Str, separator: u8) -> (Text, Int) {
+  size = text.bytes.find_where(byte => byte == separator or byte is '\n' | '\r') else text.size
+  (text[..size], size)
+}
+
+// A spreadsheet quotes a cell that has a line break, and doubles the marks inside it. Returns none
+// unless a pair of marks encloses the whole cell, with no separator between them.
+fn quoted_cell(text: Str, separator: u8) -> (Text, Int)? {
+  (before, some(_)) = plain_cell(text, separator).0.cut('"') else return none
+  if not before.is_blank() { return none }
+  body = text[before.size + 1..]
+  closing = try closing_mark(body)
+  (after, size) = plain_cell(body[closing + 1..], separator)
+  if body[..closing].has(separator) or not after.is_blank() { return none }
+  (body[..closing].replace(`""`, `"`), before.size + closing + 2 + size)
+}
+
+// Finds the first mark that isn't doubled.
+fn closing_mark(text: Str) -> Int? {
+  var at = 0
+  loop {
+    at += try text[at..].find('"')
+    if not text[at..].starts_with(`""`) { return at }
+    at += 2
   }
 }
 
@@ -79,9 +112,23 @@ fn request_of(cells: [Text]) -> Proposal {
 }
 
 pub fn write_proposals(proposals: [Proposal]) -> Text {
-  proposals
-    .map(it => if it.detail.is_empty() { "{it.title}" } else { "{it.title} | {it.detail}" })
-    .join("\n")
+  write_lines(proposals.map(it => if it.detail.is_empty() {
+    "{it.title}"
+  } else {
+    "{it.title} | {it.detail}"
+  }))
+}
+
+// Joins lines that have bars between their cells. If any of their marks would then be read as a
+// pair, the cells that begin with one are quoted.
+pub fn write_lines(lines: [Text]) -> Text {
+  plain = lines.join("\n")
+  if rows_of(plain).map(row => row.join("|")) == lines { return plain }
+  lines.map(line => line.split_text(" | ").map(escaped).join(" | ")).join("\n")
+}
+
+fn escaped(cell: Str) -> Text {
+  if cell.starts_with(`"`) { `"` + cell.replace(`"`, `""`) + `"` } else { cell }
 }
 
 expect read_proposals("\n | \n").is_empty()

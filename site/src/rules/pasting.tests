@@ -9,16 +9,15 @@ table Cell     | text: Str               | shown: Str {
   plain        | "Apiary"                | "Apiary"
   two_lines    | "Ana\nBen"              | "Ana Ben"
   paragraphs   | "Bees.\r\n\r\nHoney.\n" | "Bees. Honey."
-  tabbed       | "Ana\tBen"              | "Ana Ben"
   inches       | `A 5" pipe`             | `A 5" pipe`
   opens_quoted | `"Big" Bake`            | `"Big" Bake`
   quoted_lines | "\"Big\"\nBake"         | `"Big" Bake`
   commas       | "Tea, cake; café"       | "Tea, cake; café"
 }
 
-// Every spreadsheet quotes a cell that has a tab or a line break, and some quote any other too.
+// Every spreadsheet quotes a cell that has a line break, and some quote any other too.
 fn copied(cell: Cell, quotes_all: Bool) -> Text {
-  is_quoted = quotes_all or cell.text.has('\n') or cell.text.has('\t')
+  is_quoted = quotes_all or cell.text.has('\n')
   if is_quoted { `"` + cell.text.replace(`"`, `""`) + `"` } else { cell.text }
 }
 
@@ -72,11 +71,24 @@ test "the lines that are left in the box read back as they were" (rows: List<(Pi
   expect read_proposals(write_proposals(proposals)) == proposals
 }
 
-test "quotes in typed lines are kept, even if one is never closed" {
+test "quotes are kept unless they enclose a whole cell, even if one is never closed" {
   expect read_proposals("\"Big\" Bake | \"Ben\"\nA 5\" pipe")
-    == [Proposal { title: `"Big" Bake`, detail: `"Ben"` }, Proposal { title: `A 5" pipe` }]
+    == [Proposal { title: `"Big" Bake`, detail: "Ben" }, Proposal { title: `A 5" pipe` }]
   expect read_proposals("\"Big Bake\tBen\nChoir")
     == [Proposal { title: `"Big Bake`, detail: "Ben" }, Proposal { title: "Choir" }]
+}
+
+test "a pair of marks can't hold a tab, nor a bar if there are no tabs" {
+  expect read_proposals("Apiary\t\"Ana\tBen\"")
+    == [Proposal { title: "Apiary", detail: `"Ana · Ben"` }]
+  expect read_proposals(`Apiary | "Ana | Ben"`)
+    == [Proposal { title: "Apiary", detail: `"Ana · Ben"` }]
+  expect read_proposals("Apiary\t\"Ana |\nBen\"")
+    == [Proposal { title: "Apiary", detail: "Ana · Ben" }]
+}
+
+test "marks with only line breaks between them can't be told from a cell that has those" {
+  expect read_proposals("\"Big Bake\nVinyl 12\"") == [Proposal { title: "Big Bake Vinyl 12" }]
 }
 
 test "with a budget, a row's last cell is its amount" {

@@ -5,7 +5,7 @@ import widgets/dialog
 import ../rules/ballot { ProposalId }
 import ../rules/money { amount_in, problem_with }
 import ../rules/panel { Name, Proposal }
-import ../rules/pasting { Leftover, read_proposals, write_proposals }
+import ../rules/pasting { Leftover, read_proposals, write_lines, write_proposals }
 import ../screens
 import ../session
 import ./prize_fields { PrizeFields, ReadersField }
@@ -54,7 +54,7 @@ view NewProposals() {
 
   fn add_with_amounts() {
     left = session.add_requests(@typed.value) else return
-    @typed.set(left.map(row => row.line).join("\n"))
+    @typed.set(write_lines(left.map(row => row.line)))
     @leftovers = left
   }
 

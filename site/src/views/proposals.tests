@@ -257,6 +257,15 @@ test "a stray mark doesn't split another row" {
   expect tab.value("New proposals") == ""
 }
 
+test "rows that stay in the box aren't joined by their marks" {
+  tab = open_new_fund()
+  add_rows(tab, "Bakery\t\"\nChoir\t300\nVinyl 12\"\tsoon")
+  expect tab.is_visible("Add 2 proposals") and tab.is_visible("“Bakery | \"”")
+  add_rows(tab, tab.value("New proposals").replace("soon", "500"))
+  expect listed(tab) == ["Choir", "", "300", `Vinyl 12"`, "", "500"]
+  expect tab.value("New proposals") == `Bakery | "`
+}
+
 data Row { title: Text, cells: List<Text>, amount: Int }
 
 fn Row.line(self) -> Text { ([@title] + @cells + ["{@amount}"]).join(" | ") }
