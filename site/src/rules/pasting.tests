@@ -150,3 +150,10 @@ test "a row of invisible characters is blank, with a budget too" {
   (requests, leftovers) = read_requests("\u{200d}")
   expect requests.is_empty() and leftovers.is_empty()
 }
+
+test "a cell of invisible characters is read as a blank one, wherever it is" {
+  (invisible, row) =
+    (each("\u{200b}", " \u{2060}"), each("_\tBen\t500", "Elms\t_\t500", "Elms\t2024\t_"))
+  expect read_proposals(row.replace("_", invisible)) == read_proposals(row.replace("_", ""))
+  expect read_requests(row.replace("_", invisible)) == read_requests(row.replace("_", ""))
+}
