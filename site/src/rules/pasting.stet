@@ -53,7 +53,7 @@ fn closing_mark(text: Str) -> Int? {
 fn cells_of(row: [Text]) -> List<Text> {
   var cells = List<Text>()
   for cell in row.join("|").split('|') {
-    if not unicode.trim(cell).is_empty() { cells.push(unicode.trim(cell).words().list().join(" ")) }
+    if not cell.is_blank() { cells.push(unicode.trim(cell).words().list().join(" ")) }
   }
 
   cells
@@ -80,9 +80,7 @@ pub fn read_requests(text: Str, listed: [Proposal] = []) -> (List<Proposal>, Lis
 
     // An amount that was left blank still counts as a cell, or the one before would be read as
     // money.
-    if row.join("|").cut_last('|').1 is some(last) and unicode.trim(last).is_empty() {
-      cells.push("")
-    }
+    if row.join("|").cut_last('|').1 is some(last) and last.is_blank() { cells.push("") }
 
     line = "{cells.join(" | ").trim()}"
     request = request_of(cells) catch problem {
