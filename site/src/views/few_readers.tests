@@ -86,6 +86,32 @@ test "the chair can place a card with too few readers, and the move outlasts the
     == "2,Choir,,Wins,Depends on Ana,Moved from 2: “Read aloud” (only reorders)"
 }
 
+const uneven_reading = "a>c>b>d a>b>d a"
+
+test "a higher number asks before it sets a moved card aside, and a yes withdraws the move" {
+  set_time_limit(3m)
+  tab = open_each_way(panel_with(uneven_reading, readers: 1))
+  _ = move(tab, "Choir", 4, reason: "Should not win")
+  moved = saved_panel(tab)
+  enter(tab, "Readers needed", "3")
+  expect tab.texts(css("dialog h2")) == ["Withdraw the move of Choir?"]
+  tab.click("Cancel")
+  expect tab.value("Readers needed") == "1" and saved_panel(tab) == moved
+
+  enter(tab, "Readers needed", "3")
+  tab.click("Withdraw it")
+  expect tab.value("Readers needed") == "3"
+  tab.click(role(:tab, "Board"))
+  expect tab.count(css(".move")) == 0
+  expect bands(tab) == ["Winners | Apiary", "Unranked Too few readers | Bakery | Choir | Dance"]
+
+  _ = move(tab, "Choir", 2, reason: "Read aloud")
+  need(tab, "4")
+  expect tab.count(css("dialog")) == 0 and saved_panel(tab).readers_needed == 4
+  expect tab.texts(css(".move p")) == ["Choir to place 2", "Read aloud"]
+  expect bands(tab)[0] == "Winners | Apiary | Choir"
+}
+
 test "a second reader is enough, in the recounts too" {
   set_time_limit(3m)
   tab = open_each_way(panel_with("a>c>b>d a>c>b>d a>b>d/c"))
