@@ -5,6 +5,7 @@ import ./ballot { Ballot, Mark, ProposalId }
 import ./budget { Budget }
 import ./lineup { Move, Place, Prizes, Reason }
 import ./money { Amount }
+import ./readers { is_eligible }
 
 pub type JudgeId = distinct Int
 pub type Name = Text where not it.is_blank(), "can't be blank"
@@ -65,6 +66,13 @@ pub type Panel {
   // Nor does it change what the judges were asked to rank.
   claim every method {
     if old @stage == :discussion { identical(@proposals, old @proposals) }
+  }
+  // No move outlasts its card's leaving the computed ranking. So a card that's set aside has a
+  // place only if the chair gave it one while it was.
+  claim every method {
+    every move in @moves {
+      is_eligible(self, move.proposal) or not is_eligible(old self, move.proposal)
+    }
   }
 
 pub Judge is Json
