@@ -141,8 +141,11 @@ an older panel. It can be changed at any time, under Proposals. Any other entry 
 - Which proposals are ranked is settled once, from all the counted ballots. A recount brings none in,
   and sets none aside for having too few readers. A card still has no rank in the recount that leaves
   out its only reader.
-- Moves and offers stay when the number changes, and apply to the new ranking. So a card that was
-  moved keeps that place if the number then rises above its readers, and is "Added by the chair".
+- If a higher number would take a moved card out of the computed ranking, the page asks first, naming
+  each such card. A yes sets the number and withdraws all those cards' moves. A no changes nothing.
+- Other moves, and all offers, stay when the number changes, and apply to the new ranking. That
+  includes the moves of a card that already had too few readers. A saved panel keeps its moves when
+  it's opened.
 - If the leader doesn't beat a card that has too few readers, the board's heading says that it "beats
   every rival that has enough readers".
 - The number can be more than there are judges, and then only one that beats every rival is ranked.
@@ -151,6 +154,8 @@ These always hold:
 
 - A proposal that beats every other head to head comes first in the computed ranking, whatever the
   readers needed.
+- Any other proposal with too few readers has no place, unless the chair gave it one while it had too
+  few. Panels that were saved before this rule are excepted.
 - With one reader needed, every place, result and finding is what it would be without this rule.
 - The number of readers needed never changes a ballot.
 
@@ -283,12 +288,15 @@ can turn on it. A skip can cost a card there, since it has fewer chances to win 
 **The readers**
 
 - **A proposal with too few readers has no place, no award and no money,** unless it beats every rival
-  or the chair has moved it. After any move it may win, even if it was moved down before the number was raised.
+  or the chair has moved it.
+- **No change to a panel sets a card aside and leaves it a move.** So such a card's moves were made
+  while it was set aside, or came with a panel that was saved before this rule.
 - No move puts it in the computed ranking, and it's in no circle that's listed.
 - A recount ranks just the proposals that are in the computed ranking, and that still have a reader.
 - **With one reader needed, the computed ranking is what it would be without this rule,** and so is
   each recount's. That the findings are too is only tested.
-- **Setting the number changes no ballot, move or offer.** It can change who wins.
+- **Setting the number changes no ballot or offer,** and withdraws just the moves of the cards that it
+  takes out of the computed ranking. It can change who wins.
 
 **The budget**
 
@@ -310,8 +318,9 @@ can turn on it. A skip can cost a card there, since it has fewer chances to win 
 
 **The page** removes a judge or a proposal, withdraws a single move or offer, or takes a ballot back
 only after a yes to a question. The same goes for replacing a ballot that's handed in, or has a card
-placed. That rests on Stet's experimental model of pages. That it acts on the right one is only tested,
-and so are the questions before reopening the ballots and replacing the whole panel.
+placed, and for setting a number of readers that withdraws moves. That rests on Stet's experimental
+model of pages. That it acts on the right one is only tested, and so are the questions before reopening
+the ballots and replacing the whole panel.
 
 ## What's only tested
 

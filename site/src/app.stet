@@ -34,6 +34,10 @@ claim before session.withdraw_offer(_, _) { confirm returned true and dialog.con
 claim before session.replace_ballot(_, _) { confirm returned true and dialog.confirm returned true }
 claim before session.take_back(_) { confirm returned true and dialog.confirm returned true }
 
+claim before session.set_readers_needed(_, agreed) {
+  agreed.is_empty() or (confirm returned true and dialog.confirm returned true)
+}
+
 // Nor can a control get round those, by calling the panel some other way.
 claim never uses Panel.remove_judge except [session.remove_judge]
 claim never uses Panel.remove_proposal except [session.remove_proposal]
@@ -41,6 +45,7 @@ claim never uses Panel.withdraw_move except [session.withdraw_move]
 claim never uses Panel.withdraw_offer except [session.withdraw_offer]
 claim never uses Panel.hand_in except [session.replace_ballot, Panel.add_ballot, sample_panel]
 claim never uses Panel.take_back except [session.take_back]
+claim never uses Panel.set_readers_needed except [session.set_readers_needed]
 
 view Page() {
   if router.fragment().strip_prefix(link_prefix) is some(code) {

@@ -38,8 +38,8 @@ pub fn set_budget(budget: Amount?) -> Bool { @saved.change(it => it.set_budget(b
 
 pub fn set_cutoff(cutoff: Place?) { @saved.change(it => it.set_cutoff(cutoff)) }
 
-pub fn set_readers_needed(count: ReadersNeeded) {
-  @saved.change(it => it.set_readers_needed(count))
+pub fn set_readers_needed(count: ReadersNeeded, agreed: [Move]) -> Bool {
+  @saved.change(it => it.set_readers_needed(count, agreed: agreed))
 }
 
 // Another copy of this panel, such as a later save, may have given out the next ids, and links and

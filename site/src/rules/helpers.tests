@@ -134,7 +134,7 @@ pub fn with_offer(take panel: Panel, title: Str, amount: Amount) -> Panel {
 }
 
 pub fn needing(take panel: Panel, readers: ReadersNeeded) -> Panel {
-  panel.set_readers_needed(readers)
+  expect panel.set_readers_needed(readers)
   panel
 }
 
@@ -158,7 +158,7 @@ pub fn entered_as(panel: Panel, order: [ProposalId]) -> Panel {
   made.set_awards(panel.awards)
   expect made.set_budget(panel.budget)
   made.set_cutoff(panel.cutoff)
-  made.set_readers_needed(panel.readers_needed)
+  expect made.set_readers_needed(panel.readers_needed)
   for old_id in order {
     new_ids[old_id] = made.add_proposal(panel.proposals[old_id]) else panic("the titles differ")
   }

@@ -5,7 +5,7 @@ import ./ballot { Ballot, Mark, ProposalId }
 import ./budget { Budget }
 import ./lineup { Move, Place, Prizes, Reason }
 import ./money { Amount }
-import ./readers { is_eligible }
+import ./readers { eligible, is_eligible }
 
 pub type JudgeId = distinct Int
 pub type Name = Text where not it.is_blank(), "can't be blank"
@@ -130,11 +130,41 @@ pub fn Panel.set_cutoff(edit self, cutoff: Place?) {
   @cutoff = cutoff
 }
 
-pub fn Panel.set_readers_needed(edit self, readers_needed: ReadersNeeded) {
-  // No ballot changes, and the moves and offers stay.
-  claim identical(self, Panel { ..old self, readers_needed })
+spec fn Panel.would_set_aside(self, card: ProposalId, readers_needed: ReadersNeeded) -> Bool {
+  is_eligible(self, card) and not is_eligible(Panel { ..self, readers_needed }, card)
+}
 
+// Returns the moves of the cards that this number would take out of the computed ranking.
+pub fn Panel.moves_lost_at(self, readers_needed: ReadersNeeded) -> List<Move> {
+  claim result == @moves.filter(move => @would_set_aside(move.proposal, readers_needed))
+
+  (before, after) = (eligible(self), eligible(Panel { ..self, readers_needed }))
+  @moves.filter(move => before.has(move.proposal) and not after.has(move.proposal))
+}
+
+// Returns false if that would withdraw any more moves than the chair has agreed to.
+pub fn Panel.set_readers_needed(
+  edit self,
+  readers_needed: ReadersNeeded,
+  agreed: [Move] = [],
+) -> Bool {
+  spec losing = (old self).moves_lost_at(readers_needed)
+  claim result == (losing.size <= agreed.size and every move in losing { agreed.has(move) })
+  claim result or identical(self, old self)
+
+  // No ballot changes, and the offers and the other cards' moves stay.
+  claim if result {
+    identical(self, Panel { ..old self, readers_needed, moves: @moves })
+      and @moves == (old @moves).filter(
+        move => not (old self).would_set_aside(move.proposal, readers_needed)
+      )
+  }
+
+  lost = @moves_lost_at(readers_needed)
+  if lost.size > agreed.size or not lost.all(move => agreed.has(move)) { return false }
+  @moves.retain(move => not lost.has(move))
   @readers_needed = readers_needed
+  true
 }
 
 pub fn Panel.prizes(self) -> Prizes {

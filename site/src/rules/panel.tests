@@ -100,11 +100,18 @@ test "a file that has already been saved still reads" {
 test "the number of readers needed is saved, and is a whole number from 1 up" {
   var panel = panel_of("ab", "a>b")
   expect panel.readers_needed == 1
-  panel.set_readers_needed(3)
+  expect panel.set_readers_needed(3)
   saved = json.encode(panel)
   expect json.try_decode<Panel>(saved)?.readers_needed == 3
   altered = saved.replace(`"readers_needed":3`, `"readers_needed":` + each("0", "-1", "2.5"))
   expect json.try_decode<Panel>(altered) is none
+}
+
+test "a panel that was saved with a move on a card that's set aside keeps it" {
+  panel = with_moves(panel_of("abc", "a>c>b a>b"), [("Choir", 3)])
+  saved = json.encode(panel).replace(`"readers_needed":1`, `"readers_needed":2`)
+  opened = json.try_decode<Panel>(saved) else panic("it breaks no rule")
+  expect opened.readers_needed == 2 and opened.moves == panel.moves
 }
 
 test "a discussion can't have a budget while an amount is missing, whichever comes first" {

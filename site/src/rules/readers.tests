@@ -88,9 +88,15 @@ fn struck_off(panel: Panel, needed: Int) -> Panel {
 test "any other card with too few readers counts just as one that nobody ranked" (seed: u64) {
   var dice = random.new(seed)
   var panel = random_panel_or_fund(edit dice, each(false, true))
-  for _ in 0..dice.below(5) { panel.add_move(random_move(edit dice)) }
   needed = 1 + dice.below(panel.judges.size + 1)
-  (real, model) = (needing(panel, needed), struck_off(panel, needed))
+  var real = needing(panel, needed)
+  for _ in 0..dice.below(5) {
+    move = random_move(edit dice)
+    panel.add_move(move)
+    real.add_move(move)
+  }
+
+  model = struck_off(panel, needed)
   expect Results(real) == Results { ..Results(model), ballots: Results(panel).ballots }
   expect verdicts_of(real) == verdicts_of(model)
   expect needing(real, 1) == panel

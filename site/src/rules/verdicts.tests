@@ -155,7 +155,7 @@ fn title_of(panel: Panel, card: ProposalId) -> Text { panel.proposals[card].titl
 test "whatever the moves, the order of entry changes nothing that's said of a card" (seed: u64) {
   var dice = random.new(seed)
   var panel = random_panel_or_fund(edit dice, each(false, true)), order = ids("abcdef")
-  panel.set_readers_needed(each(1, 2))
+  expect panel.set_readers_needed(each(1, 2))
   for _ in 0..8 {
     move = random_move(edit dice)
     title = title_of(panel, move.proposal)

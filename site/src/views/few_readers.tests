@@ -2,10 +2,11 @@
 // Choir.
 import test_tabs { BrowserTab, css, role }
 import ../pages {
-  bands, enter, move, open_each_way, open_panel, put_on_paper, save_elsewhere, saved_panel,
-  spending, spreadsheet_rows, warning,
+  bands, enter, lookalike, move, open_each_way, open_panel, put_on_paper, save_elsewhere,
+  saved_panel, spending, spreadsheet_rows, warning,
 }
-import ../rules/helpers { fund_of, id, needing }
+import ../rules/helpers { fund_of, id, needing, with_moves, with_offer }
+import ../rules/lineup { Place }
 import ../rules/panel { Panel, Proposal }
 
 with test_tabs
@@ -110,6 +111,54 @@ test "a higher number asks before it sets a moved card aside, and a yes withdraw
   expect tab.count(css("dialog")) == 0 and saved_panel(tab).readers_needed == 4
   expect tab.texts(css(".move p")) == ["Choir to place 2", "Read aloud"]
   expect bands(tab)[0] == "Winners | Apiary | Choir"
+}
+
+test "a yes withdraws every move of each card that's named, and no other move or offer" {
+  unmoved = with_offer(needing(fund_of(uneven_reading), 2), "Bakery", 4000)
+  moves = [
+    ("Dance", Place(1)), ("Choir", Place(2)), ("Bakery", Place(4)), ("Apiary", Place(3)),
+    ("Dance", Place(4)),
+  ]
+  tab = open_panel(with_moves(unmoved, moves))
+
+  // Choir already has too few readers, and Apiary beats every rival.
+  enter(tab, "Readers needed", "4")
+  expect tab.texts(css("dialog h2")) == ["Withdraw the 3 moves of Bakery and Dance?"]
+  tab.click("Withdraw them")
+  expect saved_panel(tab) == with_moves(needing(unmoved, 4), [("Choir", 2), ("Apiary", 3)])
+}
+
+test "a yes withdraws only the moves that its question counted, and only from that panel" {
+  unmoved = panel_with(uneven_reading, readers: 1)
+  moved = with_moves(unmoved, [("Choir", 4)])
+  (latest, question, after) = each<(Panel, Text, Panel?)>(
+    (with_moves(moved, [("Dance", 1)]), "Withdraw the 2 moves of Choir and Dance?", none),
+    (with_moves(moved, [("Choir", 4)]), "Withdraw the 2 moves of Choir?", none),
+    (with_moves(unmoved, [("Dance", 1)]), "Withdraw the move of Dance?", none),
+    (
+      with_moves(moved, [("Apiary", 2)]),
+      "",
+      some(with_moves(needing(unmoved, 3), [("Apiary", 2)])),
+    ),
+    (lookalike(moved), "", none),
+  )
+  tab = open_panel(moved)
+  enter(tab, "Readers needed", "3")
+  save_elsewhere(tab, latest)
+  tab.click("Withdraw it")
+  expect tab.texts(css("dialog h2")).join("") == question
+    and saved_panel(tab) == (after else latest)
+}
+
+test "the question is asked however the chair leaves the field" {
+  set_time_limit(3m)
+  unmoved = panel_with(uneven_reading, readers: 1)
+  tab = open_panel(with_moves(unmoved, [("Choir", 4)]))
+  tab.click(role(:tab, "Proposals"))
+  tab.type("Readers needed", "3")
+  if each(false, true) { tab.press("tab") } else { tab.click(role(:tab, "Final list")) }
+  tab.click("Withdraw it")
+  expect saved_panel(tab) == needing(unmoved, 3) and tab.count(css("dialog")) == 0
 }
 
 test "a second reader is enough, in the recounts too" {

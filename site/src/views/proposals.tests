@@ -373,7 +373,7 @@ test "one reader is needed in the sample, and in a new panel" {
 }
 
 test "the readers needed can change during the discussion, but not by a mistake" {
-  panel = with_offer(with_moves(fund_of(agreed_ballots), [("Dance", 1)]), "Choir", 2000)
+  panel = with_offer(with_moves(fund_of("a>b>c a>b>c a>b>c"), [("Dance", 1)]), "Choir", 2000)
   tab = open_panel(panel)
   enter(tab, "Readers needed", "4")
   for mistake in ["0", "2.5", "", "-1", "99999999999999999999"] {

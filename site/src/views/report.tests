@@ -179,7 +179,7 @@ test "a finding ends with its readers just if there are some, but too few" (seed
   var dice = random.new(seed)
   var panel = random_panel_or_fund(edit dice, each(false, true))
   needed = 1 + dice.below(5)
-  panel.set_readers_needed(needed)
+  expect panel.set_readers_needed(needed)
   for _ in 0..dice.below(5) { panel.add_move(random_move(edit dice)) }
   for line in report(panel, Results(panel)) {
     card = ProposalId(line.id)
