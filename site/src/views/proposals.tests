@@ -1,6 +1,6 @@
 import random
 import test_tabs { BrowserTab, css, open_tab, role }
-import ../pages { enter, lookalike, open_panel, press_each, save_elsewhere, saved_panel }
+import ../pages { enter, lookalike, open_panel, press_each, save_elsewhere, saved_panel, spending }
 import ../rules/panel { Panel }
 import ../rules/helpers { agreed_ballots, fund_of, id, needing, panel_of, with_moves, with_offer }
 
@@ -323,6 +323,26 @@ test "a discussion is refused a budget while an amount is missing" {
   enter(tab, "Budget", "10,000")
   expect tab.has_text(role(:alert), ", and Apiary and Bakery have none.")
   expect tab.value("Budget") == "" and saved_panel(tab) == panel_of("ab", "a>b")
+}
+
+test "a refused budget is reported on the screen that the chair clicks on to" {
+  set_time_limit(3m)
+  tab = open_tab("/")
+  enter(tab, "Budget", "50,000")
+  tab.type("Budget", "40 000")
+  tab.click(role(:tab, "Final list"))
+  expect tab.is_visible(
+    "“40 000” can't be the budget. An amount can have only digits and commas, after any $, £ or €."
+  )
+  expect spending(tab) == "49,350 of 50,000 awarded, with 650 left."
+}
+
+test "so is one that's refused because amounts are missing" {
+  tab = open_proposals(panel_of("ab", "a>b"))
+  tab.type("Budget", "10000")
+  tab.click(role(:tab, "Board"))
+  expect tab.has_text(css("body"), "“10000” can't be the budget while amounts are missing.")
+  expect tab.is_visible("Winners") and saved_panel(tab).budget is none
 }
 
 test "the budget and the cut-off can be changed or cleared, but not by a mistake" {
