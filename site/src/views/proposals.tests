@@ -1,8 +1,9 @@
 import random
-import test_tabs { BrowserTab, css, open_tab, role }
+import test_tabs { BrowserTab, css, open_tab, role, wait }
 import ../pages { enter, lookalike, open_panel, press_each, save_elsewhere, saved_panel, spending }
 import ../rules/panel { Panel }
 import ../rules/helpers { agreed_ballots, fund_of, id, needing, panel_of, with_moves, with_offer }
+import ../screens { Screen }
 
 with test_tabs
 
@@ -343,6 +344,26 @@ test "so is one that's refused because amounts are missing" {
   tab.click(role(:tab, "Board"))
   expect tab.has_text(css("body"), "“10000” can't be the budget while amounts are missing.")
   expect tab.is_visible("Winners") and saved_panel(tab).budget is none
+}
+
+test "however the chair leaves the budget, a refusal says what and why until the next entry" {
+  set_time_limit(3m)
+  (typed, why) = each(("12,50", "Commas can only mark"), ("9000", "Apiary and Bakery have none."))
+  clicks = Screen.all.map(it => role(:tab, it.label)) + ["Go to the ballots", "Panel menu", "Name"]
+  keys = ["enter", "tab", "shift+tab"]
+  way = each(0..clicks.size + keys.size)
+  tab = open_proposals(panel_of("ab", "a>b"))
+  tab.type("Budget", typed)
+  if way < clicks.size { tab.click(clicks[way]) } else { tab.press(keys[way - clicks.size]) }
+  wait(1m)
+  expect tab.screen().contains("“{typed}” can't be the budget") and tab.screen().contains(why)
+  expect saved_panel(tab) == panel_of("ab", "a>b")
+
+  tab.press("escape")
+  save_elsewhere(tab, fund_of(agreed_ballots))
+  enter(tab, "Budget", "8000")
+  wait(1s)
+  expect not tab.screen().contains("can't be the budget") and saved_panel(tab).budget == 8000
 }
 
 test "the budget and the cut-off can be changed or cleared, but not by a mistake" {
