@@ -165,6 +165,10 @@ A **budget** replaces the number of awards, and can have a **cut-off**, the lowe
 Either can be changed or cleared at any time, under Proposals. Without a budget, the amounts, the
 cut-off and the offers are kept but do nothing, and no card, link or final list has an amount.
 
+A budget that's refused, as no valid amount or because amounts are missing, leaves the old one in force.
+However the field was left, a message quotes the entry and says why. It stays, on any screen, until
+it's dismissed or another budget is entered.
+
 **Amounts** are whole numbers from 1 to 999,999,999, and so are budgets and offers. They may have
 thousands commas, a leading $, £ or €, and a final ".00". They can be edited until the discussion.
 
@@ -350,6 +354,7 @@ the ballots and replacing the whole panel.
 - Reading the number of readers needed, and where "Read by" is said. A panel with too few readers for
   some cards is compared with one that has them struck off every ballot, and with one that never had
   them. This is tried on six cards and up to four judges, recounts included.
+- That a refused budget is reported, whether the field is left by a key or for any other screen.
 - That ballots and links show amounts just if there's a budget.
 - That each screen fits the width of A4 paper, with thirty proposals and up to twenty judges, with a
   budget or without. No flag on a card drops under its bars. On paper, a finding stands clear of its

@@ -74,6 +74,9 @@ main { padding-block: 1.25rem 4rem }
   > p { font-size: 0.95rem }
 }
 
+/* A refused budget can name every proposal. */
+.toast { align-items: safe center; max-height: 40dvh; overflow-y: auto }
+
 .one-line { display: flex; width: 100%; flex-direction: row; align-items: center; gap: 0.5rem }
 .one-line input { flex: 1; min-width: 0 }
 

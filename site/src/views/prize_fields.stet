@@ -1,5 +1,6 @@
 // Where the chair says what there is to give out: a number of awards, or a budget. And how many
 // judges have to read a proposal before it can have any.
+import widgets/toasts
 import ../rules/lineup { Place }
 import ../rules/money { read_amount }
 import ../rules/panel { ReadersNeeded }
@@ -8,29 +9,10 @@ import ./questions { confirm }
 import ./words { list_text, unpriced_text }
 
 pub view PrizeFields() {
-  var refusal = ""
   live number = if session.has_budget {
     session.panel.cutoff
   } else {
     Place.of(session.panel.awards)
-  }
-
-  // A refused entry leaves the field, so it's quoted.
-  fn set_budget(typed: Str) {
-    budget = if typed.is_blank() {
-      none
-    } else {
-      some(read_amount(typed) catch problem {
-        @refusal = "“{typed.trim()}” can't be the budget. {problem.advice}"
-        return
-      })
-    }
-
-    @refusal = if session.set_budget(budget) {
-      ""
-    } else {
-      "{unpriced_text(session.panel)} Reopen the ballots, and then set the budget and the amounts."
-    }
   }
 
   <label>
@@ -43,7 +25,6 @@ pub view PrizeFields() {
       on.change={set_budget(value)}
     />
   </label>
-  if not @refusal.is_empty() { <div class="danger" role="alert">{@refusal}</div> }
 
   // One field serves for both, so that it keeps the focus when Tab saves the budget.
   <label>
@@ -57,6 +38,30 @@ pub view PrizeFields() {
       "If the proposals ask for money, a budget replaces the number of awards."
     }
   </p>
+}
+
+// A refused entry leaves the field, so it's quoted.
+fn set_budget(typed: Str) {
+  tell_refusal.stop()
+  refused = "“{typed.trim()}” can't be the budget"
+  budget = if typed.is_blank() {
+    none
+  } else {
+    some(read_amount(typed) catch problem { return tell_refusal("{refused}. {problem.advice}") })
+  }
+
+  if not session.set_budget(budget) {
+    advice = "Reopen the ballots, and then set the budget and the amounts."
+    tell_refusal("{refused} while amounts are missing. {unpriced_text(session.panel)} {advice}")
+  }
+}
+
+// The click that leaves the field may leave the screen too, so this is a toast. It has a button,
+// since that's the kind which goes when this is stopped.
+action tell_refusal(text: Text) {
+  restart if running
+
+  _ = await toasts.show_with_button(text, "OK", kind: :error, duration: 0s)
 }
 
 // The entry is read as text, so that the field goes back to the number in force as soon as one is

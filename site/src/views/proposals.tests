@@ -1,5 +1,5 @@
 import random
-import test_tabs { BrowserTab, css, open_tab, role, wait }
+import test_tabs { BrowserTab, becomes_true, css, open_tab, role, wait }
 import ../pages { enter, lookalike, open_panel, press_each, save_elsewhere, saved_panel, spending }
 import ../rules/panel { Panel }
 import ../rules/helpers { agreed_ballots, fund_of, id, needing, panel_of, with_moves, with_offer }
@@ -322,7 +322,7 @@ test "each row is added, sets its own proposal's amount, or stays in the box" (s
 test "a discussion is refused a budget while an amount is missing" {
   tab = open_panel(panel_of("ab", "a>b"))
   enter(tab, "Budget", "10,000")
-  expect tab.has_text(role(:alert), ", and Apiary and Bakery have none.")
+  expect tab.has_text(css(".toast"), ", and Apiary and Bakery have none.")
   expect tab.value("Budget") == "" and saved_panel(tab) == panel_of("ab", "a>b")
 }
 
@@ -366,13 +366,26 @@ test "however the chair leaves the budget, a refusal says what and why until the
   expect not tab.screen().contains("can't be the budget") and saved_panel(tab).budget == 8000
 }
 
+test "a refusal that names a hundred proposals leaves most of a phone's screen free" {
+  set_time_limit(3m)
+  tab = open_proposals(panel_of("a".repeat(100), "a>b"))
+  tab.resize(360, 640)
+  enter(tab, "Budget", "10000")
+  wait(1s)
+  expect tab.bounding_box(css(".toast")).y > 320.0
+  tab.click("OK")
+  expect becomes_true(2s, () => tab.count(css(".toast")) == 0)
+}
+
 test "the budget and the cut-off can be changed or cleared, but not by a mistake" {
   tab = open_panel(fund_of(agreed_ballots, budget: none))
   enter(tab, "Budget", "$5999.00")
   expect tab.value("Budget") == "5,999" and not tab.is_visible("Number of awards")
   enter(tab, "Budget", "12,50")
-  expect tab.texts(role(:alert))
-    == ["“12,50” can't be the budget. Commas can only mark the thousands, as in 12,500."]
+  expect tab.count(css(".toast")) == 1
+    and tab.is_visible(
+      "“12,50” can't be the budget. Commas can only mark the thousands, as in 12,500."
+    )
   for number in ["3", "0", "-1", "1.5"] { enter(tab, "Cut-off", number) }
   expect saved_panel(tab) == fund_of(agreed_ballots, budget: 5999, cutoff: 3)
   enter(tab, "Cut-off", "")
