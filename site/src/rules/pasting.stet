@@ -1,7 +1,7 @@
 // Reads proposals from typed lines, or from rows that were copied out of a spreadsheet.
 import unicode
 import ./money { AmountProblem, read_amount }
-import ./panel { Name, Proposal, cell_joint, is_same_name }
+import ./panel { Name, Proposal, cell_joint }
 
 // A row's first cell is the title, and any others are its detail. A tab or a bar ends a cell.
 pub fn read_proposals(text: Str) -> List<Proposal> { rows_of(text).filter_map(read_row) }
@@ -73,7 +73,8 @@ pub data Leftover { line: Text, problem: RowProblem }
 // With a budget, a row's last cell is its amount. Returns the requests, each of which is new or
 // matches a listed proposal, and the rows that have to be corrected first.
 pub fn read_requests(text: Str, listed: [Proposal] = []) -> (List<Proposal>, List<Leftover>) {
-  var requests = List<Proposal>(), leftovers = List<Leftover>()
+  by_title = Map.of(listed, proposal => (unicode.name_key(proposal.title), proposal))
+  var requests = Map<Text, Proposal>(), leftovers = List<Leftover>()
   for row in rows_of(text) {
     var cells = cells_of(row)
     if proposal_of(cells) is none { continue }
@@ -88,20 +89,21 @@ pub fn read_requests(text: Str, listed: [Proposal] = []) -> (List<Proposal>, Lis
       continue
     }
 
-    if is_taken(request, listed) or is_taken(request, requests) {
+    title = unicode.name_key(request.title)
+    if clashes(request, by_title.get(title)) or clashes(request, requests.get(title)) {
       leftovers.push(Leftover { line, problem: :taken })
-    } else if requests.any(earlier => earlier.matches(request)) {
+    } else if requests.has(title) {
       leftovers.push(Leftover { line, problem: :repeated })
     } else {
-      requests.push(request)
+      requests[title] = request
     }
   }
 
-  (requests, leftovers)
+  (requests.values(), leftovers)
 }
 
-fn is_taken(request: Proposal, others: [Proposal]) -> Bool {
-  others.any(other => is_same_name(other.title, request.title) and not other.matches(request))
+fn clashes(request: Proposal, namesake: Proposal?) -> Bool {
+  namesake is some(other) and not other.matches(request)
 }
 
 fn request_of(cells: [Text]) -> Proposal {
