@@ -11,6 +11,10 @@ It's written in Stet, whose pages are experimental, and has been tried only in C
     stet prove          # proves the claims
     stet release        # writes the site to site/dist
 
+**For the owner to confirm:** with a budget, a title that's repeated within one paste stays in the box
+even if the details agree, since `Garden | 5000` and `Garden | 2000` may be two applicants. Its message
+says that adding it again replaces the amount.
+
 ## Using it
 
 A first visit opens a sample with thirty proposals and seven judges. They have amounts, which show
@@ -49,8 +53,8 @@ detail. One rule for **quote marks** holds with a budget or without:
   don't count.
 - Such a cell loses that pair. Its line breaks become spaces, and a doubled mark in it stands for one.
 - **The limit:** a spreadsheet's cell that has a tab in it is split there, and at any line break, and
-  keeps its marks. And two stray marks that do fit the rule are taken for a pair, so the lines
-  `"Big Bake` and `Vinyl 12"`, with no tab or bar between them, are one proposal.
+  keeps its marks. So is one with a bar, if the paste has no tabs. And two stray marks that do fit the
+  rule are taken for a pair, so the lines `"Big Bake` and `Vinyl 12"` together are one proposal.
 - Rows that stay in the box are written with bars. If their marks would then pair up, those cells are
   quoted, so that they read the same when they're added again.
 
@@ -130,9 +134,9 @@ the final list names the judges that a result depends on.
 an older panel. It can be changed at any time, under Proposals. Any other entry leaves it as it was.
 
 - A proposal's **readers** are the judges who put it in a tier, on a ballot that's counted.
-- One that **beats every rival** head to head is ranked as if it had enough, and so comes first. Its
-  rivals are all the other proposals that a counted ballot ranks, however few readers they have, and
-  there has to be at least one. The board's heading names it, even if no other card is ranked.
+- One with too few that **beats every rival** head to head is ranked as if it had enough, and so comes
+  first. Its rivals are all the other proposals that a counted ballot ranks, however few readers they
+  have, and there has to be at least one. The board's heading names it, even if no other is ranked.
 - Any other with too few is under Unranked, with no place and no award, unless the chair gives it a
   place. The others are ranked as if it had never been entered, so it's in no circle.
 - A card with too few, and its details, say "Read by 1 of the 2 needed", and its finding ends with
@@ -144,8 +148,9 @@ an older panel. It can be changed at any time, under Proposals. Any other entry 
 - If a higher number would take a moved card out of the computed ranking, the page asks first, naming
   each such card. A yes sets the number and withdraws all those cards' moves. A no changes nothing.
 - Other moves, and all offers, stay when the number changes, and apply to the new ranking. That
-  includes the moves of a card that already had too few readers. A saved panel keeps its moves when
-  it's opened.
+  includes the moves of a card that already had too few readers. So a card that was moved down, and
+  is still ranked, can win once those above it are unranked.
+- A saved panel keeps its moves when it's opened.
 - If the leader doesn't beat a card that has too few readers, the board's heading says that it "beats
   every rival that has enough readers".
 - The number can be more than there are judges, and then only one that beats every rival is ranked.
@@ -174,15 +179,12 @@ thousands commas, a leading $, £ or €, and a final ".00". They can be edited 
 
 - A pasted row's last cell is its amount. A title that's already listed gets only its amount set, and
   only if their **details agree**: cell by cell, as far as the shorter goes, ignoring capitals. So an
-  empty detail always agrees. Otherwise the row stays in the box, since titles have to differ.
-- So does a row whose detail disagrees with an earlier one's of that title, in the same paste.
+  empty detail always agrees. Otherwise the row stays in the box, and is told that titles have to differ.
+- A row that repeats a title from the same paste stays in the box too. If their details don't agree,
+  it gets that same message.
 - A row without a valid amount stays in the box. That includes one whose last cell is blank, so that a
   year or a phone number before it isn't taken for money.
 - A discussion can't have a budget while an amount is missing, even an unranked proposal's.
-
-**For the owner to confirm:** a repeat within one paste stays in the box even if the details agree,
-since `Garden | 5000` and `Garden | 2000` may be two applicants. Its message says that adding it again
-replaces the amount.
 
 **Who wins.** The count goes down the board by place number, as far as the cut-off. Cards that share a
 place are taken together, even if the chair has put another between them.
@@ -293,9 +295,9 @@ can turn on it. A skip can cost a card there, since it has fewer chances to win 
 
 - **A proposal with too few readers has no place, no award and no money,** unless it beats every rival
   or the chair has moved it.
-- **No change to a panel sets a card aside and leaves it a move.** So such a card's moves were made
-  while it was set aside, or came with a panel that was saved before this rule.
 - No move puts it in the computed ranking, and it's in no circle that's listed.
+- **No change to a panel takes a card out of the computed ranking and leaves it a move.** So a card
+  that's out of it has only moves that were made while it was, or that came with an older panel.
 - A recount ranks just the proposals that are in the computed ranking, and that still have a reader.
 - **With one reader needed, the computed ranking is what it would be without this rule,** and so is
   each recount's. That the findings are too is only tested.
@@ -351,9 +353,10 @@ the ballots and replacing the whole panel.
   added, set an amount or stay in the box is compared with a slow model.
 - Whether a winner needs its offer, the money left, and that a cleared budget leaves no trace in the
   final list. Whole funds of six cards are also compared with a slow model, recounts included.
-- Reading the number of readers needed, and where "Read by" is said. A panel with too few readers for
-  some cards is compared with one that has them struck off every ballot, and with one that never had
-  them. This is tried on six cards and up to four judges, recounts included.
+- Reading the number of readers needed, which cards its question names, and where "Read by" is said.
+  A panel with some cards that are unranked for too few readers is compared with one that has them
+  struck off every ballot, and with one that never had them. This is tried on six cards and up to four
+  judges, recounts included.
 - That a refused budget is reported, whether the field is left by a key or for any other screen.
 - That ballots and links show amounts just if there's a budget.
 - That each screen fits the width of A4 paper, with thirty proposals and up to twenty judges, with a
