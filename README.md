@@ -11,10 +11,6 @@ It's written in Stet, whose pages are experimental, and has been tried only in C
     stet prove          # proves the claims
     stet release        # writes the site to site/dist
 
-**For the owner to confirm:** with a budget, a title that's repeated within one paste stays in the box
-even if the details agree, since `Garden | 5000` and `Garden | 2000` may be two applicants. Its message
-says that adding it again replaces the amount.
-
 ## Using it
 
 A first visit opens a sample with thirty proposals and seven judges. They have amounts, which show
@@ -180,8 +176,8 @@ thousands commas, a leading $, £ or €, and a final ".00". They can be edited 
 - A pasted row's last cell is its amount. A title that's already listed gets only its amount set, and
   only if their **details agree**: cell by cell, as far as the shorter goes, ignoring capitals. So an
   empty detail always agrees. Otherwise the row stays in the box, and is told that titles have to differ.
-- A row that repeats a title from the same paste stays in the box too. If their details don't agree,
-  it gets that same message.
+- A row that repeats a title from the same paste stays in the box too, even if their details agree.
+  Adding it again then replaces the amount. If they don't agree, it's told that titles have to differ.
 - A row without a valid amount stays in the box. That includes one whose last cell is blank, so that a
   year or a phone number before it isn't taken for money.
 - A discussion can't have a budget while an amount is missing, even an unranked proposal's.
@@ -222,6 +218,18 @@ These always hold:
   another's.
 - Money never changes a ballot or the computed ranking.
 - The order of entry changes no result, and reordering alone changes no recount.
+
+## Limits
+
+- Titles, or judges' names, that differ only in spacing or by a no-break space can count as different.
+  A pasted row doesn't match a title that was edited to have a bar.
+- A bar ends a title even among tabs, and a blank first cell is dropped, so the next becomes the title.
+- Saving an open Edit undoes an amount that another tab saved meanwhile.
+- A yes to withdrawing a move does nothing if another tab has withdrawn an earlier one.
+- "Beats every rival head to head" ignores a card that no judge ranked, even if the chair put it first.
+- With a budget, a card that's moved to last still wins if it fits. Denying it takes a cut-off too.
+- Twenty judges with long names are too wide for A4.
+- A code replaces its judge's whole ballot, however few cards it has.
 
 ## What's proved
 
@@ -359,8 +367,8 @@ the ballots and replacing the whole panel.
   judges, recounts included.
 - That a refused budget is reported, whether the field is left by a key or for any other screen.
 - That ballots and links show amounts just if there's a budget.
-- That each screen fits the width of A4 paper, with thirty proposals and up to twenty judges, with a
-  budget or without. No flag on a card drops under its bars. On paper, a finding stands clear of its
+- That each screen fits the width of A4 paper, with thirty proposals and up to twenty judges whose
+  names are short, with a budget or without. No flag on a card drops under its bars. On paper, a finding stands clear of its
   amount, and the headings are just above the rows.
 - That no screen shows a result before the discussion.
 
