@@ -105,21 +105,24 @@ pub fn panel_of(proposals: Str, ballots: Str, awards: Int = 2) -> Panel {
   made
 }
 
-const requests: List<(Name, Amount)> = [
-  ("Apiary", 6000), ("Bakery", 5000), ("Choir", 3000), ("Dance", 1000),
-]
+const fund_titles: List<Name> = ["Apiary", "Bakery", "Choir", "Dance"]
 
 // These are three judges' ballots, for a fund.
 pub const agreed_ballots = "a>b>c>d a>b>c>d a>b>c>d"
 pub const level_ballots = "ab>c>d ab>c>d ab>c>d"
 pub const divided_ballots = "a>b>c>d a>b>c>d b>a>c>d"
 
-// Makes a panel whose four proposals ask for money, and begins its discussion.
-pub fn fund_of(ballots: Str, budget: Amount? = 10_000, cutoff: Place? = none) -> Panel {
-  var made = panel_of("abcd", ballots)
+// Makes a panel with a proposal for each amount, and begins its discussion.
+pub fn fund_of(
+  ballots: Str,
+  budget: Amount? = 10_000,
+  cutoff: Place? = none,
+  amounts: List<Amount> = [6000, 5000, 3000, 1000],
+) -> Panel {
+  var made = panel_of("abcd"[..amounts.size], ballots)
   made.reopen_ballots()
-  for at, (title, amount) in requests {
-    expect made.reword_proposal(ProposalId(at + 1), Proposal { title, amount })
+  for at, amount in amounts {
+    expect made.reword_proposal(ProposalId(at + 1), Proposal { title: fund_titles[at], amount })
   }
 
   expect made.set_budget(budget)

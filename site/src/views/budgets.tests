@@ -1,4 +1,5 @@
-// In each of these, Apiary asks for 6,000, Bakery 5,000, Choir 3,000 and Dance 1,000.
+// Unless a test says otherwise, Apiary asks for 6,000, Bakery 5,000, Choir 3,000 and Dance
+// 1,000.
 import test_tabs { BrowserTab, css, role }
 import ../pages {
   bands, drop_on, enter, move, open_each_way, open_panel, pick_up, put_on_paper, saved_panel,
@@ -197,6 +198,38 @@ test "a move that decides for another card alone isn't the chair's decision for 
   enter(tab, "Cut-off", "")
   expect spreadsheet_rows(tab)[4]
     == "4,Bakery,,No award,5000,0,,Moved from 2: “Agreed” (only reorders)"
+}
+
+test "a card that's moved to last still wins if it fits, unless there's a cut-off above it" {
+  set_time_limit(3m)
+  tab = open_panel(fund_of("a>b>c a>b>c", amounts: [6000, 3000, 5000]))
+  _ = move(tab, "Bakery", 3, reason: "Ineligible")
+  expect spreadsheet_rows(tab)[3]
+    == "3,Bakery,,Wins,3000,3000,Wins without any one judge,Moved from 2: “Ineligible” (only reorders)"
+  expect tab.texts(css(".passed-over")) == ["Passed over with 4,000 left"]
+
+  enter(tab, "Cut-off", "2")
+  tab.click(role(:tab, "Board"))
+  expect bands(tab) == ["Winners | Apiary", "Reserves | Choir", "The rest | Bakery"]
+  expect tab.texts(css(".band-reserves .passed-over")) == ["Passed over with 4,000 left"]
+  expect spreadsheet_rows(tab)[3]
+    == "3,Bakery,,No award,3000,0,By the chair's decision,Moved from 2: “Ineligible” (decides)"
+}
+
+test "a move that decides under a budget only reorders once the budget is cleared" {
+  set_time_limit(3m)
+  var panel = fund_of("a>b>c a>b>c a>c>b", budget: 9000, amounts: [6000, 3000, 3000])
+  panel.set_awards(1)
+  tab = open_panel(panel)
+  _ = move(tab, "Choir", 2)
+  expect spreadsheet_rows(tab)[2]
+    == "2,Choir,,Wins,3000,3000,By the chair's decision,Moved from 3: “Agreed” (decides)"
+  enter(tab, "Budget", "")
+  expect spreadsheet_rows(tab)[1..] == [
+    "1,Apiary,,Wins,Wins without any one judge,",
+    "2,Choir,,No award,,Moved from 3: “Agreed” (only reorders)",
+    "3,Bakery,,No award,,",
+  ]
 }
 
 test "the winners below a close pair depend on its judges too, however they're reordered" {

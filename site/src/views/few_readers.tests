@@ -5,7 +5,7 @@ import ../pages {
   bands, enter, lookalike, move, open_each_way, open_panel, put_on_paper, save_elsewhere,
   saved_panel, spending, spreadsheet_rows, warning,
 }
-import ../rules/helpers { fund_of, id, needing, with_moves, with_offer }
+import ../rules/helpers { fund_of, id, needing, panel_of, with_moves, with_offer }
 import ../rules/lineup { Place }
 import ../rules/panel { Panel, Proposal }
 
@@ -161,6 +161,19 @@ test "the question is asked however the chair leaves the field" {
   expect saved_panel(tab) == needing(unmoved, 3) and tab.count(css("dialog")) == 0
 }
 
+test "a card that was moved down wins, unasked, when a higher number unranks the one above it" {
+  set_time_limit(3m)
+  tab = open_panel(panel_of("abc", "a>c>b a>c"))
+  _ = move(tab, "Choir", 3)
+  expect bands(tab) == ["Winners | Apiary | Bakery", "Reserves | Choir"]
+  need(tab, "2")
+  expect tab.count(css("dialog")) == 0
+  expect spreadsheet_rows(tab)[2..] == [
+    "2,Choir,,Wins,{sure},Moved from 2: “Agreed” (only reorders)",
+    "–,Bakery,,Unranked,{one_of_two},",
+  ]
+}
+
 test "a second reader is enough, in the recounts too" {
   set_time_limit(3m)
   tab = open_each_way(panel_with("a>c>b>d a>c>b>d a>b>d/c"))
@@ -266,6 +279,17 @@ test "the headline doesn't say that the leader beats a card that's set aside, un
   ] {
     expect open_panel(panel_with(ballots)).texts(css("h2")) == ["Apiary beats {rivals}"]
   }
+}
+
+test "the heading names a leader that's ranked alone only if it has too few readers" {
+  tab = open_panel(panel_of("ab", "a>b a"))
+  expect tab.texts(css("h2")) == ["Apiary beats every rival head to head"]
+  need(tab, "2")
+  expect tab.texts(css("h2")) == ["The combined board"]
+  expect bands(tab) == ["Winners | Apiary", "Unranked Too few readers | Bakery"]
+  need(tab, "3")
+  expect tab.texts(css("h2")) == ["Apiary beats every rival head to head"]
+  expect tab.texts(css(".band-winners .few-readers")) == ["Read by 2 of the 3 needed"]
 }
 
 test "Pairs leaves the card out, and says why" {

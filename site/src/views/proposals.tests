@@ -1,6 +1,8 @@
 import random
 import test_tabs { BrowserTab, becomes_true, css, open_tab, role, wait }
-import ../pages { enter, lookalike, open_panel, press_each, save_elsewhere, saved_panel, spending }
+import ../pages {
+  enter, lookalike, open_panel, press_each, put_on_paper, save_elsewhere, saved_panel, spending,
+}
 import ../rules/panel { Panel }
 import ../rules/helpers { agreed_ballots, fund_of, id, needing, panel_of, with_moves, with_offer }
 import ../screens { Screen }
@@ -224,6 +226,51 @@ test "a second applicant with the same title stays in the box, and changes no am
   }
 }
 
+test "a title that's repeated within one paste stays in the box, until it's added again" {
+  tab = open_new_fund()
+  add_rows(tab, "Garden | 5000\nGarden | 2000")
+  expect listed(tab) == ["Garden", "", "5,000"] and tab.value("New proposals") == "Garden | 2000"
+  expect tab.texts(css(".leftovers p")) == [
+    "1 line was left here.",
+    "“Garden | 2000” An earlier line had the same title. Add it again to replace that amount.",
+  ]
+  tab.click("Add 1 proposal")
+  expect listed(tab) == ["Garden", "", "2,000"] and tab.value("New proposals") == ""
+}
+
+test "a row without a valid amount doesn't make a later one with its title a repeat" {
+  tab = open_new_fund()
+  add_rows(tab, "Garden | soon\nGarden | 300")
+  expect listed(tab) == ["Garden", "", "300"] and tab.value("New proposals") == "Garden | soon"
+}
+
+test "a taken title stays in the box as a title and a detail, or as cells if there's a budget" {
+  tab = open_proposals(Panel("new"))
+  add_rows(tab, "Apiary | Ana")
+  add_rows(tab, "apiary\tBen\tNorth\t500")
+  unpriced = "Titles have to differ, so 1 line was left here."
+  expect tab.value("New proposals") == "apiary | Ben · North · 500"
+  expect tab.texts(css("form [role=alert]")) == [unpriced]
+
+  // That message outlasts a new budget, but one that goes line by line needs the budget.
+  enter(tab, "Budget", "10,000")
+  expect tab.texts(css("form [role=alert]")) == [unpriced]
+  add_rows(tab, "apiary\tBen\tNorth\t500")
+  expect tab.value("New proposals") == "apiary | Ben | North | 500"
+  expect tab.texts(css("form [role=alert] p")) == [
+    "1 line was left here.",
+    "“apiary | Ben | North | 500” Titles have to differ, and a proposal with another detail has this one.",
+  ]
+  enter(tab, "Budget", "")
+  expect tab.count(css("form [role=alert]")) == 0 and listed(tab) == ["Apiary", "Ana"]
+}
+
+test "a bar ends a title even among tabs, and a blank first cell is dropped" {
+  tab = open_new_fund()
+  add_rows(tab, "Youth | Art\tAl\t100\n\tBen\t5000")
+  expect listed(tab) == ["Youth", "Art · Al", "100", "Ben", "", "5,000"]
+}
+
 test "a row that was added without a budget gets its amount when it's added again with one" {
   tab = open_proposals(Panel("new"))
   add_rows(tab, "Apiary\tTown Trust\t6000")
@@ -364,6 +411,19 @@ test "however the chair leaves the budget, a refusal says what and why until the
   enter(tab, "Budget", "8000")
   wait(1s)
   expect not tab.screen().contains("can't be the budget") and saved_panel(tab).budget == 8000
+}
+
+test "a refused budget is reported on the screen, and not on paper" {
+  set_time_limit(3m)
+  tab = open_proposals(fund_of("a>b", amounts: [6000, 3000]))
+  tab.type("Budget", "12,50")
+  tab.click(role(:tab, "Final list"))
+  refusal = "“12,50” can't be the budget. Commas can only mark the thousands, as in 12,500."
+  expect tab.is_visible(refusal)
+  put_on_paper(tab)
+  expect not tab.is_visible(refusal) and tab.is_visible("9,000 of 10,000 awarded, with 1,000 left.")
+  tab.set_printing(false)
+  expect tab.is_visible(refusal)
 }
 
 test "a refusal that names a hundred proposals leaves most of a phone's screen free" {
