@@ -3,9 +3,10 @@ import random
 import ./ballot { ProposalId }
 import ./budget { Share }
 import ./helpers { ids, random_fund, random_move, random_panel }
-import ./lineup { Lineup, Move, Outcome, computed_ranking }
+import ./lineup { Lineup, Move, Outcome }
 import ./money { Amount }
 import ./panel { Panel }
+import ./ranking { computed_ranking }
 import ./results { Results }
 import ./verdicts { verdicts_of }
 

@@ -1,10 +1,9 @@
 // The order that the committee settles on: the computed ranking, and then the chair's moves.
-import ./ballot { Ballot, ProposalId }
+import ./ballot { ProposalId }
 import ./budget { Budget, Seat, Share, order_changes_no_share, share_of, share_out }
 import ./money { Amount }
 import ./panel { Awards }
-import ./ranking { Standing, has_place, honors_wins, is_alone_in_first, is_numbered, rank }
-import ./tally { margin }
+import ./ranking { Standing, has_place }
 
 part proofs/leaving
 part proofs/lineup
@@ -33,37 +32,6 @@ pub fn Outcomes.of(self, id: ProposalId) -> Outcome { @on_board.get(id) else :lo
 pub type Lineup { pub readonly entries: List<Entry> }
   // No card is on the board twice.
   claim @entries.all_distinct(entry => entry.id)
-
-// The winner doesn't have to beat a proposal that no judge put in a tier, since nothing can.
-pub spec fn beats_the_field(
-  ballots: [Ballot],
-  proposals: [ProposalId],
-  winner: ProposalId,
-) -> Bool {
-  is_ranked(ballots, winner) and every rival in proposals {
-    rival == winner or not is_ranked(ballots, rival) or margin(ballots, winner, rival) > 0
-  }
-}
-
-// A proposal that no judge put in a tier gets no rank at all, and not the last one.
-pub fn computed_ranking(ballots: [Ballot], proposals: [ProposalId]) -> List<Standing> {
-  claim every id: ProposalId {
-    has_place(result, id) == (proposals.has(id) and any ballot in ballots { ballot.ranks(id) })
-  }
-
-  claim is_numbered(result)
-  claim if proposals.all_distinct(id => id) { honors_wins(ballots, result) }
-  claim if proposals.all_distinct(id => id) { result.all_distinct(standing => standing.id) }
-  claim every winner in proposals {
-    if beats_the_field(ballots, proposals, winner) { is_alone_in_first(result, winner) }
-  }
-
-  rank(ballots, proposals.filter(proposal => is_ranked(ballots, proposal)))
-}
-
-pub fn is_ranked(ballots: [Ballot], proposal: ProposalId) -> Bool {
-  ballots.any(ballot => ballot.ranks(proposal))
-}
 
 // Lets a claim speak of the board partway through the chair's moves.
 pub spec fn entries_after(standings: [Standing], moves: [Move]) -> [Entry] {

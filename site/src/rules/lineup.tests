@@ -1,5 +1,6 @@
 import random
 import ./helpers { ballots_of, id, ids, letter, random_field }
+import ./ranking { computed_ranking }
 
 fn lineup_of(ballots: Str, moves: [(u8, Place)] = []) -> Lineup {
   standings = computed_ranking(ballots_of(ballots), ids("abcd"))

@@ -23,6 +23,17 @@ pub spec fn beats_all(ballots: [Ballot], proposals: [ProposalId], winner: Propos
     and every rival in proposals { rival == winner or margin(ballots, winner, rival) > 0 }
 }
 
+// The winner doesn't have to beat a proposal that no judge put in a tier, since nothing can.
+pub spec fn beats_the_field(
+  ballots: [Ballot],
+  proposals: [ProposalId],
+  winner: ProposalId,
+) -> Bool {
+  is_ranked(ballots, winner) and every rival in proposals {
+    rival == winner or not is_ranked(ballots, rival) or margin(ballots, winner, rival) > 0
+  }
+}
+
 pub spec fn is_alone_in_first(standings: [Standing], winner: ProposalId) -> Bool {
   standings.size > 0
     and standings[0].rank == 1
@@ -83,6 +94,26 @@ pub spec fn honors_wins(ballots: [Ballot], standings: [Standing]) -> Bool {
       }
     }
   }
+}
+
+// A proposal that no judge put in a tier gets no rank at all, and not the last one.
+pub fn computed_ranking(ballots: [Ballot], proposals: [ProposalId]) -> List<Standing> {
+  claim every id: ProposalId {
+    has_place(result, id) == (proposals.has(id) and any ballot in ballots { ballot.ranks(id) })
+  }
+
+  claim is_numbered(result)
+  claim if proposals.all_distinct(id => id) { honors_wins(ballots, result) }
+  claim if proposals.all_distinct(id => id) { result.all_distinct(standing => standing.id) }
+  claim every winner in proposals {
+    if beats_the_field(ballots, proposals, winner) { is_alone_in_first(result, winner) }
+  }
+
+  rank(ballots, proposals.filter(proposal => is_ranked(ballots, proposal)))
+}
+
+pub fn is_ranked(ballots: [Ballot], proposal: ProposalId) -> Bool {
+  ballots.any(ballot => ballot.ranks(proposal))
 }
 
 pub fn rank(ballots: [Ballot], proposals: [ProposalId]) -> List<Standing> {

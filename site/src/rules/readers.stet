@@ -2,8 +2,8 @@
 // rival.
 import ./ballot { Ballot, ProposalId }
 import ./circles { Circle }
-import ./lineup { beats_the_field, computed_ranking, is_ranked }
 import ./panel { Panel, ReadersNeeded }
+import ./ranking { beats_the_field, computed_ranking, is_ranked }
 import ./tally { margin }
 
 part proofs/readers

@@ -1,10 +1,8 @@
 // Finds out which results depend on a single judge, by counting again without each ballot in turn.
 import ./ballot { ProposalId }
-import ./lineup {
-  Lineup, Outcome, computed_ranking, entries_after, moves_kept, only_reorder, outcome_in, recount,
-}
+import ./lineup { Lineup, Outcome, entries_after, moves_kept, only_reorder, outcome_in, recount }
 import ./panel { Panel }
-import ./ranking { Standing, has_place }
+import ./ranking { Standing, computed_ranking, has_place }
 import ./readers { eligible, is_eligible, one_reader_holds_none_back }
 import ./results { Results }
 
