@@ -6,7 +6,6 @@ import ./panel { Awards }
 import ./ranking { Standing, has_place }
 
 part proofs/leaving
-part proofs/lineup
 part proofs/listing
 
 pub type Place = Int where it >= 1
@@ -43,7 +42,7 @@ pub spec fn entries_after(standings: [Standing], moves: [Move]) -> [Entry] {
 
 // The board once a card has left it for the place `to`. The cards that still share its place hold
 // that place's other positions, in the order that they had.
-spec fn left_behind(entries: [Entry], proposal: ProposalId, to: Int) -> [Entry] {
+internal spec fn left_behind(entries: [Entry], proposal: ProposalId, to: Int) -> [Entry] {
   opaque
 
   from = entries.find_where(entry => entry.id == proposal) else return entries
@@ -62,7 +61,7 @@ spec fn is_exit(entries: [Entry], own: Entry, exit: Int, to: Int) -> Bool {
   }
 }
 
-spec fn exit_of(entries: [Entry], own: Entry, to: Int) -> Int? {
+internal spec fn exit_of(entries: [Entry], own: Entry, to: Int) -> Int? {
   claim if result is some(exit) {
     is_exit(entries, own, exit, to)
   } else {
@@ -211,7 +210,7 @@ pub fn Lineup.places(self, proposal: ProposalId) -> (Int, Int)? {
   (first + 1, last + 1)
 }
 
-fn Entry.is_level_with(self, other: Entry) -> Bool {
+internal fn Entry.is_level_with(self, other: Entry) -> Bool {
   @id == other.id or (@rank is not none and @rank == other.rank)
 }
 
@@ -226,7 +225,7 @@ pub spec fn outcome_by_line(entries: [Entry], proposal: ProposalId, awards: Int)
   if not is_above { :loses } else if is_below { :tied } else { :wins }
 }
 
-spec fn shares_place(one: Entry, other: Entry) -> Bool {
+internal spec fn shares_place(one: Entry, other: Entry) -> Bool {
   one.id == other.id or (one.rank is some(shared) and other.rank == shared)
 }
 
@@ -366,118 +365,8 @@ pub fn Lineup.changes_if_offered(
   @changes_since(@outcomes(:budget(budget)), :budget(budget.with_amount(proposal, amount)))
 }
 
-// None of these moves changes any card's outcome from what it was just before.
-pub spec fn only_reorder(standings: [Standing], moves: [Move], prizes: Prizes) -> Bool {
-  every at, move in moves { not decides(standings, moves[..at], move, prizes) }
-}
-
-spec fn have_same_outcomes(one: [Entry], other: [Entry], prizes: Prizes) -> Bool {
+internal spec fn have_same_outcomes(one: [Entry], other: [Entry], prizes: Prizes) -> Bool {
   every id: ProposalId { outcome_in(one, id, prizes) == outcome_in(other, id, prizes) }
-}
-
-// After the earlier moves, this one changes some card's outcome.
-spec fn decides(standings: [Standing], earlier: [Move], move: Move, prizes: Prizes) -> Bool {
-  not have_same_outcomes(
-    entries_after(standings, earlier),
-    entries_after(standings, earlier + [move]),
-    prizes,
-  )
-}
-
-// These are the moves that a recount has to make again.
-pub spec fn moves_kept(
-  full: [Standing],
-  partial: [Standing],
-  moves: [Move],
-  prizes: Prizes,
-) -> [Move] {
-  move = moves.last() else return []
-  earlier = moves[..moves.size - 1]
-  kept = moves_kept(full, partial, earlier, prizes)
-  is_left_out = not decides(full, earlier, move, prizes) and decides(partial, kept, move, prizes)
-  if is_left_out { kept } else { kept + [move] }
-}
-
-// Makes the chair's moves again in a recount. `full` is the ranking from all the ballots, and
-// `partial` is the recount's. A move that decides on the board is always made, but one that only
-// reorders the board is left out if it would decide here.
-pub fn recount(full: [Standing], partial: [Standing], moves: [Move], prizes: Prizes) -> Lineup {
-  proved require full.all_distinct(it => it.id) and partial.all_distinct(it => it.id)
-  claim result.entries == entries_after(partial, moves_kept(full, partial, moves, prizes))
-  claim if full == partial { result.entries == entries_after(full, moves) }
-  claim if only_reorder(full, moves, prizes) {
-    have_same_outcomes(result.entries, entries_after(partial, []), prizes)
-  }
-
-  var board = Lineup(full, []), recounted = Lineup(partial, [])
-  for at, move in moves {
-    invariant board.entries == entries_after(full, moves[..at])
-    invariant recounted.entries
-      == entries_after(partial, moves_kept(full, partial, moves[..at], prizes))
-    invariant if full == partial { recounted == board }
-    invariant if only_reorder(full, moves, prizes) {
-      have_same_outcomes(recounted.entries, entries_after(partial, []), prizes)
-    }
-
-    if board.is_decided_by(move, prizes) or not recounted.is_decided_by(move, prizes) {
-      recounted.move(move.proposal, move.to)
-    }
-
-    board.move(move.proposal, move.to)
-  }
-
-  recounted
-}
-
-// A move decides if it changes any card's outcome, as leaving a dead heat for an award does.
-fn Lineup.is_decided_by(self, move: Move, prizes: Prizes) -> Bool {
-  claim result
-    == not have_same_outcomes(@entries, @with_move(move.proposal, move.to).entries, prizes)
-
-  :awards(count) = prizes else {
-    changes = @changes_if_moved(move.proposal, move.to, prizes)
-    prove if changes.first() is some(change) { changes.has(change) }
-    return not changes.is_empty()
-  }
-
-  // Without a budget, a move can't change another card's outcome unless it changes its own.
-  moved = @with_move(move.proposal, move.to)
-  proof reordering_changes_no_outcome(self, moved, move, count)
-  moved.outcome(move.proposal, count) != @outcome(move.proposal, count)
-}
-
-// With a budget, a move can decide for other cards alone. `gave` is the outcome that it gave its
-// own card, or none if that stayed the same.
-pub data Ruling { move: Move, is_deciding: Bool, gave: Outcome? }
-
-pub fn rulings_of(standings: [Standing], moves: [Move], prizes: Prizes) -> List<Ruling> {
-  proved require standings.all_distinct(standing => standing.id)
-  claim result.map(ruling => ruling.move) == moves
-
-  // A move decides here just if it's one that every recount has to make again.
-  claim every at, ruling in result {
-    ruling.is_deciding == decides(standings, moves[..at], moves[at], prizes)
-  }
-
-  claim every at, ruling in result {
-    spec before = outcome_in(entries_after(standings, moves[..at]), moves[at].proposal, prizes)
-    spec after = outcome_in(entries_after(standings, moves[..at + 1]), moves[at].proposal, prizes)
-    ruling.gave == if after != before { some(after) } else { none }
-  }
-
-  var board = Lineup(standings, []), rulings = List<Ruling>()
-  for at, move in moves {
-    invariant board.entries == entries_after(standings, moves[..at])
-    invariant rulings.map(ruling => ruling.move) == moves[..at]
-
-    is_deciding = board.is_decided_by(move, prizes)
-    before = board.outcome_under(prizes, move.proposal)
-    board.move(move.proposal, move.to)
-    after = board.outcome_under(prizes, move.proposal)
-    rulings.push(Ruling { move, is_deciding, gave: if after != before { after } else { none } })
-  }
-
-  rulings
 }
 
 // For one card, this is quicker than `outcomes`.
@@ -512,22 +401,4 @@ pub proof fn listing_changes_no_result(
   boards_stay_alike(one, other, moves)
   same_places(Lineup(one, moves), Lineup(other, moves), id)
   same_outcomes(one, other, moves, prizes)
-}
-
-// Nor does it change any card's result in a recount.
-pub proof fn listing_changes_no_recount(
-  full: [Standing],
-  other_full: [Standing],
-  partial: [Standing],
-  other_partial: [Standing],
-  moves: [Move],
-  id: ProposalId,
-  prizes: Prizes,
-) {
-  require rank_alike(full, other_full) and rank_alike(partial, other_partial)
-  claim recount(full, partial, moves, prizes).outcome_under(prizes, id)
-    == recount(other_full, other_partial, moves, prizes).outcome_under(prizes, id)
-
-  same_moves_kept(full, other_full, partial, other_partial, moves, prizes)
-  same_outcomes(partial, other_partial, moves_kept(full, partial, moves, prizes), prizes)
 }

@@ -2,9 +2,7 @@
 import ./ballot { Ballot, ProposalId, Tier }
 import ./budget { Share }
 import ./circles { Circle, find_circles }
-import ./lineup {
-  Lineup, Outcome, Outcomes, Prizes, Ruling, entries_after, outcome_in, rulings_of, share_in,
-}
+import ./lineup { Lineup, Outcome, Outcomes, Prizes, entries_after, outcome_in, share_in }
 import ./money { Amount }
 import ./panel { Panel }
 import ./ranking { Standing, beats_the_field, computed_ranking, honors_wins, is_alone_in_first }
@@ -12,6 +10,7 @@ import ./readers {
   beats_every_rival, beats_those_left, circles_have_enough_readers, eligible, has_enough_readers,
   is_eligible, one_reader_holds_none_back,
 }
+import ./rulings { Ruling, rulings_of }
 import ./tally { Score, head_to_head, margin }
 
 pub data Results {

@@ -1,10 +1,16 @@
 // Finds out which results depend on a single judge, by counting again without each ballot in turn.
 import ./ballot { ProposalId }
-import ./lineup { Lineup, Outcome, entries_after, moves_kept, only_reorder, outcome_in, recount }
+import ./lineup {
+  Lineup, Move, Outcome, Prizes, entries_after, have_same_outcomes, outcome_in, rank_alike,
+  same_outcomes,
+}
 import ./panel { Panel }
 import ./ranking { Standing, computed_ranking, has_place }
 import ./readers { eligible, is_eligible, one_reader_holds_none_back }
 import ./results { Results }
+import ./rulings { decides, only_reorder, would_decide }
+
+part proofs/recounts
 
 // `recounts` has each judge's name, and the proposal's outcome without their ballot.
 pub data Verdict { key id: ProposalId, outcome: Outcome, recounts: List<(Text, Outcome)> }
@@ -132,4 +138,62 @@ fn ranking_without(panel: Panel, absent: Int?) -> List<Standing> {
   if absent is some(at) { _ = ballots.remove(at) }
   proof one_reader_holds_none_back(panel, ballots)
   computed_ranking(ballots, eligible(panel))
+}
+
+// These are the moves that a recount has to make again.
+spec fn moves_kept(full: [Standing], partial: [Standing], moves: [Move], prizes: Prizes) -> [Move] {
+  move = moves.last() else return []
+  earlier = moves[..moves.size - 1]
+  kept = moves_kept(full, partial, earlier, prizes)
+  is_left_out = not decides(full, earlier, move, prizes) and decides(partial, kept, move, prizes)
+  if is_left_out { kept } else { kept + [move] }
+}
+
+// Makes the chair's moves again in a recount. `full` is the ranking from all the ballots, and
+// `partial` is the recount's. A move that decides on the board is always made, but one that only
+// reorders the board is left out if it would decide here.
+pub fn recount(full: [Standing], partial: [Standing], moves: [Move], prizes: Prizes) -> Lineup {
+  proved require full.all_distinct(it => it.id) and partial.all_distinct(it => it.id)
+  claim result.entries == entries_after(partial, moves_kept(full, partial, moves, prizes))
+  claim if full == partial { result.entries == entries_after(full, moves) }
+  claim if only_reorder(full, moves, prizes) {
+    have_same_outcomes(result.entries, entries_after(partial, []), prizes)
+  }
+
+  var board = Lineup(full, []), recounted = Lineup(partial, [])
+  for at, move in moves {
+    invariant board.entries == entries_after(full, moves[..at])
+    invariant recounted.entries
+      == entries_after(partial, moves_kept(full, partial, moves[..at], prizes))
+    invariant if full == partial { recounted == board }
+    invariant if only_reorder(full, moves, prizes) {
+      have_same_outcomes(recounted.entries, entries_after(partial, []), prizes)
+    }
+
+    if would_decide(board, move, prizes) or not would_decide(recounted, move, prizes) {
+      recounted.move(move.proposal, move.to)
+    }
+
+    board.move(move.proposal, move.to)
+  }
+
+  recounted
+}
+
+// Whatever the moves, the order in which level cards are listed changes no recount.
+pub proof fn listing_changes_no_recount(
+  full: [Standing],
+  other_full: [Standing],
+  partial: [Standing],
+  other_partial: [Standing],
+  moves: [Move],
+  id: ProposalId,
+  prizes: Prizes,
+) {
+  require rank_alike(full, other_full) and rank_alike(partial, other_partial)
+  claim recount(full, partial, moves, prizes).outcome_under(prizes, id)
+    == recount(other_full, other_partial, moves, prizes).outcome_under(prizes, id)
+
+  same_moves_kept(full, other_full, partial, other_partial, moves, prizes)
+  same_outcomes(partial, other_partial, moves_kept(full, partial, moves, prizes), prizes)
 }

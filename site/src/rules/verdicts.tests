@@ -3,7 +3,7 @@ import ./helpers {
   entered_as, id, ids, letter, panel_of, random_move, random_panel, random_panel_or_fund, titled,
   with_moves,
 }
-import ./lineup { Move, Place }
+import ./lineup { Place }
 import ./results { Results }
 
 fn summary(panel: Panel) -> List<Text> {

@@ -2,9 +2,10 @@
 import csv
 import fields
 import ../rules/ballot { ProposalId }
-import ../rules/lineup { Outcome, Ruling }
+import ../rules/lineup { Outcome }
 import ../rules/panel { Panel }
 import ../rules/results { Results }
+import ../rules/rulings { Ruling }
 import ../rules/verdicts { Verdict, verdicts_of }
 import ./words { list_text, moved_text, passed_over_text, place_text, readers_text }
 

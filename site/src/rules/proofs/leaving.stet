@@ -29,14 +29,14 @@ proof fn refilling(entries: [Entry], own: Entry, cards: [Entry]) {
 }
 
 // `others` is the board without the position `exit`, and with only level cards in new positions.
-spec fn closes_up(entries: [Entry], others: [Entry], own: Entry, exit: Int) -> Bool {
+internal spec fn closes_up(entries: [Entry], others: [Entry], own: Entry, exit: Int) -> Bool {
   others.size == entries.size - 1 and every at, entry in others {
     spec was = entries[at + Int(at >= exit)]
     if shares_place(was, own) { shares_place(entry, own) } else { entry == was }
   }
 }
 
-proof fn others_close_up(entries: [Entry], from: Int, exit: Int, to: Int) {
+internal proof fn others_close_up(entries: [Entry], from: Int, exit: Int, to: Int) {
   require entries.all_distinct(entry => entry.id) and 0 <= from < entries.size
   require is_exit(entries, entries[from], exit, to)
 
@@ -61,7 +61,7 @@ proof fn others_close_up(entries: [Entry], from: Int, exit: Int, to: Int) {
   )
 }
 
-proof fn only_the_card_leaves(entries: [Entry], card: ProposalId, to: Int) {
+internal proof fn only_the_card_leaves(entries: [Entry], card: ProposalId, to: Int) {
   require entries.all_distinct(entry => entry.id)
 
   spec others = left_behind(entries, card, to)

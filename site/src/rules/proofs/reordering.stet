@@ -1,4 +1,4 @@
-part of lineup
+part of rulings
 
 // This proves that a move which leaves its own card's outcome alone leaves every other's alone too.
 // The card stays on its side of the winners' line, so all the others stay on theirs. And an outcome
