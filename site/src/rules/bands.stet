@@ -2,7 +2,8 @@
 // each award, or with a budget goes down to the cut-off. Cards in a dead heat for an award are set
 // apart, whichever places they hold.
 import ./ballot { ProposalId }
-import ./lineup { Lineup, Outcome, Place, Prizes, outcome_in }
+import ./lineup { Lineup, Place }
+import ./outcomes { Outcome, Prizes, outcome_in, outcome_of, outcome_without_budget, outcomes_of }
 import ./panel { Awards }
 
 pub table Band | label: Str {
@@ -35,7 +36,7 @@ pub fn Band.cards(self, lineup: Lineup, prizes: Prizes) -> List<ProposalId> {
   // A band has each of its cards once, in the board's order.
   claim result == lineup.entries.map(entry => entry.id).filter(id => result.has(id))
 
-  outcomes = lineup.outcomes(prizes)
+  outcomes = outcomes_of(lineup, prizes)
   cards = lineup.entries.map(entry => entry.id)
   cards.filter(id => band_of_card(lineup, id, outcomes.of(id), prizes) == self)
 }
@@ -166,7 +167,7 @@ fn band_after_move(lineup: Lineup, prizes: Prizes, card: ProposalId, to: Place) 
   }
 
   moved = lineup.with_move(card, to)
-  band_of_card(moved, card, moved.outcome_under(prizes, card), prizes)
+  band_of_card(moved, card, outcome_of(moved, card, prizes), prizes)
 }
 
 // Cards in a dead heat can hold any of the band's places, so each is tried, to see which comes
@@ -179,7 +180,7 @@ fn place_among_awards(
   index: Size,
 ) -> Place? {
   neighbors = Set.of(band.cards(lineup, :awards(awards)))
-  is_tied = lineup.outcome(card, awards) == :tied
+  is_tied = outcome_without_budget(lineup, card, awards) == :tied
   band.places(lineup, awards).min_by(place => {
     // The gap that a tied card leaves isn't in any band, and depends on where the card is going.
     board = if is_tied { lineup.with_move(card, place) } else { lineup }

@@ -1,7 +1,8 @@
 // Shares out a budget, going down the board a place at a time.
 import ./ballot { ProposalId }
-import ./lineup { Outcome, Place }
+import ./lineup { Place }
 import ./money { Amount, max_amount }
+import ./outcomes { Outcome }
 
 part proofs/budget
 

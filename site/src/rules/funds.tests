@@ -3,8 +3,9 @@ import random
 import ./ballot { ProposalId }
 import ./budget { Share }
 import ./helpers { ids, random_fund, random_move, random_panel }
-import ./lineup { Lineup, Move, Outcome }
+import ./lineup { Lineup, Move }
 import ./money { Amount }
+import ./outcomes { Outcome }
 import ./panel { Panel }
 import ./ranking { computed_ranking }
 import ./results { Results }

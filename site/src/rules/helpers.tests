@@ -1,8 +1,9 @@
 import random
 import ./ballot { Ballot, Mark, ProposalId, Tier }
-import ./lineup { Move, Place }
+import ./lineup { Lineup, Move, Place }
 import ./money { Amount }
 import ./panel { Name, Offer, Panel, Proposal, ReadersNeeded }
+import ./ranking { computed_ranking }
 import ./tally { margin }
 
 // In tests, the proposals are called a, b, c and so on.
@@ -218,4 +219,10 @@ pub fn random_panel_or_fund(edit dice: random.Rng, has_budget: Bool) -> Panel {
 
 pub fn random_move(edit dice: random.Rng) -> Move {
   Move { proposal: ids("abcdef")[dice.below(6)], to: 1 + dice.below(7), reason: "Because" }
+}
+
+// Makes a board of a to d. Each move gives a card's letter, and its new place.
+pub fn lineup_of(ballots: Str, moves: [(u8, Place)] = []) -> Lineup {
+  standings = computed_ranking(ballots_of(ballots), ids("abcd"))
+  Lineup(standings, moves.map(((card, to)) => Move { proposal: id(card), to, reason: "Because" }))
 }

@@ -3,8 +3,9 @@ import json { Json }
 import unicode
 import ./ballot { Ballot, Mark, ProposalId }
 import ./budget { Budget }
-import ./lineup { Move, Place, Prizes, Reason }
+import ./lineup { Move, Place, Reason }
 import ./money { Amount }
+import ./outcomes { Prizes }
 import ./readers { eligible, is_eligible }
 
 pub type JudgeId = distinct Int

@@ -2,8 +2,11 @@
 import ./ballot { Ballot, ProposalId, Tier }
 import ./budget { Share }
 import ./circles { Circle, find_circles }
-import ./lineup { Lineup, Outcome, Outcomes, Prizes, entries_after, outcome_in, share_in }
+import ./lineup { Lineup, entries_after }
 import ./money { Amount }
+import ./outcomes {
+  Outcome, Outcomes, Prizes, outcome_in, outcome_of, outcomes_of, share_in, shares_of,
+}
 import ./panel { Panel }
 import ./ranking { Standing, beats_the_field, computed_ranking, honors_wins, is_alone_in_first }
 import ./readers {
@@ -127,8 +130,13 @@ pub fn Results.new(panel: Panel) -> Results {
 
   lineup = Lineup(standings, panel.moves)
   prizes = panel.prizes()
-  outcomes = lineup.outcomes(prizes)
-  shares = if prizes is :budget(budget) { lineup.shares(budget) } else { Map<ProposalId, Share>() }
+  outcomes = outcomes_of(lineup, prizes)
+  shares = if prizes is :budget(budget) {
+    shares_of(lineup, budget)
+  } else {
+    Map<ProposalId, Share>()
+  }
+
   rulings = rulings_of(standings, panel.moves, prizes)
   circles = find_circles(ballots, standings)
   prove every circle in circles {
@@ -156,8 +164,7 @@ pub fn Results.is_chairs_decision(self, id: ProposalId) -> Bool {
 // The card wins, and wouldn't if it alone had to be given all that it asked.
 pub fn Results.needs_its_offer(self, id: ProposalId, asked: Amount) -> Bool {
   :budget(budget) = @prizes else return false
-  @outcome(id) == :wins
-    and @lineup.outcome_under(:budget(budget.with_amount(id, asked)), id) != :wins
+  @outcome(id) == :wins and outcome_of(@lineup, id, :budget(budget.with_amount(id, asked))) != :wins
 }
 
 pub fn Results.computed_rank(self, id: ProposalId) -> Int? {

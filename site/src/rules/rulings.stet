@@ -1,8 +1,12 @@
 // Tells the chair's moves that decide a result from those that only reorder the board.
 import ./ballot { ProposalId }
 import ./lineup {
-  Entry, Lineup, Move, Outcome, Prizes, closes_up, entries_after, exit_of, have_same_outcomes,
-  left_behind, only_the_card_leaves, others_close_up, outcome_in, shares_place,
+  Entry, Lineup, Move, closes_up, entries_after, exit_of, left_behind, only_the_card_leaves,
+  others_close_up, shares_place,
+}
+import ./outcomes {
+  Outcome, Prizes, changes_if_moved, have_same_outcomes, outcome_in, outcome_of,
+  outcome_without_budget,
 }
 import ./ranking { Standing }
 
@@ -31,7 +35,7 @@ pub fn would_decide(lineup: Lineup, move: Move, prizes: Prizes) -> Bool {
   )
 
   :awards(count) = prizes else {
-    changes = lineup.changes_if_moved(move.proposal, move.to, prizes)
+    changes = changes_if_moved(lineup, move.proposal, move.to, prizes)
     prove if changes.first() is some(change) { changes.has(change) }
     return not changes.is_empty()
   }
@@ -39,7 +43,8 @@ pub fn would_decide(lineup: Lineup, move: Move, prizes: Prizes) -> Bool {
   // Without a budget, a move can't change another card's outcome unless it changes its own.
   moved = lineup.with_move(move.proposal, move.to)
   proof reordering_changes_no_outcome(lineup, moved, move, count)
-  moved.outcome(move.proposal, count) != lineup.outcome(move.proposal, count)
+  outcome_without_budget(moved, move.proposal, count)
+    != outcome_without_budget(lineup, move.proposal, count)
 }
 
 // With a budget, a move can decide for other cards alone. `gave` is the outcome that it gave its
@@ -67,9 +72,9 @@ pub fn rulings_of(standings: [Standing], moves: [Move], prizes: Prizes) -> List<
     invariant rulings.map(ruling => ruling.move) == moves[..at]
 
     is_deciding = would_decide(board, move, prizes)
-    before = board.outcome_under(prizes, move.proposal)
+    before = outcome_of(board, move.proposal, prizes)
     board.move(move.proposal, move.to)
-    after = board.outcome_under(prizes, move.proposal)
+    after = outcome_of(board, move.proposal, prizes)
     gave = if after != before { some(after) } else { none }
     rulings.push(Ruling { move, is_deciding, gave })
   }

@@ -1,7 +1,8 @@
 // Finds out which results depend on a single judge, by counting again without each ballot in turn.
 import ./ballot { ProposalId }
-import ./lineup {
-  Lineup, Move, Outcome, Prizes, entries_after, have_same_outcomes, outcome_in, rank_alike,
+import ./lineup { Lineup, Move, entries_after }
+import ./outcomes {
+  Outcome, Prizes, have_same_outcomes, outcome_in, outcome_of, outcomes_of, rank_alike,
   same_outcomes,
 }
 import ./panel { Panel }
@@ -80,9 +81,9 @@ pub fn verdicts_of(panel: Panel) -> List<Verdict> {
   standings = ranking_without(panel, none)
   final = Lineup(standings, panel.moves)
   prizes = panel.prizes()
-  outcomes = final.outcomes(prizes)
+  outcomes = outcomes_of(final, prizes)
   recounts = List.filled_by(counted.size, at => {
-    (counted[at].0, recount_without(panel, standings, at).outcomes(prizes))
+    (counted[at].0, outcomes_of(recount_without(panel, standings, at), prizes))
   })
 
   final.entries.map(entry => Verdict {
@@ -191,8 +192,8 @@ pub proof fn listing_changes_no_recount(
   prizes: Prizes,
 ) {
   require rank_alike(full, other_full) and rank_alike(partial, other_partial)
-  claim recount(full, partial, moves, prizes).outcome_under(prizes, id)
-    == recount(other_full, other_partial, moves, prizes).outcome_under(prizes, id)
+  claim outcome_of(recount(full, partial, moves, prizes), id, prizes)
+    == outcome_of(recount(other_full, other_partial, moves, prizes), id, prizes)
 
   same_moves_kept(full, other_full, partial, other_partial, moves, prizes)
   same_outcomes(partial, other_partial, moves_kept(full, partial, moves, prizes), prizes)

@@ -4,6 +4,7 @@ import ./helpers {
   with_moves,
 }
 import ./lineup { Place }
+import ./outcomes { changes_if_moved, outcome_without_budget }
 import ./results { Results }
 
 fn summary(panel: Panel) -> List<Text> {
@@ -76,7 +77,8 @@ test "withdrawing a move can change whether a later one decides" {
 fn outcome_after(panel: Panel, absent: Int?, moves: [Move], proposal: ProposalId) -> Outcome {
   var ballots = panel.counted_ballots().map(((_, ballot)) => ballot)
   if absent is some(at) { _ = ballots.remove(at) }
-  Lineup(computed_ranking(ballots, panel.proposals.keys()), moves).outcome(proposal, panel.awards)
+  board = Lineup(computed_ranking(ballots, panel.proposals.keys()), moves)
+  outcome_without_budget(board, proposal, panel.awards)
 }
 
 fn changes_own_outcome(panel: Panel, absent: Int?, earlier: [Move], move: Move) -> Bool {
@@ -116,7 +118,7 @@ test "moves that change nobody's award change no verdict" (seed: u64) {
   unmoved = verdicts_of(panel)
   for _ in 0..8 {
     move = random_move(edit dice)
-    if Results(panel).lineup.changes_if_moved(move.proposal, move.to, panel.prizes()).is_empty() {
+    if changes_if_moved(Results(panel).lineup, move.proposal, move.to, panel.prizes()).is_empty() {
       panel.add_move(move)
     }
   }
@@ -143,7 +145,12 @@ fn facts_of(panel: Panel, title: Str, to: Place) -> List<Text> {
     facts.push([title_of(panel, call.upper), title_of(panel, call.lower)].sorted().join(" near "))
   }
 
-  for (card, outcome) in results.lineup.changes_if_moved(titled(panel, title), to, panel.prizes()) {
+  for (card, outcome) in changes_if_moved(
+    results.lineup,
+    titled(panel, title),
+    to,
+    panel.prizes(),
+  ) {
     facts.push("{title_of(panel, card)} would be {outcome.name}")
   }
 

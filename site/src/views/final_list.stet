@@ -2,7 +2,7 @@
 import browser
 import icons { Icon }
 import extra/data_table
-import ../rules/lineup { Outcome }
+import ../rules/outcomes { Outcome }
 import ../session
 import ./report { Line, outcome_text, report, spreadsheet }
 import ./words { awards_left_text, list_text, spending_text }

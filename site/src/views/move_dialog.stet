@@ -1,7 +1,8 @@
 // Asks the chair for a reason. A card doesn't move until it has one.
 import widgets/dialog
 import ../rules/ballot { ProposalId }
-import ../rules/lineup { Move, Outcome, Place, Reason }
+import ../rules/lineup { Move, Place, Reason }
+import ../rules/outcomes { Outcome, changes_if_moved }
 import ../session
 
 data Request { proposal: ProposalId, to: Int }
@@ -53,7 +54,7 @@ view MoveForm(proposal: ProposalId, suggested: Int, on.done) {
     </label>
     if @place is some(to) {
       <Consequences
-        changes={session.results.lineup.changes_if_moved(proposal, to, session.results.prizes)}
+        changes={changes_if_moved(session.results.lineup, proposal, to, session.results.prizes)}
       />
     } else {
       <p class="danger" role="alert">"Choose a place from 1 to {@last_place}."</p>

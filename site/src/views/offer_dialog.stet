@@ -4,6 +4,7 @@ import ../rules/ballot { ProposalId }
 import ../rules/budget { Budget }
 import ../rules/lineup { Reason }
 import ../rules/money { Amount, amount_in, problem_with }
+import ../rules/outcomes { changes_if_offered }
 import ../rules/panel { Offer }
 import ../session
 import ./move_dialog { Consequences }
@@ -52,7 +53,7 @@ view OfferForm(proposal: ProposalId, asked: Amount, budget: Budget, on.done) {
       <input autofocus inputmode="numeric" autocomplete="off" value={edit @typed}/>
     </label>
     if @amount is some(amount) {
-      <Consequences changes={session.results.lineup.changes_if_offered(proposal, amount, budget)}/>
+      <Consequences changes={changes_if_offered(session.results.lineup, proposal, amount, budget)}/>
     } else if not @typed.is_blank() {
       <p class="danger" role="alert">
         {problem_with(@typed)?.advice else "An offer has to be less than was asked."}

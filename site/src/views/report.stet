@@ -2,7 +2,7 @@
 import csv
 import fields
 import ../rules/ballot { ProposalId }
-import ../rules/lineup { Outcome }
+import ../rules/outcomes { Outcome }
 import ../rules/panel { Panel }
 import ../rules/results { Results }
 import ../rules/rulings { Ruling }

@@ -1,4 +1,4 @@
-part of lineup
+part of outcomes
 
 // This proves that the order in which level cards are listed decides nothing. Two boards that
 // differ only in that order have each place in the same positions, so a card leaves both from the

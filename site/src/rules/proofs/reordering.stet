@@ -12,8 +12,10 @@ proof fn outcome_by_sides(lineup: Lineup, at: Int, awards: Int) {
   require 0 <= at < lineup.entries.size
 
   spec own = lineup.entries[at]
-  claim (lineup.outcome(own.id, awards) != :loses) == reaches(lineup.entries, own, awards, true)
-  claim (lineup.outcome(own.id, awards) != :wins) == reaches(lineup.entries, own, awards, false)
+  claim (outcome_without_budget(lineup, own.id, awards) != :loses)
+    == reaches(lineup.entries, own, awards, true)
+  claim (outcome_without_budget(lineup, own.id, awards) != :wins)
+    == reaches(lineup.entries, own, awards, false)
 }
 
 // Each entry but the card's is in `other` too, on the same side of the winners' line.
@@ -59,14 +61,15 @@ proof fn closing_up_keeps_sides(
 
 proof fn others_keep_sides(before: Lineup, after: Lineup, move: Move, awards: Int) {
   require after == before.with_move(move.proposal, move.to)
-  require after.outcome(move.proposal, awards) == before.outcome(move.proposal, awards)
+  require outcome_without_budget(after, move.proposal, awards)
+    == outcome_without_budget(before, move.proposal, awards)
   claim keeps_sides(before.entries, after.entries, move.proposal, awards)
   claim keeps_sides(after.entries, before.entries, move.proposal, awards)
 
   spec others = left_behind(before.entries, move.proposal, move.to)
   spec to = min(move.to - 1, others.size)
   only_the_card_leaves(before.entries, move.proposal, move.to)
-  prove after.outcome(move.proposal, awards)
+  prove outcome_without_budget(after, move.proposal, awards)
     == if to < awards { Outcome.wins } else { Outcome.loses }
   if before.entries.find_where(entry => entry.id == move.proposal) is some(from)
       and exit_of(before.entries, before.entries[from], move.to) is some(exit) {
@@ -92,7 +95,7 @@ proof fn still_reaches(
   awards: Int,
   is_above: Bool,
 ) {
-  require one.outcome(card, awards) != :tied
+  require outcome_without_budget(one, card, awards) != :tied
   require keeps_sides(one.entries, other.entries, card, awards)
   require 0 <= at < one.entries.size and one.entries[at].id != card
   claim if reaches(one.entries, one.entries[at], awards, is_above) {
@@ -107,12 +110,12 @@ proof fn same_outcome(
   id: ProposalId,
   awards: Int,
 ) {
-  require before.outcome(card, awards) != :tied
-  require after.outcome(card, awards) != :tied
+  require outcome_without_budget(before, card, awards) != :tied
+  require outcome_without_budget(after, card, awards) != :tied
   require keeps_sides(before.entries, after.entries, card, awards)
   require keeps_sides(after.entries, before.entries, card, awards)
   require id != card
-  claim after.outcome(id, awards) == before.outcome(id, awards)
+  claim outcome_without_budget(after, id, awards) == outcome_without_budget(before, id, awards)
 
   if before.entries.find_where(entry => entry.id == id) is some(at)
       and after.entries.find_where(entry => entry.id == id) is some(there) {
@@ -128,13 +131,19 @@ proof fn same_outcome(
 
 proof fn reordering_changes_no_outcome(before: Lineup, after: Lineup, move: Move, awards: Int) {
   require after == before.with_move(move.proposal, move.to)
-  claim if after.outcome(move.proposal, awards) == before.outcome(move.proposal, awards) {
-    every id: ProposalId { after.outcome(id, awards) == before.outcome(id, awards) }
+  claim if outcome_without_budget(after, move.proposal, awards)
+      == outcome_without_budget(before, move.proposal, awards) {
+    every id: ProposalId {
+      outcome_without_budget(after, id, awards) == outcome_without_budget(before, id, awards)
+    }
   }
 
-  if after.outcome(move.proposal, awards) == before.outcome(move.proposal, awards) {
+  if outcome_without_budget(after, move.proposal, awards)
+      == outcome_without_budget(before, move.proposal, awards) {
     others_keep_sides(before, after, move, awards)
-    prove every id: ProposalId { after.outcome(id, awards) == before.outcome(id, awards) } by {
+    prove every id: ProposalId {
+      outcome_without_budget(after, id, awards) == outcome_without_budget(before, id, awards)
+    } by {
       if id != move.proposal { same_outcome(before, after, move.proposal, id, awards) }
     }
   }
