@@ -3,7 +3,7 @@ import ./pages {
   lookalike, open_panel, paper_width, press_each, put_on_paper, save_elsewhere, saved_panel,
   unranked_panel,
 }
-import ./rules/helpers { fund_of, id, panel_of, with_moves, with_offer }
+import ./rules/helpers { fund_of, id, panel_of, titled, with_moves, with_offer }
 import ./rules/lineup { Move }
 import ./rules/money { Amount, max_amount }
 import ./rules/panel { Name, Panel, Proposal }
@@ -62,7 +62,7 @@ test "every screen fits on paper, with thirty proposals and up to twenty judges"
   var panel = sample_with(each(none, some(Amount(max_amount))))
   ballot = copy panel.counted_ballots()[0].1
   panel.reopen_ballots()
-  expect panel.set_amount(Proposal { title: "Library of Things", amount: 999_900_000 })
+  panel.set_amounts([titled(panel, "Library of Things")], 999_900_000)
   for at in 0..each(0, 13) {
     panel.hand_in(
       panel.add_judge(Name("Freya Lindqvist {at}")) else panic("the names differ"),

@@ -4,7 +4,7 @@ import ./rules/ballot { Ballot, Mark, ProposalId }
 import ./rules/lineup { Move, Place }
 import ./rules/money { Amount }
 import ./rules/panel { Awards, JudgeId, Name, Offer, Panel, Proposal, ReadersNeeded }
-import ./rules/pasting { Leftover, read_requests }
+import ./rules/pasting { Leftover }
 import ./rules/results { Results }
 import ./rules/sample { sample_panel }
 
@@ -49,22 +49,11 @@ fn skip_ids() {
   @saved.change(it => it.skip_ids(count))
 }
 
-// Returns those that were refused.
-pub fn add_proposals(proposals: List<Proposal>) -> List<Proposal> {
+// The rows are read with amounts if the chair was shown a budget as they typed.
+pub fn add_paste(typed: Str) -> List<Leftover>? {
+  has_amounts = copy @has_budget
   skip_ids()
-  @saved.change(it => proposals.filter(proposal => it.add_proposal(proposal) is none))
-}
-
-// A proposal that's already listed gets only its amount set. Returns the rows that were refused, or
-// none if the discussion has begun.
-pub fn add_requests(typed: Str) -> List<Leftover>? {
-  skip_ids()
-  @saved.change(it => {
-    (requests, leftovers) = read_requests(typed, listed: it.proposals.values())
-    is_done =
-      requests.all(request => it.set_amount(request) or it.add_proposal(request) is not none)
-    if is_done { some(leftovers) } else { none }
-  })
+  @saved.change(it => pasting.add_paste(edit it, typed, has_amounts))
 }
 
 pub fn reword_proposal(id: ProposalId, proposal: Proposal) -> Bool {

@@ -18,9 +18,6 @@ pub type Stage = ranking | discussion
 
 pub data Proposal { title: Name, detail: Text = "", amount: Amount? = none }
 
-// This stands between the cells of a detail.
-pub const cell_joint = " · "
-
 pub data Offer { amount: Amount, reason: Reason }
 
 pub type Judge {
@@ -206,23 +203,6 @@ pub fn is_same_name(one: Str, other: Str) -> Bool {
   unicode.name_key(one) == unicode.name_key(other)
 }
 
-// The titles are the same, and the details agree cell by cell, as far as the shorter goes.
-pub fn Proposal.matches(self, other: Proposal) -> Bool {
-  if not is_same_name(@title, other.title) { return false }
-  (own, others) = (cell_keys(@detail), cell_keys(other.detail))
-  shared = min(own.size, others.size)
-  own[..shared] == others[..shared]
-}
-
-// A detail that was edited can have bars and runs of spaces, which a pasted one loses.
-fn cell_keys(detail: Str) -> List<Text> {
-  cells = detail.replace(cell_joint, "|")
-  cells.split('|')
-    .list()
-    .filter(cell => not cell.is_blank())
-    .map(cell => unicode.name_key(cell.words().list().join(" ")))
-}
-
 // Returns none if the title is taken, or the discussion has begun.
 pub fn Panel.add_proposal(edit self, proposal: Proposal) -> ProposalId? {
   claim identical(self, Panel { ..old self, proposals: @proposals, next_id: @next_id })
@@ -266,29 +246,23 @@ pub fn Panel.reword_proposal(edit self, id: ProposalId, proposal: Proposal) -> B
   true
 }
 
-// Sets only the amount of the proposal that the request matches. Returns false if there's none, or
-// the discussion has begun.
-pub fn Panel.set_amount(edit self, request: Proposal) -> Bool {
-  claim identical(self, Panel { ..old self, proposals: @proposals })
+pub spec fn Panel.differs_only_in_proposals(self, before: Panel) -> Bool {
+  identical(self, Panel { ..before, proposals: @proposals })
+}
+
+// Changes only these proposals' amounts, and not even those once the discussion has begun.
+pub fn Panel.set_amounts(edit self, ids: [ProposalId], amount: Amount?) {
+  claim @differs_only_in_proposals(old self)
   claim @proposals.keys() == (old @proposals).keys()
-  claim result
-    == (@stage == :ranking and any _, proposal in old @proposals { proposal.matches(request) })
   claim every id, before in old @proposals {
     @proposals.get(id)
-      == if result and before.matches(request) {
-        Proposal { ..before, amount: request.amount }
-      } else {
-        before
-      }
+      == if @stage == :ranking and ids.has(id) { Proposal { ..before, amount } } else { before }
   }
 
-  if @stage != :ranking or not @proposals.any((_, it) => it.matches(request)) { return false }
-
-  for _, edit proposal in @proposals {
-    if proposal.matches(request) { proposal.amount = request.amount }
+  if @stage != :ranking { return }
+  for id, edit proposal in @proposals {
+    if ids.has(id) { proposal.amount = amount }
   }
-
-  true
 }
 
 pub fn Panel.remove_proposal(edit self, id: ProposalId) {

@@ -1,140 +1,122 @@
-// Reads proposals from typed lines, or from rows that were copied out of a spreadsheet.
+// Adds proposals from typed lines, or from rows that were copied out of a spreadsheet.
 import unicode
 import ./money { AmountProblem, read_amount }
-import ./panel { Name, Proposal, cell_joint }
+import ./panel { Panel, Proposal, is_same_name }
+import ./rows { Row, cells_of, read_rows }
 
-// A row's first cell is the title, and any others are its detail. A tab or a bar ends a cell.
-pub fn read_proposals(text: Str) -> List<Proposal> { rows_of(text).filter_map(read_row) }
+// This stands between the cells of a detail.
+const cell_joint = " · "
 
-// Each cell is judged by itself, so that a mark which is plain text affects no other.
-fn rows_of(text: Str) -> List<List<Text>> {
-  separator: u8 = if text.has('\t') { '\t' } else { '|' }
-  var rows = List<List<Text>>(), row = List<Text>(), start = 0
-  while start <= text.size {
-    rest = text[start..]
-    (cell, size) = quoted_cell(rest, separator) else plain_cell(rest, separator)
-    row.push(cell)
-    if rest.bytes.get(size) != separator { rows.push(replace(edit row, [])) }
-    start += size + 1
-  }
-
-  rows
-}
-
-// Returns the cell that the text begins with, and how many bytes it takes up.
-fn plain_cell(text: Str, separator: u8) -> (Text, Int) {
-  size = text.bytes.find_where(byte => byte == separator or byte is '\n' | '\r') else text.size
-  (text[..size], size)
-}
-
-// A spreadsheet quotes a cell that has a line break, and doubles the marks inside it. Returns none
-// unless a pair of marks encloses the whole cell, with no separator between them.
-fn quoted_cell(text: Str, separator: u8) -> (Text, Int)? {
-  (before, some(_)) = plain_cell(text, separator).0.cut('"') else return none
-  if not before.is_blank() { return none }
-  body = text[before.size + 1..]
-  closing = try closing_mark(body)
-  (after, size) = plain_cell(body[closing + 1..], separator)
-  if body[..closing].has(separator) or not after.is_blank() { return none }
-  (body[..closing].replace(`""`, `"`), before.size + closing + 2 + size)
-}
-
-// Finds the first mark that isn't doubled.
-fn closing_mark(text: Str) -> Int? {
-  var at = 0
-  loop {
-    at += try text[at..].find('"')
-    if not text[at..].starts_with(`""`) { return at }
-    at += 2
-  }
-}
-
-// Blank cells are left out.
-fn cells_of(row: [Text]) -> List<Text> {
-  var cells = List<Text>()
-  for cell in row.join("|").split('|') {
-    if not cell.is_blank() { cells.push(unicode.trim(cell).words().list().join(" ")) }
-  }
-
-  cells
-}
-
-fn read_row(row: List<Text>) -> Proposal? { proposal_of(cells_of(row)) }
-
-fn proposal_of(cells: [Text]) -> Proposal? {
-  Proposal { title: try Name.of(try cells.first()), detail: cells[1..].join(cell_joint) }
-}
-
-// A title is `taken` if a proposal with another detail has it. It's only `repeated` if an earlier
-// row of the same paste has it, and their details agree.
-pub type RowProblem = amount(AmountProblem) | taken | repeated
+// Without a budget, a row is a `duplicate` if its title is in use at all. With one, the title is
+// `taken` if a proposal with another detail has it. It's only `repeated` if an earlier row of the
+// same paste has it, and their details agree.
+pub type RowProblem = duplicate | amount(AmountProblem) | taken | repeated
 pub data Leftover { line: Text, problem: RowProblem }
 
-// With a budget, a row's last cell is its amount. Returns the requests, each of which is new or
-// matches a listed proposal, and the rows that have to be corrected first.
-pub fn read_requests(text: Str, listed: [Proposal] = []) -> (List<Proposal>, List<Leftover>) {
+// Returns the rows that have to be corrected first, or none if the discussion has begun.
+pub fn add_paste(edit panel: Panel, text: Str, has_budget: Bool) -> List<Leftover>? {
+  (accepted, leftovers) = read_paste(text, has_budget, listed: panel.proposals.values())
+  for proposal in accepted {
+    if has_budget and set_matching_amount(edit panel, proposal) { continue }
+    _ = try panel.add_proposal(proposal)
+  }
+
+  leftovers
+}
+
+// Returns the proposals that are new or match a listed one, and the rows that stay in the box.
+fn read_paste(
+  text: Str,
+  has_budget: Bool,
+  listed: [Proposal] = [],
+) -> (List<Proposal>, List<Leftover>) {
   by_title = Map.of(listed, proposal => (unicode.name_key(proposal.title), proposal))
-  var requests = Map<Text, Proposal>(), leftovers = List<Leftover>()
-  for row in rows_of(text) {
-    var cells = cells_of(row)
-    if proposal_of(cells) is none { continue }
-
-    // An amount that was left blank still counts as a cell, or the one before would be read as
-    // money.
-    if row.join("|").cut_last('|').1 is some(last) and last.is_blank() { cells.push("") }
-
-    line = "{cells.join(" | ").trim()}"
-    request = request_of(cells) catch problem {
-      leftovers.push(Leftover { line, problem: :amount(problem) })
+  var accepted = Map<Text, Proposal>(), leftovers = List<Leftover>()
+  for row in read_rows(text) {
+    proposal = proposal_of(row, has_budget) catch problem {
+      leftovers.push(Leftover { line: line_of(row, has_budget), problem: :amount(problem) })
       continue
     }
 
-    title = unicode.name_key(request.title)
-    if clashes(request, by_title.get(title)) or clashes(request, requests.get(title)) {
-      leftovers.push(Leftover { line, problem: :taken })
-    } else if requests.has(title) {
-      leftovers.push(Leftover { line, problem: :repeated })
+    title = unicode.name_key(proposal.title)
+    if title_problem(proposal, by_title.get(title), accepted.get(title), has_budget)
+        is some(problem) {
+      leftovers.push(Leftover { line: line_of(row, has_budget), problem })
     } else {
-      requests[title] = request
+      accepted[title] = proposal
     }
   }
 
-  (requests.values(), leftovers)
+  (accepted.values(), leftovers)
 }
 
-fn clashes(request: Proposal, namesake: Proposal?) -> Bool {
-  namesake is some(other) and not other.matches(request)
+// The cells after the title are the detail, except that with a budget the last is the amount.
+fn proposal_of(row: Row, has_budget: Bool) -> Proposal {
+  if not has_budget {
+    return Proposal { title: row.title, detail: row.cells.join(cell_joint) }
+  }
+
+  // An amount that was left blank is missing, or the cell before it would be read as money.
+  if row.ends_blank or row.cells.is_empty() { fail AmountProblem.missing }
+  last = row.cells.size - 1
+  Proposal {
+    title: row.title,
+    detail: row.cells[..last].join(cell_joint),
+    amount: read_amount(row.cells[last]),
+  }
 }
 
-fn request_of(cells: [Text]) -> Proposal {
-  proposal = proposal_of(cells[..cells.size - 1]) else fail AmountProblem.missing
-  Proposal { ..proposal, amount: read_amount(cells[cells.size - 1]) }
+// Writes a row that stays in the box, so that it gives the same proposal when it's read again.
+fn line_of(row: Row, has_budget: Bool) -> Text {
+  others = row.cells.join(if has_budget { " | " } else { cell_joint })
+  line = if others.is_empty() { "{row.title}" } else { "{row.title} | {others}" }
+  if has_budget and row.ends_blank { "{line} |" } else { line }
 }
 
-pub fn write_proposals(proposals: [Proposal]) -> Text {
-  write_lines(proposals.map(it => if it.detail.is_empty() {
-    "{it.title}"
-  } else {
-    "{it.title} | {it.detail}"
-  }))
+// `listed` and `earlier` are any that have the same title, in the panel and in this paste.
+fn title_problem(
+  pasted: Proposal,
+  listed: Proposal?,
+  earlier: Proposal?,
+  has_budget: Bool,
+) -> RowProblem? {
+  if listed is none and earlier is none { return none }
+  if not has_budget { return :duplicate }
+  if listed is some(other) and not matches(other, pasted) { return :taken }
+  if matches(try earlier, pasted) { :repeated } else { :taken }
 }
 
-// Joins lines that have bars between their cells. If any of their marks would then be read as a
-// pair, the cells that begin with one are quoted.
-pub fn write_lines(lines: [Text]) -> Text {
-  plain = lines.join("\n")
-  if rows_of(plain).map(row => row.join("|")) == lines { return plain }
-  lines.map(line => line.split_text(" | ").map(escaped).join(" | ")).join("\n")
+// The titles are the same, and the details agree cell by cell, as far as the shorter goes.
+fn matches(one: Proposal, other: Proposal) -> Bool {
+  if not is_same_name(one.title, other.title) { return false }
+  (own, others) = (detail_keys(one.detail), detail_keys(other.detail))
+  shared = min(own.size, others.size)
+  own[..shared] == others[..shared]
 }
 
-fn escaped(cell: Str) -> Text {
-  if cell.starts_with(`"`) { `"` + cell.replace(`"`, `""`) + `"` } else { cell }
+// A detail that was edited can have bars and runs of spaces, so it's read as a pasted one is.
+fn detail_keys(detail: Str) -> List<Text> {
+  cells_of(detail.replace(cell_joint, "|")).map(cell => unicode.name_key(cell))
 }
 
-expect read_proposals("\n | \n").is_empty()
+// Sets only the amount of the proposal that the pasted one matches. Returns false if there's none,
+// or the discussion has begun.
+fn set_matching_amount(edit panel: Panel, pasted: Proposal) -> Bool {
+  claim panel.differs_only_in_proposals(old panel)
+  claim panel.proposals.keys() == (old panel).proposals.keys()
+  claim result
+    == (panel.stage == :ranking
+      and any _, listed in (old panel).proposals { matches(listed, pasted) })
+  claim every id, before in (old panel).proposals {
+    panel.proposals.get(id)
+      == if result and matches(before, pasted) {
+        Proposal { ..before, amount: pasted.amount }
+      } else {
+        before
+      }
+  }
 
-expect read_proposals(" Apiary | Ana \r\n\nBakery\tBen\t$500\nChoir") == [
-  Proposal { title: "Apiary", detail: "Ana" },
-  Proposal { title: "Bakery", detail: "Ben · $500" },
-  Proposal { title: "Choir" },
-]
+  matching = panel.proposals.keys().filter(id => matches(panel.proposals[id], pasted))
+  panel.set_amounts(matching, pasted.amount)
+  panel.stage == :ranking and not matching.is_empty()
+}

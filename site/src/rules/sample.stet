@@ -64,7 +64,7 @@ pub fn sample_panel() -> Panel {
 pub fn is_untouched_sample(panel: Panel) -> Bool {
   var earlier = sample_panel()
   earlier.reopen_ballots()
-  for (title, _, _, _) in rows { _ = earlier.set_amount(Proposal { title }) }
+  earlier.set_amounts(earlier.proposals.keys(), none)
   earlier.begin_discussion()
   panel == sample_panel() or panel == earlier
 }

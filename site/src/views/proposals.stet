@@ -5,7 +5,8 @@ import widgets/dialog
 import ../rules/ballot { ProposalId }
 import ../rules/money { amount_in, problem_with }
 import ../rules/panel { Name, Proposal }
-import ../rules/pasting { Leftover, read_proposals, write_lines, write_proposals }
+import ../rules/pasting { Leftover, RowProblem }
+import ../rules/rows { read_rows, write_lines }
 import ../screens
 import ../session
 import ./prize_fields { PrizeFields, ReadersField }
@@ -43,27 +44,14 @@ pub view Proposals() {
 view NewProposals() {
   // A list takes a while to type, so it's kept until it has been added.
   live typed = storage.slot<Text>("new proposals", "", area: :unsent)
-  var refused = 0
   var leftovers = List<Leftover>()
-  live found = read_proposals(@typed.value)
-
-  fn forget_refusals() {
-    @refused = 0
-    @leftovers.clear()
-  }
-
-  fn add_with_amounts() {
-    left = session.add_requests(@typed.value) else return
-    @typed.set(write_lines(left.map(row => row.line)))
-    @leftovers = left
-  }
+  live count = read_rows(@typed.value).size
 
   fn add() {
-    forget_refusals()
-    if session.has_budget { return add_with_amounts() }
-    repeats = session.add_proposals(@found)
-    @refused = repeats.size
-    @typed.set(write_proposals(repeats))
+    @leftovers.clear()
+    left = session.add_paste(@typed.value) else return
+    @typed.set(write_lines(left.map(row => row.line)))
+    @leftovers = left
   }
 
   <form on.submit={add()}>
@@ -75,7 +63,7 @@ view NewProposals() {
         value={@typed.value}
         on.input={
           @typed.set(value)
-          forget_refusals()
+          @leftovers.clear()
         }
       ></textarea>
     </label>
@@ -85,39 +73,39 @@ view NewProposals() {
         " End each with its amount. A title that's already listed gets only its amount set, if the details agree."
       }
     </small>
-    if session.has_budget and not @leftovers.is_empty() { <Leftovers rows={@leftovers}/> }
-    if @refused > 0 {
-      <div class="danger" role="alert">
-        "Titles have to differ, so {@refused.with_noun("line was", "lines were")} left here."
-      </div>
-    }
+    if not @leftovers.is_empty() { <Leftovers rows={@leftovers}/> }
     <div>
-      <button disabled={@found.is_empty()}>
+      <button disabled={@count == 0}>
         <Icon name={icons.plus}/>
-        if @found.is_empty() {
-          "Add"
-        } else {
-          "Add {@found.size.with_noun("proposal", "proposals")}"
-        }
+        if @count == 0 { "Add" } else { "Add {@count.with_noun("proposal", "proposals")}" }
       </button>
     </div>
   </form>
 }
 
+// Without a budget, rows are left for only one reason, so one sentence does for them all.
 view Leftovers(rows: List<Leftover>) {
-  <div class="danger leftovers" role="alert">
-    <p>"{rows.size.with_noun("line was", "lines were")} left here."</p>
-    for at, row in rows key at {
-      <p>
-        <b>"“{row.line}”"</b> " "
-        match row.problem {
-          :amount(problem) => "{problem.advice}"
-          :taken => "Titles have to differ, and a proposal with another detail has this one."
-          :repeated => "An earlier line had the same title. Add it again to replace that amount."
-        }
-      </p>
-    }
-  </div>
+  live left_here = "{rows.size.with_noun("line was", "lines were")} left here."
+
+  if rows.all(row => row.problem == :duplicate) {
+    <div class="danger" role="alert">"Titles have to differ, so {@left_here}"</div>
+  } else if session.has_budget {
+    <div class="danger leftovers" role="alert">
+      <p>{@left_here}</p>
+      for at, row in rows key at {
+        <p><b>"“{row.line}”"</b> " " {advice_for(row.problem)}</p>
+      }
+    </div>
+  }
+}
+
+fn advice_for(problem: RowProblem) -> Text {
+  match problem {
+    :amount(fault) => fault.advice
+    :duplicate => "Titles have to differ."
+    :taken => "Titles have to differ, and a proposal with another detail has this one."
+    :repeated => "An earlier line had the same title. Add it again to replace that amount."
+  }
 }
 
 view ProposalRow(id: ProposalId, proposal: Proposal) {
