@@ -65,7 +65,7 @@ pub type Panel {
   claim every method {
     if old @stage == :discussion { identical(@proposals, old @proposals) }
   }
-  // No move outlasts its card's leaving the computed ranking. So a card that's set aside has a
+  // No move outlasts its card's leaving the computed ranking. So a card that's out of it has a
   // place only if the chair gave it one while it was.
   claim every method {
     every move in @moves {
@@ -128,13 +128,13 @@ pub fn Panel.set_cutoff(edit self, cutoff: Place?) {
   @cutoff = cutoff
 }
 
-spec fn Panel.would_set_aside(self, card: ProposalId, readers_needed: ReadersNeeded) -> Bool {
+spec fn Panel.would_unrank(self, card: ProposalId, readers_needed: ReadersNeeded) -> Bool {
   is_eligible(self, card) and not is_eligible(Panel { ..self, readers_needed }, card)
 }
 
 // Returns the moves of the cards that this number would take out of the computed ranking.
 pub fn Panel.moves_lost_at(self, readers_needed: ReadersNeeded) -> List<Move> {
-  claim result == @moves.filter(move => @would_set_aside(move.proposal, readers_needed))
+  claim result == @moves.filter(move => @would_unrank(move.proposal, readers_needed))
 
   (before, after) = (eligible(self), eligible(Panel { ..self, readers_needed }))
   @moves.filter(move => before.has(move.proposal) and not after.has(move.proposal))
@@ -153,9 +153,8 @@ pub fn Panel.set_readers_needed(
   // No ballot changes, and the offers and the other cards' moves stay.
   claim if result {
     identical(self, Panel { ..old self, readers_needed, moves: @moves })
-      and @moves == (old @moves).filter(
-        move => not (old self).would_set_aside(move.proposal, readers_needed)
-      )
+      and @moves
+        == (old @moves).filter(move => not (old self).would_unrank(move.proposal, readers_needed))
   }
 
   lost = @moves_lost_at(readers_needed)

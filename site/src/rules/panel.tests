@@ -107,7 +107,7 @@ test "the number of readers needed is saved, and is a whole number from 1 up" {
   expect json.try_decode<Panel>(altered) is none
 }
 
-test "a panel that was saved with a move on a card that's set aside keeps it" {
+test "a panel that was saved with a move on a card with too few readers keeps it" {
   panel = with_moves(panel_of("abc", "a>c>b a>b"), [("Choir", 3)])
   saved = json.encode(panel).replace(`"readers_needed":1`, `"readers_needed":2`)
   opened = json.try_decode<Panel>(saved) else panic("it breaks no rule")

@@ -18,19 +18,23 @@ pub data Standing { id: ProposalId, rank: Int }
 // `blockers` are the proposals that have a standing win over this one, and have no rank yet.
 type Contender { id: ProposalId, record: Int, blockers: List<ProposalId> }
 
-pub spec fn beats_all(ballots: [Ballot], proposals: [ProposalId], winner: ProposalId) -> Bool {
+pub spec fn beats_all_listed(
+  ballots: [Ballot],
+  proposals: [ProposalId],
+  winner: ProposalId,
+) -> Bool {
   proposals.has(winner)
     and every rival in proposals { rival == winner or margin(ballots, winner, rival) > 0 }
 }
 
 // The winner doesn't have to beat a proposal that no judge put in a tier, since nothing can.
-pub spec fn beats_the_field(
+pub spec fn beats_every_rival_if_any(
   ballots: [Ballot],
   proposals: [ProposalId],
   winner: ProposalId,
 ) -> Bool {
-  is_ranked(ballots, winner) and every rival in proposals {
-    rival == winner or not is_ranked(ballots, rival) or margin(ballots, winner, rival) > 0
+  has_a_reader(ballots, winner) and every rival in proposals {
+    rival == winner or not has_a_reader(ballots, rival) or margin(ballots, winner, rival) > 0
   }
 }
 
@@ -106,13 +110,13 @@ pub fn computed_ranking(ballots: [Ballot], proposals: [ProposalId]) -> List<Stan
   claim if proposals.all_distinct(id => id) { honors_wins(ballots, result) }
   claim if proposals.all_distinct(id => id) { result.all_distinct(standing => standing.id) }
   claim every winner in proposals {
-    if beats_the_field(ballots, proposals, winner) { is_alone_in_first(result, winner) }
+    if beats_every_rival_if_any(ballots, proposals, winner) { is_alone_in_first(result, winner) }
   }
 
-  rank(ballots, proposals.filter(proposal => is_ranked(ballots, proposal)))
+  rank(ballots, proposals.filter(proposal => has_a_reader(ballots, proposal)))
 }
 
-pub fn is_ranked(ballots: [Ballot], proposal: ProposalId) -> Bool {
+pub fn has_a_reader(ballots: [Ballot], proposal: ProposalId) -> Bool {
   ballots.any(ballot => ballot.ranks(proposal))
 }
 
@@ -122,7 +126,7 @@ pub fn rank(ballots: [Ballot], proposals: [ProposalId]) -> List<Standing> {
   claim is_numbered(result)
   claim if proposals.all_distinct(id => id) { result.all_distinct(standing => standing.id) }
   claim every winner in proposals {
-    if beats_all(ballots, proposals, winner) { is_alone_in_first(result, winner) }
+    if beats_all_listed(ballots, proposals, winner) { is_alone_in_first(result, winner) }
   }
 
   claim never panics
@@ -132,9 +136,9 @@ pub fn rank(ballots: [Ballot], proposals: [ProposalId]) -> List<Standing> {
   chains = strongest_chains(margins)
   contenders = contenders_of(proposals, margins, chains)
   prove every at, winner in proposals {
-    if beats_all(ballots, proposals, winner) { stands_out(contenders, at) }
+    if beats_all_listed(ballots, proposals, winner) { stands_out(contenders, at) }
   } by {
-    if beats_all(ballots, proposals, winner) {
+    if beats_all_listed(ballots, proposals, winner) {
       winner_stands_out(ballots, proposals, margins, contenders, at)
     }
   }

@@ -3,7 +3,7 @@
 import ./ballot { Ballot, ProposalId }
 import ./circles { Circle }
 import ./panel { Panel, ReadersNeeded }
-import ./ranking { beats_the_field, computed_ranking, is_ranked }
+import ./ranking { beats_every_rival_if_any, computed_ranking, has_a_reader }
 import ./tally { margin }
 
 part proofs/readers
@@ -26,8 +26,8 @@ pub spec fn beats_every_rival(
 ) -> Bool {
   opaque
 
-  beats_the_field(ballots, proposals, winner)
-    and any rival in proposals { rival != winner and is_ranked(ballots, rival) }
+  beats_every_rival_if_any(ballots, proposals, winner)
+    and any rival in proposals { rival != winner and has_a_reader(ballots, rival) }
 }
 
 pub spec fn is_eligible(panel: Panel, proposal: ProposalId) -> Bool {
@@ -54,7 +54,7 @@ pub fn eligible(panel: Panel) -> List<ProposalId> {
 fn wins_outright(ballots: [Ballot], proposals: [ProposalId], proposal: ProposalId) -> Bool {
   claim result == beats_every_rival(ballots, proposals, proposal)
 
-  rivals = proposals.filter(rival => rival != proposal and is_ranked(ballots, rival))
+  rivals = proposals.filter(rival => rival != proposal and has_a_reader(ballots, rival))
   not rivals.is_empty() and rivals.all(rival => margin(ballots, proposal, rival) > 0)
 }
 

@@ -42,7 +42,7 @@ test "no other is ranked if more readers are needed than there are judges" {
   expect placed.map(it => "{letter(it.id)} {it.outcome.name}") == ["b wins"]
 }
 
-test "a recount doesn't set a card aside for the reader that it leaves out" {
+test "a recount doesn't unrank a card for the reader that it leaves out" {
   verdicts = verdicts_of(needing(panel_of("abc", "a>b>c a>b>c b>c/a", awards: 1), 2))
   expect verdicts[0].id == id('a') and verdicts[0].depends_on().is_empty()
 }

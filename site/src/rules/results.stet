@@ -8,7 +8,9 @@ import ./outcomes {
   Outcome, Outcomes, Prizes, outcome_in, outcome_of, outcomes_of, share_in, shares_of,
 }
 import ./panel { Panel }
-import ./ranking { Standing, beats_the_field, computed_ranking, honors_wins, is_alone_in_first }
+import ./ranking {
+  Standing, beats_every_rival_if_any, computed_ranking, honors_wins, is_alone_in_first,
+}
 import ./readers {
   beats_every_rival, beats_those_left, circles_have_enough_readers, eligible, has_enough_readers,
   is_eligible, one_reader_holds_none_back,
@@ -39,7 +41,7 @@ pub fn Results.new(panel: Panel) -> Results {
   // place.
   claim identical(result.ballots, panel.counted_ballots().map(((_, ballot)) => ballot))
   claim every winner in eligible(panel) {
-    if beats_the_field(result.ballots, eligible(panel), winner) {
+    if beats_every_rival_if_any(result.ballots, eligible(panel), winner) {
       is_alone_in_first(result.standings, winner)
     }
   }
@@ -88,7 +90,7 @@ pub fn Results.new(panel: Panel) -> Results {
     }
   }
 
-  // A proposal is on the board if it's eligible or the chair placed it, and is otherwise set apart.
+  // A proposal is on the board if it's eligible or the chair placed it, and is otherwise unranked.
   claim every id: ProposalId {
     result.lineup.shows(id) == (panel.proposals.has(id) and was_placed(panel, id))
   }

@@ -39,7 +39,7 @@ fn headliner() -> ProposalId? {
   if shortfall is none { session.results.champion() } else { leader }
 }
 
-// The leader needn't beat a card that's set aside, but their votes can still be looked up.
+// The leader needn't beat a card with too few readers, but their votes can still be looked up.
 fn champion_text(champion: ProposalId) -> Text {
   has_exception = session.panel.proposals.keys().any(id => {
     id != champion

@@ -89,7 +89,7 @@ test "the chair can place a card with too few readers, and the move outlasts the
 
 const uneven_reading = "a>c>b>d a>b>d a"
 
-test "a higher number asks before it sets a moved card aside, and a yes withdraws the move" {
+test "a higher number asks before it unranks a moved card, and a yes withdraws the move" {
   set_time_limit(3m)
   tab = open_each_way(panel_with(uneven_reading, readers: 1))
   _ = move(tab, "Choir", 4, reason: "Should not win")
@@ -238,7 +238,7 @@ test "a recount doesn't bring in a card that would beat every rival there" {
   expect findings(tab)[..2] == ["Apiary: {sure}", "Bakery: {sure}"]
 }
 
-test "nor does it set one aside that no longer would" {
+test "a recount doesn't unrank a card that no longer beats every rival there" {
   set_time_limit(3m)
   tab = open_each_way(panel_with("c>a>b>d ac>b>d a>b>d", readers: 3))
   expect bands(tab) == ["Winners | Apiary | Choir", "Reserves | Bakery | Dance"]
@@ -270,7 +270,7 @@ test "a card with too few readers takes none of the budget" {
   expect spending(tab) == "10,000 of 10,000 awarded, with 0 left."
 }
 
-test "the headline doesn't say that the leader beats a card that's set aside, unless it does" {
+test "the heading says that the leader beats a card with too few readers only if it does" {
   for (ballots, rivals) in [
     (late_entry, "every rival head to head"),
     ("c>a>b a>b>d/c a>b>d/c", "every rival that has enough readers"),

@@ -32,7 +32,7 @@ proof fn winner_stands_out(
   contenders: [Contender],
   at: Int,
 ) {
-  require 0 <= at < proposals.size and beats_all(ballots, proposals, proposals[at])
+  require 0 <= at < proposals.size and beats_all_listed(ballots, proposals, proposals[at])
   require is_margin_table(margins, ballots, proposals) and describes(contenders, proposals, margins)
   claim stands_out(contenders, at)
 

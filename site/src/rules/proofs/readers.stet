@@ -12,16 +12,20 @@ pub proof fn one_reader_holds_none_back(panel: Panel, ballots: [Ballot]) {
   }
 
   if panel.readers_needed == 1 {
-    filter_twice(panel.proposals.keys(), id => is_eligible(panel, id), id => is_ranked(ballots, id))
+    filter_twice(
+      panel.proposals.keys(),
+      id => is_eligible(panel, id),
+      id => has_a_reader(ballots, id),
+    )
   }
 }
 
-// A proposal that beats every rival still does once some of them are set aside.
+// A proposal that beats every rival still does once those with too few readers are left out.
 pub proof fn beats_those_left(panel: Panel, ballots: [Ballot], winner: ProposalId) {
   require identical(ballots, panel.counted_ballots().map(((_, ballot)) => ballot)[..])
   claim if panel.proposals.has(winner)
       and beats_every_rival(ballots, panel.proposals.keys(), winner) {
-    eligible(panel).has(winner) and beats_the_field(ballots, eligible(panel), winner)
+    eligible(panel).has(winner) and beats_every_rival_if_any(ballots, eligible(panel), winner)
   }
 }
 
