@@ -7,6 +7,8 @@ import ./ballot { Ballot, ProposalId }
 import ./chains {
   Chain, are_strongest, is_chain, is_square, leads_to, runs_between, strongest_chains,
 }
+import ./leader { beats_all_listed, beats_every_rival_if_any }
+import ./readers { has_a_reader }
 import ./tally { is_margin_table, margin, margin_table }
 
 part proofs/ranking
@@ -17,26 +19,6 @@ pub data Standing { id: ProposalId, rank: Int }
 
 // `blockers` are the proposals that have a standing win over this one, and have no rank yet.
 type Contender { id: ProposalId, record: Int, blockers: List<ProposalId> }
-
-pub spec fn beats_all_listed(
-  ballots: [Ballot],
-  proposals: [ProposalId],
-  winner: ProposalId,
-) -> Bool {
-  proposals.has(winner)
-    and every rival in proposals { rival == winner or margin(ballots, winner, rival) > 0 }
-}
-
-// The winner doesn't have to beat a proposal that no judge put in a tier, since nothing can.
-pub spec fn beats_every_rival_if_any(
-  ballots: [Ballot],
-  proposals: [ProposalId],
-  winner: ProposalId,
-) -> Bool {
-  has_a_reader(ballots, winner) and every rival in proposals {
-    rival == winner or not has_a_reader(ballots, rival) or margin(ballots, winner, rival) > 0
-  }
-}
 
 pub spec fn is_alone_in_first(standings: [Standing], winner: ProposalId) -> Bool {
   standings.size > 0
@@ -114,10 +96,6 @@ pub fn computed_ranking(ballots: [Ballot], proposals: [ProposalId]) -> List<Stan
   }
 
   rank(ballots, proposals.filter(proposal => has_a_reader(ballots, proposal)))
-}
-
-pub fn has_a_reader(ballots: [Ballot], proposal: ProposalId) -> Bool {
-  ballots.any(ballot => ballot.ranks(proposal))
 }
 
 pub fn rank(ballots: [Ballot], proposals: [ProposalId]) -> List<Standing> {

@@ -2,8 +2,9 @@
 // rival.
 import ./ballot { Ballot, ProposalId }
 import ./circles { Circle }
+import ./leader { beats_every_rival, beats_every_rival_if_any, wins_outright }
 import ./panel { Panel, ReadersNeeded }
-import ./ranking { beats_every_rival_if_any, computed_ranking, has_a_reader }
+import ./ranking { computed_ranking }
 import ./tally { margin }
 
 part proofs/readers
@@ -13,21 +14,12 @@ pub fn readers_of(ballots: [Ballot], proposal: ProposalId) -> Size {
   ballots.count(ballot => ballot.ranks(proposal))
 }
 
-pub spec fn has_enough_readers(panel: Panel, proposal: ProposalId) -> Bool {
-  panel.counted_ballots().count(((_, ballot)) => ballot.ranks(proposal)) >= panel.readers_needed
+pub fn has_a_reader(ballots: [Ballot], proposal: ProposalId) -> Bool {
+  ballots.any(ballot => ballot.ranks(proposal))
 }
 
-// A proposal's rivals are all the others that a counted ballot ranks, however few readers they
-// have, and there has to be at least one.
-pub spec fn beats_every_rival(
-  ballots: [Ballot],
-  proposals: [ProposalId],
-  winner: ProposalId,
-) -> Bool {
-  opaque
-
-  beats_every_rival_if_any(ballots, proposals, winner)
-    and any rival in proposals { rival != winner and has_a_reader(ballots, rival) }
+pub spec fn has_enough_readers(panel: Panel, proposal: ProposalId) -> Bool {
+  panel.counted_ballots().count(((_, ballot)) => ballot.ranks(proposal)) >= panel.readers_needed
 }
 
 pub spec fn is_eligible(panel: Panel, proposal: ProposalId) -> Bool {
@@ -49,13 +41,6 @@ pub fn eligible(panel: Panel) -> List<ProposalId> {
   proposals.filter(id => {
     readers_of(ballots, id) >= panel.readers_needed or wins_outright(ballots, proposals, id)
   })
-}
-
-fn wins_outright(ballots: [Ballot], proposals: [ProposalId], proposal: ProposalId) -> Bool {
-  claim result == beats_every_rival(ballots, proposals, proposal)
-
-  rivals = proposals.filter(rival => rival != proposal and has_a_reader(ballots, rival))
-  not rivals.is_empty() and rivals.all(rival => margin(ballots, proposal, rival) > 0)
 }
 
 pub data Shortfall { readers: Size, needed: ReadersNeeded }

@@ -2,6 +2,7 @@ import random
 import ./helpers {
   ballot_of, id, ids, letter, needing, panel_of, random_move, random_panel_or_fund, with_moves,
 }
+import ./leader { Leader, leader_of }
 import ./results { Results }
 import ./verdicts { verdicts_of }
 
@@ -16,8 +17,10 @@ test "a reader put the card in any tier, on a ballot that's counted" {
 }
 
 test "a card that beats every other comes first though too few read it" {
-  results = Results(needing(panel_of("abc", "c>a>b a>b/c a>b/c", awards: 1), each(1, 2, 3)))
-  expect results.unranked.is_empty() and results.champion() == id('c')
+  panel = needing(panel_of("abc", "c>a>b a>b/c a>b/c", awards: 1), each(1, 2, 3))
+  results = Results(panel)
+  expect results.unranked.is_empty() and results.standings[0].id == id('c')
+  expect leader_of(panel, results) == Leader { id: id('c'), is_outright: true }
 }
 
 test "it needs a rival, and has to beat those with too few readers too" {

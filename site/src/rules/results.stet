@@ -2,21 +2,20 @@
 import ./ballot { Ballot, ProposalId, Tier }
 import ./budget { Share }
 import ./circles { Circle, find_circles }
+import ./leader { beats_every_rival, beats_every_rival_if_any }
 import ./lineup { Lineup, entries_after }
 import ./money { Amount }
 import ./outcomes {
   Outcome, Outcomes, Prizes, outcome_in, outcome_of, outcomes_of, share_in, shares_of,
 }
 import ./panel { Panel }
-import ./ranking {
-  Standing, beats_every_rival_if_any, computed_ranking, honors_wins, is_alone_in_first,
-}
+import ./ranking { Standing, computed_ranking, honors_wins, is_alone_in_first }
 import ./readers {
-  beats_every_rival, beats_those_left, circles_have_enough_readers, eligible, has_enough_readers,
-  is_eligible, one_reader_holds_none_back,
+  beats_those_left, circles_have_enough_readers, eligible, has_enough_readers, is_eligible,
+  one_reader_holds_none_back,
 }
 import ./rulings { Ruling, rulings_of }
-import ./tally { Score, head_to_head, margin }
+import ./tally { Score, head_to_head }
 
 pub data Results {
   ballots: List<Ballot>,
@@ -177,20 +176,6 @@ pub fn Results.computed_rank(self, id: ProposalId) -> Int? {
 pub fn Results.scores_of(self, id: ProposalId) -> List<(ProposalId, Score)> {
   rivals = @lineup.entries.filter(entry => entry.id != id)
   rivals.map(rival => (rival.id, head_to_head(@ballots, id, rival.id)))
-}
-
-// Returns the proposal that beats every other ranked one, if there is one and it has any rivals.
-pub fn Results.champion(self) -> ProposalId? {
-  claim every winner: ProposalId {
-    (result == winner)
-      == (@standings.size >= 2
-        and @standings[0].id == winner
-        and every rival in @standings[1..] { margin(@ballots, winner, rival.id) > 0 })
-  }
-
-  if @standings.size < 2 { return none }
-  first = @standings[0].id
-  if @standings[1..].all(rival => margin(@ballots, first, rival.id) > 0) { first } else { none }
 }
 
 // `upper` is the one that's higher on the board, and the score is from its side.

@@ -1,4 +1,5 @@
 import ./helpers { id, ids, letter, panel_of, with_moves }
+import ./leader { leader_of }
 import ./lineup { Move }
 
 fn close_calls_in(panel: Panel) -> List<Text> {
@@ -51,14 +52,9 @@ test "a close call is listed however far apart its cards are" {
     == List.filled(12, -1) + List.filled(13, 0)
 }
 
-test "a champion has beaten every rival, wherever the chair puts it" {
-  expect Results(with_moves(panel_of("abc", "a>b>c"), [("Apiary", 3)])).champion() == id('a')
-  expect Results(panel_of("abc", "a>b/c b>c/a")).champion() is none
-  expect Results(panel_of("ab", "a/b")).champion() is none
-}
-
 test "a panel whose every card was skipped has an empty board" {
-  results = Results(panel_of("ab", "/ab"))
+  panel = panel_of("ab", "/ab")
+  results = Results(panel)
   expect results.lineup.entries.is_empty() and results.unranked == ids("ab")
-  expect results.close_calls().is_empty() and results.champion() is none
+  expect results.close_calls().is_empty() and leader_of(panel, results) is none
 }

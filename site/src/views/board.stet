@@ -3,8 +3,7 @@ import extra/sortable
 import widgets/toasts
 import ../rules/ballot { ProposalId }
 import ../rules/bands { Band, place_of_drop }
-import ../rules/readers { shortfall_of }
-import ../rules/tally { margin }
+import ../rules/leader { leader_of }
 import ../session
 import ./agenda { Circles, CloseCalls, Moves, Offers }
 import ./move_dialog { ask_to_move }
@@ -21,9 +20,7 @@ pub view Board() {
 view Intro() {
   <header class="intro">
     <hgroup>
-      <h2>
-        if headliner() is some(champion) { {champion_text(champion)} } else { "The combined board" }
-      </h2>
+      <h2>{heading_text()}</h2>
       <p>
         "A card's bars are the judges' tiers, from strongest to weakest. Open a card to see its results."
       </p>
@@ -32,28 +29,10 @@ view Intro() {
   </header>
 }
 
-// A leader with too few readers is ranked for beating every rival, even if none of them is ranked.
-fn headliner() -> ProposalId? {
-  leader = try session.results.standings.first()?.id
-  shortfall = shortfall_of(session.results.ballots, leader, session.panel.readers_needed)
-  if shortfall is none { session.results.champion() } else { leader }
-}
-
-// The leader needn't beat a card with too few readers, but their votes can still be looked up.
-fn champion_text(champion: ProposalId) -> Text {
-  has_exception = session.panel.proposals.keys().any(id => {
-    id != champion
-      and shortfall_of(session.results.ballots, id, session.panel.readers_needed) is not none
-      and margin(session.results.ballots, champion, id) <= 0
-  })
-
-  rivals = if has_exception {
-    "every rival that has enough readers"
-  } else {
-    "every rival head to head"
-  }
-
-  "{session.title_of(champion)} beats {rivals}"
+fn heading_text() -> Text {
+  leader = leader_of(session.panel, session.results) else return "The combined board"
+  rivals = if leader.is_outright { "head to head" } else { "that has enough readers" }
+  "{session.title_of(leader.id)} beats every rival {rivals}"
 }
 
 view Bands() {
