@@ -83,15 +83,34 @@ pub fn bands(tab: BrowserTab) -> List<Text> {
   })
 }
 
+pub fn choose_from_menu(tab: BrowserTab, item: Str) {
+  tab.click("Panel menu")
+  tab.click(item)
+}
+
+pub type Opening = button | drop
+
+// Leaves any question unanswered.
+pub fn open_file(tab: BrowserTab, contents: Str, opening: Opening = :drop) {
+  choose_from_menu(tab, "Open a file…")
+  give_file(tab, contents, opening: opening)
+}
+
+// Gives a file to the dialog that's asking for one.
+pub fn give_file(tab: BrowserTab, contents: Str, opening: Opening = :drop) {
+  tab.add_file("panel.json", "application/json", contents.bytes)
+  match opening {
+    :button => tab.type(css("input[type=file]"), "panel.json")
+    :drop => tab.drop_files(css(".drop-zone"), ["panel.json"])
+  }
+}
+
 // Tries the panel from the browser's storage, and then from a file, entered in the opposite order.
 pub fn open_each_way(panel: Panel) -> BrowserTab {
   if each("storage", "file") == "storage" { return open_panel(panel) }
   backward = entered_as(panel, panel.proposals.keys().reversed())
   tab = open_panel(Panel("blank"))
-  tab.add_file("panel.json", "application/json", json.encode(backward).bytes)
-  tab.click("Panel menu")
-  tab.click("Open a file…")
-  tab.type(css("input[type=file]"), "panel.json")
+  open_file(tab, json.encode(backward), opening: :button)
   tab
 }
 
@@ -99,15 +118,30 @@ pub fn spending(tab: BrowserTab) -> Text { tab.texts(css(".spending")).join("") 
 
 pub fn warning(tab: BrowserTab) -> List<Text> { tab.texts(css(".consequences p")) }
 
-// Returns the warning that the chair was given.
-pub fn move(tab: BrowserTab, title: Str, place: Int, reason: Str = "Agreed") -> List<Text> {
+// Opens the question about a move, with the card's own place filled in.
+pub fn begin_move(tab: BrowserTab, title: Str) {
   tab.click("Details of {title}")
   tab.click("Move…")
-  tab.type("New place", "{place}")
-  warned = warning(tab)
+}
+
+pub fn finish_move(tab: BrowserTab, reason: Str) {
   tab.type("Reason", reason)
   tab.click("Move it")
+}
+
+// Returns the warning that the chair was given.
+pub fn move(tab: BrowserTab, title: Str, place: Int, reason: Str = "Agreed") -> List<Text> {
+  begin_move(tab, title)
+  tab.type("New place", "{place}")
+  warned = warning(tab)
+  finish_move(tab, reason)
   warned
+}
+
+pub fn begin_offer(tab: BrowserTab, title: Str, amount: Str) {
+  tab.click("Details of {title}")
+  tab.click("Offer less…")
+  tab.type("Amount offered", amount)
 }
 
 // Leaves the final list showing.

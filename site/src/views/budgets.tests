@@ -2,20 +2,14 @@
 // 1,000.
 import test_tabs { BrowserTab, css, role }
 import ../pages {
-  bands, drop_on, enter, move, open_each_way, open_panel, pick_up, put_on_paper, saved_panel,
-  spending, spreadsheet_rows, warning,
+  bands, begin_offer, drop_on, enter, move, open_each_way, open_panel, pick_up, put_on_paper,
+  saved_panel, spending, spreadsheet_rows, warning,
 }
 import ../rules/helpers {
   agreed_ballots, divided_ballots, fund_of, level_ballots, with_moves, with_offer,
 }
 
 with test_tabs
-
-fn begin_offer(tab: BrowserTab, title: Str, amount: Str) {
-  tab.click("Details of {title}")
-  tab.click("Offer less…")
-  tab.type("Amount offered", amount)
-}
 
 test "a card that doesn't fit is passed over, and lower cards win" {
   set_time_limit(3m)

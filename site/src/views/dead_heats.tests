@@ -1,45 +1,30 @@
 // In each of these, Ana ties Apiary and Bakery above Choir.
-import json
 import test_tabs { BrowserTab, css, role }
-import ../pages { bands, drop_on, open_panel, pick_up, saved_panel }
+import ../pages { bands, drop_on, move, open_each_way, open_panel, pick_up, saved_panel }
 import ../rules/helpers { entered_as, ids, panel_of, with_moves }
 import ../rules/panel { Panel }
 
 with test_tabs
 
-// Tries Apiary and Bakery in both orders, each from the browser's storage and from a saved file.
-fn open_each_way(panel: Panel) -> BrowserTab {
-  entered = entered_as(panel, ids(each("abc", "bac")))
-  if each("storage", "file") == "storage" { return open_panel(entered) }
-  tab = open_panel(Panel("blank"))
-  tab.add_file("panel.json", "application/json", json.encode(entered).bytes)
-  tab.click("Panel menu")
-  tab.click("Open a file…")
-  tab.drop_files(css(".drop-zone"), ["panel.json"])
-  tab
-}
+fn in_either_order(panel: Panel) -> Panel { entered_as(panel, ids(each("abc", "bac"))) }
 
 fn titles(tab: BrowserTab, within: Str) -> Text { tab.texts(css("{within} strong")).join(" ") }
 
 test "settling a dead heat doesn't cost the card between the two its award" {
   set_time_limit(3m)
-  tab = open_each_way(with_moves(panel_of("abc", "ab>c"), [("Choir", 2)]))
+  tab = open_each_way(in_either_order(with_moves(panel_of("abc", "ab>c"), [("Choir", 2)])))
   expect bands(tab)
     == ["Winners | Choir", "Still to settle 1 award left | Apiary | Bakery", "Reserves"]
-  tab.click("Details of Bakery")
-  tab.click("Move…")
-  tab.type("New place", "1")
-  expect tab.texts(css(".consequences p"))
-    == ["Bakery would win an award.", "Apiary would miss out."]
-  tab.type("Reason", "Show of hands")
-  tab.click("Move it")
+  expect move(tab, "Bakery", 1) == ["Bakery would win an award.", "Apiary would miss out."]
   expect titles(tab, ".result-card") == "Bakery Choir Apiary"
   expect bands(tab) == ["Winners | Bakery | Choir", "Reserves | Apiary"]
 }
 
 test "a card leaves from the later of two positions that are equally near" {
   set_time_limit(3m)
-  tab = open_each_way(with_moves(panel_of("abc", "ab>c", awards: 1), [("Choir", 2), ("Apiary", 2)]))
+  tab = open_each_way(in_either_order(with_moves(panel_of("abc", "ab>c", awards: 1), [
+    ("Choir", 2), ("Apiary", 2),
+  ])))
   expect titles(tab, ".result-card") == "Bakery Apiary Choir"
   expect titles(tab, ".band-winners") == "Bakery"
 }
@@ -47,7 +32,7 @@ test "a card leaves from the later of two positions that are equally near" {
 test "a card leaves a recount's dead heat in the same way" {
   set_time_limit(3m)
   panel = panel_of("abc", "ab>c a>b>c", awards: 1)
-  tab = open_each_way(with_moves(panel, [("Choir", 2), ("Apiary", 3)]))
+  tab = open_each_way(in_either_order(with_moves(panel, [("Choir", 2), ("Apiary", 3)])))
   tab.click(role(:tab, "Final list"))
   expect titles(tab, ".entry") == "Choir Bakery Apiary"
   expect titles(tab, "[aria-label=Winners]") == "Choir"
@@ -64,7 +49,7 @@ const unsettled: List<Text> = [
 
 test "neither card in a dead heat is under Winners, and the mouse can drop one on either side" {
   set_time_limit(3m)
-  tab = open_each_way(panel_of("abc", "ab>c", awards: 1))
+  tab = open_each_way(in_either_order(panel_of("abc", "ab>c", awards: 1)))
   expect bands(tab) == unsettled
   drop_on(tab, css(".result-card strong", text: "Choir"), css(".band-tied .cards"))
   expect tab.count(css("dialog")) == 0 and bands(tab) == unsettled
@@ -79,7 +64,7 @@ test "neither card in a dead heat is under Winners, and the mouse can drop one o
 
 test "so can the keyboard" {
   set_time_limit(3m)
-  tab = open_each_way(panel_of("abc", "ab>c", awards: 1))
+  tab = open_each_way(in_either_order(panel_of("abc", "ab>c", awards: 1)))
   pick_up(tab, "Choir", ["up", "up"])
   expect tab.is_visible("Choir is 1 of 3 in Still to settle.")
   tab.press("space")

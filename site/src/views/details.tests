@@ -1,5 +1,5 @@
 import test_tabs { css }
-import ../pages { open_panel, save_elsewhere }
+import ../pages { begin_move, open_panel, save_elsewhere, warning }
 import ../rules/helpers { panel_of }
 
 with test_tabs
@@ -23,10 +23,8 @@ test "the chair can settle a dead heat from the sheet" {
   set_time_limit(3m)
   tab = open_panel(panel_of("abc", "a>bc"))
   expect tab.count(css(".flag", text: "Dead heat")) == 2
-  tab.click("Details of Bakery")
-  tab.click("Move…")
-  expect tab.texts(css(".consequences p"))
-    == ["Bakery would win an award.", "Choir would miss out."]
+  begin_move(tab, "Bakery")
+  expect warning(tab) == ["Bakery would win an award.", "Choir would miss out."]
   tab.type("Reason", "Show of hands")
   tab.press("enter")
   expect tab.count(css(".flag", text: "Dead heat")) == 0
@@ -36,15 +34,14 @@ test "the chair can settle a dead heat from the sheet" {
 test "an unranked card can be given any place, and the chair sees what each would do" {
   set_time_limit(3m)
   tab = open_panel(panel_of("abc", "ab/c"))
-  tab.click("Details of Choir")
-  tab.click("Move…")
-  expect tab.texts(css(".consequences p")) == [
+  begin_move(tab, "Choir")
+  expect warning(tab) == [
     "Choir would win an award.",
     "Apiary would be in a dead heat for an award.",
     "Bakery would be in a dead heat for an award.",
   ]
   tab.type("New place", "3")
-  expect tab.texts(css(".consequences p")) == ["The winners would stay the same."]
+  expect warning(tab) == ["The winners would stay the same."]
   tab.type("Reason", "For the record")
   tab.press("enter")
   expect tab.texts(css(".place")) == ["1=", "1=", "3"] and tab.is_visible("Added by the chair")

@@ -2,8 +2,8 @@
 // Choir.
 import test_tabs { BrowserTab, css, role }
 import ../pages {
-  bands, enter, lookalike, move, open_each_way, open_panel, put_on_paper, save_elsewhere,
-  saved_panel, spending, spreadsheet_rows, warning,
+  bands, begin_move, enter, finish_move, lookalike, move, open_each_way, open_panel, put_on_paper,
+  save_elsewhere, saved_panel, spending, spreadsheet_rows, warning,
 }
 import ../rules/helpers { fund_of, id, needing, panel_of, with_moves, with_offer }
 import ../rules/lineup { Place }
@@ -306,13 +306,11 @@ test "Pairs leaves the card out, and says why" {
 test "a move's warning follows a number that another tab sets meanwhile, and both are kept" {
   set_time_limit(3m)
   tab = open_panel(panel_with(late_entry, readers: 1))
-  tab.click("Details of Choir")
-  tab.click("Move…")
+  begin_move(tab, "Choir")
   expect warning(tab) == ["The winners would stay the same."]
   save_elsewhere(tab, panel_with(late_entry))
   expect warning(tab) == ["Choir would win an award.", "Bakery would miss out."]
-  tab.type("Reason", "Read aloud")
-  tab.click("Move it")
+  finish_move(tab, "Read aloud")
   expect saved_panel(tab).readers_needed == 2 and saved_panel(tab).moves.size == 1
 }
 

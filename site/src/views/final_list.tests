@@ -1,5 +1,5 @@
 import test_tabs { BrowserTab, css, role }
-import ../pages { open_panel, paper_width, put_on_paper }
+import ../pages { open_panel, paper_width, put_on_paper, spreadsheet_rows }
 import ../rules/helpers { fund_of, id, panel_of, titled, with_moves }
 import ../rules/lineup { Move }
 import ../rules/panel { Panel }
@@ -34,8 +34,7 @@ test "a saved panel whose winners were reordered keeps its warnings, in the spre
   expect tab.texts(css("[aria-label=Winners] .finding"))[5..]
     == ["Depends on Bruno and on Gita", "Depends on Emeka and on Gita", "Depends on Amara"]
   expect tab.texts(css("[aria-label=Winners] .recount"))[7 * 7..].join(" ") == "Out ✓ ✓ ✓ ✓ ✓ ✓"
-  tab.click("Download CSV")
-  expect tab.downloads()[0].text().replace(`"`, "").lines()[6..9] == [
+  expect spreadsheet_rows(tab)[6..9] == [
     "6,Step-Free Shopfronts,Access Group,Wins,Depends on Bruno and on Gita,",
     "7,Repair Café,The Fixers,Wins,Depends on Emeka and on Gita,",
     "8,Free Swim Lessons,Lido Trust,Wins,Depends on Amara,Moved from 6: “Less urgent” (only reorders)",
@@ -57,9 +56,7 @@ test "a dead heat for the last award isn't settled by the order of the list" {
   expect tab.texts(css("[aria-label=Winners] strong")) == ["Apiary"]
   expect tab.has_text(css(".alert"), "Bakery and Choir are level, with 1 award left.")
   expect tab.texts(css("[aria-label='Still to settle'] strong")) == ["Bakery", "Choir"]
-  tab.click("Download CSV")
-  expect tab.downloads()[0].text().replace(`"`, "").lines()[2..]
-    == ["2=,Bakery,,Dead heat,,", "2=,Choir,,Dead heat,,"]
+  expect spreadsheet_rows(tab)[2..] == ["2=,Bakery,,Dead heat,,", "2=,Choir,,Dead heat,,"]
 }
 
 test "the list and its spreadsheet give the chair's reasons" {
@@ -71,8 +68,7 @@ test "the list and its spreadsheet give the chair's reasons" {
   expect tab.texts(css(".chairs-note")) == ["Moved from 3: “Urgent” (decides)"]
   expect tab.texts(css("[aria-label='No award'] strong")) == ["Bakery"]
   expect tab.texts(css("[aria-label=Unranked] strong")) == ["Dock"]
-  tab.click("Download CSV")
-  expect tab.downloads()[0].text().replace(`"`, "").lines()[1..] == [
+  expect spreadsheet_rows(tab)[1..] == [
     "1,Choir,,Wins,By the chair's decision,Moved from 3: “Urgent” (decides)",
     "2,Apiary,,Wins,Wins without any one judge,",
     "3,Bakery,,No award,,",
@@ -89,8 +85,7 @@ test "an award that the chair gave is called that on the screen, on paper and in
   tab = open_final_list(panel)
   expect tab.texts(css(".finding"))[4] == "By the chair's decision"
   expect tab.texts(css(".chairs-note")) == [note]
-  tab.click("Download CSV")
-  expect tab.downloads()[0].text().replace(`"`, "").lines()[5]
+  expect spreadsheet_rows(tab)[5]
     == "5,Skate Bowl,Youth Council,Wins,By the chair's decision,{note}"
   put_on_paper(tab)
   expect tab.is_visible("By the chair's decision") and tab.is_visible(note)
@@ -115,9 +110,7 @@ test "after thirty moves the board, the pairs, the list and its spreadsheet have
   expected = panel.proposals.values().map(proposal => "{proposal.title}").reversed()
   tab = open_final_list(panel)
   expect tab.texts(css(".entry strong")) == expected
-  tab.click("Download CSV")
-  rows = tab.downloads()[0].text().replace(`"`, "")
-  expect rows.lines()[1..].map(row => "{row.split(',').list()[1]}") == expected
+  expect spreadsheet_rows(tab)[1..].map(row => "{row.split(',').list()[1]}") == expected
   tab.click(role(:tab, "Board"))
   expect tab.texts(css(".result-card strong")) == expected and tab.count(css(".move")) == 30
   tab.click(role(:tab, "Pairs"))

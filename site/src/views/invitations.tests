@@ -1,6 +1,7 @@
 import test_tabs { BrowserTab, css, open_tab, role, wait }
 import ../pages {
-  drop_on, lookalike, open_panel, press_each, save_elsewhere, saved_panel, unranked_panel,
+  choose_from_menu, drop_on, lookalike, open_file, open_panel, press_each, save_elsewhere,
+  saved_panel, unranked_panel,
 }
 import ../rules/helpers { ballot_of, fund_of, id }
 import ../rules/remote { read_invitation, reply_code }
@@ -132,16 +133,12 @@ fn add_proposal(chair: BrowserTab, title: Str) {
 test "a code from before an older file was opened doesn't rank a card that its judge never saw" {
   set_time_limit(3m)
   chair = open_panel(unranked_panel())
-  chair.click("Panel menu")
-  chair.click("Save to a file")
+  choose_from_menu(chair, "Save to a file")
   add_proposal(chair, "Dock")
   phone = invite(chair, "Ben")
   press_each(phone, "2341")
 
-  chair.add_file("panel.json", "application/json", chair.downloads()[0].body)
-  chair.click("Panel menu")
-  chair.click("Open a file…")
-  chair.drop_files(css(".drop-zone"), ["panel.json"])
+  open_file(chair, chair.downloads()[0].text())
   chair.click("Replace")
   add_proposal(chair, "Elms")
   send_back(phone, chair)

@@ -1,5 +1,5 @@
 import test_tabs { BrowserTab, css, wait }
-import ../pages { drop_on, open_panel, pick_up, save_elsewhere, saved_panel }
+import ../pages { drop_on, finish_move, open_panel, pick_up, save_elsewhere, saved_panel, warning }
 import ../rules/helpers { panel_of, with_moves }
 
 with test_tabs
@@ -17,11 +17,10 @@ test "a dragged card moves once it has a reason, and the ballots stay as they we
   tab = open_panel(panel_of("abcd", agreed))
   drag_dock_to_the_top(tab)
   expect tab.count(css("dialog")) == 1 and tab.value("New place") == "1"
-  expect tab.texts(css(".consequences p")) == ["Dock would win an award.", "Bakery would miss out."]
+  expect warning(tab) == ["Dock would win an award.", "Bakery would miss out."]
   tab.type("Reason", "  ")
   expect tab.is_disabled("Move it")
-  tab.type("Reason", "It's falling down")
-  tab.click("Move it")
+  finish_move(tab, "It's falling down")
   tab.reload()
   expect order(tab) == "Dock Apiary Bakery Choir"
   expect tab.texts(css(".result-card .chair")) == ["Moved from 4"]
@@ -54,8 +53,7 @@ test "a card that's dragged down lands between the two that it was dropped betwe
   tab.point_at(css(".band-reserves .cards"), card_width + 40.0, 30.0)
   wait(300ms)
   tab.pointer_up()
-  tab.type("Reason", "Funded elsewhere")
-  tab.click("Move it")
+  finish_move(tab, "Funded elsewhere")
   expect order(tab) == "Bakery Choir Apiary Dock"
 }
 

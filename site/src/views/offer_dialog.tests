@@ -1,5 +1,5 @@
 import test_tabs { css, role }
-import ../pages { bands, enter, open_panel, save_elsewhere, saved_panel }
+import ../pages { bands, begin_offer, enter, open_panel, save_elsewhere, saved_panel, warning }
 import ../rules/helpers { agreed_ballots, fund_of, with_moves, with_offer }
 import ../rules/sample { sample_panel }
 
@@ -63,11 +63,9 @@ test "without a budget an offer does nothing, and it counts again when there's o
 test "the warning follows another tab's budget, and the question goes when that's cleared" {
   set_time_limit(3m)
   tab = open_panel(fund_of(agreed_ballots))
-  tab.click("Details of Bakery")
-  tab.click("Offer less…")
-  tab.type("Amount offered", "4000")
+  begin_offer(tab, "Bakery", "4000")
   save_elsewhere(tab, fund_of(agreed_ballots, budget: 20_000))
-  expect tab.texts(css(".consequences p")) == ["The winners would stay the same."]
+  expect warning(tab) == ["The winners would stay the same."]
   for budget in [none, some(Amount(10_000))] {
     save_elsewhere(tab, fund_of(agreed_ballots, budget: budget))
     expect not tab.is_visible("Offer it")

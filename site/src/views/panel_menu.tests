@@ -1,59 +1,45 @@
 import json
-import test_tabs { BrowserTab, css, open_tab }
-import ../pages { open_panel, saved_panel, unranked_panel }
+import test_tabs { css, open_tab }
+import ../pages { choose_from_menu, give_file, open_file, open_panel, saved_panel, unranked_panel }
 import ../rules/helpers { panel_of, with_moves }
 
 with test_tabs
 
-fn choose(tab: BrowserTab, item: Str) {
-  tab.click("Panel menu")
-  tab.click(item)
-}
-
 test "a panel is replaced only after a question, and comes back from its file" {
   set_time_limit(3m)
   tab = open_panel(panel_of("abc", "c>b>a"))
-  choose(tab, "Save to a file")
-  choose(tab, "New panel")
+  choose_from_menu(tab, "Save to a file")
+  choose_from_menu(tab, "New panel")
   tab.click("Cancel")
   expect tab.count(css(".result-card")) == 3
-  choose(tab, "New panel")
+  choose_from_menu(tab, "New panel")
   tab.click("Replace")
   expect tab.is_visible("0 proposals")
 
-  tab.add_file("notes.json", "application/json", "[]".bytes)
-  tab.add_file("panel.json", "application/json", tab.downloads()[0].body)
-  choose(tab, "Open a file…")
-  tab.drop_files(css(".drop-zone"), ["notes.json"])
+  saved = tab.downloads()[0].text()
+  open_file(tab, "[]")
   expect tab.is_visible("That file isn't a saved panel.")
-  tab.drop_files(css(".drop-zone"), ["panel.json"])
+  give_file(tab, saved)
   expect tab.texts(css(".result-card strong")) == ["Choir", "Bakery", "Apiary"]
 
-  choose(tab, "Open a file…")
-  tab.drop_files(css(".drop-zone"), ["panel.json"])
+  open_file(tab, saved)
   tab.click("Replace")
   expect tab.count(css("dialog")) == 0
-}
-
-fn open_file(tab: BrowserTab, panel: Panel) {
-  tab.add_file("other.json", "application/json", json.encode(panel).bytes)
-  choose(tab, "Open a file…")
-  tab.drop_files(css(".drop-zone"), ["other.json"])
 }
 
 test "Replace opens all of the chosen file, and Cancel opens none of it" {
   set_time_limit(3m)
   other = with_moves(panel_of("abcd", "d>c>b/a d>cb>a", awards: 1), [("Apiary", 2)])
   tab = open_panel(unranked_panel())
-  open_file(tab, other)
+  open_file(tab, json.encode(other))
   tab.click("Cancel")
   expect saved_panel(tab) == unranked_panel()
 
-  open_file(tab, other)
+  open_file(tab, json.encode(other))
   tab.click("Replace")
   expect tab.texts(css(".result-card strong")) == ["Dock", "Apiary", "Choir", "Bakery"]
   expect saved_panel(tab) == other
-  choose(tab, "Save to a file")
+  choose_from_menu(tab, "Save to a file")
   expect json.try_decode<Panel>(tab.downloads()[0].text()) == other
 }
 
@@ -63,7 +49,7 @@ test "any work is worth a question: proposals alone, judges alone, or a move in 
   _ = only_judges.add_judge("Ana")
   for panel in [panel_of("a", ""), only_judges, with_moves(sample_panel(), [("Skate Bowl", 1)])] {
     tab = open_panel(panel)
-    choose(tab, "Open the sample")
+    choose_from_menu(tab, "Open the sample")
     expect saved_panel(tab) == panel
     tab.click("Replace")
     expect saved_panel(tab) == sample_panel()
@@ -73,9 +59,9 @@ test "any work is worth a question: proposals alone, judges alone, or a move in 
 
 test "each new panel has an id of its own, so that it refuses another's ballots" {
   tab = open_panel(Panel("test"))
-  choose(tab, "New panel")
+  choose_from_menu(tab, "New panel")
   first = saved_panel(tab)
-  choose(tab, "New panel")
+  choose_from_menu(tab, "New panel")
   expect first.id != "test" and saved_panel(tab).id != first.id
 }
 
@@ -105,9 +91,7 @@ test "a trial ballot isn't offered where it would withdraw moves, or reopen a re
 test "a file can be chosen by the button too" {
   set_time_limit(3m)
   tab = open_panel(unranked_panel())
-  tab.add_file("other.json", "application/json", json.encode(panel_of("ab", "b>a")).bytes)
-  choose(tab, "Open a file…")
-  tab.type(css("input[type=file]"), "other.json")
+  open_file(tab, json.encode(panel_of("ab", "b>a")), opening: :button)
   tab.click("Replace")
   expect saved_panel(tab) == panel_of("ab", "b>a")
 }
