@@ -3,7 +3,7 @@ import ./pages {
   lookalike, open_panel, paper_width, press_each, put_on_paper, save_elsewhere, saved_panel,
   unranked_panel,
 }
-import ./rules/helpers { fund_of, id, panel_of, titled, with_moves, with_offer }
+import ./rules/helpers { amended, fund_of, id, panel_of, reopened, titled, with_moves, with_offer }
 import ./rules/lineup { Move }
 import ./rules/money { Amount, max_amount }
 import ./rules/panel { Name, Panel, Proposal }
@@ -59,18 +59,16 @@ test "every screen fits a phone" {
 
 test "every screen fits on paper, with thirty proposals and up to twenty judges" {
   set_time_limit(3m)
-  var panel = sample_with(each(none, some(Amount(max_amount))))
-  ballot = copy panel.counted_ballots()[0].1
-  panel.reopen_ballots()
-  panel.set_amounts([titled(panel, "Library of Things")], 999_900_000)
-  for at in 0..each(0, 13) {
-    panel.hand_in(
-      panel.add_judge(Name("Freya Lindqvist {at}")) else panic("the names differ"),
-      ballot,
-    )
-  }
+  sample = sample_with(each(none, some(Amount(max_amount))))
+  added_judges = each(0, 13)
+  panel = amended(sample, it => {
+    it.set_amounts([titled(sample, "Library of Things")], 999_900_000)
+    for at in 0..added_judges {
+      judge = it.add_judge(Name("Freya Lindqvist {at}")) else panic("the names differ")
+      it.hand_in(judge, sample.counted_ballots()[0].1)
+    }
+  })
 
-  panel.begin_discussion()
   tab = open_panel(panel)
   for screen in Screen.all {
     tab.click(role(:tab, screen.label))
@@ -110,8 +108,7 @@ fn expect_late_yes_ignored(panel: Panel, clicks: [Str], yes: Str) {
 
 // Ana has handed in, and Ben hasn't.
 fn half_ranked_panel() -> Panel {
-  var panel = panel_of("abc", "a>b>c")
-  panel.reopen_ballots()
+  var panel = reopened(panel_of("abc", "a>b>c"))
   _ = panel.add_judge("Ben")
   panel
 }
@@ -165,7 +162,7 @@ type Change = add_judge | add_proposal | take_back | hand_in | add_move | rename
 fn changed(take panel: Panel, change: Change) -> Panel {
   match change {
     :add_judge => _ = panel.add_judge("Cy")
-    :add_proposal => _ = panel.add_proposal(Proposal { title: "Dock" })
+    :add_proposal => _ = panel.add_proposal(Proposal { title: "Dance" })
     :take_back => panel.take_back(JudgeId(4))
     :hand_in => panel.close_ballot(JudgeId(5))
     :add_move => panel.add_move(Move { proposal: id('b'), to: 1, reason: "Urgent" })

@@ -81,7 +81,7 @@ pub fn reached_from(
   reached
 }
 
-const titles: List<Name> = ["Apiary", "Bakery", "Choir", "Dock", "Elms", "Ferry"]
+const titles: List<Name> = ["Apiary", "Bakery", "Choir", "Dance", "Elms", "Ferry"]
 const judges: List<Name> = ["Ana", "Ben", "Cy", "Di", "Ed", "Flo", "Gus"]
 
 // A large panel runs out of names, and numbers the rest.
@@ -106,7 +106,18 @@ pub fn panel_of(proposals: Str, ballots: Str, awards: Int = 2) -> Panel {
   made
 }
 
-const fund_titles: List<Name> = ["Apiary", "Bakery", "Choir", "Dance"]
+// Reopens the ballots for a change that the discussion wouldn't allow, and then begins it again.
+pub fn amended(take panel: Panel, change: fn(edit Panel)) -> Panel {
+  panel.reopen_ballots()
+  change(edit panel)
+  panel.begin_discussion()
+  panel
+}
+
+pub fn reopened(take panel: Panel) -> Panel {
+  panel.reopen_ballots()
+  panel
+}
 
 // These are three judges' ballots, for a fund.
 pub const agreed_ballots = "a>b>c>d a>b>c>d a>b>c>d"
@@ -120,16 +131,11 @@ pub fn fund_of(
   cutoff: Place? = none,
   amounts: List<Amount> = [6000, 5000, 3000, 1000],
 ) -> Panel {
-  var made = panel_of("abcd"[..amounts.size], ballots)
-  made.reopen_ballots()
-  for at, amount in amounts {
-    expect made.reword_proposal(ProposalId(at + 1), Proposal { title: fund_titles[at], amount })
-  }
-
-  expect made.set_budget(budget)
-  made.set_cutoff(cutoff)
-  made.begin_discussion()
-  made
+  amended(panel_of("abcd"[..amounts.size], ballots), made => {
+    for at, amount in amounts { made.set_amounts([ProposalId(at + 1)], amount) }
+    expect made.set_budget(budget)
+    made.set_cutoff(cutoff)
+  })
 }
 
 pub fn with_offer(take panel: Panel, title: Str, amount: Amount) -> Panel {
@@ -196,15 +202,12 @@ pub fn random_panel(edit dice: random.Rng) -> Panel {
 
 // The sums are small, so that cards often fit exactly, or just fail to.
 pub fn random_fund(edit dice: random.Rng) -> Panel {
-  var panel = random_panel(edit dice)
-  panel.reopen_ballots()
-  for card, proposal in copy panel.proposals {
-    expect panel.reword_proposal(card, Proposal { ..proposal, amount: Amount(1 + dice.below(6)) })
-  }
+  var panel = amended(random_panel(edit dice), made => {
+    for card in ids("abcdef") { made.set_amounts([card], Amount(1 + dice.below(6))) }
+    expect made.set_budget(Amount(1 + dice.below(16)))
+    made.set_cutoff(Place.of(dice.below(8) - 1))
+  })
 
-  expect panel.set_budget(Amount(1 + dice.below(16)))
-  panel.set_cutoff(Place.of(dice.below(8) - 1))
-  panel.begin_discussion()
   for _ in 0..dice.below(5) {
     offer = Offer { amount: 1 + dice.below(3), reason: "In part" }
     _ = panel.make_offer(ids("abcdef")[dice.below(6)], offer)

@@ -1,4 +1,6 @@
-import ./helpers { agreed_ballots, ballot_of, fund_of, id, panel_of, with_moves, with_offer }
+import ./helpers {
+  agreed_ballots, ballot_of, fund_of, id, panel_of, reopened, with_moves, with_offer,
+}
 
 const ana = JudgeId(3)
 
@@ -48,8 +50,7 @@ test "the discussion needs a ballot, and counts only those that were handed in" 
 }
 
 test "a large panel counts every ballot but the one that was taken back" {
-  var panel = panel_of("ab", "a/b " + "a>b ".repeat(19) + "b>a ".repeat(20))
-  panel.reopen_ballots()
+  var panel = reopened(panel_of("ab", "a/b " + "a>b ".repeat(19) + "b>a ".repeat(20)))
   panel.take_back(ana)
   expect panel.counted_ballots().is_empty()
   panel.begin_discussion()

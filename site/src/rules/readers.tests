@@ -1,18 +1,19 @@
 import random
 import ./helpers {
-  ballot_of, id, ids, letter, needing, panel_of, random_move, random_panel_or_fund, with_moves,
+  amended, ballot_of, id, ids, letter, needing, panel_of, random_move, random_panel_or_fund,
+  with_moves,
 }
 import ./leader { Leader, leader_of }
 import ./results { Results }
 import ./verdicts { verdicts_of }
 
 test "a reader put the card in any tier, on a ballot that's counted" {
-  var panel = needing(panel_of("abcde", "a>b>c>d/e >>>>ab/c"), 2)
-  panel.reopen_ballots()
-  cy = panel.add_judge("Cy") else panic("the name is free")
-  panel.hand_in(cy, ballot_of("abcde"))
-  panel.take_back(cy)
-  panel.begin_discussion()
+  panel = amended(needing(panel_of("abcde", "a>b>c>d/e >>>>ab/c"), 2), it => {
+    cy = it.add_judge("Cy") else panic("the name is free")
+    it.hand_in(cy, ballot_of("abcde"))
+    it.take_back(cy)
+  })
+
   expect eligible(panel) == ids("ab") and Results(panel).unranked == ids("cde")
 }
 
@@ -30,10 +31,7 @@ test "it needs a rival, and has to beat those with too few readers too" {
 }
 
 test "a proposal that was removed is no rival" {
-  var panel = needing(panel_of("abc", "a>b>c"), 2)
-  panel.reopen_ballots()
-  panel.remove_proposal(id('a'))
-  panel.begin_discussion()
+  panel = amended(needing(panel_of("abc", "a>b>c"), 2), it => it.remove_proposal(id('a')))
   expect eligible(panel) == ids("b")
 }
 
@@ -72,17 +70,17 @@ fn beats_each_rival(panel: Panel, card: ProposalId) -> Bool {
 // A slow model, which needs one reader, and has the thinly read cards struck off every ballot,
 // unless one beats each rival.
 fn struck_off(panel: Panel, needed: Int) -> Panel {
-  var model = copy panel
-  model.reopen_ballots()
-  for judge in panel.judges.keys() { model.take_back(judge) }
-  for card in panel.proposals.keys() {
-    readers = panel.counted_ballots().filter(((_, ballot)) => ballot.mark(card) is :ranked(_))
-    if readers.size >= needed or beats_each_rival(panel, card) { continue }
-    for judge in panel.judges.keys() { model.mark(judge, card, :unplaced) }
-  }
+  var model = amended(panel, it => {
+    for judge in panel.judges.keys() { it.take_back(judge) }
+    for card in panel.proposals.keys() {
+      readers = panel.counted_ballots().filter(((_, ballot)) => ballot.mark(card) is :ranked(_))
+      if readers.size >= needed or beats_each_rival(panel, card) { continue }
+      for judge in panel.judges.keys() { it.mark(judge, card, :unplaced) }
+    }
 
-  for judge in panel.judges.keys() { model.close_ballot(judge) }
-  model.begin_discussion()
+    for judge in panel.judges.keys() { it.close_ballot(judge) }
+  })
+
   for move in panel.moves { model.add_move(move) }
   for card, offer in panel.offers { expect model.make_offer(card, offer) }
   model
@@ -107,11 +105,12 @@ test "any other card with too few readers counts just as one that nobody ranked"
 
 test "the others are ranked and recounted as if it had never been entered" (seed: u64) {
   var dice = random.new(seed)
-  var fewer = random_panel_or_fund(edit dice, false)
-  panel = needing(fewer, 1 + dice.below(fewer.judges.size))
-  fewer.reopen_ballots()
-  for card in Results(panel).unranked { fewer.remove_proposal(card) }
-  fewer.begin_discussion()
+  whole = random_panel_or_fund(edit dice, false)
+  panel = needing(whole, 1 + dice.below(whole.judges.size))
+  fewer = amended(whole, it => {
+    for card in Results(panel).unranked { it.remove_proposal(card) }
+  })
+
   expect Results(panel).standings == Results(fewer).standings
   expect Results(panel).circles == Results(fewer).circles
   expect verdicts_of(panel) == verdicts_of(fewer)

@@ -69,7 +69,7 @@ test "every circle can be unfolded, and just their members are flagged" {
 
 test "no flag drops under a card's bars, and Close fits beside Dead heat" {
   set_time_limit(3m)
-  tab = open_panel(with_moves(panel_of("abcd", "ab>c/d", awards: 1), [("Dock", 4)]))
+  tab = open_panel(with_moves(panel_of("abcd", "ab>c/d", awards: 1), [("Dance", 4)]))
   for width in [360, 800, 1100, 1280, 1400] {
     tab.resize(width, 900)
     for card in [".band-tied li:first-child", ".band-rest li:last-child"] {

@@ -100,10 +100,10 @@ test "the band counts the awards that are left, and the final list has the same 
   tab = open_panel(panel_of("abcde", "e>abd>c", awards: 3))
   expect bands(tab) == [
     "Winners | Elms",
-    "Still to settle 2 awards left | Apiary | Bakery | Dock",
+    "Still to settle 2 awards left | Apiary | Bakery | Dance",
     "Reserves | Choir",
   ]
   tab.click(role(:tab, "Final list"))
   expect titles(tab, "[aria-label=Winners]") == "Elms"
-  expect titles(tab, "[aria-label='Still to settle']") == "Apiary Bakery Dock"
+  expect titles(tab, "[aria-label='Still to settle']") == "Apiary Bakery Dance"
 }

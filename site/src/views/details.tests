@@ -11,7 +11,7 @@ test "the sheet gives a proposal's tiers and each of its results" {
   expect tab.texts(css(".spread dd")) == ["0", "2", "0", "0", "0", "1"]
   expect tab.is_visible("It has 1 win and 1 loss.")
   expect tab.texts(css("tbody td")).filter(text => not text.is_empty()) == [
-    "Apiary", "Lost", "0–2", "0", "Dock", "Level", "0–0, close", "1", "Choir", "Won", "2–0", "0",
+    "Apiary", "Lost", "0–2", "0", "Dance", "Level", "0–0, close", "1", "Choir", "Won", "2–0", "0",
     "Elms", "Not compared", "0–0", "0",
   ]
   tab.press("escape")

@@ -5,7 +5,7 @@ import ../pages {
   bands, begin_move, enter, finish_move, lookalike, move, open_each_way, open_panel, put_on_paper,
   save_elsewhere, saved_panel, spending, spreadsheet_rows, warning,
 }
-import ../rules/helpers { fund_of, id, needing, panel_of, with_moves, with_offer }
+import ../rules/helpers { amended, fund_of, id, needing, panel_of, with_moves, with_offer }
 import ../rules/lineup { Place }
 import ../rules/panel { Panel, Proposal }
 
@@ -17,6 +17,11 @@ const sure = "Wins without any one judge"
 
 fn panel_with(ballots: Str, readers: Int = 2) -> Panel {
   needing(fund_of(ballots, budget: none), readers)
+}
+
+// Nobody places Eels, so it's no rival.
+fn with_eels(panel: Panel) -> Panel {
+  amended(panel, it => { _ = it.add_proposal(Proposal { title: "Eels" }) })
 }
 
 // Leaves the board showing.
@@ -184,25 +189,16 @@ test "a second reader is enough, in the recounts too" {
 
 test "an unplaced card or an open ballot adds no reader, and a card with none keeps its words" {
   set_time_limit(3m)
-  var panel = panel_with("a>c>b>d a>b>d/c a>b>d")
-  panel.reopen_ballots()
-  _ = panel.add_proposal(Proposal { title: "Eels" })
-  panel.mark(panel.add_judge("Di") else panic("the name is free"), id('c'), :ranked(:strong))
-  panel.begin_discussion()
+  panel = amended(with_eels(panel_with("a>c>b>d a>b>d/c a>b>d")), it => {
+    it.mark(it.add_judge("Di") else panic("the name is free"), id('c'), :ranked(:strong))
+  })
+
   tab = open_each_way(panel)
   expect bands(tab)[2] == "Unranked Too few readers | Choir | Eels"
   expect tab.texts(css(".few-readers")) == [one_of_two]
   expect findings(tab)[3..].sorted() == ["Choir: {one_of_two}", "Eels: No judge ranked it"]
   put_on_paper(tab)
   expect tab.is_visible(one_of_two) and tab.is_visible("No judge ranked it")
-}
-
-// Nobody places Eels, so it's no rival.
-fn with_eels(take panel: Panel) -> Panel {
-  panel.reopen_ballots()
-  _ = panel.add_proposal(Proposal { title: "Eels" })
-  panel.begin_discussion()
-  panel
 }
 
 test "a card that beats every rival comes first, however many readers are needed" {

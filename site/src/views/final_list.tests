@@ -67,12 +67,12 @@ test "the list and its spreadsheet give the chair's reasons" {
   expect tab.is_visible("No winner depends on a single judge")
   expect tab.texts(css(".chairs-note")) == ["Moved from 3: “Urgent” (decides)"]
   expect tab.texts(css("[aria-label='No award'] strong")) == ["Bakery"]
-  expect tab.texts(css("[aria-label=Unranked] strong")) == ["Dock"]
+  expect tab.texts(css("[aria-label=Unranked] strong")) == ["Dance"]
   expect spreadsheet_rows(tab)[1..] == [
     "1,Choir,,Wins,By the chair's decision,Moved from 3: “Urgent” (decides)",
     "2,Apiary,,Wins,Wins without any one judge,",
     "3,Bakery,,No award,,",
-    "–,Dock,,Unranked,No judge ranked it,",
+    "–,Dance,,Unranked,No judge ranked it,",
   ]
 }
 

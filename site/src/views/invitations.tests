@@ -134,7 +134,7 @@ test "a code from before an older file was opened doesn't rank a card that its j
   set_time_limit(3m)
   chair = open_panel(unranked_panel())
   choose_from_menu(chair, "Save to a file")
-  add_proposal(chair, "Dock")
+  add_proposal(chair, "Dance")
   phone = invite(chair, "Ben")
   press_each(phone, "2341")
 
@@ -170,7 +170,7 @@ test "a judge who has handed in can rank a late proposal, without the chair open
   phone = invite(chair, "Ben")
   press_each(phone, "234")
   send_back(phone, chair)
-  add_proposal(chair, "Dock")
+  add_proposal(chair, "Dance")
 
   again = invite(chair, "Ben")
   expect again.is_visible("3 of 4 placed")
@@ -179,7 +179,7 @@ test "a judge who has handed in can rank a late proposal, without the chair open
   chair.click("Replace")
   chair.click("Begin the discussion")
   chair.click("Begin anyway")
-  expect chair.texts(css(".result-card strong")) == ["Dock", "Apiary", "Bakery", "Choir"]
+  expect chair.texts(css(".result-card strong")) == ["Dance", "Apiary", "Bakery", "Choir"]
 }
 
 type Progress = not_started | begun | handed_in | taken_back

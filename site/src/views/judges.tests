@@ -1,6 +1,6 @@
 import test_tabs { css, open_tab, role }
 import ../pages { open_panel, saved_panel }
-import ../rules/helpers { id, panel_of, with_moves }
+import ../rules/helpers { id, panel_of, reopened, with_moves }
 import ../rules/lineup { Move }
 
 with test_tabs
@@ -66,8 +66,7 @@ test "a judge who changes their mind gets their own ballot back" {
 }
 
 fn every_screen(ballots: Str) -> List<Text> {
-  var panel = panel_of("abc", ballots)
-  panel.reopen_ballots()
+  panel = reopened(panel_of("abc", ballots))
   tab = open_panel(panel)
   screens.Screen.all.map(screen => {
     tab.click(role(:tab, screen.label))
@@ -80,8 +79,7 @@ test "until the discussion, no screen depends on what's in a ballot that was han
 }
 
 test "a yes to beginning without one judge doesn't leave out another" {
-  var panel = panel_of("ab", "a>b b>a")
-  panel.reopen_ballots()
+  var panel = reopened(panel_of("ab", "a>b b>a"))
   _ = panel.add_judge("Cy")
   chair = open_panel(panel)
   chair.click("Begin the discussion")

@@ -8,40 +8,40 @@ const agreed = "a>b>c>d a>b>c>d"
 
 fn order(tab: BrowserTab) -> Text { tab.texts(css(".result-card strong")).join(" ") }
 
-fn drag_dock_to_the_top(tab: BrowserTab) {
-  drop_on(tab, css(".result-card strong", text: "Dock"), css(".band-winners .cards"))
+fn drag_dance_to_the_top(tab: BrowserTab) {
+  drop_on(tab, css(".result-card strong", text: "Dance"), css(".band-winners .cards"))
 }
 
 test "a dragged card moves once it has a reason, and the ballots stay as they were" {
   set_time_limit(3m)
   tab = open_panel(panel_of("abcd", agreed))
-  drag_dock_to_the_top(tab)
+  drag_dance_to_the_top(tab)
   expect tab.count(css("dialog")) == 1 and tab.value("New place") == "1"
-  expect warning(tab) == ["Dock would win an award.", "Bakery would miss out."]
+  expect warning(tab) == ["Dance would win an award.", "Bakery would miss out."]
   tab.type("Reason", "  ")
   expect tab.is_disabled("Move it")
   finish_move(tab, "It's falling down")
   tab.reload()
-  expect order(tab) == "Dock Apiary Bakery Choir"
+  expect order(tab) == "Dance Apiary Bakery Choir"
   expect tab.texts(css(".result-card .chair")) == ["Moved from 4"]
-  expect tab.texts(css(".move p")) == ["Dock to place 1", "It's falling down"]
+  expect tab.texts(css(".move p")) == ["Dance to place 1", "It's falling down"]
   saved = saved_panel(tab)
   expect saved.moves.size == 1 and saved.judges == panel_of("abcd", agreed).judges
 
   tab.click("Withdraw move 1")
   tab.click("Withdraw it")
-  expect order(tab) == "Apiary Bakery Choir Dock"
+  expect order(tab) == "Apiary Bakery Choir Dance"
 }
 
 test "Withdraw takes just its own move off the record, and only after a yes" {
   unmoved = panel_of("abcd", agreed)
-  tab = open_panel(with_moves(unmoved, [("Dock", 1), ("Choir", 1), ("Dock", 1)]))
+  tab = open_panel(with_moves(unmoved, [("Dance", 1), ("Choir", 1), ("Dance", 1)]))
   tab.click("Withdraw move 2")
   tab.click("Cancel")
   tab.click("Withdraw move 3")
   tab.click("Withdraw it")
-  expect order(tab) == "Choir Dock Apiary Bakery"
-  expect saved_panel(tab) == with_moves(unmoved, [("Dock", 1), ("Choir", 1)])
+  expect order(tab) == "Choir Dance Apiary Bakery"
+  expect saved_panel(tab) == with_moves(unmoved, [("Dance", 1), ("Choir", 1)])
 }
 
 test "a card that's dragged down lands between the two that it was dropped between" {
@@ -54,19 +54,19 @@ test "a card that's dragged down lands between the two that it was dropped betwe
   wait(300ms)
   tab.pointer_up()
   finish_move(tab, "Funded elsewhere")
-  expect order(tab) == "Bakery Choir Apiary Dock"
+  expect order(tab) == "Bakery Choir Apiary Dance"
 }
 
 test "a move that's canceled leaves nothing behind" {
   set_time_limit(3m)
   tab = open_panel(panel_of("abcd", agreed))
-  drag_dock_to_the_top(tab)
+  drag_dance_to_the_top(tab)
   tab.type("Reason", "Half a thought")
   tab.type("New place", "5")
   expect tab.is_visible("Choose a place from 1 to 4.") and tab.is_disabled("Move it")
   tab.press("escape")
-  expect order(tab) == "Apiary Bakery Choir Dock"
-  drag_dock_to_the_top(tab)
+  expect order(tab) == "Apiary Bakery Choir Dance"
+  drag_dance_to_the_top(tab)
   expect tab.value("Reason") == ""
 }
 
@@ -74,7 +74,7 @@ test "the question goes if another tab reopens the ballots" {
   set_time_limit(3m)
   var panel = panel_of("abcd", agreed)
   tab = open_panel(panel)
-  drag_dock_to_the_top(tab)
+  drag_dance_to_the_top(tab)
   expect tab.is_visible("Move it")
   panel.reopen_ballots()
   save_elsewhere(tab, panel)

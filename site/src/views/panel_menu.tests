@@ -37,7 +37,7 @@ test "Replace opens all of the chosen file, and Cancel opens none of it" {
 
   open_file(tab, json.encode(other))
   tab.click("Replace")
-  expect tab.texts(css(".result-card strong")) == ["Dock", "Apiary", "Choir", "Bakery"]
+  expect tab.texts(css(".result-card strong")) == ["Dance", "Apiary", "Choir", "Bakery"]
   expect saved_panel(tab) == other
   choose_from_menu(tab, "Save to a file")
   expect json.try_decode<Panel>(tab.downloads()[0].text()) == other

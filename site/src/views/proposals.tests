@@ -4,7 +4,9 @@ import ../pages {
   enter, lookalike, open_panel, press_each, put_on_paper, save_elsewhere, saved_panel, spending,
 }
 import ../rules/panel { Panel }
-import ../rules/helpers { agreed_ballots, fund_of, id, needing, panel_of, with_moves, with_offer }
+import ../rules/helpers {
+  agreed_ballots, fund_of, id, needing, panel_of, reopened, with_moves, with_offer,
+}
 import ../screens { Screen }
 
 with test_tabs
@@ -20,8 +22,7 @@ test "pasted proposals are added, and a repeat is left to be corrected" {
 }
 
 test "a reworded proposal keeps its marks, and a new one inherits none" {
-  var panel = panel_of("abc", "c>b>a")
-  panel.reopen_ballots()
+  panel = reopened(panel_of("abc", "c>b>a"))
   tab = open_panel(panel)
   tab.click(role(:tab, "Proposals"))
   tab.click("Edit Bakery")
@@ -32,13 +33,13 @@ test "a reworded proposal keeps its marks, and a new one inherits none" {
   tab.click("Save")
   tab.click("Remove Choir")
   tab.click("Remove")
-  tab.type("New proposals", "Dock")
+  tab.type("New proposals", "Dance")
   tab.click("Add 1 proposal")
   tab.click("Go to the ballots")
   expect tab.is_visible("Handed in, with 1 not placed")
   tab.click("Begin the discussion")
   expect tab.texts(css(".band-winners strong")) == ["Brewery", "Apiary"]
-  expect tab.texts(css(".no-tier strong")) == ["Dock"]
+  expect tab.texts(css(".no-tier strong")) == ["Dance"]
 }
 
 test "during the discussion the awards can change, but the proposals can't" {
@@ -117,8 +118,7 @@ test "no interruption loses anything that the chair has typed on this screen" {
     ("Readers needed", "2"),
     ("New proposals", "Bakery | Ben\nCho"),
   ]
-  var panel = panel_of("a", "a")
-  panel.reopen_ballots()
+  panel = reopened(panel_of("a", "a"))
   first = open_panel(panel)
   first.click(role(:tab, "Proposals"))
   expect first.count(css("input, textarea")) == typed.size
@@ -455,8 +455,7 @@ test "the budget and the cut-off can be changed or cleared, but not by a mistake
 }
 
 test "without a budget, an amount isn't shown, and a rewording keeps it" {
-  var panel = fund_of(agreed_ballots, budget: none)
-  panel.reopen_ballots()
+  panel = reopened(fund_of(agreed_ballots, budget: none))
   tab = open_proposals(panel)
   tab.click("Edit Bakery")
   expect tab.count(css(".amount")) == 0 and not tab.is_visible("Amount")
