@@ -11,6 +11,12 @@ pub fn open_panel(panel: Panel) -> BrowserTab {
   tab
 }
 
+pub fn open_proposals(panel: Panel) -> BrowserTab {
+  tab = open_panel(panel)
+  tab.click(role(:tab, "Proposals"))
+  tab
+}
+
 // The page hears this as another tab's change.
 pub fn save_elsewhere(tab: BrowserTab, panel: Panel) {
   tab.store(:unsent, "panel", json.encode(panel))

@@ -9,8 +9,9 @@ import ../rules/pasting { Leftover, RowProblem }
 import ../rules/rows { read_rows, write_lines }
 import ../screens
 import ../session
-import ./prize_fields { PrizeFields, ReadersField }
+import ./prize_fields { PrizeFields }
 import ./questions { confirm }
+import ./readers_field { ReadersField }
 
 pub view Proposals() {
   <div class="with-aside">

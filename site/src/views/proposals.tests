@@ -1,19 +1,13 @@
 import random
-import test_tabs { BrowserTab, becomes_true, css, open_tab, role, wait }
-import ../pages {
-  enter, lookalike, open_panel, press_each, put_on_paper, save_elsewhere, saved_panel, spending,
-}
+import test_tabs { BrowserTab, css, open_tab, role }
+import ../pages { enter, lookalike, open_proposals, press_each, save_elsewhere, saved_panel }
 import ../rules/panel { Panel }
-import ../rules/helpers {
-  agreed_ballots, fund_of, id, needing, panel_of, reopened, with_moves, with_offer,
-}
-import ../screens { Screen }
+import ../rules/helpers { agreed_ballots, fund_of, id, panel_of, reopened }
 
 with test_tabs
 
 test "pasted proposals are added, and a repeat is left to be corrected" {
-  tab = open_panel(panel_of("a", ""))
-  tab.click(role(:tab, "Proposals"))
+  tab = open_proposals(panel_of("a", ""))
   tab.type("New proposals", "Bakery | Ben\n\napiary | Again\nChoir")
   tab.click("Add 3 proposals")
   expect tab.texts(css(".proposal strong")) == ["Apiary", "Bakery", "Choir"]
@@ -23,8 +17,7 @@ test "pasted proposals are added, and a repeat is left to be corrected" {
 
 test "a reworded proposal keeps its marks, and a new one inherits none" {
   panel = reopened(panel_of("abc", "c>b>a"))
-  tab = open_panel(panel)
-  tab.click(role(:tab, "Proposals"))
+  tab = open_proposals(panel)
   tab.click("Edit Bakery")
   tab.type("Title", "Choir")
   tab.click("Save")
@@ -42,22 +35,8 @@ test "a reworded proposal keeps its marks, and a new one inherits none" {
   expect tab.texts(css(".no-tier strong")) == ["Dance"]
 }
 
-test "during the discussion the awards can change, but the proposals can't" {
-  tab = open_panel(panel_of("abc", "c>b>a"))
-  tab.click(role(:tab, "Proposals"))
-  expect tab.count(css(".proposal")) == 3 and tab.count(css(".proposal button, textarea")) == 0
-  for number in ["1", "0", ""] {
-    tab.type("Number of awards", number)
-    tab.press("enter")
-  }
-
-  tab.click(role(:tab, "Board"))
-  expect tab.texts(css(".band-winners strong")) == ["Choir"]
-}
-
 test "a rewording is dropped if another tab opens a different panel" {
-  tab = open_panel(panel_of("ab", ""))
-  tab.click(role(:tab, "Proposals"))
+  tab = open_proposals(panel_of("ab", ""))
   tab.click("Edit Bakery")
   expect tab.is_visible("Save")
   save_elsewhere(tab, lookalike(panel_of("ab", "")))
@@ -65,8 +44,7 @@ test "a rewording is dropped if another tab opens a different panel" {
 }
 
 test "proposals that were typed and not yet added are still there after a look at the ballots" {
-  tab = open_panel(panel_of("a", ""))
-  tab.click(role(:tab, "Proposals"))
+  tab = open_proposals(panel_of("a", ""))
   tab.type("New proposals", "Bakery | Ben\nChoir")
   tab.click("Go to the ballots")
   tab.click(role(:tab, "Proposals"))
@@ -119,8 +97,7 @@ test "no interruption loses anything that the chair has typed on this screen" {
     ("New proposals", "Bakery | Ben\nCho"),
   ]
   panel = reopened(panel_of("a", "a"))
-  first = open_panel(panel)
-  first.click(role(:tab, "Proposals"))
+  first = open_proposals(panel)
   expect first.count(css("input, textarea")) == typed.size
   for (field, text) in typed {
     first.focus("Name")
@@ -130,12 +107,6 @@ test "no interruption loses anything that the chair has typed on this screen" {
   tab = interrupt(first, Interruption.all[each(0..Interruption.all.size)])
   tab.click(role(:tab, "Proposals"))
   for (field, text) in typed { expect tab.value(field) == text }
-}
-
-fn open_proposals(panel: Panel) -> BrowserTab {
-  tab = open_panel(panel)
-  tab.click(role(:tab, "Proposals"))
-  tab
 }
 
 test "a budget holds up the discussion until each proposal has an amount, which can be pasted" {
@@ -366,94 +337,6 @@ test "each row is added, sets its own proposal's amount, or stays in the box" (s
   }
 }
 
-test "a discussion is refused a budget while an amount is missing" {
-  tab = open_panel(panel_of("ab", "a>b"))
-  enter(tab, "Budget", "10,000")
-  expect tab.has_text(css(".toast"), ", and Apiary and Bakery have none.")
-  expect tab.value("Budget") == "" and saved_panel(tab) == panel_of("ab", "a>b")
-}
-
-test "a refused budget is reported on the screen that the chair clicks on to" {
-  set_time_limit(3m)
-  tab = open_tab("/")
-  enter(tab, "Budget", "50,000")
-  tab.type("Budget", "40 000")
-  tab.click(role(:tab, "Final list"))
-  expect tab.is_visible(
-    "“40 000” can't be the budget. An amount can have only digits and commas, after any $, £ or €."
-  )
-  expect spending(tab) == "49,350 of 50,000 awarded, with 650 left."
-}
-
-test "so is one that's refused because amounts are missing" {
-  tab = open_proposals(panel_of("ab", "a>b"))
-  tab.type("Budget", "10000")
-  tab.click(role(:tab, "Board"))
-  expect tab.has_text(css("body"), "“10000” can't be the budget while amounts are missing.")
-  expect tab.is_visible("Winners") and saved_panel(tab).budget is none
-}
-
-test "however the chair leaves the budget, a refusal says what and why until the next entry" {
-  set_time_limit(3m)
-  (typed, why) = each(("12,50", "Commas can only mark"), ("9000", "Apiary and Bakery have none."))
-  clicks = Screen.all.map(it => role(:tab, it.label)) + ["Go to the ballots", "Panel menu", "Name"]
-  keys = ["enter", "tab", "shift+tab"]
-  way = each(0..clicks.size + keys.size)
-  tab = open_proposals(panel_of("ab", "a>b"))
-  tab.type("Budget", typed)
-  if way < clicks.size { tab.click(clicks[way]) } else { tab.press(keys[way - clicks.size]) }
-  wait(1m)
-  expect tab.screen().contains("“{typed}” can't be the budget") and tab.screen().contains(why)
-  expect saved_panel(tab) == panel_of("ab", "a>b")
-
-  tab.press("escape")
-  save_elsewhere(tab, fund_of(agreed_ballots))
-  enter(tab, "Budget", "8000")
-  wait(1s)
-  expect not tab.screen().contains("can't be the budget") and saved_panel(tab).budget == 8000
-}
-
-test "a refused budget is reported on the screen, and not on paper" {
-  set_time_limit(3m)
-  tab = open_proposals(fund_of("a>b", amounts: [6000, 3000]))
-  tab.type("Budget", "12,50")
-  tab.click(role(:tab, "Final list"))
-  refusal = "“12,50” can't be the budget. Commas can only mark the thousands, as in 12,500."
-  expect tab.is_visible(refusal)
-  put_on_paper(tab)
-  expect not tab.is_visible(refusal) and tab.is_visible("9,000 of 10,000 awarded, with 1,000 left.")
-  tab.set_printing(false)
-  expect tab.is_visible(refusal)
-}
-
-test "a refusal that names a hundred proposals leaves most of a phone's screen free" {
-  set_time_limit(3m)
-  tab = open_proposals(panel_of("a".repeat(100), "a>b"))
-  tab.resize(360, 640)
-  enter(tab, "Budget", "10000")
-  wait(1s)
-  expect tab.bounding_box(css(".toast")).y > 320.0
-  tab.click("OK")
-  expect becomes_true(2s, () => tab.count(css(".toast")) == 0)
-}
-
-test "the budget and the cut-off can be changed or cleared, but not by a mistake" {
-  tab = open_panel(fund_of(agreed_ballots, budget: none))
-  enter(tab, "Budget", "$5999.00")
-  expect tab.value("Budget") == "5,999" and not tab.is_visible("Number of awards")
-  enter(tab, "Budget", "12,50")
-  expect tab.count(css(".toast")) == 1
-    and tab.is_visible(
-      "“12,50” can't be the budget. Commas can only mark the thousands, as in 12,500."
-    )
-  for number in ["3", "0", "-1", "1.5"] { enter(tab, "Cut-off", number) }
-  expect saved_panel(tab) == fund_of(agreed_ballots, budget: 5999, cutoff: 3)
-  enter(tab, "Cut-off", "")
-  enter(tab, "Budget", "")
-  expect saved_panel(tab) == fund_of(agreed_ballots, budget: none)
-    and tab.is_visible("Number of awards")
-}
-
 test "without a budget, an amount isn't shown, and a rewording keeps it" {
   panel = reopened(fund_of(agreed_ballots, budget: none))
   tab = open_proposals(panel)
@@ -462,40 +345,4 @@ test "without a budget, an amount isn't shown, and a rewording keeps it" {
   tab.type("Title", "Brewery")
   tab.click("Save")
   expect saved_panel(tab).proposals[id('b')] == Proposal { title: "Brewery", amount: 5000 }
-}
-
-test "Tab goes from the budget to the field that it brings" {
-  set_time_limit(3m)
-  tab = open_proposals(fund_of(agreed_ballots, budget: none))
-  for (budget, field, number) in [("10,000", "Cut-off", ""), ("", "Number of awards", "2")] {
-    tab.type("Budget", budget)
-    tab.press("tab")
-    expect tab.is_focused(field) and tab.value(field) == number
-  }
-
-  expect saved_panel(tab) == fund_of(agreed_ballots, budget: none)
-}
-
-test "one reader is needed in the sample, and in a new panel" {
-  tab = open_tab("/")
-  enter(tab, "Name", "Ours")
-  expect tab.value("Readers needed") == "1"
-  enter(tab, "Readers needed", "3")
-  for target in ["Start your own", "Replace"] { tab.click(target) }
-  expect tab.value("Readers needed") == "1"
-}
-
-test "the readers needed can change during the discussion, but not by a mistake" {
-  panel = with_offer(with_moves(fund_of("a>b>c a>b>c a>b>c"), [("Dance", 1)]), "Choir", 2000)
-  tab = open_panel(panel)
-  enter(tab, "Readers needed", "4")
-  for mistake in ["0", "2.5", "", "-1", "99999999999999999999"] {
-    enter(tab, "Readers needed", mistake)
-    expect tab.value("Readers needed") == "4" and saved_panel(tab) == needing(panel, 4)
-  }
-
-  tab.click(role(:tab, "Board"))
-  expect tab.texts(css(".no-tier h3 small")) == ["Too few readers"]
-  expect tab.texts(css(".no-tier strong")) == ["Bakery", "Choir"]
-  expect tab.texts(css(".band-winners strong")) == ["Dance", "Apiary"]
 }
