@@ -4,7 +4,6 @@ import ./budget { Share }
 import ./circles { Circle, find_circles }
 import ./leader { beats_every_rival, beats_every_rival_if_any }
 import ./lineup { Lineup, entries_after }
-import ./money { Amount }
 import ./outcomes {
   Outcome, Outcomes, Prizes, outcome_in, outcome_of, outcomes_of, share_in, shares_of,
 }
@@ -156,16 +155,22 @@ pub fn Results.share(self, id: ProposalId) -> Share { @shares.get(id) else :unre
 
 pub fn Results.awarded(self) -> Int { @shares.values().sum(share => Int(share.award())) }
 
+pub fn Results.is_chairs_decision(self, panel: Panel, id: ProposalId) -> Bool {
+  @was_decided_by_its_move(id) or @needs_its_offer(panel, id)
+}
+
 // The card's latest move that changed its own outcome gave it the one that it has now.
-pub fn Results.is_chairs_decision(self, id: ProposalId) -> Bool {
+fn Results.was_decided_by_its_move(self, id: ProposalId) -> Bool {
   latest = @rulings.last_where(ruling => ruling.move.proposal == id and ruling.gave is not none)
   latest?.gave == @outcome(id)
 }
 
 // The card wins, and wouldn't if it alone had to be given all that it asked.
-pub fn Results.needs_its_offer(self, id: ProposalId, asked: Amount) -> Bool {
+fn Results.needs_its_offer(self, panel: Panel, id: ProposalId) -> Bool {
   :budget(budget) = @prizes else return false
-  @outcome(id) == :wins and outcome_of(@lineup, id, :budget(budget.with_amount(id, asked))) != :wins
+  if not panel.offers.has(id) or @outcome(id) != :wins { return false }
+  asked = panel.proposals.get(id)?.amount else panic("an offer is for less than was asked")
+  outcome_of(@lineup, id, :budget(budget.with_amount(id, asked))) != :wins
 }
 
 pub fn Results.computed_rank(self, id: ProposalId) -> Int? {

@@ -117,7 +117,7 @@ view Cell(line: Line, field: Str) {
   } else if field == "awarded" {
     <span class="awarded" class.muted={line.awarded == 0}>{line.awarded.with_commas()}</span>
   } else {
-    note = line.note(amount => amount.with_commas())
+    note = line.chairs_note.text(amount => amount.with_commas())
     <div class="entry">
       <b>{line.place}</b>
       <div>

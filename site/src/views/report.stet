@@ -3,11 +3,20 @@ import csv
 import fields
 import ../rules/ballot { ProposalId }
 import ../rules/outcomes { Outcome }
-import ../rules/panel { Panel }
+import ../rules/panel { Offer, Panel }
 import ../rules/results { Results }
 import ../rules/rulings { Ruling }
 import ../rules/verdicts { Verdict, verdicts_of }
 import ./words { list_text, moved_text, passed_over_text, place_text, readers_text }
+
+// `moves` is empty if the chair hasn't moved the card. There's an offer only with a budget.
+pub data ChairsNote { moves: Text = "", offer: Offer? = none }
+
+// The screen and the spreadsheet write an amount differently.
+pub fn ChairsNote.text(self, write_amount: fn(Int) -> Text) -> Text {
+  offer = @offer else return @moves
+  followed_by(@moves, "Offered {write_amount(offer.amount)}: “{offer.reason}”")
+}
 
 pub data Line {
   id: Int,
@@ -19,23 +28,14 @@ pub data Line {
   recounts: List<Outcome> = [],
   is_fragile: Bool = false,
   finding: Text = "",
-  chairs_note: Text = "",
+  chairs_note: ChairsNote = ChairsNote {},
   // The rest are filled in only if there's a budget.
   asked: Int? = none,
   awarded: Int = 0,
-  offered: Int? = none,
-  offer_reason: Text = "",
   passed_over: Text? = none,
 }
 
 pub Line is fields.Fields
-
-// Gives the chair's moves, and then any offer.
-pub fn Line.note(self, write_amount: fn(Int) -> Text) -> Text {
-  offered = @offered else return @chairs_note
-  offer = "Offered {write_amount(offered)}: “{@offer_reason}”"
-  if @chairs_note.is_empty() { offer } else { "{@chairs_note}. {offer}" }
-}
 
 pub fn report(panel: Panel, results: Results) -> List<Line> {
   // There's a line for each verdict, and so for each card on the board, and then for the unranked.
@@ -65,47 +65,45 @@ pub fn report(panel: Panel, results: Results) -> List<Line> {
         == any (_, outcome) in verdict.recounts { outcome != verdict.outcome }
   }
 
-  ranked = verdicts_of(panel).map(verdict => Line {
-    ..plain_line(panel, results, verdict.id),
+  ranked = verdicts_of(panel).map(verdict => ranked_line(panel, results, verdict))
+  ranked + results.unranked.map(id => unranked_line(panel, results, id))
+}
+
+fn ranked_line(panel: Panel, results: Results, verdict: Verdict) -> Line {
+  found = finding(verdict, is_chairs_decision: results.is_chairs_decision(panel, verdict.id))
+  Line {
+    ..proposal_line(panel, results, verdict.id),
     outcome: verdict.outcome,
     recounts: verdict.recounts.map(((_, outcome)) => outcome),
     is_fragile: not verdict.depends_on().is_empty(),
-    finding: followed_by(
-      finding(verdict, is_chairs_decision: is_by_the_chair(panel, results, verdict.id)),
-      readers_text(panel, results, verdict.id),
-    ),
-    chairs_note: chairs_note(results, verdict.id),
-  })
-
-  ranked + results.unranked.map(id => plain_line(panel, results, id))
+    finding: followed_by(found, readers_text(panel, results, verdict.id)),
+  }
 }
 
-fn plain_line(panel: Panel, results: Results, id: ProposalId) -> Line {
+fn unranked_line(panel: Panel, results: Results, id: ProposalId) -> Line {
+  Line {
+    ..proposal_line(panel, results, id),
+    finding: readers_text(panel, results, id) else "No judge ranked it",
+  }
+}
+
+// Fills in all that doesn't come from a verdict, and leaves the finding blank.
+fn proposal_line(panel: Panel, results: Results, id: ProposalId) -> Line {
   proposal = panel.proposals.get(id) else panic("the results are this panel's")
-  line = Line {
+  has_budget = panel.budget is not none
+  Line {
     id: Int(id),
     place: place_text(results.lineup, id),
     title: proposal.title,
     detail: proposal.detail,
-    finding: readers_text(panel, results, id) else "No judge ranked it",
-  }
-
-  if panel.budget is none { return line }
-  Line {
-    ..line,
-    asked: proposal.amount,
+    chairs_note: ChairsNote {
+      moves: moves_text(results, id),
+      offer: if has_budget { panel.offers.get(id) } else { none },
+    },
+    asked: if has_budget { proposal.amount } else { none },
     awarded: results.share(id).award(),
-    offered: panel.offers.get(id)?.amount,
-    offer_reason: panel.offers.get(id)?.reason else "",
     passed_over: passed_over_text(results.share(id)),
   }
-}
-
-fn is_by_the_chair(panel: Panel, results: Results, id: ProposalId) -> Bool {
-  results.is_chairs_decision(id)
-    or (panel.offers.has(id)
-      and panel.proposals.get(id)?.amount is some(asked)
-      and results.needs_its_offer(id, asked))
 }
 
 fn finding(verdict: Verdict, is_chairs_decision: Bool = false) -> Text {
@@ -134,7 +132,7 @@ fn followed_by(text: Str, ending: Text?) -> Text {
   if text.is_empty() { last } else { "{text}. {last}" }
 }
 
-fn chairs_note(results: Results, id: ProposalId) -> Text {
+fn moves_text(results: Results, id: ProposalId) -> Text {
   reasons = results.rulings.filter(ruling => ruling.move.proposal == id).map(reason_text)
   if reasons.is_empty() {
     ""
@@ -155,17 +153,36 @@ pub table outcome_text(outcome: Outcome?) -> Str {
   none         => "Unranked"
 }
 
+table Column  | heading: Str        | is_money: Bool {
+  place       | "Place"             | false
+  title       | "Proposal"          | false
+  detail      | "Detail"            | false
+  outcome     | "Result"            | false
+  asked       | "Asked"             | true
+  awarded     | "Awarded"           | true
+  finding     | "Without one judge" | false
+  chairs_note | "The chair's moves" | false
+}
+
 // Amounts are plain digits, so that a spreadsheet in any language can add them up.
-pub fn spreadsheet(lines: [Line], has_budget: Bool = false) -> Text {
-  var sheet = csv.Writer.for_people(',', [:general, :words, :words])
-  var headings: List<Text> = ["Place", "Proposal", "Detail", "Result"]
-  if has_budget { headings.extend(["Asked", "Awarded"]) }
-  sheet.write_row(headings + ["Without one judge", "The chair's moves"])
-  for line in lines {
-    var cells: List<Text> = [line.place, line.title, line.detail, outcome_text(line.outcome)]
-    if line.asked is some(asked) { cells.extend(["{asked}", "{line.awarded}"]) }
-    sheet.write_row(cells + [line.finding, line.note(amount => "{amount}")])
+fn Column.cell(self, line: Line) -> Text {
+  match self {
+    :place => line.place
+    :title => line.title
+    :detail => line.detail
+    :outcome => outcome_text(line.outcome)
+    :asked => line.asked.map(asked => "{asked}") else ""
+    :awarded => "{line.awarded}"
+    :finding => line.finding
+    :chairs_note => line.chairs_note.text(amount => "{amount}")
   }
+}
+
+pub fn spreadsheet(lines: [Line], has_budget: Bool = false) -> Text {
+  columns = Column.all.filter(column => has_budget or not column.is_money)
+  var sheet = csv.Writer.for_people(',', [:general, :words, :words])
+  sheet.write_row(columns.map(column => "{column.heading}"))
+  for line in lines { sheet.write_row(columns.map(column => column.cell(line))) }
 
   // Excel needs this mark to read the file as UTF-8.
   "\u{feff}{sheet.take_text()}"

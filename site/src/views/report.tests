@@ -81,21 +81,22 @@ test "a winner that the chair moves out, and then back in, is there by the chair
   expect out.outcome == :loses and out.finding.starts_with("By the chair's decision")
   back = sample_line(swim, [(swim, 9), (swim, 6)])
   expect back.outcome == :wins and back.finding == "By the chair's decision"
-  expect back.chairs_note == "Moved from 6: “Less urgent” (decides), then “Less urgent” (decides)"
+  expect back.chairs_note.moves
+    == "Moved from 6: “Less urgent” (decides), then “Less urgent” (decides)"
   expect sample_line("Repair Café", [(swim, 9), (swim, 6)]).finding
     == "Depends on Amara, on Emeka and on Gita"
 }
 
 test "a move that only reorders is marked so, and isn't the chair's decision" {
   line = sample_line("Free Swim Lessons", [("Free Swim Lessons", 8)])
-  expect line.chairs_note == "Moved from 6: “Less urgent” (only reorders)"
+  expect line.chairs_note.moves == "Moved from 6: “Less urgent” (only reorders)"
   expect line.finding == "Depends on Amara"
 }
 
 test "nor is a result that another card's move has since changed" {
   line = sample_line("Skate Bowl", [("Skate Bowl", 8), ("Bike Bus to School", 8)])
   expect line.place == "9" and line.finding == "Wins without Gita"
-  expect line.chairs_note == "Moved from 9: “Less urgent” (decides)"
+  expect line.chairs_note.moves == "Moved from 9: “Less urgent” (decides)"
 }
 
 test "any other finding follows the chair's decision, after a full stop" {
@@ -123,7 +124,7 @@ test "whatever the moves, the list tells the chair's decisions from the judges'"
 
   for line in report(panel, Results(panel)) {
     card = ProposalId(line.id)
-    expect (line.chairs_note.cut_text(": ").1 else "")
+    expect (line.chairs_note.moves.cut_text(": ").1 else "")
       == (reasons.get(card) else []).join(", then ")
     is_chairs = given.has(card) and given.get(card) == line.outcome
     (first, others) = line.finding.cut_text(". ")
@@ -156,15 +157,15 @@ test "with a budget, the list tells the chair's decisions from the judges' too" 
 
   for line in report(panel, Results(panel)) {
     card = ProposalId(line.id)
-    expect (line.chairs_note.cut_text(": ").1 else "")
+    expect (line.chairs_note.moves.cut_text(": ").1 else "")
       == (reasons.get(card) else []).join(", then ")
     var unoffered = copy panel
     if panel.offers.get(card) is some(offer) { unoffered.withdraw_offer(card, offer) }
     needs_offer = line.outcome == :wins and Results(unoffered).outcome(card) != :wins
     expect line.finding.starts_with("By the chair's decision")
       == (needs_offer or (given.has(card) and given.get(card) == line.outcome))
-    expect line.awarded
-      == if line.outcome == :wins { line.offered else line.asked else 0 } else { 0 }
+    due = if line.chairs_note.offer is some(offer) { Int(offer.amount) } else { line.asked else 0 }
+    expect line.awarded == if line.outcome == :wins { due } else { 0 }
   }
 
   // Once the budget is cleared, the list has no trace of it.
@@ -216,7 +217,7 @@ test "each judge that a winner depends on gets an “on” of their own" (outcom
 test "a card's line has all of the chair's reasons, in order" {
   var panel = with_moves(panel_of("abc", "a>b/c"), [("Choir", 3)])
   panel.add_move(Move { proposal: id('c'), to: 1, reason: "Urgent after all" })
-  expect report(panel, Results(panel)).map(line => line.chairs_note) == [
+  expect report(panel, Results(panel)).map(line => line.chairs_note.moves) == [
     "Added by the chair: “Less urgent” (only reorders), then “Urgent after all” (decides)",
     "",
     "",
