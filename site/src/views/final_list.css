@@ -11,21 +11,29 @@
 .recount-loses { --flag: var(--divided) }
 .differs { background: color-mix(in srgb, var(--flag) 16%, var(--surface)); color: var(--flag); font-size: 0.75rem; font-weight: 700 }
 
-/* A table leaves a wide gap after a column of numbers, which the findings need. */
-.with-amounts :global(:is(th, td):nth-child(4)) { padding-inline-start: 1rem }
+/*
+ * A heading can't be given a class, so columns are found by position. The table marks Asked and
+ * Awarded as .numeric. Of the others, the first is Proposal, the second is Finding, and the rest are
+ * the judges', with a budget or without.
+ */
 
-/* Paper can't be scrolled, so the judges' names are turned on their sides, over narrow columns. */
+/* A table leaves a wide gap after a column of numbers, which Finding needs. */
+.with-amounts :global(:is(th, td):nth-child(2 of :not(.numeric))) { padding-inline-start: 1rem }
+
 @media print {
-  .with-awards :global(:is(th, td):nth-child(n + 3)), .with-amounts :global(:is(th, td):nth-child(n + 5)) { padding-left: 0; padding-right: 0; text-align: center }
-  .with-awards :global(th:nth-child(n + 3)), .with-amounts :global(th:nth-child(n + 5)) { height: 7rem; writing-mode: vertical-rl; font-size: 0.7rem; line-height: 1; text-align: end }
-  .with-awards :global(th:nth-child(-n + 2)), .with-amounts :global(th:nth-child(-n + 4)) { padding-bottom: 0.3rem; vertical-align: bottom }
-  section :global(tr) { break-inside: avoid }
+  /* Paper can't be scrolled, so the judges' names are turned on their sides, over narrow columns. */
+  section :global(:is(th, td):nth-child(n + 3 of :not(.numeric))) { padding-left: 0; padding-right: 0; text-align: center }
+  section :global(th:nth-child(n + 3 of :not(.numeric))) { height: 7rem; writing-mode: vertical-rl; font-size: 0.7rem; line-height: 1; text-align: end }
   .recount { width: 1.05rem; font-size: 0.6rem }
 
-  /* Two columns of amounts fit beside twenty judges only in smaller type, and a wider box. */
+  /* The other headings stay just above the rows. */
+  section :global(th:is(.numeric, :nth-child(-n + 2 of :not(.numeric)))) { padding-bottom: 0.3rem; vertical-align: bottom }
+  section :global(tr) { break-inside: avoid }
+
+  /* Proposal, the amounts and Finding fit beside twenty judges only in smaller type, and a wider box. */
   .with-amounts .box { margin-inline: -0.5rem; padding-inline: 0.4rem }
-  .with-amounts :global(:is(th, td):nth-child(-n + 4)) { min-width: 0; padding-inline: 0.25rem; font-size: 0.7rem }
-  .with-amounts :global(:is(th, td):nth-child(4)) { padding-inline-start: 1.1rem }
+  .with-amounts :global(:is(th, td):is(.numeric, :nth-child(-n + 2 of :not(.numeric)))) { min-width: 0; padding-inline: 0.25rem; font-size: 0.7rem }
+  .with-amounts :global(:is(th, td):nth-child(2 of :not(.numeric))) { padding-inline-start: 1.1rem }
   .with-amounts .entry { grid-template-columns: 1.6rem minmax(4.75rem, 1fr) }
   .with-amounts .entry :is(b, small, p) { font-size: inherit }
   .with-amounts .finding { display: block; min-width: 4rem }

@@ -12,11 +12,7 @@ pub view FinalList() {
   live winners = @lines.filter(line => line.outcome == :wins)
   live tied = @lines.filter(line => line.outcome == :tied)
 
-  <div
-    class="stack"
-    class.with-amounts={session.has_budget}
-    class.with-awards={not session.has_budget}
-  >
+  <div class="stack" class.with-amounts={session.has_budget}>
     <header class="intro">
       <hgroup>
         <h2>{headline(@winners)}</h2>
@@ -59,7 +55,8 @@ fn headline(winners: [Line]) -> Text {
   "{fragile} of {winners.size.with_noun("winner", "winners")} {verb} on a single judge"
 }
 
-// A judge's column is named by its position among the recounts.
+// final_list.css relies on the order of these. A judge's column is named by its position among the
+// recounts.
 fn columns_for(judges: [Text], has_budget: Bool) -> List<data_table.Column> {
   (title_width, finding_width) = if has_budget { (300, 230) } else { (340, 280) }
   var columns: List<data_table.Column> = [
