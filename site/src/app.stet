@@ -43,7 +43,13 @@ claim never uses Panel.remove_judge except [session.remove_judge]
 claim never uses Panel.remove_proposal except [session.remove_proposal]
 claim never uses Panel.withdraw_move except [session.withdraw_move]
 claim never uses Panel.withdraw_offer except [session.withdraw_offer]
-claim never uses Panel.hand_in except [session.replace_ballot, Panel.add_ballot, sample_panel]
+
+claim never uses Panel.replace_ballot except [
+  session.replace_ballot,
+  Panel.add_ballot,
+  sample_panel,
+]
+
 claim never uses Panel.take_back except [session.take_back]
 claim never uses Panel.set_readers_needed except [session.set_readers_needed]
 

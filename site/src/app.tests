@@ -65,7 +65,7 @@ test "every screen fits on paper, with thirty proposals and up to twenty judges"
     it.set_amounts([titled(sample, "Library of Things")], 999_900_000)
     for at in 0..added_judges {
       judge = it.add_judge(Name("Freya Lindqvist {at}")) else panic("the names differ")
-      it.hand_in(judge, sample.counted_ballots()[0].1)
+      it.replace_ballot(judge, sample.counted_ballots()[0].1)
     }
   })
 
@@ -164,7 +164,7 @@ fn changed(take panel: Panel, change: Change) -> Panel {
     :add_judge => _ = panel.add_judge("Cy")
     :add_proposal => _ = panel.add_proposal(Proposal { title: "Dance" })
     :take_back => panel.take_back(JudgeId(4))
-    :hand_in => panel.close_ballot(JudgeId(5))
+    :hand_in => panel.hand_in(JudgeId(5))
     :add_move => panel.add_move(Move { proposal: id('b'), to: 1, reason: "Urgent" })
     :rename => panel.set_title("Spring grants")
   }

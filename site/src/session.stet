@@ -73,14 +73,14 @@ pub fn mark(judge: JudgeId, proposal: ProposalId, new_mark: Mark) {
   @saved.change(it => it.mark(judge, proposal, new_mark))
 }
 
-pub fn hand_in(judge: JudgeId) { @saved.change(it => it.close_ballot(judge)) }
+pub fn hand_in(judge: JudgeId) { @saved.change(it => it.hand_in(judge)) }
 
 pub fn add_ballot(judge: JudgeId, ballot: Ballot) -> Bool {
   @saved.change(it => it.add_ballot(judge, ballot))
 }
 
 pub fn replace_ballot(judge: JudgeId, ballot: Ballot) {
-  @saved.change(it => it.hand_in(judge, ballot))
+  @saved.change(it => it.replace_ballot(judge, ballot))
 }
 
 pub fn take_back(judge: JudgeId) { @saved.change(it => it.take_back(judge)) }

@@ -99,7 +99,7 @@ pub fn panel_of(proposals: Str, ballots: Str, awards: Int = 2) -> Panel {
 
   for at, ballot in ballots_of(ballots) {
     judge = made.add_judge(name_at(judges, at)) else panic("the names differ")
-    made.hand_in(judge, ballot)
+    made.replace_ballot(judge, ballot)
   }
 
   made.begin_discussion()
@@ -175,7 +175,9 @@ pub fn entered_as(panel: Panel, order: [ProposalId]) -> Panel {
 
   for (name, ballot) in panel.counted_ballots() {
     judge = made.add_judge(Name(name)) else panic("the names differ")
-    made.hand_in(judge, Ballot { marks: Map.of(order, it => (new_ids[it], ballot.mark(it))) })
+    made.replace_ballot(judge, Ballot {
+      marks: Map.of(order, it => (new_ids[it], ballot.mark(it))),
+    })
   }
 
   made.begin_discussion()

@@ -346,7 +346,8 @@ pub fn Panel.mark(edit self, id: JudgeId, proposal: ProposalId, mark: Mark) {
   }
 }
 
-pub fn Panel.hand_in(edit self, id: JudgeId, ballot: Ballot) {
+// Hands in a ballot from elsewhere, in place of whatever the judge has here.
+pub fn Panel.replace_ballot(edit self, id: JudgeId, ballot: Ballot) {
   claim every other, judge in old @judges { other == id or @judges.get(other) == judge }
   claim @differs_only_in(id, old self)
 
@@ -374,12 +375,12 @@ pub fn Panel.add_ballot(edit self, id: JudgeId, ballot: Ballot) -> Bool {
 
   begun = @open_ballot(id) else return false
   if @proposals.any((card, _) => begun.mark(card) != :unplaced) { return false }
-  @hand_in(id, ballot)
+  @replace_ballot(id, ballot)
   true
 }
 
 // Hands in the ballot that the judge has been filling in here.
-pub fn Panel.close_ballot(edit self, id: JudgeId) {
+pub fn Panel.hand_in(edit self, id: JudgeId) {
   claim @differs_only_in(id, old self) and not @may_rank(id)
   claim @judges.get(id)?.ballot == (old @judges).get(id)?.ballot
 

@@ -21,7 +21,7 @@ test "a name or a title can't be used twice, however it's capitalized" {
 
 test "a ballot that's handed in is hidden and fixed until it's taken back" {
   var panel = fresh_panel()
-  panel.hand_in(ana, ballot_of("a>b"))
+  panel.replace_ballot(ana, ballot_of("a>b"))
   panel.mark(ana, id('a'), :skipped)
   expect panel.open_ballot(ana) is none
   panel.take_back(ana)
@@ -30,8 +30,8 @@ test "a ballot that's handed in is hidden and fixed until it's taken back" {
 
 test "a second ballot replaces all of the first" {
   var panel = fresh_panel()
-  panel.hand_in(ana, ballot_of("a>b"))
-  panel.hand_in(ana, ballot_of("b"))
+  panel.replace_ballot(ana, ballot_of("a>b"))
+  panel.replace_ballot(ana, ballot_of("b"))
   panel.begin_discussion()
   expect panel.counted_ballots() == [("Ana", ballot_of("b"))]
 }
@@ -43,7 +43,7 @@ test "the discussion needs a ballot, and counts only those that were handed in" 
   expect panel.stage == :ranking
 
   ben = panel.add_judge("Ben") else panic("the name is free")
-  panel.hand_in(ben, ballot_of("b>a"))
+  panel.replace_ballot(ben, ballot_of("b>a"))
   panel.begin_discussion()
   expect panel.counted_ballots() == [("Ben", ballot_of("b>a"))]
   expect panel.open_ballot(ana) is none

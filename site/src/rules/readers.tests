@@ -10,7 +10,7 @@ import ./verdicts { verdicts_of }
 test "a reader put the card in any tier, on a ballot that's counted" {
   panel = amended(needing(panel_of("abcde", "a>b>c>d/e >>>>ab/c"), 2), it => {
     cy = it.add_judge("Cy") else panic("the name is free")
-    it.hand_in(cy, ballot_of("abcde"))
+    it.replace_ballot(cy, ballot_of("abcde"))
     it.take_back(cy)
   })
 
@@ -78,7 +78,7 @@ fn struck_off(panel: Panel, needed: Int) -> Panel {
       for judge in panel.judges.keys() { it.mark(judge, card, :unplaced) }
     }
 
-    for judge in panel.judges.keys() { it.close_ballot(judge) }
+    for judge in panel.judges.keys() { it.hand_in(judge) }
   })
 
   for move in panel.moves { model.add_move(move) }

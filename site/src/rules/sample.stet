@@ -53,7 +53,7 @@ pub fn sample_panel() -> Panel {
 
   for at, name in judges {
     judge = panel.add_judge(name) else panic("the names differ")
-    panel.hand_in(judge, ballots[at])
+    panel.replace_ballot(judge, ballots[at])
   }
 
   panel.begin_discussion()

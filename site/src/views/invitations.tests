@@ -189,7 +189,7 @@ test "however far a judge has got, they can be sent a link, which shows and chan
   ben = panel.judges.keys()[1]
   progress = Progress.all[each(0..Progress.all.size)]
   if progress != :not_started { panel.mark(ben, id('a'), :ranked(:strong)) }
-  if progress is :handed_in | :taken_back { panel.close_ballot(ben) }
+  if progress is :handed_in | :taken_back { panel.hand_in(ben) }
   if progress == :taken_back { panel.take_back(ben) }
   chair = open_panel(panel)
   expect invite(chair, "Ben").is_visible("0 of 3 placed") and saved_panel(chair) == panel
