@@ -9,4 +9,4 @@
 
 .duel > :first-child { font-weight: 600; text-align: end }
 
-.move, .offer { display: grid; grid-template-columns: minmax(0, 1fr) auto; align-items: start; font-size: 0.825rem }
+.decision { display: grid; grid-template-columns: minmax(0, 1fr) auto; align-items: start; font-size: 0.825rem }

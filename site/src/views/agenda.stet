@@ -19,34 +19,16 @@ pub view Moves() {
       <p>"None so far. Drag a card to move it, and give a reason."</p>
     }
     for at, move in session.panel.moves key at {
-      <div class="move">
-        <div>
-          <p><b>{session.title_of(move.proposal)}</b> " to place {move.to}"</p>
-          <p class="muted">{move.reason}</p>
-        </div>
-        <button
-          class="ghost small"
-          aria-label="Withdraw move {at + 1}"
-          on.click={withdraw(at, move)}
-        >
-          "Withdraw"
-        </button>
-      </div>
+      <DecisionRow
+        class="move"
+        proposal={move.proposal}
+        effect="to place {move.to}"
+        reason={move.reason}
+        button_label="Withdraw move {at + 1}"
+        on.withdraw={withdraw(:move(at, move))}
+      />
     }
   </section>
-}
-
-action withdraw(at: Size, move: Move) {
-  skip if running
-
-  question = "Withdraw the move of {session.title_of(move.proposal)}?"
-  if await confirm(
-    question,
-    detail: "Its reason is taken off the record too.",
-    accept: "Withdraw it",
-  ) {
-    session.withdraw_move(at, move)
-  }
 }
 
 // Offers outlast a budget that's cleared, so they stay in sight.
@@ -60,33 +42,52 @@ pub view Offers() {
       <p>"None so far. Open a card to offer it less than it asked."</p>
     }
     for id, offer in session.panel.offers {
-      <div class="offer">
-        <div>
-          <p><b>{session.title_of(id)}</b> " is offered {offer.amount.with_commas()}"</p>
-          <p class="muted">{offer.reason}</p>
-        </div>
-        <button
-          class="ghost small"
-          aria-label="Withdraw the offer to {session.title_of(id)}"
-          on.click={withdraw_offer(id, offer)}
-        >
-          "Withdraw"
-        </button>
-      </div>
+      <DecisionRow
+        class="offer"
+        proposal={id}
+        effect="is offered {offer.amount.with_commas()}"
+        reason={offer.reason}
+        button_label="Withdraw the offer to {session.title_of(id)}"
+        on.withdraw={withdraw(:offer(id, offer))}
+      />
     }
   </section>
 }
 
-action withdraw_offer(id: ProposalId, offer: Offer) {
+view DecisionRow(
+  proposal: ProposalId,
+  effect: Str,
+  reason: Str,
+  button_label: Str,
+  on.withdraw,
+  ...div,
+) {
+  <div class="decision" ...>
+    <div>
+      <p><b>{session.title_of(proposal)}</b> " {effect}"</p>
+      <p class="muted">{reason}</p>
+    </div>
+    <button class="ghost small" aria-label={button_label} on.click={on.withdraw()}>
+      "Withdraw"
+    </button>
+  </div>
+}
+
+type Decision = move(at: Size, move: Move) | offer(id: ProposalId, offer: Offer)
+
+action withdraw(decision: Decision) {
   skip if running
 
-  question = "Withdraw the offer to {session.title_of(id)}?"
-  if await confirm(
-    question,
-    detail: "Its reason is taken off the record too.",
-    accept: "Withdraw it",
-  ) {
-    session.withdraw_offer(id, offer)
+  question = match decision {
+    :move(_, move) => "Withdraw the move of {session.title_of(move.proposal)}?"
+    :offer(id, _) => "Withdraw the offer to {session.title_of(id)}?"
+  }
+
+  detail = "Its reason is taken off the record too."
+  if not await confirm(question, detail: detail, accept: "Withdraw it") { return }
+  match decision {
+    :move(at, move) => session.withdraw_move(at, move)
+    :offer(id, offer) => session.withdraw_offer(id, offer)
   }
 }
 

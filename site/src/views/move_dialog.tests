@@ -37,6 +37,7 @@ test "Withdraw takes just its own move off the record, and only after a yes" {
   unmoved = panel_of("abcd", agreed)
   tab = open_panel(with_moves(unmoved, [("Dance", 1), ("Choir", 1), ("Dance", 1)]))
   tab.click("Withdraw move 2")
+  expect tab.texts(css("dialog h2")) == ["Withdraw the move of Choir?"]
   tab.click("Cancel")
   tab.click("Withdraw move 3")
   tab.click("Withdraw it")

@@ -9,6 +9,7 @@ test "Withdraw takes just its own offer off the record, and only after a yes" {
   other = with_offer(fund_of(agreed_ballots), "Dance", 500)
   tab = open_panel(with_offer(other, "Bakery", 4000))
   tab.click("Withdraw the offer to Dance")
+  expect tab.texts(css("dialog h2")) == ["Withdraw the offer to Dance?"]
   tab.click("Cancel")
   tab.click("Withdraw the offer to Bakery")
   tab.click("Withdraw it")
