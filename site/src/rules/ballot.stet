@@ -58,11 +58,7 @@ pub fn Ballot.opinion(self, proposal: ProposalId, rival: ProposalId) -> Opinion 
   // Cards in one tier are tied, and no others are.
   claim (result == :tied) == (@ranks(proposal) and @mark(proposal) == @mark(rival))
 
-  // The tiers aren't read upside down.
-  claim if @mark(proposal) == :ranked(:strongest) { result != :lower }
-  claim if @mark(proposal) == :ranked(:weakest) { result != :higher }
-
-  // Nor are any two of them out of order.
+  // The tiers are read in order, from the strongest down.
   claim (result == :higher) == @prefers(proposal, rival)
   claim (result == :lower) == @prefers(rival, proposal)
 

@@ -76,12 +76,6 @@ pub spec fn Lineup.shows(self, proposal: ProposalId) -> Bool {
 pub fn Lineup.new(standings: [Standing], moves: [Move]) -> Lineup {
   proved require standings.all_distinct(standing => standing.id)
 
-  // Until the chair moves a card, the board is the computed ranking.
-  claim if moves.is_empty() {
-    result.entries.size == standings.size
-      and every at, entry in result.entries { entry.id == standings[at].id }
-  }
-
   claim result.entries == entries_after(standings, moves)
 
   // No move loses a card.

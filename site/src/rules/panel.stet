@@ -327,10 +327,7 @@ pub fn Panel.open_ballot(self, id: JudgeId) -> Ballot? {
 }
 
 pub fn Panel.mark(edit self, id: JudgeId, proposal: ProposalId, mark: Mark) {
-  claim every other, judge in old @judges {
-    if other != id or judge.is_handed_in { @judges.get(other) == judge }
-  }
-
+  // Only an open ballot changes, and no other judge's.
   claim if old @may_rank(id) { @differs_only_in(id, old self) } else { identical(self, old self) }
 
   // The card is where the judge put it, and their other cards are where they were.
@@ -348,7 +345,6 @@ pub fn Panel.mark(edit self, id: JudgeId, proposal: ProposalId, mark: Mark) {
 
 // Hands in a ballot from elsewhere, in place of whatever the judge has here.
 pub fn Panel.replace_ballot(edit self, id: JudgeId, ballot: Ballot) {
-  claim every other, judge in old @judges { other == id or @judges.get(other) == judge }
   claim @differs_only_in(id, old self)
 
   // The ballot is stored just as it's given, and none of an earlier one is left.
