@@ -87,12 +87,12 @@ test "random use doesn't break the page while judges are ranking" {
   open_panel(unranked_panel()).run_random_steps(60)
 }
 
-test "nor during the discussion" {
+test "random use doesn't break the page during the discussion" {
   set_time_limit(3m)
   open_panel(panel_of("abcd", "a>b>c/d b>c>a/d c>a>b/d")).run_random_steps(60)
 }
 
-test "nor with a budget" {
+test "random use doesn't break the page during a discussion with a budget" {
   set_time_limit(3m)
   open_panel(with_offer(fund_of("a>b>c/d b>c>a/d c>a>b/d"), "Choir", 2000)).run_random_steps(60)
 }
@@ -217,7 +217,7 @@ test "a yes skips only as many cards as its question said" {
   )
 }
 
-test "a yes withdraws only the moves that its question counted" {
+test "a yes to reopening the ballots withdraws only the moves that its question counted" {
   moved = with_moves(panel_of("abc", "a>b>c"), [("Choir", 1)])
   expect_asked_again(moved, [role(:tab, "Ballots"), "Reopen the ballots"], "Reopen", [
     (:add_move, "2 moves"),

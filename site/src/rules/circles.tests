@@ -71,7 +71,9 @@ test "every circle is real, and every proposal that's in a circle is shown in on
   for seed in 0..300 { expect_true_circles(ids("abcdef"), random_ballots(seed)) }
 }
 
-test "that holds for up to thirty proposals, with any share of skips" (seed: u64) {
+test "the circles are real and leave no member out, for up to thirty proposals with any skips" (
+  seed: u64,
+) {
   (proposals, ballots) = random_field(seed)
   expect_true_circles(proposals, ballots)
 }

@@ -8,7 +8,7 @@ test "a proposal that everyone skipped is left out, and not put last" {
   expect order(lineup_of("a>c>d/b a>c>d/b")) == "acd"
 }
 
-test "the chair can still give it a place" {
+test "the chair can give a place to a proposal that everyone skipped" {
   expect order(lineup_of("a>c>d/b", [('b', 2)])) == "abcd"
 }
 

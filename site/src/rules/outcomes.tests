@@ -16,6 +16,6 @@ test "the chair settles a dead heat by moving either card" {
   expect outcomes(lineup_of("a>bc>d", [('b', 3)])) == "wins loses wins loses"
 }
 
-test "putting another card between the two doesn't settle it" {
+test "putting another card between two that are level doesn't settle their dead heat" {
   expect outcomes(lineup_of("a>bc>d", [('d', 3)])) == "wins tied tied loses"
 }

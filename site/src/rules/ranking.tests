@@ -57,7 +57,7 @@ test "any ballots are ranked fairly" (marks: List<Marks>) {
   expect_fair_ranking(marks.map(ballot_from))
 }
 
-test "so are full ballots, which make more circles" {
+test "full ballots, which make more circles, are ranked fairly" {
   for seed in 0..500 { expect_fair_ranking(random_ballots(seed)) }
 }
 

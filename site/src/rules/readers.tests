@@ -24,7 +24,7 @@ test "a card that beats every other comes first though too few read it" {
   expect leader_of(panel, results) == Leader { id: id('c'), is_outright: true }
 }
 
-test "it needs a rival, and has to beat those with too few readers too" {
+test "to beat every rival, a card needs a rival, and has to beat those with too few readers too" {
   expect eligible(needing(panel_of("ab", "a/b"), 2)).is_empty()
   expect eligible(needing(panel_of("abcd", "c>a>b a>b>d"), 2)) == ids("ab")
   expect eligible(needing(panel_of("abcd", "cd>a>b a>b"), 2)) == ids("ab")
@@ -35,7 +35,7 @@ test "a proposal that was removed is no rival" {
   expect eligible(panel) == ids("b")
 }
 
-test "no other is ranked if more readers are needed than there are judges" {
+test "if more readers are needed than there are judges, only one that beats every rival is ranked" {
   expect eligible(needing(panel_of("ab", "a>b a>b"), Int.max_value())) == ids("a")
   panel = needing(panel_of("ab", "a>b b>a"), each(3, Int.max_value()))
   expect Results(panel).unranked == ids("ab") and verdicts_of(panel).is_empty()
@@ -86,7 +86,9 @@ fn struck_off(panel: Panel, needed: Int) -> Panel {
   model
 }
 
-test "any other card with too few readers counts just as one that nobody ranked" (seed: u64) {
+test "a card with too few readers counts as one that nobody ranked, unless it beats every rival" (
+  seed: u64,
+) {
   var dice = random.new(seed)
   var panel = random_panel_or_fund(edit dice, each(false, true))
   needed = 1 + dice.below(panel.judges.size + 1)
@@ -103,7 +105,9 @@ test "any other card with too few readers counts just as one that nobody ranked"
   expect needing(real, 1) == panel
 }
 
-test "the others are ranked and recounted as if it had never been entered" (seed: u64) {
+test "cards are ranked and recounted as if those with too few readers had never been entered" (
+  seed: u64,
+) {
   var dice = random.new(seed)
   whole = random_panel_or_fund(edit dice, false)
   panel = needing(whole, 1 + dice.below(whole.judges.size))

@@ -39,7 +39,7 @@ test "a card in a dead heat has an award at stake against every other" {
   expect close_calls_in(panel_of("abcd", "a>bc>d")) == ["ab", "ac", "ad", "bc", "bd", "cd"]
 }
 
-test "that includes a card that the chair has put in the middle of the dead heat" {
+test "a card that the chair puts inside a dead heat has an award at stake against its cards" {
   panel = with_moves(panel_of("abc", "ab>c", awards: each(1, 2)), [("Choir", 2)])
   expect close_calls_in(panel) == ["ac", "ab", "cb"]
 }

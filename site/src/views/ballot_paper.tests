@@ -46,7 +46,7 @@ test "each button's own tier is what gets counted" {
   expect hand_in_and_count(tab) == [("Ana", ballot_of("b>e>c>a>d/f"))]
 }
 
-test "so is the row that a card is dropped in" {
+test "the tier of the row that a card is dropped in is what gets counted" {
   set_time_limit(3m)
   tab = open_six_cards()
   expect tab.texts(css(".tier h3"))[..5] == ["Strongest", "Strong", "Middling", "Weak", "Weakest"]
@@ -57,7 +57,7 @@ test "so is the row that a card is dropped in" {
   expect hand_in_and_count(tab) == [("Ana", ballot_of("b>e>c>a>d/f"))]
 }
 
-test "so is each key, for all thirty cards of an eighth judge" {
+test "each key's own tier is what gets counted, for all thirty cards of an eighth judge" {
   set_time_limit(3m)
   tab = open_tab("/")
   tab.click("Try a ballot")

@@ -29,7 +29,7 @@ test "a card leaves from the later of two positions that are equally near" {
   expect titles(tab, ".band-winners") == "Bakery"
 }
 
-test "a card leaves a recount's dead heat in the same way" {
+test "a card leaves a recount's dead heat from the position that's nearest to its new place" {
   set_time_limit(3m)
   panel = panel_of("abc", "ab>c a>b>c", awards: 1)
   tab = open_each_way(in_either_order(with_moves(panel, [("Choir", 2), ("Apiary", 3)])))
@@ -62,7 +62,7 @@ test "neither card in a dead heat is under Winners, and the mouse can drop one o
   expect saved_panel(tab).moves.is_empty()
 }
 
-test "so can the keyboard" {
+test "the keyboard can drop a card on either side of a dead heat, but not into it" {
   set_time_limit(3m)
   tab = open_each_way(in_either_order(panel_of("abc", "ab>c", awards: 1)))
   pick_up(tab, "Choir", ["up", "up"])
@@ -95,7 +95,7 @@ test "the bands take drops as the dead heat is settled, and again when it comes 
   expect tab.value("New place") == "3"
 }
 
-test "the band counts the awards that are left, and the final list has the same cards" {
+test "Still to settle counts the awards that are left, and the final list has the same cards" {
   set_time_limit(3m)
   tab = open_panel(panel_of("abcde", "e>abd>c", awards: 3))
   expect bands(tab) == [

@@ -118,7 +118,7 @@ test "a higher number asks before it unranks a moved card, and a yes withdraws t
   expect bands(tab)[0] == "Winners | Apiary | Choir"
 }
 
-test "a yes withdraws every move of each card that's named, and no other move or offer" {
+test "a yes to more readers withdraws every move of each card that's named, and nothing else" {
   unmoved = with_offer(needing(fund_of(uneven_reading), 2), "Bakery", 4000)
   moves = [
     ("Dance", Place(1)), ("Choir", Place(2)), ("Bakery", Place(4)), ("Apiary", Place(3)),
@@ -133,7 +133,7 @@ test "a yes withdraws every move of each card that's named, and no other move or
   expect saved_panel(tab) == with_moves(needing(unmoved, 4), [("Choir", 2), ("Apiary", 3)])
 }
 
-test "a yes withdraws only the moves that its question counted, and only from that panel" {
+test "a yes to more readers withdraws only the moves that it counted, and only from that panel" {
   unmoved = panel_with(uneven_reading, readers: 1)
   moved = with_moves(unmoved, [("Choir", 4)])
   (latest, question, after) = each<(Panel, Text, Panel?)>(
@@ -155,7 +155,7 @@ test "a yes withdraws only the moves that its question counted, and only from th
     and saved_panel(tab) == (after else latest)
 }
 
-test "the question is asked however the chair leaves the field" {
+test "a higher number asks about a moved card however the chair leaves the field" {
   set_time_limit(3m)
   unmoved = panel_with(uneven_reading, readers: 1)
   tab = open_panel(with_moves(unmoved, [("Choir", 4)]))
@@ -288,7 +288,7 @@ test "the heading names a leader that's ranked alone only if it has too few read
   expect tab.texts(css(".band-winners .few-readers")) == ["Read by 2 of the 3 needed"]
 }
 
-test "Pairs leaves the card out, and says why" {
+test "Pairs leaves out a card with too few readers, and says why" {
   tab = open_panel(panel_with(late_entry))
   rule = "A proposal is ranked only if at least 2 judges put it in a tier, or it beats every rival head to head."
   tab.click(role(:tab, "Pairs"))

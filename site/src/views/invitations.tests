@@ -93,7 +93,7 @@ test "a replacement that comes too late isn't reported as in" {
   expect not chair.is_visible("Ben's ballot is in")
 }
 
-test "nor is one whose judge was removed while the question was open" {
+test "a replacement isn't reported as in if its judge was removed while the question was open" {
   chair = open_panel(unranked_panel())
   phone = invite(chair, "Ben")
   press_each(phone, "123")

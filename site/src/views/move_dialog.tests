@@ -71,7 +71,7 @@ test "a move that's canceled leaves nothing behind" {
   expect tab.value("Reason") == ""
 }
 
-test "the question goes if another tab reopens the ballots" {
+test "a move's question goes if another tab reopens the ballots" {
   set_time_limit(3m)
   var panel = panel_of("abcd", agreed)
   tab = open_panel(panel)

@@ -61,7 +61,7 @@ test "without a budget an offer does nothing, and it counts again when there's o
   expect bands(tab) == ["Winners | Apiary | Bakery", "Reserves | Choir | Dance"]
 }
 
-test "the warning follows another tab's budget, and the question goes when that's cleared" {
+test "an offer's warning follows another tab's budget, and its question goes when that's cleared" {
   set_time_limit(3m)
   tab = open_panel(fund_of(agreed_ballots))
   begin_offer(tab, "Bakery", "4000")

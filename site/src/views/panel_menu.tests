@@ -71,7 +71,7 @@ test "a visitor can try a ballot in the sample" {
   expect tab.is_visible("Guest's ballot") and tab.is_visible("0 of 30 placed")
 }
 
-test "and can try another, as often as they like" {
+test "a visitor can try one ballot after another, as often as they like" {
   set_time_limit(3m)
   tab = open_tab("/")
   for name in ["Guest", "Guest 2", "Guest 3"] {
@@ -88,7 +88,7 @@ test "a trial ballot isn't offered where it would withdraw moves, or reopen a re
   expect not open_panel(panel_of("ab", "a>b")).is_visible("Try a ballot")
 }
 
-test "a file can be chosen by the button too" {
+test "a saved panel can be chosen by the file button" {
   set_time_limit(3m)
   tab = open_panel(unranked_panel())
   open_file(tab, json.encode(panel_of("ab", "b>a")), opening: :button)

@@ -38,7 +38,7 @@ test "a refused budget is reported on the screen that the chair clicks on to" {
   expect spending(tab) == "49,350 of 50,000 awarded, with 650 left."
 }
 
-test "so is one that's refused because amounts are missing" {
+test "a budget that's refused for missing amounts is reported on the next screen" {
   tab = open_proposals(panel_of("ab", "a>b"))
   tab.type("Budget", "10000")
   tab.click(role(:tab, "Board"))

@@ -262,7 +262,7 @@ test "ditto marks lose no proposal, with a budget or without" {
   }
 }
 
-test "nor do marks that open one typed line and close another" {
+test "marks that open one typed line and close another lose no proposal" {
   tab = open_proposals(Panel("new"))
   add_rows(tab, "\"Big Bake | Ben\nChoir | Cy\nVinyl 12\"")
   expect listed(tab) == [`"Big Bake`, "Ben", "Choir", "Cy", `Vinyl 12"`, ""]

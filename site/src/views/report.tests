@@ -93,7 +93,7 @@ test "a move that only reorders is marked so, and isn't the chair's decision" {
   expect line.finding == "Depends on Amara"
 }
 
-test "nor is a result that another card's move has since changed" {
+test "a result that another card's move has since changed isn't the chair's decision" {
   line = sample_line("Skate Bowl", [("Skate Bowl", 8), ("Bike Bus to School", 8)])
   expect line.place == "9" and line.finding == "Wins without Gita"
   expect line.chairs_note.moves == "Moved from 9: “Less urgent” (decides)"
@@ -141,7 +141,7 @@ fn outcomes_in(panel: Panel) -> List<Outcome> {
 }
 
 // This one also withdraws each winner's offer, to see whether it still wins.
-test "with a budget, the list tells the chair's decisions from the judges' too" (seed: u64) {
+test "with a budget, the list tells the chair's decisions from the judges'" (seed: u64) {
   var dice = random.new(seed)
   var panel = random_fund(edit dice)
   var given = Map<ProposalId, Outcome>(), reasons = Map<ProposalId, List<Text>>()
