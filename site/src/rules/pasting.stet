@@ -116,7 +116,8 @@ fn set_matching_amount(edit panel: Panel, pasted: Proposal) -> Bool {
       }
   }
 
-  matching = panel.proposals.keys().filter(id => matches(panel.proposals[id], pasted))
+  matching = panel.proposals.filter((_, listed) => matches(listed, pasted)).keys()
+  if panel.stage != :ranking or matching.is_empty() { return false }
   panel.set_amounts(matching, pasted.amount)
-  panel.stage == :ranking and not matching.is_empty()
+  true
 }
