@@ -1,7 +1,7 @@
 import test_tabs { BrowserTab, css, open_tab, role }
 import ./pages {
-  lookalike, open_panel, paper_width, press_each, put_on_paper, save_elsewhere, saved_panel,
-  unranked_panel,
+  bands, lookalike, move, open_panel, paper_width, press_each, put_on_paper, save_elsewhere,
+  saved_panel, spreadsheet_rows, unranked_panel,
 }
 import ./rules/helpers { amended, fund_of, id, panel_of, reopened, titled, with_moves, with_offer }
 import ./rules/lineup { Move }
@@ -35,6 +35,47 @@ test "a committee goes from an empty panel to its final list" {
   expect tab.texts(css("h1")) == ["Spring grants"]
   expect tab.texts(css(".entry strong")) == ["Choir", "Apiary", "Bakery"]
   expect tab.texts(css(".fragile")) == ["Depends on Cy", "Wins without Cy"]
+}
+
+test "README.md's example runs as it's shown" {
+  set_time_limit(3m)
+  tab = open_tab("/")
+  tab.click("Start your own")
+  tab.type("Number of awards", "2")
+  tab.type(
+    "New proposals",
+    "Apiary | Town Trust\nBakery | Mill Lane School\nChoir | St. Anne's Hall\nDance | Youth Arts",
+  )
+  tab.click("Add 4 proposals")
+  tab.click("Go to the ballots")
+  ballots = [("Ana", "1234"), ("Ben", "1324"), ("Cy", "s123")]
+  for (name, _) in ballots {
+    tab.type("Judge's name", name)
+    tab.click("Add judge")
+  }
+
+  for (name, keys) in ballots {
+    tab.click("Rank here as {name}")
+    press_each(tab, keys)
+    tab.click("Hand in")
+  }
+
+  tab.click("Begin the discussion")
+  expect tab.texts(css("h2")) == ["Apiary beats every rival head to head"]
+  expect bands(tab) == ["Winners | Apiary | Bakery", "Reserves | Choir | Dance"]
+  expect tab.texts(css(".duel span")) == ["Bakery", "2–1", "Choir"]
+  expect spreadsheet_rows(tab)[1..] == [
+    "1,Apiary,Town Trust,Wins,Wins without any one judge,",
+    "2,Bakery,Mill Lane School,Wins,Depends on Ana and on Cy,",
+    "3,Choir,St. Anne's Hall,No award,Dead heat without Ana or Cy,",
+    "4,Dance,Youth Arts,No award,,",
+  ]
+
+  tab.click(role(:tab, "Board"))
+  expect move(tab, "Choir", 2, reason: "No other funding")
+    == ["Choir would win an award.", "Bakery would miss out."]
+  expect spreadsheet_rows(tab)[2]
+    == "2,Choir,St. Anne's Hall,Wins,By the chair's decision,Moved from 3: “No other funding” (decides)"
 }
 
 fn sample_with(budget: Amount?) -> Panel {
